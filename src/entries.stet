@@ -1,0 +1,125 @@
+// The entries of a log, and how they're stored. Each is a header of 16 bytes, and then its name or
+// data, padded to a multiple of 16 so that a header never costs two flushes.
+//
+//     byte 0    2         4       8         16
+//          tag  length    page    number    name or data
+
+import ../memory { page_size }
+
+pub const header_size = 16
+pub const max_name_size = 255
+pub const max_file_size = 1 << 56
+
+// Larger writes get a page of their own, so that compacting a log doesn't copy them.
+pub const max_patch_size = 1024
+
+pub const max_entry_size = header_size + max_patch_size
+
+pub type Page = u32
+pub type Kind = file | directory
+
+// Identifies a file or a directory by its first page. Pages are used again, but serials aren't.
+pub data Link { home: Page, serial: u64, kind: Kind }
+
+// A file is divided into blocks, each as large as a page.
+pub type Entry =
+  | link(Str, Link)  // The name now means this, whatever it meant before.
+  | unlink(Str)
+  | block(Size, Page, u16)  // The block at this offset is that much of the page, and then zeros.
+  | patch(Size, [u8])       // These bytes replace the ones at this offset, all in one block.
+  | resize(Size)
+
+const file_tag = 1
+const directory_tag = 2
+const unlink_tag = 3
+const block_tag = 4
+const patch_tag = 5
+const resize_tag = 6
+
+pub fn is_name(name: Str) -> Bool {
+  1 <= name.size <= max_name_size and not name.has('/') and name != "." and name != ".."
+}
+
+// Whether a log may hold this entry.
+pub fn Entry.is_valid(self) -> Bool {
+  match self {
+    :link(name, _) | :unlink(name) => is_name(name)
+    :block(offset, _, length) => offset % page_size == 0 and is_in_one_block(offset, length)
+    :patch(offset, bytes) => bytes.size <= max_patch_size and is_in_one_block(offset, bytes.size)
+    :resize(_) => true
+  }
+}
+
+fn is_in_one_block(offset: Size, length: Size) -> Bool {
+  offset < max_file_size and 1 <= length <= page_size - offset % page_size
+}
+
+// The bytes that an entry takes in a log, if its name or data is this long.
+pub fn stored_size(payload_size: Size) -> Int { header_size + payload_size.round_up(header_size) }
+
+pub fn Entry.size(self) -> Int { stored_size(@payload().size) }
+
+fn Entry.payload(self) -> [u8] {
+  match self {
+    :link(name, _) | :unlink(name) => name.bytes
+    :patch(_, bytes) => bytes
+    :block(_, _, _) | :resize(_) => []
+  }
+}
+
+pub fn Entry.encode(self, edit out: List<u8>) {
+  require @is_valid()
+
+  payload = @payload()
+  start = out.size
+  out.grow_by(@size(), 0)
+  edit stored = out[start..]
+  stored[header_size..header_size + payload.size].copy_from(payload)
+  stored.store_le16(2, u16(payload.size))
+  match self {
+    :link(_, link) => {
+      stored[0] = if link.kind == :file { file_tag } else { directory_tag }
+      stored.store_le32(4, link.home)
+      stored.store_le64(8, link.serial)
+    }
+    :unlink(_) => stored[0] = unlink_tag
+    :block(offset, page, length) => {
+      stored[0] = block_tag
+      stored.store_le16(2, length)
+      stored.store_le32(4, page)
+      stored.store_le64(8, u64(offset))
+    }
+    :patch(offset, _) => {
+      stored[0] = patch_tag
+      stored.store_le64(8, u64(offset))
+    }
+    :resize(size) => {
+      stored[0] = resize_tag
+      stored.store_le64(8, u64(size))
+    }
+  }
+}
+
+// Reads the entry that `bytes` begin with, or returns none if they're damaged.
+pub fn decode(bytes: [u8]) -> Entry? {
+  claim never panics
+  claim if result is some(entry) { entry.is_valid() and entry.size() <= bytes.size }
+
+  if bytes.size < header_size { return none }
+  length = bytes.load_le16(2)
+  page = bytes.load_le32(4)
+  number = bytes.load_le64(8)
+  payload = bytes.slice(header_size, header_size + Int(length))
+  entry: Entry = match bytes[0] {
+    entries.file_tag => :link(try payload?.utf8(), Link { home: page, serial: number, kind: :file })
+    entries.directory_tag =>
+      :link(try payload?.utf8(), Link { home: page, serial: number, kind: :directory })
+    entries.unlink_tag => :unlink(try payload?.utf8())
+    entries.block_tag => :block(try Size.of(number), page, length)
+    entries.patch_tag => :patch(try Size.of(number), try payload)
+    entries.resize_tag => :resize(try Size.of(number))
+    else => return none
+  }
+
+  if entry.is_valid() and entry.size() <= bytes.size { entry } else { none }
+}
