@@ -1,0 +1,66 @@
+import ../memory
+
+with Memory = memory.new(4)
+
+// Returns a file of "aaaaaaaa" in page 1, with "bbbb" and then "cc" patched over it from page 2.
+fn patched_file() -> FileIndex {
+  Memory.store(1, 0, "aaaaaaaaXX")
+  Memory.store(2, 16, "bbbbcc")
+  var index = FileIndex {}, freed = List<Page>()
+  index.set_block(0, 1, 8, edit freed)
+  expect index.add_patch(0, Patch { start: 2, end: 6, page: 2, at: 16 })
+  expect index.add_patch(0, Patch { start: 5, end: 7, page: 2, at: 20 })
+  index
+}
+
+fn FileIndex.text(self, offset: Size, size: Size) -> Text {
+  var bytes = List.filled(size, u8('?'))
+  @read(offset, edit bytes)
+  bytes.replace([0], "_").utf8_lossy()
+}
+
+test "newer patches lie over older ones" {
+  index = patched_file()
+  expect index.size == 8 and index.text(0, 10) == "aabbbcca__"
+  expect index.text(3, 3) == "bbc"
+  expect index.text(page_size - 1, 2) == "__"
+}
+
+test "bytes that were cut off don't come back when the file grows" {
+  var index = patched_file(), freed = List<Page>()
+  index.resize(4, edit freed)
+  index.resize(10, edit freed)
+  expect index.text(0, 10) == "aabb______" and freed.is_empty()
+}
+
+test "a page is freed when it's replaced or cut off, and not when it's extended" {
+  var index = FileIndex {}, freed = List<Page>()
+  offset = each(page_size, 1 << 50)
+  index.set_block(offset, 1, 8, edit freed)
+  index.set_block(offset, 1, 9, edit freed)
+  index.set_block(offset, 2, 9, edit freed)
+  expect freed == [1]
+  index.resize(0, edit freed)
+  expect freed == [1, 2] and index.log_bytes() == 0
+}
+
+test "a patch that's covered by a newer one is dead" {
+  var index = patched_file()
+  expect index.log_bytes() == 16 + 32 + 32 + 16
+  expect index.add_patch(0, Patch { start: 2, end: 7, page: 2, at: 16 })
+  expect index.log_bytes() == 16 + 32 + 16
+}
+
+test "small writes go in the log, appends in the block's page, and the rest in a new page" {
+  var index = FileIndex {}, freed = List<Page>()
+  expect index.placement(0, 0, max_patch_size) == :in_log
+  expect index.placement(0, 0, max_patch_size + 1) == :new_page(max_patch_size + 1)
+  index.set_block(0, 1, 2000, edit freed)
+  expect index.placement(0, 2000, 4000) == :after_end_of(1)
+  for n in 0..max_patches {
+    expect index.placement(0, n, n + 1) == :in_log
+    expect index.add_patch(0, Patch { start: u16(n), end: u16(n + 1), page: 2, at: 16 })
+  }
+
+  expect index.placement(0, 100, 101) == :new_page(2000)
+}
