@@ -1,0 +1,137 @@
+// A log is a chain of pages that begins at its owner's home page. The first word of that page is
+// the end marker, and nothing past the marker counts. Every other page begins with this header:
+//
+//     byte 0                           8       12                  16
+//          where the page before ends  home    place in the chain
+//
+// The links point backward, so the marker alone says what the log is. Storing that one word can add
+// any number of entries and pages, or swap the whole chain for another.
+
+import ../memory { Memory, page_size, word_size }
+import ./entries { Entry, Page, header_size }
+
+pub const first_entry_at = 16
+
+// Stores bytes and waits until they're safe. All of the file system's writes go through here.
+pub fn persist(page: Page, at: Int, bytes: [u8]) {
+  claim after Memory.store(stored_page, stored_at, stored) returned _ {
+    Memory.flush(stored_page, stored_at, stored.size) returned _
+  }
+
+  Memory.store(page, at, bytes)
+  Memory.flush(page, at, bytes.size)
+}
+
+// One word, so that it changes whole.
+pub fn persist_word(page: Page, at: Int, word: u64) {
+  require at % word_size == 0
+
+  persist(page, at, word.le_bytes())
+}
+
+pub fn load_word(page: Page, at: Int) -> u64 {
+  var bytes = [u8(0); word_size]
+  Memory.load(page, at, edit bytes)
+  bytes.load_le64(0)
+}
+
+pub data Position { page: Page, at: u32 }
+
+pub fn Position.word(self) -> u64 { (u64(@page) << 32) | u64(@at) }
+
+pub fn Position.of_word(word: u64) -> Position {
+  claim result.word() == word
+
+  Position { page: u32(word >> 32), at: u32.wrap(word) }
+}
+
+// This is the commit.
+pub fn set_marker(home: Page, end: Position) { persist_word(home, 0, end.word()) }
+
+// Entries that lie together in one page. If `at` is 0, `bytes` begin with the page's header.
+pub data Run { page: Page, at: Int, bytes: List<u8> }
+
+// What's known of a log without reading it. `pages` leaves out the home page.
+pub type Log {
+  pub readonly home: Page,
+  pub readonly end: Position,
+  pub readonly pages: List<Page> = [],
+  pub readonly entry_bytes: Int = 0,
+}
+
+pub fn Log.empty(home: Page) -> Log {
+  Log { home, end: Position { page: home, at: first_entry_at } }
+}
+
+// Takes note of a run that has been committed.
+pub fn Log.extend(edit self, run: Run) {
+  if run.at == 0 { @pages.push(run.page) }
+  @end = Position { page: run.page, at: u32(run.at + run.bytes.size) }
+  @entry_bytes += @end.at - max(run.at, first_entry_at)
+}
+
+// Entries that are to follow a log's end.
+pub type Draft {
+  pub readonly home: Page,
+  pub readonly end: Position,
+  pub readonly runs: List<Run> = [],
+  chain_size: Int,
+  room: Int,  // What's left of the last page.
+}
+
+pub fn Log.draft(self) -> Draft {
+  Draft { home: @home, end: @end, chain_size: @pages.size, room: page_size - Int(@end.at) }
+}
+
+// Adds an entry, with a page from `new_page` if it doesn't fit in the last one.
+pub fn Draft.add<E>(edit self, entry: Entry, new_page: fn() -> Page fails E) fails E {
+  size = entry.size()
+  if size > @room { @begin_page(new_page()) }
+  if @runs.is_empty() { @runs.push(Run { page: @end.page, at: @end.at, bytes: [] }) }
+  entry.encode(edit @runs[@runs.size - 1].bytes)
+  @end.at += u32(size)
+  @room -= size
+}
+
+fn Draft.begin_page(edit self, page: Page) {
+  @chain_size += 1
+  var header = List<u8>()
+  header.put_le64(@end.word())
+  header.put_le32(@home)
+  header.put_le32(u32(@chain_size))
+  @runs.push(Run { page, at: 0, bytes: header })
+  @end = Position { page, at: first_entry_at }
+  @room = page_size - first_entry_at
+}
+
+// Makes the entries safe. They still don't count until the marker is moved to `end`.
+pub fn Draft.stage(self) {
+  for run in @runs { persist(run.page, run.at, run.bytes) }
+}
+
+// Returns what a log has committed, oldest first, or none if its chain is damaged. Each page names
+// its owner and its place, so a chain that loops or strays into another is refused at once.
+pub fn read(home: Page, page_count: Int) -> List<Run>? {
+  var runs = List<Run>(), end = Position.of_word(load_word(home, 0)), place: Int? = none
+  while end.page != home {
+    if end.page >= page_count { return none }
+    run = try read_run(end, 0)
+    found = Int(run.bytes.load_le32(12))
+    if run.bytes.load_le32(8) != home or (place is not none and place != found) { return none }
+    place = found - 1
+    end = Position.of_word(run.bytes.load_le64(0))
+    runs.push(run)
+  }
+
+  if place is not none and place != 0 { return none }
+  runs.push(try read_run(end, first_entry_at))
+  runs.reverse()
+  runs
+}
+
+fn read_run(end: Position, from: Int) -> Run? {
+  if not (first_entry_at <= end.at <= page_size) or end.at % header_size != 0 { return none }
+  var bytes = List.filled(end.at - from, u8(0))
+  Memory.load(end.page, from, edit bytes)
+  Run { page: end.page, at: from, bytes }
+}
