@@ -14,6 +14,8 @@ pub type FileIndex {
   block_log_bytes: Int = 0,  // The total of the blocks' `log_bytes`.
 }
 
+pub fn FileIndex.new() -> FileIndex { FileIndex {} }
+
 // The first `length` bytes of `page` and then zeros, with the patches laid over them, oldest first.
 // If `length` is 0, there's no page.
 type Block { page: Page = 0, length: u16 = 0, patches: List<Patch> = [] }

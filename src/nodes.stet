@@ -1,0 +1,111 @@
+// A node is a file or a directory: its log, and the index of what that log describes. The index
+// only changes by `replay`, both after a commit and at startup, so the two can't come to differ.
+
+import ../memory { page_size }
+import ./blocks { FileIndex, Patch }
+import ./entries { Entry, Link, Page, stored_size }
+import ./logs { Log, Run, first_entry_at }
+
+pub type Node { pub readonly link: Link, pub readonly log: Log, content: Content }
+
+type Content = file(FileIndex) | directory(Directory)
+
+// `log_bytes` is the size of the shortest log that describes these names.
+pub type Directory { pub readonly names: Map<Text, Link> = Map(), log_bytes: Int = 0 }
+
+pub fn Node.empty(link: Link) -> Node {
+  content: Content = match link.kind {
+    :file => :file(FileIndex())
+    :directory => :directory(Directory {})
+  }
+
+  Node { link, log: Log.empty(link.home), content }
+}
+
+// Rebuilds a node from its log, or returns none if that's damaged.
+pub fn recover(link: Link, page_count: Int) -> Node? {
+  var node = Node.empty(link), freed = List<Page>()
+  for run in try logs.read(link.home, page_count) {
+    if not node.replay(run, edit freed) { return none }
+    freed.clear()
+  }
+
+  node
+}
+
+pub fn Node.file(self) -> read FileIndex {
+  :file(index) = @content else panic("the caller checked the link's kind")
+  index
+}
+
+pub fn Node.directory(self) -> read Directory {
+  :directory(directory) = @content else panic("the caller checked the link's kind")
+  directory
+}
+
+// Adds every page that the node uses.
+pub fn Node.add_pages(self, edit pages: List<Page>) {
+  pages.push(@link.home)
+  pages.extend(@log.pages)
+  if @content is :file(index) { index.add_data_pages(edit pages) }
+}
+
+// Applies a committed run, and adds the data pages that it frees to `freed`. Returns false if the
+// run is damaged.
+pub fn Node.replay(edit self, run: Run, edit freed: List<Page>) -> Bool {
+  var at = max(run.at, first_entry_at)
+  while at < run.at + run.bytes.size {
+    entry = entries.decode(run.bytes[at - run.at..]) else return false
+    fits = match edit @content {
+      :file(index) => apply_to_file(edit index, entry, run.page, at, edit freed)
+      :directory(directory) => directory.apply(entry)
+    }
+
+    if not fits { return false }
+    at += entry.size()
+  }
+
+  @log.extend(run)
+  true
+}
+
+// The entry itself is stored at `at` in `page`.
+fn apply_to_file(
+  edit index: FileIndex,
+  entry: Entry,
+  page: Page,
+  at: Int,
+  edit freed: List<Page>,
+) -> Bool {
+  match entry {
+    :block(offset, data_page, length) => index.set_block(offset, data_page, length, edit freed)
+    :resize(size) => index.resize(size, edit freed)
+    :patch(offset, bytes) => {
+      start = offset % page_size
+      patch = Patch {
+        start: u16(start),
+        end: u16(start + bytes.size),
+        page,
+        at: u16(at + entries.header_size),
+      }
+
+      return index.add_patch(offset - start, patch)
+    }
+    :link(_, _) | :unlink(_) => return false
+  }
+
+  true
+}
+
+fn Directory.apply(edit self, entry: Entry) -> Bool {
+  match entry {
+    :link(name, link) => if @names.put(name, link) is none { @log_bytes += stored_size(name.size) }
+    :unlink(name) => {
+      if @names.swap_remove(name) is none { return false }
+      @log_bytes -= stored_size(name.size)
+    }
+    :block(_, _, _) | :patch(_, _) | :resize(_) => return false
+  }
+
+  true
+}
