@@ -43,9 +43,8 @@ pub fn Node.directory(self) -> read Directory {
   directory
 }
 
-// Adds every page that the node uses.
+// Adds the pages that the node uses, apart from its home.
 pub fn Node.add_pages(self, edit pages: List<Page>) {
-  pages.push(@link.home)
   pages.extend(@log.pages)
   if @content is :file(index) { index.add_data_pages(edit pages) }
 }

@@ -27,7 +27,7 @@ test "a file's patches are read from its log" {
   var bytes = [u8(0); 12], pages = List<Page>()
   node.file().read(0, edit bytes)
   node.add_pages(edit pages)
-  expect bytes.utf8() == "hello there!" and node.file().size == 12 and pages == [1, 3]
+  expect bytes.utf8() == "hello there!" and node.file().size == 12 and pages == [3]
 }
 
 test "an entry that makes no sense in its log is damage" {
