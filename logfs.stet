@@ -10,15 +10,22 @@
 
 pub module
 
-part src/shards, src/space, src/mounting
+part src/shards, src/space, src/mounting, src/changes, src/directories
 
 import tasks
 import ./memory { Memory }
-import ./src/entries { Link, Page }
-import ./src/logs { load_word, persist_word }
+import ./src/entries { Entry, Link, Page, is_name }
+import ./src/logs { Draft, Run, load_word, persist_word }
 import ./src/nodes { Node }
 
+pub type Kind = entries.Kind
+
 pub table Problem | message: Str {
+  bad_path        | "that path isn't allowed"
+  missing         | "there's no such file or directory"
+  exists          | "that name is taken"
+  not_a_directory | "that isn't a directory"
+  canceled        | "the task was canceled while it waited for another thread"
   no_space        | "the memory is full"
   not_formatted   | "the memory doesn't hold a file system"
   damaged         | "the file system is damaged"

@@ -36,7 +36,7 @@ pub fn mount() -> List<Shard> fails Problem uses Memory, tasks {
   if load_word(0, page_count_at) != u64(page_count) { fail :damaged }
 
   next_serial = load_word(0, next_serial_at)
-  var shards = List.filled_by(shard_count, _ => Shard { next_serial })
+  var shards = List.filled_by(shard_count, _ => Shard { next_serial, released: tasks.Notify.new() })
   var is_used = List.filled(page_count, false)
   is_used[0] = true
   recover_tree(edit shards, edit is_used)

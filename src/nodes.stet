@@ -4,7 +4,7 @@
 import ../memory { page_size }
 import ./blocks { FileIndex, Patch }
 import ./entries { Entry, Link, Page, stored_size }
-import ./logs { Log, Run, first_entry_at }
+import ./logs { Draft, Log, Run, first_entry_at }
 
 pub type Node { pub readonly link: Link, pub readonly log: Log, content: Content }
 
@@ -33,6 +33,20 @@ pub fn recover(link: Link, page_count: Int) -> Node? {
   node
 }
 
+// The node whose whole log is `draft`.
+pub fn from_draft(link: Link, draft: Draft) -> Node {
+  var node = Node.empty(link), freed = List<Page>()
+  node.apply(draft.runs, edit freed)
+  node
+}
+
+// Replays runs that this volume has just written.
+pub fn Node.apply(edit self, runs: [Run], edit freed: List<Page>) {
+  for run in runs {
+    if not @replay(run, edit freed) { panic("a change only writes sound entries") }
+  }
+}
+
 pub fn Node.file(self) -> read FileIndex {
   :file(index) = @content else panic("the caller checked the link's kind")
   index
@@ -51,7 +65,7 @@ pub fn Node.add_pages(self, edit pages: List<Page>) {
 
 // Applies a committed run, and adds the data pages that it frees to `freed`. Returns false if the
 // run is damaged.
-pub fn Node.replay(edit self, run: Run, edit freed: List<Page>) -> Bool {
+fn Node.replay(edit self, run: Run, edit freed: List<Page>) -> Bool {
   var at = max(run.at, first_entry_at)
   while at < run.at + run.bytes.size {
     entry = entries.decode(run.bytes[at - run.at..]) else return false

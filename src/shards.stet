@@ -14,17 +14,43 @@ pub port Volume {
   internal take_pages(shard: Int, count: Size, keep: Size) -> List<Page>?
   internal give_pages(shard: Int, pages: [Page])
 
+  internal new_serial(home: Int) -> u64
   internal install(home: Int, take node: Frozen<Node>)
+
+  // These two never wait for a change that's under way. They see the directory as it was before.
+  internal lookup(home: Int, directory: Link, name: Str) readonly -> Link?
+  internal names(home: Int, directory: Link) readonly -> List<Text>?
+
+  internal try_hold(home: Int, link: Link) -> Attempt
+  internal release(home: Int)
+
+  // Updates a held node's index with what its log has committed, and releases it.
+  internal apply(home: Int, runs: [Run])
 }
 
 pub locked type Shard {
   slots: Map<Page, Slot> = Map(),
   free: List<Page> = [],
   next_serial: u64,
+  released: tasks.Notify,
   padding: [u8; 128] = [0; 128],  // Keeps neighboring shards' locks out of one cache line.
 }
 
-type Slot { node: Frozen<Node> }
+type Slot { node: Frozen<Node>, is_held: Bool = false, has_waiters: Bool = false }
+
+// Careful: drop a held node before `apply`, or that has to copy its whole index.
+type Attempt = held(Frozen<Node>) | busy(tasks.Notify) | missing
+
+// Returns none if the node has been removed, even if another now has its home.
+fn slot_of(slots: Map<Page, Slot>, link: Link) -> edit Slot? {
+  edit slot = try slots.get(link.home)
+  if slot.node.link == link { slot } else { none }
+}
+
+fn Slot.release(edit self, released: tasks.Notify) {
+  @is_held = false
+  if replace(edit @has_waiters, false) { released.wake_all() }
+}
 
 pub Shard is Volume {
   fn free_count(self, _shard: Int) -> Size { @free.size }
@@ -36,5 +62,34 @@ pub Shard is Volume {
 
   fn give_pages(edit self, _shard: Int, pages: [Page]) { @free.extend(pages) }
 
+  fn new_serial(edit self, _home: Int) -> u64 { replace(edit @next_serial, @next_serial +% 1) }
+
   fn install(edit self, home: Int, take node: Frozen<Node>) { @slots[Page(home)] = Slot { node } }
+
+  fn lookup(self, _home: Int, directory: Link, name: Str) -> Link? {
+    (try slot_of(@slots, directory)).node.directory().names.get(name)
+  }
+
+  fn names(self, _home: Int, directory: Link) -> List<Text>? {
+    (try slot_of(@slots, directory)).node.directory().names.keys()
+  }
+
+  fn try_hold(edit self, _home: Int, link: Link) -> Attempt {
+    edit slot = slot_of(edit @slots, link) else return :missing
+    if slot.is_held {
+      slot.has_waiters = true
+      return :busy(@released)
+    }
+
+    slot.is_held = true
+    :held(slot.node)
+  }
+
+  fn release(edit self, home: Int) uses tasks { @slots[Page(home)].release(@released) }
+
+  fn apply(edit self, home: Int, runs: [Run]) uses tasks {
+    edit slot = @slots[Page(home)]
+    slot.node.edit_value(node => node.apply(runs, edit @free))
+    slot.release(@released)
+  }
 }

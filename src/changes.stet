@@ -1,0 +1,86 @@
+// Every change takes the same steps. It holds the nodes that it's about, and writes only to memory
+// that nothing uses. It then commits with one word, and only after that do other threads see it or
+// get the pages that it frees. So nobody ever acts on something that a crash could take back.
+
+part of logfs
+
+// Waits until no other thread is changing a node, and keeps them from doing so until it's released.
+fn hold(link: Link) -> Frozen<Node> fails Problem {
+  match Volume.try_hold(link.home, link) {
+    :held(node) => node
+    :missing => fail :missing
+    :busy(released) => wait_to_hold(link, released)
+  }
+}
+
+fn wait_to_hold(link: Link, released: tasks.Notify) -> Frozen<Node> fails Problem {
+  outcome = released.wait_for_item(() => match Volume.try_hold(link.home, link) {
+    :held(node) => node
+    :missing => fail Problem.missing
+    :busy(_) => none
+  })
+
+  :ok(node) = outcome else fail :canceled
+  node
+}
+
+type Change {
+  held: List<Page> = [],
+  taken: List<Page> = [],  // These go back if the change fails.
+  drafts: List<Draft> = [],
+  created: Frozen<Node>? = none,
+}
+
+// Has `prepare` describe a change, and commits that unless it fails.
+fn transact<R: Owned>(prepare: fn(edit Change) -> R fails Problem) -> R fails Problem {
+  var change = Change {}
+  result = prepare(edit change) catch problem {
+    change.abort()
+    fail problem
+  }
+
+  change.commit()
+  result
+}
+
+fn Change.hold(edit self, link: Link) -> Frozen<Node> fails Problem {
+  node = hold(link)
+  @held.push(link.home)
+  node
+}
+
+fn Change.take_pages(edit self, shard: Int, count: Size) -> List<Page> fails Problem {
+  pages = allocate(shard, count, reserved_pages) else fail :no_space
+  @taken.extend(pages)
+  pages
+}
+
+fn Change.add(edit self, edit draft: Draft, entry: Entry) fails Problem {
+  home = draft.home
+  draft.add(entry, () => @take_pages(home, 1)[0])
+}
+
+// Plans to add entries to the log of a node that's held.
+fn Change.append(edit self, node: Node, entries: [Entry]) fails Problem {
+  var draft = node.log.draft()
+  for entry in entries { @add(edit draft, entry) }
+  @drafts.push(draft)
+}
+
+fn Change.abort(take self) {
+  if @taken.first() is some(page) { Volume.give_pages(page, @taken) }
+  for home in @held { Volume.release(home) }
+}
+
+fn Change.commit(take self) {
+  for draft in @drafts {
+    draft.stage()
+    logs.set_marker(draft.home, draft.end)
+  }
+
+  if @created is some(node) { Volume.install(node.link.home, node) }
+  for draft in @drafts { Volume.apply(draft.home, draft.runs) }
+  for home in @held {
+    if not @drafts.any(draft => draft.home == home) { Volume.release(home) }
+  }
+}

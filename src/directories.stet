@@ -1,0 +1,78 @@
+// Paths, and the operations on directories.
+
+part of logfs
+
+// Makes an empty directory. Its parent has to exist.
+pub fn make_directory(path: Str) fails Problem uses Memory, Volume, tasks {
+  _ = create_node(path, :directory, (_, _) => {})
+}
+
+// The names in a directory, sorted by their bytes.
+pub fn list(path: Str) -> List<Text> fails Problem uses Volume {
+  check_path(path)
+  directory = find_directory(path)
+  names = Volume.names(directory.home, directory) else fail :missing
+  names.sorted()
+}
+
+// Whether `path` is a file or a directory, or none if there's nothing there.
+pub fn kind_of(path: Str) -> Kind? fails Problem uses Volume {
+  check_path(path)
+  link = find(path) catch :missing { return none }
+  link.kind
+}
+
+fn check_path(path: Str) fails Problem {
+  if not path.split('/').all(name => name.is_empty() or is_name(name)) { fail :bad_path }
+}
+
+// Checks a path, and splits it into its directory's path and its last name. The root has neither.
+fn split_path(path: Str) -> (Str, Str) fails Problem {
+  check_path(path)
+  (before, after) = path.trim_end_chars("/").cut_last('/')
+  if after is some(name) { return (before, name) }
+  if before.is_empty() { fail :bad_path }
+  ("", before)
+}
+
+// Follows a path one name at a time, without holding anything.
+fn find(path: Str) -> Link fails Problem {
+  var link = root
+  for name in path.split('/') {
+    if name.is_empty() { continue }
+    if link.kind != :directory { fail :not_a_directory }
+    link = Volume.lookup(link.home, link, name) else fail :missing
+  }
+
+  link
+}
+
+fn find_directory(path: Str) -> Link fails Problem {
+  link = find(path)
+  if link.kind != :directory { fail :not_a_directory }
+  link
+}
+
+// Makes a node, whose first entries `fill` may add. That needs no journal, since nothing leads to
+// the new log until the directory commits its name.
+fn create_node(path: Str, kind: Kind, fill: fn(edit Change, edit Draft) fails Problem) -> Link
+    fails Problem {
+  (parent_path, name) = split_path(path)
+  parent_link = find_directory(parent_path)
+  transact(change => {
+    parent = change.hold(parent_link)
+    if parent.directory().names.has(name) { fail :exists }
+
+    // This deals a directory's files out among the shards, and so among the locks.
+    home = change.take_pages(parent_link.home + parent.directory().names.size, 1)[0]
+    link = Link { home, serial: Volume.new_serial(home), kind }
+    var draft = logs.Log.empty(home).draft()
+    fill(edit change, edit draft)
+    change.append(parent, [:link(name, link)])
+
+    draft.stage()
+    logs.set_marker(home, draft.end)
+    change.created = Frozen.of(nodes.from_draft(link, draft))
+    link
+  })
+}
