@@ -10,12 +10,13 @@
 
 pub module
 
-part src/shards, src/space, src/mounting, src/changes, src/directories
+part src/shards, src/space, src/mounting, src/changes, src/directories, src/files
 
 import tasks
-import ./memory { Memory }
-import ./src/entries { Entry, Link, Page, is_name }
-import ./src/logs { Draft, Run, load_word, persist_word }
+import ./memory { Memory, page_size }
+import ./src/blocks { FileIndex, each_part }
+import ./src/entries { Entry, Link, Page, is_name, max_file_size }
+import ./src/logs { Draft, Run, load_word, persist, persist_word }
 import ./src/nodes { Node }
 
 pub type Kind = entries.Kind
@@ -25,6 +26,8 @@ pub table Problem | message: Str {
   missing         | "there's no such file or directory"
   exists          | "that name is taken"
   not_a_directory | "that isn't a directory"
+  is_a_directory  | "that's a directory"
+  too_large       | "a file can't be larger than 2^56 bytes"
   canceled        | "the task was canceled while it waited for another thread"
   no_space        | "the memory is full"
   not_formatted   | "the memory doesn't hold a file system"

@@ -4,17 +4,18 @@
 
 part of logfs
 
-// Waits until no other thread is changing a node, and keeps them from doing so until it's released.
-fn hold(link: Link) -> Frozen<Node> fails Problem {
-  match Volume.try_hold(link.home, link) {
+// Waits for a turn at a node. No other thread can change it until it's released.
+fn hold(link: Link, purpose: Purpose) -> Frozen<Node> fails Problem {
+  match Volume.try_hold(link.home, link, purpose) {
     :held(node) => node
     :missing => fail :missing
-    :busy(released) => wait_to_hold(link, released)
+    :busy(released) => wait_to_hold(link, purpose, released)
   }
 }
 
-fn wait_to_hold(link: Link, released: tasks.Notify) -> Frozen<Node> fails Problem {
-  outcome = released.wait_for_item(() => match Volume.try_hold(link.home, link) {
+fn wait_to_hold(link: Link, purpose: Purpose, released: tasks.Notify) -> Frozen<Node>
+    fails Problem {
+  outcome = released.wait_for_item(() => match Volume.try_hold(link.home, link, purpose) {
     :held(node) => node
     :missing => fail Problem.missing
     :busy(_) => none
@@ -22,6 +23,20 @@ fn wait_to_hold(link: Link, released: tasks.Notify) -> Frozen<Node> fails Proble
 
   :ok(node) = outcome else fail :canceled
   node
+}
+
+// Calls `look` while no thread can change the node, or reuse its pages.
+fn inspect<R: Owned>(link: Link, look: fn(Node) -> R fails Problem) -> R fails Problem {
+  node = hold(link, :reading)
+  result = look(node) catch problem {
+    _ = take node
+    Volume.release(link.home)
+    fail problem
+  }
+
+  _ = take node
+  Volume.release(link.home)
+  result
 }
 
 type Change {
@@ -44,7 +59,7 @@ fn transact<R: Owned>(prepare: fn(edit Change) -> R fails Problem) -> R fails Pr
 }
 
 fn Change.hold(edit self, link: Link) -> Frozen<Node> fails Problem {
-  node = hold(link)
+  node = hold(link, :changing)
   @held.push(link.home)
   node
 }
@@ -64,7 +79,11 @@ fn Change.add(edit self, edit draft: Draft, entry: Entry) fails Problem {
 fn Change.append(edit self, node: Node, entries: [Entry]) fails Problem {
   var draft = node.log.draft()
   for entry in entries { @add(edit draft, entry) }
-  @drafts.push(draft)
+  @submit(draft)
+}
+
+fn Change.submit(edit self, take draft: Draft) {
+  if not draft.runs.is_empty() { @drafts.push(draft) }
 }
 
 fn Change.abort(take self) {

@@ -21,7 +21,7 @@ pub port Volume {
   internal lookup(home: Int, directory: Link, name: Str) readonly -> Link?
   internal names(home: Int, directory: Link) readonly -> List<Text>?
 
-  internal try_hold(home: Int, link: Link) -> Attempt
+  internal try_hold(home: Int, link: Link, purpose: Purpose) -> Attempt
   internal release(home: Int)
 
   // Updates a held node's index with what its log has committed, and releases it.
@@ -36,7 +36,15 @@ pub locked type Shard {
   padding: [u8; 128] = [0; 128],  // Keeps neighboring shards' locks out of one cache line.
 }
 
-type Slot { node: Frozen<Node>, is_held: Bool = false, has_waiters: Bool = false }
+// A node is held by one thread that changes it, or by any number that read it.
+type Purpose = reading | changing
+
+type Slot {
+  node: Frozen<Node>,
+  holders: Size = 0,
+  purpose: Purpose = :reading,
+  has_waiters: Bool = false,
+}
 
 // Careful: drop a held node before `apply`, or that has to copy its whole index.
 type Attempt = held(Frozen<Node>) | busy(tasks.Notify) | missing
@@ -47,9 +55,17 @@ fn slot_of(slots: Map<Page, Slot>, link: Link) -> edit Slot? {
   if slot.node.link == link { slot } else { none }
 }
 
+// New readers don't join the old ones once somebody is waiting, or a change might never get its
+// turn.
+fn Slot.admits(self, purpose: Purpose) -> Bool {
+  claim if result and @holders > 0 { purpose == :reading and @purpose == :reading }
+
+  @holders == 0 or (purpose == :reading and @purpose == :reading and not @has_waiters)
+}
+
 fn Slot.release(edit self, released: tasks.Notify) {
-  @is_held = false
-  if replace(edit @has_waiters, false) { released.wake_all() }
+  @holders -= 1
+  if @holders == 0 and replace(edit @has_waiters, false) { released.wake_all() }
 }
 
 pub Shard is Volume {
@@ -74,14 +90,15 @@ pub Shard is Volume {
     (try slot_of(@slots, directory)).node.directory().names.keys()
   }
 
-  fn try_hold(edit self, _home: Int, link: Link) -> Attempt {
+  fn try_hold(edit self, _home: Int, link: Link, purpose: Purpose) -> Attempt {
     edit slot = slot_of(edit @slots, link) else return :missing
-    if slot.is_held {
+    if not slot.admits(purpose) {
       slot.has_waiters = true
       return :busy(@released)
     }
 
-    slot.is_held = true
+    slot.holders += 1
+    slot.purpose = purpose
     :held(slot.node)
   }
 

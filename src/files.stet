@@ -1,0 +1,159 @@
+// The operations on files.
+
+part of logfs
+
+// Refers to a file wherever it's renamed, on any thread and in later mounts of the same memory. It
+// needn't be closed. Once the file is removed, its methods fail with `:missing`.
+pub type File { link: Link }
+
+pub File is Equal
+
+// Makes a file, which appears with all of its contents or not at all.
+pub fn create(path: Str, contents: [u8] = []) -> ignorable File fails Problem
+    uses Memory, Volume, tasks {
+  link = create_node(path, :file, (change, draft) => {
+    change.write(edit draft, FileIndex(), 0, contents)
+  })
+
+  File { link }
+}
+
+pub fn open(path: Str) -> File fails Problem uses Volume {
+  (parent_path, name) = split_path(path)
+  File { link: find_file(find_directory(parent_path), name) else fail :missing }
+}
+
+// Replaces a file's contents, or makes the file. There has to be room for both versions at once.
+pub fn save(path: Str, contents: [u8]) fails Problem uses Memory, Volume, tasks {
+  (parent_path, name) = split_path(path)
+
+  // This only goes round again if another thread has just changed what the name means.
+  loop {
+    parent = find_directory(parent_path)
+    link = find_file(parent, name) else {
+      create(path, contents) catch :exists { continue }
+      return
+    }
+
+    transact(change => {
+      node = change.hold(link)
+      check_still_named(parent, name, link)
+      var draft = node.log.draft()
+      if node.file().size > 0 { change.add(edit draft, :resize(0)) }
+      change.write(edit draft, FileIndex(), 0, contents)
+      change.submit(draft)
+    }) catch :missing {
+      continue
+    }
+
+    return
+  }
+}
+
+// Returns all of a file.
+pub fn load(path: Str) -> List<u8> fails Problem uses Memory, Volume, tasks {
+  (parent_path, name) = split_path(path)
+  loop {
+    parent = find_directory(parent_path)
+    link = find_file(parent, name) else fail :missing
+    return inspect(link, node => {
+      check_still_named(parent, name, link)
+      var contents = List.filled(node.file().size, u8(0))
+      node.file().read(0, edit contents)
+      contents
+    }) catch :missing {
+      continue
+    }
+  }
+}
+
+fn find_file(parent: Link, name: Str) -> Link? fails Problem {
+  link = try Volume.lookup(parent.home, parent, name)
+  if link.kind != :file { fail :is_a_directory }
+  link
+}
+
+// A file can't lose its name while it's held, but it may have done so while we waited for it.
+fn check_still_named(parent: Link, name: Str, link: Link) fails Problem {
+  if Volume.lookup(parent.home, parent, name) != link { fail :missing }
+}
+
+pub fn File.size(self) -> Size fails Problem uses Volume, tasks {
+  inspect(@link, node => node.file().size)
+}
+
+// Reads from `offset` until `into` is full or the file ends, and returns how many bytes that was.
+pub fn File.read(self, offset: Size, edit into: [u8]) -> Size fails Problem
+    uses Memory, Volume, tasks {
+  inspect(@link, node => {
+    count = (node.file().size - offset).clamp(0, into.size)
+    node.file().read(offset, edit into[..count])
+    count
+  })
+}
+
+// Writes all of `bytes` or none. Any gap after the old end reads as zeros, and takes no space.
+pub fn File.write(self, offset: Size, bytes: [u8]) fails Problem uses Memory, Volume, tasks {
+  transact(change => change.write_to(change.hold(@link), offset, bytes))
+}
+
+// Writes at the end of the file, and returns where that was.
+pub fn File.append(self, bytes: [u8]) -> ignorable Size fails Problem uses Memory, Volume, tasks {
+  transact(change => {
+    node = change.hold(@link)
+    change.write_to(node, node.file().size, bytes)
+    node.file().size
+  })
+}
+
+// Cuts the file short, or extends it with zeros.
+pub fn File.resize(self, size: Size) fails Problem uses Memory, Volume, tasks {
+  transact(change => {
+    node = change.hold(@link)
+    if size != node.file().size { change.append(node, [:resize(size)]) }
+  })
+}
+
+fn Change.write_to(edit self, node: Node, offset: Size, bytes: [u8]) fails Problem {
+  var draft = node.log.draft()
+  @write(edit draft, node.file(), offset, bytes)
+  @submit(draft)
+}
+
+// Stores `bytes` where they disturb nothing in `index`, and adds the entries that will point to
+// them.
+fn Change.write(edit self, edit draft: Draft, index: FileIndex, offset: Size, bytes: [u8])
+    fails Problem {
+  if bytes.size > max_file_size - offset { fail :too_large }
+
+  // Taking the pages together means that a write that's too large for the memory fails at once.
+  var page_count = 0
+  each_part(offset, bytes.size, (block, start, end) => {
+    if index.placement(block, start, end) is :new_page(_) { page_count += 1 }
+  })
+
+  var pages = if page_count > 0 { @take_pages(draft.home, page_count) } else { [] }
+  each_part(offset, bytes.size, (block, start, end) => {
+    part = bytes[block + start - offset..block + end - offset]
+    match index.placement(block, start, end) {
+      :in_log => @add(edit draft, :patch(block + start, part))
+      :after_end_of(page) => {
+        persist(page, start, part)
+        @add(edit draft, :block(block, page, u16(end)))
+      }
+      :new_page(length) => {
+        page = pages.pop() else panic("the pages were counted")
+        if part.size == length {
+          persist(page, 0, part)
+        } else {
+          var merged = [u8(0); page_size]
+          index.read(block, edit merged[..length])
+          merged[start..end].copy_from(part)
+          persist(page, 0, merged[..length])
+        }
+
+        @add(edit draft, :block(block, page, u16(length)))
+      }
+    }
+  })
+}

@@ -1,0 +1,79 @@
+import logfs { Volume }
+import logfs/memory { Memory, page_size }
+
+with Memory = memory.new(64)
+
+fn text_of(path: Str) -> Text { logfs.load(path).replace([0], "_").utf8_lossy() }
+
+test "a file can be written, extended and cut, and is there at the next mount" {
+  logfs.format()
+  file = with Volume = logfs.mount() {
+    file = logfs.create("/greeting", "hello world")
+    file.write(6, "there")
+    file.resize(8)
+    file.write(10, "!")
+    expect file.append("?") == 11
+    file
+  }
+
+  with Volume = logfs.mount() {
+    expect text_of("/greeting") == "hello th__!?" and logfs.open("/greeting") == file
+    var bytes = [u8('.'); 4]
+    expect file.read(10, edit bytes) == 2 and bytes.utf8() == "!?.."
+    expect file.read(99, edit bytes) == 0
+  }
+}
+
+test "saving makes a file or replaces it, and a small one takes one page" {
+  logfs.format()
+  with Volume = logfs.mount() {
+    free = logfs.free_pages()
+    for contents in ["long ".repeat(5000), "", "short"] {
+      logfs.save("/note", contents)
+      expect text_of("/note") == contents
+    }
+
+    expect logfs.free_pages() == free - 1
+  }
+}
+
+test "files and directories aren't mistaken for each other" {
+  logfs.format()
+  with Volume = logfs.mount() {
+    logfs.make_directory("/d")
+    logfs.create("/f")
+    expect logfs.save("/d", "x") fails :is_a_directory
+    expect logfs.load("/d") fails :is_a_directory
+    expect logfs.list("/f") fails :not_a_directory
+    expect logfs.save("/f/g", "x") fails :not_a_directory
+    expect logfs.save("/e/g", "x") fails :missing
+    expect logfs.create("/f") fails :exists
+  }
+}
+
+test "a file can reach 2^56 bytes, and its holes take no space" {
+  logfs.format()
+  with Volume = logfs.mount() {
+    file = logfs.create("/sparse")
+    file.write((1 << 56) - 3, "end")
+    expect file.append("!") fails :too_large
+  }
+
+  with Volume = logfs.mount() {
+    var bytes = [u8('.'); 5]
+    expect logfs.open("/sparse").read((1 << 56) - 4, edit bytes) == 4
+    expect bytes == [0, 'e', 'n', 'd', '.'] and logfs.free_pages() == 53
+  }
+}
+
+test "one file can fill the memory, and a write that doesn't fit changes nothing" {
+  logfs.format()
+  with Volume = logfs.mount() {
+    file = logfs.create("/big", "start")
+    size = logfs.free_pages() * page_size
+    expect file.write(0, "x".repeat(size + 2000)) fails :no_space
+    expect text_of("/big") == "start"
+    file.write(0, "x".repeat(size))
+    expect text_of("/big") == "x".repeat(size) and logfs.free_pages() == 0
+  }
+}
