@@ -1,0 +1,70 @@
+// The plain version: a file system as a Map from paths to contents, with no logs, pages or locks.
+// It calls nothing of the real one's. steps.tests runs the same steps on that.
+
+import logfs { Problem }
+
+pub type Item = directory | file(List<u8>)
+
+// Paths are spelled one way, as in "/a/b". The root isn't listed.
+pub data Tree { items: Map<Text, Item> = Map() }
+
+pub type Step =
+  | make_directory(Text)
+  | create(Text, List<u8>)
+  | save(Text, List<u8>)
+  | write(Text, Size, List<u8>)
+  | append(Text, List<u8>)
+  | resize(Text, Size)
+
+// Takes a step, or returns why it can't be taken.
+pub fn Tree.attempt(edit self, step: Step) -> Problem? {
+  @apply(step) catch problem { return problem }
+  none
+}
+
+fn Tree.apply(edit self, step: Step) fails Problem {
+  match step {
+    :make_directory(path) => @add(path, :directory)
+    :create(path, contents) => @add(path, :file(contents))
+    :save(path, contents) => {
+      if @item(path) is some(:directory) { fail :is_a_directory }
+      @items[path] = :file(contents)
+    }
+    :write(path, offset, bytes) => {
+      var contents = @contents(path)
+      if bytes.is_empty() { return }
+      contents.grow_to(offset + bytes.size, 0)
+      contents[offset..offset + bytes.size].copy_from(bytes)
+      @items[path] = :file(contents)
+    }
+    :append(path, bytes) => @items[path] = :file(@contents(path) + bytes)
+    :resize(path, size) => {
+      var contents = @contents(path)
+      contents.truncate(size)
+      contents.grow_to(size, 0)
+      @items[path] = :file(contents)
+    }
+  }
+}
+
+fn Tree.add(edit self, path: Str, take item: Item) fails Problem {
+  if @item(path) is not none { fail :exists }
+  @items[path] = item
+}
+
+// What's at a path. It fails unless everything above that is a directory.
+fn Tree.item(self, path: Str) -> Item? fails Problem {
+  (parent, _) = path.cut_last('/')
+  if not parent.is_empty() {
+    above = @item(parent) else fail :missing
+    if above is not :directory { fail :not_a_directory }
+  }
+
+  @items.get(path)
+}
+
+pub fn Tree.contents(self, path: Str) -> List<u8> fails Problem {
+  item = @item(path) else fail :missing
+  :file(contents) = item else fail :is_a_directory
+  contents
+}

@@ -1,0 +1,94 @@
+// Runs the model's steps on the real file system, and makes up steps to run.
+
+import logfs { Problem, Volume }
+import random { Rng }
+import logfs/memory { Memory }
+import ./model { Item, Step, Tree }
+
+// Takes a step, or returns why it couldn't be taken.
+pub fn attempt(step: Step) -> Problem? {
+  run(step) catch problem { return problem }
+  none
+}
+
+fn run(step: Step) fails Problem {
+  match step {
+    :make_directory(path) => logfs.make_directory(path)
+    :create(path, contents) => _ = logfs.create(path, contents)
+    :save(path, contents) => logfs.save(path, contents)
+    :write(path, offset, bytes) => logfs.open(path).write(offset, bytes)
+    :append(path, bytes) => _ = logfs.open(path).append(bytes)
+    :resize(path, size) => logfs.open(path).resize(size)
+  }
+}
+
+// All that the mounted volume holds.
+pub fn current_tree() -> Tree {
+  var tree = Tree {}, directories: List<Text> = [""]
+  while directories.pop() is some(directory) {
+    for name in logfs.list(directory) {
+      path = "{directory}/{name}"
+      if logfs.kind_of(path) == :directory {
+        tree.items[path] = :directory
+        directories.push(path)
+      } else {
+        tree.items[path] = :file(logfs.load(path))
+      }
+    }
+  }
+
+  tree
+}
+
+pub data Recovery { tree: Tree, free_pages: Size }
+
+pub fn recover(image: [u8]) -> Recovery {
+  with Memory = memory.from_image(image) else panic("an image is whole pages") {
+    with Volume = logfs.mount() {
+      Recovery { tree: current_tree(), free_pages: logfs.free_pages() }
+    }
+  }
+}
+
+// Most of these steps suit `tree`, so that they get somewhere, and the rest try the refusals.
+pub fn random_step(edit rng: Rng, tree: Tree) -> Step {
+  file = random_path(edit rng, tree.items.filter((_, item) => item is :file(_)).keys())
+  directories = tree.items.filter((_, item) => item is :directory).keys()
+  parent = if rng.chance(0.4) { "" } else { random_path(edit rng, directories) }
+  fresh = "{parent}/{random_name(edit rng)}"
+  bytes = random_bytes(edit rng)
+  match rng.below(10) {
+    0 => :make_directory(fresh)
+    1 => :create(fresh, bytes)
+    2 => :save(if rng.chance(0.5) { file } else { fresh }, bytes)
+    3..=6 => :write(file, random_size(edit rng), bytes)
+    7..=8 => :append(file, bytes)
+    else => :resize(file, random_size(edit rng))
+  }
+}
+
+fn random_path(edit rng: Rng, likely: [Text]) -> Text {
+  if rng.chance(0.9) and rng.choice(likely) is some(path) { return path }
+  "/{random_name(edit rng)}"
+}
+
+// A long name fills a directory's log quickly.
+fn random_name(edit rng: Rng) -> Text {
+  match rng.below(3) {
+    0 => "a"
+    1 => "b"
+    else => "c".repeat(255)
+  }
+}
+
+// Sizes at and around the edges of words, lines, patches and pages.
+fn random_size(edit rng: Rng) -> Size {
+  edges = [0, 8, 8, 64, 64, 1000, 1024, 1024, 4096, 8192]
+  max(edges[rng.below(edges.size)] + rng.between(-2, 2), 0)
+}
+
+// Counts up from a random byte, so that a byte in the wrong place shows.
+fn random_bytes(edit rng: Rng) -> List<u8> {
+  first = rng.below(251)
+  List.filled_by(random_size(edit rng), n => u8((first + n) % 251 + 1))
+}
