@@ -27,6 +27,7 @@ pub table Problem | message: Str {
   exists          | "that name is taken"
   not_a_directory | "that isn't a directory"
   is_a_directory  | "that's a directory"
+  not_empty       | "that directory isn't empty"
   too_large       | "a file can't be larger than 2^56 bytes"
   canceled        | "the task was canceled while it waited for another thread"
   no_space        | "the memory is full"

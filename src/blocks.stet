@@ -92,6 +92,12 @@ fn FileIndex.offsets_from(self, first: Size) -> List<Int> {
   offsets
 }
 
+// Whether cutting the file to `size` would free a page.
+pub fn FileIndex.has_page_from(self, size: Size) -> Bool {
+  @offsets_from(size / page_size * page_size)
+    .any(offset => offset >= size and @blocks[offset].length > 0)
+}
+
 pub fn FileIndex.add_data_pages(self, edit pages: List<Page>) {
   for _, block in @blocks {
     if block.length > 0 { pages.push(block.page) }

@@ -44,6 +44,8 @@ type Change {
   taken: List<Page> = [],  // These go back if the change fails.
   drafts: List<Draft> = [],
   created: Frozen<Node>? = none,
+  removed: Page? = none,
+  frees_a_page: Bool = false,  // If so, it may take one from the reserve.
 }
 
 // Has `prepare` describe a change, and commits that unless it fails.
@@ -65,7 +67,7 @@ fn Change.hold(edit self, link: Link) -> Frozen<Node> fails Problem {
 }
 
 fn Change.take_pages(edit self, shard: Int, count: Size) -> List<Page> fails Problem {
-  pages = allocate(shard, count, reserved_pages) else fail :no_space
+  pages = allocate(shard, count, if @frees_a_page { 0 } else { reserved_pages }) else fail :no_space
   @taken.extend(pages)
   pages
 }
@@ -86,6 +88,13 @@ fn Change.submit(edit self, take draft: Draft) {
   if not draft.runs.is_empty() { @drafts.push(draft) }
 }
 
+// Plans to do away with a node whose name the change takes. Its directory has to be held already.
+fn Change.remove(edit self, link: Link) fails Problem {
+  node = @hold(link)
+  if link.kind == :directory and not node.directory().names.is_empty() { fail :not_empty }
+  @removed = link.home
+}
+
 fn Change.abort(take self) {
   if @taken.first() is some(page) { Volume.give_pages(page, @taken) }
   for home in @held { Volume.release(home) }
@@ -100,6 +109,10 @@ fn Change.commit(take self) {
   if @created is some(node) { Volume.install(node.link.home, node) }
   for draft in @drafts { Volume.apply(draft.home, draft.runs) }
   for home in @held {
-    if not @drafts.any(draft => draft.home == home) { Volume.release(home) }
+    if home == @removed {
+      Volume.discard(home)
+    } else if not @drafts.any(draft => draft.home == home) {
+      Volume.release(home)
+    }
   }
 }

@@ -7,6 +7,18 @@ pub fn make_directory(path: Str) fails Problem uses Memory, Volume, tasks {
   _ = create_node(path, :directory, (_, _) => {})
 }
 
+// Removes a file or an empty directory. This works even when the memory is full.
+pub fn remove(path: Str) fails Problem uses Memory, Volume, tasks {
+  (parent_path, name) = split_path(path)
+  parent_link = find_directory(parent_path)
+  transact(change => {
+    parent = change.hold(parent_link)
+    change.remove(parent.directory().names.get(name) else fail :missing)
+    change.frees_a_page = true
+    change.append(parent, [:unlink(name)])
+  })
+}
+
 // The names in a directory, sorted by their bytes.
 pub fn list(path: Str) -> List<Text> fails Problem uses Volume {
   check_path(path)

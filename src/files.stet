@@ -110,7 +110,9 @@ pub fn File.append(self, bytes: [u8]) -> ignorable Size fails Problem uses Memor
 pub fn File.resize(self, size: Size) fails Problem uses Memory, Volume, tasks {
   transact(change => {
     node = change.hold(@link)
-    if size != node.file().size { change.append(node, [:resize(size)]) }
+    if size == node.file().size { return }
+    change.frees_a_page = node.file().has_page_from(size)
+    change.append(node, [:resize(size)])
   })
 }
 

@@ -26,6 +26,9 @@ pub port Volume {
 
   // Updates a held node's index with what its log has committed, and releases it.
   internal apply(home: Int, runs: [Run])
+
+  // Forgets a held node that has lost its name, and frees its pages.
+  internal discard(home: Int)
 }
 
 pub locked type Shard {
@@ -107,6 +110,13 @@ pub Shard is Volume {
   fn apply(edit self, home: Int, runs: [Run]) uses tasks {
     edit slot = @slots[Page(home)]
     slot.node.edit_value(node => node.apply(runs, edit @free))
+    slot.release(@released)
+  }
+
+  fn discard(edit self, home: Int) uses tasks {
+    var slot = @slots.swap_remove(Page(home)) else panic("the node is held")
+    slot.node.add_pages(edit @free)
+    @free.push(Page(home))
     slot.release(@released)
   }
 }

@@ -77,3 +77,20 @@ test "one file can fill the memory, and a write that doesn't fit changes nothing
     expect text_of("/big") == "x".repeat(size) and logfs.free_pages() == 0
   }
 }
+
+test "a removed file's handle doesn't reach the file that gets its page" {
+  logfs.format()
+  gone = with Volume = logfs.mount() {
+    gone = logfs.create("/a", "old")
+    logfs.remove("/a")
+    logfs.create("/a", "new")
+    expect gone.append("!") fails :missing
+    gone
+  }
+
+  with Volume = logfs.mount() {
+    logfs.remove("/a")
+    logfs.create("/a", "newer")
+    expect gone.size() fails :missing
+  }
+}

@@ -15,6 +15,7 @@ pub type Step =
   | write(Text, Size, List<u8>)
   | append(Text, List<u8>)
   | resize(Text, Size)
+  | remove(Text)
 
 // Takes a step, or returns why it can't be taken.
 pub fn Tree.attempt(edit self, step: Step) -> Problem? {
@@ -44,7 +45,16 @@ fn Tree.apply(edit self, step: Step) fails Problem {
       contents.grow_to(size, 0)
       @items[path] = :file(contents)
     }
+    :remove(path) => {
+      if @item(path) is none { fail :missing }
+      if @has_items_under(path) { fail :not_empty }
+      @items.swap_remove(path)
+    }
   }
+}
+
+fn Tree.has_items_under(self, path: Str) -> Bool {
+  @items.any((other, _) => other.starts_with("{path}/"))
 }
 
 fn Tree.add(edit self, path: Str, take item: Item) fails Problem {

@@ -19,6 +19,7 @@ fn run(step: Step) fails Problem {
     :write(path, offset, bytes) => logfs.open(path).write(offset, bytes)
     :append(path, bytes) => _ = logfs.open(path).append(bytes)
     :resize(path, size) => logfs.open(path).resize(size)
+    :remove(path) => logfs.remove(path)
   }
 }
 
@@ -57,13 +58,14 @@ pub fn random_step(edit rng: Rng, tree: Tree) -> Step {
   parent = if rng.chance(0.4) { "" } else { random_path(edit rng, directories) }
   fresh = "{parent}/{random_name(edit rng)}"
   bytes = random_bytes(edit rng)
-  match rng.below(10) {
+  match rng.below(11) {
     0 => :make_directory(fresh)
     1 => :create(fresh, bytes)
     2 => :save(if rng.chance(0.5) { file } else { fresh }, bytes)
     3..=6 => :write(file, random_size(edit rng), bytes)
     7..=8 => :append(file, bytes)
-    else => :resize(file, random_size(edit rng))
+    9 => :resize(file, random_size(edit rng))
+    else => :remove(random_path(edit rng, tree.items.keys()))
   }
 }
 

@@ -1,0 +1,41 @@
+import logfs { Volume }
+import logfs/memory { Memory, page_size }
+
+with Memory = memory.new(300)
+
+fn long_name(n: Int) -> Text { "{n}".pad_start(255, 'n') }
+
+// Takes every free page, with empty files.
+fn fill_up() {
+  for n in logfs.list("/filler").size..1000 {
+    logfs.create("/filler/{n}") catch :no_space { return }
+  }
+}
+
+test "a file can be removed however full the memory is" {
+  logfs.format()
+  with Volume = logfs.mount() {
+    logfs.make_directory("/filler")
+    for n in 0..100 { logfs.create(long_name(n)) }
+    for n in 0..100 {
+      fill_up()
+      logfs.remove(long_name(n))
+    }
+
+    expect logfs.list("/") == ["filler"]
+  }
+}
+
+test "a file can be cut by a page however full the memory is" {
+  logfs.format()
+  with Volume = logfs.mount() {
+    logfs.make_directory("/filler")
+    file = logfs.create("/big", List.filled(200 * page_size, u8(1)))
+    for pages in reverse 0..200 {
+      fill_up()
+      file.resize(pages * page_size)
+    }
+
+    expect file.size() == 0
+  }
+}
