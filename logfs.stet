@@ -16,6 +16,7 @@ import tasks
 import ./memory { Memory, page_size }
 import ./src/blocks { FileIndex, each_part }
 import ./src/entries { Entry, Link, Page, is_name, max_file_size }
+import ./src/journal
 import ./src/logs { Draft, Run, load_word, persist, persist_word }
 import ./src/nodes { Node }
 

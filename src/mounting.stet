@@ -1,7 +1,7 @@
 // Formatting, and recovery. There's no unmount, so every mount is a recovery from a crash.
 //
-// Page 0 begins with the three words below, and page 1 is the root directory's home. Any other page
-// is in use only if the root's log leads to it.
+// Page 0 begins with the three words below, and then the journal. Page 1 is the root directory's
+// home. Any other page is in use only if the root's log leads to it.
 
 part of logfs
 
@@ -24,6 +24,7 @@ pub fn format() fails Problem uses Memory {
   persist_word(0, magic_at, 0)
   persist_word(0, page_count_at, u64(page_count))
   persist_word(0, next_serial_at, root.serial + 1)
+  journal.clear()
   logs.set_marker(root.home, logs.Log.empty(root.home).end)
   persist_word(0, magic_at, magic)
 }
@@ -34,6 +35,7 @@ pub fn mount() -> List<Shard> fails Problem uses Memory, tasks {
   page_count = Memory.page_count(0)
   if page_count == 0 or load_word(0, magic_at) != magic { fail :not_formatted }
   if load_word(0, page_count_at) != u64(page_count) { fail :damaged }
+  if not journal.recover(page_count) { fail :damaged }
 
   next_serial = load_word(0, next_serial_at)
   var shards = List.filled_by(shard_count, _ => Shard { next_serial, released: tasks.Notify.new() })
