@@ -10,13 +10,13 @@
 
 pub module
 
-part src/shards, src/space, src/mounting, src/changes, src/directories, src/files
+part src/shards, src/space, src/mounting, src/changes, src/directories, src/files, src/renaming
 
 import tasks
 import ./memory { Memory, page_size }
 import ./src/blocks { FileIndex, each_part }
 import ./src/entries { Entry, Link, Page, is_name, max_file_size }
-import ./src/journal
+import ./src/journal { Move }
 import ./src/logs { Draft, Run, load_word, persist, persist_word }
 import ./src/nodes { Node }
 
@@ -29,6 +29,7 @@ pub table Problem | message: Str {
   not_a_directory | "that isn't a directory"
   is_a_directory  | "that's a directory"
   not_empty       | "that directory isn't empty"
+  into_itself     | "a directory can't be moved into itself"
   too_large       | "a file can't be larger than 2^56 bytes"
   canceled        | "the task was canceled while it waited for another thread"
   no_space        | "the memory is full"

@@ -101,13 +101,29 @@ fn Change.abort(take self) {
 }
 
 fn Change.commit(take self) {
-  for draft in @drafts {
-    draft.stage()
-    logs.set_marker(draft.home, draft.end)
+  for draft in @drafts { draft.stage() }
+  match @drafts {
+    [] => {}
+    [only] => {
+      logs.set_marker(only.home, only.end)
+      if @created is some(node) { Volume.install(node.link.home, node) }
+      Volume.apply(only.home, only.runs)
+    }
+    [first, second] => {
+      journal.commit(
+        Move { home: first.home, end: first.end },
+        Move { home: second.home, end: second.end },
+      )
+
+      // Other threads never see both names either, or neither.
+      atomic Volume[first.home, second.home] {
+        Volume.apply(first.home, first.runs)
+        Volume.apply(second.home, second.runs)
+      }
+    }
+    else => panic("no change adds to more than two logs")
   }
 
-  if @created is some(node) { Volume.install(node.link.home, node) }
-  for draft in @drafts { Volume.apply(draft.home, draft.runs) }
   for home in @held {
     if home == @removed {
       Volume.discard(home)

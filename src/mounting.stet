@@ -41,6 +41,7 @@ pub fn mount() -> List<Shard> fails Problem uses Memory, tasks {
   var shards = List.filled_by(shard_count, _ => Shard { next_serial, released: tasks.Notify.new() })
   var is_used = List.filled(page_count, false)
   is_used[0] = true
+  shards[0].install(0, Frozen.of(Node.empty(journal_link)))
   recover_tree(edit shards, edit is_used)
   for page in reverse 0..page_count {
     if not is_used[page] { shards[page % shard_count].free.push(Page(page)) }

@@ -62,3 +62,28 @@ test "a volume agrees with the model through crash after crash" (seed: u32) {
     }
   }
 }
+
+// This looks at the names directly, without the model. The renames cross several pages of each log.
+test "after a crash, a renamed file has exactly one of its two names" {
+  there = each("/a", "/b", "") + "/" + "t".repeat(255)
+  here = "/a/" + "h".repeat(255)
+  with Memory, History = crashes.new(32) {
+    logfs.format()
+    with Volume = logfs.mount() {
+      for path in ["/a", "/b"] { logfs.make_directory(path) }
+      logfs.create(here, "the only copy")
+      for n in 0..36 {
+        History.forget()
+        if n % 2 == 0 { logfs.rename(here, there) } else { logfs.rename(there, here) }
+        for at in 0..=History.steps() {
+          for unflushed in [Unflushed.lost, :kept, :torn(n), :torn(-n - 1)] {
+            tree = recover(History.image_after(at, unflushed)).tree
+            expect tree.items.has(here) != tree.items.has(there)
+            expect tree.contents(if tree.items.has(here) { here } else { there })
+              == "the only copy".bytes
+          }
+        }
+      }
+    }
+  }
+}

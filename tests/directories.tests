@@ -37,3 +37,23 @@ test "a directory's log grows until the memory is full" {
     expect logfs.list("/").size == 51 and logfs.free_pages() == 0
   }
 }
+
+test "a rename replaces only its own kind, and never cuts a directory off from the root" {
+  logfs.format()
+  with Volume = logfs.mount() {
+    for path in ["/a", "/a/b", "/empty"] { logfs.make_directory(path) }
+    file = logfs.create("/a/b/f", "kept")
+    logfs.create("/g")
+    expect logfs.rename("/a", "/a/b/c") fails :into_itself
+    expect logfs.rename("/a/b", "/a") fails :not_empty
+    expect logfs.rename("/empty", "/a") fails :not_empty
+    expect logfs.rename("/g", "/empty") fails :is_a_directory
+    expect logfs.rename("/empty", "/g") fails :not_a_directory
+    expect logfs.rename("/", "/c") fails :bad_path
+
+    logfs.rename("/a", "a/")
+    logfs.rename("/a/b", "/empty")
+    logfs.rename("/empty/f", "/g")
+    expect logfs.list("/") == ["a", "empty", "g"] and logfs.open("/g") == file
+  }
+}

@@ -16,6 +16,7 @@ pub type Step =
   | append(Text, List<u8>)
   | resize(Text, Size)
   | remove(Text)
+  | rename(Text, Text)
 
 // Takes a step, or returns why it can't be taken.
 pub fn Tree.attempt(edit self, step: Step) -> Problem? {
@@ -49,6 +50,24 @@ fn Tree.apply(edit self, step: Step) fails Problem {
       if @item(path) is none { fail :missing }
       if @has_items_under(path) { fail :not_empty }
       @items.swap_remove(path)
+    }
+    :rename(from, to) => @rename(from, to)
+  }
+}
+
+fn Tree.rename(edit self, from: Str, to: Str) fails Problem {
+  found = @item(from)
+  replaced = @item(to)
+  moved = found else fail :missing
+  if from == to { return }
+  if to.starts_with("{from}/") { fail :into_itself }
+  if replaced is some(:directory) and moved is :file(_) { fail :is_a_directory }
+  if replaced is some(:file(_)) and moved is :directory { fail :not_a_directory }
+  if @has_items_under(to) { fail :not_empty }
+
+  for path in @items.keys() {
+    if path == from or path.starts_with("{from}/") {
+      @items["{to}{path.trim_prefix(from)}"] = @items.swap_remove(path) else panic("it's a key")
     }
   }
 }

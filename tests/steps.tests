@@ -20,6 +20,7 @@ fn run(step: Step) fails Problem {
     :append(path, bytes) => _ = logfs.open(path).append(bytes)
     :resize(path, size) => logfs.open(path).resize(size)
     :remove(path) => logfs.remove(path)
+    :rename(from, to) => logfs.rename(from, to)
   }
 }
 
@@ -57,15 +58,17 @@ pub fn random_step(edit rng: Rng, tree: Tree) -> Step {
   directories = tree.items.filter((_, item) => item is :directory).keys()
   parent = if rng.chance(0.4) { "" } else { random_path(edit rng, directories) }
   fresh = "{parent}/{random_name(edit rng)}"
+  anything = random_path(edit rng, tree.items.keys())
   bytes = random_bytes(edit rng)
-  match rng.below(11) {
-    0 => :make_directory(fresh)
-    1 => :create(fresh, bytes)
-    2 => :save(if rng.chance(0.5) { file } else { fresh }, bytes)
-    3..=6 => :write(file, random_size(edit rng), bytes)
-    7..=8 => :append(file, bytes)
-    9 => :resize(file, random_size(edit rng))
-    else => :remove(random_path(edit rng, tree.items.keys()))
+  match rng.below(16) {
+    0..=1 => :make_directory(fresh)
+    2 => :create(fresh, bytes)
+    3..=4 => :save(if rng.chance(0.5) { file } else { fresh }, bytes)
+    5..=8 => :write(file, random_size(edit rng), bytes)
+    9..=10 => :append(file, bytes)
+    11 => :resize(file, random_size(edit rng))
+    12 => :remove(anything)
+    else => :rename(anything, fresh)
   }
 }
 
