@@ -11,6 +11,7 @@
 pub module
 
 part src/shards, src/space, src/mounting, src/changes, src/directories, src/files, src/renaming
+part src/compacting
 
 import tasks
 import ./memory { Memory, page_size }

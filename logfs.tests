@@ -1,4 +1,7 @@
+import random
 import ./crashes { History }
+import ./tests/model { Tree }
+import ./tests/steps { attempt, current_tree, random_step, recover }
 
 test "only formatted memory can be mounted" {
   with Memory = memory.new(each(0, 1, 20)) { expect mount() fails :not_formatted }
@@ -34,6 +37,33 @@ test "one shard can take every page but the reserve, and none twice" (counts: Li
 
       taken.extend(allocate(shard, free_pages() + reserved_pages, 0) else [])
       expect taken == Set.of(List.filled_by(298, n => Page(n + 2)))
+    }
+  }
+}
+
+// This compacts logs that aren't mostly dead too, so that it meets every kind of content.
+test "compacting a log never changes what it describes, even in a crash" (seed: u32) {
+  var rng = random.new(seed), tree = Tree {}
+  with Memory, History = crashes.new(96) {
+    format()
+    with Volume = mount() {
+      for _ in 0..60 {
+        step = random_step(edit rng, tree)
+        expect attempt(step) == tree.attempt(step)
+      }
+
+      for path in tree.items.keys() + ["/"] {
+        History.forget()
+        link = find(path)
+        transact(change => change.rewrite(change.hold(link)))
+        expect current_tree() == tree
+        for at in 0..=History.steps() {
+          expect recover(History.image_after(at, :torn(seed))).tree == tree
+        }
+
+        expect recover(History.image_after(History.steps(), :lost)).free_pages == free_pages()
+        expect inspect(link, node => node.log.entry_bytes <= 2 * node.live_bytes())
+      }
     }
   }
 }

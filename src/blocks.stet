@@ -1,7 +1,7 @@
 // A file's index, which says where in memory each of its bytes is. It's rebuilt from the log.
 
 import ../memory { Memory, page_size }
-import ./entries { Page, header_size, max_patch_size, stored_size }
+import ./entries { Entry, Page, header_size, max_patch_size, stored_size }
 
 // A read has to look at each of its block's patches, so after this many they're merged into a page.
 // Merging flushes 64 lines, which adds two to the average write.
@@ -32,6 +32,20 @@ fn Block.log_bytes(self) -> Int {
 
 // The size of the shortest log that describes the file.
 pub fn FileIndex.log_bytes(self) -> Int { @block_log_bytes + Int(@size > 0) * header_size }
+
+// Calls `visit` with the entries of that log.
+pub fn FileIndex.each_live_entry(self, visit: fn(Entry)) {
+  var buffer = [u8(0); max_patch_size]
+  for offset, block in @blocks {
+    if block.length > 0 { visit(:block(offset, block.page, block.length)) }
+    for patch in block.patches {
+      Memory.load(patch.page, patch.at, edit buffer[..patch.size()])
+      visit(:patch(offset + patch.start, buffer[..patch.size()]))
+    }
+  }
+
+  if @size > 0 { visit(:resize(@size)) }
+}
 
 // The next three methods apply an entry, and add the data pages that it frees to `freed`.
 

@@ -44,6 +44,7 @@ type Change {
   taken: List<Page> = [],  // These go back if the change fails.
   drafts: List<Draft> = [],
   created: Frozen<Node>? = none,
+  compacted: Frozen<Node>? = none,
   removed: Page? = none,
   frees_a_page: Bool = false,  // If so, it may take one from the reserve.
 }
@@ -56,7 +57,10 @@ fn transact<R: Owned>(prepare: fn(edit Change) -> R fails Problem) -> R fails Pr
     fail problem
   }
 
-  change.commit()
+  for mostly_dead in change.commit() {
+    if mostly_dead is some(link) { compact_if_possible(link) }
+  }
+
   result
 }
 
@@ -100,35 +104,49 @@ fn Change.abort(take self) {
   for home in @held { Volume.release(home) }
 }
 
-fn Change.commit(take self) {
-  for draft in @drafts { draft.stage() }
-  match @drafts {
-    [] => {}
-    [only] => {
-      logs.set_marker(only.home, only.end)
-      if @created is some(node) { Volume.install(node.link.home, node) }
-      Volume.apply(only.home, only.runs)
-    }
-    [first, second] => {
-      journal.commit(
-        Move { home: first.home, end: first.end },
-        Move { home: second.home, end: second.end },
-      )
-
-      // Other threads never see both names either, or neither.
-      atomic Volume[first.home, second.home] {
-        Volume.apply(first.home, first.runs)
-        Volume.apply(second.home, second.runs)
-      }
-    }
-    else => panic("no change adds to more than two logs")
-  }
-
+// Returns the nodes whose logs are now mostly dead.
+fn Change.commit(take self) -> [Link?; 2] {
+  @make_safe()
+  mostly_dead = @publish()
   for home in @held {
     if home == @removed {
       Volume.discard(home)
     } else if not @drafts.any(draft => draft.home == home) {
       Volume.release(home)
     }
+  }
+
+  mostly_dead
+}
+
+fn Change.make_safe(self) {
+  for draft in @drafts { draft.stage() }
+  match @drafts {
+    [] => {}
+    [only] => logs.set_marker(only.home, only.end)
+    [first, second] => journal.commit(
+      Move { home: first.home, end: first.end },
+      Move { home: second.home, end: second.end },
+    )
+    else => panic("no change adds to more than two logs")
+  }
+}
+
+// Shows the change to other threads, and releases the nodes whose logs it changed.
+fn Change.publish(edit self) -> [Link?; 2] {
+  if @created.take() is some(node) { Volume.install(node.link.home, node) }
+  if @compacted.take() is some(node) {
+    Volume.swap(node.link.home, node)
+    return [none, none]
+  }
+
+  match @drafts {
+    [only] => [Volume.apply(only.home, only.runs), none]
+
+    // Other threads never see both of a renamed file's names, or neither.
+    [first, second] => atomic Volume[first.home, second.home] {
+      [Volume.apply(first.home, first.runs), Volume.apply(second.home, second.runs)]
+    }
+    else => [none, none]
   }
 }

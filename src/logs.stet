@@ -8,7 +8,7 @@
 // any number of entries and pages, or swap the whole chain for another.
 
 import ../memory { Memory, page_size, word_size }
-import ./entries { Entry, Page, header_size }
+import ./entries { Entry, Page, header_size, max_entry_size }
 
 pub const first_entry_at = 16
 
@@ -81,6 +81,14 @@ pub type Draft {
 
 pub fn Log.draft(self) -> Draft {
   Draft { home: @home, end: @end, chain_size: @pages.size, room: page_size - Int(@end.at) }
+}
+
+// A draft of a whole new log. It leaves the home page empty, since the old log may be using that.
+pub fn Draft.replacing(home: Page) -> Draft { Draft { ..Log.empty(home).draft(), room: 0 } }
+
+// Enough pages for such a draft. An entry that doesn't fit in a page wastes the rest of it.
+pub fn most_pages_for(entry_bytes: Int) -> Size {
+  entry_bytes.ceil_div(page_size - first_entry_at - max_entry_size)
 }
 
 // Adds an entry, with a page from `new_page` if it doesn't fit in the last one.

@@ -57,6 +57,26 @@ pub fn Node.directory(self) -> read Directory {
   directory
 }
 
+// The size of the shortest log that describes the node.
+pub fn Node.live_bytes(self) -> Int {
+  match @content {
+    :file(index) => index.log_bytes()
+    :directory(directory) => directory.log_bytes
+  }
+}
+
+// Calls `visit` with the entries of that log.
+pub fn Node.each_live_entry(self, visit: fn(Entry)) {
+  match @content {
+    :file(index) => index.each_live_entry(visit)
+    :directory(directory) => for name, link in directory.names { visit(:link(name, link)) }
+  }
+}
+
+// Compacting such a log copies less than it drops, so on average a change pays for at most one more
+// copy of its entry. A log of a page or less has no page to give back.
+pub fn Node.is_mostly_dead(self) -> Bool { @log.entry_bytes > max(page_size, 2 * @live_bytes()) }
+
 // Adds the pages that the node uses, apart from its home.
 pub fn Node.add_pages(self, edit pages: List<Page>) {
   pages.extend(@log.pages)

@@ -24,8 +24,12 @@ pub port Volume {
   internal try_hold(home: Int, link: Link, purpose: Purpose) -> Attempt
   internal release(home: Int)
 
-  // Updates a held node's index with what its log has committed, and releases it.
-  internal apply(home: Int, runs: [Run])
+  // Updates a held node's index with what its log has committed, and releases it. Returns the node
+  // if its log is now mostly dead.
+  internal apply(home: Int, runs: [Run]) -> Link?
+
+  // Swaps a held node for its compacted version, frees the old log's pages, and releases it.
+  internal swap(home: Int, take compacted: Frozen<Node>)
 
   // Forgets a held node that has lost its name, and frees its pages.
   internal discard(home: Int)
@@ -107,9 +111,17 @@ pub Shard is Volume {
 
   fn release(edit self, home: Int) uses tasks { @slots[Page(home)].release(@released) }
 
-  fn apply(edit self, home: Int, runs: [Run]) uses tasks {
+  fn apply(edit self, home: Int, runs: [Run]) -> Link? uses tasks {
     edit slot = @slots[Page(home)]
     slot.node.edit_value(node => node.apply(runs, edit @free))
+    slot.release(@released)
+    if slot.node.is_mostly_dead() { slot.node.link } else { none }
+  }
+
+  fn swap(edit self, home: Int, take compacted: Frozen<Node>) uses tasks {
+    edit slot = @slots[Page(home)]
+    @free.extend(slot.node.log.pages)
+    slot.node = compacted
     slot.release(@released)
   }
 
