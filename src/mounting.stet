@@ -29,9 +29,14 @@ pub fn format() fails Problem uses Memory {
   persist_word(0, magic_at, magic)
 }
 
+pub type ThreadCount = Int where it >= 1
+
 // Rebuilds the indexes from the logs, for `with Volume = logfs.mount() { … }`. Only one volume may
 // be mounted on a memory at a time.
-pub fn mount() -> List<Shard> fails Problem uses Memory, tasks {
+//
+// The work is split among `threads`, or by default among all the cores. Only main's own task can
+// start threads, so anywhere else the shares are done in turn.
+pub fn mount(threads: ThreadCount? = none) -> List<Shard> fails Problem uses Memory, tasks {
   page_count = Memory.page_count(0)
   if page_count == 0 or load_word(0, magic_at) != magic { fail :not_formatted }
   if load_word(0, page_count_at) != u64(page_count) { fail :damaged }
@@ -42,7 +47,7 @@ pub fn mount() -> List<Shard> fails Problem uses Memory, tasks {
   var is_used = List.filled(page_count, false)
   is_used[0] = true
   shards[0].install(0, Frozen.of(Node.empty(journal_link)))
-  recover_tree(edit shards, edit is_used)
+  recover_tree(edit shards, edit is_used, threads else cores.count())
   for page in reverse 0..page_count {
     if not is_used[page] { shards[page % shard_count].free.push(Page(page)) }
   }
@@ -51,19 +56,23 @@ pub fn mount() -> List<Shard> fails Problem uses Memory, tasks {
   shards
 }
 
-// Recovers the tree a level at a time, since a directory's log names the logs below it.
-fn recover_tree(edit shards: [Shard], edit is_used: [Bool]) fails Problem {
+// Recovers the tree a level at a time, since a directory's log names the logs below it. The threads
+// only read, and a node comes from its own log alone, so it doesn't matter which thread gets which.
+fn recover_tree(edit shards: [Shard], edit is_used: [Bool], threads: ThreadCount) fails Problem {
+  page_count = is_used.size
   var level: List<Link> = [root]
   while not level.is_empty() {
     // Marking a home before its log is read means that no log is read twice, even in a cycle.
     for link in level { mark_used(edit is_used, link.home) }
-    found = recover_nodes(level, is_used.size)
-    for page in found.pages { mark_used(edit is_used, page) }
-    for node in found.nodes {
-      shards[node.link.home % shard_count].install(node.link.home, node)
-    }
+    shares = level.chunks(level.size.ceil_div(threads)).list()
+    results = cores.map(shares, share => recover_nodes(share, page_count))
 
-    level = found.children
+    level = []
+    for found in take results {
+      for page in found.pages { mark_used(edit is_used, page) }
+      for (home, node) in take found.nodes { shards[home % shard_count].install(home, node) }
+      level.extend(found.children)
+    }
   }
 }
 
@@ -73,7 +82,11 @@ fn mark_used(edit is_used: [Bool], page: Page) fails Problem {
 }
 
 // Some nodes, with their pages other than their homes, and all that their directories name.
-type Recovered { nodes: List<Frozen<Node>> = [], pages: List<Page> = [], children: List<Link> = [] }
+type Recovered {
+  nodes: List<(Page, Frozen<Node>)> = [],
+  pages: List<Page> = [],
+  children: List<Link> = [],
+}
 
 fn recover_nodes(links: [Link], page_count: Int) -> Recovered fails Problem {
   var found = Recovered {}
@@ -84,7 +97,7 @@ fn recover_nodes(links: [Link], page_count: Int) -> Recovered fails Problem {
       for _, child in node.directory().names { found.children.push(child) }
     }
 
-    found.nodes.push(Frozen.of(node))
+    found.nodes.push((link.home, Frozen.of(node)))
   }
 
   found

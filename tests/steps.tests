@@ -44,9 +44,9 @@ pub fn current_tree() -> Tree {
 
 pub data Recovery { tree: Tree, free_pages: Size }
 
-pub fn recover(image: [u8]) -> Recovery {
+pub fn recover(image: [u8], threads: Int = 1) -> Recovery {
   with Memory = memory.from_image(image) else panic("an image is whole pages") {
-    with Volume = logfs.mount() {
+    with Volume = logfs.mount(threads) {
       Recovery { tree: current_tree(), free_pages: logfs.free_pages() }
     }
   }
