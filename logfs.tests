@@ -67,3 +67,24 @@ test "compacting a log never changes what it describes, even in a crash" (seed: 
     }
   }
 }
+
+test "a file that's being changed holds up only those who want that file" {
+  with Memory = memory.new(20) {
+    format()
+    with Volume = mount() {
+      busy = create("/busy", "old")
+      create("/other")
+      _ = hold(busy.link, :changing)
+
+      save("/other", "saved")
+      create("/third")
+      expect list("/") == ["busy", "other", "third"]
+      expect tasks.limit_waits(1s, () => save("/busy", "new")) fails :canceled
+      expect tasks.limit_waits(1s, () => rename("/busy", "/moved")) fails :canceled
+
+      Volume.release(busy.link.home)
+      rename("/busy", "/moved")
+      expect load("/moved") == "old".bytes
+    }
+  }
+}

@@ -1,0 +1,140 @@
+import cores
+import logfs { Problem, Volume }
+import random { Rng }
+import logfs/crashes { History }
+import logfs/memory { Memory }
+import ./model { Step, Tree }
+import ./steps { attempt, current_tree, recover }
+
+type Request = change(Step) | load(Text)
+type Answer = done | loaded(List<u8>) | refused(Problem)
+
+// `start` and `end` count the memory's steps.
+data Call { request: Request, answer: Answer, start: Size, end: Size }
+
+fn call(request: Request) -> Call {
+  start = History.steps()
+  answer: Answer = match request {
+    :change(step) => if attempt(step) is some(problem) { :refused(problem) } else { :done }
+    :load(path) => Answer.loaded(logfs.load(path)) catch problem { :refused(problem) }
+  }
+
+  Call { request, answer, start, end: History.steps() }
+}
+
+fn Tree.answer(edit self, request: Request) -> Answer {
+  match request {
+    :change(step) => if @attempt(step) is some(problem) { :refused(problem) } else { :done }
+    :load(path) => Answer.loaded(@contents(path)) catch problem { :refused(problem) }
+  }
+}
+
+// A point that the model reaches by taking turns: how many of each thread's calls it has made.
+data Point { made: List<Int>, tree: Tree }
+
+// Every point that the model can reach while giving the answers that the threads got.
+fn reachable(first: Tree, threads: [List<Call>]) -> List<Point> {
+  var points: List<Point> = [Point { made: List.filled(threads.size, 0), tree: first }], next = 0
+  while next < points.size {
+    for n, calls in threads {
+      var point = copy points[next]
+      call = calls.get(point.made[n]) else continue
+      is_too_early = point.misses_call_by(threads, call.start - 1)
+      if is_too_early or point.tree.answer(call.request) != call.answer { continue }
+      point.made[n] += 1
+      points.push_unique(point)
+    }
+
+    next += 1
+  }
+
+  points
+}
+
+// Whether a point leaves out some call that had returned by step `at`.
+fn Point.misses_call_by(self, threads: [List<Call>], at: Int) -> Bool {
+  for n, calls in threads {
+    if calls[@made[n]..].any(call => call.end <= at) { return true }
+  }
+
+  false
+}
+
+// Runs each list of requests on its own thread. Their answers, the tree that they leave and the
+// tree after a crash at any step all have to be ones that taking turns could give.
+fn check_race(setup: [Step], scripts: [List<Request>]) {
+  with Memory, History = crashes.new(32) {
+    logfs.format()
+    with Volume = logfs.mount() {
+      for step in setup { expect attempt(step) is none }
+      first = current_tree()
+      History.forget()
+      threads = simulate(only: [], () => cores.map(scripts, script => script.map(call)))
+
+      points = reachable(first, threads)
+      for at in 0..=History.steps() {
+        found = recover(History.image_after(at, :torn(at))).tree
+        expect points.any(point => point.tree == found and not point.misses_call_by(threads, at))
+      }
+
+      last = recover(History.image_after(History.steps(), :lost))
+      expect last.tree == current_tree() and last.free_pages == logfs.free_pages()
+    }
+  }
+}
+
+fn random_request(edit rng: Rng) -> Request {
+  paths: List<Text> = ["/a/x", "/a/y", "/b/x"]
+  path = paths[rng.below(3)]
+  match rng.below(9) {
+    0..=1 => :change(:save(path, rng.bytes([5, 1000, 5000][rng.below(3)])))
+    2 => :change(:create(path, rng.bytes(5)))
+    3 => :change(:remove(path))
+    4..=6 => :change(:rename(path, paths[rng.below(3)]))
+    else => :load(path)
+  }
+}
+
+test "threads that share a few names get what taking turns would give" (seed: u32) {
+  var rng = random.new(seed)
+  check_race(
+    [:make_directory("/a"), :make_directory("/b"), :save("/a/x", [1]), :save("/b/x", [2])],
+    List.filled_by(3, _ => List.filled_by(3, _ => random_request(edit rng))),
+  )
+}
+
+test "two directories can't be moved into each other" {
+  check_race(
+    [:make_directory("/a"), :make_directory("/b")],
+    [[:change(:rename("/a", "/b/a"))], [:change(:rename("/b", "/a/b"))]],
+  )
+}
+
+test "a directory isn't removed as something goes into it" {
+  check_race(
+    [:make_directory("/a"), :make_directory("/a/b"), :save("/f", [1])],
+    [
+      [:change(:remove("/a/b")), :change(:remove("/a"))],
+      [:change(:rename("/f", "/a/b/f")), :change(:rename("/a/b", "/a"))],
+      [:change(:create("/a/b/g", [2]))],
+    ],
+  )
+}
+
+test "appends from several threads all land, each in one piece, while the log is compacted" {
+  with Memory = memory.new(32) {
+    logfs.format()
+    with Volume = logfs.mount() {
+      file = logfs.create("/shared")
+      offsets = simulate(only: [], () => cores.map([u8(1), 2, 3], mark => {
+        List.filled_by(4, _ => file.append([mark; 1000]))
+      }))
+
+      contents = recover(memory.image()).tree.contents("/shared")
+      expect contents.size == 12_000
+      for n, landed in offsets {
+        expect landed.all(at => contents[at..at + 1000] == [u8(n + 1); 1000])
+      }
+    }
+  }
+}
