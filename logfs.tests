@@ -12,14 +12,23 @@ test "only formatted memory can be mounted" {
   }
 }
 
-test "a crash while formatting leaves a whole file system or none" {
+test "a crash while formatting leaves the old file system, the new one or none" {
   with Memory, History = crashes.new(20) {
     format()
-    for step in 0..History.steps() {
-      with Memory = crashes.from_image(History.image_after(step, :lost)) else panic("whole pages") {
-        expect mount() fails :not_formatted
+    with Volume = mount() { create("/old") }
+    before = memory.image()
+    History.forget()
+    format()
+    for step in 0..=History.steps() {
+      image = History.image_after(step, each(crashes.Unflushed.lost, :kept))
+      with Memory = memory.from_image(image) else panic("whole pages") {
+        with Volume = (mount() catch :not_formatted { continue }) {
+          expect list("/") == if image == before { ["old"] } else { [] }
+        }
       }
     }
+
+    with Volume = mount() { expect list("/").is_empty() }
   }
 }
 
@@ -85,6 +94,22 @@ test "a file that's being changed holds up only those who want that file" {
       Volume.release(busy.link.home)
       rename("/busy", "/moved")
       expect load("/moved") == "old".bytes
+    }
+  }
+}
+
+test "readers share a file with each other, but not with a change, which they don't starve" {
+  with Memory = memory.new(20) {
+    format()
+    with Volume = mount() {
+      link = create("/f").link
+      expect Volume.try_hold(link.home, link, :reading) is :held(_)
+      expect Volume.try_hold(link.home, link, :reading) is :held(_)
+      expect Volume.try_hold(link.home, link, :changing) is :busy(_)
+      expect Volume.try_hold(link.home, link, :reading) is :busy(_)
+      for _ in 0..2 { Volume.release(link.home) }
+      expect Volume.try_hold(link.home, link, :changing) is :held(_)
+      expect Volume.try_hold(link.home, link, :reading) is :busy(_)
     }
   }
 }

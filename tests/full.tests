@@ -1,5 +1,8 @@
 import logfs { Volume }
+import random
 import logfs/memory { Memory, page_size }
+import ./model { Tree }
+import ./steps { attempt, current_tree, random_step, recover }
 
 with Memory = memory.new(300)
 
@@ -37,5 +40,27 @@ test "a file can be cut by a page however full the memory is" {
     }
 
     expect file.size() == 0
+  }
+}
+
+test "a step that finds no room changes nothing, and costs no space" (seed: u32) {
+  var rng = random.new(seed), tree = Tree {}
+  with Memory = memory.new(18) {
+    logfs.format()
+    with Volume = logfs.mount() {
+      for _ in 0..150 {
+        step = random_step(edit rng, tree)
+        problem = attempt(step)
+        if problem == :no_space {
+          expect step is not :remove(_)
+        } else {
+          expect problem == tree.attempt(step)
+        }
+
+        found = recover(memory.image())
+        expect current_tree() == tree and found.tree == tree
+        expect found.free_pages == logfs.free_pages()
+      }
+    }
   }
 }

@@ -121,6 +121,34 @@ test "a directory isn't removed as something goes into it" {
   )
 }
 
+test "a rename into a subdirectory and a removal of that don't wait for each other forever" {
+  check_race(
+    [:make_directory("/a"), :make_directory("/a/b"), :save("/a/f", [1])],
+    [[:change(:rename("/a/f", "/a/b/f"))], [:change(:remove("/a/b"))]],
+  )
+}
+
+test "other threads see exactly one of a renamed file's names" {
+  with Memory = memory.new(32) {
+    logfs.format()
+    with Volume = logfs.mount() {
+      logfs.make_directory("/d")
+      logfs.create("/old")
+      seen = simulate(only: [], () => cores.map([true, false, false], is_mover => {
+        if is_mover { logfs.rename("/old", "/d/new") }
+
+        // The name only moves one way, so looking in this order can't miss it, or find it twice.
+        List.filled_by(12, _ => {
+          (logfs.kind_of("/old") is not none or logfs.kind_of("/d/new") is not none)
+            and (logfs.kind_of("/d/new") is none or logfs.kind_of("/old") is none)
+        })
+      }))
+
+      expect not seen.flatten().has(false)
+    }
+  }
+}
+
 test "appends from several threads all land, each in one piece, while the log is compacted" {
   with Memory = memory.new(32) {
     logfs.format()
