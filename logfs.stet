@@ -35,6 +35,7 @@ pub table Problem | message: Str {
   too_large       | "a file can't be larger than 2^56 bytes"
   canceled        | "the task was canceled while it waited for another thread"
   no_space        | "the memory is full"
+  needs_mount     | "a change was stopped partway, so the volume has to be mounted again"
   not_formatted   | "the memory doesn't hold a file system"
   damaged         | "the file system is damaged"
 }

@@ -8,7 +8,7 @@ part of logfs
 fn hold(link: Link, purpose: Purpose) -> Frozen<Node> fails Problem {
   match Volume.try_hold(link.home, link, purpose) {
     :held(node) => node
-    :missing => fail :missing
+    :refused(problem) => fail problem
     :busy(released) => wait_to_hold(link, purpose, released)
   }
 }
@@ -17,7 +17,7 @@ fn wait_to_hold(link: Link, purpose: Purpose, released: tasks.Notify) -> Frozen<
     fails Problem {
   outcome = released.wait_for_item(() => match Volume.try_hold(link.home, link, purpose) {
     :held(node) => node
-    :missing => fail Problem.missing
+    :refused(problem) => fail problem
     :busy(_) => none
   })
 
@@ -28,15 +28,24 @@ fn wait_to_hold(link: Link, purpose: Purpose, released: tasks.Notify) -> Frozen<
 // Calls `look` while no thread can change the node, or reuse its pages.
 fn inspect<R: Owned>(link: Link, look: fn(Node) -> R fails Problem) -> R fails Problem {
   node = hold(link, :reading)
-  result = look(node) catch problem {
-    _ = take node
-    Volume.release(link.home)
-    fail problem
-  }
+  _reading = Reading { home: link.home }
+  look_and_drop(node, look)
+}
 
-  _ = take node
-  Volume.release(link.home)
-  result
+// The node has to go before its hold does, or the next change would have to copy its index.
+fn look_and_drop<R: Owned>(take node: Frozen<Node>, look: fn(Node) -> R fails Problem) -> R
+    fails Problem {
+  look(node)
+}
+
+unique type Reading { home: Page } cleanup Volume.release(home)
+
+// A panic or a limit can stop a task between any two steps of a change, and the indexes may then be
+// behind the logs. So that counts as a crash, and other threads are told so and not left waiting.
+unique type UnderWay {} cleanup abandon_volume()
+
+fn abandon_volume() {
+  for shard in 0..shard_count { Volume.abandon(shard) }
 }
 
 type Change {
@@ -51,9 +60,11 @@ type Change {
 
 // Has `prepare` describe a change, and commits that unless it fails.
 fn transact<R: Owned>(prepare: fn(edit Change) -> R fails Problem) -> R fails Problem {
+  under_way = UnderWay {}
   var change = Change {}
   result = prepare(edit change) catch problem {
     change.abort()
+    under_way.cancel_cleanup()
     fail problem
   }
 
@@ -61,6 +72,7 @@ fn transact<R: Owned>(prepare: fn(edit Change) -> R fails Problem) -> R fails Pr
     if mostly_dead is some(link) { compact_if_possible(link) }
   }
 
+  under_way.cancel_cleanup()
   result
 }
 

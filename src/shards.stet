@@ -33,6 +33,9 @@ pub port Volume {
 
   // Forgets a held node that has lost its name, and frees its pages.
   internal discard(home: Int)
+
+  // Refuses every hold from now on.
+  internal abandon(shard: Int)
 }
 
 pub locked type Shard {
@@ -40,6 +43,7 @@ pub locked type Shard {
   free: List<Page> = [],
   next_serial: u64,
   released: tasks.Notify,
+  is_abandoned: Bool = false,
   padding: [u8; 128] = [0; 128],  // Keeps neighboring shards' locks out of one cache line.
 }
 
@@ -54,7 +58,7 @@ type Slot {
 }
 
 // Careful: drop a held node before `apply`, or that has to copy its whole index.
-type Attempt = held(Frozen<Node>) | busy(tasks.Notify) | missing
+type Attempt = held(Frozen<Node>) | busy(tasks.Notify) | refused(Problem)
 
 // Returns none if the node has been removed, even if another now has its home.
 fn slot_of(slots: Map<Page, Slot>, link: Link) -> edit Slot? {
@@ -98,7 +102,8 @@ pub Shard is Volume {
   }
 
   fn try_hold(edit self, _home: Int, link: Link, purpose: Purpose) -> Attempt {
-    edit slot = slot_of(edit @slots, link) else return :missing
+    if @is_abandoned { return :refused(:needs_mount) }
+    edit slot = slot_of(edit @slots, link) else return :refused(:missing)
     if not slot.admits(purpose) {
       slot.has_waiters = true
       return :busy(@released)
@@ -130,5 +135,10 @@ pub Shard is Volume {
     slot.node.add_pages(edit @free)
     @free.push(Page(home))
     slot.release(@released)
+  }
+
+  fn abandon(edit self, _shard: Int) uses tasks {
+    @is_abandoned = true
+    @released.wake_all()
   }
 }
