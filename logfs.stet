@@ -13,7 +13,7 @@ pub module
 part src/shards, src/space, src/mounting, src/changes, src/directories, src/files, src/renaming
 part src/compacting
 
-import cores
+import parallel
 import tasks
 import ./memory { Memory, page_size }
 import ./src/blocks { FileIndex, each_part }

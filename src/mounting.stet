@@ -34,8 +34,7 @@ pub type ThreadCount = Int where it >= 1
 // Rebuilds the indexes from the logs, for `with Volume = logfs.mount() { … }`. Only one volume may
 // be mounted on a memory at a time.
 //
-// The work is split among `threads`, or by default among all the cores. Only main's own task can
-// start threads, so anywhere else the shares are done in turn.
+// The indexes are built on at most `threads` threads, or by default on all the cores.
 pub fn mount(threads: ThreadCount? = none) -> List<Shard> fails Problem uses Memory, tasks {
   page_count = Memory.page_count(0)
   if page_count == 0 or load_word(0, magic_at) != magic { fail :not_formatted }
@@ -47,7 +46,7 @@ pub fn mount(threads: ThreadCount? = none) -> List<Shard> fails Problem uses Mem
   var is_used = List.filled(page_count, false)
   is_used[0] = true
   shards[0].install(0, Frozen.of(Node.empty(journal_link)))
-  recover_tree(edit shards, edit is_used, threads else cores.count())
+  recover_tree(edit shards, edit is_used, threads)
   for page in reverse 0..page_count {
     if not is_used[page] { shards[page % shard_count].free.push(Page(page)) }
   }
@@ -56,22 +55,31 @@ pub fn mount(threads: ThreadCount? = none) -> List<Shard> fails Problem uses Mem
   shards
 }
 
-// Recovers the tree a level at a time, since a directory's log names the logs below it. The threads
-// only read, and a node comes from its own log alone, so it doesn't matter which thread gets which.
-fn recover_tree(edit shards: [Shard], edit is_used: [Bool], threads: ThreadCount) fails Problem {
-  page_count = is_used.size
+// Logs are read this many at a time, so that their copies stay small and in the cache.
+const batch_size = 4096
+
+// Recovers the tree a level at a time, since a directory's log names the logs below it.
+fn recover_tree(edit shards: [Shard], edit is_used: [Bool], threads: ThreadCount?) fails Problem {
   var level: List<Link> = [root]
   while not level.is_empty() {
-    // Marking a home before its log is read means that no log is read twice, even in a cycle.
-    for link in level { mark_used(edit is_used, link.home) }
-    shares = level.chunks(level.size.ceil_div(threads)).list()
-    results = cores.map(shares, share => recover_nodes(share, page_count))
+    for batch in replace(edit level, []).chunks(batch_size) {
+      // Marking a home before its log is read means that no log is read twice, even in a cycle.
+      for link in batch { mark_used(edit is_used, link.home) }
+      copies =
+        batch.map(link => (link, logs.read(link.home, is_used.size) else fail Problem.damaged))
 
-    level = []
-    for found in take results {
-      for page in found.pages { mark_used(edit is_used, page) }
-      for (home, node) in take found.nodes { shards[home % shard_count].install(home, node) }
-      level.extend(found.children)
+      // This is pure, and its results come in order, so the number of threads can't matter.
+      share_size = if threads is some(count) {
+        batch.size.ceil_div(count)
+      } else {
+        1 + batch.size / 64
+      }
+
+      for found in take parallel.map(copies.chunks(share_size).list(), rebuild) {
+        for page in found.pages { mark_used(edit is_used, page) }
+        for (home, node) in take found.nodes { shards[home % shard_count].install(home, node) }
+        level.extend(found.children)
+      }
     }
   }
 }
@@ -88,10 +96,10 @@ type Recovered {
   children: List<Link> = [],
 }
 
-fn recover_nodes(links: [Link], page_count: Int) -> Recovered fails Problem {
+fn rebuild(share: [(Link, List<Run>)]) -> Recovered fails Problem {
   var found = Recovered {}
-  for link in links {
-    node = nodes.recover(link, page_count) else fail :damaged
+  for (link, runs) in share {
+    node = nodes.from_runs(link, runs) else fail :damaged
     node.add_pages(edit found.pages)
     if link.kind == :directory {
       for _, child in node.directory().names { found.children.push(child) }

@@ -22,10 +22,10 @@ pub fn Node.empty(link: Link) -> Node {
   Node { link, log: Log.empty(link.home), content }
 }
 
-// Rebuilds a node from its log, or returns none if that's damaged.
-pub fn recover(link: Link, page_count: Int) -> Node? {
+// Rebuilds a node from its whole log, or returns none if that's damaged.
+pub fn from_runs(link: Link, runs: [Run]) -> Node? {
   var node = Node.empty(link), freed = List<Page>()
-  for run in try logs.read(link.home, page_count) {
+  for run in runs {
     if not node.replay(run, edit freed) { return none }
     freed.clear()
   }
@@ -35,9 +35,7 @@ pub fn recover(link: Link, page_count: Int) -> Node? {
 
 // The node whose whole log is `draft`.
 pub fn from_draft(link: Link, draft: Draft) -> Node {
-  var node = Node.empty(link), freed = List<Page>()
-  node.apply(draft.runs, edit freed)
-  node
+  from_runs(link, draft.runs) else panic("a change only writes sound entries")
 }
 
 // Replays runs that this volume has just written.

@@ -10,7 +10,7 @@ fn recovered_from(link: Link, entries: [Entry]) -> Node? {
   for entry in entries { draft.add(entry, () => panic("the entries fit in one page")) }
   draft.stage()
   logs.set_marker(link.home, draft.end)
-  recover(link, 4)
+  from_runs(link, try logs.read(link.home, 4))
 }
 
 test "a directory has the names that its log leaves" {

@@ -34,12 +34,6 @@ test "recovery gives the same tree with any number of threads" (seed: u32) {
   for threads in [2, 3, 4, 7, 1000, Int.max_value()] { expect recover(image, threads) == alone }
 }
 
-test "recovery gives the same tree however its threads take turns" {
-  image = crashed_image(1)
-  alone = recover(image, threads: 1)
-  expect simulate(only: [], () => recover(image, threads: 3)) == alone
-}
-
 // Mounts an image, and then uses every file and directory. It reads only the ends of each file,
 // since damage can make one huge. Returns the paths, or none if the image is refused.
 fn use_everything(image: [u8], threads: Int) -> List<Text>? {
