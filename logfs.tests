@@ -39,12 +39,15 @@ test "one shard can take every page but the reserve, and none twice" (counts: Li
       var taken = Set<Page>()
       for count in counts + [1] {
         free = free_pages()
-        pages = allocate(shard, count, reserved_pages)
-        expect pages?.size == if count <= free { Int(count) } else { none }
-        taken.extend(pages else [])
+        if count > free {
+          expect allocate(shard, count, reserved_pages) fails :no_space
+        } else {
+          taken.extend(allocate(shard, count, reserved_pages))
+          expect free_pages() == free - count
+        }
       }
 
-      taken.extend(allocate(shard, free_pages() + reserved_pages, 0) else [])
+      taken.extend(allocate(shard, free_pages() + reserved_pages, 0))
       expect taken == Set.of(List.filled_by(298, n => Page(n + 2)))
     }
   }

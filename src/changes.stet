@@ -25,10 +25,28 @@ fn wait_to_hold(link: Link, purpose: Purpose, released: tasks.Notify) -> Frozen<
   node
 }
 
+// What a name means in a directory. This sees only what's committed, and doesn't wait for the
+// directory's holder, apart from the moment in which a rename is shown.
+fn lookup(directory: Link, name: Str) -> Link? fails Problem {
+  loop {
+    match Volume.lookup(directory.home, directory, name) {
+      :found(link) => return link
+      :missing => return none
+      :abandoned => fail :needs_mount
+      :hidden(released) => {
+        is_shown = released.wait_until(
+          () => Volume.lookup(directory.home, directory, name) is not :hidden(_)
+        )
+        if not is_shown { fail :canceled }
+      }
+    }
+  }
+}
+
 // Calls `look` while no thread can change the node, or reuse its pages.
 fn inspect<R: Owned>(link: Link, look: fn(Node) -> R fails Problem) -> R fails Problem {
   node = hold(link, :reading)
-  _reading = Reading { home: link.home }
+  _reading = Holding { home: link.home }
   look_and_drop(node, look)
 }
 
@@ -38,7 +56,8 @@ fn look_and_drop<R: Owned>(take node: Frozen<Node>, look: fn(Node) -> R fails Pr
   look(node)
 }
 
-unique type Reading { home: Page } cleanup Volume.release(home)
+// Releases a node when it's dropped, even if its task is stopped.
+unique type Holding { home: Page } cleanup Volume.release(home)
 
 // A panic or a limit can stop a task between any two steps of a change, and the indexes may then be
 // behind the logs. So that counts as a crash, and other threads are told so and not left waiting.
@@ -83,7 +102,7 @@ fn Change.hold(edit self, link: Link) -> Frozen<Node> fails Problem {
 }
 
 fn Change.take_pages(edit self, shard: Int, count: Size) -> List<Page> fails Problem {
-  pages = allocate(shard, count, if @frees_a_page { 0 } else { reserved_pages }) else fail :no_space
+  pages = allocate(shard, count, if @frees_a_page { 0 } else { reserved_pages })
   @taken.extend(pages)
   pages
 }
@@ -155,8 +174,9 @@ fn Change.publish(edit self) -> [Link?; 2] {
   match @drafts {
     [only] => [Volume.apply(only.home, only.runs), none]
 
-    // Other threads never see both of a renamed file's names, or neither.
-    [first, second] => atomic Volume[first.home, second.home] {
+    [first, second] => {
+      // With the second hidden, other threads never see both of a renamed file's names, or neither.
+      Volume.hide(second.home)
       [Volume.apply(first.home, first.runs), Volume.apply(second.home, second.runs)]
     }
     else => [none, none]

@@ -24,8 +24,6 @@ fn Change.compact(edit self, link: Link) fails Problem {
 fn Change.rewrite(edit self, node: Node) fails Problem {
   // Taking enough pages first means that a full memory is noticed before any work is done.
   var pages = allocate(node.link.home, logs.most_pages_for(node.live_bytes()), reserved_pages)
-    else fail :no_space
-
   var draft = Draft.replacing(node.link.home)
   node.each_live_entry(entry => draft.add(entry, () => pages.pop() else panic("there were enough")))
   Volume.give_pages(node.link.home, pages)

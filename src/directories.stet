@@ -20,15 +20,13 @@ pub fn remove(path: Str) fails Problem uses Memory, Volume, tasks {
 }
 
 // The names in a directory, sorted by their bytes.
-pub fn list(path: Str) -> List<Text> fails Problem uses Volume {
+pub fn list(path: Str) -> List<Text> fails Problem uses Volume, tasks {
   check_path(path)
-  directory = find_directory(path)
-  names = Volume.names(directory.home, directory) else fail :missing
-  names.sorted()
+  inspect(find_directory(path), node => node.directory().names.keys()).sorted()
 }
 
 // Whether `path` is a file or a directory, or none if there's nothing there.
-pub fn kind_of(path: Str) -> Kind? fails Problem uses Volume {
+pub fn kind_of(path: Str) -> Kind? fails Problem uses Volume, tasks {
   check_path(path)
   link = find(path) catch :missing { return none }
   link.kind
@@ -53,7 +51,7 @@ fn find(path: Str) -> Link fails Problem {
   for name in path.split('/') {
     if name.is_empty() { continue }
     if link.kind != :directory { fail :not_a_directory }
-    link = Volume.lookup(link.home, link, name) else fail :missing
+    link = lookup(link, name) else fail :missing
   }
 
   link

@@ -18,7 +18,7 @@ pub fn create(path: Str, contents: [u8] = []) -> ignorable File fails Problem
   File { link }
 }
 
-pub fn open(path: Str) -> File fails Problem uses Volume {
+pub fn open(path: Str) -> File fails Problem uses Volume, tasks {
   (parent_path, name) = split_path(path)
   File { link: find_file(find_directory(parent_path), name) else fail :missing }
 }
@@ -68,14 +68,14 @@ pub fn load(path: Str) -> List<u8> fails Problem uses Memory, Volume, tasks {
 }
 
 fn find_file(parent: Link, name: Str) -> Link? fails Problem {
-  link = try Volume.lookup(parent.home, parent, name)
+  link = try lookup(parent, name)
   if link.kind != :file { fail :is_a_directory }
   link
 }
 
 // A file can't lose its name while it's held, but it may have done so while we waited for it.
 fn check_still_named(parent: Link, name: Str, link: Link) fails Problem {
-  if Volume.lookup(parent.home, parent, name) != link { fail :missing }
+  if lookup(parent, name) != link { fail :missing }
 }
 
 pub fn File.size(self) -> Size fails Problem uses Volume, tasks {

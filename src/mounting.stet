@@ -45,7 +45,10 @@ pub fn mount(threads: ThreadCount? = none) -> List<Shard> fails Problem uses Mem
   var shards = List.filled_by(shard_count, _ => Shard { next_serial, released: tasks.Notify.new() })
   var is_used = List.filled(page_count, false)
   is_used[0] = true
-  shards[0].install(0, Frozen.of(Node.empty(journal_link)))
+  for link in [journal_link, balancing_link] {
+    shards[link.home % shard_count].install(link.home, Frozen.of(Node.empty(link)))
+  }
+
   recover_tree(edit shards, edit is_used, threads)
   for page in reverse 0..page_count {
     if not is_used[page] { shards[page % shard_count].free.push(Page(page)) }

@@ -18,7 +18,7 @@ pub fn rename(from: Str, to: Str) fails Problem uses Memory, Volume, tasks {
     // Holding the journal also keeps other directories from moving, so the routes stay true.
     if from_path != to_path { _ = change.hold(journal_link) }
     from_route = route_to(from_path)
-    to_route = if from_path == to_path { from_route } else { route_to(to_path) }
+    to_route = if from_path == to_path { copy from_route } else { route_to(to_path) }
     (source, target) = change.hold_ends(from_route, to_route)
 
     moved = source.directory().names.get(from_name) else fail :missing
@@ -52,7 +52,7 @@ fn route_to(path: Str) -> List<Link> fails Problem {
   for name in path.split('/') {
     if name.is_empty() { continue }
     above = route[route.size - 1]
-    link = Volume.lookup(above.home, above, name) else fail :missing
+    link = lookup(above, name) else fail :missing
     if link.kind != :directory { fail :not_a_directory }
     route.push(link)
   }

@@ -17,9 +17,10 @@ pub port Volume {
   internal new_serial(home: Int) -> u64
   internal install(home: Int, take node: Frozen<Node>)
 
-  // These two never wait for a change that's under way. They see the directory as it was before.
-  internal lookup(home: Int, directory: Link, name: Str) readonly -> Link?
-  internal names(home: Int, directory: Link) readonly -> List<Text>?
+  internal lookup(home: Int, directory: Link, name: Str) readonly -> Lookup
+
+  // Puts off lookups in a held directory until it's released.
+  internal hide(home: Int)
 
   internal try_hold(home: Int, link: Link, purpose: Purpose) -> Attempt
   internal release(home: Int)
@@ -34,7 +35,7 @@ pub port Volume {
   // Forgets a held node that has lost its name, and frees its pages.
   internal discard(home: Int)
 
-  // Refuses every hold from now on.
+  // Refuses every hold and lookup from now on.
   internal abandon(shard: Int)
 }
 
@@ -55,10 +56,13 @@ type Slot {
   holders: Size = 0,
   purpose: Purpose = :reading,
   has_waiters: Bool = false,
+  is_hidden: Bool = false,
 }
 
 // Careful: drop a held node before `apply`, or that has to copy its whole index.
 type Attempt = held(Frozen<Node>) | busy(tasks.Notify) | refused(Problem)
+
+type Lookup = found(Link) | missing | hidden(tasks.Notify) | abandoned
 
 // Returns none if the node has been removed, even if another now has its home.
 fn slot_of(slots: Map<Page, Slot>, link: Link) -> edit Slot? {
@@ -76,6 +80,7 @@ fn Slot.admits(self, purpose: Purpose) -> Bool {
 
 fn Slot.release(edit self, released: tasks.Notify) {
   @holders -= 1
+  @is_hidden = false
   if @holders == 0 and replace(edit @has_waiters, false) { released.wake_all() }
 }
 
@@ -93,12 +98,17 @@ pub Shard is Volume {
 
   fn install(edit self, home: Int, take node: Frozen<Node>) { @slots[Page(home)] = Slot { node } }
 
-  fn lookup(self, _home: Int, directory: Link, name: Str) -> Link? {
-    (try slot_of(@slots, directory)).node.directory().names.get(name)
+  fn lookup(self, _home: Int, directory: Link, name: Str) -> Lookup {
+    if @is_abandoned { return :abandoned }
+    slot = slot_of(@slots, directory) else return :missing
+    if slot.is_hidden { return :hidden(@released) }
+    :found(slot.node.directory().names.get(name) else return :missing)
   }
 
-  fn names(self, _home: Int, directory: Link) -> List<Text>? {
-    (try slot_of(@slots, directory)).node.directory().names.keys()
+  fn hide(edit self, home: Int) {
+    edit slot = @slots[Page(home)]
+    slot.is_hidden = true
+    slot.has_waiters = true  // A lookup only reads, so it can't say so itself.
   }
 
   fn try_hold(edit self, _home: Int, link: Link, purpose: Purpose) -> Attempt {

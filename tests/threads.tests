@@ -149,6 +149,17 @@ test "other threads see exactly one of a renamed file's names" {
   }
 }
 
+test "threads can take the last pages between them" {
+  with Memory = memory.new(20) {
+    logfs.format()
+    with Volume = logfs.mount() {
+      files = List.filled_by(3, n => logfs.create("/{n}"))
+      simulate(only: [], () => cores.each(3, n => files[n].write(0, [u8(1); 8192])))
+      expect logfs.free_pages() == 1 and recover(memory.image()).free_pages == 1
+    }
+  }
+}
+
 test "appends from several threads all land, each in one piece, while the log is compacted" {
   with Memory = memory.new(32) {
     logfs.format()
