@@ -159,8 +159,12 @@ pub type Placement =
   | new_page(Int)       // This many bytes of the block, old and new, go in another page.
 
 pub fn FileIndex.placement(self, offset: Size, start: Int, end: Int) -> Placement {
-  block = @blocks.get(offset) else return Block {}.placement(start, end)
-  block.placement(start, end)
+  if @blocks.get(offset) is some(block) { return block.placement(start, end) }
+
+  // A file that's growing into another block will probably go on, and later appends can then
+  // continue the page. The first block is left to the log, so that a small file takes one page.
+  if start == 0 and offset > 0 and offset == @size { return :new_page(end) }
+  Block {}.placement(start, end)
 }
 
 fn Block.placement(self, start: Int, end: Int) -> Placement {

@@ -45,6 +45,6 @@ test "merging and compacting add little to the average" {
   var rng = random.new(1)
   scattered = List.filled_by(count, _ => Step.write("/d/f", rng.below(512) * 8, bytes(8)))
   expect flushes(List.filled(count, Step.write("/d/f", 0, bytes(8)))) <= count * 26 / 10
-  expect flushes(List.filled(count, Step.append("/d/f", bytes(64)))) <= count * 38 / 10
+  expect flushes(List.filled(count, Step.append("/d/f", bytes(64)))) <= count * 33 / 10
   expect flushes(scattered) <= count * 46 / 10
 }
