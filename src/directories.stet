@@ -73,8 +73,7 @@ fn create_node(path: Str, kind: Kind, fill: fn(edit Change, edit Draft) fails Pr
     parent = change.hold(parent_link)
     if parent.directory().names.has(name) { fail :exists }
 
-    // This deals a directory's files out among the shards, and so among the locks.
-    home = change.take_pages(parent_link.home + parent.directory().names.size, 1)[0]
+    home = change.take_pages(shard_for_child(parent), 1)[0]
     link = Link { home, serial: Volume.new_serial(home), kind }
     var draft = logs.Log.empty(home).draft()
     fill(edit change, edit draft)
@@ -85,4 +84,12 @@ fn create_node(path: Str, kind: Kind, fill: fn(edit Change, edit Draft) fails Pr
     change.created = Frozen.of(nodes.from_draft(link, draft))
     link
   })
+}
+
+// Deals a directory's children out among the shards, and so among the locks. The factor gives
+// neighboring directories starts that are far apart. The root's shard is skipped, since every path
+// begins there.
+fn shard_for_child(parent: Node) -> Int {
+  turn = Int(parent.link.home) * 25 + parent.directory().names.size
+  root.home + 1 + turn % (shard_count - 1)
 }
