@@ -20,10 +20,10 @@ pub fn format() fails Problem uses Memory {
   page_count = Memory.page_count(0)
   if page_count < 2 + reserved_pages { fail :no_space }
 
-  // A crash in between leaves memory that isn't formatted, and never a mixture.
+  // A crash in between leaves memory that isn't formatted, and never a mixture. The next serial is
+  // left as it is, so that an old File can't reach a new one.
   persist_word(0, magic_at, 0)
   persist_word(0, page_count_at, u64(page_count))
-  persist_word(0, next_serial_at, root.serial + 1)
   journal.clear()
   logs.set_marker(root.home, logs.Log.empty(root.home).end)
   persist_word(0, magic_at, magic)

@@ -78,6 +78,16 @@ test "one file can fill the memory, and a write that doesn't fit changes nothing
   }
 }
 
+test "a handle from before a format reaches nothing" {
+  logfs.format()
+  old_file = with Volume = logfs.mount() { logfs.create("/a") }
+  logfs.format()
+  with Volume = logfs.mount() {
+    logfs.create("/a")
+    expect old_file.size() fails :missing
+  }
+}
+
 test "a removed file's handle doesn't reach the file that gets its page" {
   logfs.format()
   gone = with Volume = logfs.mount() {
