@@ -79,6 +79,8 @@ type Change {
 
 // Has `prepare` describe a change, and commits that unless it fails.
 fn transact<R: Owned>(prepare: fn(edit Change) -> R fails Problem) -> R fails Problem {
+  claim never uses Memory.store except [persist]
+
   under_way = UnderWay {}
   var change = Change {}
   result = prepare(edit change) catch problem {
@@ -137,6 +139,12 @@ fn Change.abort(take self) {
 
 // Returns the nodes whose logs are now mostly dead.
 fn Change.commit(take self) -> [Link?; 2] {
+  // No other thread sees the change, or gets a page that it frees, until it would survive a crash.
+  claim before Volume.install(_, _) { Change.make_safe returned _ }
+  claim before Volume.apply(_, _) { Change.make_safe returned _ }
+  claim before Volume.swap(_, _) { Change.make_safe returned _ }
+  claim before Volume.discard(_) { Change.make_safe returned _ }
+
   @make_safe()
   mostly_dead = @publish()
   for home in @held {
@@ -151,6 +159,10 @@ fn Change.commit(take self) -> [Link?; 2] {
 }
 
 fn Change.make_safe(self) {
+  // Nothing is committed until the entries for every log are safe.
+  claim before logs.set_marker(_, _) { Draft.stage.calls.size == @drafts.size }
+  claim before journal.commit(_, _) { Draft.stage.calls.size == @drafts.size }
+
   for draft in @drafts { draft.stage() }
   match @drafts {
     [] => {}

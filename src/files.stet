@@ -50,7 +50,8 @@ pub fn save(path: Str, contents: [u8]) fails Problem uses Memory, Volume, tasks 
   }
 }
 
-// Returns all of a file.
+// Returns all of a file, holes included. For one that may not fit in ordinary memory, use
+// `File.read`.
 pub fn load(path: Str) -> List<u8> fails Problem uses Memory, Volume, tasks {
   (parent_path, name) = split_path(path)
   loop {

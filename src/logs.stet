@@ -114,6 +114,8 @@ fn Draft.begin_page(edit self, page: Page) {
 
 // Makes the entries safe. They still don't count until the marker is moved to `end`.
 pub fn Draft.stage(self) {
+  claim every run in @runs { persist(run.page, run.at, run.bytes) returned _ }
+
   for run in @runs { persist(run.page, run.at, run.bytes) }
 }
 

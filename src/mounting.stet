@@ -17,6 +17,8 @@ const serials_per_mount: u64 = 1 << 40
 
 // Replaces whatever the memory holds with an empty file system. It mustn't be mounted.
 pub fn format() fails Problem uses Memory {
+  claim never uses Memory.store except [persist]
+
   page_count = Memory.page_count(0)
   if page_count < 2 + reserved_pages { fail :no_space }
 
@@ -36,6 +38,8 @@ pub type ThreadCount = Int where it >= 1
 //
 // The indexes are built on at most `threads` threads, or by default on all the cores.
 pub fn mount(threads: ThreadCount? = none) -> List<Shard> fails Problem uses Memory, tasks {
+  claim never uses Memory.store except [persist]
+
   page_count = Memory.page_count(0)
   if page_count == 0 or load_word(0, magic_at) != magic { fail :not_formatted }
   if load_word(0, page_count_at) != u64(page_count) { fail :damaged }
