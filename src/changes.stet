@@ -160,8 +160,15 @@ fn Change.commit(take self) -> [Link?; 2] {
 
 fn Change.make_safe(self) {
   // Nothing is committed until the entries for every log are safe.
-  claim before logs.set_marker(_, _) { Draft.stage.calls.size == @drafts.size }
-  claim before journal.commit(_, _) { Draft.stage.calls.size == @drafts.size }
+  claim before logs.set_marker(_, _) {
+    every draft in @drafts { Draft.stage(draft) returned _ }
+  }
+
+  claim before journal.commit(_, _) {
+    every draft in @drafts { Draft.stage(draft) returned _ }
+  }
+
+  claim every draft in @drafts { logs.set_marker(draft.home, draft.end) returned _ }
 
   for draft in @drafts { draft.stage() }
   match @drafts {
