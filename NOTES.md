@@ -9,7 +9,8 @@ SPEC.md is a short brief. Where it's silent, this is what was decided.
 - **Which operations are there?** Those for files and directories, with no links, owners,
   permissions or times.
 - **How low is "very low"?** Two flushes for a small write or a removal, three to create an empty
-  file or a directory, and seven for a rename between directories.
+  file or a directory, and seven for a rename between directories. An entry costs one more for each
+  further line that it reaches into.
 
 ## Rules that must always hold
 1. After a crash, each operation is wholly there or wholly absent, and one that returned is there.
@@ -20,3 +21,23 @@ SPEC.md is a short brief. Where it's silent, this is what was decided.
 6. Threads that work at once get what they'd have got by taking turns, and a save to one file
    doesn't wait for a save to another.
 7. I can always remove a file, even when the memory is full.
+
+## Other rules
+- A name is 1 to 255 bytes of UTF-8, and can't be `.` or `..`. Every path starts at the root, and
+  extra slashes are ignored. The root has no name, so only `list` and `kind_of` accept it.
+- A path is followed one name at a time, as in Unix. So rule 6 has an exception: if a directory on
+  the path is renamed meanwhile, the call may act in that directory at its new place.
+- A file can have 2^56 bytes, and holes take no space. A write of no bytes doesn't extend a file.
+- Every file and directory takes at least a page. The memory needs at least ten: two for the header
+  and the root, and eight that are kept for `remove`, and for a `resize` that frees a page.
+- Overwriting needs room for the new bytes before the old ones are freed. Compaction needs room too,
+  and without it is put off until the log's next change.
+- When the memory is nearly full, a call can be refused for pages that another thread has taken and
+  is about to give back.
+- Removing a file frees it at once, even if somebody has its `File`.
+- A task that's canceled while it waits for another thread fails with `:canceled`.
+- If a panic or a limit stops a task in the middle of a change, that counts as a crash. Calls then
+  fail with `:needs_mount` until the volume is mounted again.
+- `mount` refuses logs whose structure is wrong, with `:damaged`. There are no checksums, so damage
+  that leaves a sound structure isn't noticed.
+- Nothing stops a second `mount` or a `format` while a volume is in use, and either can ruin it.

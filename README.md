@@ -1,2 +1,98 @@
 # logfs
-A file system for simulated persistent memory, in which every file and directory has its own log.
+A file system for simulated persistent memory, as a Stet package. Every file and directory has its
+own linked log, so threads save independently, and a change commits by storing one word: its log's
+end marker. After a crash, each operation is wholly there or wholly absent.
+
+Add it with `stet add DIR local/logfs`, and put `may use tasks` under its entry in package.stet. It
+needs that to wait for a file that another thread is using.
+
+```stet
+import cores
+import local/logfs { Volume }
+import local/logfs/memory { Memory }
+
+fn main() {
+  with Memory = memory.new(1024) {  // That's 1,024 pages of 4 KiB.
+    logfs.format()
+    with Volume = logfs.mount() {
+      logfs.make_directory("/notes")
+      cores.each(4, n => logfs.save("/notes/{n}", "from thread {n}"))
+      logfs.open("/notes/3").append(", the last")
+      logfs.rename("/notes/3", "/last")
+    }
+
+    // There's no unmount. Every mount recovers from the logs.
+    with Volume = logfs.mount() { Console.print(logfs.load("/last").utf8_lossy()) }
+  }
+}
+```
+
+| Call | What it does |
+|-|-|
+| `format()`, `mount(threads)` | Makes an empty file system, and recovers one. `threads` is optional. |
+| `save(path, bytes)`, `load(path)` | Makes or replaces a whole file, and reads one. |
+| `create(path, bytes)`, `open(path)` | Return a `File`, which needn't be closed. |
+| `file.read(offset, edit into)`, `write(offset, bytes)`, `append(bytes)`, `resize(size)`, `size()` | Use part of a file. A write of any size is all or nothing. |
+| `make_directory(path)`, `list(path)`, `kind_of(path)` | Make and look in directories. |
+| `rename(from, to)`, `remove(path)` | Move or remove a file or a directory. |
+| `free_pages()` | Says how much room is left. |
+
+A call that's refused fails with a `Problem`, and changes nothing. NOTES.md has the finer rules.
+
+`Memory` is a port, so you can supply your own. `memory.new` is a fast simulation that counts line
+flushes, and `memory.image` and `from_image` let you keep its bytes. `crashes.new` records every
+store and flush, and shows what a power failure would leave after any of them. demo/main.stet uses
+that to crash a save and a rename at each step.
+
+## How it works
+- **Logs** (src/logs.stet). A file's first page holds its end marker and the start of its log. Later
+  pages link backward, so the marker alone says what the log is.
+- **Data** (src/blocks.stet). A small write goes in the log, an append continues its page, and any
+  other write gets a new page. Nothing that a file uses is overwritten.
+- **The journal** (src/journal.stet) is one line. Only a rename between directories needs it, so
+  those take turns. So do changes to one file or one directory.
+- **Compaction** (src/compacting.stet) rewrites a log that's over half dead, and commits by the same
+  marker. The change that tips it over does the work.
+- **Recovery** (src/mounting.stet) follows the logs down from the root. One thread copies them out,
+  and all the threads build the indexes. Any page that no log leads to is free.
+
+## Speed
+These are from bench/main.stet, in 2 GiB on a shared machine with four cores, and vary by a third or
+more between runs. A simulated flush takes no time, so on real memory the last column would matter
+most. It includes compaction, and entries that straddle two lines.
+
+| Operation | Millions a second, 1 thread | 4 threads | Lines flushed |
+|-|-:|-:|-:|
+| Overwrite 16 bytes | 2.2 | 5.8 | 3.0 |
+| Write 16 bytes anywhere in 16 MiB | 1.3 | 3.3 | 4.8 |
+| Append 64 bytes | 2.3 | 5.9 | 3.3 |
+| Write 4 KiB | 1.1 | 3.0 | 66.3 |
+| Read 4 KiB | 1.4 | 4.1 | 0 |
+| Save 64 bytes by path | 2.1 | 4.0 | 3.6 |
+| Create, each thread in its own directory | 1.3 | 1.6 | 3.5 |
+| Create, all in one directory | 1.4 | 0.5 | 3.5 |
+| Rename within a directory | 2.5 | 2.6 | 3.1 |
+| Rename between directories | 1.0 | 0.5 | 8.0 |
+
+Recovering 200,000 files of 11 entries each takes about 210 ms on one thread, and 150 ms on four.
+
+## What's proved, and what's tested
+The proofs cover single steps of the design:
+- Formatting, mounting and changes flush every store that they make.
+- A change flushes its entries before it commits them, and moves its markers before it updates an
+  index or frees a page.
+- The journal is filled in before it's set, set before either marker moves, and cleared only after
+  both have.
+- The choice of where a write goes never picks the used part of a block's page, and never makes a
+  new page too short for the block's old bytes.
+- The rule for sharing a file only lets readers in together.
+- Decoding an entry never panics, whatever the bytes.
+
+That these add up to the rules in NOTES.md is only tested, mostly against a plain model:
+- **Crashes.** Random operations are crashed after every store and flush, with unflushed words lost,
+  kept or mixed. The tree has to be the one before or the one after, and a renamed file has one name.
+- **Compaction** leaves the tree as it was, through a crash at any step.
+- **Recovery** gives the same tree and free space with any number of threads. Simulated tests run the
+  shares in turn, and test/real_threads.stet uses real threads.
+- **Races.** Threads' answers, and what a crash leaves, have to be ones that taking turns could give.
+- **Full and damaged memory,** and the number of flushes for each operation.
