@@ -38,6 +38,7 @@ SPEC.md is a short brief. Where it's silent, this is what was decided.
 - A task that's canceled while it waits for another thread fails with `:canceled`.
 - If a panic or a limit stops a task in the middle of a change, that counts as a crash. Calls then
   fail with `:needs_mount` until the volume is mounted again.
+- `mount` flushes one line for each file and directory, in case a stopped change hadn't.
 - `mount` refuses logs whose structure is wrong, with `:damaged`. There are no checksums, so damage
   that leaves a sound structure isn't noticed.
 - Nothing stops a second `mount` or a `format` while a volume is in use, and either can ruin it.

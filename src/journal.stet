@@ -8,7 +8,7 @@
 
 import ../memory { line_size, word_size }
 import ./entries { Page }
-import ./logs { Position, load_word, persist, persist_word, set_marker }
+import ./logs { Position, load_settled_word, load_word, persist, persist_word, set_marker }
 
 const set_at = line_size
 const moves_at = set_at + word_size
@@ -52,7 +52,7 @@ pub fn clear() { persist_word(0, set_at, 0) }
 // Finishes a change that a crash interrupted. It's safe to crash in here too. Returns false if the
 // journal is damaged.
 pub fn recover(page_count: Int) -> Bool {
-  match load_word(0, set_at) {
+  match load_settled_word(0, set_at) {
     0 => return true
     1 => {}
     else => return false

@@ -35,6 +35,13 @@ pub fn load_word(page: Page, at: Int) -> u64 {
   bytes.load_le64(0)
 }
 
+// Loads a word that commits something. If its writer was stopped without a power failure, it may
+// not have been flushed, and what's built on it mustn't outlast it.
+pub fn load_settled_word(page: Page, at: Int) -> u64 {
+  Memory.flush(page, at, word_size)
+  load_word(page, at)
+}
+
 pub data Position { page: Page, at: u32 }
 
 pub fn Position.word(self) -> u64 { (u64(@page) << 32) | u64(@at) }
@@ -122,7 +129,7 @@ pub fn Draft.stage(self) {
 // Returns what a log has committed, oldest first, or none if its chain is damaged. Each page names
 // its owner and its place, so a chain that loops or strays into another is refused at once.
 pub fn read(home: Page, page_count: Int) -> List<Run>? {
-  var runs = List<Run>(), end = Position.of_word(load_word(home, 0)), place: Int? = none
+  var runs = List<Run>(), end = Position.of_word(load_settled_word(home, 0)), place: Int? = none
   while end.page != home {
     if end.page >= page_count { return none }
     run = try read_run(end, 0)

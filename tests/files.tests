@@ -45,6 +45,7 @@ test "files and directories aren't mistaken for each other" {
     expect logfs.save("/d", "x") fails :is_a_directory
     expect logfs.load("/d") fails :is_a_directory
     expect logfs.list("/f") fails :not_a_directory
+    expect logfs.kind_of("/f/g") fails :not_a_directory
     expect logfs.save("/f/g", "x") fails :not_a_directory
     expect logfs.save("/e/g", "x") fails :missing
     expect logfs.create("/f") fails :exists

@@ -1,7 +1,9 @@
 import logfs { Volume }
 import sim
 import tasks
+import logfs/crashes { History }
 import logfs/memory { Memory }
+import ./steps { current_tree, recover }
 
 with Memory = memory.new(20)
 
@@ -46,5 +48,41 @@ test "a read that's stopped does no harm" {
 
     logfs.save("/f", "new")
     expect logfs.load("/f") == "new".bytes
+  }
+}
+
+// Memory that panics in place of the flush that would be this step.
+type StopsAt { step: Int }
+
+StopsAt is Memory {
+  forward page_count, load, store
+
+  fn flush(self, page: Int, at: Int, size: Int) {
+    if History.steps() == @step { panic("stopped") }
+    Memory.flush(page, at, size)
+  }
+}
+
+// The stopped change's last store is still visible, though a power failure could take it back.
+test "what a mount shows after a stop would survive a power failure" {
+  sim.allow_panics(1)
+  step = each(0..9) * 2 + 1
+  with Memory, History = crashes.new(20) {
+    logfs.format()
+    with Volume = logfs.mount() {
+      logfs.make_directory("/d")
+      logfs.create("/f", "old")
+      History.forget()
+      expect tasks.isolated(() => with Memory = StopsAt { step } {
+        logfs.save("/f", "new")
+        logfs.rename("/f", "/d/f")
+      }) fails tasks.StopReport(_)
+    }
+
+    with Volume = logfs.mount() {
+      expect recover(History.image_after(History.steps(), :lost)).tree == current_tree()
+      logfs.create("/d/later")
+      expect recover(History.image_after(History.steps(), :lost)).tree == current_tree()
+    }
   }
 }
