@@ -74,7 +74,7 @@ most. It includes compaction, and entries that straddle two lines.
 | Rename within a directory | 2.5 | 2.6 | 3.1 |
 | Rename between directories | 1.0 | 0.5 | 8.0 |
 
-Recovering 200,000 files of 11 entries each takes about 250 ms on one thread, and 170 ms on four.
+Recovering 200,000 files of 11 entries each takes about 280 ms on one thread, and 170 ms on four.
 
 ## What's proved, and what's tested
 The proofs cover single steps of the design:
