@@ -1,0 +1,54 @@
+import logfs { Volume }
+import random
+import logfs/memory { Memory, line_size, page_size }
+import ./model { Item, Tree }
+import ./steps { attempt, current_tree, random_step, recover }
+
+// What the first version of logfs left in 48 pages, when the power failed in a rename between
+// directories. Each line that isn't all zeros is there, after its number in two bytes.
+const lines: [u8] = embed "first_format.lines"
+
+fn old_image() -> List<u8> {
+  var image = List.filled(48 * page_size, u8(0))
+  for line in lines.chunks(2 + line_size) {
+    image.chunk(line.load_le16(0), line_size).copy_from(line[2..])
+  }
+
+  image
+}
+
+fn old_tree() -> Tree {
+  var tree = Tree {}
+  for path in ["/a", "/a/été", "/b"] { tree.items[path] = :directory }
+  files: List<(Text, Text)> = [
+    ("/a/empty", ""),
+    ("/a/small", "small"),
+    ("/a/page", "p".repeat(1500)),
+    ("/a/tail", "t".repeat(4100)),
+    ("/a/saved", "4".repeat(900)),
+    ("/a/patched", "xxxxxpatch" + "x".repeat(1090)),
+    ("/a/holes", "\0".repeat(9000) + "end"),
+    ("/b/renamed", "8"),
+    ("/a/été/moved", "moved"),
+  ]
+
+  for (path, contents) in files { tree.items[path] = Item.file(contents.bytes) }
+  tree
+}
+
+test "what the first version wrote still opens, and can be changed" (seed: u32) {
+  var rng = random.new(seed), tree = old_tree()
+  with Memory = memory.from_image(old_image()) else panic("an image is whole pages") {
+    with Volume = logfs.mount() {
+      expect current_tree() == tree and logfs.free_pages() == 21
+      for _ in 0..30 {
+        step = random_step(edit rng, tree)
+        problem = attempt(step)
+        if problem != :no_space { expect problem == tree.attempt(step) }
+      }
+
+      found = recover(memory.image())
+      expect found.tree == tree and found.free_pages == logfs.free_pages()
+    }
+  }
+}
