@@ -128,7 +128,7 @@ fn Change.submit(edit self, take draft: Draft) {
 // Plans to do away with a node whose name the change takes. Its directory has to be held already.
 fn Change.remove(edit self, link: Link) fails Problem {
   node = @hold(link)
-  if link.kind == :directory and not node.directory().names.is_empty() { fail :not_empty }
+  if link.kind == :directory and node.names().size > 0 { fail :not_empty }
   @removed = link.home
 }
 

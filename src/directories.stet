@@ -13,7 +13,7 @@ pub fn remove(path: Str) fails Problem uses Memory, Volume, tasks {
   parent_link = find_directory(parent_path)
   transact(change => {
     parent = change.hold(parent_link)
-    change.remove(parent.directory().names.get(name) else fail :missing)
+    change.remove(parent.names().get(name) else fail :missing)
     change.frees_a_page = true
     change.append(parent, [:unlink(name)])
   })
@@ -22,7 +22,7 @@ pub fn remove(path: Str) fails Problem uses Memory, Volume, tasks {
 // The names in a directory, sorted by their bytes.
 pub fn list(path: Str) -> List<Text> fails Problem uses Volume, tasks {
   check_path(path)
-  inspect(find_directory(path), node => node.directory().names.keys()).sorted()
+  inspect(find_directory(path), node => node.names().list()).sorted()
 }
 
 // Whether `path` is a file or a directory, or none if there's nothing there.
@@ -71,7 +71,7 @@ fn create_node(path: Str, kind: Kind, fill: fn(edit Change, edit Draft) fails Pr
   parent_link = find_directory(parent_path)
   transact(change => {
     parent = change.hold(parent_link)
-    if parent.directory().names.has(name) { fail :exists }
+    if parent.names().get(name) is not none { fail :exists }
 
     home = change.take_pages(shard_for_child(parent), 1)[0]
     link = Link { home, serial: Volume.new_serial(home), kind }
@@ -90,6 +90,6 @@ fn create_node(path: Str, kind: Kind, fill: fn(edit Change, edit Draft) fails Pr
 // neighboring directories starts that are far apart. The root's shard is skipped, since every path
 // begins there.
 fn shard_for_child(parent: Node) -> Int {
-  turn = Int(parent.link.home) * 25 + parent.directory().names.size
+  turn = Int(parent.link.home) * 25 + parent.names().size
   root.home + 1 + turn % (shard_count - 1)
 }

@@ -67,37 +67,59 @@ fn Entry.payload(self) -> [u8] {
   }
 }
 
-pub fn Entry.encode(self, edit out: List<u8>) {
+pub inline fn Entry.encode(self, edit out: List<u8>) {
   require @is_valid()
 
-  payload = @payload()
-  start = out.size
-  out.grow_by(@size(), 0)
-  edit stored = out[start..]
-  stored[header_size..header_size + payload.size].copy_from(payload)
-  stored.store_le16(2, u16(payload.size))
   match self {
-    :link(_, link) => {
-      stored[0] = if link.kind == :file { file_tag } else { directory_tag }
-      stored.store_le32(4, link.home)
-      stored.store_le64(8, link.serial)
-    }
-    :unlink(_) => stored[0] = unlink_tag
-    :block(offset, page, length) => {
-      stored[0] = block_tag
-      stored.store_le16(2, length)
-      stored.store_le32(4, page)
-      stored.store_le64(8, u64(offset))
-    }
-    :patch(offset, _) => {
-      stored[0] = patch_tag
-      stored.store_le64(8, u64(offset))
-    }
-    :resize(size) => {
-      stored[0] = resize_tag
-      stored.store_le64(8, u64(size))
-    }
+    :link(name, link) => encode_link(name, link, edit out)
+    :unlink(name) => encode_parts(unlink_tag, name.size, 0, 0, name, edit out)
+    :block(offset, page, length) => encode_parts(block_tag, length, page, u64(offset), [], edit out)
+    :patch(offset, bytes) => encode_parts(patch_tag, bytes.size, 0, u64(offset), bytes, edit out)
+    :resize(size) => encode_parts(resize_tag, 0, 0, u64(size), [], edit out)
   }
+}
+
+inline fn encode_parts(
+  tag: u8,
+  length: Size,
+  page: Page,
+  number: u64,
+  payload: [u8],
+  edit out: List<u8>,
+) {
+  size = out.size + stored_size(payload.size)
+  out.reserve(2 * header_size + payload.size)
+  out.put_le64(u64(tag) | (u64(u16(length)) << 16) | (u64(page) << 32))
+  out.put_le64(number)
+  if payload.is_empty() { return }
+  out.extend(payload)
+  out.extend([u8(0); header_size])  // Too much padding is quicker to add than just enough.
+  out.truncate(size)
+}
+
+// The next four are for link entries that are known to be sound, and begin `stored`.
+
+pub fn encode_link(name: [u8], link: Link, edit stored: List<u8>) {
+  encode_parts(tag_of(link.kind), name.size, link.home, link.serial, name, edit stored)
+}
+
+pub fn set_link(edit stored: [u8], link: Link) {
+  stored[0] = tag_of(link.kind)
+  stored.store_le32(4, link.home)
+  stored.store_le64(8, link.serial)
+}
+
+pub inline fn stored_link(stored: [u8]) -> Link {
+  kind: Kind = if stored[0] == file_tag { :file } else { :directory }
+  Link { home: stored.load_le32(4), serial: stored.load_le64(8), kind }
+}
+
+pub inline fn stored_name(stored: [u8]) -> [u8] {
+  stored[header_size..header_size + Int(stored.load_le16(2))]
+}
+
+fn tag_of(kind: Kind) -> u8 {
+  if kind == :file { file_tag } else { directory_tag }
 }
 
 // Reads the entry that `bytes` begin with, or returns none if they're damaged.

@@ -109,7 +109,7 @@ fn rebuild(share: [(Link, List<Run>)]) -> Recovered fails Problem {
     node = nodes.from_runs(link, runs) else fail :damaged
     node.add_pages(edit found.pages)
     if link.kind == :directory {
-      for _, child in node.directory().names { found.children.push(child) }
+      node.names().each_record((_, record) => found.children.push(entries.stored_link(record)))
     }
 
     found.nodes.push((link.home, Frozen.of(node)))

@@ -5,18 +5,16 @@ import ../memory { page_size }
 import ./blocks { FileIndex, Patch }
 import ./entries { Entry, Link, Page, stored_size }
 import ./logs { Draft, Log, Run, first_entry_at }
+import ./names { Names }
 
 pub type Node { pub readonly link: Link, pub readonly log: Log, content: Content }
 
-type Content = file(FileIndex) | directory(Directory)
-
-// `log_bytes` is the size of the shortest log that describes these names.
-pub type Directory { pub readonly names: Map<Text, Link> = Map(), log_bytes: Int = 0 }
+type Content = file(FileIndex) | directory(Names)
 
 pub fn Node.empty(link: Link) -> Node {
   content: Content = match link.kind {
     :file => :file(FileIndex())
-    :directory => :directory(Directory {})
+    :directory => :directory(Names())
   }
 
   Node { link, log: Log.empty(link.home), content }
@@ -50,16 +48,16 @@ pub fn Node.file(self) -> read FileIndex {
   index
 }
 
-pub fn Node.directory(self) -> read Directory {
-  :directory(directory) = @content else panic("the caller checked the link's kind")
-  directory
+pub fn Node.names(self) -> read Names {
+  :directory(names) = @content else panic("the caller checked the link's kind")
+  names
 }
 
 // The size of the shortest log that describes the node.
 pub fn Node.live_bytes(self) -> Int {
   match @content {
     :file(index) => index.log_bytes()
-    :directory(directory) => directory.log_bytes
+    :directory(names) => names.live_bytes
   }
 }
 
@@ -67,7 +65,9 @@ pub fn Node.live_bytes(self) -> Int {
 pub fn Node.each_live_entry(self, visit: fn(Entry)) {
   match @content {
     :file(index) => index.each_live_entry(visit)
-    :directory(directory) => for name, link in directory.names { visit(:link(name, link)) }
+    :directory(names) => names.each_record((_, record) => {
+      visit(entries.decode(record) else panic("a record is a sound entry"))
+    })
   }
 }
 
@@ -89,7 +89,7 @@ fn Node.replay(edit self, run: Run, edit freed: List<Page>) -> Bool {
     entry = entries.decode(run.bytes[at - run.at..]) else return false
     fits = match edit @content {
       :file(index) => apply_to_file(edit index, entry, run.page, at, edit freed)
-      :directory(directory) => directory.apply(entry)
+      :directory(names) => apply_to_directory(edit names, entry)
     }
 
     if not fits { return false }
@@ -128,13 +128,10 @@ fn apply_to_file(
   true
 }
 
-fn Directory.apply(edit self, entry: Entry) -> Bool {
+fn apply_to_directory(edit names: Names, entry: Entry) -> Bool {
   match entry {
-    :link(name, link) => if @names.put(name, link) is none { @log_bytes += stored_size(name.size) }
-    :unlink(name) => {
-      if @names.swap_remove(name) is none { return false }
-      @log_bytes -= stored_size(name.size)
-    }
+    :link(name, link) => names.put(name, link)
+    :unlink(name) => return names.remove(name)
     :block(_, _, _) | :patch(_, _) | :resize(_) => return false
   }
 

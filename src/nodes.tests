@@ -16,8 +16,8 @@ fn recovered_from(link: Link, entries: [Entry]) -> Node? {
 test "a directory has the names that its log leaves" {
   entries: List<Entry> = [:link("a", directory), :link("b", file), :link("a", file), :unlink("b")]
   node = recovered_from(directory, entries) else panic("the log is sound")
-  expect node.directory().names == Map.of_pairs([("a", file)])
-  expect node.directory().log_bytes == 32
+  expect node.names().list() == ["a"] and node.names().get("a") == file
+  expect node.live_bytes() == 32
 }
 
 test "a file's patches are read from its log" {

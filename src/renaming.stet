@@ -21,9 +21,9 @@ pub fn rename(from: Str, to: Str) fails Problem uses Memory, Volume, tasks {
     to_route = if from_path == to_path { copy from_route } else { route_to(to_path) }
     (source, target) = change.hold_ends(from_route, to_route)
 
-    moved = source.directory().names.get(from_name) else fail :missing
+    moved = source.names().get(from_name) else fail :missing
     if to_route.has(moved) { fail :into_itself }
-    if target.directory().names.get(to_name) is some(replaced) {
+    if target.names().get(to_name) is some(replaced) {
       if replaced == moved { return }
       if replaced.kind != moved.kind {
         fail if moved.kind == :file { Problem.is_a_directory } else { Problem.not_a_directory }

@@ -102,7 +102,7 @@ pub Shard is Volume {
     if @is_abandoned { return :abandoned }
     slot = slot_of(@slots, directory) else return :missing
     if slot.is_hidden { return :hidden(@released) }
-    :found(slot.node.directory().names.get(name) else return :missing)
+    :found(slot.node.names().get(name) else return :missing)
   }
 
   fn hide(edit self, home: Int) {
