@@ -19,8 +19,9 @@ import ./memory { Memory, page_size }
 import ./src/blocks { FileIndex, each_part }
 import ./src/entries { Entry, Link, Page, is_name, max_file_size }
 import ./src/journal { Move }
-import ./src/logs { Draft, Run, load_word, persist, persist_word }
-import ./src/nodes { Node }
+import ./src/logs { Draft, Run, Tail, load_word, persist, persist_word }
+import ./src/names { Names }
+import ./src/nodes { IndexedFile, Node }
 
 pub type Kind = entries.Kind
 

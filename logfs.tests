@@ -53,6 +53,16 @@ test "one shard can take every page but the reserve, and none twice" (counts: Li
   }
 }
 
+fn log_bytes(link: Link) -> Int {
+  runs = logs.read(link.home, Memory.page_count(0)) else panic("the log is sound")
+  runs.sum(run => run.at + run.bytes.size - max(run.at, logs.first_entry_at))
+}
+
+fn live_bytes(link: Link) -> Int {
+  if link.kind == :file { return inspect(link, file => file.index.log_bytes()) }
+  Volume.live_entries(shard_of(link), link.home).size
+}
+
 // This compacts logs that aren't mostly dead too, so that it meets every kind of content.
 test "compacting a log never changes what it describes, even in a crash" (seed: u32) {
   var rng = random.new(seed), tree = Tree {}
@@ -67,14 +77,14 @@ test "compacting a log never changes what it describes, even in a crash" (seed: 
       for path in tree.items.keys() + ["/"] {
         History.forget()
         link = find(path)
-        transact(change => change.rewrite(change.hold(link)))
+        transact(change => change.rewrite(link, change.hold_either(link)))
         expect current_tree() == tree
         for at in 0..=History.steps() {
           expect recover(History.image_after(at, :torn(seed))).tree == tree
         }
 
         expect recover(History.image_after(History.steps(), :lost)).free_pages == free_pages()
-        expect inspect(link, node => node.log.entry_bytes <= 2 * node.live_bytes())
+        expect log_bytes(link) <= 2 * live_bytes(link)
       }
     }
   }
@@ -86,7 +96,7 @@ test "a file that's being changed holds up only those who want that file" {
     with Volume = mount() {
       busy = create("/busy", "old")
       create("/other")
-      _ = hold(busy.link, :changing)
+      hold(busy.link)
 
       save("/other", "saved")
       create("/third")
@@ -94,7 +104,7 @@ test "a file that's being changed holds up only those who want that file" {
       expect tasks.limit_waits(1s, () => save("/busy", "new")) fails :canceled
       expect tasks.limit_waits(1s, () => rename("/busy", "/moved")) fails :canceled
 
-      Volume.release(busy.link.home)
+      release(busy.link)
       rename("/busy", "/moved")
       expect load("/moved") == "old".bytes
     }
@@ -106,13 +116,14 @@ test "readers share a file with each other, but not with a change, which they do
     format()
     with Volume = mount() {
       link = create("/f").link
-      expect Volume.try_hold(link.home, link, :reading) is :held(_)
-      expect Volume.try_hold(link.home, link, :reading) is :held(_)
-      expect Volume.try_hold(link.home, link, :changing) is :busy(_)
-      expect Volume.try_hold(link.home, link, :reading) is :busy(_)
-      for _ in 0..2 { Volume.release(link.home) }
-      expect Volume.try_hold(link.home, link, :changing) is :held(_)
-      expect Volume.try_hold(link.home, link, :reading) is :busy(_)
+      expect Volume.try_hold_file(shard_of(link), link, :reading) is :done(_)
+      expect Volume.try_hold_file(shard_of(link), link, :reading) is :done(_)
+      expect Volume.try_hold_file(shard_of(link), link, :changing) is :busy
+      _ = Volume.note_waiter(shard_of(link), link.home)
+      expect Volume.try_hold_file(shard_of(link), link, :reading) is :busy
+      for _ in 0..2 { release(link) }
+      expect Volume.try_hold_file(shard_of(link), link, :changing) is :done(_)
+      expect Volume.try_hold_file(shard_of(link), link, :reading) is :busy
     }
   }
 }

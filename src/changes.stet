@@ -4,76 +4,80 @@
 
 part of logfs
 
-// Waits for a turn at a node. No other thread can change it until it's released.
-fn hold(link: Link, purpose: Purpose) -> Frozen<Node> fails Problem {
-  match Volume.try_hold(link.home, link, purpose) {
-    :held(node) => node
+// Makes an attempt on a node until it isn't busy.
+inline fn wait_for<T: Owned>(link: Link, attempt: nonblocking fn() -> Attempt<T>) -> T
+    fails Problem {
+  match attempt() {
+    :done(value) => value
     :refused(problem) => fail problem
-    :busy(released) => wait_to_hold(link, purpose, released)
+    :busy => sleep_until(link, attempt)
   }
 }
 
-fn wait_to_hold(link: Link, purpose: Purpose, released: tasks.Notify) -> Frozen<Node>
-    fails Problem {
-  outcome = released.wait_for_item(() => match Volume.try_hold(link.home, link, purpose) {
-    :held(node) => node
-    :refused(problem) => fail problem
-    :busy(_) => none
+fn sleep_until<T: Owned>(link: Link, attempt: nonblocking fn() -> Attempt<T>) -> T fails Problem {
+  outcome = Volume.note_waiter(shard_of(link), link.home).wait_for_item(() => {
+    _ = Volume.note_waiter(shard_of(link), link.home)
+    match attempt() {
+      :done(value) => some(value)
+      :refused(problem) => fail problem
+      :busy => none
+    }
   })
 
-  :ok(node) = outcome else fail :canceled
-  node
+  :ok(value) = take outcome else fail :canceled
+  value
 }
+
+// Waits for a turn at a node. No other thread can change it until it's released.
+fn hold(link: Link) fails Problem { wait_for(link, () => Volume.try_hold(shard_of(link), link)) }
+
+// Careful: drop the result before `Volume.apply`, or that has to copy the file's whole index.
+fn hold_file(link: Link, purpose: Purpose) -> Frozen<IndexedFile> fails Problem {
+  wait_for(link, () => Volume.try_hold_file(shard_of(link), link, purpose))
+}
+
+fn release(link: Link) { Volume.release(shard_of(link), link.home) }
 
 // What a name means in a directory. This sees only what's committed, and doesn't wait for the
 // directory's holder, apart from the moment in which a rename is shown.
 fn lookup(directory: Link, name: Str) -> Link? fails Problem {
-  loop {
-    match Volume.lookup(directory.home, directory, name) {
-      :found(link) => return link
-      :missing => return none
-      :abandoned => fail :needs_mount
-      :hidden(released) => {
-        is_shown = released.wait_until(
-          () => Volume.lookup(directory.home, directory, name) is not :hidden(_)
-        )
-        if not is_shown { fail :canceled }
-      }
-    }
-  }
+  wait_for(directory, () => Volume.try_lookup(shard_of(directory), directory, name))
 }
 
-// Calls `look` while no thread can change the node, or reuse its pages.
-fn inspect<R: Owned>(link: Link, look: fn(Node) -> R fails Problem) -> R fails Problem {
-  node = hold(link, :reading)
-  _reading = Holding { home: link.home }
-  look_and_drop(node, look)
+// Calls `look` while no thread can change the file, or reuse its pages.
+fn inspect<R: Owned>(link: Link, look: fn(IndexedFile) -> R fails Problem) -> R fails Problem {
+  file = hold_file(link, :reading)
+  _reading = Holding { link }
+  look_and_drop(file, look)
 }
 
-// The node has to go before its hold does, or the next change would have to copy its index.
-fn look_and_drop<R: Owned>(take node: Frozen<Node>, look: fn(Node) -> R fails Problem) -> R
-    fails Problem {
-  look(node)
+// The index has to go before its hold does, or the next change would have to copy it.
+fn look_and_drop<R: Owned>(
+  take file: Frozen<IndexedFile>,
+  look: fn(IndexedFile) -> R fails Problem,
+) -> R fails Problem {
+  look(file)
 }
 
 // Releases a node when it's dropped, even if its task is stopped.
-unique type Holding { home: Page } cleanup Volume.release(home)
+unique type Holding { link: Link } cleanup release(link)
 
 // A panic or a limit can stop a task between any two steps of a change, and the indexes may then be
 // behind the logs. So that counts as a crash, and other threads are told so and not left waiting.
 unique type UnderWay {} cleanup abandon_volume()
 
 fn abandon_volume() {
-  for shard in 0..shard_count { Volume.abandon(shard) }
+  for shard in 0..all_shard_count { Volume.abandon(shard) }
 }
 
 type Change {
-  held: List<Page> = [],
+  held: List<Link> = [],
   taken: List<Page> = [],  // These go back if the change fails.
   drafts: List<Draft> = [],
-  created: Frozen<Node>? = none,
-  compacted: Frozen<Node>? = none,
-  removed: Page? = none,
+  created: (Link, Node)? = none,
+  is_compaction: Bool = false,
+  compacted_file: Node? = none,
+  removed: Link? = none,
   frees_a_page: Bool = false,  // If so, it may take one from the reserve.
 }
 
@@ -97,10 +101,22 @@ fn transact<R: Owned>(prepare: fn(edit Change) -> R fails Problem) -> R fails Pr
   result
 }
 
-fn Change.hold(edit self, link: Link) -> Frozen<Node> fails Problem {
-  node = hold(link, :changing)
-  @held.push(link.home)
-  node
+fn Change.hold(edit self, link: Link) fails Problem {
+  hold(link)
+  @held.push(link)
+}
+
+fn Change.hold_file(edit self, link: Link) -> Frozen<IndexedFile> fails Problem {
+  file = hold_file(link, :changing)
+  @held.push(link)
+  file
+}
+
+fn Change.hold_directory(edit self, link: Link, name: Str = "", other_name: Str = "") -> View
+    fails Problem {
+  view = wait_for(link, () => Volume.try_hold_directory(shard_of(link), link, name, other_name))
+  @held.push(link)
+  view
 }
 
 fn Change.take_pages(edit self, shard: Int, count: Size) -> List<Page> fails Problem {
@@ -115,8 +131,8 @@ fn Change.add(edit self, edit draft: Draft, entry: Entry) fails Problem {
 }
 
 // Plans to add entries to the log of a node that's held.
-fn Change.append(edit self, node: Node, entries: [Entry]) fails Problem {
-  var draft = node.log.draft()
+fn Change.append(edit self, tail: Tail, entries: [Entry]) fails Problem {
+  var draft = tail.draft()
   for entry in entries { @add(edit draft, entry) }
   @submit(draft)
 }
@@ -127,31 +143,35 @@ fn Change.submit(edit self, take draft: Draft) {
 
 // Plans to do away with a node whose name the change takes. Its directory has to be held already.
 fn Change.remove(edit self, link: Link) fails Problem {
-  node = @hold(link)
-  if link.kind == :directory and node.names().size > 0 { fail :not_empty }
-  @removed = link.home
+  if link.kind == :file {
+    @hold(link)
+  } else if @hold_directory(link).name_count > 0 {
+    fail :not_empty
+  }
+
+  @removed = link
 }
 
 fn Change.abort(take self) {
-  if @taken.first() is some(page) { Volume.give_pages(page, @taken) }
-  for home in @held { Volume.release(home) }
+  if @taken.first() is some(page) { Volume.give_pages(page % shard_count, @taken) }
+  for link in @held { release(link) }
 }
 
 // Returns the nodes whose logs are now mostly dead.
 fn Change.commit(take self) -> [Link?; 2] {
   // No other thread sees the change, or gets a page that it frees, until it would survive a crash.
-  claim before Volume.install(_, _) { Change.make_safe returned _ }
+  claim before Volume.install(_, _, _) { Change.make_safe returned _ }
   claim before Volume.apply(_, _) { Change.make_safe returned _ }
-  claim before Volume.swap(_, _) { Change.make_safe returned _ }
-  claim before Volume.discard(_) { Change.make_safe returned _ }
+  claim before Volume.swap(_, _, _) { Change.make_safe returned _ }
+  claim before Volume.discard(_, _) { Change.make_safe returned _ }
 
   @make_safe()
   mostly_dead = @publish()
-  for home in @held {
-    if home == @removed {
-      Volume.discard(home)
-    } else if not @drafts.any(draft => draft.home == home) {
-      Volume.release(home)
+  for link in @held {
+    if link == @removed {
+      Volume.discard(shard_of(link), link.home)
+    } else if not @drafts.any(draft => draft.home == link.home) {
+      release(link)
     }
   }
 
@@ -184,20 +204,25 @@ fn Change.make_safe(self) {
 
 // Shows the change to other threads, and releases the nodes whose logs it changed.
 fn Change.publish(edit self) -> [Link?; 2] {
-  if @created.take() is some(node) { Volume.install(node.link.home, node) }
-  if @compacted.take() is some(node) {
-    Volume.swap(node.link.home, node)
-    return [none, none]
-  }
-
+  if @created.take() is some((link, node)) { Volume.install(shard_of(link), link, node) }
   match @drafts {
-    [only] => [Volume.apply(only.home, only.runs), none]
+    [only] if @is_compaction => {
+      Volume.swap(only.home % shard_count, only, @compacted_file.take())
+      [none, none]
+    }
+    [only] => [@apply(only), none]
 
     [first, second] => {
       // With the second hidden, other threads never see both of a renamed file's names, or neither.
-      Volume.hide(second.home)
-      [Volume.apply(first.home, first.runs), Volume.apply(second.home, second.runs)]
+      Volume.hide(second.home % shard_count, second.home)
+      [@apply(first), @apply(second)]
     }
     else => [none, none]
   }
+}
+
+// Returns the draft's node if its log is now mostly dead.
+fn Change.apply(self, draft: Draft) -> Link? {
+  if not Volume.apply(draft.home % shard_count, draft) { return none }
+  @held.first_where(link => link.home == draft.home)
 }

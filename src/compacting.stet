@@ -17,16 +17,36 @@ fn compact_if_possible(link: Link) {
 }
 
 fn Change.compact(edit self, link: Link) fails Problem {
-  node = @hold(link)
-  if node.is_mostly_dead() { @rewrite(node) }  // Another thread may have come first.
+  file = @hold_either(link)
+
+  // Another thread may have come first.
+  if Volume.is_mostly_dead(shard_of(link), link.home) { @rewrite(link, file) }
 }
 
-fn Change.rewrite(edit self, node: Node) fails Problem {
+// Returns none for a directory.
+fn Change.hold_either(edit self, link: Link) -> Frozen<IndexedFile>? fails Problem {
+  if link.kind == :file { return @hold_file(link) }
+  @hold(link)
+  none
+}
+
+fn Change.rewrite(edit self, link: Link, file: Frozen<IndexedFile>?) fails Problem {
+  names = if file is none { Volume.live_entries(shard_of(link), link.home) } else { [] }
+  live_bytes = file?.index.log_bytes() else names.size
+
   // Taking enough pages first means that a full memory is noticed before any work is done.
-  var pages = allocate(node.link.home, logs.most_pages_for(node.live_bytes()), reserved_pages)
-  var draft = Draft.replacing(node.link.home)
-  node.each_live_entry(entry => draft.add(entry, () => pages.pop() else panic("there were enough")))
-  Volume.give_pages(node.link.home, pages)
-  @compacted = Frozen.of(nodes.from_draft(node.link, draft))
+  var pages = allocate(link.home, logs.most_pages_for(live_bytes), reserved_pages)
+  var draft = Draft.replacing(link.home)
+  if file is some(found) {
+    found.index.each_live_entry(entry => draft.add(entry, () => next_of(edit pages)))
+    @compacted_file = nodes.from_draft(link, draft)
+  } else {
+    draft.add_links(names, () => next_of(edit pages))
+  }
+
+  Volume.give_pages(shard_of(link), pages)
+  @is_compaction = true
   @drafts.push(draft)
 }
+
+fn next_of(edit pages: List<Page>) -> Page { pages.pop() else panic("the pages were counted") }

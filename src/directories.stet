@@ -12,17 +12,26 @@ pub fn remove(path: Str) fails Problem uses Memory, Volume, tasks {
   (parent_path, name) = split_path(path)
   parent_link = find_directory(parent_path)
   transact(change => {
-    parent = change.hold(parent_link)
-    change.remove(parent.names().get(name) else fail :missing)
+    parent = change.hold_directory(parent_link, name)
+    change.remove(parent.found else fail :missing)
     change.frees_a_page = true
-    change.append(parent, [:unlink(name)])
+    change.append(parent.tail, [:unlink(name)])
   })
 }
 
 // The names in a directory, sorted by their bytes.
 pub fn list(path: Str) -> List<Text> fails Problem uses Volume, tasks {
   check_path(path)
-  inspect(find_directory(path), node => node.names().list()).sorted()
+  link = find_directory(path)
+
+  // This only goes round a third time if another thread has just added a name.
+  loop {
+    match wait_for(link, () => Volume.try_list(shard_of(link), link)) {
+      :sorted(names) => return names
+      :unsorted(names) => return names.sorted()
+      :needs_sort => Volume.sort(shard_of(link), link)
+    }
+  }
 }
 
 // Whether `path` is a file or a directory, or none if there's nothing there.
@@ -70,18 +79,18 @@ fn create_node(path: Str, kind: Kind, fill: fn(edit Change, edit Draft) fails Pr
   (parent_path, name) = split_path(path)
   parent_link = find_directory(parent_path)
   transact(change => {
-    parent = change.hold(parent_link)
-    if parent.names().get(name) is not none { fail :exists }
+    parent = change.hold_directory(parent_link, name)
+    if parent.found is not none { fail :exists }
 
-    home = change.take_pages(shard_for_child(parent), 1)[0]
-    link = Link { home, serial: Volume.new_serial(home), kind }
+    home = change.take_pages(shard_for_child(parent_link, parent.name_count), 1)[0]
+    link = Link { home, serial: Volume.new_serial(home % shard_count), kind }
     var draft = logs.Log.empty(home).draft()
     fill(edit change, edit draft)
-    change.append(parent, [:link(name, link)])
+    change.append(parent.tail, [:link(name, link)])
 
     draft.stage()
     logs.set_marker(home, draft.end)
-    change.created = Frozen.of(nodes.from_draft(link, draft))
+    change.created = (link, nodes.from_draft(link, draft))
     link
   })
 }
@@ -89,7 +98,7 @@ fn create_node(path: Str, kind: Kind, fill: fn(edit Change, edit Draft) fails Pr
 // Deals a directory's children out among the shards, and so among the locks. The factor gives
 // neighboring directories starts that are far apart. The root's shard is skipped, since every path
 // begins there.
-fn shard_for_child(parent: Node) -> Int {
-  turn = Int(parent.link.home) * 25 + parent.names().size
+fn shard_for_child(parent: Link, name_count: Size) -> Int {
+  turn = Int(parent.home) * 25 + name_count
   root.home + 1 + turn % (shard_count - 1)
 }

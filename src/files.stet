@@ -36,10 +36,10 @@ pub fn save(path: Str, contents: [u8]) fails Problem uses Memory, Volume, tasks 
     }
 
     transact(change => {
-      node = change.hold(link)
+      file = change.hold_file(link)
       check_still_named(parent, name, link)
-      var draft = node.log.draft()
-      if node.file().size > 0 { change.add(edit draft, :resize(0)) }
+      var draft = file.log.draft()
+      if file.index.size > 0 { change.add(edit draft, :resize(0)) }
       change.write(edit draft, FileIndex(), 0, contents)
       change.submit(draft)
     }) catch :missing {
@@ -57,10 +57,10 @@ pub fn load(path: Str) -> List<u8> fails Problem uses Memory, Volume, tasks {
   loop {
     parent = find_directory(parent_path)
     link = find_file(parent, name) else fail :missing
-    return inspect(link, node => {
+    return inspect(link, file => {
       check_still_named(parent, name, link)
-      var contents = List.filled(node.file().size, u8(0))
-      node.file().read(0, edit contents)
+      var contents = List.filled(file.index.size, u8(0))
+      file.index.read(0, edit contents)
       contents
     }) catch :missing {
       continue
@@ -80,46 +80,46 @@ fn check_still_named(parent: Link, name: Str, link: Link) fails Problem {
 }
 
 pub fn File.size(self) -> Size fails Problem uses Volume, tasks {
-  inspect(@link, node => node.file().size)
+  inspect(@link, file => file.index.size)
 }
 
 // Reads from `offset` until `into` is full or the file ends, and returns how many bytes that was.
 pub fn File.read(self, offset: Size, edit into: [u8]) -> Size fails Problem
     uses Memory, Volume, tasks {
-  inspect(@link, node => {
-    count = (node.file().size - offset).clamp(0, into.size)
-    node.file().read(offset, edit into[..count])
+  inspect(@link, file => {
+    count = (file.index.size - offset).clamp(0, into.size)
+    file.index.read(offset, edit into[..count])
     count
   })
 }
 
 // Writes all of `bytes` or none. Any gap after the old end reads as zeros, and takes no space.
 pub fn File.write(self, offset: Size, bytes: [u8]) fails Problem uses Memory, Volume, tasks {
-  transact(change => change.write_to(change.hold(@link), offset, bytes))
+  transact(change => change.write_to(change.hold_file(@link), offset, bytes))
 }
 
 // Writes at the end of the file, and returns where that was.
 pub fn File.append(self, bytes: [u8]) -> ignorable Size fails Problem uses Memory, Volume, tasks {
   transact(change => {
-    node = change.hold(@link)
-    change.write_to(node, node.file().size, bytes)
-    node.file().size
+    file = change.hold_file(@link)
+    change.write_to(file, file.index.size, bytes)
+    file.index.size
   })
 }
 
 // Cuts the file short, or extends it with zeros.
 pub fn File.resize(self, size: Size) fails Problem uses Memory, Volume, tasks {
   transact(change => {
-    node = change.hold(@link)
-    if size == node.file().size { return }
-    change.frees_a_page = node.file().has_page_from(size)
-    change.append(node, [:resize(size)])
+    file = change.hold_file(@link)
+    if size == file.index.size { return }
+    change.frees_a_page = file.index.has_page_from(size)
+    change.append(file.log.tail(), [:resize(size)])
   })
 }
 
-fn Change.write_to(edit self, node: Node, offset: Size, bytes: [u8]) fails Problem {
-  var draft = node.log.draft()
-  @write(edit draft, node.file(), offset, bytes)
+fn Change.write_to(edit self, file: IndexedFile, offset: Size, bytes: [u8]) fails Problem {
+  var draft = file.log.draft()
+  @write(edit draft, file.index, offset, bytes)
   @submit(draft)
 }
 
@@ -145,7 +145,7 @@ fn Change.write(edit self, edit draft: Draft, index: FileIndex, offset: Size, by
         @add(edit draft, :block(block, page, u16(end)))
       }
       :new_page(length) => {
-        page = pages.pop() else panic("the pages were counted")
+        page = next_of(edit pages)
         if part.size == length {
           persist(page, 0, part)
         } else {

@@ -86,8 +86,15 @@ pub type Draft {
   room: Int,  // What's left of the last page.
 }
 
-pub fn Log.draft(self) -> Draft {
-  Draft { home: @home, end: @end, chain_size: @pages.size, room: page_size - Int(@end.at) }
+// What it takes to add to a log.
+pub type Tail { pub readonly home: Page, end: Position, chain_size: Int }
+
+pub fn Log.tail(self) -> Tail { Tail { home: @home, end: @end, chain_size: @pages.size } }
+
+pub fn Log.draft(self) -> Draft { @tail().draft() }
+
+pub fn Tail.draft(self) -> Draft {
+  Draft { home: @home, end: @end, chain_size: @chain_size, room: page_size - Int(@end.at) }
 }
 
 // A draft of a whole new log. It leaves the home page empty, since the old log may be using that.
@@ -100,10 +107,24 @@ pub fn most_pages_for(entry_bytes: Int) -> Size {
 
 // Adds an entry, with a page from `new_page` if it doesn't fit in the last one.
 pub fn Draft.add<E>(edit self, entry: Entry, new_page: fn() -> Page fails E) fails E {
-  size = entry.size()
+  @make_room(entry.size(), new_page)
+  entry.encode(edit @runs[@runs.size - 1].bytes)
+}
+
+// Does the same for link entries that are already encoded.
+pub fn Draft.add_links<E>(edit self, stored: [u8], new_page: fn() -> Page fails E) fails E {
+  var at = 0
+  while at < stored.size {
+    size = entries.stored_size(entries.stored_name(stored[at..]).size)
+    @make_room(size, new_page)
+    @runs[@runs.size - 1].bytes.extend(stored[at..at + size])
+    at += size
+  }
+}
+
+inline fn Draft.make_room<E>(edit self, size: Int, new_page: fn() -> Page fails E) fails E {
   if size > @room { @begin_page(new_page()) }
   if @runs.is_empty() { @runs.push(Run { page: @end.page, at: @end.at, bytes: [] }) }
-  entry.encode(edit @runs[@runs.size - 1].bytes)
   @end.at += u32(size)
   @room -= size
 }

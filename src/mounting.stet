@@ -46,12 +46,11 @@ pub fn mount(threads: ThreadCount? = none) -> List<Shard> fails Problem uses Mem
   if not journal.recover(page_count) { fail :damaged }
 
   next_serial = load_word(0, next_serial_at)
-  var shards = List.filled_by(shard_count, _ => Shard { next_serial, released: tasks.Notify.new() })
+  var shards =
+    List.filled_by(all_shard_count, _ => Shard { next_serial, released: tasks.Notify.new() })
   var is_used = List.filled(page_count, false)
   is_used[0] = true
-  for link in [journal_link, balancing_link] {
-    shards[link.home % shard_count].install(link.home, Frozen.of(Node.empty(link)))
-  }
+  for link in [journal_link, balancing_link] { shards[shard_of(link)].install(0, link, :vacant) }
 
   recover_tree(edit shards, edit is_used, threads)
   for page in reverse 0..page_count {
@@ -84,7 +83,7 @@ fn recover_tree(edit shards: [Shard], edit is_used: [Bool], threads: ThreadCount
 
       for found in take parallel.map(copies.chunks(share_size).list(), rebuild) {
         for page in found.pages { mark_used(edit is_used, page) }
-        for (home, node) in take found.nodes { shards[home % shard_count].install(home, node) }
+        for (link, node) in take found.nodes { shards[shard_of(link)].install(0, link, node) }
         level.extend(found.children)
       }
     }
@@ -97,22 +96,18 @@ fn mark_used(edit is_used: [Bool], page: Page) fails Problem {
 }
 
 // Some nodes, with their pages other than their homes, and all that their directories name.
-type Recovered {
-  nodes: List<(Page, Frozen<Node>)> = [],
-  pages: List<Page> = [],
-  children: List<Link> = [],
-}
+type Recovered { nodes: List<(Link, Node)> = [], pages: List<Page> = [], children: List<Link> = [] }
 
 fn rebuild(share: [(Link, List<Run>)]) -> Recovered fails Problem {
   var found = Recovered {}
   for (link, runs) in share {
     node = nodes.from_runs(link, runs) else fail :damaged
     node.add_pages(edit found.pages)
-    if link.kind == :directory {
-      node.names().each_record((_, record) => found.children.push(entries.stored_link(record)))
+    if node is :directory(directory) {
+      directory.names.each_record((_, record) => found.children.push(entries.stored_link(record)))
     }
 
-    found.nodes.push((link.home, Frozen.of(node)))
+    found.nodes.push((link, node))
   }
 
   found

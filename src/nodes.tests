@@ -16,8 +16,9 @@ fn recovered_from(link: Link, entries: [Entry]) -> Node? {
 test "a directory has the names that its log leaves" {
   entries: List<Entry> = [:link("a", directory), :link("b", file), :link("a", file), :unlink("b")]
   node = recovered_from(directory, entries) else panic("the log is sound")
-  expect node.names().list() == ["a"] and node.names().get("a") == file
-  expect node.live_bytes() == 32
+  names = node.as_directory().names
+  expect names.list() == ["a"] and names.get("a") == file
+  expect names.live_bytes == 32
 }
 
 test "a file's patches are read from its log" {
@@ -25,9 +26,10 @@ test "a file's patches are read from its log" {
   entries: List<Entry> = [:block(0, 3, 11), :patch(6, "there!!"), :resize(12)]
   node = recovered_from(file, entries) else panic("the log is sound")
   var bytes = [u8(0); 12], pages = List<Page>()
-  node.file().read(0, edit bytes)
+  :indexed(found) = node else panic("it's a file")
+  found.index.read(0, edit bytes)
   node.add_pages(edit pages)
-  expect bytes.utf8() == "hello there!" and node.file().size == 12 and pages == [3]
+  expect bytes.utf8() == "hello there!" and found.index.size == 12 and pages == [3]
 }
 
 test "an entry that makes no sense in its log is damage" {

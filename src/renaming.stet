@@ -6,9 +6,6 @@
 
 part of logfs
 
-// The journal is held as if it were a node whose home is page 0.
-const journal_link = Link { home: 0, serial: 0, kind: :file }
-
 // Gives a file or a directory another name. A file replaces any file that has the new name, and a
 // directory replaces an empty directory.
 pub fn rename(from: Str, to: Str) fails Problem uses Memory, Volume, tasks {
@@ -16,14 +13,14 @@ pub fn rename(from: Str, to: Str) fails Problem uses Memory, Volume, tasks {
   (to_path, to_name) = split_path(to)
   transact(change => {
     // Holding the journal also keeps other directories from moving, so the routes stay true.
-    if from_path != to_path { _ = change.hold(journal_link) }
+    if from_path != to_path { change.hold(journal_link) }
     from_route = route_to(from_path)
     to_route = if from_path == to_path { copy from_route } else { route_to(to_path) }
-    (source, target) = change.hold_ends(from_route, to_route)
+    (source, target) = change.hold_ends(from_route, from_name, to_route, to_name)
 
-    moved = source.names().get(from_name) else fail :missing
+    moved = source.found else fail :missing
     if to_route.has(moved) { fail :into_itself }
-    if target.names().get(to_name) is some(replaced) {
+    if target.found is some(replaced) {
       if replaced == moved { return }
       if replaced.kind != moved.kind {
         fail if moved.kind == :file { Problem.is_a_directory } else { Problem.not_a_directory }
@@ -35,13 +32,13 @@ pub fn rename(from: Str, to: Str) fails Problem uses Memory, Volume, tasks {
     }
 
     // `save` and `load` rely on a file keeping its name while they hold it.
-    if moved.kind == :file { _ = change.hold(moved) }
+    if moved.kind == :file { change.hold(moved) }
 
-    if source.link == target.link {
-      change.append(source, [:unlink(from_name), :link(to_name, moved)])
+    if source.tail.home == target.tail.home {
+      change.append(source.tail, [:unlink(from_name), :link(to_name, moved)])
     } else {
-      change.append(source, [:unlink(from_name)])
-      change.append(target, [:link(to_name, moved)])
+      change.append(source.tail, [:unlink(from_name)])
+      change.append(target.tail, [:link(to_name, moved)])
     }
   })
 }
@@ -61,15 +58,23 @@ fn route_to(path: Str) -> List<Link> fails Problem {
 }
 
 // Holds the directory at the end of each route.
-fn Change.hold_ends(edit self, from_route: [Link], to_route: [Link]) -> (Frozen<Node>, Frozen<Node>)
-    fails Problem {
+fn Change.hold_ends(
+  edit self,
+  from_route: [Link],
+  from_name: Str,
+  to_route: [Link],
+  to_name: Str,
+) -> (View, View) fails Problem {
   from = from_route[from_route.size - 1]
   to = to_route[to_route.size - 1]
-  if to_route.has(from) {
-    source = @hold(from)
-    (source, if to == from { source } else { @hold(to) })
+  if from == to {
+    view = @hold_directory(from, from_name, to_name)
+    (view, View { ..view, found: view.other_found })
+  } else if to_route.has(from) {
+    source = @hold_directory(from, from_name)
+    (source, @hold_directory(to, to_name))
   } else {
-    target = @hold(to)
-    (@hold(from), target)
+    target = @hold_directory(to, to_name)
+    (@hold_directory(from, from_name), target)
   }
 }

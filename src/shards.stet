@@ -1,12 +1,25 @@
 // What a mounted volume keeps in ordinary memory: its nodes and its free pages. They're split among
 // shards, each with a lock that's only held for a moment, and never while `Memory` is in use.
+//
+// With several threads, a call of a shard costs about as much as copying a kilobyte. So each
+// operation here does all that its caller needs from that shard.
 
 part of logfs
 
-const shard_count = 64
+// The shards that hold nodes and pages. They match the simulated memory's banks, so a small file's
+// pages are usually all behind one of its locks.
+const shard_count = memory.bank_count
+
+// These are held as if they were nodes, each in a shard of its own. No node has page 0 as its home.
+const journal_link = Link { home: 0, serial: 0, kind: :file }
+const balancing_link = Link { home: 0, serial: 1, kind: :file }
+const all_shard_count = shard_count + 2
+
+fn shard_of(link: Link) -> Int {
+  if link.home == 0 { shard_count + Int(link.serial) } else { link.home % shard_count }
+}
 
 // A mounted file system, which `mount` provides. Each operation's first argument picks the shard.
-// For a node, that's its home page.
 pub port Volume {
   internal free_count(shard: Int) readonly -> Size
 
@@ -14,60 +27,90 @@ pub port Volume {
   internal take_pages(shard: Int, count: Size, keep: Size) -> List<Page>?
   internal give_pages(shard: Int, pages: [Page])
 
-  internal new_serial(home: Int) -> u64
-  internal install(home: Int, take node: Frozen<Node>)
+  internal new_serial(shard: Int) -> u64
+  internal install(shard: Int, link: Link, take node: Node)
 
-  internal lookup(home: Int, directory: Link, name: Str) readonly -> Lookup
+  // These two see what's committed. They're only busy in the moment in which a rename is shown.
+  internal try_lookup(shard: Int, directory: Link, name: Str) readonly -> Attempt<Link?>
+  internal try_list(shard: Int, directory: Link) readonly -> Attempt<Listing>
+
+  internal sort(shard: Int, directory: Link)
 
   // Puts off lookups in a held directory until it's released.
-  internal hide(home: Int)
+  internal hide(shard: Int, home: Page)
 
-  internal try_hold(home: Int, link: Link, purpose: Purpose) -> Attempt
-  internal release(home: Int)
+  internal try_hold(shard: Int, link: Link) -> Attempt<()>
+  internal try_hold_file(shard: Int, link: Link, purpose: Purpose) -> Attempt<Frozen<IndexedFile>>
+  internal try_hold_directory(shard: Int, link: Link, name: Str, other_name: Str) -> Attempt<View>
+  internal release(shard: Int, home: Page)
 
-  // Updates a held node's index with what its log has committed, and releases it. Returns the node
-  // if its log is now mostly dead.
-  internal apply(home: Int, runs: [Run]) -> Link?
+  // Has the node's next release wake those who wait on the result.
+  internal note_waiter(shard: Int, home: Page) -> tasks.Notify
 
-  // Swaps a held node for its compacted version, frees the old log's pages, and releases it.
-  internal swap(home: Int, take compacted: Frozen<Node>)
+  // The entries of the shortest log that describes a held directory.
+  internal live_entries(shard: Int, home: Page) readonly -> List<u8>
+
+  internal is_mostly_dead(shard: Int, home: Page) readonly -> Bool
+
+  // Updates a held node's index with what its log has committed, and releases it. Returns whether
+  // its log is now mostly dead.
+  internal apply(shard: Int, draft: Draft) -> Bool
+
+  // Gives a held node its compacted log, frees the old log's pages, and releases it. A file also
+  // needs a new index, since that points into its log.
+  internal swap(shard: Int, draft: Draft, take file: Node?)
 
   // Forgets a held node that has lost its name, and frees its pages.
-  internal discard(home: Int)
+  internal discard(shard: Int, home: Page)
 
   // Refuses every hold and lookup from now on.
   internal abandon(shard: Int)
 }
 
+// The padding keeps fields that often change out of the cache lines of those that are only read.
 pub locked type Shard {
-  slots: Map<Page, Slot> = Map(),
-  free: List<Page> = [],
-  next_serial: u64,
+  // A node is at its home's number divided by `shard_count`.
+  slots: List<Slot> = [],
   released: tasks.Notify,
   is_abandoned: Bool = false,
-  padding: [u8; 128] = [0; 128],  // Keeps neighboring shards' locks out of one cache line.
+  padding: [u8; 128] = [0; 128],
+  free: List<Page> = [],
+  next_serial: u64,
+  more_padding: [u8; 128] = [0; 128],
 }
 
 // A node is held by one thread that changes it, or by any number that read it.
 type Purpose = reading | changing
 
 type Slot {
-  node: Frozen<Node>,
-  holders: Size = 0,
+  serial: u64 = 0,
+  holders: u32 = 0,
   purpose: Purpose = :reading,
   has_waiters: Bool = false,
   is_hidden: Bool = false,
+  is_used: Bool = false,
+  node: Node = :vacant,
 }
 
-// Careful: drop a held node before `apply`, or that has to copy its whole index.
-type Attempt = held(Frozen<Node>) | busy(tasks.Notify) | refused(Problem)
+type Attempt<T> = done(T) | busy | refused(Problem)
 
-type Lookup = found(Link) | missing | hidden(tasks.Notify) | abandoned
+// What a directory's holder needs to know: where its log ends, and what two names mean in it.
+type View { tail: Tail, name_count: Size, found: Link?, other_found: Link? }
+
+type Listing = sorted(List<Text>) | unsorted(List<Text>) | needs_sort
+
+// A larger directory is sorted by whoever lists it, so that its shard isn't locked for long.
+const max_sorted_size = 2048
 
 // Returns none if the node has been removed, even if another now has its home.
-fn slot_of(slots: Map<Page, Slot>, link: Link) -> edit Slot? {
-  edit slot = try slots.get(link.home)
-  if slot.node.link == link { slot } else { none }
+fn slot_of(slots: [Slot], link: Link) -> edit Slot? {
+  edit slot = try slots.get(link.home / shard_count)
+  is_directory = slot.node is :directory(_)
+  if slot.is_used and slot.serial == link.serial and is_directory == (link.kind == :directory) {
+    slot
+  } else {
+    none
+  }
 }
 
 // New readers don't join the old ones once somebody is waiting, or a change might never get its
@@ -84,6 +127,26 @@ fn Slot.release(edit self, released: tasks.Notify) {
   if @holders == 0 and replace(edit @has_waiters, false) { released.wake_all() }
 }
 
+inline fn Shard.look_in<T: Owned>(self, directory: Link, look: fn(Names) -> T) -> Attempt<T> {
+  if @is_abandoned { return :refused(:needs_mount) }
+  slot = slot_of(@slots, directory) else return :refused(:missing)
+  if slot.is_hidden { :busy } else { :done(look(slot.node.as_directory().names)) }
+}
+
+inline fn Shard.admit<T: Owned>(
+  edit self,
+  link: Link,
+  purpose: Purpose,
+  look: fn(edit Node) -> T,
+) -> Attempt<T> {
+  if @is_abandoned { return :refused(:needs_mount) }
+  edit slot = slot_of(edit @slots, link) else return :refused(:missing)
+  if not slot.admits(purpose) { return :busy }
+  slot.holders += 1
+  slot.purpose = purpose
+  :done(look(edit slot.node))
+}
+
 pub Shard is Volume {
   fn free_count(self, _shard: Int) -> Size { @free.size }
 
@@ -94,56 +157,111 @@ pub Shard is Volume {
 
   fn give_pages(edit self, _shard: Int, pages: [Page]) { @free.extend(pages) }
 
-  fn new_serial(edit self, _home: Int) -> u64 { replace(edit @next_serial, @next_serial +% 1) }
+  fn new_serial(edit self, _shard: Int) -> u64 { replace(edit @next_serial, @next_serial +% 1) }
 
-  fn install(edit self, home: Int, take node: Frozen<Node>) { @slots[Page(home)] = Slot { node } }
-
-  fn lookup(self, _home: Int, directory: Link, name: Str) -> Lookup {
-    if @is_abandoned { return :abandoned }
-    slot = slot_of(@slots, directory) else return :missing
-    if slot.is_hidden { return :hidden(@released) }
-    :found(slot.node.names().get(name) else return :missing)
+  fn install(edit self, _shard: Int, link: Link, take node: Node) {
+    while @slots.size <= link.home / shard_count { @slots.push(Slot {}) }
+    @slots[link.home / shard_count] = Slot { serial: link.serial, is_used: true, node }
   }
 
-  fn hide(edit self, home: Int) {
-    edit slot = @slots[Page(home)]
-    slot.is_hidden = true
-    slot.has_waiters = true  // A lookup only reads, so it can't say so itself.
+  fn try_lookup(self, _shard: Int, directory: Link, name: Str) -> Attempt<Link?> {
+    @look_in(directory, names => names.get(name))
   }
 
-  fn try_hold(edit self, _home: Int, link: Link, purpose: Purpose) -> Attempt {
-    if @is_abandoned { return :refused(:needs_mount) }
-    edit slot = slot_of(edit @slots, link) else return :refused(:missing)
-    if not slot.admits(purpose) {
-      slot.has_waiters = true
-      return :busy(@released)
+  fn try_list(self, _shard: Int, directory: Link) -> Attempt<Listing> {
+    @look_in(directory, names => if names.is_sorted() {
+      Listing.sorted(names.list())
+    } else if names.size > max_sorted_size {
+      :unsorted(names.list())
+    } else {
+      :needs_sort
+    })
+  }
+
+  fn sort(edit self, _shard: Int, directory: Link) {
+    if edit slot_of(edit @slots, directory) is some(slot) { slot.node.as_directory().names.sort() }
+  }
+
+  fn hide(edit self, _shard: Int, home: Page) { @slots[home / shard_count].is_hidden = true }
+
+  fn try_hold(edit self, _shard: Int, link: Link) -> Attempt<()> {
+    @admit(link, :changing, _ => ())
+  }
+
+  fn try_hold_file(
+    edit self,
+    _shard: Int,
+    link: Link,
+    purpose: Purpose,
+  ) -> Attempt<Frozen<IndexedFile>> {
+    @admit(link, purpose, node => {
+      :indexed(file) = node else panic("the caller checked the link's kind")
+      copy file
+    })
+  }
+
+  fn try_hold_directory(
+    edit self,
+    _shard: Int,
+    link: Link,
+    name: Str,
+    other_name: Str,
+  ) -> Attempt<View> {
+    @admit(link, :changing, node => {
+      directory = node.as_directory()
+      View {
+        tail: directory.log.tail(),
+        name_count: directory.names.size,
+        found: directory.names.get(name),
+        other_found: if other_name.is_empty() { none } else { directory.names.get(other_name) },
+      }
+    })
+  }
+
+  fn release(edit self, _shard: Int, home: Page) uses tasks {
+    @slots[home / shard_count].release(@released)
+  }
+
+  fn note_waiter(edit self, _shard: Int, home: Page) -> tasks.Notify {
+    @slots[home / shard_count].has_waiters = true
+    @released
+  }
+
+  fn live_entries(self, _shard: Int, home: Page) -> List<u8> {
+    names = @slots[home / shard_count].node.as_directory().names
+    var bytes = List<u8>()
+    bytes.reserve(names.live_bytes)
+    names.each_record((_, record) => bytes.extend(record))
+    bytes
+  }
+
+  fn is_mostly_dead(self, _shard: Int, home: Page) -> Bool {
+    @slots[home / shard_count].node.is_mostly_dead()
+  }
+
+  fn apply(edit self, _shard: Int, draft: Draft) -> Bool uses tasks {
+    edit slot = @slots[draft.home / shard_count]
+    slot.node.apply(draft.runs, edit @free)
+    slot.release(@released)
+    slot.node.is_mostly_dead()
+  }
+
+  fn swap(edit self, _shard: Int, draft: Draft, take file: Node?) uses tasks {
+    edit slot = @slots[draft.home / shard_count]
+    if take file is some(node) {
+      slot.node.add_log_pages(edit @free)
+      slot.node = node
+    } else {
+      slot.node.as_directory().swap_log(draft, edit @free)
     }
 
-    slot.holders += 1
-    slot.purpose = purpose
-    :held(slot.node)
-  }
-
-  fn release(edit self, home: Int) uses tasks { @slots[Page(home)].release(@released) }
-
-  fn apply(edit self, home: Int, runs: [Run]) -> Link? uses tasks {
-    edit slot = @slots[Page(home)]
-    slot.node.edit_value(node => node.apply(runs, edit @free))
-    slot.release(@released)
-    if slot.node.is_mostly_dead() { slot.node.link } else { none }
-  }
-
-  fn swap(edit self, home: Int, take compacted: Frozen<Node>) uses tasks {
-    edit slot = @slots[Page(home)]
-    @free.extend(slot.node.log.pages)
-    slot.node = compacted
     slot.release(@released)
   }
 
-  fn discard(edit self, home: Int) uses tasks {
-    var slot = @slots.swap_remove(Page(home)) else panic("the node is held")
+  fn discard(edit self, _shard: Int, home: Page) uses tasks {
+    var slot = replace(edit @slots[home / shard_count], Slot {})
     slot.node.add_pages(edit @free)
-    @free.push(Page(home))
+    @free.push(home)
     slot.release(@released)
   }
 

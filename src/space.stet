@@ -6,31 +6,34 @@ part of logfs
 // and a change that uses one has to free one too.
 const reserved_pages = 8
 
-// Pages only move between shards while this is held, as if it were a node. No page has its number.
-// Its holder waits for nothing else.
-const balancing_link = Link { home: 0xffff_ffff, serial: 0, kind: :file }
-
 // How many pages are free, apart from the few that are kept so that `remove` works when there are
 // none.
 pub fn free_pages() -> Size fails Problem uses Volume, tasks {
-  inspect(balancing_link, _ => max(free_counts().sum() - reserved_pages, 0))
+  _balancing = hold_balancing()
+  max(free_counts().sum() - reserved_pages, 0)
+}
+
+// Pages only move between shards while this is held. Its holder waits for nothing else.
+fn hold_balancing() -> Holding fails Problem {
+  hold(balancing_link)
+  Holding { link: balancing_link }
 }
 
 fn free_counts() -> List<Size> {
   List.filled_by(shard_count, shard => Volume.free_count(shard))
 }
 
-// Takes `count` pages from `shard`, unless fewer than `keep` would be left in the whole volume.
-// Only when the shard runs low does this involve the others.
-fn allocate(shard: Int, count: Size, keep: Size) -> List<Page> fails Problem {
+// Takes `count` pages from `near`'s shard, unless fewer than `keep` would be left in the whole
+// volume. Only when the shard runs low does this involve the others.
+fn allocate(near: Int, count: Size, keep: Size) -> List<Page> fails Problem {
+  shard = near % shard_count
   if Volume.take_pages(shard, count, keep) is some(pages) { return pages }
 
-  _ = hold(balancing_link, :changing)
-  _balancing = Holding { home: balancing_link.home }
+  _balancing = hold_balancing()
 
   // This only goes round again if another thread has taken pages since they were counted.
   loop {
-    refill(shard % shard_count, count + keep)
+    refill(shard, count + keep)
     if Volume.take_pages(shard, count, keep) is some(pages) { return pages }
   }
 }
