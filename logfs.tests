@@ -76,7 +76,7 @@ test "compacting a log never changes what it describes, even in a crash" (seed: 
 
       for path in tree.items.keys() + ["/"] {
         History.forget()
-        link = find(path)
+        link = if kind_of(path) == :file { open(path).link } else { find_directory(path) }
         transact(change => change.rewrite(link, change.hold_either(link)))
         expect current_tree() == tree
         for at in 0..=History.steps() {
@@ -126,4 +126,14 @@ test "readers share a file with each other, but not with a change, which they do
       expect Volume.try_hold_file(shard_of(link), link, :reading) is :busy
     }
   }
+}
+
+test "the known paths don't grow without end" {
+  var paths = KnownPaths {}
+  for n in 0..300 {
+    paths.remember("{n}".pad_start(if n == 7 { 70_000 } else { 60_000 }), root, 0)
+  }
+
+  expect paths.links.live_bytes < max_path_bytes + 70_000
+  expect paths.recall("299".pad_start(60_000)) == :known(root)
 }

@@ -78,6 +78,7 @@ type Change {
   is_compaction: Bool = false,
   compacted_file: Node? = none,
   removed: Link? = none,
+  unnames_a_directory: Bool = false,
   frees_a_page: Bool = false,  // If so, it may take one from the reserve.
 }
 
@@ -150,6 +151,7 @@ fn Change.remove(edit self, link: Link) fails Problem {
   }
 
   @removed = link
+  if link.kind == :directory { @unnames_a_directory = true }
 }
 
 fn Change.abort(take self) {
@@ -205,6 +207,13 @@ fn Change.make_safe(self) {
 // Shows the change to other threads, and releases the nodes whose logs it changed.
 fn Change.publish(edit self) -> [Link?; 2] {
   if @created.take() is some((link, node)) { Volume.install(shard_of(link), link, node) }
+
+  // With the old name hidden, no thread can follow a path through it and have that remembered.
+  if @unnames_a_directory {
+    for draft in @drafts { Volume.hide(draft.home % shard_count, draft.home) }
+    Volume.forget_paths(paths_shard)
+  }
+
   match @drafts {
     [only] if @is_compaction => {
       Volume.swap(only.home % shard_count, only, @compacted_file.take())

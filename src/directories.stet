@@ -1,4 +1,4 @@
-// Paths, and the operations on directories.
+// The operations on directories.
 
 part of logfs
 
@@ -9,8 +9,8 @@ pub fn make_directory(path: Str) fails Problem uses Memory, Volume, tasks {
 
 // Removes a file or an empty directory. This works even when the memory is full.
 pub fn remove(path: Str) fails Problem uses Memory, Volume, tasks {
-  (parent_path, name) = split_path(path)
-  parent_link = find_directory(parent_path)
+  Split { directory, name } = split_path(path)
+  parent_link = find_directory(directory)
   transact(change => {
     parent = change.hold_directory(parent_link, name)
     change.remove(parent.found else fail :missing)
@@ -21,7 +21,6 @@ pub fn remove(path: Str) fails Problem uses Memory, Volume, tasks {
 
 // The names in a directory, sorted by their bytes.
 pub fn list(path: Str) -> List<Text> fails Problem uses Volume, tasks {
-  check_path(path)
   link = find_directory(path)
 
   // This only goes round a third time if another thread has just added a name.
@@ -36,48 +35,18 @@ pub fn list(path: Str) -> List<Text> fails Problem uses Volume, tasks {
 
 // Whether `path` is a file or a directory, or none if there's nothing there.
 pub fn kind_of(path: Str) -> Kind? fails Problem uses Volume, tasks {
-  check_path(path)
-  link = find(path) catch :missing { return none }
-  link.kind
-}
-
-fn check_path(path: Str) fails Problem {
-  if not path.split('/').all(name => name.is_empty() or is_name(name)) { fail :bad_path }
-}
-
-// Checks a path, and splits it into its directory's path and its last name. The root has neither.
-fn split_path(path: Str) -> (Str, Str) fails Problem {
-  check_path(path)
-  (before, after) = path.trim_end_chars("/").cut_last('/')
-  if after is some(name) { return (before, name) }
-  if before.is_empty() { fail :bad_path }
-  ("", before)
-}
-
-// Follows a path one name at a time, without holding anything.
-fn find(path: Str) -> Link fails Problem {
-  var link = root
-  for name in path.split('/') {
-    if name.is_empty() { continue }
-    if link.kind != :directory { fail :not_a_directory }
-    link = lookup(link, name) else fail :missing
-  }
-
-  link
-}
-
-fn find_directory(path: Str) -> Link fails Problem {
-  link = find(path)
-  if link.kind != :directory { fail :not_a_directory }
-  link
+  if is_root(path) { return :directory }
+  Split { directory, name } = split_path(path)
+  parent = find_directory(directory) catch :missing { return none }
+  lookup(parent, name)?.kind
 }
 
 // Makes a node, whose first entries `fill` may add. That needs no journal, since nothing leads to
 // the new log until the directory commits its name.
 fn create_node(path: Str, kind: Kind, fill: fn(edit Change, edit Draft) fails Problem) -> Link
     fails Problem {
-  (parent_path, name) = split_path(path)
-  parent_link = find_directory(parent_path)
+  Split { directory, name } = split_path(path)
+  parent_link = find_directory(directory)
   transact(change => {
     parent = change.hold_directory(parent_link, name)
     if parent.found is not none { fail :exists }

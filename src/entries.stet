@@ -36,8 +36,11 @@ const block_tag = 4
 const patch_tag = 5
 const resize_tag = 6
 
-pub fn is_name(name: Str) -> Bool {
-  1 <= name.size <= max_name_size and not name.has('/') and name != "." and name != ".."
+pub fn is_name(name: Str) -> Bool { is_name_without_slash(name) and not name.has('/') }
+
+// The same, for a name that's known to have no slash.
+pub fn is_name_without_slash(name: Str) -> Bool {
+  1 <= name.size <= max_name_size and name != "." and name != ".."
 }
 
 // Whether a log may hold this entry.

@@ -19,17 +19,17 @@ pub fn create(path: Str, contents: [u8] = []) -> ignorable File fails Problem
 }
 
 pub fn open(path: Str) -> File fails Problem uses Volume, tasks {
-  (parent_path, name) = split_path(path)
-  File { link: find_file(find_directory(parent_path), name) else fail :missing }
+  Split { directory, name } = split_path(path)
+  File { link: find_file(find_directory(directory), name) else fail :missing }
 }
 
 // Replaces a file's contents, or makes the file. There has to be room for both versions at once.
 pub fn save(path: Str, contents: [u8]) fails Problem uses Memory, Volume, tasks {
-  (parent_path, name) = split_path(path)
+  Split { directory, name } = split_path(path)
 
   // This only goes round again if another thread has just changed what the name means.
   loop {
-    parent = find_directory(parent_path)
+    parent = find_directory(directory)
     link = find_file(parent, name) else {
       create(path, contents) catch :exists { continue }
       return
@@ -53,9 +53,9 @@ pub fn save(path: Str, contents: [u8]) fails Problem uses Memory, Volume, tasks 
 // Returns all of a file, holes included. For one that may not fit in ordinary memory, use
 // `File.read`.
 pub fn load(path: Str) -> List<u8> fails Problem uses Memory, Volume, tasks {
-  (parent_path, name) = split_path(path)
+  Split { directory, name } = split_path(path)
   loop {
-    parent = find_directory(parent_path)
+    parent = find_directory(directory)
     link = find_file(parent, name) else fail :missing
     return inspect(link, file => {
       check_still_named(parent, name, link)

@@ -9,8 +9,10 @@ part of logfs
 // Gives a file or a directory another name. A file replaces any file that has the new name, and a
 // directory replaces an empty directory.
 pub fn rename(from: Str, to: Str) fails Problem uses Memory, Volume, tasks {
-  (from_path, from_name) = split_path(from)
-  (to_path, to_name) = split_path(to)
+  Split { directory: from_path, name: from_name } = split_path(from)
+  Split { directory: to_path, name: to_name } = split_path(to)
+  check_path(from_path)
+  check_path(to_path)
   transact(change => {
     // Holding the journal also keeps other directories from moving, so the routes stay true.
     if from_path != to_path { change.hold(journal_link) }
@@ -32,7 +34,7 @@ pub fn rename(from: Str, to: Str) fails Problem uses Memory, Volume, tasks {
     }
 
     // `save` and `load` rely on a file keeping its name while they hold it.
-    if moved.kind == :file { change.hold(moved) }
+    if moved.kind == :file { change.hold(moved) } else { change.unnames_a_directory = true }
 
     if source.tail.home == target.tail.home {
       change.append(source.tail, [:unlink(from_name), :link(to_name, moved)])
@@ -46,14 +48,7 @@ pub fn rename(from: Str, to: Str) fails Problem uses Memory, Volume, tasks {
 // The directories from the root to `path`, including both.
 fn route_to(path: Str) -> List<Link> fails Problem {
   var route: List<Link> = [root]
-  for name in path.split('/') {
-    if name.is_empty() { continue }
-    above = route[route.size - 1]
-    link = lookup(above, name) else fail :missing
-    if link.kind != :directory { fail :not_a_directory }
-    route.push(link)
-  }
-
+  _ = follow(path, link => route.push(link))
   route
 }
 

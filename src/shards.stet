@@ -13,7 +13,9 @@ const shard_count = memory.bank_count
 // These are held as if they were nodes, each in a shard of its own. No node has page 0 as its home.
 const journal_link = Link { home: 0, serial: 0, kind: :file }
 const balancing_link = Link { home: 0, serial: 1, kind: :file }
-const all_shard_count = shard_count + 2
+
+// The last shard has the known paths.
+const all_shard_count = paths_shard + 1
 
 fn shard_of(link: Link) -> Int {
   if link.home == 0 { shard_count + Int(link.serial) } else { link.home % shard_count }
@@ -29,6 +31,10 @@ pub port Volume {
 
   internal new_serial(shard: Int) -> u64
   internal install(shard: Int, link: Link, take node: Node)
+
+  internal recall(shard: Int, path: Str) readonly -> Recall
+  internal remember(shard: Int, path: Str, directory: Link, version: Int)
+  internal forget_paths(shard: Int)
 
   // These two see what's committed. They're only busy in the moment in which a rename is shown.
   internal try_lookup(shard: Int, directory: Link, name: Str) readonly -> Attempt<Link?>
@@ -73,6 +79,7 @@ pub locked type Shard {
   slots: List<Slot> = [],
   released: tasks.Notify,
   is_abandoned: Bool = false,
+  paths: KnownPaths = KnownPaths {},
   padding: [u8; 128] = [0; 128],
   free: List<Page> = [],
   next_serial: u64,
@@ -164,8 +171,17 @@ pub Shard is Volume {
     @slots[link.home / shard_count] = Slot { serial: link.serial, is_used: true, node }
   }
 
+  fn recall(self, _shard: Int, path: Str) -> Recall { @paths.recall(path) }
+
+  fn remember(edit self, _shard: Int, path: Str, directory: Link, version: Int) {
+    @paths.remember(path, directory, version)
+  }
+
+  fn forget_paths(edit self, _shard: Int) { @paths.forget() }
+
   fn try_lookup(self, _shard: Int, directory: Link, name: Str) -> Attempt<Link?> {
-    @look_in(directory, names => names.get(name))
+    attempt = @look_in(directory, names => names.get(name))
+    if attempt is :refused(:missing) { :done(none) } else { attempt }
   }
 
   fn try_list(self, _shard: Int, directory: Link) -> Attempt<Listing> {

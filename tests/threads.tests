@@ -177,3 +177,32 @@ test "appends from several threads all land, each in one piece, while the log is
     }
   }
 }
+
+// The readers have the path remembered while its directory is losing its name.
+test "a path stops leading to a directory as soon as that's moved or removed" {
+  is_moved = each(true, false)
+  with Memory = memory.new(32) {
+    logfs.format()
+    with Volume = logfs.mount() {
+      for path in ["/a", "/a/old"] { logfs.make_directory(path) }
+      seen = simulate(only: [], () => cores.map([true, false, false], is_changer => {
+        if is_changer {
+          if is_moved { logfs.rename("/a/old", "/a/new") } else { logfs.remove("/a/old") }
+          logfs.create("/a/old")
+        }
+
+        List.filled_by(6, _ => {
+          is_file = logfs.kind_of("/a/old") == :file
+          is_gone = logfs.kind_of("/a/old") != :directory
+          _ = logfs.list("/a/old") catch problem {
+            return problem == :not_a_directory or not is_file
+          }
+
+          not is_gone
+        })
+      }))
+
+      expect not seen.flatten().has(false)
+    }
+  }
+}

@@ -1,0 +1,74 @@
+// Following paths. Every thread would pass through the same few directories at the top of the tree,
+// so the volume remembers which directory each path led to, in a shard that's seldom changed.
+
+part of logfs
+
+const paths_shard = shard_count + 2
+
+// When the remembered paths take more than this, they're forgotten. It's enough for some 70,000.
+const max_path_bytes = 8 << 20
+
+// `version` counts the times that a directory has lost its name.
+type KnownPaths { links: Names = Names(), version: Int = 0 }
+
+type Recall = known(Link) | unknown(Int)
+
+fn KnownPaths.recall(self, path: Str) -> Recall {
+  if @links.get(path) is some(link) { :known(link) } else { :unknown(@version) }
+}
+
+// `version` is from before the path was followed. If it has changed, the link may be out of date.
+fn KnownPaths.remember(edit self, path: Str, link: Link, version: Int) {
+  if version != @version or path.size > names.max_key_size { return }
+  if @links.live_bytes > max_path_bytes { @links = Names() }
+  @links.put(path, link)
+}
+
+fn KnownPaths.forget(edit self) { self = KnownPaths { version: @version + 1 } }
+
+// A path, divided into its directory's path and its last name. Only the name has been checked.
+data Split { directory: Str, name: Str }
+
+// The root has no last name, so it's refused.
+inline fn split_path(path: Str) -> Split fails Problem {
+  var end = path.size
+  while end > 0 and path[end - 1] == '/' { end -= 1 }
+  slash = path.bytes[..end].find_last('/') else -1
+  name = path[slash + 1..end]
+  if not entries.is_name_without_slash(name) { fail :bad_path }
+  Split { directory: path[..max(slash, 0)], name }
+}
+
+fn is_root(path: Str) -> Bool { path.bytes.all(byte => byte == '/') }
+
+fn check_path(path: Str) fails Problem {
+  if not path.split('/').all(name => name.is_empty() or is_name(name)) { fail :bad_path }
+}
+
+// Checks a path, and returns the directory that it leads to, without holding anything.
+fn find_directory(path: Str) -> Link fails Problem {
+  if path.is_empty() { return root }
+  match Volume.recall(paths_shard, path) {
+    :known(link) => link
+    :unknown(version) => {
+      link = follow(path, _ => {})
+      Volume.remember(paths_shard, path, link, version)
+      link
+    }
+  }
+}
+
+// Checks a path, and follows it one name at a time. Calls `visit` with each directory after the
+// root, and returns the last.
+fn follow(path: Str, visit: fn(Link)) -> Link fails Problem {
+  check_path(path)
+  var link = root
+  for name in path.split('/') {
+    if name.is_empty() { continue }
+    link = lookup(link, name) else fail :missing
+    if link.kind != :directory { fail :not_a_directory }
+    visit(link)
+  }
+
+  link
+}
