@@ -59,7 +59,10 @@ fn log_bytes(link: Link) -> Int {
 }
 
 fn live_bytes(link: Link) -> Int {
-  if link.kind == :file { return inspect(link, file => file.index.log_bytes()) }
+  if link.kind == :file {
+    return inspect(link, file => file.with_index(link.home).index.log_bytes())
+  }
+
   Volume.live_entries(shard_of(link), link.home).size
 }
 

@@ -1,7 +1,10 @@
 // A file's index, which says where in memory each of its bytes is. It's rebuilt from the log.
 
 import ../memory { Memory, page_size }
-import ./entries { Entry, Page, header_size, max_patch_size, stored_size }
+import ./entries { Entry, Page, header_size, stored_size }
+
+// Larger writes get a page of their own, so that compacting a log doesn't copy them.
+pub const max_patch_size = 1024
 
 // A read has to look at each of its block's patches, so after this many they're merged into a page.
 // Merging flushes 64 lines, which adds two to the average write.
@@ -34,8 +37,8 @@ fn Block.log_bytes(self) -> Int {
 pub fn FileIndex.log_bytes(self) -> Int { @block_log_bytes + Int(@size > 0) * header_size }
 
 // Calls `visit` with the entries of that log.
-pub fn FileIndex.each_live_entry(self, visit: fn(Entry)) {
-  var buffer = [u8(0); max_patch_size]
+pub fn FileIndex.each_live_entry<E>(self, visit: fn(Entry) fails E) fails E {
+  var buffer = [u8(0); page_size]
   for offset, block in @blocks {
     if block.length > 0 { visit(:block(offset, block.page, block.length)) }
     for patch in block.patches {

@@ -32,7 +32,7 @@ fn sleep_until<T: Owned>(link: Link, attempt: nonblocking fn() -> Attempt<T>) ->
 fn hold(link: Link) fails Problem { wait_for(link, () => Volume.try_hold(shard_of(link), link)) }
 
 // Careful: drop the result before `Volume.apply`, or that has to copy the file's whole index.
-fn hold_file(link: Link, purpose: Purpose) -> Frozen<IndexedFile> fails Problem {
+fn hold_file(link: Link, purpose: Purpose) -> FileNode fails Problem {
   wait_for(link, () => Volume.try_hold_file(shard_of(link), link, purpose))
 }
 
@@ -45,17 +45,15 @@ fn lookup(directory: Link, name: Str) -> Link? fails Problem {
 }
 
 // Calls `look` while no thread can change the file, or reuse its pages.
-fn inspect<R: Owned>(link: Link, look: fn(IndexedFile) -> R fails Problem) -> R fails Problem {
+fn inspect<R: Owned>(link: Link, look: fn(FileNode) -> R fails Problem) -> R fails Problem {
   file = hold_file(link, :reading)
   _reading = Holding { link }
   look_and_drop(file, look)
 }
 
 // The index has to go before its hold does, or the next change would have to copy it.
-fn look_and_drop<R: Owned>(
-  take file: Frozen<IndexedFile>,
-  look: fn(IndexedFile) -> R fails Problem,
-) -> R fails Problem {
+fn look_and_drop<R: Owned>(take file: FileNode, look: fn(FileNode) -> R fails Problem) -> R
+    fails Problem {
   look(file)
 }
 
@@ -70,13 +68,15 @@ fn abandon_volume() {
   for shard in 0..all_shard_count { Volume.abandon(shard) }
 }
 
+// What a change's drafts do to their logs. The last two swap a whole log for another.
+type Effect = extend | compact(Node?) | replace(Packed)
+
 type Change {
   held: List<Link> = [],
   taken: List<Page> = [],  // These go back if the change fails.
   drafts: List<Draft> = [],
   created: (Link, Node)? = none,
-  is_compaction: Bool = false,
-  compacted_file: Node? = none,
+  effect: Effect = :extend,
   removed: Link? = none,
   unnames_a_directory: Bool = false,
   frees_a_page: Bool = false,  // If so, it may take one from the reserve.
@@ -107,7 +107,7 @@ fn Change.hold(edit self, link: Link) fails Problem {
   @held.push(link)
 }
 
-fn Change.hold_file(edit self, link: Link) -> Frozen<IndexedFile> fails Problem {
+fn Change.hold_file(edit self, link: Link) -> FileNode fails Problem {
   file = hold_file(link, :changing)
   @held.push(link)
   file
@@ -165,6 +165,7 @@ fn Change.commit(take self) -> [Link?; 2] {
   claim before Volume.install(_, _, _) { Change.make_safe returned _ }
   claim before Volume.apply(_, _) { Change.make_safe returned _ }
   claim before Volume.swap(_, _, _) { Change.make_safe returned _ }
+  claim before Volume.replace(_, _, _) { Change.make_safe returned _ }
   claim before Volume.discard(_, _) { Change.make_safe returned _ }
 
   @make_safe()
@@ -215,12 +216,16 @@ fn Change.publish(edit self) -> [Link?; 2] {
   }
 
   match @drafts {
-    [only] if @is_compaction => {
-      Volume.swap(only.home % shard_count, only, @compacted_file.take())
+    [only] => {
+      shard = only.home % shard_count
+      match replace(edit @effect, :extend) {
+        :extend => return [@apply(only), none]
+        :compact(file) => Volume.swap(shard, only, file)
+        :replace(packed) => Volume.replace(shard, only.home, packed)
+      }
+
       [none, none]
     }
-    [only] => [@apply(only), none]
-
     [first, second] => {
       // With the second hidden, other threads never see both of a renamed file's names, or neither.
       Volume.hide(second.home % shard_count, second.home)

@@ -25,7 +25,7 @@ fn Change.compact(edit self, link: Link) fails Problem {
 
 // Returns none for a directory.
 fn Change.hold_either(edit self, link: Link) -> Frozen<IndexedFile>? fails Problem {
-  if link.kind == :file { return @hold_file(link) }
+  if link.kind == :file { return @hold_file(link).with_index(link.home) }
   @hold(link)
   none
 }
@@ -34,19 +34,20 @@ fn Change.rewrite(edit self, link: Link, file: Frozen<IndexedFile>?) fails Probl
   names = if file is none { Volume.live_entries(shard_of(link), link.home) } else { [] }
   live_bytes = file?.index.log_bytes() else names.size
 
-  // Taking enough pages first means that a full memory is noticed before any work is done.
-  var pages = allocate(link.home, logs.most_pages_for(live_bytes), reserved_pages)
+  // Taking most of the pages first means that a full memory is noticed before any work is done.
+  var pages = @take_pages(link.home, logs.fewest_pages_for(live_bytes))
   var draft = Draft.replacing(link.home)
   if file is some(found) {
-    found.index.each_live_entry(entry => draft.add(entry, () => next_of(edit pages)))
-    @compacted_file = nodes.from_draft(link, draft)
+    found.index.each_live_entry(entry => draft.add(entry, () => @next_page(link, edit pages)))
+    @effect = :compact(nodes.from_draft(link, draft))
   } else {
-    draft.add_links(names, () => next_of(edit pages))
+    draft.add_links(names, () => @next_page(link, edit pages))
+    @effect = :compact(none)
   }
 
-  Volume.give_pages(shard_of(link), pages)
-  @is_compaction = true
   @drafts.push(draft)
 }
 
-fn next_of(edit pages: List<Page>) -> Page { pages.pop() else panic("the pages were counted") }
+fn Change.next_page(edit self, link: Link, edit pages: List<Page>) -> Page fails Problem {
+  pages.pop() else @take_pages(link.home, 1)[0]
+}

@@ -4,7 +4,7 @@ part of logfs
 
 // Makes an empty directory. Its parent has to exist.
 pub fn make_directory(path: Str) fails Problem uses Memory, Volume, tasks {
-  _ = create_node(path, :directory, (_, _) => {})
+  _ = create_node(path, :directory, (change, link) => change.start_log(link, (_, _) => {}))
 }
 
 // Removes a file or an empty directory. This works even when the memory is full.
@@ -41,9 +41,9 @@ pub fn kind_of(path: Str) -> Kind? fails Problem uses Volume, tasks {
   lookup(parent, name)?.kind
 }
 
-// Makes a node, whose first entries `fill` may add. That needs no journal, since nothing leads to
-// the new log until the directory commits its name.
-fn create_node(path: Str, kind: Kind, fill: fn(edit Change, edit Draft) fails Problem) -> Link
+// Makes a node, whose log `fill` writes. That needs no journal, since nothing leads to the new log
+// until the directory commits its name.
+fn create_node(path: Str, kind: Kind, fill: fn(edit Change, Link) -> Node fails Problem) -> Link
     fails Problem {
   Split { directory, name } = split_path(path)
   parent_link = find_directory(directory)
@@ -53,15 +53,20 @@ fn create_node(path: Str, kind: Kind, fill: fn(edit Change, edit Draft) fails Pr
 
     home = change.take_pages(shard_for_child(parent_link, parent.name_count), 1)[0]
     link = Link { home, serial: Volume.new_serial(home % shard_count), kind }
-    var draft = logs.Log.empty(home).draft()
-    fill(edit change, edit draft)
     change.append(parent.tail, [:link(name, link)])
-
-    draft.stage()
-    logs.set_marker(home, draft.end)
-    change.created = (link, nodes.from_draft(link, draft))
+    change.created = (link, fill(edit change, link))
     link
   })
+}
+
+// Writes the log of a new node, whose first entries `fill` may add.
+fn Change.start_log(edit self, link: Link, fill: fn(edit Change, edit Draft) fails Problem) -> Node
+    fails Problem {
+  var draft = logs.Log.empty(link.home).draft()
+  fill(edit self, edit draft)
+  draft.stage()
+  logs.set_marker(link.home, draft.end)
+  nodes.from_draft(link, draft)
 }
 
 // Deals a directory's children out among the shards, and so among the locks. The factor gives

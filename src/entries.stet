@@ -10,11 +10,6 @@ pub const header_size = 16
 pub const max_name_size = 255
 pub const max_file_size = 1 << 56
 
-// Larger writes get a page of their own, so that compacting a log doesn't copy them.
-pub const max_patch_size = 1024
-
-pub const max_entry_size = header_size + max_patch_size
-
 pub type Page = u32
 pub type Kind = file | directory
 
@@ -48,7 +43,7 @@ pub fn Entry.is_valid(self) -> Bool {
   match self {
     :link(name, _) | :unlink(name) => is_name(name)
     :block(offset, _, length) => offset % page_size == 0 and is_in_one_block(offset, length)
-    :patch(offset, bytes) => bytes.size <= max_patch_size and is_in_one_block(offset, bytes.size)
+    :patch(offset, bytes) => is_in_one_block(offset, bytes.size)
     :resize(_) => true
   }
 }
@@ -125,17 +120,31 @@ fn tag_of(kind: Kind) -> u8 {
   if kind == :file { file_tag } else { directory_tag }
 }
 
+// The first 16 bytes of an entry, which may be damaged.
+pub data Header { tag: u8, length: u16, page: Page, number: u64 }
+
+pub inline fn decode_header(bytes: [u8]) -> Header? {
+  if bytes.size < header_size { return none }
+  Header {
+    tag: bytes[0],
+    length: bytes.load_le16(2),
+    page: bytes.load_le32(4),
+    number: bytes.load_le64(8),
+  }
+}
+
+pub fn Header.is_block(self) -> Bool { @tag == block_tag }
+
+pub fn Header.is_patch(self) -> Bool { @tag == patch_tag }
+
 // Reads the entry that `bytes` begin with, or returns none if they're damaged.
 pub fn decode(bytes: [u8]) -> Entry? {
   claim never panics
   claim if result is some(entry) { entry.is_valid() and entry.size() <= bytes.size }
 
-  if bytes.size < header_size { return none }
-  length = bytes.load_le16(2)
-  page = bytes.load_le32(4)
-  number = bytes.load_le64(8)
+  Header { tag, length, page, number } = try decode_header(bytes)
   payload = bytes.slice(header_size, header_size + Int(length))
-  entry: Entry = match bytes[0] {
+  entry: Entry = match tag {
     entries.file_tag => :link(try payload?.utf8(), Link { home: page, serial: number, kind: :file })
     entries.directory_tag =>
       :link(try payload?.utf8(), Link { home: page, serial: number, kind: :directory })

@@ -28,7 +28,7 @@ test "names read back as they were written" (link: Link, letters: NameSize) {
 test "a file's entries read back as they were written" {
   offset = each(0, page_size, max_file_size - page_size)
   expect_round_trip(:block(offset, 0xffff_ffff, each(u16(1), page_size)))
-  expect_round_trip(:patch(offset + 3, List.filled(each(1, 16, 17, max_patch_size), u8(9))))
+  expect_round_trip(:patch(offset + 3, List.filled(each(1, 16, 17, 1024, 4064), u8(9))))
   expect_round_trip(:resize(offset + page_size))
 }
 

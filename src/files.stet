@@ -11,11 +11,34 @@ pub File is Equal
 // Makes a file, which appears with all of its contents or not at all.
 pub fn create(path: Str, contents: [u8] = []) -> ignorable File fails Problem
     uses Memory, Volume, tasks {
-  link = create_node(path, :file, (change, draft) => {
-    change.write(edit draft, FileIndex(), 0, contents)
-  })
+  File { link: create_node(path, :file, (change, link) => change.start_file(link, contents)) }
+}
 
-  File { link }
+fn Change.start_file(edit self, link: Link, contents: [u8]) -> Node fails Problem {
+  planned = packing.plan(contents.size, logs.empty_span) else return @start_log(
+    link,
+    (change, draft) => change.write(edit draft, FileIndex(), 0, contents),
+  )
+
+  // Nothing leads here yet, so the marker can be stored together with the entries.
+  packed = @fill_pages(link.home, planned, contents)
+  var bytes = List<u8>()
+  bytes.reserve(Int(packed.span().end) + entries.header_size)
+  bytes.put_le64(logs.Position.of_span(link.home, packed.span()).word())
+  bytes.put_le64(0)
+  packed.encode(contents, edit bytes)
+  persist(link.home, 0, bytes)
+  :file(:packed(packed))
+}
+
+// Takes the pages that a packed file needs, and stores its blocks there.
+fn Change.fill_pages(edit self, home: Page, planned: Packed, contents: [u8]) -> Packed
+    fails Problem {
+  var packed = planned
+  if packed.page_count == 0 { return packed }
+  packed.pages[..planned.page_count].copy_from(@take_pages(home, planned.page_count))
+  packed.each_block((offset, page, length) => persist(page, 0, contents[offset..offset + length]))
+  packed
 }
 
 pub fn open(path: Str) -> File fails Problem uses Volume, tasks {
@@ -38,16 +61,32 @@ pub fn save(path: Str, contents: [u8]) fails Problem uses Memory, Volume, tasks 
     transact(change => {
       file = change.hold_file(link)
       check_still_named(parent, name, link)
-      var draft = file.log.draft()
-      if file.index.size > 0 { change.add(edit draft, :resize(0)) }
-      change.write(edit draft, FileIndex(), 0, contents)
-      change.submit(draft)
+      change.replace_contents(link.home, file, contents)
     }) catch :missing {
       continue
     }
 
     return
   }
+}
+
+fn Change.replace_contents(edit self, home: Page, take file: FileNode, contents: [u8])
+    fails Problem {
+  if packing.plan(contents.size, file.home_span()) is some(planned) {
+    packed = @fill_pages(home, planned, contents)
+    var bytes = List<u8>()
+    bytes.reserve(Int(packed.span().end - packed.log_start) + entries.header_size)
+    packed.encode(contents, edit bytes)
+    @drafts.push(Draft.in_home(home, packed.span(), bytes))
+    @effect = :replace(packed)
+    return
+  }
+
+  indexed = file.with_index(home)
+  var draft = indexed.log.draft()
+  if indexed.index.size > 0 { @add(edit draft, :resize(0)) }
+  @write(edit draft, FileIndex(), 0, contents)
+  @submit(draft)
 }
 
 // Returns all of a file, holes included. For one that may not fit in ordinary memory, use
@@ -59,8 +98,8 @@ pub fn load(path: Str) -> List<u8> fails Problem uses Memory, Volume, tasks {
     link = find_file(parent, name) else fail :missing
     return inspect(link, file => {
       check_still_named(parent, name, link)
-      var contents = List.filled(file.index.size, u8(0))
-      file.index.read(0, edit contents)
+      var contents = List.filled(file.size(), u8(0))
+      file.read(link.home, 0, edit contents)
       contents
     }) catch :missing {
       continue
@@ -80,28 +119,28 @@ fn check_still_named(parent: Link, name: Str, link: Link) fails Problem {
 }
 
 pub fn File.size(self) -> Size fails Problem uses Volume, tasks {
-  inspect(@link, file => file.index.size)
+  inspect(@link, file => file.size())
 }
 
 // Reads from `offset` until `into` is full or the file ends, and returns how many bytes that was.
 pub fn File.read(self, offset: Size, edit into: [u8]) -> Size fails Problem
     uses Memory, Volume, tasks {
   inspect(@link, file => {
-    count = (file.index.size - offset).clamp(0, into.size)
-    file.index.read(offset, edit into[..count])
+    count = (file.size() - offset).clamp(0, into.size)
+    file.read(@link.home, offset, edit into[..count])
     count
   })
 }
 
 // Writes all of `bytes` or none. Any gap after the old end reads as zeros, and takes no space.
 pub fn File.write(self, offset: Size, bytes: [u8]) fails Problem uses Memory, Volume, tasks {
-  transact(change => change.write_to(change.hold_file(@link), offset, bytes))
+  transact(change => change.write_to(change.hold_file(@link).with_index(@link.home), offset, bytes))
 }
 
 // Writes at the end of the file, and returns where that was.
 pub fn File.append(self, bytes: [u8]) -> ignorable Size fails Problem uses Memory, Volume, tasks {
   transact(change => {
-    file = change.hold_file(@link)
+    file = change.hold_file(@link).with_index(@link.home)
     change.write_to(file, file.index.size, bytes)
     file.index.size
   })
@@ -110,7 +149,7 @@ pub fn File.append(self, bytes: [u8]) -> ignorable Size fails Problem uses Memor
 // Cuts the file short, or extends it with zeros.
 pub fn File.resize(self, size: Size) fails Problem uses Memory, Volume, tasks {
   transact(change => {
-    file = change.hold_file(@link)
+    file = change.hold_file(@link).with_index(@link.home)
     if size == file.index.size { return }
     change.frees_a_page = file.index.has_page_from(size)
     change.append(file.log.tail(), [:resize(size)])
@@ -145,7 +184,7 @@ fn Change.write(edit self, edit draft: Draft, index: FileIndex, offset: Size, by
         @add(edit draft, :block(block, page, u16(end)))
       }
       :new_page(length) => {
-        page = next_of(edit pages)
+        page = pages.pop() else panic("the pages were counted")
         if part.size == length {
           persist(page, 0, part)
         } else {

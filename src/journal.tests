@@ -3,14 +3,14 @@ import ../memory { Memory }
 
 with Memory, History = crashes.new(3)
 
-fn move_both_to(at: u32) {
+fn move_both_to(at: u16) {
   commit(
     Move { home: 1, end: Position { page: 1, at } },
     Move { home: 2, end: Position { page: 2, at } },
   )
 }
 
-fn markers() -> (u32, u32) {
+fn markers() -> (u16, u16) {
   (Position.of_word(load_word(1, 0)).at, Position.of_word(load_word(2, 0)).at)
 }
 

@@ -5,10 +5,11 @@
 //          where the page before ends  home    place in the chain
 //
 // The links point backward, so the marker alone says what the log is. Storing that one word can add
-// any number of entries and pages, or swap the whole chain for another.
+// any number of entries and pages, or swap the whole chain for another. A word that names the home
+// page also says where the entries start there, so a new log can lie beside the old one.
 
 import ../memory { Memory, page_size, word_size }
-import ./entries { Entry, Page, header_size, max_entry_size }
+import ./entries { Entry, Page, header_size }
 
 pub const first_entry_at = 16
 
@@ -42,14 +43,31 @@ pub fn load_settled_word(page: Page, at: Int) -> u64 {
   load_word(page, at)
 }
 
-pub data Position { page: Page, at: u32 }
+// Where a page's entries end. In a home page, they start `skipped` bytes after `first_entry_at`.
+pub data Position { page: Page, at: u16, skipped: u16 = 0 }
 
-pub fn Position.word(self) -> u64 { (u64(@page) << 32) | u64(@at) }
+pub fn Position.word(self) -> u64 { (u64(@page) << 32) | (u64(@skipped) << 16) | u64(@at) }
 
 pub fn Position.of_word(word: u64) -> Position {
   claim result.word() == word
 
-  Position { page: u32(word >> 32), at: u32.wrap(word) }
+  Position { page: u32(word >> 32), at: u16.wrap(word), skipped: u16.wrap(word >> 16) }
+}
+
+// The part of a page that a log's entries take.
+pub data Span { start: u16, end: u16 }
+
+pub const empty_span = Span { start: first_entry_at, end: first_entry_at }
+
+pub fn Position.of_span(page: Page, span: Span) -> Position {
+  Position { page, at: span.end, skipped: span.start - first_entry_at }
+}
+
+// Returns none if no entries could lie there.
+pub fn Position.span(self) -> Span? {
+  start = first_entry_at + Int(@skipped)
+  if start > @at or @at > page_size or (@at | @skipped) % header_size != 0 { return none }
+  Span { start: u16(start), end: @at }
 }
 
 // This is the commit.
@@ -62,19 +80,36 @@ pub data Run { page: Page, at: Int, bytes: List<u8> }
 pub type Log {
   pub readonly home: Page,
   pub readonly end: Position,
+  pub readonly home_span: Span,
   pub readonly pages: List<Page> = [],
   pub readonly entry_bytes: Int = 0,
 }
 
-pub fn Log.empty(home: Page) -> Log {
-  Log { home, end: Position { page: home, at: first_entry_at } }
+pub fn Log.empty(home: Page) -> Log { Log.in_home(home, empty_span) }
+
+pub fn Log.in_home(home: Page, span: Span) -> Log {
+  Log {
+    home,
+    end: Position.of_span(home, span),
+    home_span: span,
+    entry_bytes: span.end - span.start,
+  }
 }
 
 // Takes note of a run that has been committed.
 pub fn Log.extend(edit self, run: Run) {
-  if run.at == 0 { @pages.push(run.page) }
-  @end = Position { page: run.page, at: u32(run.at + run.bytes.size) }
-  @entry_bytes += @end.at - max(run.at, first_entry_at)
+  end = u16(run.at + run.bytes.size)
+  if run.at == 0 {
+    @pages.push(run.page)
+    @end = Position { page: run.page, at: end }
+  } else if run.page == @home {
+    @home_span = Span { start: if @entry_bytes == 0 { u16(run.at) } else { @home_span.start }, end }
+    @end = Position.of_span(@home, @home_span)
+  } else {
+    @end.at = end
+  }
+
+  @entry_bytes += end - max(run.at, first_entry_at)
 }
 
 // Entries that are to follow a log's end.
@@ -100,9 +135,18 @@ pub fn Tail.draft(self) -> Draft {
 // A draft of a whole new log. It leaves the home page empty, since the old log may be using that.
 pub fn Draft.replacing(home: Page) -> Draft { Draft { ..Log.empty(home).draft(), room: 0 } }
 
-// Enough pages for such a draft. An entry that doesn't fit in a page wastes the rest of it.
-pub fn most_pages_for(entry_bytes: Int) -> Size {
-  entry_bytes.ceil_div(page_size - first_entry_at - max_entry_size)
+// A draft of a whole new log that's `bytes` in `span` of the home page.
+pub fn Draft.in_home(home: Page, span: Span, take bytes: List<u8>) -> Draft {
+  require bytes.size == span.end - span.start
+
+  var draft = Log.in_home(home, span).draft()
+  if not bytes.is_empty() { draft.runs.push(Run { page: home, at: span.start, bytes }) }
+  draft
+}
+
+// How many pages a log with these entries needs at the least, beside its home.
+pub fn fewest_pages_for(entry_bytes: Int) -> Size {
+  entry_bytes.ceil_div(page_size - first_entry_at)
 }
 
 // Adds an entry, with a page from `new_page` if it doesn't fit in the last one.
@@ -125,7 +169,7 @@ pub fn Draft.add_links<E>(edit self, stored: [u8], new_page: fn() -> Page fails 
 inline fn Draft.make_room<E>(edit self, size: Int, new_page: fn() -> Page fails E) fails E {
   if size > @room { @begin_page(new_page()) }
   if @runs.is_empty() { @runs.push(Run { page: @end.page, at: @end.at, bytes: [] }) }
-  @end.at += u32(size)
+  @end.at += u16(size)
   @room -= size
 }
 
@@ -152,8 +196,8 @@ pub fn Draft.stage(self) {
 pub fn read(home: Page, page_count: Int) -> List<Run>? {
   var runs = List<Run>(), end = Position.of_word(load_settled_word(home, 0)), place: Int? = none
   while end.page != home {
-    if end.page >= page_count { return none }
-    run = try read_run(end, 0)
+    if end.page >= page_count or end.skipped != 0 { return none }
+    run = read_run(end.page, 0, try end.span()?.end)
     found = Int(run.bytes.load_le32(12))
     if run.bytes.load_le32(8) != home or (place is not none and place != found) { return none }
     place = found - 1
@@ -162,14 +206,14 @@ pub fn read(home: Page, page_count: Int) -> List<Run>? {
   }
 
   if place is not none and place != 0 { return none }
-  runs.push(try read_run(end, first_entry_at))
+  span = try end.span()
+  runs.push(read_run(home, span.start, span.end))
   runs.reverse()
   runs
 }
 
-fn read_run(end: Position, from: Int) -> Run? {
-  if not (first_entry_at <= end.at <= page_size) or end.at % header_size != 0 { return none }
-  var bytes = List.filled(end.at - from, u8(0))
-  Memory.load(end.page, from, edit bytes)
-  Run { page: end.page, at: from, bytes }
+fn read_run(page: Page, start: Int, end: Int) -> Run {
+  var bytes = List.filled(end - start, u8(0))
+  Memory.load(page, start, edit bytes)
+  Run { page, at: start, bytes }
 }

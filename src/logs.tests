@@ -52,6 +52,6 @@ test "a chain that loops, strays or leaves the memory is refused" {
   var log = Log.empty(home), spare: List<Page> = [2, 7, 5]
   append(edit log, 9, edit spare)
   (page, at) = each((5, 32), (7, 32), (3, 32), (pages, 32), (home, 8), (home, 4112))
-  persist_word(5, 0, Position { page: Page(page), at: u32(at) }.word())
+  persist_word(5, 0, Position { page: Page(page), at: u16(at) }.word())
   expect read_back() is none
 }

@@ -1,29 +1,88 @@
-// A node is a file or a directory: its log, and the index of what that log describes. The index
-// only changes by `replay`, both after a commit and at startup, so the two can't come to differ.
+// A node is a file or a directory: its log, and the index of what that log describes. An index only
+// changes by `replay`, both after a commit and at startup, so the two can't come to differ.
 
 import ../memory { page_size }
 import ./blocks { FileIndex, Patch }
 import ./entries { Entry, Link, Page }
-import ./logs { Draft, Log, Run, first_entry_at }
+import ./logs { Draft, Log, Run, Span, first_entry_at }
 import ./names { Names }
+import ./packing { Packed }
+
+pub type Node = vacant | file(FileNode) | directory(Box<Directory>)
 
 // A file's holder reads its index outside the shard's lock, so that's Frozen. A directory is only
 // used under the lock.
-pub type Node = vacant | indexed(Frozen<IndexedFile>) | directory(Box<Directory>)
+pub type FileNode = packed(Packed) | indexed(Frozen<IndexedFile>)
 
-pub type IndexedFile { pub readonly log: Log, pub readonly index: FileIndex }
-pub type Directory { pub names: Names, pub readonly log: Log }
+pub data IndexedFile { log: Log, index: FileIndex }
+pub data Directory { names: Names, log: Log }
+
+pub fn FileNode.size(self) -> Size {
+  match self {
+    :packed(packed) => packed.size
+    :indexed(file) => file.index.size
+  }
+}
+
+// The part of the home page that the log uses.
+pub fn FileNode.home_span(self) -> Span {
+  match self {
+    :packed(packed) => packed.span()
+    :indexed(file) => file.log.home_span
+  }
+}
+
+// Fills `into` with the bytes from `offset` on, all of which are in the file.
+pub fn FileNode.read(self, home: Page, offset: Size, edit into: [u8]) {
+  match self {
+    :packed(packed) => packed.read(home, offset, edit into)
+    :indexed(file) => file.index.read(offset, edit into)
+  }
+}
+
+pub fn FileNode.with_index(take self, home: Page) -> Frozen<IndexedFile> {
+  match take self {
+    :packed(packed) => Frozen.of(unpack(home, packed))
+    :indexed(file) => file
+  }
+}
+
+// Gives a packed file the index that its log would.
+pub fn unpack(home: Page, packed: Packed) -> IndexedFile {
+  var index = FileIndex(), freed = List<Page>()
+  packed.each_block((offset, page, length) => index.set_block(offset, page, length, edit freed))
+  if packed.paged_size() < packed.size {
+    end = u16(packed.size - packed.paged_size())
+    _ = index.add_patch(packed.paged_size(), Patch {
+      start: 0,
+      end,
+      page: home,
+      at: u16(packed.rest_at()),
+    })
+  }
+
+  IndexedFile { log: Log.in_home(home, packed.span()), index }
+}
+
+// Builds a file's index from its whole log, or returns none if that's damaged.
+pub fn index_runs(home: Page, runs: [Run]) -> IndexedFile? {
+  var file = IndexedFile { log: Log.empty(home), index: FileIndex() }, freed = List<Page>()
+  if file.replay(runs, edit freed) { file } else { none }
+}
 
 // Rebuilds a node from its whole log, or returns none if that's damaged.
 pub fn from_runs(link: Link, runs: [Run]) -> Node? {
-  log = Log.empty(link.home)
-  var node: Node = match link.kind {
-    :file => :indexed(Frozen.of(IndexedFile { log, index: FileIndex() }))
-    :directory => :directory(Box.of(Directory { log, names: Names() }))
+  if link.kind == :directory {
+    var directory = Box.of(Directory { log: Log.empty(link.home), names: Names() })
+    return if directory.replay(runs) { Node.directory(directory) } else { none }
   }
 
-  var freed = List<Page>()
-  if node.replay(runs, edit freed) { node } else { none }
+  if runs is [run] and run.page == link.home {
+    span = Span { start: u16(run.at), end: u16(run.at + run.bytes.size) }
+    if packing.decode(span, run.bytes) is some(packed) { return :file(:packed(packed)) }
+  }
+
+  :file(:indexed(Frozen.of(try index_runs(link.home, runs))))
 }
 
 // The node whose whole log is `draft`.
@@ -31,9 +90,20 @@ pub fn from_draft(link: Link, draft: Draft) -> Node {
   from_runs(link, draft.runs) else panic("a change only writes sound entries")
 }
 
-// Replays runs that this volume has just written.
-pub fn Node.apply(edit self, runs: [Run], edit freed: List<Page>) {
-  if not @replay(runs, edit freed) { panic("a change only writes sound entries") }
+// Replays runs that this volume has just written, and adds the data pages that they free to
+// `freed`.
+pub fn Node.apply(edit self, draft: Draft, edit freed: List<Page>) {
+  if self is :file(:packed(packed)) {
+    self = :file(:indexed(Frozen.of(unpack(draft.home, packed))))
+  }
+
+  is_sound = match edit self {
+    :file(:indexed(frozen)) => frozen.edit_value(file => file.replay(draft.runs, edit freed))
+    :directory(directory) => directory.replay(draft.runs)
+    :vacant | :file(:packed(_)) => false
+  }
+
+  if not is_sound { panic("a change only writes sound entries") }
 }
 
 pub fn Node.as_directory(self) -> edit Directory {
@@ -45,8 +115,8 @@ pub fn Node.as_directory(self) -> edit Directory {
 // copy of its entry. A log of a page or less has no page to give back.
 pub fn Node.is_mostly_dead(self) -> Bool {
   match self {
-    :vacant => false
-    :indexed(file) => file.log.entry_bytes > max(page_size, 2 * file.index.log_bytes())
+    :vacant | :file(:packed(_)) => false
+    :file(:indexed(file)) => file.log.entry_bytes > max(page_size, 2 * file.index.log_bytes())
     :directory(directory) =>
       directory.log.entry_bytes > max(page_size, 2 * directory.names.live_bytes)
   }
@@ -55,8 +125,8 @@ pub fn Node.is_mostly_dead(self) -> Bool {
 // Adds the pages that the node's log has, apart from its home.
 pub fn Node.add_log_pages(self, edit pages: List<Page>) {
   match self {
-    :vacant => {}
-    :indexed(file) => pages.extend(file.log.pages)
+    :vacant | :file(:packed(_)) => {}
+    :file(:indexed(file)) => pages.extend(file.log.pages)
     :directory(directory) => pages.extend(directory.log.pages)
   }
 }
@@ -64,7 +134,8 @@ pub fn Node.add_log_pages(self, edit pages: List<Page>) {
 // Adds all the pages that the node uses, apart from its home.
 pub fn Node.add_pages(self, edit pages: List<Page>) {
   @add_log_pages(edit pages)
-  if self is :indexed(file) { file.index.add_data_pages(edit pages) }
+  if self is :file(:packed(packed)) { pages.extend(packed.data_pages()) }
+  if self is :file(:indexed(file)) { file.index.add_data_pages(edit pages) }
 }
 
 // Takes note of a new log that has the same names.
@@ -74,20 +145,16 @@ pub fn Directory.swap_log(edit self, draft: Draft, edit freed: List<Page>) {
   for run in draft.runs { @log.extend(run) }
 }
 
-// Applies committed runs, and adds the data pages that they free to `freed`. Returns false if one
-// is damaged.
-fn Node.replay(edit self, runs: [Run], edit freed: List<Page>) -> Bool {
-  match edit self {
-    :vacant => false
-    :indexed(frozen) => frozen.edit_value(file => {
-      each_entry(edit file.log, runs, (entry, page, at) => {
-        apply_to_file(edit file.index, entry, page, at, edit freed)
-      })
-    })
-    :directory(directory) => each_entry(edit directory.log, runs, (entry, _, _) => {
-      apply_to_directory(edit directory.names, entry)
-    })
-  }
+// These two apply committed runs, and return false if one is damaged.
+
+fn IndexedFile.replay(edit self, runs: [Run], edit freed: List<Page>) -> Bool {
+  each_entry(edit @log, runs, (entry, page, at) => {
+    apply_to_file(edit @index, entry, page, at, edit freed)
+  })
+}
+
+fn Directory.replay(edit self, runs: [Run]) -> Bool {
+  each_entry(edit @log, runs, (entry, _, _) => apply_to_directory(edit @names, entry))
 }
 
 // Adds runs to a log, and calls `apply` with each entry and the page and place where it's stored.

@@ -26,7 +26,7 @@ test "a file's patches are read from its log" {
   entries: List<Entry> = [:block(0, 3, 11), :patch(6, "there!!"), :resize(12)]
   node = recovered_from(file, entries) else panic("the log is sound")
   var bytes = [u8(0); 12], pages = List<Page>()
-  :indexed(found) = node else panic("it's a file")
+  :file(:indexed(found)) = node else panic("it's a file")
   found.index.read(0, edit bytes)
   node.add_pages(edit pages)
   expect bytes.utf8() == "hello there!" and found.index.size == 12 and pages == [3]

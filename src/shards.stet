@@ -46,7 +46,7 @@ pub port Volume {
   internal hide(shard: Int, home: Page)
 
   internal try_hold(shard: Int, link: Link) -> Attempt<()>
-  internal try_hold_file(shard: Int, link: Link, purpose: Purpose) -> Attempt<Frozen<IndexedFile>>
+  internal try_hold_file(shard: Int, link: Link, purpose: Purpose) -> Attempt<FileNode>
   internal try_hold_directory(shard: Int, link: Link, name: Str, other_name: Str) -> Attempt<View>
   internal release(shard: Int, home: Page)
 
@@ -65,6 +65,9 @@ pub port Volume {
   // Gives a held node its compacted log, frees the old log's pages, and releases it. A file also
   // needs a new index, since that points into its log.
   internal swap(shard: Int, draft: Draft, take file: Node?)
+
+  // Gives a held file its new contents, frees the old ones' pages, and releases it.
+  internal replace(shard: Int, home: Page, packed: Packed)
 
   // Forgets a held node that has lost its name, and frees its pages.
   internal discard(shard: Int, home: Page)
@@ -204,14 +207,9 @@ pub Shard is Volume {
     @admit(link, :changing, _ => ())
   }
 
-  fn try_hold_file(
-    edit self,
-    _shard: Int,
-    link: Link,
-    purpose: Purpose,
-  ) -> Attempt<Frozen<IndexedFile>> {
+  fn try_hold_file(edit self, _shard: Int, link: Link, purpose: Purpose) -> Attempt<FileNode> {
     @admit(link, purpose, node => {
-      :indexed(file) = node else panic("the caller checked the link's kind")
+      :file(file) = node else panic("the caller checked the link's kind")
       copy file
     })
   }
@@ -257,7 +255,7 @@ pub Shard is Volume {
 
   fn apply(edit self, _shard: Int, draft: Draft) -> Bool uses tasks {
     edit slot = @slots[draft.home / shard_count]
-    slot.node.apply(draft.runs, edit @free)
+    slot.node.apply(draft, edit @free)
     slot.release(@released)
     slot.node.is_mostly_dead()
   }
@@ -271,6 +269,13 @@ pub Shard is Volume {
       slot.node.as_directory().swap_log(draft, edit @free)
     }
 
+    slot.release(@released)
+  }
+
+  fn replace(edit self, _shard: Int, home: Page, packed: Packed) uses tasks {
+    edit slot = @slots[home / shard_count]
+    slot.node.add_pages(edit @free)
+    slot.node = :file(:packed(packed))
     slot.release(@released)
   }
 

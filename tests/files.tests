@@ -1,5 +1,6 @@
 import logfs { Volume }
 import logfs/memory { Memory, page_size }
+import ./steps { recover }
 
 with Memory = memory.new(64)
 
@@ -103,5 +104,23 @@ test "a removed file's handle doesn't reach the file that gets its page" {
     logfs.remove("/a")
     logfs.create("/a", "newer")
     expect gone.size() fails :missing
+  }
+}
+
+test "saves of every size agree with each other, and with the next mount" (sizes: List<u16>) {
+  logfs.format()
+  with Volume = logfs.mount() {
+    for n, size in sizes.first_items(30) {
+      var contents = List.filled_by(Int(size) * 37 % 33_000, at => u8((at + n) % 251))
+      logfs.save("/f", contents)
+      if size % 5 == 0 {
+        logfs.open("/f").append("more")
+        contents.extend("more")
+      }
+
+      found = recover(memory.image())
+      expect logfs.load("/f") == contents and found.tree.contents("/f") == contents
+      expect found.free_pages == logfs.free_pages()
+    }
   }
 }

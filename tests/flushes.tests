@@ -30,10 +30,12 @@ fn bytes(count: Size) -> List<u8> { List.filled(count, 1) }
 // Names and small writes that straddle a line cost one more than these.
 test "each operation flushes only a few lines" {
   expect flushes([:write("/d/f", 100, bytes(8))]) == 2
-  expect flushes([:save("/d/f", bytes(0))]) == 2
+  expect flushes([:save("/d/f", bytes(0))]) == 1
+  expect flushes([:save("/d/f", bytes(48))]) == 2
   expect flushes([:resize("/d/f", 5)]) == 2
   expect flushes([:write("/d/f", 0, bytes(page_size))]) == 64 + 2
   expect flushes([:create("/d/g", [])]) == 3 + 1
+  expect flushes([:create("/d/g", bytes(32))]) == 3 + 1
   expect flushes([:make_directory("/e")]) == 3 + 1
   expect flushes([:remove("/d/f")]) == 2 + 1
   expect flushes([:rename("/d/f", "/d/g")]) == 2 + 1

@@ -86,9 +86,9 @@ fn random_name(edit rng: Rng) -> Text {
   }
 }
 
-// Sizes at and around the edges of words, lines, patches and pages.
+// Sizes at and around the edges of words, lines, patches, packed logs and pages.
 fn random_size(edit rng: Rng) -> Size {
-  edges = [0, 8, 8, 64, 64, 1000, 1024, 1024, 4096, 8192]
+  edges = [0, 8, 8, 64, 64, 1000, 1024, 1024, 1984, 3936, 4096, 8192]
   max(edges[rng.below(edges.size)] + rng.between(-2, 2), 0)
 }
 

@@ -1,0 +1,137 @@
+// A small file that's written whole is packed. Its log is all in its home page, and has an entry
+// for each block in order. If there's room, a last block that isn't full is in the log itself.
+// That takes only a few numbers to describe, so such a file needs no index.
+//
+// Saving it again writes a whole new log beside the old one, and the marker swaps them.
+
+import ../memory { Memory, line_size, page_size }
+import ./blocks { each_part }
+import ./entries { Entry, Page, header_size, stored_size }
+import ./logs { Span, first_entry_at }
+
+pub const max_pages = 6
+
+// The bytes are in the first `page_count` pages, and any that are left are in the log.
+pub data Packed { size: u16, log_start: u16, page_count: u8, pages: [Page; max_pages] }
+
+// The log of a packed file that has none of its bytes there is never longer than this.
+const max_short_log = max_pages * header_size
+
+// Lays out a file of `size` bytes with its log clear of `used`, or returns none if it won't fit.
+// The caller has to fill in the pages.
+pub fn plan(size: Size, used: Span) -> Packed? {
+  claim if result is some(packed) {
+    packed.size == size
+      and first_entry_at <= packed.span().start
+      and packed.span().end <= page_size
+      and (used.start >= used.end
+        or packed.span().end <= used.start
+        or packed.span().start >= used.end)
+  }
+
+  if place(size, size / page_size, used) is some(packed) and leaves_room(packed.span()) {
+    return packed
+  }
+
+  place(size, size.ceil_div(page_size), used)
+}
+
+fn place(size: Size, page_count: Size, used: Span) -> Packed? {
+  require size / page_size <= page_count
+
+  if page_count > max_pages { return none }
+  log_size = log_size_for(size, page_count)
+  start = if used.start >= used.end or first_entry_at + log_size <= used.start {
+    first_entry_at
+  } else {
+    max(Int(used.end), first_entry_at).round_up(line_size)
+  }
+
+  if start + log_size > page_size { return none }
+  Packed {
+    size: u16(size),
+    log_start: u16(start),
+    page_count: u8(page_count),
+    pages: [0; max_pages],
+  }
+}
+
+// Whether the next save could be packed too, whatever its size.
+fn leaves_room(span: Span) -> Bool {
+  span.start >= first_entry_at + max_short_log
+    or Int(span.end).round_up(line_size) + max_short_log <= page_size
+}
+
+fn log_size_for(size: Size, page_count: Size) -> Int {
+  in_log = size - page_count * page_size
+  page_count * header_size + if in_log > 0 { stored_size(in_log) } else { 0 }
+}
+
+// The part of the home page that the log takes.
+pub fn Packed.span(self) -> Span {
+  Span { start: @log_start, end: u16(@log_start + log_size_for(@size, @page_count)) }
+}
+
+pub fn Packed.data_pages(self) -> [Page] { @pages[..@page_count] }
+
+// How many of the bytes are in the pages.
+pub fn Packed.paged_size(self) -> Size { min(Int(@size), Int(@page_count) * page_size) }
+
+// Where the rest are in the home page.
+pub fn Packed.rest_at(self) -> Int { Int(@log_start) + (Int(@page_count) + 1) * header_size }
+
+// Calls `visit` with the offset, page and length of each block that has a page.
+pub inline fn Packed.each_block(self, visit: fn(Size, Page, u16)) {
+  for n, page in @data_pages() {
+    visit(n * page_size, page, u16(min(@size - n * page_size, page_size)))
+  }
+}
+
+// Adds the file's whole log to `out`.
+pub fn Packed.encode(self, contents: [u8], edit out: List<u8>) {
+  require contents.size == @size
+
+  @each_block((offset, page, length) => Entry.block(offset, page, length).encode(edit out))
+  if @paged_size() < @size {
+    Entry.patch(@paged_size(), contents[@paged_size()..]).encode(edit out)
+  }
+}
+
+// As much of a log as `decode` needs.
+pub const head_size = (max_pages + 1) * header_size
+
+// Reads a log that takes `span` of its home page, and begins with `head`. Returns none unless it's
+// a sound log of a packed file.
+pub fn decode(span: Span, head: [u8]) -> Packed? {
+  var packed = Packed { size: 0, log_start: span.start, page_count: 0, pages: [0; max_pages] }
+  while packed.span().end < span.end {
+    at = Int(packed.page_count) * header_size
+    if packed.size != Int(packed.page_count) * page_size { return none }
+    header = try entries.decode_header(try head.slice(at, at + header_size))
+    if header.number != packed.size or not (1 <= header.length <= page_size) { return none }
+    if header.is_block() and packed.page_count < max_pages {
+      packed.pages[packed.page_count] = header.page
+      packed.page_count += 1
+    } else if not header.is_patch() {
+      return none
+    }
+
+    packed.size += header.length
+  }
+
+  if packed.span() == span { packed } else { none }
+}
+
+// Fills `into` with the bytes from `offset` on.
+pub fn Packed.read(self, home: Page, offset: Size, edit into: [u8]) {
+  require into.is_empty() or offset + into.size <= @size
+
+  each_part(offset, into.size, (block, start, end) => {
+    edit part = into[block + start - offset..block + end - offset]
+    if block < @paged_size() {
+      Memory.load(@pages[block / page_size], start, edit part)
+    } else {
+      Memory.load(home, @rest_at() + start, edit part)
+    }
+  })
+}
