@@ -32,6 +32,12 @@ test "a crash while formatting leaves the old file system, the new one or none" 
   }
 }
 
+fn allocated(shard: Int, count: Size, keep: Size) -> List<Page> fails Problem {
+  var pages = List.filled(count, Page(0))
+  allocate(shard, keep, edit pages)
+  pages
+}
+
 test "one shard can take every page but the reserve, and none twice" (counts: List<u8>, shard: u8) {
   with Memory = memory.new(300) {
     format()
@@ -40,14 +46,14 @@ test "one shard can take every page but the reserve, and none twice" (counts: Li
       for count in counts + [1] {
         free = free_pages()
         if count > free {
-          expect allocate(shard, count, reserved_pages) fails :no_space
+          expect allocated(shard, count, reserved_pages) fails :no_space
         } else {
-          taken.extend(allocate(shard, count, reserved_pages))
+          taken.extend(allocated(shard, count, reserved_pages))
           expect free_pages() == free - count
         }
       }
 
-      taken.extend(allocate(shard, free_pages() + reserved_pages, 0))
+      taken.extend(allocated(shard, free_pages() + reserved_pages, 0))
       expect taken == Set.of(List.filled_by(298, n => Page(n + 2)))
     }
   }
@@ -139,4 +145,17 @@ test "the known paths don't grow without end" {
 
   expect paths.links.live_bytes < max_path_bytes + 70_000
   expect paths.recall("299".pad_start(60_000)) == :known(root)
+}
+
+test "a large file is dealt out among the shards, and its pages go back to them" {
+  with Memory = memory.new(shard_count * 50) {
+    format()
+    with Volume = mount() {
+      before = free_counts()
+      save("/large", List.filled(100 * page_size, u8(1)))
+      expect free_counts().all(count => count >= 50 - 2 - run_size)
+      remove("/large")
+      expect free_counts() == before
+    }
+  }
 }

@@ -120,15 +120,27 @@ fn Change.hold_directory(edit self, link: Link, name: Str = "", other_name: Str 
   view
 }
 
-fn Change.take_pages(edit self, shard: Int, count: Size) -> List<Page> fails Problem {
-  pages = allocate(shard, count, if @frees_a_page { 0 } else { reserved_pages })
-  @taken.extend(pages)
-  pages
+// Adds `count` pages to the end of `taken`, and returns where they start there.
+fn Change.take_pages(edit self, near: Int, count: Size) -> Size fails Problem {
+  start = @taken.size
+  @taken.grow_by(count, 0)
+  keep = if @frees_a_page { 0 } else { reserved_pages }
+  allocate(near, keep, edit @taken[start..]) catch problem {
+    @taken.truncate(start)
+    fail problem
+  }
+
+  start
+}
+
+fn Change.take_page(edit self, near: Int) -> Page fails Problem {
+  at = @take_pages(near, 1)
+  @taken[at]
 }
 
 fn Change.add(edit self, edit draft: Draft, entry: Entry) fails Problem {
-  home = draft.home
-  draft.add(entry, () => @take_pages(home, 1)[0])
+  near = Int(draft.home) + draft.chain_size / run_size
+  draft.add(entry, () => @take_page(near))
 }
 
 // Plans to add entries to the log of a node that's held.
@@ -155,29 +167,31 @@ fn Change.remove(edit self, link: Link) fails Problem {
 }
 
 fn Change.abort(take self) {
-  if @taken.first() is some(page) { Volume.give_pages(page % shard_count, @taken) }
+  give_back(@taken)
   for link in @held { release(link) }
 }
 
 // Returns the nodes whose logs are now mostly dead.
 fn Change.commit(take self) -> [Link?; 2] {
   // No other thread sees the change, or gets a page that it frees, until it would survive a crash.
-  claim before Volume.install(_, _, _) { Change.make_safe returned _ }
-  claim before Volume.apply(_, _) { Change.make_safe returned _ }
-  claim before Volume.swap(_, _, _) { Change.make_safe returned _ }
-  claim before Volume.replace(_, _, _) { Change.make_safe returned _ }
-  claim before Volume.discard(_, _) { Change.make_safe returned _ }
+  claim before Volume.install { Change.make_safe returned _ }
+  claim before Volume.apply { Change.make_safe returned _ }
+  claim before Volume.swap { Change.make_safe returned _ }
+  claim before Volume.replace { Change.make_safe returned _ }
+  claim before Volume.discard { Change.make_safe returned _ }
 
   @make_safe()
-  mostly_dead = @publish()
+  var surplus = List<Page>()
+  mostly_dead = @publish(edit surplus)
   for link in @held {
     if link == @removed {
-      Volume.discard(shard_of(link), link.home)
+      Volume.discard(shard_of(link), link.home, edit surplus)
     } else if not @drafts.any(draft => draft.home == link.home) {
       release(link)
     }
   }
 
+  give_back(surplus)
   mostly_dead
 }
 
@@ -206,7 +220,7 @@ fn Change.make_safe(self) {
 }
 
 // Shows the change to other threads, and releases the nodes whose logs it changed.
-fn Change.publish(edit self) -> [Link?; 2] {
+fn Change.publish(edit self, edit surplus: List<Page>) -> [Link?; 2] {
   if @created.take() is some((link, node)) { Volume.install(shard_of(link), link, node) }
 
   // With the old name hidden, no thread can follow a path through it and have that remembered.
@@ -219,9 +233,9 @@ fn Change.publish(edit self) -> [Link?; 2] {
     [only] => {
       shard = only.home % shard_count
       match replace(edit @effect, :extend) {
-        :extend => return [@apply(only), none]
-        :compact(file) => Volume.swap(shard, only, file)
-        :replace(packed) => Volume.replace(shard, only.home, packed)
+        :extend => return [@apply(only, edit surplus), none]
+        :compact(file) => Volume.swap(shard, only, file, edit surplus)
+        :replace(packed) => Volume.replace(shard, only.home, packed, edit surplus)
       }
 
       [none, none]
@@ -229,14 +243,14 @@ fn Change.publish(edit self) -> [Link?; 2] {
     [first, second] => {
       // With the second hidden, other threads never see both of a renamed file's names, or neither.
       Volume.hide(second.home % shard_count, second.home)
-      [@apply(first), @apply(second)]
+      [@apply(first, edit surplus), @apply(second, edit surplus)]
     }
     else => [none, none]
   }
 }
 
 // Returns the draft's node if its log is now mostly dead.
-fn Change.apply(self, draft: Draft) -> Link? {
-  if not Volume.apply(draft.home % shard_count, draft) { return none }
+fn Change.apply(self, draft: Draft, edit surplus: List<Page>) -> Link? {
+  if not Volume.apply(draft.home % shard_count, draft, edit surplus) { return none }
   @held.first_where(link => link.home == draft.home)
 }

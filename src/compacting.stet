@@ -35,19 +35,21 @@ fn Change.rewrite(edit self, link: Link, file: Frozen<IndexedFile>?) fails Probl
   live_bytes = file?.index.log_bytes() else names.size
 
   // Taking most of the pages first means that a full memory is noticed before any work is done.
-  var pages = @take_pages(link.home, logs.fewest_pages_for(live_bytes))
-  var draft = Draft.replacing(link.home)
+  _ = @take_pages(link.home, logs.fewest_pages_for(live_bytes))
+  var draft = Draft.replacing(link.home), used = 0
   if file is some(found) {
-    found.index.each_live_entry(entry => draft.add(entry, () => @next_page(link, edit pages)))
+    found.index.each_live_entry(entry => draft.add(entry, () => @next_page(link, edit used)))
     @effect = :compact(nodes.from_draft(link, draft))
   } else {
-    draft.add_links(names, () => @next_page(link, edit pages))
+    draft.add_links(names, () => @next_page(link, edit used))
     @effect = :compact(none)
   }
 
   @drafts.push(draft)
 }
 
-fn Change.next_page(edit self, link: Link, edit pages: List<Page>) -> Page fails Problem {
-  pages.pop() else @take_pages(link.home, 1)[0]
+// `used` counts the pages that have been returned.
+fn Change.next_page(edit self, link: Link, edit used: Int) -> Page fails Problem {
+  used += 1
+  @taken.get(used - 1) else @take_page(link.home)
 }

@@ -51,7 +51,7 @@ fn create_node(path: Str, kind: Kind, fill: fn(edit Change, Link) -> Node fails 
     parent = change.hold_directory(parent_link, name)
     if parent.found is not none { fail :exists }
 
-    home = change.take_pages(shard_for_child(parent_link, parent.name_count), 1)[0]
+    home = change.take_page(shard_for_child(parent_link, parent.name_count))
     link = Link { home, serial: Volume.new_serial(home % shard_count), kind }
     change.append(parent.tail, [:link(name, link)])
     change.created = (link, fill(edit change, link))

@@ -36,7 +36,8 @@ fn Change.fill_pages(edit self, home: Page, planned: Packed, contents: [u8]) -> 
     fails Problem {
   var packed = planned
   if packed.page_count == 0 { return packed }
-  packed.pages[..planned.page_count].copy_from(@take_pages(home, planned.page_count))
+  start = @take_pages(home, planned.page_count)
+  packed.pages[..planned.page_count].copy_from(@taken[start..])
   packed.each_block((offset, page, length) => persist(page, 0, contents[offset..offset + length]))
   packed
 }
@@ -174,7 +175,9 @@ fn Change.write(edit self, edit draft: Draft, index: FileIndex, offset: Size, by
     if index.placement(block, start, end) is :new_page(_) { page_count += 1 }
   })
 
-  var pages = if page_count > 0 { @take_pages(draft.home, page_count) } else { [] }
+  // An overwrite frees as many pages as it takes, and those go to the file's own shard.
+  runs_before = if offset + bytes.size > index.size { offset / (run_size * page_size) } else { 0 }
+  var next = if page_count > 0 { @take_pages(draft.home + runs_before, page_count) } else { 0 }
   each_part(offset, bytes.size, (block, start, end) => {
     part = bytes[block + start - offset..block + end - offset]
     match index.placement(block, start, end) {
@@ -184,7 +187,8 @@ fn Change.write(edit self, edit draft: Draft, index: FileIndex, offset: Size, by
         @add(edit draft, :block(block, page, u16(end)))
       }
       :new_page(length) => {
-        page = pages.pop() else panic("the pages were counted")
+        page = @taken[next]
+        next += 1
         if part.size == length {
           persist(page, 0, part)
         } else {

@@ -117,7 +117,7 @@ pub type Draft {
   pub readonly home: Page,
   pub readonly end: Position,
   pub readonly runs: List<Run> = [],
-  chain_size: Int,
+  pub readonly chain_size: Int,
   room: Int,  // What's left of the last page.
 }
 

@@ -25,8 +25,8 @@ fn shard_of(link: Link) -> Int {
 pub port Volume {
   internal free_count(shard: Int) readonly -> Size
 
-  // Takes `count` pages, unless that would leave fewer than `keep`.
-  internal take_pages(shard: Int, count: Size, keep: Size) -> List<Page>?
+  // Fills `into` with free pages, unless that would leave fewer than `keep`.
+  internal take_pages(shard: Int, keep: Size, edit into: [Page]) -> Bool
   internal give_pages(shard: Int, pages: [Page])
 
   internal new_serial(shard: Int) -> u64
@@ -58,19 +58,21 @@ pub port Volume {
 
   internal is_mostly_dead(shard: Int, home: Page) readonly -> Bool
 
-  // Updates a held node's index with what its log has committed, and releases it. Returns whether
-  // its log is now mostly dead.
-  internal apply(shard: Int, draft: Draft) -> Bool
+  // The next four each release a held node, and free pages. If those are more than a run, they're
+  // left in `surplus` for the caller to give back.
 
-  // Gives a held node its compacted log, frees the old log's pages, and releases it. A file also
-  // needs a new index, since that points into its log.
-  internal swap(shard: Int, draft: Draft, take file: Node?)
+  // Updates the index with what the log has committed. Returns whether the log is now mostly dead.
+  internal apply(shard: Int, draft: Draft, edit surplus: List<Page>) -> Bool
 
-  // Gives a held file its new contents, frees the old ones' pages, and releases it.
-  internal replace(shard: Int, home: Page, packed: Packed)
+  // Gives the node its compacted log. A file also needs a new index, since that points into its
+  // log.
+  internal swap(shard: Int, draft: Draft, take file: Node?, edit surplus: List<Page>)
 
-  // Forgets a held node that has lost its name, and frees its pages.
-  internal discard(shard: Int, home: Page)
+  // Gives a file its new contents.
+  internal replace(shard: Int, home: Page, packed: Packed, edit surplus: List<Page>)
+
+  // Forgets a node that has lost its name.
+  internal discard(shard: Int, home: Page, edit surplus: List<Page>)
 
   // Refuses every hold and lookup from now on.
   internal abandon(shard: Int)
@@ -157,12 +159,26 @@ inline fn Shard.admit<T: Owned>(
   :done(look(edit slot.node))
 }
 
+inline fn Shard.finish(
+  edit self,
+  home: Page,
+  edit surplus: List<Page>,
+  update: fn(edit Node, edit List<Page>),
+) {
+  edit slot = @slots[home / shard_count]
+  before = @free.size
+  update(edit slot.node, edit @free)
+  if @free.size - before > run_size { surplus.append(@free.split_off(before)) }
+  slot.release(@released)
+}
+
 pub Shard is Volume {
   fn free_count(self, _shard: Int) -> Size { @free.size }
 
-  fn take_pages(edit self, _shard: Int, count: Size, keep: Size) -> List<Page>? {
-    if @free.size - count < keep { return none }
-    @free.split_off(@free.size - count)
+  fn take_pages(edit self, _shard: Int, keep: Size, edit into: [Page]) -> Bool {
+    if @free.size - into.size < keep { return false }
+    for edit page in into { page = @free.pop() else panic("there are enough") }
+    true
   }
 
   fn give_pages(edit self, _shard: Int, pages: [Page]) { @free.extend(pages) }
@@ -253,37 +269,37 @@ pub Shard is Volume {
     @slots[home / shard_count].node.is_mostly_dead()
   }
 
-  fn apply(edit self, _shard: Int, draft: Draft) -> Bool uses tasks {
-    edit slot = @slots[draft.home / shard_count]
-    slot.node.apply(draft, edit @free)
-    slot.release(@released)
-    slot.node.is_mostly_dead()
+  fn apply(edit self, _shard: Int, draft: Draft, edit surplus: List<Page>) -> Bool uses tasks {
+    @finish(draft.home, edit surplus, (node, freed) => node.apply(draft, edit freed))
+    @slots[draft.home / shard_count].node.is_mostly_dead()
   }
 
-  fn swap(edit self, _shard: Int, draft: Draft, take file: Node?) uses tasks {
-    edit slot = @slots[draft.home / shard_count]
-    if take file is some(node) {
-      slot.node.add_log_pages(edit @free)
-      slot.node = node
+  fn swap(edit self, _shard: Int, draft: Draft, take file: Node?, edit surplus: List<Page>)
+      uses tasks {
+    var compacted = file
+    @finish(draft.home, edit surplus, (node, freed) => if compacted.take() is some(new) {
+      node.add_log_pages(edit freed)
+      node = new
     } else {
-      slot.node.as_directory().swap_log(draft, edit @free)
-    }
-
-    slot.release(@released)
+      node.as_directory().swap_log(draft, edit freed)
+    })
   }
 
-  fn replace(edit self, _shard: Int, home: Page, packed: Packed) uses tasks {
-    edit slot = @slots[home / shard_count]
-    slot.node.add_pages(edit @free)
-    slot.node = :file(:packed(packed))
-    slot.release(@released)
+  fn replace(edit self, _shard: Int, home: Page, packed: Packed, edit surplus: List<Page>)
+      uses tasks {
+    @finish(home, edit surplus, (node, freed) => {
+      node.add_pages(edit freed)
+      node = :file(:packed(packed))
+    })
   }
 
-  fn discard(edit self, _shard: Int, home: Page) uses tasks {
-    var slot = replace(edit @slots[home / shard_count], Slot {})
-    slot.node.add_pages(edit @free)
-    @free.push(home)
-    slot.release(@released)
+  fn discard(edit self, _shard: Int, home: Page, edit surplus: List<Page>) uses tasks {
+    @finish(home, edit surplus, (node, freed) => {
+      replace(edit node, :vacant).add_pages(edit freed)
+      freed.push(home)
+    })
+
+    @slots[home / shard_count].is_used = false
   }
 
   fn abandon(edit self, _shard: Int) uses tasks {

@@ -23,18 +23,43 @@ fn free_counts() -> List<Size> {
   List.filled_by(shard_count, shard => Volume.free_count(shard))
 }
 
-// Takes `count` pages from `near`'s shard, unless fewer than `keep` would be left in the whole
-// volume. Only when the shard runs low does this involve the others.
-fn allocate(near: Int, count: Size, keep: Size) -> List<Page> fails Problem {
-  shard = near % shard_count
-  if Volume.take_pages(shard, count, keep) is some(pages) { return pages }
+// Large files are dealt out among the shards this many pages at a time. The shards then fill up
+// evenly, so the pages in use stay together at the start of the memory.
+const run_size = 16
 
+// Fills `into` with free pages from `near`'s shard and those after it, unless fewer than `keep`
+// would be left in the whole volume.
+fn allocate(near: Int, keep: Size, edit into: [Page]) fails Problem {
+  share = max(run_size, into.size.ceil_div(shard_count))
+  var done = 0, shard = near % shard_count
+  while done < into.size {
+    end = min(done + share, into.size)
+    if not Volume.take_pages(shard, keep, edit into[done..end]) {
+      give_back(into[..done])
+      return allocate_from_all(near % shard_count, keep, edit into)
+    }
+
+    (done, shard) = (end, (shard + 1) % shard_count)
+  }
+}
+
+fn allocate_from_all(shard: Int, keep: Size, edit into: [Page]) fails Problem {
   _balancing = hold_balancing()
 
   // This only goes round again if another thread has taken pages since they were counted.
   loop {
-    refill(shard, count + keep)
-    if Volume.take_pages(shard, count, keep) is some(pages) { return pages }
+    refill(shard, into.size + keep)
+    if Volume.take_pages(shard, keep, edit into) { return }
+  }
+}
+
+// Returns pages to the shards that first had them.
+fn give_back(pages: [Page]) {
+  if pages.is_empty() { return }
+  var sorted = copy pages
+  sorted.sort_by_int(page => page % shard_count)
+  for run in sorted.chunks_by(page => page % shard_count) {
+    Volume.give_pages(run[0] % shard_count, run)
   }
 }
 
@@ -47,7 +72,8 @@ fn refill(shard: Int, wanted: Int) fails Problem {
     // Taking half of the fullest shard's pages puts off the next visit.
     fullest = free.find_max_by(size => size) else panic("there are shards")
     moved = max(min(shortfall, free[fullest]), free[fullest] / 2)
-    pages = Volume.take_pages(fullest, moved, 0) else return
+    var pages = List.filled(moved, Page(0))
+    if not Volume.take_pages(fullest, 0, edit pages) { return }
     Volume.give_pages(shard, pages)
     free[fullest] -= moved
     shortfall -= moved
