@@ -21,7 +21,7 @@ import ./src/entries { Entry, Link, Page, is_name, max_file_size }
 import ./src/journal { Move }
 import ./src/logs { Draft, Run, Tail, load_word, persist, persist_word }
 import ./src/names { Names }
-import ./src/nodes { FileNode, IndexedFile, Node }
+import ./src/nodes { Directory, FileNode, IndexedFile, Node }
 import ./src/packing { Packed }
 
 pub type Kind = entries.Kind

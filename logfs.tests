@@ -159,3 +159,28 @@ test "a large file is dealt out among the shards, and its pages go back to them"
     }
   }
 }
+
+// The node is held for longer than anyone would spin.
+test "calls that have gone to sleep are woken when their nodes are released" {
+  with Memory = memory.new(20) {
+    format()
+    with Volume = mount() {
+      for path in ["/a", "/b"] { make_directory(path) }
+      file = create("/a/f", "old")
+      held = each(find_directory("/a"), find_directory("/b"), file.link, journal_link)
+      hold(held)
+      if held.kind == :directory { Volume.hide(shard_of(held), held.home) }
+      tasks.each_index(4, n => match n {
+        0 => rename("/a/f", "/b/f")
+        1 => _ = file.append("er")
+        2 => _ = (kind_of("/a/f"), list("/b"))
+        else => {
+          _ = tasks.sleep(1s)
+          release(held)
+        }
+      })
+
+      expect list("/a").is_empty() and load("/b/f") == "older".bytes
+    }
+  }
+}

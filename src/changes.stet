@@ -4,14 +4,26 @@
 
 part of logfs
 
+// A node is seldom held for more than a microsecond, and going to sleep takes longer than that.
+const attempts_before_sleep = 32
+
 // Makes an attempt on a node until it isn't busy.
 inline fn wait_for<T: Owned>(link: Link, attempt: nonblocking fn() -> Attempt<T>) -> T
     fails Problem {
-  match attempt() {
-    :done(value) => value
-    :refused(problem) => fail problem
-    :busy => sleep_until(link, attempt)
+  try_awhile(attempt) else sleep_until(link, attempt)
+}
+
+// Returns none if the node stays busy.
+inline fn try_awhile<T: Owned>(attempt: nonblocking fn() -> Attempt<T>) -> T? fails Problem {
+  for _ in 0..attempts_before_sleep {
+    match attempt() {
+      :done(value) => return some(value)
+      :refused(problem) => fail problem
+      :busy => {}
+    }
   }
+
+  none
 }
 
 fn sleep_until<T: Owned>(link: Link, attempt: nonblocking fn() -> Attempt<T>) -> T fails Problem {
@@ -116,6 +128,13 @@ fn Change.hold_file(edit self, link: Link) -> FileNode fails Problem {
 fn Change.hold_directory(edit self, link: Link, name: Str = "", other_name: Str = "") -> View
     fails Problem {
   view = wait_for(link, () => Volume.try_hold_directory(shard_of(link), link, name, other_name))
+  @held.push(link)
+  view
+}
+
+// Returns none rather than wait for long.
+fn Change.hold_directory_soon(edit self, link: Link, name: Str) -> View? fails Problem {
+  view = try try_awhile(() => Volume.try_hold_directory(shard_of(link), link, name, ""))
   @held.push(link)
   view
 }

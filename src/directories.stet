@@ -42,19 +42,23 @@ pub fn kind_of(path: Str) -> Kind? fails Problem uses Volume, tasks {
 }
 
 // Makes a node, whose log `fill` writes. That needs no journal, since nothing leads to the new log
-// until the directory commits its name.
-fn create_node(path: Str, kind: Kind, fill: fn(edit Change, Link) -> Node fails Problem) -> Link
-    fails Problem {
+// until the directory commits its name. The directory isn't held until then.
+inline fn create_node(
+  path: Str,
+  kind: Kind,
+  fill: fn(edit Change, Link) -> Node fails Problem,
+) -> Link fails Problem {
   Split { directory, name } = split_path(path)
   parent_link = find_directory(directory)
+  shard = wait_for(parent_link, () => Volume.try_place(shard_of(parent_link), parent_link, name))
   transact(change => {
+    home = change.take_page(shard)
+    link = Link { home, serial: Volume.new_serial(home % shard_count), kind }
+    change.created = (link, fill(edit change, link))
+
     parent = change.hold_directory(parent_link, name)
     if parent.found is not none { fail :exists }
-
-    home = change.take_page(shard_for_child(parent_link, parent.name_count))
-    link = Link { home, serial: Volume.new_serial(home % shard_count), kind }
     change.append(parent.tail, [:link(name, link)])
-    change.created = (link, fill(edit change, link))
     link
   })
 }
@@ -69,10 +73,9 @@ fn Change.start_log(edit self, link: Link, fill: fn(edit Change, edit Draft) fai
   nodes.from_draft(link, draft)
 }
 
-// Deals a directory's children out among the shards, and so among the locks. The factor gives
-// neighboring directories starts that are far apart. The root's shard is skipped, since every path
-// begins there.
-fn shard_for_child(parent: Link, name_count: Size) -> Int {
-  turn = Int(parent.home) * 25 + name_count
-  root.home + 1 + turn % (shard_count - 1)
+// Scatters new nodes over the shards, and so over the locks. The log's end makes even a name that's
+// used over and over go to a new shard each time.
+fn shard_for_child(directory: Directory, name: Str) -> Int {
+  mixed = (directory.log.end.word() ^ u64(names.hash_of(name))) *% 0x9e37_79b9_7f4a_7c15
+  Int(mixed >> 40) % shard_count
 }

@@ -50,7 +50,9 @@ pub fn mount(threads: ThreadCount? = none) -> List<Shard> fails Problem uses Mem
     List.filled_by(all_shard_count, _ => Shard { next_serial, released: tasks.Notify.new() })
   var is_used = List.filled(page_count, false)
   is_used[0] = true
-  for link in [journal_link, balancing_link] { shards[shard_of(link)].install(0, link, :vacant) }
+  for link in [journal_link, balancing_link, tree_link] {
+    shards[shard_of(link)].install(0, link, :vacant)
+  }
 
   recover_tree(edit shards, edit is_used, threads)
   for page in reverse 0..page_count {

@@ -29,7 +29,7 @@ const max_probes = 32
 
 fn mix(a: u64, b: u64) -> u64 { (a *% b) ^ a.mul_high(b) }
 
-inline fn hash_of(name: [u8]) -> u32 {
+pub inline fn hash_of(name: [u8]) -> u32 {
   var state = u64(name.size) ^ 0xa076_1d64_78bd_642f, low: u64 = 0, high: u64 = 0
   if name.size >= 8 {
     var at = 0

@@ -3,7 +3,7 @@
 
 part of logfs
 
-const paths_shard = shard_count + 2
+const paths_shard = shard_count + 3
 
 // When the remembered paths take more than this, they're forgotten. It's enough for some 70,000.
 const max_path_bytes = 8 << 20

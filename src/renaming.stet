@@ -1,48 +1,81 @@
 // Renaming, which is the only change that can involve two logs.
 //
-// Nodes are always held in this order, so that no threads wait for each other in a circle: the
-// journal, then a directory before anything under it, and then files. Only the journal's holder may
-// hold two directories of which neither is under the other.
+// So that no threads wait for each other in a circle, they wait for nodes in this order: the tree,
+// a directory before anything under it, files, and then the journal. Only the tree's holder may
+// wait for a directory while it has one that isn't above it.
 
 part of logfs
 
 // Gives a file or a directory another name. A file replaces any file that has the new name, and a
 // directory replaces an empty directory.
 pub fn rename(from: Str, to: Str) fails Problem uses Memory, Volume, tasks {
-  Split { directory: from_path, name: from_name } = split_path(from)
-  Split { directory: to_path, name: to_name } = split_path(to)
-  check_path(from_path)
-  check_path(to_path)
+  (source, target) = (split_path(from), split_path(to))
+  if not try_quick_rename(source, target) { rename_holding_tree(source, target) }
+}
+
+// Returns false if a directory is to change its parent, or if the source stays busy.
+fn try_quick_rename(from: Split, to: Split) -> Bool fails Problem {
+  from_link = find_directory(from.directory) catch problem {
+    check_path(to.directory)
+    fail problem
+  }
+
+  to_link = if to.directory == from.directory { from_link } else { find_directory(to.directory) }
   transact(change => {
-    // Holding the journal also keeps other directories from moving, so the routes stay true.
-    if from_path != to_path { change.hold(journal_link) }
-    from_route = route_to(from_path)
-    to_route = if from_path == to_path { copy from_route } else { route_to(to_path) }
-    (source, target) = change.hold_ends(from_route, from_name, to_route, to_name)
-
-    moved = source.found else fail :missing
-    if to_route.has(moved) { fail :into_itself }
-    if target.found is some(replaced) {
-      if replaced == moved { return }
-      if replaced.kind != moved.kind {
-        fail if moved.kind == :file { Problem.is_a_directory } else { Problem.not_a_directory }
-      }
-
-      // This comes before `remove`, which would wait for a directory above one that we hold.
-      if from_route.has(replaced) { fail :not_empty }
-      change.remove(replaced)
+    if from_link == to_link {
+      (source, target) = change.hold_one_end(from_link, from.name, to.name)
+      change.move(source, from.name, target, to.name)
+      return true
     }
 
-    // `save` and `load` rely on a file keeping its name while they hold it.
-    if moved.kind == :file { change.hold(moved) } else { change.unnames_a_directory = true }
-
-    if source.tail.home == target.tail.home {
-      change.append(source.tail, [:unlink(from_name), :link(to_name, moved)])
-    } else {
-      change.append(source.tail, [:unlink(from_name)])
-      change.append(target.tail, [:link(to_name, moved)])
-    }
+    target = change.hold_directory(to_link, to.name)
+    source = change.hold_directory_soon(from_link, from.name) else return false
+    if source.found?.kind == :directory { return false }
+    change.move(source, from.name, target, to.name)
+    true
   })
+}
+
+// Holding the tree keeps other directories from changing their parents, so the routes stay true.
+fn rename_holding_tree(from: Split, to: Split) fails Problem {
+  transact(change => {
+    change.hold(tree_link)
+    (from_route, to_route) = (route_to(from.directory), route_to(to.directory))
+    (source, target) = change.hold_ends(from_route, from.name, to_route, to.name)
+    if source.found is some(moved) {
+      if to_route.has(moved) { fail :into_itself }
+
+      // This comes before `move`, which would wait for a directory above one that we hold.
+      is_above = target.found is some(replaced) and from_route.has(replaced)
+      if is_above and moved.kind == :directory { fail :not_empty }
+    }
+
+    change.move(source, from.name, target, to.name)
+  })
+}
+
+// Plans to move a name between two held directories, which may be the same.
+fn Change.move(edit self, source: View, from_name: Str, target: View, to_name: Str) fails Problem {
+  moved = source.found else fail :missing
+  if target.found is some(replaced) {
+    if replaced == moved { return }
+    if replaced.kind != moved.kind {
+      fail if moved.kind == :file { Problem.is_a_directory } else { Problem.not_a_directory }
+    }
+
+    @remove(replaced)
+  }
+
+  // `save` and `load` rely on a file keeping its name while they hold it.
+  if moved.kind == :file { @hold(moved) } else { @unnames_a_directory = true }
+
+  if source.tail.home == target.tail.home {
+    @append(source.tail, [:unlink(from_name), :link(to_name, moved)])
+  } else {
+    @append(source.tail, [:unlink(from_name)])
+    @append(target.tail, [:link(to_name, moved)])
+    @hold(journal_link)
+  }
 }
 
 // The directories from the root to `path`, including both.
@@ -63,8 +96,7 @@ fn Change.hold_ends(
   from = from_route[from_route.size - 1]
   to = to_route[to_route.size - 1]
   if from == to {
-    view = @hold_directory(from, from_name, to_name)
-    (view, View { ..view, found: view.other_found })
+    @hold_one_end(from, from_name, to_name)
   } else if to_route.has(from) {
     source = @hold_directory(from, from_name)
     (source, @hold_directory(to, to_name))
@@ -72,4 +104,11 @@ fn Change.hold_ends(
     target = @hold_directory(to, to_name)
     (@hold_directory(from, from_name), target)
   }
+}
+
+// Holds a directory that's both the source and the target.
+fn Change.hold_one_end(edit self, link: Link, from_name: Str, to_name: Str) -> (View, View)
+    fails Problem {
+  view = @hold_directory(link, from_name, to_name)
+  (view, View { ..view, found: view.other_found })
 }

@@ -13,6 +13,7 @@ const shard_count = memory.bank_count
 // These are held as if they were nodes, each in a shard of its own. No node has page 0 as its home.
 const journal_link = Link { home: 0, serial: 0, kind: :file }
 const balancing_link = Link { home: 0, serial: 1, kind: :file }
+const tree_link = Link { home: 0, serial: 2, kind: :file }
 
 // The last shard has the known paths.
 const all_shard_count = paths_shard + 1
@@ -36,9 +37,12 @@ pub port Volume {
   internal remember(shard: Int, path: Str, directory: Link, version: Int)
   internal forget_paths(shard: Int)
 
-  // These two see what's committed. They're only busy in the moment in which a rename is shown.
+  // These three see what's committed. They're only busy in the moment in which a rename is shown.
   internal try_lookup(shard: Int, directory: Link, name: Str) readonly -> Attempt<Link?>
   internal try_list(shard: Int, directory: Link) readonly -> Attempt<Listing>
+
+  // Picks a shard for a new node, unless its name is taken.
+  internal try_place(shard: Int, directory: Link, name: Str) readonly -> Attempt<Int>
 
   internal sort(shard: Int, directory: Link)
 
@@ -139,10 +143,10 @@ fn Slot.release(edit self, released: tasks.Notify) {
   if @holders == 0 and replace(edit @has_waiters, false) { released.wake_all() }
 }
 
-inline fn Shard.look_in<T: Owned>(self, directory: Link, look: fn(Names) -> T) -> Attempt<T> {
+inline fn Shard.look_in<T: Owned>(self, directory: Link, look: fn(Directory) -> T) -> Attempt<T> {
   if @is_abandoned { return :refused(:needs_mount) }
   slot = slot_of(@slots, directory) else return :refused(:missing)
-  if slot.is_hidden { :busy } else { :done(look(slot.node.as_directory().names)) }
+  if slot.is_hidden { :busy } else { :done(look(slot.node.as_directory())) }
 }
 
 inline fn Shard.admit<T: Owned>(
@@ -199,18 +203,27 @@ pub Shard is Volume {
   fn forget_paths(edit self, _shard: Int) { @paths.forget() }
 
   fn try_lookup(self, _shard: Int, directory: Link, name: Str) -> Attempt<Link?> {
-    attempt = @look_in(directory, names => names.get(name))
+    attempt = @look_in(directory, found => found.names.get(name))
     if attempt is :refused(:missing) { :done(none) } else { attempt }
   }
 
   fn try_list(self, _shard: Int, directory: Link) -> Attempt<Listing> {
-    @look_in(directory, names => if names.is_sorted() {
-      Listing.sorted(names.list())
-    } else if names.size > max_sorted_size {
-      :unsorted(names.list())
+    @look_in(directory, found => if found.names.is_sorted() {
+      Listing.sorted(found.names.list())
+    } else if found.names.size > max_sorted_size {
+      :unsorted(found.names.list())
     } else {
       :needs_sort
     })
+  }
+
+  fn try_place(self, _shard: Int, directory: Link, name: Str) -> Attempt<Int> {
+    match @look_in(directory, found => (found.names.get(name), shard_for_child(found, name))) {
+      :done((none, shard)) => :done(shard)
+      :done(_) => :refused(:exists)
+      :busy => :busy
+      :refused(problem) => :refused(problem)
+    }
   }
 
   fn sort(edit self, _shard: Int, directory: Link) {

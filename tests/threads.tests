@@ -110,6 +110,17 @@ test "two directories can't be moved into each other" {
   )
 }
 
+test "renames that cross between two directories don't wait for each other forever" {
+  check_race(
+    [:make_directory("/a"), :make_directory("/a/b"), :save("/a/x", [1]), :save("/a/b/y", [2])],
+    [
+      [:change(:rename("/a/x", "/a/b/x"))],
+      [:change(:rename("/a/b/y", "/a/y"))],
+      [:change(:remove("/a/b"))],
+    ],
+  )
+}
+
 test "a directory isn't removed as something goes into it" {
   check_race(
     [:make_directory("/a"), :make_directory("/a/b"), :save("/f", [1])],
