@@ -69,10 +69,20 @@ pub fn FileIndex.set_block(
 // Returns false if the block has too many patches, which only a damaged log can cause.
 pub fn FileIndex.add_patch(edit self, offset: Size, patch: Patch) -> Bool {
   edit block = @blocks.get_or_insert(offset, Block {})
-  before = block.log_bytes()
-  block.patches.retain(older => older.start < patch.start or older.end > patch.end)
+  var kept = 0
+  for n in 0..block.patches.size {
+    older = block.patches[n]
+    if older.start < patch.start or older.end > patch.end {
+      block.patches[kept] = older
+      kept += 1
+    } else {
+      @block_log_bytes -= stored_size(older.size())
+    }
+  }
+
+  block.patches.truncate(kept)
   block.patches.push(patch)
-  @block_log_bytes += block.log_bytes() - before
+  @block_log_bytes += stored_size(patch.size())
   @size = max(@size, offset + patch.end)
   block.patches.size <= max_patches
 }

@@ -10,11 +10,15 @@ const attempts_before_sleep = 32
 // Makes an attempt on a node until it isn't busy.
 inline fn wait_for<T: Owned>(link: Link, attempt: nonblocking fn() -> Attempt<T>) -> T
     fails Problem {
-  try_awhile(attempt) else sleep_until(link, attempt)
+  match attempt() {
+    :done(value) => value
+    :refused(problem) => fail problem
+    :busy => keep_trying(link, attempt)
+  }
 }
 
 // Returns none if the node stays busy.
-inline fn try_awhile<T: Owned>(attempt: nonblocking fn() -> Attempt<T>) -> T? fails Problem {
+fn try_awhile<T: Owned>(attempt: nonblocking fn() -> Attempt<T>) -> T? fails Problem {
   for _ in 0..attempts_before_sleep {
     match attempt() {
       :done(value) => return some(value)
@@ -26,7 +30,8 @@ inline fn try_awhile<T: Owned>(attempt: nonblocking fn() -> Attempt<T>) -> T? fa
   none
 }
 
-fn sleep_until<T: Owned>(link: Link, attempt: nonblocking fn() -> Attempt<T>) -> T fails Problem {
+fn keep_trying<T: Owned>(link: Link, attempt: nonblocking fn() -> Attempt<T>) -> T fails Problem {
+  if try_awhile(attempt) is some(value) { return value }
   outcome = Volume.note_waiter(shard_of(link), link.home).wait_for_item(() => {
     _ = Volume.note_waiter(shard_of(link), link.home)
     match attempt() {
@@ -41,10 +46,12 @@ fn sleep_until<T: Owned>(link: Link, attempt: nonblocking fn() -> Attempt<T>) ->
 }
 
 // Waits for a turn at a node. No other thread can change it until it's released.
-fn hold(link: Link) fails Problem { wait_for(link, () => Volume.try_hold(shard_of(link), link)) }
+inline fn hold(link: Link) fails Problem {
+  wait_for(link, () => Volume.try_hold(shard_of(link), link))
+}
 
 // Careful: drop the result before `Volume.apply`, or that has to copy the file's whole index.
-fn hold_file(link: Link, purpose: Purpose) -> FileNode fails Problem {
+inline fn hold_file(link: Link, purpose: Purpose) -> FileNode fails Problem {
   wait_for(link, () => Volume.try_hold_file(shard_of(link), link, purpose))
 }
 
@@ -52,19 +59,19 @@ fn release(link: Link) { Volume.release(shard_of(link), link.home) }
 
 // What a name means in a directory. This sees only what's committed, and doesn't wait for the
 // directory's holder, apart from the moment in which a rename is shown.
-fn lookup(directory: Link, name: Str) -> Link? fails Problem {
+inline fn lookup(directory: Link, name: Str) -> Link? fails Problem {
   wait_for(directory, () => Volume.try_lookup(shard_of(directory), directory, name))
 }
 
 // Calls `look` while no thread can change the file, or reuse its pages.
-fn inspect<R: Owned>(link: Link, look: fn(FileNode) -> R fails Problem) -> R fails Problem {
+inline fn inspect<R: Owned>(link: Link, look: fn(FileNode) -> R fails Problem) -> R fails Problem {
   file = hold_file(link, :reading)
   _reading = Holding { link }
   look_and_drop(file, look)
 }
 
 // The index has to go before its hold does, or the next change would have to copy it.
-fn look_and_drop<R: Owned>(take file: FileNode, look: fn(FileNode) -> R fails Problem) -> R
+inline fn look_and_drop<R: Owned>(take file: FileNode, look: fn(FileNode) -> R fails Problem) -> R
     fails Problem {
   look(file)
 }
@@ -84,9 +91,14 @@ fn abandon_volume() {
 type Effect = extend | compact(Node?) | replace(Packed)
 
 type Change {
-  held: List<Link> = [],
+  // At most the tree, two directories, the nodes that two names mean, and the journal.
+  held: [Link; 6] = [root; 6],
+  held_count: Size = 0,
+
+  drafts: [Draft; 2] = [Log.empty(0).draft(), Log.empty(0).draft()],
+  draft_count: Size = 0,
+
   taken: List<Page> = [],  // These go back if the change fails.
-  drafts: List<Draft> = [],
   created: (Link, Node)? = none,
   effect: Effect = :extend,
   removed: Link? = none,
@@ -95,7 +107,7 @@ type Change {
 }
 
 // Has `prepare` describe a change, and commits that unless it fails.
-fn transact<R: Owned>(prepare: fn(edit Change) -> R fails Problem) -> R fails Problem {
+inline fn transact<R: Owned>(prepare: fn(edit Change) -> R fails Problem) -> R fails Problem {
   claim never uses Memory.store except [persist]
 
   under_way = UnderWay {}
@@ -114,35 +126,41 @@ fn transact<R: Owned>(prepare: fn(edit Change) -> R fails Problem) -> R fails Pr
   result
 }
 
-fn Change.hold(edit self, link: Link) fails Problem {
-  hold(link)
-  @held.push(link)
+fn Change.note_held(edit self, link: Link) {
+  @held[@held_count] = link
+  @held_count += 1
 }
 
-fn Change.hold_file(edit self, link: Link) -> FileNode fails Problem {
+inline fn Change.hold(edit self, link: Link) fails Problem {
+  hold(link)
+  @note_held(link)
+}
+
+inline fn Change.hold_file(edit self, link: Link) -> FileNode fails Problem {
   file = hold_file(link, :changing)
-  @held.push(link)
+  @note_held(link)
   file
 }
 
-fn Change.hold_directory(edit self, link: Link, name: Str = "", other_name: Str = "") -> View
+inline fn Change.hold_directory(edit self, link: Link, name: Str = "", other_name: Str = "") -> View
     fails Problem {
   view = wait_for(link, () => Volume.try_hold_directory(shard_of(link), link, name, other_name))
-  @held.push(link)
+  @note_held(link)
   view
 }
 
 // Returns none rather than wait for long.
 fn Change.hold_directory_soon(edit self, link: Link, name: Str) -> View? fails Problem {
   view = try try_awhile(() => Volume.try_hold_directory(shard_of(link), link, name, ""))
-  @held.push(link)
+  @note_held(link)
   view
 }
 
 // Adds `count` pages to the end of `taken`, and returns where they start there.
-fn Change.take_pages(edit self, near: Int, count: Size) -> Size fails Problem {
+inline fn Change.take_pages(edit self, near: Int, count: Size) -> Size fails Problem {
   start = @taken.size
-  @taken.grow_by(count, 0)
+  @taken.reserve(max(count, 8))
+  for _ in 0..count { @taken.push(0) }
   keep = if @frees_a_page { 0 } else { reserved_pages }
   allocate(near, keep, edit @taken[start..]) catch problem {
     @taken.truncate(start)
@@ -152,25 +170,27 @@ fn Change.take_pages(edit self, near: Int, count: Size) -> Size fails Problem {
   start
 }
 
-fn Change.take_page(edit self, near: Int) -> Page fails Problem {
+inline fn Change.take_page(edit self, near: Int) -> Page fails Problem {
   at = @take_pages(near, 1)
   @taken[at]
 }
 
-fn Change.add(edit self, edit draft: Draft, entry: Entry) fails Problem {
+inline fn Change.add(edit self, edit draft: Draft, entry: Entry) fails Problem {
   near = Int(draft.home) + draft.chain_size / run_size
   draft.add(entry, () => @take_page(near))
 }
 
-// Plans to add entries to the log of a node that's held.
-fn Change.append(edit self, tail: Tail, entries: [Entry]) fails Problem {
+// Plans to add an entry to the log of a node that's held.
+inline fn Change.append(edit self, tail: Tail, entry: Entry) fails Problem {
   var draft = tail.draft()
-  for entry in entries { @add(edit draft, entry) }
+  @add(edit draft, entry)
   @submit(draft)
 }
 
-fn Change.submit(edit self, take draft: Draft) {
-  if not draft.runs.is_empty() { @drafts.push(draft) }
+// Plans to commit a draft.
+inline fn Change.submit(edit self, take draft: Draft) {
+  @drafts[@draft_count] = draft
+  @draft_count += 1
 }
 
 // Plans to do away with a node whose name the change takes. Its directory has to be held already.
@@ -185,13 +205,13 @@ fn Change.remove(edit self, link: Link) fails Problem {
   if link.kind == :directory { @unnames_a_directory = true }
 }
 
-fn Change.abort(take self) {
+fn Change.abort(self) {
   give_back(@taken)
-  for link in @held { release(link) }
+  for link in @held[..@held_count] { release(link) }
 }
 
 // Returns the nodes whose logs are now mostly dead.
-fn Change.commit(take self) -> [Link?; 2] {
+fn Change.commit(edit self) -> [Link?; 2] {
   // No other thread sees the change, or gets a page that it frees, until it would survive a crash.
   claim before Volume.install { Change.make_safe returned _ }
   claim before Volume.apply { Change.make_safe returned _ }
@@ -202,32 +222,32 @@ fn Change.commit(take self) -> [Link?; 2] {
   @make_safe()
   var surplus = List<Page>()
   mostly_dead = @publish(edit surplus)
-  for link in @held {
+  for link in @held[..@held_count] {
     if link == @removed {
       Volume.discard(shard_of(link), link.home, edit surplus)
-    } else if not @drafts.any(draft => draft.home == link.home) {
+    } else if not @drafts[..@draft_count].any(draft => draft.home == link.home) {
       release(link)
     }
   }
 
-  give_back(surplus)
+  if not surplus.is_empty() { give_back(surplus) }
   mostly_dead
 }
 
 fn Change.make_safe(self) {
   // Nothing is committed until the entries for every log are safe.
   claim before logs.set_marker(_, _) {
-    every draft in @drafts { Draft.stage(draft) returned _ }
+    every draft in @drafts[..@draft_count] { Draft.stage(draft) returned _ }
   }
 
   claim before journal.commit(_, _) {
-    every draft in @drafts { Draft.stage(draft) returned _ }
+    every draft in @drafts[..@draft_count] { Draft.stage(draft) returned _ }
   }
 
-  claim every draft in @drafts { logs.set_marker(draft.home, draft.end) returned _ }
+  claim every draft in @drafts[..@draft_count] { logs.set_marker(draft.home, draft.end) returned _ }
 
-  for draft in @drafts { draft.stage() }
-  match @drafts {
+  for draft in @drafts[..@draft_count] { draft.stage() }
+  match @drafts[..@draft_count] {
     [] => {}
     [only] => logs.set_marker(only.home, only.end)
     [first, second] => journal.commit(
@@ -244,11 +264,11 @@ fn Change.publish(edit self, edit surplus: List<Page>) -> [Link?; 2] {
 
   // With the old name hidden, no thread can follow a path through it and have that remembered.
   if @unnames_a_directory {
-    for draft in @drafts { Volume.hide(draft.home % shard_count, draft.home) }
+    for draft in @drafts[..@draft_count] { Volume.hide(draft.home % shard_count, draft.home) }
     Volume.forget_paths(paths_shard)
   }
 
-  match @drafts {
+  match @drafts[..@draft_count] {
     [only] => {
       shard = only.home % shard_count
       match replace(edit @effect, :extend) {
@@ -271,5 +291,5 @@ fn Change.publish(edit self, edit surplus: List<Page>) -> [Link?; 2] {
 // Returns the draft's node if its log is now mostly dead.
 fn Change.apply(self, draft: Draft, edit surplus: List<Page>) -> Link? {
   if not Volume.apply(draft.home % shard_count, draft, edit surplus) { return none }
-  @held.first_where(link => link.home == draft.home)
+  @held[..@held_count].first_where(link => link.home == draft.home)
 }

@@ -45,7 +45,7 @@ fn Change.rewrite(edit self, link: Link, file: Frozen<IndexedFile>?) fails Probl
     @effect = :compact(none)
   }
 
-  @drafts.push(draft)
+  @submit(draft)
 }
 
 // `used` counts the pages that have been returned.

@@ -15,7 +15,7 @@ pub fn remove(path: Str) fails Problem uses Memory, Volume, tasks {
     parent = change.hold_directory(parent_link, name)
     change.remove(parent.found else fail :missing)
     change.frees_a_page = true
-    change.append(parent.tail, [:unlink(name)])
+    change.append(parent.tail, :unlink(name))
   })
 }
 
@@ -58,7 +58,7 @@ inline fn create_node(
 
     parent = change.hold_directory(parent_link, name)
     if parent.found is not none { fail :exists }
-    change.append(parent.tail, [:link(name, link)])
+    change.append(parent.tail, :link(name, link))
     link
   })
 }
@@ -66,7 +66,7 @@ inline fn create_node(
 // Writes the log of a new node, whose first entries `fill` may add.
 fn Change.start_log(edit self, link: Link, fill: fn(edit Change, edit Draft) fails Problem) -> Node
     fails Problem {
-  var draft = logs.Log.empty(link.home).draft()
+  var draft = Log.empty(link.home).draft()
   fill(edit self, edit draft)
   draft.stage()
   logs.set_marker(link.home, draft.end)

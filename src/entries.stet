@@ -86,7 +86,6 @@ inline fn encode_parts(
   edit out: List<u8>,
 ) {
   size = out.size + stored_size(payload.size)
-  out.reserve(2 * header_size + payload.size)
   out.put_le64(u64(tag) | (u64(u16(length)) << 16) | (u64(page) << 32))
   out.put_le64(number)
   if payload.is_empty() { return }
@@ -95,17 +94,13 @@ inline fn encode_parts(
   out.truncate(size)
 }
 
-// The next four are for link entries that are known to be sound, and begin `stored`.
+// The next few are for a directory's entries that are known to be sound, and begin `stored`.
 
 pub fn encode_link(name: [u8], link: Link, edit stored: List<u8>) {
   encode_parts(tag_of(link.kind), name.size, link.home, link.serial, name, edit stored)
 }
 
-pub fn set_link(edit stored: [u8], link: Link) {
-  stored[0] = tag_of(link.kind)
-  stored.store_le32(4, link.home)
-  stored.store_le64(8, link.serial)
-}
+pub inline fn is_link(stored: [u8]) -> Bool { stored[0] == file_tag or stored[0] == directory_tag }
 
 pub inline fn stored_link(stored: [u8]) -> Link {
   kind: Kind = if stored[0] == file_tag { :file } else { :directory }

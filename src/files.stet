@@ -78,7 +78,7 @@ fn Change.replace_contents(edit self, home: Page, take file: FileNode, contents:
     var bytes = List<u8>()
     bytes.reserve(Int(packed.span().end - packed.log_start) + entries.header_size)
     packed.encode(contents, edit bytes)
-    @drafts.push(Draft.in_home(home, packed.span(), bytes))
+    @submit(Draft.in_home(home, packed.span(), bytes))
     @effect = :replace(packed)
     return
   }
@@ -108,14 +108,14 @@ pub fn load(path: Str) -> List<u8> fails Problem uses Memory, Volume, tasks {
   }
 }
 
-fn find_file(parent: Link, name: Str) -> Link? fails Problem {
+inline fn find_file(parent: Link, name: Str) -> Link? fails Problem {
   link = try lookup(parent, name)
   if link.kind != :file { fail :is_a_directory }
   link
 }
 
 // A file can't lose its name while it's held, but it may have done so while we waited for it.
-fn check_still_named(parent: Link, name: Str, link: Link) fails Problem {
+inline fn check_still_named(parent: Link, name: Str, link: Link) fails Problem {
   if lookup(parent, name) != link { fail :missing }
 }
 
@@ -153,11 +153,12 @@ pub fn File.resize(self, size: Size) fails Problem uses Memory, Volume, tasks {
     file = change.hold_file(@link).with_index(@link.home)
     if size == file.index.size { return }
     change.frees_a_page = file.index.has_page_from(size)
-    change.append(file.log.tail(), [:resize(size)])
+    change.append(file.log.tail(), :resize(size))
   })
 }
 
 fn Change.write_to(edit self, file: IndexedFile, offset: Size, bytes: [u8]) fails Problem {
+  if bytes.is_empty() { return }
   var draft = file.log.draft()
   @write(edit draft, file.index, offset, bytes)
   @submit(draft)
@@ -192,14 +193,22 @@ fn Change.write(edit self, edit draft: Draft, index: FileIndex, offset: Size, by
         if part.size == length {
           persist(page, 0, part)
         } else {
-          var merged = [u8(0); page_size]
-          index.read(block, edit merged[..length])
-          merged[start..end].copy_from(part)
-          persist(page, 0, merged[..length])
+          persist_merged(page, length, index, block + start, part)
         }
 
         @add(edit draft, :block(block, page, u16(length)))
       }
     }
   })
+}
+
+// Stores the first `length` bytes of a block in `page`, with `part` in place of those at `offset`.
+fn persist_merged(page: Page, length: Int, index: FileIndex, offset: Size, part: [u8]) {
+  (block, start) = (offset / page_size * page_size, offset % page_size)
+  end = start + part.size
+  var merged = [u8(0); page_size]
+  index.read(block, edit merged[..start])
+  merged[start..end].copy_from(part)
+  index.read(block + end, edit merged[end..length])
+  persist(page, 0, merged[..length])
 }

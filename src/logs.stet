@@ -27,7 +27,9 @@ pub fn persist(page: Page, at: Int, bytes: [u8]) {
 pub fn persist_word(page: Page, at: Int, word: u64) {
   require at % word_size == 0
 
-  persist(page, at, word.le_bytes())
+  var bytes = [u8(0); word_size]
+  bytes.store_le64(0, word)
+  persist(page, at, bytes)
 }
 
 pub fn load_word(page: Page, at: Int) -> u64 {
@@ -76,6 +78,8 @@ pub fn set_marker(home: Page, end: Position) { persist_word(home, 0, end.word())
 // Entries that lie together in one page. If `at` is 0, `bytes` begin with the page's header.
 pub data Run { page: Page, at: Int, bytes: List<u8> }
 
+pub fn Run.entry_bytes(self) -> [u8] { @bytes[max(first_entry_at - @at, 0)..] }
+
 // What's known of a log without reading it. `pages` leaves out the home page.
 pub type Log {
   pub readonly home: Page,
@@ -112,11 +116,13 @@ pub fn Log.extend(edit self, run: Run) {
   @entry_bytes += end - max(run.at, first_entry_at)
 }
 
-// Entries that are to follow a log's end.
+// Entries that are to follow a log's end. Most drafts have only the `last` run, and one with no
+// entries has nothing in that either.
 pub type Draft {
   pub readonly home: Page,
   pub readonly end: Position,
-  pub readonly runs: List<Run> = [],
+  pub readonly earlier: List<Run> = [],
+  pub readonly last: Run,
   pub readonly chain_size: Int,
   room: Int,  // What's left of the last page.
 }
@@ -128,8 +134,14 @@ pub fn Log.tail(self) -> Tail { Tail { home: @home, end: @end, chain_size: @page
 
 pub fn Log.draft(self) -> Draft { @tail().draft() }
 
-pub fn Tail.draft(self) -> Draft {
-  Draft { home: @home, end: @end, chain_size: @chain_size, room: page_size - Int(@end.at) }
+pub inline fn Tail.draft(self) -> Draft {
+  last = Run { page: @end.page, at: @end.at, bytes: [] }
+  Draft { home: @home, end: @end, last, chain_size: @chain_size, room: page_size - Int(@end.at) }
+}
+
+pub inline fn Draft.each_run(self, visit: fn(Run)) {
+  for run in @earlier { visit(run) }
+  if not @last.bytes.is_empty() { visit(@last) }
 }
 
 // A draft of a whole new log. It leaves the home page empty, since the old log may be using that.
@@ -140,7 +152,7 @@ pub fn Draft.in_home(home: Page, span: Span, take bytes: List<u8>) -> Draft {
   require bytes.size == span.end - span.start
 
   var draft = Log.in_home(home, span).draft()
-  if not bytes.is_empty() { draft.runs.push(Run { page: home, at: span.start, bytes }) }
+  draft.last = Run { page: home, at: span.start, bytes }
   draft
 }
 
@@ -150,9 +162,9 @@ pub fn fewest_pages_for(entry_bytes: Int) -> Size {
 }
 
 // Adds an entry, with a page from `new_page` if it doesn't fit in the last one.
-pub fn Draft.add<E>(edit self, entry: Entry, new_page: fn() -> Page fails E) fails E {
+pub inline fn Draft.add<E>(edit self, entry: Entry, new_page: fn() -> Page fails E) fails E {
   @make_room(entry.size(), new_page)
-  entry.encode(edit @runs[@runs.size - 1].bytes)
+  entry.encode(edit @last.bytes)
 }
 
 // Does the same for link entries that are already encoded.
@@ -161,14 +173,16 @@ pub fn Draft.add_links<E>(edit self, stored: [u8], new_page: fn() -> Page fails 
   while at < stored.size {
     size = entries.stored_size(entries.stored_name(stored[at..]).size)
     @make_room(size, new_page)
-    @runs[@runs.size - 1].bytes.extend(stored[at..at + size])
+    @last.bytes.extend(stored[at..at + size])
     at += size
   }
 }
 
 inline fn Draft.make_room<E>(edit self, size: Int, new_page: fn() -> Page fails E) fails E {
   if size > @room { @begin_page(new_page()) }
-  if @runs.is_empty() { @runs.push(Run { page: @end.page, at: @end.at, bytes: [] }) }
+
+  // This is enough for a second entry, as a rule.
+  if @last.bytes.is_empty() { @last.bytes.reserve(size + 96) }
   @end.at += u16(size)
   @room -= size
 }
@@ -179,16 +193,19 @@ fn Draft.begin_page(edit self, page: Page) {
   header.put_le64(@end.word())
   header.put_le32(@home)
   header.put_le32(u32(@chain_size))
-  @runs.push(Run { page, at: 0, bytes: header })
+  full = replace(edit @last, Run { page, at: 0, bytes: header })
+  if not full.bytes.is_empty() { @earlier.push(full) }
   @end = Position { page, at: first_entry_at }
   @room = page_size - first_entry_at
 }
 
 // Makes the entries safe. They still don't count until the marker is moved to `end`.
 pub fn Draft.stage(self) {
-  claim every run in @runs { persist(run.page, run.at, run.bytes) returned _ }
+  claim every run in @earlier { persist(run.page, run.at, run.bytes) returned _ }
+  claim @last.bytes.is_empty() or persist(@last.page, @last.at, @last.bytes) returned _
 
-  for run in @runs { persist(run.page, run.at, run.bytes) }
+  for run in @earlier { persist(run.page, run.at, run.bytes) }
+  if not @last.bytes.is_empty() { persist(@last.page, @last.at, @last.bytes) }
 }
 
 // Returns what a log has committed, oldest first, or none if its chain is damaged. Each page names

@@ -14,7 +14,7 @@ fn append(edit log: Log, count: Int, edit spare: List<Page>) {
 
   draft.stage()
   set_marker(home, draft.end)
-  for run in draft.runs { log.extend(run) }
+  draft.each_run(run => log.extend(run))
 }
 
 fn read_back() -> Log? {

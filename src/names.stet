@@ -77,18 +77,26 @@ pub fn Names.get(self, name: [u8]) -> Link? {
 pub fn Names.put(edit self, name: [u8], link: Link) {
   require name.size <= max_key_size
 
+  var record = List<u8>()
+  entries.encode_link(name, link, edit record)
+  @put_record(record)
+}
+
+// Does the same with a link entry.
+pub fn Names.put_record(edit self, record: [u8]) {
+  name = stored_name(record)
   hash = hash_of(name)
   if @find_record(name, hash) is some(at) {
-    entries.set_link(edit @records[at..], link)
+    @records[at..at + header_size].copy_from(record[..header_size])
     return
   }
 
   if 2 * (@size + 1) > @slots.size { @resize_slots(max(2 * @slots.size, 8)) }
   at = @records.size
-  entries.encode_link(name, link, edit @records)
+  @records.extend(record)
   @give_slot(at, hash)
   @size += 1
-  @live_bytes += @records.size - at
+  @live_bytes += record.size
 }
 
 fn Names.give_slot(edit self, at: Int, hash: u32) {

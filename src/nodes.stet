@@ -64,17 +64,29 @@ pub fn unpack(home: Page, packed: Packed) -> IndexedFile {
   IndexedFile { log: Log.in_home(home, packed.span()), index }
 }
 
+fn IndexedFile.empty(home: Page) -> IndexedFile {
+  IndexedFile { log: Log.empty(home), index: FileIndex() }
+}
+
 // Builds a file's index from its whole log, or returns none if that's damaged.
 pub fn index_runs(home: Page, runs: [Run]) -> IndexedFile? {
-  var file = IndexedFile { log: Log.empty(home), index: FileIndex() }, freed = List<Page>()
-  if file.replay(runs, edit freed) { file } else { none }
+  var file = IndexedFile.empty(home), freed = List<Page>()
+  for run in runs {
+    if not file.replay(run, edit freed) { return none }
+  }
+
+  file
 }
 
 // Rebuilds a node from its whole log, or returns none if that's damaged.
 pub fn from_runs(link: Link, runs: [Run]) -> Node? {
   if link.kind == :directory {
     var directory = Box.of(Directory { log: Log.empty(link.home), names: Names() })
-    return if directory.replay(runs) { Node.directory(directory) } else { none }
+    for run in runs {
+      if not (has_sound_names(run) and directory.replay(run)) { return none }
+    }
+
+    return :directory(directory)
   }
 
   if runs is [run] and run.page == link.home {
@@ -87,7 +99,9 @@ pub fn from_runs(link: Link, runs: [Run]) -> Node? {
 
 // The node whose whole log is `draft`.
 pub fn from_draft(link: Link, draft: Draft) -> Node {
-  from_runs(link, draft.runs) else panic("a change only writes sound entries")
+  var node = from_runs(link, []) else panic("an empty log is sound"), freed = List<Page>()
+  node.apply(draft, edit freed)
+  node
 }
 
 // Replays runs that this volume has just written, and adds the data pages that they free to
@@ -97,13 +111,15 @@ pub fn Node.apply(edit self, draft: Draft, edit freed: List<Page>) {
     self = :file(:indexed(Frozen.of(unpack(draft.home, packed))))
   }
 
-  is_sound = match edit self {
-    :file(:indexed(frozen)) => frozen.edit_value(file => file.replay(draft.runs, edit freed))
-    :directory(directory) => directory.replay(draft.runs)
-    :vacant | :file(:packed(_)) => false
-  }
+  draft.each_run(run => {
+    is_sound = match edit self {
+      :file(:indexed(frozen)) => frozen.edit_value(file => file.replay(run, edit freed))
+      :directory(directory) => directory.replay(run)
+      :vacant | :file(:packed(_)) => false
+    }
 
-  if not is_sound { panic("a change only writes sound entries") }
+    if not is_sound { panic("a change only writes sound entries") }
+  })
 }
 
 pub fn Node.as_directory(self) -> edit Directory {
@@ -142,39 +158,55 @@ pub fn Node.add_pages(self, edit pages: List<Page>) {
 pub fn Directory.swap_log(edit self, draft: Draft, edit freed: List<Page>) {
   freed.extend(@log.pages)
   @log = Log.empty(draft.home)
-  for run in draft.runs { @log.extend(run) }
+  draft.each_run(run => @log.extend(run))
 }
 
-// These two apply committed runs, and return false if one is damaged.
+// Applies a committed run, and returns false if it's damaged.
+fn IndexedFile.replay(edit self, run: Run, edit freed: List<Page>) -> Bool {
+  var at = max(run.at, first_entry_at)
+  while at < run.at + run.bytes.size {
+    entry = entries.decode(run.bytes[at - run.at..]) else return false
+    if not apply_to_file(edit @index, entry, run.page, at, edit freed) { return false }
+    at += entry.size()
+  }
 
-fn IndexedFile.replay(edit self, runs: [Run], edit freed: List<Page>) -> Bool {
-  each_entry(edit @log, runs, (entry, page, at) => {
-    apply_to_file(edit @index, entry, page, at, edit freed)
-  })
+  @log.extend(run)
+  true
 }
 
-fn Directory.replay(edit self, runs: [Run]) -> Bool {
-  each_entry(edit @log, runs, (entry, _, _) => apply_to_directory(edit @names, entry))
-}
-
-// Adds runs to a log, and calls `apply` with each entry and the page and place where it's stored.
-inline fn each_entry(edit log: Log, runs: [Run], apply: fn(Entry, Page, Int) -> Bool) -> Bool {
-  for run in runs {
-    var at = max(run.at, first_entry_at)
-    while at < run.at + run.bytes.size {
-      entry = entries.decode(run.bytes[at - run.at..]) else return false
-      if not apply(entry, run.page, at) { return false }
-      at += entry.size()
-    }
-
-    log.extend(run)
+// Whether each of a run's entries is sound, and a directory's.
+fn has_sound_names(run: Run) -> Bool {
+  var rest = run.entry_bytes()
+  while not rest.is_empty() {
+    entry = entries.decode(rest) else return false
+    if entry is not (:link(_, _) | :unlink(_)) { return false }
+    rest = rest[entry.size()..]
   }
 
   true
 }
 
+// Applies a committed run that has sound names. Returns false if it unlinks one that isn't there.
+fn Directory.replay(edit self, run: Run) -> Bool {
+  var rest = run.entry_bytes()
+  while not rest.is_empty() {
+    name = entries.stored_name(rest)
+    size = entries.stored_size(name.size)
+    if entries.is_link(rest) {
+      @names.put_record(rest[..size])
+    } else if not @names.remove(name) {
+      return false
+    }
+
+    rest = rest[size..]
+  }
+
+  @log.extend(run)
+  true
+}
+
 // The entry itself is stored at `at` in `page`.
-fn apply_to_file(
+inline fn apply_to_file(
   edit index: FileIndex,
   entry: Entry,
   page: Page,
@@ -196,16 +228,6 @@ fn apply_to_file(
       return index.add_patch(offset - start, patch)
     }
     :link(_, _) | :unlink(_) => return false
-  }
-
-  true
-}
-
-fn apply_to_directory(edit names: Names, entry: Entry) -> Bool {
-  match entry {
-    :link(name, link) => names.put(name, link)
-    :unlink(name) => return names.remove(name)
-    :block(_, _, _) | :patch(_, _) | :resize(_) => return false
   }
 
   true

@@ -46,7 +46,7 @@ fn check_path(path: Str) fails Problem {
 }
 
 // Checks a path, and returns the directory that it leads to, without holding anything.
-fn find_directory(path: Str) -> Link fails Problem {
+inline fn find_directory(path: Str) -> Link fails Problem {
   if path.is_empty() { return root }
   match Volume.recall(paths_shard, path) {
     :known(link) => link

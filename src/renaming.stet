@@ -70,10 +70,13 @@ fn Change.move(edit self, source: View, from_name: Str, target: View, to_name: S
   if moved.kind == :file { @hold(moved) } else { @unnames_a_directory = true }
 
   if source.tail.home == target.tail.home {
-    @append(source.tail, [:unlink(from_name), :link(to_name, moved)])
+    var draft = source.tail.draft()
+    @add(edit draft, :unlink(from_name))
+    @add(edit draft, :link(to_name, moved))
+    @submit(draft)
   } else {
-    @append(source.tail, [:unlink(from_name)])
-    @append(target.tail, [:link(to_name, moved)])
+    @append(source.tail, :unlink(from_name))
+    @append(target.tail, :link(to_name, moved))
     @hold(journal_link)
   }
 }

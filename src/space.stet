@@ -29,7 +29,12 @@ const run_size = 16
 
 // Fills `into` with free pages from `near`'s shard and those after it, unless fewer than `keep`
 // would be left in the whole volume.
-fn allocate(near: Int, keep: Size, edit into: [Page]) fails Problem {
+inline fn allocate(near: Int, keep: Size, edit into: [Page]) fails Problem {
+  is_done = into.size <= run_size and Volume.take_pages(near % shard_count, keep, edit into)
+  if not is_done { allocate_in_runs(near, keep, edit into) }
+}
+
+fn allocate_in_runs(near: Int, keep: Size, edit into: [Page]) fails Problem {
   share = max(run_size, into.size.ceil_div(shard_count))
   var done = 0, shard = near % shard_count
   while done < into.size {
@@ -55,7 +60,6 @@ fn allocate_from_all(shard: Int, keep: Size, edit into: [Page]) fails Problem {
 
 // Returns pages to the shards that first had them.
 fn give_back(pages: [Page]) {
-  if pages.is_empty() { return }
   var sorted = copy pages
   sorted.sort_by_int(page => page % shard_count)
   for run in sorted.chunks_by(page => page % shard_count) {
