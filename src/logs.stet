@@ -38,11 +38,17 @@ pub fn load_word(page: Page, at: Int) -> u64 {
   bytes.load_le64(0)
 }
 
-// Loads a word that commits something. If its writer was stopped without a power failure, it may
-// not have been flushed, and what's built on it mustn't outlast it.
-pub fn load_settled_word(page: Page, at: Int) -> u64 {
+// Loads bytes that begin with a word that commits something. If its writer was stopped without a
+// power failure, it may not have been flushed, and what's built on it mustn't outlast it.
+pub fn load_settled(page: Page, at: Int, edit into: [u8]) {
   Memory.flush(page, at, word_size)
-  load_word(page, at)
+  Memory.load(page, at, edit into)
+}
+
+pub fn load_settled_word(page: Page, at: Int) -> u64 {
+  var bytes = [u8(0); word_size]
+  load_settled(page, at, edit bytes)
+  bytes.load_le64(0)
 }
 
 // Where a page's entries end. In a home page, they start `skipped` bytes after `first_entry_at`.
@@ -209,9 +215,10 @@ pub fn Draft.stage(self) {
 }
 
 // Returns what a log has committed, oldest first, or none if its chain is damaged. Each page names
-// its owner and its place, so a chain that loops or strays into another is refused at once.
+// its owner and its place, so a chain that loops or strays into another is refused at once. The
+// marker has to be settled already.
 pub fn read(home: Page, page_count: Int) -> List<Run>? {
-  var runs = List<Run>(), end = Position.of_word(load_settled_word(home, 0)), place: Int? = none
+  var runs = List<Run>(), end = Position.of_word(load_word(home, 0)), place: Int? = none
   while end.page != home {
     if end.page >= page_count or end.skipped != 0 { return none }
     run = read_run(end.page, 0, try end.span()?.end)

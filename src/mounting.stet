@@ -70,26 +70,68 @@ const batch_size = 4096
 fn recover_tree(edit shards: [Shard], edit is_used: [Bool], threads: ThreadCount?) fails Problem {
   var level: List<Link> = [root]
   while not level.is_empty() {
-    for batch in replace(edit level, []).chunks(batch_size) {
+    var unpacked = List<Link>()
+    for batch in replace(edit level, []).chunks(256) {
       // Marking a home before its log is read means that no log is read twice, even in a cycle.
       for link in batch { mark_used(edit is_used, link.home) }
-      copies =
-        batch.map(link => (link, logs.read(link.home, is_used.size) else fail Problem.damaged))
-
-      // This is pure, and its results come in order, so the number of threads can't matter.
-      share_size = if threads is some(count) {
-        batch.size.ceil_div(count)
+      each_head(batch, (link, packed) => if packed is some(found) {
+        for page in found.data_pages() { mark_used(edit is_used, page) }
+        shards[shard_of(link)].install(0, link, :file(:packed(found)))
       } else {
-        1 + batch.size / 64
-      }
+        unpacked.push(link)
+      })
+    }
 
-      for found in take parallel.map(copies.chunks(share_size).list(), rebuild) {
+    for batch in unpacked.chunks(batch_size) {
+      for found in take rebuild_batch(batch, is_used.size, threads) {
         for page in found.pages { mark_used(edit is_used, page) }
         for (link, node) in take found.nodes { shards[shard_of(link)].install(0, link, node) }
         level.extend(found.children)
       }
     }
   }
+}
+
+// Calls `visit` with each node, and its layout if it's a packed file. Every log is in another page,
+// so this is mostly waiting for memory. Loops that do nothing but load can wait for several at
+// once.
+inline fn each_head(links: [Link], visit: fn(Link, Packed?) fails Problem) fails Problem {
+  size = logs.first_entry_at + packing.head_size
+  var heads = List.filled(links.size * size, u8(0))
+  for n, link in links { logs.load_settled(link.home, 0, edit heads.chunk(n, size)) }
+
+  for n, link in links {
+    edit head = heads.chunk(n, size)
+    span = packable_span(link, head) else continue
+    if span.start > logs.first_entry_at {
+      length = min(Int(span.end - span.start), packing.head_size)
+      Memory.load(link.home, span.start, edit head[logs.first_entry_at..][..length])
+    }
+  }
+
+  for n, link in links {
+    head = heads.chunk(n, size)
+    span = packable_span(link, head)
+    visit(
+      link,
+      if span is some(found) { packing.decode(found, head[logs.first_entry_at..]) } else { none },
+    )
+  }
+}
+
+// Where a file's log is, if it's all in the home page. `head` begins with its marker.
+fn packable_span(link: Link, head: [u8]) -> Span? {
+  end = logs.Position.of_word(head.load_le64(0))
+  if link.kind == :file and end.page == link.home { end.span() } else { none }
+}
+
+fn rebuild_batch(batch: [Link], page_count: Int, threads: ThreadCount?) -> List<Recovered>
+    fails Problem {
+  copies = batch.map(link => (link, logs.read(link.home, page_count) else fail Problem.damaged))
+  share_size = if threads is some(count) { batch.size.ceil_div(count) } else { 1 + batch.size / 64 }
+
+  // This is pure, and its results come in order, so the number of threads can't matter.
+  parallel.map(copies.chunks(share_size).list(), rebuild)
 }
 
 fn mark_used(edit is_used: [Bool], page: Page) fails Problem {

@@ -74,6 +74,12 @@ pub fn Names.get(self, name: [u8]) -> Link? {
   stored_link(@records[at..])
 }
 
+// Makes room for about as many names as a log of this size has, if it has been kept compact.
+pub fn Names.reserve(edit self, log_bytes: Size) {
+  @records.reserve_exact(log_bytes)
+  if @slots.is_empty() and log_bytes > 0 { @resize_slots(1 << (log_bytes / 32 + 4).bit_width()) }
+}
+
 pub fn Names.put(edit self, name: [u8], link: Link) {
   require name.size <= max_key_size
 

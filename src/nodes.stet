@@ -82,16 +82,12 @@ pub fn index_runs(home: Page, runs: [Run]) -> IndexedFile? {
 pub fn from_runs(link: Link, runs: [Run]) -> Node? {
   if link.kind == :directory {
     var directory = Box.of(Directory { log: Log.empty(link.home), names: Names() })
+    directory.names.reserve(runs.sum(run => run.bytes.size))
     for run in runs {
       if not (has_sound_names(run) and directory.replay(run)) { return none }
     }
 
     return :directory(directory)
-  }
-
-  if runs is [run] and run.page == link.home {
-    span = Span { start: u16(run.at), end: u16(run.at + run.bytes.size) }
-    if packing.decode(span, run.bytes) is some(packed) { return :file(:packed(packed)) }
   }
 
   :file(:indexed(Frozen.of(try index_runs(link.home, runs))))
