@@ -138,13 +138,11 @@ test "readers share a file with each other, but not with a change, which they do
 }
 
 test "the known paths don't grow without end" {
+  (count, size) = each((300, 60_000), (max_path_count + 5, 6))
   var paths = KnownPaths {}
-  for n in 0..300 {
-    paths.remember("{n}".pad_start(if n == 7 { 70_000 } else { 60_000 }), root, 0)
-  }
-
-  expect paths.links.live_bytes < max_path_bytes + 70_000
-  expect paths.recall("299".pad_start(60_000)) == :known(root)
+  for n in 0..count { paths.remember("{n}".pad_start(size), root, 0) }
+  expect paths.links.size() < count and paths.links.live_bytes() < max_path_bytes + 2 * size
+  expect paths.recall("{count - 1}".pad_start(size)) == :known(root)
 }
 
 test "a large file is dealt out among the shards, and its pages go back to them" {

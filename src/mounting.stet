@@ -148,7 +148,7 @@ fn rebuild(share: [(Link, List<Run>)]) -> Recovered fails Problem {
     node = nodes.from_runs(link, runs) else fail :damaged
     node.add_pages(edit found.pages)
     if node is :directory(directory) {
-      directory.names.each_record((_, record) => found.children.push(entries.stored_link(record)))
+      directory.names.each((_, child) => found.children.push(child))
     }
 
     found.nodes.push((link, node))

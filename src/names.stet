@@ -1,31 +1,50 @@
-// A hash table from names to links. A Map would do, but this has to fetch fewer cache lines, makes
-// no allocation for a name, and can stay in order for listing.
+// A hash table from names to links. A Map would do, but a lookup there waits for three cache lines
+// in turn. Here a name of up to `width` bytes is in the same cell as its link.
 
-import ./entries { Link, header_size, stored_link, stored_name, stored_size }
+import ./entries { Kind, Link, Page, stored_size }
 
-// `records` has a link entry for each name, just as a log would. A removed one has its tag cleared.
-pub type Names {
-  // Each slot is 0, or has a name's hash in its high half and its record's number in the low.
-  slots: List<u64> = [],
-  records: List<u8> = [],
-  pub readonly size: Size = 0,
-  pub readonly live_bytes: Int = 0,
+// Only what a lookup needs is outside the Box.
+pub type Names<width> { cells: List<Cell<width>> = [], has_others: Bool = false, rest: Box<Rest> }
 
-  // The records before this are sorted by name.
-  sorted_end: Int = 0,
+// A directory's cell is one cache line.
+pub type DirectoryNames = Names<48>
 
-  // The places of the records that have no slot. Anyone can find names with the same hash, and a
-  // Map's has a secret key, so this keeps such names from making a lookup slow.
-  crowded: Map<List<u8>, Int> = Map(),
+// A cell is empty if its `size` is 0. `distance` is how far it's past the one that its hash picks.
+type Cell<width> {
+  serial: u64 = 0,
+  home: Page = 0,
+  kind: Kind = :file,
+  size: u8 = 0,
+  distance: u8 = 0,
+  is_listed: Bool = false,
+  name: [u8; width] = [0; width],
 }
 
-pub fn Names.new() -> Names { Names {} }
+type Rest {
+  size: Size = 0,
+  live_bytes: Int = 0,
 
-// An entry has two bytes for the size of its name.
-pub const max_key_size = 0xffff
+  // `listing` has the names in order, each followed by a slash. It's right unless one of them has
+  // been removed, or others have been added. So a temporary file doesn't spoil it.
+  unlisted_count: Size = 0,
+  has_lost_listed: Bool = false,
+  listing: Text = "",
 
-// A name is never further than this from the slot that its hash picks.
-const max_probes = 32
+  // The names that are too long for a cell, or found none free. Anyone can find names with the same
+  // hash, and a Map's has a secret key, so such names can't make a lookup slow.
+  others: Map<List<u8>, Other> = Map(),
+}
+
+type Other { link: Link, is_listed: Bool }
+
+const max_distance = 31
+
+pub fn Names.new() -> Names<width> { Names { rest: Box.of(Rest {}) } }
+
+pub fn Names.size(self) -> Size { @rest.size }
+
+// The size of the shortest log that describes these names.
+pub fn Names.live_bytes(self) -> Int { @rest.live_bytes }
 
 fn mix(a: u64, b: u64) -> u64 { (a *% b) ^ a.mul_high(b) }
 
@@ -46,179 +65,164 @@ pub inline fn hash_of(name: [u8]) -> u32 {
   u32.wrap(mix(mix(low ^ 0xe703_7ed1_a0b4_28db, high ^ state), 0x8ebc_6af0_9c88_c6e3))
 }
 
-// Records are numbered from 1, by where they start.
-fn place_of(slot: u64) -> Int { (Int(u32.wrap(slot)) - 1) * header_size }
+fn Cell.link(self) -> Link { Link { home: @home, serial: @serial, kind: @kind } }
 
-// The slot that's `steps` past the one that a hash picks. The number of slots is a power of two.
-fn Names.probe(self, hash: u32, steps: Int) -> Int { (Int(hash) + steps) & (@slots.size - 1) }
+fn Cell.set_link(edit self, link: Link) {
+  (@home, @serial, @kind) = (link.home, link.serial, link.kind)
+}
 
-inline fn Names.find_slot(self, name: [u8], hash: u32) -> Int? {
-  if @slots.is_empty() { return none }
-  for steps in 0..max_probes {
-    n = @probe(hash, steps)
-    slot = @slots[n]
-    if slot == 0 { return none }
-    if slot >> 32 == hash and stored_name(@records[place_of(slot)..]) == name { return n }
+// The cell that's `distance` past another, or past a hash. The number of cells is a power of two.
+fn Names.after(self, start: Int, distance: Int) -> Int { (start + distance) & (@cells.size - 1) }
+
+inline fn Names.find_cell(self, name: [u8], hash: u32) -> Int? {
+  if @cells.is_empty() or name.size > width { return none }
+
+  // This fetches all of a wide cell at once, and the one that's most likely to be needed next.
+  @cells.prefetch(@after(hash, if width > 48 { 0 } else { 1 }))
+  for distance in 0..=max_distance {
+    n = @after(hash, distance)
+    cell = @cells[n]
+    if cell.size == 0 { return none }
+    if cell.size == name.size and cell.name[..name.size] == name { return n }
   }
 
   none
 }
 
-inline fn Names.find_record(self, name: [u8], hash: u32) -> Int? {
-  if @find_slot(name, hash) is some(n) { return place_of(@slots[n]) }
-  if @crowded.is_empty() { none } else { @crowded.get(name) }
-}
-
 pub fn Names.get(self, name: [u8]) -> Link? {
-  at = try @find_record(name, hash_of(name))
-  stored_link(@records[at..])
-}
-
-// Makes room for about as many names as a log of this size has, if it has been kept compact.
-pub fn Names.reserve(edit self, log_bytes: Size) {
-  @records.reserve_exact(log_bytes)
-  if @slots.is_empty() and log_bytes > 0 { @resize_slots(1 << (log_bytes / 32 + 4).bit_width()) }
+  if @find_cell(name, hash_of(name)) is some(n) { return @cells[n].link() }
+  if @has_others { @rest.others.get(name)?.link } else { none }
 }
 
 pub fn Names.put(edit self, name: [u8], link: Link) {
-  require name.size <= max_key_size
+  require not name.is_empty()
 
-  var record = List<u8>()
-  entries.encode_link(name, link, edit record)
-  @put_record(record)
-}
-
-// Does the same with a link entry.
-pub fn Names.put_record(edit self, record: [u8]) {
-  name = stored_name(record)
   hash = hash_of(name)
-  if @find_record(name, hash) is some(at) {
-    @records[at..at + header_size].copy_from(record[..header_size])
+  if @find_cell(name, hash) is some(n) { return @cells[n].set_link(link) }
+  if @has_others and edit @rest.others.get(name) is some(other) {
+    other.link = link
     return
   }
 
-  if 2 * (@size + 1) > @slots.size { @resize_slots(max(2 * @slots.size, 8)) }
-  at = @records.size
-  @records.extend(record)
-  @give_slot(at, hash)
-  @size += 1
-  @live_bytes += record.size
+  @reserve(1)
+  @insert(name, hash, link, is_listed: false)
+  @rest.size += 1
+  @rest.unlisted_count += 1
+  @rest.live_bytes += stored_size(name.size)
 }
 
-fn Names.give_slot(edit self, at: Int, hash: u32) {
-  if u32.of(at / header_size + 1) is some(number) {
-    for steps in 0..max_probes {
-      n = @probe(hash, steps)
-      if @slots[n] == 0 {
-        @slots[n] = (u64(hash) << 32) | u64(number)
-        return
-      }
+// Makes room for more names. At most half of the cells are ever in use.
+pub fn Names.reserve(edit self, more: Size) {
+  wanted = @rest.size - @rest.others.size + more
+  if 2 * wanted > @cells.size { @rebuild(wanted) }
+}
+
+fn Names.rebuild(edit self, wanted: Size) {
+  count = if wanted == 0 { 0 } else { 1 << (2 * wanted - 1).bit_width() }
+  for cell in replace(edit @cells, List.filled(count, Cell {})) {
+    name = cell.name[..cell.size]
+    if cell.size > 0 { @insert(name, hash_of(name), cell.link(), cell.is_listed) }
+  }
+}
+
+inline fn Names.insert(edit self, name: [u8], hash: u32, link: Link, is_listed: Bool) {
+  if name.size <= width {
+    for distance in 0..=max_distance {
+      n = @after(hash, distance)
+      edit cell = @cells[n]
+      if cell.size > 0 { continue }
+      cell.set_link(link)
+      (cell.size, cell.distance, cell.is_listed) = (u8(name.size), u8(distance), is_listed)
+      cell.name[..name.size].copy_from(name)
+      return
     }
   }
 
-  @crowded[copy stored_name(@records[at..])] = at
-}
-
-fn Names.resize_slots(edit self, count: Size) {
-  for slot in replace(edit @slots, List.filled(count, 0)) {
-    if slot != 0 { @give_slot(place_of(slot), u32(slot >> 32)) }
-  }
+  @rest.others[copy name] = Other { link, is_listed }
+  @has_others = true
 }
 
 // Returns false if the name isn't there.
 pub fn Names.remove(edit self, name: [u8]) -> Bool {
-  at = if @find_slot(name, hash_of(name)) is some(n) {
-    @clear_slot(n)
+  was_listed = if @find_cell(name, hash_of(name)) is some(n) {
+    @clear_cell(n)
   } else {
-    @crowded.swap_remove(name) else return false
+    other = @rest.others.swap_remove(name) else return false
+    @has_others = not @rest.others.is_empty()
+    other.is_listed
   }
 
-  size = stored_size(name.size)
-  @size -= 1
-  @live_bytes -= size
-
-  // A temporary file's name is often the last, and then the rest are still in order.
-  if at + size == @records.size {
-    @records.truncate(at)
-    @sorted_end = min(@sorted_end, at)
-  } else {
-    @records[at] = 0
-  }
-
-  if @records.size > 2 * @live_bytes + 256 { @keep_only(@places()) }
+  if was_listed { @rest.has_lost_listed = true } else { @rest.unlisted_count -= 1 }
+  @rest.size -= 1
+  @rest.live_bytes -= stored_size(name.size)
+  in_cells = @rest.size - @rest.others.size
+  if @cells.size > 16 * (in_cells + 1) { @rebuild(2 * in_cells) }
   true
 }
 
-// Returns the place of the slot's record. Later slots move back, since a search stops at a gap.
-fn Names.clear_slot(edit self, cleared: Int) -> Int {
-  at = place_of(@slots[cleared])
-  mask = @slots.size - 1
-  var gap = cleared, steps = 1
-  while steps < max_probes {
-    n = (gap + steps) & mask
-    slot = @slots[n]
-    if slot == 0 { break }
-    if (n - Int(slot >> 32)) & mask >= steps {
-      @slots[gap] = slot
-      (gap, steps) = (n, 0)
+// Returns whether the cell's name was listed. Later cells move back, since a search stops at a gap.
+fn Names.clear_cell(edit self, cleared: Int) -> Bool {
+  was_listed = @cells[cleared].is_listed
+  var gap = cleared, distance = 1
+  while distance <= max_distance {
+    n = @after(gap, distance)
+    if @cells[n].size == 0 { break }
+    if @cells[n].distance >= distance {
+      @cells[gap] = @cells[n]
+      @cells[gap].distance -= u8(distance)
+      (gap, distance) = (n, 0)
     }
 
-    steps += 1
+    distance += 1
   }
 
-  @slots[gap] = 0
-  at
+  @cells[gap].size = 0
+  was_listed
 }
 
-// Calls `visit` with the place of each name's record, and the record.
-pub inline fn Names.each_record(self, visit: fn(Int, [u8])) {
-  var at = 0
-  while at < @records.size {
-    size = stored_size(stored_name(@records[at..]).size)
-    if @records[at] != 0 { visit(at, @records[at..at + size]) }
-    at += size
+pub inline fn Names.each(self, visit: fn([u8], Link)) {
+  for cell in @cells {
+    if cell.size > 0 { visit(cell.name[..cell.size], cell.link()) }
   }
-}
 
-fn Names.places(self) -> List<Int> {
-  var places = List<Int>()
-  places.reserve(@size)
-  @each_record((at, _) => places.push(at))
-  places
-}
-
-// Lays the records out again, in this order and with no gaps.
-fn Names.keep_only(edit self, places: [Int]) {
-  before = replace(edit @records, [])
-  sorted_end = replace(edit @sorted_end, 0)
-  @records.reserve(@live_bytes + 4 * header_size)
-  @slots = List.filled(1 << (2 * @size + 1).bit_width(), 0)
-  @crowded.clear()
-  for from in places {
-    name = stored_name(before[from..])
-    at = @records.size
-    @records.extend(before[from..from + stored_size(name.size)])
-    @give_slot(at, hash_of(name))
-    if from < sorted_end { @sorted_end = @records.size }
-  }
+  for name, other in @rest.others { visit(name, other.link) }
 }
 
 // Whether `list` would give the names in the order of their bytes.
-pub fn Names.is_sorted(self) -> Bool { @sorted_end == @records.size }
+pub fn Names.is_sorted(self) -> Bool { @rest.unlisted_count == 0 and not @rest.has_lost_listed }
 
+// Makes listing quick, until the names change. They have to be text, with no slashes.
 pub fn Names.sort(edit self) {
-  var places = @places()
-  places.sort_with((a, b) => stored_name(@records[a..]) < stored_name(@records[b..]))
-  @keep_only(places)
-  @sorted_end = @records.size
+  var names = List<[u8]>(), listing = List<u8>()
+  names.reserve(@rest.size)
+  for cell in @cells {
+    if cell.size > 0 { names.push(cell.name[..cell.size]) }
+  }
+
+  for name, _ in @rest.others { names.push(name) }
+  names.sort()
+  listing.reserve_exact(names.sum(name => name.size + 1))
+  for name in names {
+    listing.extend(name)
+    listing.push('/')
+  }
+
+  @rest.listing = listing.into_text() else panic("a directory's names are text")
+  (@rest.unlisted_count, @rest.has_lost_listed) = (0, false)
+  for edit cell in @cells { cell.is_listed = true }
+  for _, edit other in @rest.others { other.is_listed = true }
 }
 
 pub fn Names.list(self) -> List<Text> {
   var names = List<Text>()
-  names.reserve(@size)
-  @each_record((_, record) => {
-    names.push(stored_name(record).utf8() else panic("a directory's names are text"))
-  })
+  names.reserve(@rest.size)
+  if @is_sorted() {
+    for name in @rest.listing.split('/') {
+      if not name.is_empty() { names.push(name) }
+    }
+  } else {
+    @each((name, _) => names.push(name.utf8() else panic("a directory's names are text")))
+  }
 
   names
 }

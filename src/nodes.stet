@@ -5,17 +5,17 @@ import ../memory { page_size }
 import ./blocks { FileIndex, Patch }
 import ./entries { Entry, Link, Page }
 import ./logs { Draft, Log, Run, Span, first_entry_at }
-import ./names { Names }
+import ./names { DirectoryNames, Names }
 import ./packing { Packed }
 
-pub type Node = vacant | file(FileNode) | directory(Box<Directory>)
+pub type Node = vacant | file(FileNode) | directory(Directory)
 
 // A file's holder reads its index outside the shard's lock, so that's Frozen. A directory is only
 // used under the lock.
 pub type FileNode = packed(Packed) | indexed(Frozen<IndexedFile>)
 
 pub data IndexedFile { log: Log, index: FileIndex }
-pub data Directory { names: Names, log: Log }
+pub data Directory { names: DirectoryNames, log: Box<Log> }
 
 pub fn FileNode.size(self) -> Size {
   match self {
@@ -81,8 +81,7 @@ pub fn index_runs(home: Page, runs: [Run]) -> IndexedFile? {
 // Rebuilds a node from its whole log, or returns none if that's damaged.
 pub fn from_runs(link: Link, runs: [Run]) -> Node? {
   if link.kind == :directory {
-    var directory = Box.of(Directory { log: Log.empty(link.home), names: Names() })
-    directory.names.reserve(runs.sum(run => run.bytes.size))
+    var directory = Directory { log: Box.of(Log.empty(link.home)), names: Names() }
     for run in runs {
       if not (has_sound_names(run) and directory.replay(run)) { return none }
     }
@@ -130,7 +129,7 @@ pub fn Node.is_mostly_dead(self) -> Bool {
     :vacant | :file(:packed(_)) => false
     :file(:indexed(file)) => file.log.entry_bytes > max(page_size, 2 * file.index.log_bytes())
     :directory(directory) =>
-      directory.log.entry_bytes > max(page_size, 2 * directory.names.live_bytes)
+      directory.log.entry_bytes > max(page_size, 2 * directory.names.live_bytes())
   }
 }
 
@@ -153,7 +152,7 @@ pub fn Node.add_pages(self, edit pages: List<Page>) {
 // Takes note of a new log that has the same names.
 pub fn Directory.swap_log(edit self, draft: Draft, edit freed: List<Page>) {
   freed.extend(@log.pages)
-  @log = Log.empty(draft.home)
+  @log.value = Log.empty(draft.home)
   draft.each_run(run => @log.extend(run))
 }
 
@@ -189,7 +188,7 @@ fn Directory.replay(edit self, run: Run) -> Bool {
     name = entries.stored_name(rest)
     size = entries.stored_size(name.size)
     if entries.is_link(rest) {
-      @names.put_record(rest[..size])
+      @names.put(name, entries.stored_link(rest))
     } else if not @names.remove(name) {
       return false
     }

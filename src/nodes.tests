@@ -18,7 +18,7 @@ test "a directory has the names that its log leaves" {
   node = recovered_from(directory, entries) else panic("the log is sound")
   names = node.as_directory().names
   expect names.list() == ["a"] and names.get("a") == file
-  expect names.live_bytes == 32
+  expect names.live_bytes() == 32
 }
 
 test "a file's patches are read from its log" {

@@ -5,11 +5,12 @@ part of logfs
 
 const paths_shard = shard_count + 3
 
-// When the remembered paths take more than this, they're forgotten. It's enough for some 70,000.
+// When there are more paths than this, or they're longer in all, they're forgotten.
+const max_path_count = 1 << 16
 const max_path_bytes = 8 << 20
 
 // `version` counts the times that a directory has lost its name.
-type KnownPaths { links: Names = Names(), version: Int = 0 }
+type KnownPaths { links: Names<240> = Names(), version: Int = 0 }
 
 type Recall = known(Link) | unknown(Int)
 
@@ -19,8 +20,8 @@ fn KnownPaths.recall(self, path: Str) -> Recall {
 
 // `version` is from before the path was followed. If it has changed, the link may be out of date.
 fn KnownPaths.remember(edit self, path: Str, link: Link, version: Int) {
-  if version != @version or path.size > names.max_key_size { return }
-  if @links.live_bytes > max_path_bytes { @links = Names() }
+  if version != @version { return }
+  if @links.size() >= max_path_count or @links.live_bytes() > max_path_bytes { @links = Names() }
   @links.put(path, link)
 }
 
@@ -31,6 +32,8 @@ data Split { directory: Str, name: Str }
 
 // The root has no last name, so it's refused.
 inline fn split_path(path: Str) -> Split fails Problem {
+  // The search below starts at the end, and the rest will be needed next.
+  for at in 0..min(path.size, 256) by 64 { path.bytes.prefetch(at) }
   var end = path.size
   while end > 0 and path[end - 1] == '/' { end -= 1 }
   slash = path.bytes[..end].find_last('/') else -1

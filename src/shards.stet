@@ -210,7 +210,7 @@ pub Shard is Volume {
   fn try_list(self, _shard: Int, directory: Link) -> Attempt<Listing> {
     @look_in(directory, found => if found.names.is_sorted() {
       Listing.sorted(found.names.list())
-    } else if found.names.size > max_sorted_size {
+    } else if found.names.size() > max_sorted_size {
       :unsorted(found.names.list())
     } else {
       :needs_sort
@@ -254,7 +254,7 @@ pub Shard is Volume {
       directory = node.as_directory()
       View {
         tail: directory.log.tail(),
-        name_count: directory.names.size,
+        name_count: directory.names.size(),
         found: directory.names.get(name),
         other_found: if other_name.is_empty() { none } else { directory.names.get(other_name) },
       }
@@ -273,8 +273,8 @@ pub Shard is Volume {
   fn live_entries(self, _shard: Int, home: Page) -> List<u8> {
     names = @slots[home / shard_count].node.as_directory().names
     var bytes = List<u8>()
-    bytes.reserve(names.live_bytes)
-    names.each_record((_, record) => bytes.extend(record))
+    bytes.reserve(names.live_bytes() + entries.header_size)
+    names.each((name, link) => entries.encode_link(name, link, edit bytes))
     bytes
   }
 
