@@ -41,17 +41,22 @@ pub fn image() -> List<u8> uses Memory {
   bytes
 }
 
-internal const bank_count = 64
+// A List of providers has at most 256 locks, and a volume needs a few more shards than this.
+internal const bank_count = 248
 
-// Holds every 64th page under a lock of its own, so that threads seldom meet.
+// Holds every 248th page under a lock of its own, so that threads seldom meet.
 pub locked type Bank {
   page_count: PageCount,
   bytes: List<u8>,
+
+  // The padding keeps the fields that change out of the cache lines of those that are only read.
+  padding: [u8; 64] = [0; 64],
   flushed_lines: Int = 0,
 
-  // Without this, neighboring banks' locks share a cache line, and four threads run at a quarter of
-  // the speed.
-  padding: [u8; 128] = [0; 128],
+  // Nothing reads this. Writing it fetches the count's line while the stored bytes' lines are being
+  // fetched, and not after them, in the flush.
+  last_stored: Int = 0,
+  more_padding: [u8; 128] = [0; 128],
 }
 
 // Returns zeroed memory, for `with Memory = memory.new(page_count) { … }`.
@@ -89,6 +94,7 @@ pub Bank is Memory {
 
   fn store(edit self, page: Int, at: Int, bytes: [u8]) {
     start = place_in_bank(page, at)
+    @last_stored = page
     @bytes[start..start + bytes.size].copy_from(bytes)
   }
 

@@ -8,15 +8,15 @@ test line_count {
 }
 
 test "each page keeps its own bytes, in an image too" {
-  page_count = each(0, 1, 64, 65, 130)
+  page_count = each(0, 1, 64, 65, 130, bank_count, bank_count + 1, 2 * bank_count + 2)
   saved = with Memory = new(page_count) {
-    for page in 0..page_count { Memory.store(page, page_size - 2, [u8(page), 7]) }
+    for page in 0..page_count { Memory.store(page, page_size - 2, [u8(page % 251), 7]) }
     image()
   }
 
   expect saved.size == page_count * page_size
   for page in 0..page_count {
-    expect saved.chunk(page, page_size).ends_with([0, u8(page), 7])
+    expect saved.chunk(page, page_size).ends_with([0, u8(page % 251), 7])
   }
 
   var banks = from_image(saved) else panic("an image is whole pages")
