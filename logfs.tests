@@ -34,7 +34,7 @@ test "a crash while formatting leaves the old file system, the new one or none" 
 
 fn allocated(shard: Int, count: Size, keep: Size) -> List<Page> fails Problem {
   var pages = List.filled(count, Page(0))
-  allocate(shard, keep, edit pages)
+  allocate(shard, Request { keep }, edit pages)
   pages
 }
 
@@ -179,6 +179,25 @@ test "calls that have gone to sleep are woken when their nodes are released" {
       })
 
       expect list("/a").is_empty() and load("/b/f") == "older".bytes
+    }
+  }
+}
+
+test "overwriting a large file doesn't drain its shard" {
+  with Memory = memory.new(shard_count * 20) {
+    format()
+    with Volume = mount() {
+      file = create("/large", List.filled(100 * page_size, u8(1)))
+      own = shard_of(file.link)
+      before = Volume.free_count(own)
+      for n in 0..100 {
+        file.write(n * page_size, [u8(2); page_size])
+        next = allocated(own, 1, 0)
+        expect next[0] % shard_count == own
+        give_back(next)
+      }
+
+      expect Volume.free_count(own) >= before - 1
     }
   }
 }

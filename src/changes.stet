@@ -157,12 +157,13 @@ fn Change.hold_directory_soon(edit self, link: Link, name: Str) -> View? fails P
 }
 
 // Adds `count` pages to the end of `taken`, and returns where they start there.
-inline fn Change.take_pages(edit self, near: Int, count: Size) -> Size fails Problem {
+inline fn Change.take_pages(edit self, near: Int, count: Size, is_overwrite: Bool = false) -> Size
+    fails Problem {
   start = @taken.size
   @taken.reserve(max(count, 8))
   for _ in 0..count { @taken.push(0) }
   keep = if @frees_a_page { 0 } else { reserved_pages }
-  allocate(near, keep, edit @taken[start..]) catch problem {
+  allocate(near, Request { keep, is_overwrite }, edit @taken[start..]) catch problem {
     @taken.truncate(start)
     fail problem
   }

@@ -176,9 +176,9 @@ fn Change.write(edit self, edit draft: Draft, index: FileIndex, offset: Size, by
     if index.placement(block, start, end) is :new_page(_) { page_count += 1 }
   })
 
-  // An overwrite frees as many pages as it takes, and those go to the file's own shard.
-  runs_before = if offset + bytes.size > index.size { offset / (run_size * page_size) } else { 0 }
-  var next = if page_count > 0 { @take_pages(draft.home + runs_before, page_count) } else { 0 }
+  is_overwrite = offset + bytes.size <= index.size
+  near = draft.home + if is_overwrite { 0 } else { offset / (run_size * page_size) }
+  var next = if page_count > 0 { @take_pages(near, page_count, is_overwrite) } else { 0 }
   each_part(offset, bytes.size, (block, start, end) => {
     part = bytes[block + start - offset..block + end - offset]
     match index.placement(block, start, end) {

@@ -56,7 +56,7 @@ pub fn mount(threads: ThreadCount? = none) -> List<Shard> fails Problem uses Mem
 
   recover_tree(edit shards, edit is_used, threads)
   for page in reverse 0..page_count {
-    if not is_used[page] { shards[page % shard_count].free.push(Page(page)) }
+    if not is_used[page] { shards[page % shard_count].pool.free.push(Page(page)) }
   }
 
   persist_word(0, next_serial_at, next_serial +% serials_per_mount)

@@ -26,8 +26,8 @@ fn shard_of(link: Link) -> Int {
 pub port Volume {
   internal free_count(shard: Int) readonly -> Size
 
-  // Fills `into` with free pages, unless that would leave fewer than `keep`.
-  internal take_pages(shard: Int, keep: Size, edit into: [Page]) -> Bool
+  // Fills `into` with free pages, unless that would leave fewer than the request keeps.
+  internal take_pages(shard: Int, request: Request, edit into: [Page]) -> Bool
   internal give_pages(shard: Int, pages: [Page])
 
   internal new_serial(shard: Int) -> u64
@@ -62,8 +62,8 @@ pub port Volume {
 
   internal is_mostly_dead(shard: Int, home: Page) readonly -> Bool
 
-  // The next four each release a held node, and free pages. If those are more than a run, they're
-  // left in `surplus` for the caller to give back.
+  // The next four each release a held node, and free pages. They may leave some that are other
+  // shards' in `surplus`, for the caller to give back.
 
   // Updates the index with what the log has committed. Returns whether the log is now mostly dead.
   internal apply(shard: Int, draft: Draft, edit surplus: List<Page>) -> Bool
@@ -90,7 +90,7 @@ pub locked type Shard {
   is_abandoned: Bool = false,
   paths: KnownPaths = KnownPaths {},
   padding: [u8; 128] = [0; 128],
-  free: List<Page> = [],
+  pool: Pool = Pool {},
   next_serial: u64,
   more_padding: [u8; 128] = [0; 128],
 }
@@ -170,22 +170,20 @@ inline fn Shard.finish(
   update: fn(edit Node, edit List<Page>),
 ) {
   edit slot = @slots[home / shard_count]
-  before = @free.size
-  update(edit slot.node, edit @free)
-  if @free.size - before > run_size { surplus.append(@free.split_off(before)) }
+  before = @pool.free.size
+  update(edit slot.node, edit @pool.free)
+  @pool.sort_out(home % shard_count, before, edit surplus)
   slot.release(@released)
 }
 
 pub Shard is Volume {
-  fn free_count(self, _shard: Int) -> Size { @free.size }
+  fn free_count(self, _shard: Int) -> Size { @pool.size() }
 
-  fn take_pages(edit self, _shard: Int, keep: Size, edit into: [Page]) -> Bool {
-    if @free.size - into.size < keep { return false }
-    for edit page in into { page = @free.pop() else panic("there are enough") }
-    true
+  fn take_pages(edit self, _shard: Int, request: Request, edit into: [Page]) -> Bool {
+    @pool.take_pages(request, edit into)
   }
 
-  fn give_pages(edit self, _shard: Int, pages: [Page]) { @free.extend(pages) }
+  fn give_pages(edit self, _shard: Int, pages: [Page]) { @pool.free.extend(pages) }
 
   fn new_serial(edit self, _shard: Int) -> u64 { replace(edit @next_serial, @next_serial +% 1) }
 

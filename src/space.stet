@@ -25,36 +25,69 @@ fn free_counts() -> List<Size> {
 
 // Large files are dealt out among the shards this many pages at a time. The shards then fill up
 // evenly, so the pages in use stay together at the start of the memory.
-const run_size = 16
+const run_size = 8
 
-// Fills `into` with free pages from `near`'s shard and those after it, unless fewer than `keep`
-// would be left in the whole volume.
-inline fn allocate(near: Int, keep: Size, edit into: [Page]) fails Problem {
-  is_done = into.size <= run_size and Volume.take_pages(near % shard_count, keep, edit into)
-  if not is_done { allocate_in_runs(near, keep, edit into) }
+// A shard's free pages. It starts with those whose numbers leave its own as their remainder.
+type Pool {
+  free: List<Page> = [],
+
+  // Other shards' pages that a large file here has freed. Its next overwrite can use them, so that
+  // needn't visit those shards, or drain this one.
+  borrowed: List<Page> = [],
 }
 
-fn allocate_in_runs(near: Int, keep: Size, edit into: [Page]) fails Problem {
+// At least `keep` pages have to be left.
+data Request { keep: Size, is_overwrite: Bool = false }
+
+fn Pool.size(self) -> Size { @free.size + @borrowed.size }
+
+fn Pool.take_pages(edit self, request: Request, edit into: [Page]) -> Bool {
+  if @size() - into.size < request.keep { return false }
+  for edit page in into {
+    borrows = @free.is_empty() or (request.is_overwrite and not @borrowed.is_empty())
+    page = (if borrows { @borrowed.pop() } else { @free.pop() }) else panic("there are enough")
+  }
+
+  true
+}
+
+// Moves other shards' pages out of `free`, from `start` on. A few are kept, and more are surplus.
+inline fn Pool.sort_out(edit self, shard: Int, start: Size, edit surplus: List<Page>) {
+  for n in reverse start..@free.size {
+    if @free[n] % shard_count != shard { @borrowed.push(@free.swap_remove(n)) }
+  }
+
+  if @borrowed.size > run_size { surplus.append(@borrowed.take()) }
+}
+
+// Fills `into` with free pages from `near`'s shard and those after it, unless the whole volume
+// would have fewer left than the request keeps.
+inline fn allocate(near: Int, request: Request, edit into: [Page]) fails Problem {
+  is_done = into.size <= run_size and Volume.take_pages(near % shard_count, request, edit into)
+  if not is_done { allocate_in_runs(near, request, edit into) }
+}
+
+fn allocate_in_runs(near: Int, request: Request, edit into: [Page]) fails Problem {
   share = max(run_size, into.size.ceil_div(shard_count))
   var done = 0, shard = near % shard_count
   while done < into.size {
     end = min(done + share, into.size)
-    if not Volume.take_pages(shard, keep, edit into[done..end]) {
+    if not Volume.take_pages(shard, request, edit into[done..end]) {
       give_back(into[..done])
-      return allocate_from_all(near % shard_count, keep, edit into)
+      return allocate_from_all(near % shard_count, request, edit into)
     }
 
     (done, shard) = (end, (shard + 1) % shard_count)
   }
 }
 
-fn allocate_from_all(shard: Int, keep: Size, edit into: [Page]) fails Problem {
+fn allocate_from_all(shard: Int, request: Request, edit into: [Page]) fails Problem {
   _balancing = hold_balancing()
 
   // This only goes round again if another thread has taken pages since they were counted.
   loop {
-    refill(shard, into.size + keep)
-    if Volume.take_pages(shard, keep, edit into) { return }
+    refill(shard, into.size + request.keep)
+    if Volume.take_pages(shard, request, edit into) { return }
   }
 }
 
@@ -77,7 +110,7 @@ fn refill(shard: Int, wanted: Int) fails Problem {
     fullest = free.find_max_by(size => size) else panic("there are shards")
     moved = max(min(shortfall, free[fullest]), free[fullest] / 2)
     var pages = List.filled(moved, Page(0))
-    if not Volume.take_pages(fullest, 0, edit pages) { return }
+    if not Volume.take_pages(fullest, Request { keep: 0 }, edit pages) { return }
     Volume.give_pages(shard, pages)
     free[fullest] -= moved
     shortfall -= moved
