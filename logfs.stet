@@ -17,7 +17,7 @@ import parallel
 import tasks
 import ./memory { Memory, page_size }
 import ./src/blocks { FileIndex, each_part }
-import ./src/entries { Entry, Link, Page, is_name, max_file_size }
+import ./src/entries { Entry, Link, Page, is_name, many_renames, max_file_size }
 import ./src/journal { Move }
 import ./src/logs { Draft, Log, Run, Span, Tail, load_word, persist, persist_word }
 import ./src/names { Names }

@@ -66,7 +66,7 @@ fn log_bytes(link: Link) -> Int {
 
 fn live_bytes(link: Link) -> Int {
   if link.kind == :file {
-    return inspect(link, file => file.with_index(link.home).index.log_bytes())
+    return inspect(link, held => held.file.with_index(link.home).index.log_bytes())
   }
 
   Volume.live_entries(shard_of(link), link.home).size

@@ -4,8 +4,8 @@
 
 part of logfs
 
-// A node is seldom held for more than a microsecond, and going to sleep takes longer than that.
-const attempts_before_sleep = 32
+// A node is seldom held for more than a few microseconds, and going to sleep takes as long.
+const attempts_before_sleep = 100
 
 // Makes an attempt on a node until it isn't busy.
 inline fn wait_for<T: Owned>(link: Link, attempt: nonblocking fn() -> Attempt<T>) -> T
@@ -51,7 +51,7 @@ inline fn hold(link: Link) fails Problem {
 }
 
 // Careful: drop the result before `Volume.apply`, or that has to copy the file's whole index.
-inline fn hold_file(link: Link, purpose: Purpose) -> FileNode fails Problem {
+inline fn hold_file(link: Link, purpose: Purpose) -> HeldFile fails Problem {
   wait_for(link, () => Volume.try_hold_file(shard_of(link), link, purpose))
 }
 
@@ -64,14 +64,14 @@ inline fn lookup(directory: Link, name: Str) -> Link? fails Problem {
 }
 
 // Calls `look` while no thread can change the file, or reuse its pages.
-inline fn inspect<R: Owned>(link: Link, look: fn(FileNode) -> R fails Problem) -> R fails Problem {
+inline fn inspect<R: Owned>(link: Link, look: fn(HeldFile) -> R fails Problem) -> R fails Problem {
   file = hold_file(link, :reading)
   _reading = Holding { link }
   look_and_drop(file, look)
 }
 
 // The index has to go before its hold does, or the next change would have to copy it.
-inline fn look_and_drop<R: Owned>(take file: FileNode, look: fn(FileNode) -> R fails Problem) -> R
+inline fn look_and_drop<R: Owned>(take file: HeldFile, look: fn(HeldFile) -> R fails Problem) -> R
     fails Problem {
   look(file)
 }
@@ -91,8 +91,8 @@ fn abandon_volume() {
 type Effect = extend | compact(Node?) | replace(Packed)
 
 type Change {
-  // At most the tree, two directories, the nodes that two names mean, and the journal.
-  held: [Link; 6] = [root; 6],
+  // At most the tree, two directories, a node that's replaced, and the journal.
+  held: [Link; 5] = [root; 5],
   held_count: Size = 0,
 
   drafts: [Draft; 2] = [Log.empty(0).draft(), Log.empty(0).draft()],
@@ -136,7 +136,7 @@ inline fn Change.hold(edit self, link: Link) fails Problem {
   @note_held(link)
 }
 
-inline fn Change.hold_file(edit self, link: Link) -> FileNode fails Problem {
+inline fn Change.hold_file(edit self, link: Link) -> HeldFile fails Problem {
   file = hold_file(link, :changing)
   @note_held(link)
   file

@@ -25,7 +25,7 @@ fn Change.compact(edit self, link: Link) fails Problem {
 
 // Returns none for a directory.
 fn Change.hold_either(edit self, link: Link) -> Frozen<IndexedFile>? fails Problem {
-  if link.kind == :file { return @hold_file(link).with_index(link.home) }
+  if link.kind == :file { return @hold_file(link).file.with_index(link.home) }
   @hold(link)
   none
 }

@@ -1,8 +1,8 @@
 // The entries of a log, and how they're stored. Each is a header of 16 bytes, and then its name or
 // data, padded to a multiple of 16 so that a header never costs two flushes.
 //
-//     byte 0    2         4       8         16
-//          tag  length    page    number    name or data
+//     byte 0    1        2         4       8         16
+//          tag  renames  length    page    number    name or data
 
 import ../memory { page_size }
 
@@ -14,7 +14,13 @@ pub type Page = u32
 pub type Kind = file | directory
 
 // Identifies a file or a directory by its first page. Pages are used again, but serials aren't.
-pub data Link { home: Page, serial: u64, kind: Kind }
+//
+// `renames` counts the times that a file had been renamed when it got this name. Its node has the
+// count too, so whoever holds it can tell that it still has the name, without looking again.
+pub data Link { home: Page, serial: u64, kind: Kind, renames: u8 = 0 }
+
+// The count stops here, and from then on tells nothing.
+pub const many_renames = 255
 
 // A file is divided into blocks, each as large as a page.
 pub type Entry =
@@ -78,7 +84,7 @@ pub inline fn Entry.encode(self, edit out: List<u8>) {
 }
 
 inline fn encode_parts(
-  tag: u8,
+  tags: u16,
   length: Size,
   page: Page,
   number: u64,
@@ -86,7 +92,7 @@ inline fn encode_parts(
   edit out: List<u8>,
 ) {
   size = out.size + stored_size(payload.size)
-  out.put_le64(u64(tag) | (u64(u16(length)) << 16) | (u64(page) << 32))
+  out.put_le64(u64(tags) | (u64(u16(length)) << 16) | (u64(page) << 32))
   out.put_le64(number)
   if payload.is_empty() { return }
   out.extend(payload)
@@ -97,14 +103,15 @@ inline fn encode_parts(
 // The next few are for a directory's entries that are known to be sound, and begin `stored`.
 
 pub fn encode_link(name: [u8], link: Link, edit stored: List<u8>) {
-  encode_parts(tag_of(link.kind), name.size, link.home, link.serial, name, edit stored)
+  tags = u16(tag_of(link.kind)) | (u16(link.renames) << 8)
+  encode_parts(tags, name.size, link.home, link.serial, name, edit stored)
 }
 
 pub inline fn is_link(stored: [u8]) -> Bool { stored[0] == file_tag or stored[0] == directory_tag }
 
 pub inline fn stored_link(stored: [u8]) -> Link {
   kind: Kind = if stored[0] == file_tag { :file } else { :directory }
-  Link { home: stored.load_le32(4), serial: stored.load_le64(8), kind }
+  Link { home: stored.load_le32(4), serial: stored.load_le64(8), kind, renames: stored[1] }
 }
 
 pub inline fn stored_name(stored: [u8]) -> [u8] {
@@ -140,9 +147,7 @@ pub fn decode(bytes: [u8]) -> Entry? {
   Header { tag, length, page, number } = try decode_header(bytes)
   payload = bytes.slice(header_size, header_size + Int(length))
   entry: Entry = match tag {
-    entries.file_tag => :link(try payload?.utf8(), Link { home: page, serial: number, kind: :file })
-    entries.directory_tag =>
-      :link(try payload?.utf8(), Link { home: page, serial: number, kind: :directory })
+    entries.file_tag | entries.directory_tag => :link(try payload?.utf8(), stored_link(bytes))
     entries.unlink_tag => :unlink(try payload?.utf8())
     entries.block_tag => :block(try Size.of(number), page, length)
     entries.patch_tag => :patch(try Size.of(number), try payload)

@@ -44,7 +44,8 @@ fn Change.fill_pages(edit self, home: Page, planned: Packed, contents: [u8]) -> 
 
 pub fn open(path: Str) -> File fails Problem uses Volume, tasks {
   Split { directory, name } = split_path(path)
-  File { link: find_file(find_directory(directory), name) else fail :missing }
+  link = find_file(find_directory(directory), name) else fail :missing
+  File { link: Link { ..link, renames: 0 } }
 }
 
 // Replaces a file's contents, or makes the file. There has to be room for both versions at once.
@@ -60,8 +61,8 @@ pub fn save(path: Str, contents: [u8]) fails Problem uses Memory, Volume, tasks 
     }
 
     transact(change => {
-      file = change.hold_file(link)
-      check_still_named(parent, name, link)
+      HeldFile { file, has_name } = change.hold_file(link)
+      if not has_name { check_still_named(parent, name, link) }
       change.replace_contents(link.home, file, contents)
     }) catch :missing {
       continue
@@ -97,8 +98,9 @@ pub fn load(path: Str) -> List<u8> fails Problem uses Memory, Volume, tasks {
   loop {
     parent = find_directory(directory)
     link = find_file(parent, name) else fail :missing
-    return inspect(link, file => {
-      check_still_named(parent, name, link)
+    return inspect(link, held => {
+      if not held.has_name { check_still_named(parent, name, link) }
+      file = held.file
       var contents = List.filled(file.size(), u8(0))
       file.read(link.home, 0, edit contents)
       contents
@@ -114,19 +116,20 @@ inline fn find_file(parent: Link, name: Str) -> Link? fails Problem {
   link
 }
 
-// A file can't lose its name while it's held, but it may have done so while we waited for it.
-inline fn check_still_named(parent: Link, name: Str, link: Link) fails Problem {
+// A file may have lost its name before it was held. If a rename ends after this, that comes second.
+fn check_still_named(parent: Link, name: Str, link: Link) fails Problem {
   if lookup(parent, name) != link { fail :missing }
 }
 
 pub fn File.size(self) -> Size fails Problem uses Volume, tasks {
-  inspect(@link, file => file.size())
+  inspect(@link, held => held.file.size())
 }
 
 // Reads from `offset` until `into` is full or the file ends, and returns how many bytes that was.
 pub fn File.read(self, offset: Size, edit into: [u8]) -> Size fails Problem
     uses Memory, Volume, tasks {
-  inspect(@link, file => {
+  inspect(@link, held => {
+    file = held.file
     count = (file.size() - offset).clamp(0, into.size)
     file.read(@link.home, offset, edit into[..count])
     count
@@ -135,13 +138,15 @@ pub fn File.read(self, offset: Size, edit into: [u8]) -> Size fails Problem
 
 // Writes all of `bytes` or none. Any gap after the old end reads as zeros, and takes no space.
 pub fn File.write(self, offset: Size, bytes: [u8]) fails Problem uses Memory, Volume, tasks {
-  transact(change => change.write_to(change.hold_file(@link).with_index(@link.home), offset, bytes))
+  transact(
+    change => change.write_to(change.hold_file(@link).file.with_index(@link.home), offset, bytes)
+  )
 }
 
 // Writes at the end of the file, and returns where that was.
 pub fn File.append(self, bytes: [u8]) -> ignorable Size fails Problem uses Memory, Volume, tasks {
   transact(change => {
-    file = change.hold_file(@link).with_index(@link.home)
+    file = change.hold_file(@link).file.with_index(@link.home)
     change.write_to(file, file.index.size, bytes)
     file.index.size
   })
@@ -150,7 +155,7 @@ pub fn File.append(self, bytes: [u8]) -> ignorable Size fails Problem uses Memor
 // Cuts the file short, or extends it with zeros.
 pub fn File.resize(self, size: Size) fails Problem uses Memory, Volume, tasks {
   transact(change => {
-    file = change.hold_file(@link).with_index(@link.home)
+    file = change.hold_file(@link).file.with_index(@link.home)
     if size == file.index.size { return }
     change.frees_a_page = file.index.has_page_from(size)
     change.append(file.log.tail(), :resize(size))

@@ -51,7 +51,7 @@ pub fn mount(threads: ThreadCount? = none) -> List<Shard> fails Problem uses Mem
   var is_used = List.filled(page_count, false)
   is_used[0] = true
   for link in [journal_link, balancing_link, tree_link] {
-    shards[shard_of(link)].install(0, link, :vacant)
+    shards[shard_of(link)].install(0, link, :lock)
   }
 
   recover_tree(edit shards, edit is_used, threads)

@@ -7,13 +7,14 @@ import ./entries { Kind, Link, Page, stored_size }
 pub type Names<width> { cells: List<Cell<width>> = [], has_others: Bool = false, rest: Box<Rest> }
 
 // A directory's cell is one cache line.
-pub type DirectoryNames = Names<48>
+pub type DirectoryNames = Names<47>
 
 // A cell is empty if its `size` is 0. `distance` is how far it's past the one that its hash picks.
 type Cell<width> {
   serial: u64 = 0,
   home: Page = 0,
   kind: Kind = :file,
+  renames: u8 = 0,
   size: u8 = 0,
   distance: u8 = 0,
   is_listed: Bool = false,
@@ -65,10 +66,12 @@ pub inline fn hash_of(name: [u8]) -> u32 {
   u32.wrap(mix(mix(low ^ 0xe703_7ed1_a0b4_28db, high ^ state), 0x8ebc_6af0_9c88_c6e3))
 }
 
-fn Cell.link(self) -> Link { Link { home: @home, serial: @serial, kind: @kind } }
+fn Cell.link(self) -> Link {
+  Link { home: @home, serial: @serial, kind: @kind, renames: @renames }
+}
 
 fn Cell.set_link(edit self, link: Link) {
-  (@home, @serial, @kind) = (link.home, link.serial, link.kind)
+  (@home, @serial, @kind, @renames) = (link.home, link.serial, link.kind, link.renames)
 }
 
 // The cell that's `distance` past another, or past a hash. The number of cells is a power of two.
@@ -78,7 +81,7 @@ inline fn Names.find_cell(self, name: [u8], hash: u32) -> Int? {
   if @cells.is_empty() or name.size > width { return none }
 
   // This fetches all of a wide cell at once, and the one that's most likely to be needed next.
-  @cells.prefetch(@after(hash, if width > 48 { 0 } else { 1 }))
+  @cells.prefetch(@after(hash, if width > 47 { 0 } else { 1 }))
   for distance in 0..=max_distance {
     n = @after(hash, distance)
     cell = @cells[n]

@@ -14,7 +14,7 @@ fn colliding_names(count: Size) -> List<Text> {
 const colliding = colliding_names(100)
 
 test "the table agrees with a Map" (seed: u32) {
-  var rng = random.new(seed), names = Names<48>.new(), model = Map<Text, Link>()
+  var rng = random.new(seed), names = Names<47>.new(), model = Map<Text, Link>()
   pool = if seed % 2 == 0 { colliding } else { List.filled_by(100, n => "{n}".repeat(1 + n % 40)) }
   for n in 0..600 {
     name = pool[rng.below(pool.size)]
@@ -22,6 +22,7 @@ test "the table agrees with a Map" (seed: u32) {
       link = Link {
         home: u32(n),
         serial: rng.next(),
+        renames: u8(n % 256),
         kind: if n % 3 == 0 { :file } else { :directory },
       }
 
@@ -43,13 +44,13 @@ test "the table agrees with a Map" (seed: u32) {
 }
 
 test "names with the same hash go in the Map" {
-  var names = Names<48>.new()
+  var names = Names<47>.new()
   for name in colliding { names.put(name, Link { home: 1, serial: 2, kind: :file }) }
   expect names.rest.others.size == colliding.size - (max_distance + 1)
 }
 
 test "a name that comes and goes leaves the rest in order" {
-  var names = Names<48>.new()
+  var names = Names<47>.new()
   for name in ["c", "a", "b"] { names.put(name, Link { home: 1, serial: 2, kind: :file }) }
   names.sort()
   names.put(".temporary", Link { home: 3, serial: 4, kind: :file })

@@ -8,7 +8,8 @@ import ./logs { Draft, Log, Run, Span, first_entry_at }
 import ./names { DirectoryNames, Names }
 import ./packing { Packed }
 
-pub type Node = vacant | file(FileNode) | directory(Directory)
+// A `lock` is only there to be held.
+pub type Node = vacant | lock | file(FileNode) | directory(Directory)
 
 // A file's holder reads its index outside the shard's lock, so that's Frozen. A directory is only
 // used under the lock.
@@ -110,7 +111,7 @@ pub fn Node.apply(edit self, draft: Draft, edit freed: List<Page>) {
     is_sound = match edit self {
       :file(:indexed(frozen)) => frozen.edit_value(file => file.replay(run, edit freed))
       :directory(directory) => directory.replay(run)
-      :vacant | :file(:packed(_)) => false
+      :vacant | :lock | :file(:packed(_)) => false
     }
 
     if not is_sound { panic("a change only writes sound entries") }
@@ -126,7 +127,7 @@ pub fn Node.as_directory(self) -> edit Directory {
 // copy of its entry. A log of a page or less has no page to give back.
 pub fn Node.is_mostly_dead(self) -> Bool {
   match self {
-    :vacant | :file(:packed(_)) => false
+    :vacant | :lock | :file(:packed(_)) => false
     :file(:indexed(file)) => file.log.entry_bytes > max(page_size, 2 * file.index.log_bytes())
     :directory(directory) =>
       directory.log.entry_bytes > max(page_size, 2 * directory.names.live_bytes())
@@ -136,7 +137,7 @@ pub fn Node.is_mostly_dead(self) -> Bool {
 // Adds the pages that the node's log has, apart from its home.
 pub fn Node.add_log_pages(self, edit pages: List<Page>) {
   match self {
-    :vacant | :file(:packed(_)) => {}
+    :vacant | :lock | :file(:packed(_)) => {}
     :file(:indexed(file)) => pages.extend(file.log.pages)
     :directory(directory) => pages.extend(directory.log.pages)
   }

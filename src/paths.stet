@@ -10,7 +10,7 @@ const max_path_count = 1 << 16
 const max_path_bytes = 8 << 20
 
 // `version` counts the times that a directory has lost its name.
-type KnownPaths { links: Names<240> = Names(), version: Int = 0 }
+type KnownPaths { links: Names<239> = Names(), version: Int = 0 }
 
 type Recall = known(Link) | unknown(Int)
 

@@ -66,17 +66,23 @@ fn Change.move(edit self, source: View, from_name: Str, target: View, to_name: S
     @remove(replaced)
   }
 
-  // `save` and `load` rely on a file keeping its name while they hold it.
-  if moved.kind == :file { @hold(moved) } else { @unnames_a_directory = true }
+  var link = moved
+  if link.kind == :file {
+    // From here on, `save` and `load` check the file's name once they hold it.
+    link.renames = u8(min(Int(moved.renames) + 1, many_renames))
+    wait_for(link, () => Volume.try_count_rename(shard_of(link), link))
+  } else {
+    @unnames_a_directory = true
+  }
 
   if source.tail.home == target.tail.home {
     var draft = source.tail.draft()
     @add(edit draft, :unlink(from_name))
-    @add(edit draft, :link(to_name, moved))
+    @add(edit draft, :link(to_name, link))
     @submit(draft)
   } else {
     @append(source.tail, :unlink(from_name))
-    @append(target.tail, :link(to_name, moved))
+    @append(target.tail, :link(to_name, link))
     @hold(journal_link)
   }
 }

@@ -50,9 +50,12 @@ pub port Volume {
   internal hide(shard: Int, home: Page)
 
   internal try_hold(shard: Int, link: Link) -> Attempt<()>
-  internal try_hold_file(shard: Int, link: Link, purpose: Purpose) -> Attempt<FileNode>
+  internal try_hold_file(shard: Int, link: Link, purpose: Purpose) -> Attempt<HeldFile>
   internal try_hold_directory(shard: Int, link: Link, name: Str, other_name: Str) -> Attempt<View>
   internal release(shard: Int, home: Page)
+
+  // Gives a file the count of renames in `link`, at a moment when nobody holds it.
+  internal try_count_rename(shard: Int, link: Link) -> Attempt<()>
 
   // Has the node's next release wake those who wait on the result.
   internal note_waiter(shard: Int, home: Page) -> tasks.Notify
@@ -104,7 +107,7 @@ type Slot {
   purpose: Purpose = :reading,
   has_waiters: Bool = false,
   is_hidden: Bool = false,
-  is_used: Bool = false,
+  renames: u8 = 0,
   node: Node = :vacant,
 }
 
@@ -112,6 +115,9 @@ type Attempt<T> = done(T) | busy | refused(Problem)
 
 // What a directory's holder needs to know: where its log ends, and what two names mean in it.
 type View { tail: Tail, name_count: Size, found: Link?, other_found: Link? }
+
+// `has_name` is true if the file is sure to have the name that its link came from.
+type HeldFile { file: FileNode, has_name: Bool }
 
 type Listing = sorted(List<Text>) | unsorted(List<Text>) | needs_sort
 
@@ -122,7 +128,9 @@ const max_sorted_size = 2048
 fn slot_of(slots: [Slot], link: Link) -> edit Slot? {
   edit slot = try slots.get(link.home / shard_count)
   is_directory = slot.node is :directory(_)
-  if slot.is_used and slot.serial == link.serial and is_directory == (link.kind == :directory) {
+  if slot.node is not :vacant
+      and slot.serial == link.serial
+      and is_directory == (link.kind == :directory) {
     slot
   } else {
     none
@@ -153,14 +161,14 @@ inline fn Shard.admit<T: Owned>(
   edit self,
   link: Link,
   purpose: Purpose,
-  look: fn(edit Node) -> T,
+  look: fn(Slot) -> T,
 ) -> Attempt<T> {
   if @is_abandoned { return :refused(:needs_mount) }
   edit slot = slot_of(edit @slots, link) else return :refused(:missing)
   if not slot.admits(purpose) { return :busy }
   slot.holders += 1
   slot.purpose = purpose
-  :done(look(edit slot.node))
+  :done(look(slot))
 }
 
 inline fn Shard.finish(
@@ -189,7 +197,7 @@ pub Shard is Volume {
 
   fn install(edit self, _shard: Int, link: Link, take node: Node) {
     while @slots.size <= link.home / shard_count { @slots.push(Slot {}) }
-    @slots[link.home / shard_count] = Slot { serial: link.serial, is_used: true, node }
+    @slots[link.home / shard_count] = Slot { serial: link.serial, renames: link.renames, node }
   }
 
   fn recall(self, _shard: Int, path: Str) -> Recall { @paths.recall(path) }
@@ -234,10 +242,10 @@ pub Shard is Volume {
     @admit(link, :changing, _ => ())
   }
 
-  fn try_hold_file(edit self, _shard: Int, link: Link, purpose: Purpose) -> Attempt<FileNode> {
-    @admit(link, purpose, node => {
-      :file(file) = node else panic("the caller checked the link's kind")
-      copy file
+  fn try_hold_file(edit self, _shard: Int, link: Link, purpose: Purpose) -> Attempt<HeldFile> {
+    @admit(link, purpose, slot => {
+      :file(file) = slot.node else panic("the caller checked the link's kind")
+      HeldFile { file, has_name: slot.renames == link.renames and link.renames < many_renames }
     })
   }
 
@@ -248,8 +256,8 @@ pub Shard is Volume {
     name: Str,
     other_name: Str,
   ) -> Attempt<View> {
-    @admit(link, :changing, node => {
-      directory = node.as_directory()
+    @admit(link, :changing, slot => {
+      directory = slot.node.as_directory()
       View {
         tail: directory.log.tail(),
         name_count: directory.names.size(),
@@ -261,6 +269,14 @@ pub Shard is Volume {
 
   fn release(edit self, _shard: Int, home: Page) uses tasks {
     @slots[home / shard_count].release(@released)
+  }
+
+  fn try_count_rename(edit self, _shard: Int, link: Link) -> Attempt<()> {
+    if @is_abandoned { return :refused(:needs_mount) }
+    edit slot = slot_of(edit @slots, link) else return :refused(:missing)
+    if slot.holders > 0 { return :busy }
+    slot.renames = link.renames
+    :done(())
   }
 
   fn note_waiter(edit self, _shard: Int, home: Page) -> tasks.Notify {
@@ -309,8 +325,6 @@ pub Shard is Volume {
       replace(edit node, :vacant).add_pages(edit freed)
       freed.push(home)
     })
-
-    @slots[home / shard_count].is_used = false
   }
 
   fn abandon(edit self, _shard: Int) uses tasks {

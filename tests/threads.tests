@@ -217,3 +217,16 @@ test "a path stops leading to a directory as soon as that's moved or removed" {
     }
   }
 }
+
+// The second save mustn't land in the file after it has been moved and saved under its new name.
+test "a save by a name that's being renamed is safe, however often the file was renamed before" {
+  count = each(0, 127, 128, 130)
+  check_race(
+    [Step.save("/x", [1])] + [Step.rename("/x", "/y"), Step.rename("/y", "/x")].repeat(count),
+    [
+      [:change(:rename("/x", "/y")), :change(:save("/y", [2])), :load("/y")],
+      [:change(:save("/x", [3]))],
+      [:load("/x")],
+    ],
+  )
+}
