@@ -201,3 +201,46 @@ test "overwriting a large file doesn't drain its shard" {
     }
   }
 }
+
+// Tasks only switch when they wait, so the rename comes between the others' lookups and their
+// holds.
+test "a save or a load notices that its file was renamed while it waited" {
+  with Memory = memory.new(20) {
+    format()
+    with Volume = mount() {
+      file = create("/x", "old")
+      for _ in 0..each(0, 127, 128) {
+        rename("/x", "/y")
+        rename("/y", "/x")
+      }
+
+      hold(file.link)
+      tasks.each_index(3, n => match n {
+        0 => save("/x", "new")
+        1 => expect (load("/x") catch :missing { copy "new".bytes }) == "new".bytes
+        else => {
+          _ = tasks.sleep(1s)
+          release(file.link)
+          rename("/x", "/y")
+        }
+      })
+
+      expect load("/x") == "new".bytes and load("/y") == "old".bytes and open("/y") == file
+    }
+  }
+}
+
+test "only a rename between directories waits for the journal" {
+  with Memory = memory.new(20) {
+    format()
+    with Volume = mount() {
+      make_directory("/d")
+      create("/x")
+      hold(journal_link)
+      rename("/x", "/y")
+      expect tasks.limit_waits(1s, () => rename("/y", "/d/y")) fails :canceled
+      release(journal_link)
+      rename("/y", "/d/y")
+    }
+  }
+}

@@ -230,3 +230,11 @@ test "a save by a name that's being renamed is safe, however often the file was 
     ],
   )
 }
+
+test "renames with no directory in common share the journal safely" {
+  setup = ["/a", "/b", "/c", "/d"].map(path => Step.make_directory(path))
+  check_race(setup + [Step.save("/a/x", [1]), Step.save("/c/y", [2])], [
+    [:change(:rename("/a/x", "/b/x"))],
+    [:change(:rename("/c/y", "/d/y"))],
+  ])
+}
