@@ -5,7 +5,8 @@
 part of logfs
 
 // A node is seldom held for more than a few microseconds, and going to sleep takes as long.
-const attempts_before_sleep = 100
+const attempts_before_sleep = 20
+const pause_length = 200
 
 // Makes an attempt on a node until it isn't busy.
 inline fn wait_for<T: Owned>(link: Link, attempt: nonblocking fn() -> Attempt<T>) -> T
@@ -24,6 +25,11 @@ fn try_awhile<T: Owned>(attempt: nonblocking fn() -> Attempt<T>) -> T? fails Pro
       :done(value) => return some(value)
       :refused(problem) => fail problem
       :busy => {}
+    }
+
+    // This also leaves the shard's lock alone for a moment, since the holder needs that to finish.
+    for _ in 0..pause_length {
+      if tasks.is_canceled() { return none }
     }
   }
 
