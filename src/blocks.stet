@@ -10,11 +10,15 @@ pub const max_patch_size = 1024
 // Merging flushes 64 lines, which adds two to the average write.
 pub const max_patches = 32
 
-// Blocks are found by their offsets, and a block that isn't here is all zeros.
+// A block that isn't here is all zeros.
 pub type FileIndex {
   pub readonly size: Size = 0,
-  blocks: Map<Int, Block> = Map(),
-  block_log_bytes: Int = 0,  // The total of the blocks' `log_bytes`.
+
+  // The blocks from the start of the file, as far as they were written in order.
+  leading: List<Block> = [],
+
+  scattered: Map<Int, Block> = Map(),  // The rest, by their offsets.
+  block_log_bytes: Int = 0,            // The total of the blocks' `log_bytes`.
 }
 
 pub fn FileIndex.new() -> FileIndex { FileIndex {} }
@@ -28,6 +32,23 @@ pub data Patch { start: u16, end: u16, page: Page, at: u16 }
 
 fn Patch.size(self) -> Int { Int(@end) - @start }
 
+fn FileIndex.block(self, offset: Size) -> edit Block? {
+  n = offset / page_size
+  if n < @leading.size { return @leading[n] }
+  if @scattered.is_empty() { none } else { @scattered.get(offset) }
+}
+
+fn FileIndex.block_or_new(edit self, offset: Size) -> edit Block {
+  n = offset / page_size
+  if n == @leading.size and @scattered.is_empty() { @leading.push(Block {}) }
+  if n < @leading.size { @leading[n] } else { @scattered.get_or_insert(offset, Block {}) }
+}
+
+inline fn FileIndex.each_block<E>(self, visit: fn(Size, Block) fails E) fails E {
+  for n, block in @leading { visit(n * page_size, block) }
+  for offset, block in @scattered { visit(offset, block) }
+}
+
 // The size of the entries that still describe this block.
 fn Block.log_bytes(self) -> Int {
   Int(@length > 0) * header_size + @patches.sum(patch => stored_size(patch.size()))
@@ -39,13 +60,13 @@ pub fn FileIndex.log_bytes(self) -> Int { @block_log_bytes + Int(@size > 0) * he
 // Calls `visit` with the entries of that log.
 pub fn FileIndex.each_live_entry<E>(self, visit: fn(Entry) fails E) fails E {
   var buffer = [u8(0); page_size]
-  for offset, block in @blocks {
+  @each_block((offset, block) => {
     if block.length > 0 { visit(:block(offset, block.page, block.length)) }
     for patch in block.patches {
       Memory.load(patch.page, patch.at, edit buffer[..patch.size()])
       visit(:patch(offset + patch.start, buffer[..patch.size()]))
     }
-  }
+  })
 
   if @size > 0 { visit(:resize(@size)) }
 }
@@ -59,37 +80,36 @@ pub fn FileIndex.set_block(
   length: u16,
   edit freed: List<Page>,
 ) {
-  edit block = @blocks.get_or_insert(offset, Block {})
-  if block.length > 0 and block.page != page { freed.push(block.page) }
-  @block_log_bytes += header_size - block.log_bytes()
-  block = Block { page, length }
+  old_block = replace(edit @block_or_new(offset), Block { page, length })
+  if old_block.length > 0 and old_block.page != page { freed.push(old_block.page) }
+  @block_log_bytes += header_size - old_block.log_bytes()
   @size = max(@size, offset + length)
 }
 
 // Returns false if the block has too many patches, which only a damaged log can cause.
 pub fn FileIndex.add_patch(edit self, offset: Size, patch: Patch) -> Bool {
-  edit block = @blocks.get_or_insert(offset, Block {})
-  var kept = 0
+  @size = max(@size, offset + patch.end)
+  edit block = @block_or_new(offset)
+  var kept = 0, growth = stored_size(patch.size())
   for n in 0..block.patches.size {
     older = block.patches[n]
     if older.start < patch.start or older.end > patch.end {
       block.patches[kept] = older
       kept += 1
     } else {
-      @block_log_bytes -= stored_size(older.size())
+      growth -= stored_size(older.size())
     }
   }
 
   block.patches.truncate(kept)
   block.patches.push(patch)
-  @block_log_bytes += stored_size(patch.size())
-  @size = max(@size, offset + patch.end)
-  block.patches.size <= max_patches
+  @block_log_bytes += growth
+  kept < max_patches
 }
 
 pub fn FileIndex.resize(edit self, size: Size, edit freed: List<Page>) {
   for offset in @offsets_from(size / page_size * page_size) {
-    edit block = @blocks[offset]
+    edit block = @block(offset) else panic("the offsets are blocks'")
     before = block.log_bytes()
     kept = u16(max(size - offset, 0))
     if block.length > 0 and kept == 0 { freed.push(block.page) }
@@ -98,22 +118,26 @@ pub fn FileIndex.resize(edit self, size: Size, edit freed: List<Page>) {
     for edit patch in block.patches { patch.end = min(patch.end, kept) }
     after = block.log_bytes()
     @block_log_bytes += after - before
-    if after == 0 { @blocks.swap_remove(offset) }
+    if after == 0 { @scattered.swap_remove(offset) }
   }
 
+  @leading.truncate(size.ceil_div(page_size))
   @size = size
 }
 
 // The offsets of the blocks from `first` on. It searches the range or the Map, whichever is
 // smaller, so neither trimming a large file nor emptying a sparse one is slow.
 fn FileIndex.offsets_from(self, first: Size) -> List<Int> {
-  if (@size - first) / page_size > @blocks.size {
-    return @blocks.filter_map((offset, _) => if offset >= first { offset } else { none })
-  }
-
   var offsets = List<Int>()
-  for offset in first..@size by page_size {
-    if @blocks.has(offset) { offsets.push(offset) }
+  for offset in first..@leading.size * page_size by page_size { offsets.push(offset) }
+  if (@size - first) / page_size > @scattered.size {
+    for offset, _ in @scattered {
+      if offset >= first { offsets.push(offset) }
+    }
+  } else {
+    for offset in first..@size by page_size {
+      if @scattered.has(offset) { offsets.push(offset) }
+    }
   }
 
   offsets
@@ -122,13 +146,11 @@ fn FileIndex.offsets_from(self, first: Size) -> List<Int> {
 // Whether cutting the file to `size` would free a page.
 pub fn FileIndex.has_page_from(self, size: Size) -> Bool {
   @offsets_from(size / page_size * page_size)
-    .any(offset => offset >= size and @blocks[offset].length > 0)
+    .any(offset => offset >= size and @block(offset) is some(block) and block.length > 0)
 }
 
 pub fn FileIndex.add_data_pages(self, edit pages: List<Page>) {
-  for _, block in @blocks {
-    if block.length > 0 { pages.push(block.page) }
-  }
+  @each_block((_, block) => if block.length > 0 { pages.push(block.page) })
 }
 
 // Calls `visit` with each part of a range that lies in one block. It gets the block's offset, and
@@ -144,11 +166,7 @@ pub inline fn each_part<E>(offset: Size, size: Size, visit: fn(Size, Int, Int) f
 pub fn FileIndex.read(self, offset: Size, edit into: [u8]) {
   each_part(offset, into.size, (block_offset, start, end) => {
     edit part = into[block_offset + start - offset..block_offset + end - offset]
-    if @blocks.get(block_offset) is some(block) {
-      block.read(start, edit part)
-    } else {
-      part.fill(0)
-    }
+    if @block(block_offset) is some(block) { block.read(start, edit part) } else { part.fill(0) }
   })
 }
 
@@ -172,7 +190,7 @@ pub type Placement =
   | new_page(Int)       // This many bytes of the block, old and new, go in another page.
 
 pub fn FileIndex.placement(self, offset: Size, start: Int, end: Int) -> Placement {
-  if @blocks.get(offset) is some(block) { return block.placement(start, end) }
+  if @block(offset) is some(block) { return block.placement(start, end) }
 
   // A file that's growing into another block will probably go on, and later appends can then
   // continue the page. The first block is left to the log, so that a small file takes one page.

@@ -64,3 +64,18 @@ test "small writes go in the log, appends in the block's page, and the rest in a
 
   expect index.placement(0, 100, 101) == :new_page(2000)
 }
+
+test "blocks are found whether or not they were written in order" (numbers: List<u8>, cut: u8) {
+  var index = FileIndex {}, freed = List<Page>(), model = Map<Int, Page>()
+  for step, number in numbers {
+    if step == numbers.size / 2 {
+      index.resize(Int(cut % 6) * page_size, edit freed)
+      model.retain((n, _) => n < cut % 6)
+    }
+
+    index.set_block(Int(number % 6) * page_size, Page(step), 1, edit freed)
+    model[number % 6] = Page(step)
+    for n in 0..6 { expect index.block(n * page_size)?.page == model.get(n) }
+    expect freed.size + model.size == step + 1 and index.log_bytes() == 16 * (model.size + 1)
+  }
+}
