@@ -38,17 +38,11 @@ pub fn load_word(page: Page, at: Int) -> u64 {
   bytes.load_le64(0)
 }
 
-// Loads bytes that begin with a word that commits something. If its writer was stopped without a
-// power failure, it may not have been flushed, and what's built on it mustn't outlast it.
-pub fn load_settled(page: Page, at: Int, edit into: [u8]) {
-  Memory.flush(page, at, word_size)
-  Memory.load(page, at, edit into)
-}
-
+// Loads a word that commits something. If its writer was stopped without a power failure, it may
+// not have been flushed, and what's built on it mustn't outlast it.
 pub fn load_settled_word(page: Page, at: Int) -> u64 {
-  var bytes = [u8(0); word_size]
-  load_settled(page, at, edit bytes)
-  bytes.load_le64(0)
+  Memory.flush(page, at, word_size)
+  load_word(page, at)
 }
 
 // Where a page's entries end. In a home page, they start `skipped` bytes after `first_entry_at`.

@@ -64,7 +64,7 @@ pub fn mount(threads: ThreadCount? = none) -> List<Shard> fails Problem uses Mem
 }
 
 // Logs are read this many at a time, so that their copies stay small and in the cache.
-const batch_size = 4096
+const batch_size = 1024
 
 // Recovers the tree a level at a time, since a directory's log names the logs below it.
 fn recover_tree(edit shards: [Shard], edit is_used: [Bool], threads: ThreadCount?) fails Problem {
@@ -96,32 +96,26 @@ fn recover_tree(edit shards: [Shard], edit is_used: [Bool], threads: ThreadCount
 // so this is mostly waiting for memory. Loops that do nothing but load can wait for several at
 // once.
 inline fn each_head(links: [Link], visit: fn(Link, Packed?) fails Problem) fails Problem {
-  size = logs.first_entry_at + packing.head_size
-  var heads = List.filled(links.size * size, u8(0))
-  for n, link in links { logs.load_settled(link.home, 0, edit heads.chunk(n, size)) }
-
+  markers = links.map(link => logs.load_settled_word(link.home, 0))
+  var heads = List.filled(links.size * packing.head_size, u8(0))
   for n, link in links {
-    edit head = heads.chunk(n, size)
-    span = packable_span(link, head) else continue
-    if span.start > logs.first_entry_at {
-      length = min(Int(span.end - span.start), packing.head_size)
-      Memory.load(link.home, span.start, edit head[logs.first_entry_at..][..length])
-    }
+    span = packable_span(link, markers[n]) else continue
+    length = min(Int(span.end - span.start), packing.head_size)
+    Memory.load(link.home, span.start, edit heads.chunk(n, packing.head_size)[..length])
   }
 
   for n, link in links {
-    head = heads.chunk(n, size)
-    span = packable_span(link, head)
+    head = heads.chunk(n, packing.head_size)
     visit(
       link,
-      if span is some(found) { packing.decode(found, head[logs.first_entry_at..]) } else { none },
+      if packable_span(link, markers[n]) is some(span) { packing.decode(span, head) } else { none },
     )
   }
 }
 
-// Where a file's log is, if it's all in the home page. `head` begins with its marker.
-fn packable_span(link: Link, head: [u8]) -> Span? {
-  end = logs.Position.of_word(head.load_le64(0))
+// Where a file's log is, if it's all in the home page.
+fn packable_span(link: Link, marker: u64) -> Span? {
+  end = logs.Position.of_word(marker)
   if link.kind == :file and end.page == link.home { end.span() } else { none }
 }
 

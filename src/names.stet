@@ -3,8 +3,8 @@
 
 import ./entries { Kind, Link, Page, stored_size }
 
-// Only what a lookup needs is outside the Box.
-pub type Names<width> { cells: List<Cell<width>> = [], has_others: Bool = false, rest: Box<Rest> }
+// Only what it takes to find a name is outside the Box.
+pub type Names<width> { cells: List<Cell<width>> = [], rest: Box<Rest> }
 
 // A directory's cell is one cache line.
 pub type DirectoryNames = Names<47>
@@ -94,7 +94,7 @@ inline fn Names.find_cell(self, name: [u8], hash: u32) -> Int? {
 
 pub fn Names.get(self, name: [u8]) -> Link? {
   if @find_cell(name, hash_of(name)) is some(n) { return @cells[n].link() }
-  if @has_others { @rest.others.get(name)?.link } else { none }
+  if @rest.others.is_empty() { none } else { @rest.others.get(name)?.link }
 }
 
 pub fn Names.put(edit self, name: [u8], link: Link) {
@@ -102,7 +102,7 @@ pub fn Names.put(edit self, name: [u8], link: Link) {
 
   hash = hash_of(name)
   if @find_cell(name, hash) is some(n) { return @cells[n].set_link(link) }
-  if @has_others and edit @rest.others.get(name) is some(other) {
+  if not @rest.others.is_empty() and edit @rest.others.get(name) is some(other) {
     other.link = link
     return
   }
@@ -142,7 +142,6 @@ inline fn Names.insert(edit self, name: [u8], hash: u32, link: Link, is_listed: 
   }
 
   @rest.others[copy name] = Other { link, is_listed }
-  @has_others = true
 }
 
 // Returns false if the name isn't there.
@@ -151,7 +150,6 @@ pub fn Names.remove(edit self, name: [u8]) -> Bool {
     @clear_cell(n)
   } else {
     other = @rest.others.swap_remove(name) else return false
-    @has_others = not @rest.others.is_empty()
     other.is_listed
   }
 
