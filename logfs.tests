@@ -1,3 +1,4 @@
+import cores
 import random
 import ./crashes { History }
 import ./tests/model { Tree }
@@ -32,9 +33,9 @@ test "a crash while formatting leaves the old file system, the new one or none" 
   }
 }
 
-fn allocated(shard: Int, count: Size, keep: Size) -> List<Page> fails Problem {
+fn allocated(shard: Int, count: Size) -> List<Page> fails Problem {
   var pages = List.filled(count, Page(0))
-  allocate(shard, Request { keep }, edit pages)
+  allocate(shard, false, edit pages)
   pages
 }
 
@@ -46,14 +47,17 @@ test "one shard can take every page but the reserve, and none twice" (counts: Li
       for count in counts + [1] {
         free = free_pages()
         if count > free {
-          expect allocated(shard, count, reserved_pages) fails :no_space
+          expect allocated(shard, count) fails :no_space
         } else {
-          taken.extend(allocated(shard, count, reserved_pages))
+          taken.extend(allocated(shard, count))
           expect free_pages() == free - count
         }
       }
 
-      taken.extend(allocated(shard, free_pages() + reserved_pages, 0))
+      taken.extend(allocated(shard, free_pages()))
+      var reserve = [Page(0); reserved_pages + 1]
+      expect Volume.take_pages(reserve_shard, false, edit reserve) == reserved_pages
+      taken.extend(reserve[..reserved_pages])
       expect taken == Set.of(List.filled_by(298, n => Page(n + 2)))
     }
   }
@@ -192,7 +196,7 @@ test "overwriting a large file doesn't drain its shard" {
       before = Volume.free_count(own)
       for n in 0..100 {
         file.write(n * page_size, [u8(2); page_size])
-        next = allocated(own, 1, 0)
+        next = allocated(own, 1)
         expect next[0] % shard_count == own
         give_back(next)
       }
@@ -241,6 +245,35 @@ test "only a rename between directories waits for the journal" {
       expect tasks.limit_waits(1s, () => rename("/y", "/d/y")) fails :canceled
       release(journal_link)
       rename("/y", "/d/y")
+    }
+  }
+}
+
+// Some of the removals need a page for the root's log, while the others take any that's freed.
+test "the reserve is made whole, however threads race for the last pages" {
+  name = "n".repeat(254)
+  with Memory = memory.new(36) {
+    format()
+    with Volume = mount() {
+      make_directory("/filler")
+      for n in 0..14 { create("/{name}{n.hex(1)}") }
+      while free_pages() > 0 { create("/filler/{free_pages()}") }
+      simulate(
+        only: [],
+        () => cores.each(
+          3,
+          thread => for n in 0..3 {
+            if thread < 2 {
+              remove("/{name}{(thread * 3 + n).hex(1)}")
+            } else {
+              create("/filler/late{n}") catch :no_space {}
+            }
+          },
+        ),
+      )
+
+      expect Volume.free_count(reserve_shard) == reserved_pages
+      expect recover(memory.image()).free_pages == free_pages()
     }
   }
 }

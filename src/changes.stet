@@ -110,6 +110,7 @@ type Change {
   removed: Link? = none,
   unnames_a_directory: Bool = false,
   frees_a_page: Bool = false,  // If so, it may take one from the reserve.
+  owed_pages: Size = 0,
 }
 
 // Has `prepare` describe a change, and commits that unless it fails.
@@ -168,10 +169,14 @@ inline fn Change.take_pages(edit self, near: Int, count: Size, is_overwrite: Boo
   start = @taken.size
   @taken.reserve(max(count, 8))
   for _ in 0..count { @taken.push(0) }
-  keep = if @frees_a_page { 0 } else { reserved_pages }
-  allocate(near, Request { keep, is_overwrite }, edit @taken[start..]) catch problem {
-    @taken.truncate(start)
-    fail problem
+  allocate(near, is_overwrite, edit @taken[start..]) catch problem {
+    may_borrow = problem == :no_space and @frees_a_page and count == 1
+    if not may_borrow or Volume.take_pages(reserve_shard, false, edit @taken[start..]) == 0 {
+      @taken.truncate(start)
+      fail problem
+    }
+
+    (@frees_a_page, @owed_pages) = (false, 1)
   }
 
   start
@@ -213,7 +218,7 @@ fn Change.remove(edit self, link: Link) fails Problem {
 }
 
 fn Change.abort(self) {
-  give_back(@taken)
+  give_back(@taken, @owed_pages)
   for link in @held[..@held_count] { release(link) }
 }
 
@@ -227,7 +232,7 @@ fn Change.commit(edit self) -> [Link?; 2] {
   claim before Volume.discard { Change.make_safe returned _ }
 
   @make_safe()
-  var surplus = List<Page>()
+  var surplus = Surplus { owed: @owed_pages }
   mostly_dead = @publish(edit surplus)
   for link in @held[..@held_count] {
     if link == @removed {
@@ -237,7 +242,7 @@ fn Change.commit(edit self) -> [Link?; 2] {
     }
   }
 
-  if not surplus.is_empty() { give_back(surplus) }
+  if not surplus.pages.is_empty() { give_back(surplus.pages, surplus.owed) }
   mostly_dead
 }
 
@@ -266,7 +271,7 @@ fn Change.make_safe(self) {
 }
 
 // Shows the change to other threads, and releases the nodes whose logs it changed.
-fn Change.publish(edit self, edit surplus: List<Page>) -> [Link?; 2] {
+fn Change.publish(edit self, edit surplus: Surplus) -> [Link?; 2] {
   if @created.take() is some((link, node)) { Volume.install(shard_of(link), link, node) }
 
   // With the old name hidden, no thread can follow a path through it and have that remembered.
@@ -296,7 +301,7 @@ fn Change.publish(edit self, edit surplus: List<Page>) -> [Link?; 2] {
 }
 
 // Returns the draft's node if its log is now mostly dead.
-fn Change.apply(self, draft: Draft, edit surplus: List<Page>) -> Link? {
+fn Change.apply(self, draft: Draft, edit surplus: Surplus) -> Link? {
   if not Volume.apply(draft.home % shard_count, draft, edit surplus) { return none }
   @held[..@held_count].first_where(link => link.home == draft.home)
 }

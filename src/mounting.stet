@@ -50,13 +50,17 @@ pub fn mount(threads: ThreadCount? = none) -> List<Shard> fails Problem uses Mem
     List.filled_by(all_shard_count, _ => Shard { next_serial, released: tasks.Notify.new() })
   var is_used = List.filled(page_count, false)
   is_used[0] = true
-  for link in [journal_link, balancing_link, tree_link] {
+  for link in [journal_link, shortage_link, tree_link] {
     shards[shard_of(link)].install(0, link, :lock)
   }
 
   recover_tree(edit shards, edit is_used, threads)
+  var reserved = 0
   for page in reverse 0..page_count {
-    if not is_used[page] { shards[page % shard_count].pool.free.push(Page(page)) }
+    if is_used[page] { continue }
+    shard = if reserved < reserved_pages { reserve_shard } else { page % shard_count }
+    reserved += Int(shard == reserve_shard)
+    shards[shard].pool.free.push(Page(page))
   }
 
   persist_word(0, next_serial_at, next_serial +% serials_per_mount)

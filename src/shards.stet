@@ -12,7 +12,7 @@ const shard_count = memory.bank_count
 
 // These are held as if they were nodes, each in a shard of its own. No node has page 0 as its home.
 const journal_link = Link { home: 0, serial: 0, kind: :file }
-const balancing_link = Link { home: 0, serial: 1, kind: :file }
+const shortage_link = Link { home: 0, serial: 1, kind: :file }
 const tree_link = Link { home: 0, serial: 2, kind: :file }
 
 // The last shard has the known paths.
@@ -26,8 +26,8 @@ fn shard_of(link: Link) -> Int {
 pub port Volume {
   internal free_count(shard: Int) readonly -> Size
 
-  // Fills `into` with free pages, unless that would leave fewer than the request keeps.
-  internal take_pages(shard: Int, request: Request, edit into: [Page]) -> Bool
+  // Fills as much of `into` as it can with free pages, and returns how many that was.
+  internal take_pages(shard: Int, is_overwrite: Bool, edit into: [Page]) -> Size
   internal give_pages(shard: Int, pages: [Page])
 
   internal new_serial(shard: Int) -> u64
@@ -65,21 +65,21 @@ pub port Volume {
 
   internal is_mostly_dead(shard: Int, home: Page) readonly -> Bool
 
-  // The next four each release a held node, and free pages. They may leave some that are other
-  // shards' in `surplus`, for the caller to give back.
+  // The next four each release a held node, and free pages. They may leave some that belong
+  // elsewhere in `surplus`, for the caller to give back.
 
   // Updates the index with what the log has committed. Returns whether the log is now mostly dead.
-  internal apply(shard: Int, draft: Draft, edit surplus: List<Page>) -> Bool
+  internal apply(shard: Int, draft: Draft, edit surplus: Surplus) -> Bool
 
   // Gives the node its compacted log. A file also needs a new index, since that points into its
   // log.
-  internal swap(shard: Int, draft: Draft, take file: Node?, edit surplus: List<Page>)
+  internal swap(shard: Int, draft: Draft, take file: Node?, edit surplus: Surplus)
 
   // Gives a file its new contents.
-  internal replace(shard: Int, home: Page, packed: Packed, edit surplus: List<Page>)
+  internal replace(shard: Int, home: Page, packed: Packed, edit surplus: Surplus)
 
   // Forgets a node that has lost its name.
-  internal discard(shard: Int, home: Page, edit surplus: List<Page>)
+  internal discard(shard: Int, home: Page, edit surplus: Surplus)
 
   // Refuses every hold and lookup from now on.
   internal abandon(shard: Int)
@@ -174,7 +174,7 @@ inline fn Shard.admit<T: Owned>(
 inline fn Shard.finish(
   edit self,
   home: Page,
-  edit surplus: List<Page>,
+  edit surplus: Surplus,
   update: fn(edit Node, edit List<Page>),
 ) {
   edit slot = @slots[home / shard_count]
@@ -187,8 +187,8 @@ inline fn Shard.finish(
 pub Shard is Volume {
   fn free_count(self, _shard: Int) -> Size { @pool.size() }
 
-  fn take_pages(edit self, _shard: Int, request: Request, edit into: [Page]) -> Bool {
-    @pool.take_pages(request, edit into)
+  fn take_pages(edit self, _shard: Int, is_overwrite: Bool, edit into: [Page]) -> Size {
+    @pool.take_pages(is_overwrite, edit into)
   }
 
   fn give_pages(edit self, _shard: Int, pages: [Page]) { @pool.free.extend(pages) }
@@ -296,12 +296,12 @@ pub Shard is Volume {
     @slots[home / shard_count].node.is_mostly_dead()
   }
 
-  fn apply(edit self, _shard: Int, draft: Draft, edit surplus: List<Page>) -> Bool uses tasks {
+  fn apply(edit self, _shard: Int, draft: Draft, edit surplus: Surplus) -> Bool uses tasks {
     @finish(draft.home, edit surplus, (node, freed) => node.apply(draft, edit freed))
     @slots[draft.home / shard_count].node.is_mostly_dead()
   }
 
-  fn swap(edit self, _shard: Int, draft: Draft, take file: Node?, edit surplus: List<Page>)
+  fn swap(edit self, _shard: Int, draft: Draft, take file: Node?, edit surplus: Surplus)
       uses tasks {
     var compacted = file
     @finish(draft.home, edit surplus, (node, freed) => if compacted.take() is some(new) {
@@ -312,15 +312,14 @@ pub Shard is Volume {
     })
   }
 
-  fn replace(edit self, _shard: Int, home: Page, packed: Packed, edit surplus: List<Page>)
-      uses tasks {
+  fn replace(edit self, _shard: Int, home: Page, packed: Packed, edit surplus: Surplus) uses tasks {
     @finish(home, edit surplus, (node, freed) => {
       node.add_pages(edit freed)
       node = :file(:packed(packed))
     })
   }
 
-  fn discard(edit self, _shard: Int, home: Page, edit surplus: List<Page>) uses tasks {
+  fn discard(edit self, _shard: Int, home: Page, edit surplus: Surplus) uses tasks {
     @finish(home, edit surplus, (node, freed) => {
       replace(edit node, :vacant).add_pages(edit freed)
       freed.push(home)

@@ -2,21 +2,22 @@
 
 part of logfs
 
-// Removing a file takes an entry in a log, which may need a page. So other changes leave this many,
-// and a change that uses one has to free one too.
+// Removing a file takes an entry in a log, which may need a page. So this many are kept in a shard
+// of their own, and a change that uses one has to put one back.
 const reserved_pages = 8
+const reserve_shard = shard_of(shortage_link)
 
 // How many pages are free, apart from the few that are kept so that `remove` works when there are
 // none.
 pub fn free_pages() -> Size fails Problem uses Volume, tasks {
-  _balancing = hold_balancing()
-  max(free_counts().sum() - reserved_pages, 0)
+  _turn = hold_shortage()
+  free_counts().sum()
 }
 
-// Pages only move between shards while this is held. Its holder waits for nothing else.
-fn hold_balancing() -> Holding fails Problem {
-  hold(balancing_link)
-  Holding { link: balancing_link }
+// Threads that are short of pages take turns, so that they don't all fail with a part each.
+fn hold_shortage() -> Holding fails Problem {
+  hold(shortage_link)
+  Holding { link: shortage_link }
 }
 
 fn free_counts() -> List<Size> {
@@ -36,83 +37,74 @@ type Pool {
   borrowed: List<Page> = [],
 }
 
-// At least `keep` pages have to be left.
-data Request { keep: Size, is_overwrite: Bool = false }
+// Pages that a change has freed, and has yet to give back. The first `owed` go to the reserve.
+type Surplus { pages: List<Page> = [], owed: Size = 0 }
 
 fn Pool.size(self) -> Size { @free.size + @borrowed.size }
 
-fn Pool.take_pages(edit self, request: Request, edit into: [Page]) -> Bool {
-  if @size() - into.size < request.keep { return false }
-  for edit page in into {
-    borrows = @free.is_empty() or (request.is_overwrite and not @borrowed.is_empty())
+// Fills as much of `into` as it can, and returns how many pages that was.
+fn Pool.take_pages(edit self, is_overwrite: Bool, edit into: [Page]) -> Size {
+  count = min(@size(), into.size)
+  for edit page in into[..count] {
+    borrows = @free.is_empty() or (is_overwrite and not @borrowed.is_empty())
     page = (if borrows { @borrowed.pop() } else { @free.pop() }) else panic("there are enough")
   }
 
-  true
+  count
 }
 
 // Moves other shards' pages out of `free`, from `start` on. A few are kept, and more are surplus.
-inline fn Pool.sort_out(edit self, shard: Int, start: Size, edit surplus: List<Page>) {
+inline fn Pool.sort_out(edit self, shard: Int, start: Size, edit surplus: Surplus) {
+  // In `free`, another thread could take the page that's owed.
+  if surplus.owed > 0 { surplus.pages.append(@free.split_off(start)) }
   for n in reverse start..@free.size {
     if @free[n] % shard_count != shard { @borrowed.push(@free.swap_remove(n)) }
   }
 
-  if @borrowed.size > run_size { surplus.append(@borrowed.take()) }
+  if @borrowed.size > run_size { surplus.pages.append(@borrowed.take()) }
 }
 
-// Fills `into` with free pages from `near`'s shard and those after it, unless the whole volume
-// would have fewer left than the request keeps.
-inline fn allocate(near: Int, request: Request, edit into: [Page]) fails Problem {
-  is_done = into.size <= run_size and Volume.take_pages(near % shard_count, request, edit into)
-  if not is_done { allocate_in_runs(near, request, edit into) }
+// Fills `into` with free pages from `near`'s shard and those after it.
+inline fn allocate(near: Int, is_overwrite: Bool, edit into: [Page]) fails Problem {
+  shard = near % shard_count
+  done = Volume.take_pages(shard, is_overwrite, edit into.first_items(run_size))
+  if done < into.size { allocate_rest(shard, done, edit into) }
 }
 
-fn allocate_in_runs(near: Int, request: Request, edit into: [Page]) fails Problem {
+// If this fails, the `done` pages at the start of `into` are given back too.
+fn allocate_rest(shard: Int, done: Size, edit into: [Page]) fails Problem {
+  // A request that's far too large mustn't leave other threads without pages, even for a moment.
+  if into.size - done > 64 and free_counts().sum() < into.size - done {
+    give_back(into[..done])
+  } else if gather(shard + 1, done, edit into) {
+    return
+  }
+
+  _turn = hold_shortage()
+  if free_counts().sum() < into.size or not gather(shard, 0, edit into) { fail :no_space }
+}
+
+// Fills the rest of `into` with a run from each shard in turn, or else gives it all back.
+fn gather(first: Int, done: Size, edit into: [Page]) -> Bool {
   share = max(run_size, into.size.ceil_div(shard_count))
-  var done = 0, shard = near % shard_count
-  while done < into.size {
-    end = min(done + share, into.size)
-    if not Volume.take_pages(shard, request, edit into[done..end]) {
-      give_back(into[..done])
-      return allocate_from_all(near % shard_count, request, edit into)
-    }
-
-    (done, shard) = (end, (shard + 1) % shard_count)
+  var filled = done, shard = first, empty_in_a_row = 0
+  while filled < into.size and empty_in_a_row < shard_count {
+    count = Volume.take_pages(shard % shard_count, false, edit into[filled..].first_items(share))
+    empty_in_a_row = if count == 0 { empty_in_a_row + 1 } else { 0 }
+    filled += count
+    shard += 1
   }
+
+  if filled < into.size { give_back(into[..filled]) }
+  filled == into.size
 }
 
-fn allocate_from_all(shard: Int, request: Request, edit into: [Page]) fails Problem {
-  _balancing = hold_balancing()
-
-  // This only goes round again if another thread has taken pages since they were counted.
-  loop {
-    refill(shard, into.size + request.keep)
-    if Volume.take_pages(shard, request, edit into) { return }
-  }
-}
-
-// Returns pages to the shards that first had them.
-fn give_back(pages: [Page]) {
-  var sorted = copy pages
+// Returns the first `owed` pages to the reserve, and the rest to the shards that first had them.
+fn give_back(pages: [Page], owed: Size = 0) {
+  if owed > 0 { Volume.give_pages(reserve_shard, pages[..owed]) }
+  var sorted = copy pages[owed..]
   sorted.sort_by_int(page => page % shard_count)
   for run in sorted.chunks_by(page => page % shard_count) {
     Volume.give_pages(run[0] % shard_count, run)
-  }
-}
-
-// Moves pages to `shard` from the others, so that it has `wanted`.
-fn refill(shard: Int, wanted: Int) fails Problem {
-  var free = free_counts()
-  if free.sum() < wanted { fail :no_space }
-  var shortfall = wanted - replace(edit free[shard], 0)
-  while shortfall > 0 {
-    // Taking half of the fullest shard's pages puts off the next visit.
-    fullest = free.find_max_by(size => size) else panic("there are shards")
-    moved = max(min(shortfall, free[fullest]), free[fullest] / 2)
-    var pages = List.filled(moved, Page(0))
-    if not Volume.take_pages(fullest, Request { keep: 0 }, edit pages) { return }
-    Volume.give_pages(shard, pages)
-    free[fullest] -= moved
-    shortfall -= moved
   }
 }
