@@ -23,13 +23,16 @@ pub fn remove(path: Str) fails Problem uses Memory, Volume, tasks {
 pub fn list(path: Str) -> List<Text> fails Problem uses Volume, tasks {
   link = find_directory(path)
 
-  // This only goes round a third time if another thread has just added a name.
+  var is_first_try = true
   loop {
-    match wait_for(link, () => Volume.try_list(shard_of(link), link)) {
+    match wait_for(link, () => Volume.try_list(shard_of(link), link, is_first_try)) {
       :sorted(names) => return names
       :unsorted(names) => return names.sorted()
       :needs_sort => Volume.sort(shard_of(link), link)
     }
+
+    // Other threads may keep changing the names, so the second try takes them as they are.
+    is_first_try = false
   }
 }
 

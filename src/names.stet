@@ -192,26 +192,49 @@ pub inline fn Names.each(self, visit: fn([u8], Link)) {
 // Whether `list` would give the names in the order of their bytes.
 pub fn Names.is_sorted(self) -> Bool { @rest.unlisted_count == 0 and not @rest.has_lost_listed }
 
+// How many names `sort` would have to sort.
+pub fn Names.unlisted_count(self) -> Size { @rest.unlisted_count }
+
+fn Names.is_listed(self, name: [u8]) -> Bool {
+  if @find_cell(name, hash_of(name)) is some(n) { return @cells[n].is_listed }
+  @rest.others.get(name)?.is_listed else false
+}
+
 // Makes listing quick, until the names change. They have to be text, with no slashes.
 pub fn Names.sort(edit self) {
-  var names = List<[u8]>(), listing = List<u8>()
-  names.reserve(@rest.size)
+  var added = List<[u8]>()
+  added.reserve(@rest.unlisted_count)
   for cell in @cells {
-    if cell.size > 0 { names.push(cell.name[..cell.size]) }
+    if cell.size > 0 and not cell.is_listed { added.push(cell.name[..cell.size]) }
   }
 
-  for name, _ in @rest.others { names.push(name) }
-  names.sort()
-  listing.reserve_exact(names.sum(name => name.size + 1))
-  for name in names {
-    listing.extend(name)
-    listing.push('/')
+  for name, other in @rest.others {
+    if not other.is_listed { added.push(name) }
   }
 
+  added.sort()
+  var listing = List<u8>(), next = 0
+  listing.reserve_exact(@rest.listing.size + added.sum(name => name.size + 1))
+  for name in @rest.listing.bytes.split('/') {
+    if name.is_empty() or (@rest.has_lost_listed and not @is_listed(name)) { continue }
+    while next < added.size and added[next] < name {
+      add_name(edit listing, added[next])
+      next += 1
+    }
+
+    add_name(edit listing, name)
+  }
+
+  for name in added[next..] { add_name(edit listing, name) }
   @rest.listing = listing.into_text() else panic("a directory's names are text")
   (@rest.unlisted_count, @rest.has_lost_listed) = (0, false)
   for edit cell in @cells { cell.is_listed = true }
   for _, edit other in @rest.others { other.is_listed = true }
+}
+
+fn add_name(edit listing: List<u8>, name: [u8]) {
+  listing.extend(name)
+  listing.push('/')
 }
 
 pub fn Names.list(self) -> List<Text> {

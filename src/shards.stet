@@ -39,7 +39,7 @@ pub port Volume {
 
   // These three see what's committed. They're only busy in the moment in which a rename is shown.
   internal try_lookup(shard: Int, directory: Link, name: Str) readonly -> Attempt<Link?>
-  internal try_list(shard: Int, directory: Link) readonly -> Attempt<Listing>
+  internal try_list(shard: Int, directory: Link, may_sort: Bool) readonly -> Attempt<Listing>
 
   // Picks a shard for a new node, unless its name is taken.
   internal try_place(shard: Int, directory: Link, name: Str) readonly -> Attempt<Int>
@@ -121,8 +121,9 @@ type HeldFile { file: FileNode, has_name: Bool }
 
 type Listing = sorted(List<Text>) | unsorted(List<Text>) | needs_sort
 
-// A larger directory is sorted by whoever lists it, so that its shard isn't locked for long.
-const max_sorted_size = 2048
+// With more new names than this, whoever lists a directory sorts them, so that its shard isn't
+// locked for long.
+const max_sorted_size = 16_384
 
 // Returns none if the node has been removed, even if another now has its home.
 fn slot_of(slots: [Slot], link: Link) -> edit Slot? {
@@ -213,10 +214,10 @@ pub Shard is Volume {
     if attempt is :refused(:missing) { :done(none) } else { attempt }
   }
 
-  fn try_list(self, _shard: Int, directory: Link) -> Attempt<Listing> {
+  fn try_list(self, _shard: Int, directory: Link, may_sort: Bool) -> Attempt<Listing> {
     @look_in(directory, found => if found.names.is_sorted() {
       Listing.sorted(found.names.list())
-    } else if found.names.size() > max_sorted_size {
+    } else if not may_sort or found.names.unlisted_count() > max_sorted_size {
       :unsorted(found.names.list())
     } else {
       :needs_sort

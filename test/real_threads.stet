@@ -32,6 +32,7 @@ fn work(thread: Int) {
     token = rng.below(tokens)
     (from, to) = if rng.chance(0.5) { ("left", "right") } else { ("right", "left") }
     logfs.rename("/{from}/{token}", "/{to}/{token}") catch :missing {}
+    check(logfs.list("/{to}").is_sorted(), "a directory that's changing is listed in order")
   }
 
   check(logfs.load("/own{thread}") == expected, "a thread's file has its writes")
@@ -63,6 +64,8 @@ fn race_and_recover() {
 
     names = logfs.list("/left") + logfs.list("/right")
     check(names.sorted() == List.filled_by(tokens, n => "{n}"), "each token has one name")
+    wide = logfs.list("/wide")
+    check(wide.size == threads * 10_000 and wide.is_sorted(), "a wide directory is listed in order")
     shared = logfs.load("/shared")
     check(shared.size == threads * 300_000, "no append is lost")
     check(shared.chunks(10).all(record => record == [record[0]; 10]), "appends don't mix")
