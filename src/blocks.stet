@@ -40,7 +40,11 @@ fn FileIndex.block(self, offset: Size) -> edit Block? {
 
 fn FileIndex.block_or_new(edit self, offset: Size) -> edit Block {
   n = offset / page_size
-  if n == @leading.size and @scattered.is_empty() { @leading.push(Block {}) }
+  if n == @leading.size and @scattered.is_empty() {
+    if n == 0 { @leading.reserve_exact(1) }  // Most files have only the one.
+    @leading.push(Block {})
+  }
+
   if n < @leading.size { @leading[n] } else { @scattered.get_or_insert(offset, Block {}) }
 }
 

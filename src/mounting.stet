@@ -48,6 +48,10 @@ pub fn mount(threads: ThreadCount? = none) -> List<Shard> fails Problem uses Mem
   next_serial = load_word(0, next_serial_at)
   var shards =
     List.filled_by(all_shard_count, _ => Shard { next_serial, released: tasks.Notify.new() })
+  for edit shard in shards[..shard_count] {
+    shard.slots.reserve_exact(min(page_count / shard_count, 4096))
+  }
+
   var is_used = List.filled(page_count, false)
   is_used[0] = true
   for link in [journal_link, shortage_link, tree_link] {
@@ -68,26 +72,26 @@ pub fn mount(threads: ThreadCount? = none) -> List<Shard> fails Problem uses Mem
 }
 
 // Logs are read this many at a time, so that their copies stay small and in the cache.
-const batch_size = 1024
+const batch_size = 2048
 
 // Recovers the tree a level at a time, since a directory's log names the logs below it.
 fn recover_tree(edit shards: [Shard], edit is_used: [Bool], threads: ThreadCount?) fails Problem {
   var level: List<Link> = [root]
   while not level.is_empty() {
-    var unpacked = List<Link>()
-    for batch in replace(edit level, []).chunks(256) {
+    for batch in replace(edit level, []).chunks(batch_size) {
       // Marking a home before its log is read means that no log is read twice, even in a cycle.
       for link in batch { mark_used(edit is_used, link.home) }
-      each_head(batch, (link, packed) => if packed is some(found) {
-        for page in found.data_pages() { mark_used(edit is_used, page) }
-        shards[shard_of(link)].install(0, link, :file(:packed(found)))
-      } else {
-        unpacked.push(link)
-      })
-    }
+      var copies = List<(Link, List<Run>)>()
+      for links in batch.chunks(128) {
+        each_head(links, (link, packed) => if packed is some(found) {
+          for page in found.data_pages() { mark_used(edit is_used, page) }
+          shards[shard_of(link)].install(0, link, :file(:packed(found)))
+        } else {
+          copies.push((link, logs.read(link.home, is_used.size) else fail Problem.damaged))
+        })
+      }
 
-    for batch in unpacked.chunks(batch_size) {
-      for found in take rebuild_batch(batch, is_used.size, threads) {
+      for found in take rebuild_all(copies, threads) {
         for page in found.pages { mark_used(edit is_used, page) }
         for (link, node) in take found.nodes { shards[shard_of(link)].install(0, link, node) }
         level.extend(found.children)
@@ -123,13 +127,11 @@ fn packable_span(link: Link, marker: u64) -> Span? {
   if link.kind == :file and end.page == link.home { end.span() } else { none }
 }
 
-fn rebuild_batch(batch: [Link], page_count: Int, threads: ThreadCount?) -> List<Recovered>
+// This is pure, and its results come in order, so the number of threads can't matter.
+fn rebuild_all(copies: [(Link, List<Run>)], threads: ThreadCount?) -> List<Recovered>
     fails Problem {
-  copies = batch.map(link => (link, logs.read(link.home, page_count) else fail Problem.damaged))
-  share_size = if threads is some(count) { batch.size.ceil_div(count) } else { 1 + batch.size / 64 }
-
-  // This is pure, and its results come in order, so the number of threads can't matter.
-  parallel.map(copies.chunks(share_size).list(), rebuild)
+  share_size = if threads is some(count) { copies.size.ceil_div(count) } else { copies.size / 64 }
+  parallel.map(copies.chunks(max(share_size, 1)).list(), rebuild)
 }
 
 fn mark_used(edit is_used: [Bool], page: Page) fails Problem {
