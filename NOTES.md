@@ -8,9 +8,9 @@ SPEC.md is a short brief. Where it's silent, this is what was decided.
   values that it has had since it was last flushed, whatever happens to the word beside it.
 - **Which operations are there?** Those for files and directories, with no links, owners,
   permissions or times.
-- **How low is "very low"?** Two flushes for a small write or a removal, three to create an empty
-  file or a directory, and seven for a rename between directories. An entry costs one more for each
-  further line that it reaches into.
+- **How low is "very low"?** Two flushes for a small write, a small save or a removal, three to
+  create a small file or a directory, and seven for a rename between directories. An entry costs
+  one more for each further line that it reaches into.
 
 ## Rules that must always hold
 1. After a crash, each operation is wholly there or wholly absent, and one that returned is there.
@@ -26,10 +26,14 @@ SPEC.md is a short brief. Where it's silent, this is what was decided.
 - A name is 1 to 255 bytes of UTF-8, and can't be `.` or `..`. Every path starts at the root, and
   extra slashes are ignored. The root has no name, so only `list` and `kind_of` accept it.
 - A path is followed one name at a time, as in Unix. So rule 6 has an exception: if a directory on
-  the path is renamed meanwhile, the call may act in that directory at its new place.
+  the path is renamed meanwhile, the call may act in that directory at its new place. That goes for
+  both paths of a rename.
 - A file can have 2^56 bytes, and holes take no space. A write of no bytes doesn't extend a file.
 - Every file and directory takes at least a page. The memory needs at least ten: two for the header
   and the root, and eight that are kept for `remove`, and for a `resize` that frees a page.
+- A file of up to 3,936 bytes is created in one page, and a larger one of up to about 28 KB keeps
+  that much of its end there if it fits. A later save uses what room the old version leaves, so the
+  same file can take a page more or less from one save to the next.
 - Overwriting needs room for the new bytes before the old ones are freed. Compaction needs room too,
   and without it is put off until the log's next change.
 - When the memory is nearly full, a call can be refused for pages that another thread has taken and

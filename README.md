@@ -49,32 +49,53 @@ that to crash a save and a rename at each step.
   pages link backward, so the marker alone says what the log is.
 - **Data** (src/blocks.stet). A small write goes in the log, an append continues its page, and any
   other write gets a new page. Nothing that a file uses is overwritten.
+- **Packed files** (src/packing.stet). A file of up to about 28 KB that's written whole has its log,
+  and usually its last block, in its first page. A save writes a new log beside the old one, and the
+  marker swaps them. Such a file needs no index until part of it is changed.
+- **Paths** (src/paths.stet). The volume remembers which directory a path led to, until any directory
+  is moved or removed.
 - **The journal** (src/journal.stet) is one line. Only a rename between directories needs it, so
   those take turns. So do changes to one file or one directory.
 - **Compaction** (src/compacting.stet) rewrites a log that's over half dead, and commits by the same
   marker. The change that tips it over does the work.
-- **Recovery** (src/mounting.stet) follows the logs down from the root. One thread copies them out,
-  and all the threads build the indexes. Any page that no log leads to is free.
+- **Recovery** (src/mounting.stet) follows the logs down from the root. One thread copies them out
+  and recognizes the packed files, and all the threads build the indexes. Any page that no log leads
+  to is free.
+
+Memory that the first version wrote still mounts. The first version refuses most that this one has
+written, as damaged.
 
 ## Speed
-These are from bench/main.stet, in 2 GiB on a shared machine with four cores, and vary by a third or
-more between runs. A simulated flush takes no time, so on real memory the last column would matter
-most. It includes compaction, and entries that straddle two lines.
+These are in 2 GiB on a shared machine with four cores, and vary by a third or more between runs.
+
+bench/day.stet is a developer's working day on four threads. It flushes 92 million lines. The program
+peaks at about 1,150 MiB, of which about 1,030 is the simulated memory that has been touched.
+
+| Part of the day | Time |
+|-|-:|
+| Check out 100,000 files | 0.16 s |
+| Make four million mixed calls | 2.1 s |
+| Mount on one thread, and on four | 85 ms and 65 ms |
+| Load every file, twice | 0.18 s |
+
+bench/main.stet times each operation alone. A simulated flush takes no time, so on real memory the
+last column would matter most. It includes compaction, and entries that straddle two lines.
 
 | Operation | Millions a second, 1 thread | 4 threads | Lines flushed |
 |-|-:|-:|-:|
-| Overwrite 16 bytes | 2.2 | 5.8 | 3.0 |
-| Write 16 bytes anywhere in 16 MiB | 1.3 | 3.3 | 4.8 |
-| Append 64 bytes | 2.3 | 5.9 | 3.3 |
-| Write 4 KiB | 1.1 | 3.0 | 66.3 |
-| Read 4 KiB | 1.4 | 4.1 | 0 |
-| Save 64 bytes by path | 2.1 | 4.0 | 3.6 |
-| Create, each thread in its own directory | 1.3 | 1.6 | 3.5 |
+| Overwrite 16 bytes | 2.8 | 6.5 | 3.0 |
+| Write 16 bytes anywhere in 16 MiB | 1.8 | 4.4 | 4.8 |
+| Append 64 bytes | 3.1 | 6.8 | 3.3 |
+| Write 4 KiB | 1.4 | 3.4 | 66.3 |
+| Read 4 KiB | 2.5 | 7.5 | 0 |
+| Save 64 bytes by path | 4.3 | 8.6 | 3.0 |
+| Create, each thread in its own directory | 1.2 | 2.0 | 3.5 |
 | Create, all in one directory | 1.4 | 0.5 | 3.5 |
-| Rename within a directory | 2.5 | 2.6 | 3.1 |
-| Rename between directories | 1.0 | 0.5 | 8.0 |
+| Rename within a directory | 2.9 | 6.0 | 3.1 |
+| Rename between directories | 1.9 | 0.6 | 8.0 |
 
-Recovering 200,000 files of 11 entries each takes about 280 ms on one thread, and 170 ms on four.
+Recovering 200,000 files of 11 entries each takes about 220 ms on one thread, and 155 ms on four.
+bench/odd.stet times tiny and unusual uses.
 
 ## What's proved, and what's tested
 The proofs cover single steps of the design:
@@ -85,8 +106,10 @@ The proofs cover single steps of the design:
   both have.
 - The choice of where a write goes never picks the used part of a block's page, and never makes a
   new page too short for the block's old bytes.
+- A packed file's new log is planned inside its page, and clear of the part that the old log is said
+  to take. Finding that part, and that the bytes written match the plan, is only tested.
 - The rule for sharing a file only lets readers in together.
-- Decoding an entry never panics, whatever the bytes.
+- Decoding an entry never panics, whatever the bytes. Recognizing a packed file's log is only tested.
 
 That these add up to the rules in NOTES.md is only tested, mostly against a plain model:
 - **Crashes.** Random operations are crashed after every store and flush, with unflushed words lost,
@@ -95,4 +118,7 @@ That these add up to the rules in NOTES.md is only tested, mostly against a plai
 - **Recovery** gives the same tree and free space with any number of threads. Simulated tests run the
   shares in turn, and test/real_threads.stet uses real threads.
 - **Races.** Threads' answers, and what a crash leaves, have to be ones that taking turns could give.
+- **The fast forms** agree with plain ones: a packed file with an index of the same log, a directory's
+  table with a Map, and remembered paths with the model.
+- **Memory from the first version** mounts, and can be changed.
 - **Full and damaged memory,** and the number of flushes for each operation.

@@ -15,10 +15,7 @@ pub fn create(path: Str, contents: [u8] = []) -> ignorable File fails Problem
 }
 
 fn Change.start_file(edit self, link: Link, contents: [u8]) -> Node fails Problem {
-  planned = packing.plan(contents.size, logs.empty_span) else return @start_log(
-    link,
-    (change, draft) => change.write(edit draft, FileIndex(), 0, contents),
-  )
+  planned = packing.plan(contents.size, logs.empty_span) else return @start_large(link, contents)
 
   // Nothing leads here yet, so the marker can be stored together with the entries.
   packed = @fill_pages(link.home, planned, contents)
@@ -29,6 +26,10 @@ fn Change.start_file(edit self, link: Link, contents: [u8]) -> Node fails Proble
   packed.encode(contents, edit bytes)
   persist(link.home, 0, bytes)
   :file(:packed(packed))
+}
+
+fn Change.start_large(edit self, link: Link, contents: [u8]) -> Node fails Problem {
+  @start_log(link, (change, draft) => change.write(edit draft, FileIndex(), 0, contents))
 }
 
 // Takes the pages that a packed file needs, and stores its blocks there.

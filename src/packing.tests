@@ -8,9 +8,9 @@ const unused = Span { start: first_entry_at, end: first_entry_at }
 with Memory = memory.new(10)
 
 test "a small file is all in its home page, and so is the end of a larger one" {
-  expect plan(each(0, 1, 2048, 3900), unused)?.page_count == 0
+  expect plan(each(0, 1, 2048, 3936), unused)?.page_count == 0
   expect plan(page_size + 3000, unused)?.page_count == 1
-  expect plan(4000, unused)?.page_count == 1
+  expect plan(3937, unused)?.page_count == 1
   expect plan(max_pages * page_size + 3000, unused)?.page_count == max_pages
   expect plan(max_pages * page_size + 4000, unused) is none
 }
