@@ -52,8 +52,8 @@ that to crash a save and a rename at each step.
 - **Packed files** (src/packing.stet). A file of up to about 28 KB that's written whole has its log,
   and usually its last block, in its first page. A save writes a new log beside the old one, and the
   marker swaps them. Such a file needs no index until part of it is changed.
-- **Paths** (src/paths.stet). The volume remembers which directory a path led to, until any directory
-  is moved or removed.
+- **Paths** (src/paths.stet). The volume remembers which directory a path led to, until any
+  directory is moved or removed.
 - **The journal** (src/journal.stet) is one line. Only a rename between directories needs it, so
   those take turns. So do changes to one file or one directory.
 - **Compaction** (src/compacting.stet) rewrites a log that's over half dead, and commits by the same
@@ -68,8 +68,9 @@ written, as damaged.
 ## Speed
 These are in 2 GiB on a shared machine with four cores, and vary by a third or more between runs.
 
-bench/day.stet is a developer's working day on four threads. It flushes 92 million lines. The program
-peaks at about 1,150 MiB, of which about 1,030 is the simulated memory that has been touched.
+bench/day.stet is a developer's working day on four threads. It flushes 92 million lines. The
+program peaks at about 1,150 MiB, of which about 1,030 is the simulated memory that has been
+touched.
 
 | Part of the day | Time |
 |-|-:|
@@ -109,16 +110,19 @@ The proofs cover single steps of the design:
 - A packed file's new log is planned inside its page, and clear of the part that the old log is said
   to take. Finding that part, and that the bytes written match the plan, is only tested.
 - The rule for sharing a file only lets readers in together.
-- Decoding an entry never panics, whatever the bytes. Recognizing a packed file's log is only tested.
+- Decoding an entry never panics, whatever the bytes. Recognizing a packed file's log is only
+  tested.
 
 That these add up to the rules in NOTES.md is only tested, mostly against a plain model:
 - **Crashes.** Random operations are crashed after every store and flush, with unflushed words lost,
-  kept or mixed. The tree has to be the one before or the one after, and a renamed file has one name.
+  kept or mixed. The tree has to be the one before or the one after, and a renamed file has one
+  name.
 - **Compaction** leaves the tree as it was, through a crash at any step.
-- **Recovery** gives the same tree and free space with any number of threads. Simulated tests run the
-  shares in turn, and test/real_threads.stet uses real threads.
-- **Races.** Threads' answers, and what a crash leaves, have to be ones that taking turns could give.
-- **The fast forms** agree with plain ones: a packed file with an index of the same log, a directory's
-  table with a Map, and remembered paths with the model.
+- **Recovery** gives the same tree and free space with any number of threads. Simulated tests run
+  the shares in turn, and test/real_threads.stet uses real threads.
+- **Races.** Threads' answers, and what a crash leaves, have to be ones that taking turns could
+  give.
+- **The fast forms** agree with plain ones: a packed file with an index of the same log, a
+  directory's table with a Map, and remembered paths with the model.
 - **Memory from the first version** mounts, and can be changed.
 - **Full and damaged memory,** and the number of flushes for each operation.
