@@ -79,7 +79,7 @@ fn live_bytes(link: Link) -> Int {
 // This compacts logs that aren't mostly dead too, so that it meets every kind of content.
 test "compacting a log never changes what it describes, even in a crash" (seed: u32) {
   var rng = random.new(seed), tree = Tree {}
-  with Memory, History = crashes.new(96) {
+  with Memory, History = crashes.new(120) {
     format()
     with Volume = mount() {
       for _ in 0..60 {

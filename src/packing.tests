@@ -1,4 +1,5 @@
 import ../memory
+import ../tests/steps { largest_packed }
 import ./logs { Run }
 import ./nodes
 
@@ -13,6 +14,11 @@ test "a small file is all in its home page, and so is the end of a larger one" {
   expect plan(3937, unused)?.page_count == 1
   expect plan(max_pages * page_size + 3000, unused)?.page_count == max_pages
   expect plan(max_pages * page_size + 4000, unused) is none
+}
+
+// The crash tests aim at this limit.
+test "the largest packed file is as large as the tests take it to be" {
+  expect plan(largest_packed, unused) is not none and plan(largest_packed + 1, unused) is none
 }
 
 test "a file that's saved over and over stays packed" (sizes: List<u16>) {

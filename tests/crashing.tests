@@ -1,9 +1,9 @@
 import logfs { Volume }
 import random
 import logfs/crashes { History, Unflushed }
-import logfs/memory { Memory }
+import logfs/memory { Memory, page_size }
 import ./model { Step, Tree }
-import ./steps { attempt, current_tree, random_step, recover }
+import ./steps { attempt, counting_from, current_tree, largest_packed, random_step, recover }
 
 // Takes a step on both file systems, and cuts the power after each of its stores and flushes.
 pub fn check_every_crash(edit tree: Tree, step: Step) {
@@ -26,7 +26,7 @@ pub fn check_every_crash(edit tree: Tree, step: Step) {
 
 test "after a crash, each operation is wholly there or wholly absent" (seed: u32) {
   var rng = random.new(seed), tree = Tree {}
-  with Memory, History = crashes.new(48) {
+  with Memory, History = crashes.new(72) {
     logfs.format()
     with Volume = logfs.mount() {
       for _ in 0..16 { check_every_crash(edit tree, random_step(edit rng, tree)) }
@@ -34,10 +34,41 @@ test "after a crash, each operation is wholly there or wholly absent" (seed: u32
   }
 }
 
+fn check_every_crash_of(steps: [Step]) {
+  var tree = Tree {}
+  with Memory, History = crashes.new(32) {
+    logfs.format()
+    with Volume = logfs.mount() {
+      for step in steps { check_every_crash(edit tree, step) }
+    }
+  }
+}
+
+// The second write takes the log to another page, and the old contents are still in the first.
+test "a crash is safe in a save over a log that has outgrown its home page" {
+  check_every_crash_of([
+    :create("/f", counting_from(0, 3000)),
+    :write("/f", 5000, counting_from(1, 900)),
+    :write("/f", 6000, counting_from(2, 900)),
+    :save("/f", counting_from(3, each(0, 100, 2000, page_size + 100))),
+  ])
+}
+
+// The old log decides how much room the new one has, and so whether the new file is packed.
+test "a crash is safe in a save on either side of the limit of packing" {
+  old_size = each(100, 3936, largest_packed, largest_packed + 1)
+  new_size = each(100, 6 * page_size, 6 * page_size + 1, largest_packed, largest_packed + 1)
+  check_every_crash_of([
+    :create("/f", counting_from(0, old_size)),
+    :save("/f", counting_from(1, new_size)),
+    :append("/f", counting_from(2, 10)),
+  ])
+}
+
 // Each mount starts on what the last crash left, with half-written entries past the ends of logs.
 test "a volume agrees with the model through crash after crash" (seed: u32) {
   var rng = random.new(seed), tree = Tree {}
-  var image = with Memory = memory.new(160) {
+  var image = with Memory = memory.new(184) {
     logfs.format()
     memory.image()
   }

@@ -5,7 +5,7 @@ import logfs/memory { Memory, page_size }
 import ./model { Tree }
 import ./steps { Recovery, attempt, current_tree, random_step, recover }
 
-const page_count = 128
+const page_count = 152
 
 // Returns what a crash left partway through a rename, in a tree that's several levels deep.
 fn crashed_image(seed: Int) -> List<u8> {

@@ -2,7 +2,7 @@
 
 import logfs { Problem, Volume }
 import random { Rng }
-import logfs/memory { Memory }
+import logfs/memory { Memory, page_size }
 import ./model { Item, Step, Tree }
 
 // Takes a step, or returns why it couldn't be taken.
@@ -59,11 +59,12 @@ pub fn random_step(edit rng: Rng, tree: Tree) -> Step {
   parent = if rng.chance(0.4) { "" } else { random_path(edit rng, directories) }
   fresh = "{parent}/{random_name(edit rng)}"
   anything = random_path(edit rng, tree.items.keys())
-  bytes = random_bytes(edit rng)
+  bytes = random_bytes(edit rng, random_size(edit rng))
+  whole = random_bytes(edit rng, random_whole_size(edit rng, tree))
   match rng.below(16) {
     0..=1 => :make_directory(fresh)
-    2 => :create(fresh, bytes)
-    3..=4 => :save(if rng.chance(0.5) { file } else { fresh }, bytes)
+    2 => :create(fresh, whole)
+    3..=4 => :save(if rng.chance(0.5) { file } else { fresh }, whole)
     5..=8 => :write(file, random_size(edit rng), bytes)
     9..=10 => :append(file, bytes)
     11 => :resize(file, random_size(edit rng))
@@ -92,8 +93,21 @@ fn random_size(edit rng: Rng) -> Size {
   max(edges[rng.below(edges.size)] + rng.between(-2, 2), 0)
 }
 
-// Counts up from a random byte, so that a byte in the wrong place shows.
-fn random_bytes(edit rng: Rng) -> List<u8> {
-  first = rng.below(251)
-  List.filled_by(random_size(edit rng), n => u8((first + n) % 251 + 1))
+// The largest file that's packed has six pages, and this much more in its log.
+pub const largest_packed = 6 * page_size + 3840
+
+// A whole file may also be near the limits of packing. A tree gets at most two that large, so that
+// it fits in a small memory.
+fn random_whole_size(edit rng: Rng, tree: Tree) -> Size {
+  large_count = tree.items.count((_, item) => item is :file(bytes) and bytes.size > 5 * page_size)
+  if large_count >= 2 or rng.chance(0.7) { return random_size(edit rng) }
+  edges = [6 * page_size, 6 * page_size + 1024, largest_packed, largest_packed, 7 * page_size]
+  edges[rng.below(edges.size)] + rng.between(-2, 2)
+}
+
+fn random_bytes(edit rng: Rng, size: Size) -> List<u8> { counting_from(rng.below(251), size) }
+
+// The bytes count up, so that one in the wrong place shows.
+pub fn counting_from(first: Size, size: Size) -> List<u8> {
+  List.filled_by(size, n => u8((first + n) % 251 + 1))
 }
