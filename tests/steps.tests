@@ -73,6 +73,17 @@ pub fn random_step(edit rng: Rng, tree: Tree) -> Step {
   }
 }
 
+// Most of these are small writes, which make the file's log grow.
+pub fn random_file_step(edit rng: Rng, path: Str) -> Step {
+  match rng.below(12) {
+    0..=1 => :save(path, random_bytes(edit rng, random_whole_size(edit rng, Tree {})))
+    2 => :resize(path, random_size(edit rng))
+    3 => :write(path, random_size(edit rng), random_bytes(edit rng, random_size(edit rng)))
+    4..=5 => :append(path, random_bytes(edit rng, rng.between(1, 1024)))
+    else => :write(path, rng.below(3 * page_size), random_bytes(edit rng, rng.between(1, 1024)))
+  }
+}
+
 fn random_path(edit rng: Rng, likely: [Text]) -> Text {
   if rng.chance(0.9) and rng.choice(likely) is some(path) { return path }
   "/{random_name(edit rng)}"

@@ -1,0 +1,47 @@
+import logfs { Volume }
+import random
+import logfs/memory { Memory }
+import ./model { Step, Tree }
+import ./steps { attempt, counting_from, random_file_step, random_step }
+import ./survey { Watchful, survey }
+
+with Memory = memory.new(128)
+
+fn check_stores(edit tree: Tree, step: Step) {
+  expect (with Memory = Watchful {} { attempt(step) }) == tree.attempt(step)
+  expect survey().tree == tree
+}
+
+test "a change never stores where a committed log or data lies" (seed: u32) {
+  var rng = random.new(seed), tree = Tree {}
+  logfs.format()
+  for _ in 0..3 {
+    with Volume = logfs.mount() {
+      for _ in 0..30 { check_stores(edit tree, random_step(edit rng, tree)) }
+    }
+  }
+}
+
+// Steps that are spread over a tree seldom give one file a long log, and then save it.
+test "nor does it in the long life of one file" (seed: u32) {
+  var rng = random.new(seed), tree = Tree {}
+  logfs.format()
+  for _ in 0..3 {
+    with Volume = logfs.mount() {
+      for _ in 0..40 { check_stores(edit tree, random_file_step(edit rng, "/f")) }
+    }
+  }
+}
+
+test "nor does it as directories' logs grow and are compacted" {
+  var tree = Tree {}
+  name = "n".repeat(each(1, 255))
+  logfs.format()
+  with Volume = logfs.mount() {
+    check_stores(edit tree, :make_directory("/d"))
+    for n in 0..70 {
+      check_stores(edit tree, :create("/{name}", counting_from(n, 10)))
+      check_stores(edit tree, :rename("/{name}", "/d/{name}"))
+    }
+  }
+}
