@@ -1,5 +1,6 @@
 import cores
 import random
+import sim
 import ./crashes { History }
 import ./tests/model { Tree }
 import ./tests/steps { attempt, current_tree, random_step, recover }
@@ -249,22 +250,34 @@ test "only a rename between directories waits for the journal" {
   }
 }
 
-// Some of the removals need a page for the root's log, while the others take any that's freed.
-test "the reserve is made whole, however threads race for the last pages" {
-  name = "n".repeat(254)
+fn long_path(n: Int) -> Text { "/{"n".repeat(254)}{n.hex(1)}" }
+
+// Returns memory with no free page, in which the root's log is about to need one.
+fn full_image() -> List<u8> {
   with Memory = memory.new(36) {
     format()
     with Volume = mount() {
       make_directory("/filler")
-      for n in 0..14 { create("/{name}{n.hex(1)}") }
+      for n in 0..14 { create(long_path(n)) }
       while free_pages() > 0 { create("/filler/{free_pages()}") }
+    }
+
+    memory.image()
+  }
+}
+
+// Some of the removals need a page for the root's log, while the others take any that's freed.
+test "the reserve is made whole, however threads race for the last pages" {
+  image = sim.cached("full", () => full_image() catch problem { panic("{problem}") })
+  with Memory = memory.from_image(image) else panic("whole pages") {
+    with Volume = mount() {
       simulate(
         only: [],
         () => cores.each(
           3,
           thread => for n in 0..3 {
             if thread < 2 {
-              remove("/{name}{(thread * 3 + n).hex(1)}")
+              remove(long_path(thread * 3 + n))
             } else {
               create("/filler/late{n}") catch :no_space {}
             }

@@ -2,6 +2,7 @@
 
 import logfs { Problem, Volume }
 import random { Rng }
+import logfs/crashes
 import logfs/memory { Memory, page_size }
 import ./model { Item, Step, Tree }
 
@@ -49,6 +50,13 @@ pub fn recover(image: [u8], threads: Int = 1) -> Recovery {
     with Volume = logfs.mount(threads) {
       Recovery { tree: current_tree(), free_pages: logfs.free_pages() }
     }
+  }
+}
+
+// This is several times as quick as `recover`, since it visits no banks and counts no pages.
+pub fn recover_tree(image: [u8]) -> Tree {
+  with Memory = crashes.from_image(image) else panic("an image is whole pages") {
+    with Volume = logfs.mount(1) { current_tree() }
   }
 }
 

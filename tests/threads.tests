@@ -4,7 +4,7 @@ import random { Rng }
 import logfs/crashes { History }
 import logfs/memory { Memory }
 import ./model { Step, Tree }
-import ./steps { attempt, current_tree, recover }
+import ./steps { attempt, current_tree, recover, recover_tree }
 
 type Request = change(Step) | load(Text)
 type Answer = done | loaded(List<u8>) | refused(Problem)
@@ -60,9 +60,13 @@ fn Point.misses_call_by(self, threads: [List<Call>], at: Int) -> Bool {
   false
 }
 
+// The shorter a run is, the more orders are tried. So a race's crashes are shared among this many.
+const crash_stride = 4
+
 // Runs each list of requests on its own thread. Their answers, the tree that they leave and the
 // tree after a crash at any step all have to be ones that taking turns could give.
 fn check_race(setup: [Step], scripts: [List<Request>]) {
+  first_crash = each(0..crash_stride)
   with Memory, History = crashes.new(32) {
     logfs.format()
     with Volume = logfs.mount() {
@@ -72,8 +76,8 @@ fn check_race(setup: [Step], scripts: [List<Request>]) {
       threads = simulate(only: [], () => cores.map(scripts, script => script.map(call)))
 
       points = reachable(first, threads)
-      for at in 0..=History.steps() {
-        found = recover(History.image_after(at, :torn(at))).tree
+      for at in first_crash..=History.steps() by crash_stride {
+        found = recover_tree(History.image_after(at, :torn(at)))
         expect points.any(point => point.tree == found and not point.misses_call_by(threads, at))
       }
 
