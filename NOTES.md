@@ -37,7 +37,7 @@ SPEC.md is a short brief. Where it's silent, this is what was decided.
 - Overwriting needs room for the new bytes before the old ones are freed. Compaction needs room too,
   and without it is put off until the log's next change.
 - When the memory is nearly full, a call can be refused for pages that another thread has taken and
-  is about to give back.
+  is about to give back. A `remove`, or a `resize` that frees a page, waits instead.
 - Removing a file frees it at once, even if somebody has its `File`.
 - A task that's canceled while it waits for another thread fails with `:canceled`.
 - If a panic or a limit stops a task in the middle of a change, that counts as a crash. Calls then

@@ -290,3 +290,21 @@ test "the reserve is made whole, however threads race for the last pages" {
     }
   }
 }
+
+test "a removal that finds all of the reserve lent waits for a page, or for the volume's end" {
+  is_repaid = each(true, false)
+  with Memory = memory.from_image(full_image()) else panic("whole pages") {
+    with Volume = mount() {
+      lent = List.filled_by(reserved_pages, _ => borrow_page())
+      tasks.each_index(2, n => if n == 1 {
+        _ = tasks.sleep(1s)
+        if is_repaid { give_back(lent, owed: reserved_pages) } else { abandon_volume() }
+      } else if is_repaid {
+        remove(long_path(0))
+        expect Volume.free_count(reserve_shard) == reserved_pages
+      } else {
+        expect remove(long_path(0)) fails :needs_mount
+      })
+    }
+  }
+}

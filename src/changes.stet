@@ -170,12 +170,9 @@ inline fn Change.take_pages(edit self, near: Int, count: Size, is_overwrite: Boo
   @taken.reserve(max(count, 8))
   for _ in 0..count { @taken.push(0) }
   allocate(near, is_overwrite, edit @taken[start..]) catch problem {
-    may_borrow = problem == :no_space and @frees_a_page and count == 1
-    if not may_borrow or Volume.take_pages(reserve_shard, false, edit @taken[start..]) == 0 {
-      @taken.truncate(start)
-      fail problem
-    }
-
+    @taken.truncate(start)
+    if problem != :no_space or not @frees_a_page or count != 1 { fail problem }
+    @taken.push(borrow_page())
     (@frees_a_page, @owed_pages) = (false, 1)
   }
 

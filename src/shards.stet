@@ -30,6 +30,10 @@ pub port Volume {
   internal take_pages(shard: Int, is_overwrite: Bool, edit into: [Page]) -> Size
   internal give_pages(shard: Int, pages: [Page])
 
+  // These two are for the reserve, which is busy while all of its pages are lent.
+  internal try_borrow(shard: Int) -> Attempt<Page>
+  internal repay(shard: Int, pages: [Page])
+
   internal new_serial(shard: Int) -> u64
   internal install(shard: Int, link: Link, take node: Node)
 
@@ -94,6 +98,7 @@ pub locked type Shard {
   paths: KnownPaths = KnownPaths {},
   padding: [u8; 128] = [0; 128],
   pool: Pool = Pool {},
+  lent_count: Size = 0,
   next_serial: u64,
   more_padding: [u8; 128] = [0; 128],
 }
@@ -193,6 +198,19 @@ pub Shard is Volume {
   }
 
   fn give_pages(edit self, _shard: Int, pages: [Page]) { @pool.free.extend(pages) }
+
+  fn try_borrow(edit self, _shard: Int) -> Attempt<Page> {
+    if @is_abandoned { return :refused(:needs_mount) }
+    page = @pool.free.pop() else return if @lent_count > 0 { :busy } else { :refused(:no_space) }
+    @lent_count += 1
+    :done(page)
+  }
+
+  fn repay(edit self, _shard: Int, pages: [Page]) uses tasks {
+    @pool.free.extend(pages)
+    @lent_count -= pages.size
+    @released.wake_all()
+  }
 
   fn new_serial(edit self, _shard: Int) -> u64 { replace(edit @next_serial, @next_serial +% 1) }
 

@@ -20,6 +20,12 @@ fn hold_shortage() -> Holding fails Problem {
   Holding { link: shortage_link }
 }
 
+// Takes a page of the reserve. If other changes have them all, it waits for one to be repaid. A
+// borrower waits for nothing after this, so that won't be long.
+fn borrow_page() -> Page fails Problem {
+  wait_for(shortage_link, () => Volume.try_borrow(reserve_shard))
+}
+
 fn free_counts() -> List<Size> {
   List.filled_by(shard_count, shard => Volume.free_count(shard))
 }
@@ -101,7 +107,7 @@ fn gather(first: Int, done: Size, edit into: [Page]) -> Bool {
 
 // Returns the first `owed` pages to the reserve, and the rest to the shards that first had them.
 fn give_back(pages: [Page], owed: Size = 0) {
-  if owed > 0 { Volume.give_pages(reserve_shard, pages[..owed]) }
+  if owed > 0 { Volume.repay(reserve_shard, pages[..owed]) }
   var sorted = copy pages[owed..]
   sorted.sort_by_int(page => page % shard_count)
   for run in sorted.chunks_by(page => page % shard_count) {

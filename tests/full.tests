@@ -1,5 +1,7 @@
+import cores
 import logfs { Volume }
 import random
+import sim
 import logfs/memory { Memory, page_size }
 import ./model { Tree }
 import ./steps { attempt, current_tree, random_step, recover }
@@ -61,6 +63,60 @@ test "a step that finds no room changes nothing, and costs no space" (seed: u32)
         expect current_tree() == tree and found.tree == tree
         expect found.free_pages == logfs.free_pages()
       }
+    }
+  }
+}
+
+// Its flushes are slow, so that many changes are under way at once.
+type Slow {}
+
+Slow is Memory {
+  forward page_count, load, store
+
+  fn flush(self, page: Int, at: Int, size: Int) {
+    Sim.delay(1000)
+    Memory.flush(page, at, size)
+  }
+}
+
+// One more than the reserve has pages.
+const remover_count = 9
+
+// Each directory's log exactly fills its home page, so each removal needs a page of the reserve.
+fn image_with_full_directories() -> List<u8> {
+  with Memory = memory.new(2 * remover_count + 11) {
+    logfs.format()
+    with Volume = logfs.mount() {
+      logfs.make_directory("/filler")
+      for d in 0..remover_count {
+        logfs.make_directory("/{d}")
+        logfs.create("/{d}/{long_name(0)}")
+        for n in 0..7 {
+          logfs.rename("/{d}/{long_name(n)}", "/{d}/{long_name(n + 1)}")
+        }
+      }
+
+      fill_up()
+    }
+
+    memory.image()
+  }
+}
+
+test "a file can be removed while more threads are removing than the reserve has pages" {
+  image = sim.cached("full directories", () => image_with_full_directories() catch problem {
+    panic("{problem}")
+  })
+
+  with Memory = memory.from_image(image) else panic("an image is whole pages") {
+    with Volume = logfs.mount() {
+      with Memory = Slow {} {
+        paths = List.filled_by(remover_count, d => "/{d}/{long_name(7)}")
+        simulate(only: [], () => cores.each(remover_count, d => logfs.remove(paths[d])))
+      }
+
+      expect logfs.free_pages() == remover_count
+      expect recover(memory.image()).free_pages == remover_count
     }
   }
 }
