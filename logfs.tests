@@ -3,7 +3,8 @@ import random
 import sim
 import ./crashes { History }
 import ./tests/model { Tree }
-import ./tests/steps { attempt, current_tree, random_step, recover }
+import ./tests/steps { attempt, current_tree, random_file_step, random_step, recover }
+import ./tests/survey { survey }
 
 test "only formatted memory can be mounted" {
   with Memory = memory.new(each(0, 1, 20)) { expect mount() fails :not_formatted }
@@ -60,6 +61,45 @@ test "one shard can take every page but the reserve, and none twice" (counts: Li
       expect Volume.take_pages(reserve_shard, false, edit reserve) == reserved_pages
       taken.extend(reserve[..reserved_pages])
       expect taken == Set.of(List.filled_by(298, n => Page(n + 2)))
+    }
+  }
+}
+
+// Each page has to be free or in one node, and the nodes' pages have to be those of their logs.
+fn check_owners(shards: [Shard]) {
+  var used: List<Page> = [0], free = List<Page>()
+  for n, shard in shards {
+    free.extend(shard.pool.free + shard.pool.borrowed)
+    for place, slot in shard.slots {
+      if slot.node is :file(_) | :directory(_) { used.push(Page(place * shard_count + n)) }
+      slot.node.add_pages(edit used)
+    }
+  }
+
+  expect used.map(page => Int(page)).sorted() == survey().pages.sorted()
+  expect (used + free).sorted() == List.filled_by(Memory.page_count(0), n => Page(n))
+  expect shards[reserve_shard].pool.free.size == reserved_pages
+}
+
+// The smaller memory is often full, so changes there fail partway, or use the reserve.
+test "every page has exactly one owner, after each change and each mount" (seed: u32) {
+  var rng = random.new(seed), tree = Tree {}
+  with Memory = memory.new(if seed % 2 == 0 { 24 } else { 300 }) {
+    format()
+    for _ in 0..3 {
+      var shards = mount()
+      check_owners(shards)
+      for n in 0..50 {
+        step = if n % 2 == 0 {
+          random_step(edit rng, tree)
+        } else {
+          random_file_step(edit rng, "/a")
+        }
+
+        problem = with Volume = edit shards { attempt(step) }
+        if problem != :no_space { expect problem == tree.attempt(step) }
+        check_owners(shards)
+      }
     }
   }
 }
