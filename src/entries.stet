@@ -59,7 +59,11 @@ fn is_in_one_block(offset: Size, length: Size) -> Bool {
 }
 
 // The bytes that an entry takes in a log, if its name or data is this long.
-pub fn stored_size(payload_size: Size) -> Int { header_size + payload_size.round_up(header_size) }
+pub fn stored_size(payload_size: Size) -> Int {
+  claim result % 16 == 0 and 16 + payload_size <= result < 32 + payload_size
+
+  header_size + payload_size.round_up(header_size)
+}
 
 pub fn Entry.size(self) -> Int { stored_size(@payload().size) }
 
@@ -71,8 +75,47 @@ fn Entry.payload(self) -> [u8] {
   }
 }
 
+// The header that an entry is stored with.
+pub spec fn Entry.header(self) -> Header {
+  match self {
+    :link(name, link) => Header {
+      tag: tag_of(link.kind),
+      length: u16.wrap(name.size),
+      page: link.home,
+      number: link.serial,
+    }
+    :unlink(name) => Header { tag: unlink_tag, length: u16.wrap(name.size), page: 0, number: 0 }
+    :block(offset, page, length) => Header { tag: block_tag, length, page, number: u64(offset) }
+    :patch(offset, bytes) => Header {
+      tag: patch_tag,
+      length: u16.wrap(bytes.size),
+      page: 0,
+      number: u64(offset),
+    }
+    :resize(size) => Header { tag: resize_tag, length: 0, page: 0, number: u64(size) }
+  }
+}
+
+pub spec fn has_header(bytes: [u8], at: Int, header: Header) -> Bool {
+  0 <= at <= bytes.size - header_size
+    and bytes[at] == header.tag
+    and bytes.load_le16(at + 2) == header.length
+    and bytes.load_le32(at + 4) == header.page
+    and bytes.load_le64(at + 8) == header.number
+}
+
+// Whether `entry` is stored in `bytes`, from `at` on.
+pub spec fn has_entry(bytes: [u8], at: Int, entry: Entry) -> Bool {
+  has_header(bytes, at, entry.header())
+    and at + entry.size() <= bytes.size
+    and bytes[at + header_size..at + header_size + entry.payload().size] == entry.payload()
+    and if entry is :link(_, link) { bytes[at + 1] == link.renames }
+}
+
 pub inline fn Entry.encode(self, edit out: List<u8>) {
   require @is_valid()
+  claim out.size == old out.size + @size() and out.starts_with(old out)
+  claim has_entry(out, old out.size, self)
 
   match self {
     :link(name, link) => encode_link(name, link, edit out)
@@ -91,6 +134,12 @@ inline fn encode_parts(
   payload: [u8],
   edit out: List<u8>,
 ) {
+  spec at = old out.size
+  claim out.size == at + stored_size(payload.size) and out.starts_with(old out)
+  claim out.load_le16(at) == tags and out.load_le16(at + 2) == length
+  claim out.load_le32(at + 4) == page and out.load_le64(at + 8) == number
+  claim out[at + header_size..at + header_size + payload.size] == payload
+
   size = out.size + stored_size(payload.size)
   out.put_le64(u64(tags) | (u64(u16(length)) << 16) | (u64(page) << 32))
   out.put_le64(number)
@@ -103,6 +152,11 @@ inline fn encode_parts(
 // The next few are for a directory's entries that are known to be sound, and begin `stored`.
 
 pub fn encode_link(name: [u8], link: Link, edit stored: List<u8>) {
+  claim stored.size == old stored.size + stored_size(name.size) and stored.starts_with(old stored)
+  claim is_link(stored[old stored.size..])
+  claim stored_name(stored[old stored.size..]) == name
+  claim stored_link(stored[old stored.size..]) == link
+
   tags = u16(tag_of(link.kind)) | (u16(link.renames) << 8)
   encode_parts(tags, name.size, link.home, link.serial, name, edit stored)
 }
@@ -139,10 +193,24 @@ pub fn Header.is_block(self) -> Bool { @tag == block_tag }
 
 pub fn Header.is_patch(self) -> Bool { @tag == patch_tag }
 
+// The shortcuts for a directory's entries agree with `decode`, on any entry that it accepts.
+pub proof fn sound_names_need_no_decoding(stored: [u8]) {
+  claim if decode(stored) is some(:link(name, link)) {
+    is_link(stored) and stored_name(stored) == name.bytes and stored_link(stored) == link
+  }
+
+  claim if decode(stored) is some(:unlink(name)) {
+    not is_link(stored) and stored_name(stored) == name.bytes
+  }
+}
+
 // Reads the entry that `bytes` begin with, or returns none if they're damaged.
 pub fn decode(bytes: [u8]) -> Entry? {
   claim never panics
   claim if result is some(entry) { entry.is_valid() and entry.size() <= bytes.size }
+  claim every entry: Entry {
+    if entry.is_valid() and has_entry(bytes, 0, entry) { result == entry }
+  }
 
   Header { tag, length, page, number } = try decode_header(bytes)
   payload = bytes.slice(header_size, header_size + Int(length))
