@@ -33,8 +33,8 @@ pub type Entry =
 const file_tag = 1
 const directory_tag = 2
 const unlink_tag = 3
-const block_tag = 4
-const patch_tag = 5
+pub const block_tag = 4
+pub const patch_tag = 5
 const resize_tag = 6
 
 pub fn is_name(name: Str) -> Bool { is_name_without_slash(name) and not name.has('/') }

@@ -72,6 +72,15 @@ pub fn Position.span(self) -> Span? {
   Span { start: u16(start), end: @at }
 }
 
+// A marker names the span that it was made from.
+pub proof fn marker_reads_back(home: Page, span: Span) {
+  require first_entry_at <= span.start <= span.end <= page_size
+  require span.start % header_size == 0, span.end % header_size == 0
+
+  claim Position.of_word(Position.of_span(home, span).word()).page == home
+  claim Position.of_word(Position.of_span(home, span).word()).span() == span
+}
+
 // This is the commit.
 pub fn set_marker(home: Page, end: Position) { persist_word(home, 0, end.word()) }
 

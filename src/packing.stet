@@ -6,13 +6,46 @@
 
 import ../memory { Memory, line_size, page_size }
 import ./blocks { each_part }
-import ./entries { Entry, Page, header_size, stored_size }
+import ./entries { Entry, Header, Page, has_header, header_size, stored_size }
 import ./logs { Span, first_entry_at }
 
 pub const max_pages = 6
 
 // The bytes are in the first `page_count` pages, and any that are left are in the log.
 pub data Packed { size: u16, log_start: u16, page_count: u8, pages: [Page; max_pages] }
+
+// Every block but the last is full and has a page, and the log lies inside the home page.
+pub spec fn Packed.is_sound(self) -> Bool {
+  @page_count <= max_pages
+    and @size / page_size <= @page_count <= (@size + page_size - 1) / page_size
+    and first_entry_at <= @log_start
+    and @log_start % header_size == 0
+    and @log_end() <= page_size
+}
+
+// Where the log ends, worked out from the entries that it has.
+pub spec fn Packed.log_end(self) -> Int {
+  in_log = @size - @page_count * page_size
+  @log_start + 16 * @page_count + if in_log > 0 { 16 + (in_log + 15) / 16 * 16 } else { 0 }
+}
+
+// The header of the log's entry for block `n`.
+spec fn Packed.header(self, n: Int) -> Header {
+  length = u16.wrap(min(@size - n * page_size, page_size))
+  number = u64.wrap(n * page_size)
+  if 0 <= n < min(@page_count, max_pages) {
+    Header { tag: entries.block_tag, length, page: @pages[n], number }
+  } else {
+    Header { tag: entries.patch_tag, length, page: 0, number }
+  }
+}
+
+// Whether the log has an entry for each block in order, from `at` on in `bytes`.
+pub spec fn Packed.has_headers(self, bytes: [u8], at: Int) -> Bool {
+  every n in 0..(@size + page_size - 1) / page_size {
+    has_header(bytes, at + n * header_size, @header(n))
+  }
+}
 
 // The log of a packed file that has none of its bytes there is never longer than this.
 const max_short_log = max_pages * header_size
@@ -22,11 +55,14 @@ const max_short_log = max_pages * header_size
 pub fn plan(size: Size, used: Span) -> Packed? {
   claim if result is some(packed) {
     packed.size == size
-      and first_entry_at <= packed.span().start
-      and packed.span().end <= page_size
-      and (used.start >= used.end
-        or packed.span().end <= used.start
-        or packed.span().start >= used.end)
+      and packed.is_sound()
+      and packed.pages == [0; max_pages]
+      and (used.start >= used.end or packed.log_end() <= used.start or packed.log_start >= used.end)
+  }
+
+  // A file of up to six pages is always packed if it's new, or if the old log left room.
+  claim if size <= 6 * page_size and (used.start >= used.end or leaves_room(used)) {
+    result is not none
   }
 
   if place(size, size / page_size, used) is some(packed) and leaves_room(packed.span()) {
@@ -69,6 +105,8 @@ fn log_size_for(size: Size, page_count: Size) -> Int {
 
 // The part of the home page that the log takes.
 pub fn Packed.span(self) -> Span {
+  claim result.start == @log_start and result.end == @log_end()
+
   Span { start: @log_start, end: u16(@log_start + log_size_for(@size, @page_count)) }
 }
 
@@ -90,8 +128,23 @@ pub inline fn Packed.each_block(self, visit: fn(Size, Page, u16)) {
 // Adds the file's whole log to `out`.
 pub fn Packed.encode(self, contents: [u8], edit out: List<u8>) {
   require contents.size == @size
+  proved require @is_sound()
+  spec at = old out.size
+  claim out.starts_with(old out) and out.size - at == @log_end() - @log_start
+  claim @has_headers(out, at)
+  claim every n in @paged_size()..@size {
+    out[at + @rest_at() - @log_start + n - @paged_size()] == contents[n]
+  }
 
-  @each_block((offset, page, length) => Entry.block(offset, page, length).encode(edit out))
+  spec var done = 0
+  @each_block((offset, page, length) => {
+    invariant out.starts_with(old out) and out.size == at + done * header_size
+    invariant every n in 0..done { has_header(out, at + n * header_size, @header(n)) }
+
+    Entry.block(offset, page, length).encode(edit out)
+    spec done += 1
+  })
+
   if @paged_size() < @size {
     Entry.patch(@paged_size(), contents[@paged_size()..]).encode(edit out)
   }
@@ -100,11 +153,39 @@ pub fn Packed.encode(self, contents: [u8], edit out: List<u8>) {
 // As much of a log as `decode` needs.
 pub const head_size = (max_pages + 1) * header_size
 
+// Whether `head` begins this file's log, which takes `span`.
+pub spec fn Packed.is_written_at(self, span: Span, head: [u8]) -> Bool {
+  @is_sound()
+    and span.start == @log_start
+    and span.end == @log_end()
+    and @has_headers(head, 0)
+    and every n in @page_count..max_pages { @pages[n] == 0 }
+}
+
 // Reads a log that takes `span` of its home page, and begins with `head`. Returns none unless it's
 // a sound log of a packed file.
 pub fn decode(span: Span, head: [u8]) -> Packed? {
+  claim every written: Packed {
+    if written.is_written_at(span, head) { result == written }
+  }
+
+  claim if result is some(packed) {
+    packed.log_start == span.start and packed.log_end() == span.end
+  }
+
   var packed = Packed { size: 0, log_start: span.start, page_count: 0, pages: [0; max_pages] }
   while packed.span().end < span.end {
+    invariant packed.log_start == span.start
+    invariant every n in packed.page_count..max_pages { packed.pages[n] == 0 }
+    invariant every written: Packed {
+      if written.is_written_at(span, head) {
+        packed.page_count <= written.page_count
+          and (every n in 0..packed.page_count { packed.pages[n] == written.pages[n] })
+          and (packed.size == min(packed.page_count * page_size, written.size)
+            or (packed.size == written.size and packed.page_count == written.page_count))
+      }
+    }
+
     at = Int(packed.page_count) * header_size
     if packed.size != Int(packed.page_count) * page_size { return none }
     header = try entries.decode_header(try head.slice(at, at + header_size))
