@@ -75,6 +75,11 @@ pub fn save(path: Str, contents: [u8]) fails Problem uses Memory, Volume, tasks 
 
 fn Change.replace_contents(edit self, home: Page, take file: FileNode, contents: [u8])
     fails Problem {
+  // The new log is never written over the one that it replaces.
+  claim before Draft.in_home(page, span, _) {
+    page == home and every at in span.start..span.end { not file.has_log_at(at) }
+  }
+
   if packing.plan(contents.size, file.home_span()) is some(planned) {
     packed = @fill_pages(home, planned, contents)
     var bytes = List<u8>()

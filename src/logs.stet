@@ -59,6 +59,8 @@ pub fn Position.of_word(word: u64) -> Position {
 // The part of a page that a log's entries take.
 pub data Span { start: u16, end: u16 }
 
+pub spec fn Span.has(self, at: Int) -> Bool { @start <= at < @end }
+
 pub const empty_span = Span { start: first_entry_at, end: first_entry_at }
 
 pub fn Position.of_span(page: Page, span: Span) -> Position {
@@ -97,10 +99,15 @@ pub type Log {
   pub readonly pages: List<Page> = [],
   pub readonly entry_bytes: Int = 0,
 }
+  claim @home_span.end - @home_span.start <= @entry_bytes and @home_span.start <= @home_span.end
+  claim if @end.page == @home { @end.at == @home_span.end }
 
 pub fn Log.empty(home: Page) -> Log { Log.in_home(home, empty_span) }
 
 pub fn Log.in_home(home: Page, span: Span) -> Log {
+  require span.start <= span.end
+  claim result.home == home and result.home_span == span and result.pages.is_empty()
+
   Log {
     home,
     end: Position.of_span(home, span),
@@ -109,8 +116,32 @@ pub fn Log.in_home(home: Page, span: Span) -> Log {
   }
 }
 
+// A run begins a page or goes on from the log's end. The first may lie anywhere in the home page.
+fn Log.is_continued_by(self, run: Run) -> Bool {
+  if run.at == 0 {
+    return run.page != @home and run.bytes.size >= first_entry_at
+  }
+
+  run.page == @end.page and run.at >= first_entry_at and (run.at == @end.at or @entry_bytes == 0)
+}
+
 // Takes note of a run that has been committed.
 pub fn Log.extend(edit self, run: Run) {
+  require @is_continued_by(run)
+
+  // However many pages the log goes on to, all that it has in its home page stays in the span.
+  claim every at: Int {
+    if (old @home_span).has(at) { @home_span.has(at) }
+  }
+
+  claim if run.page == @home {
+    every at in run.at..run.at + run.bytes.size { @home_span.has(at) }
+  }
+
+  claim @home == old @home
+  claim @end.page == run.page and @end.at == run.at + run.bytes.size
+  claim @pages == if run.at == 0 { old @pages + [run.page] } else { old @pages }
+
   end = u16(run.at + run.bytes.size)
   if run.at == 0 {
     @pages.push(run.page)

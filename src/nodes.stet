@@ -25,8 +25,18 @@ pub fn FileNode.size(self) -> Size {
   }
 }
 
+// Whether this byte of the home page is part of the log.
+pub spec fn FileNode.has_log_at(self, at: Int) -> Bool {
+  match self {
+    :packed(packed) => packed.log_start <= at < packed.log_end()
+    :indexed(file) => file.log.home_span.has(at)
+  }
+}
+
 // The part of the home page that the log uses.
 pub fn FileNode.home_span(self) -> Span {
+  claim every at: Int { result.has(at) == @has_log_at(at) }
+
   match self {
     :packed(packed) => packed.span()
     :indexed(file) => file.log.home_span
