@@ -21,7 +21,13 @@ pub type FileIndex {
   block_log_bytes: Int = 0,            // The total of the blocks' `log_bytes`.
 }
 
-pub fn FileIndex.new() -> FileIndex { FileIndex {} }
+pub fn FileIndex.new() -> FileIndex {
+  claim every page: Int {
+    every at: Int { not result.ends_by(page, at) }
+  }
+
+  FileIndex {}
+}
 
 // The first `length` bytes of `page` and then zeros, with the patches laid over them, oldest first.
 // If `length` is 0, there's no page.
@@ -193,7 +199,16 @@ pub type Placement =
   | after_end_of(Page)  // They continue the block's page, whose rest is unused.
   | new_page(Int)       // This many bytes of the block, old and new, go in another page.
 
+// Whether `page` is a block's, and that only uses the bytes before `at`.
+pub spec fn FileIndex.ends_by(self, page: Int, at: Int) -> Bool {
+  any offset: Size {
+    @block(offset) is some(block) and block.page == page and 0 < block.length <= at
+  }
+}
+
 pub fn FileIndex.placement(self, offset: Size, start: Int, end: Int) -> Placement {
+  claim if result is :after_end_of(page) { @ends_by(page, start) }
+
   if @block(offset) is some(block) { return block.placement(start, end) }
 
   // A file that's growing into another block will probably go on, and later appends can then

@@ -117,6 +117,24 @@ type Change {
 inline fn transact<R: Owned>(prepare: fn(edit Change) -> R fails Problem) -> R fails Problem {
   claim never uses Memory.store except [persist]
 
+  // Each of these has claims that say where it stores.
+  claim never uses persist except [
+    Change.write,
+    Change.fill_pages,
+    Change.start_file,
+    start_log,
+    Change.make_safe,
+  ]
+
+  // And each of these has one that says where its drafts lie.
+  claim never uses Change.submit except [
+    Change.append,
+    Change.move,
+    Change.write_to,
+    Change.replace_contents,
+    Change.rewrite,
+  ]
+
   under_way = UnderWay {}
   var change = Change {}
   result = prepare(edit change) catch problem {
@@ -166,6 +184,10 @@ fn Change.hold_directory_soon(edit self, link: Link, name: Str) -> View? fails P
 // Adds `count` pages to the end of `taken`, and returns where they start there.
 inline fn Change.take_pages(edit self, near: Int, count: Size, is_overwrite: Bool = false) -> Size
     fails Problem {
+  claim @taken.starts_with(old @taken)
+  claim if succeeds { result == old @taken.size and @taken.size == result + count }
+  claim if fails { @taken == old @taken }
+
   start = @taken.size
   @taken.reserve(max(count, 8))
   for _ in 0..count { @taken.push(0) }
@@ -185,12 +207,21 @@ inline fn Change.take_page(edit self, near: Int) -> Page fails Problem {
 }
 
 inline fn Change.add(edit self, edit draft: Draft, entry: Entry) fails Problem {
+  claim @taken.starts_with(old @taken) and draft.home == old draft.home
+  claim every end: Position {
+    if succeeds and (old draft).lies_after(end, old @taken) { draft.lies_after(end, @taken) }
+  }
+
   near = Int(draft.home) + draft.chain_size / run_size
   draft.add(entry, () => @take_page(near))
 }
 
 // Plans to add an entry to the log of a node that's held.
 inline fn Change.append(edit self, tail: Tail, entry: Entry) fails Problem {
+  claim before Change.submit(change, draft) {
+    draft.home == tail.home and draft.lies_after(tail.end, change.taken)
+  }
+
   var draft = tail.draft()
   @add(edit draft, entry)
   @submit(draft)
@@ -244,6 +275,13 @@ fn Change.commit(edit self) -> [Link?; 2] {
 }
 
 fn Change.make_safe(self) {
+  // It stores the drafts' runs, their logs' markers and the journal, and nothing else.
+  claim before persist(page, at, bytes) {
+    journal.is_in_journal(page, at, bytes.size) or any draft in @drafts[..@draft_count] {
+      draft.has_run(page, at, bytes) or (page == draft.home and at == 0 and bytes.size == 8)
+    }
+  }
+
   // Nothing is committed until the entries for every log are safe.
   claim before logs.set_marker(_, _) {
     every draft in @drafts[..@draft_count] { Draft.stage(draft) returned _ }

@@ -31,6 +31,11 @@ fn Change.hold_either(edit self, link: Link) -> Frozen<IndexedFile>? fails Probl
 }
 
 fn Change.rewrite(edit self, link: Link, file: Frozen<IndexedFile>?) fails Problem {
+  // The old log is left as it is until the marker moves.
+  claim before Change.submit(change, draft) {
+    draft.home == link.home and draft.lies_in(change.taken)
+  }
+
   names = if file is none { Volume.live_entries(shard_of(link), link.home) } else { [] }
   live_bytes = file?.index.log_bytes() else names.size
 

@@ -4,7 +4,7 @@ part of logfs
 
 // Makes an empty directory. Its parent has to exist.
 pub fn make_directory(path: Str) fails Problem uses Memory, Volume, tasks {
-  _ = create_node(path, :directory, (change, link) => change.start_log(link, (_, _) => {}))
+  _ = create_node(path, :directory, (_, link) => start_log(link, Log.empty(link.home).draft()))
 }
 
 // Removes a file or an empty directory. This works even when the memory is full.
@@ -66,11 +66,12 @@ inline fn create_node(
   })
 }
 
-// Writes the log of a new node, whose first entries `fill` may add.
-fn Change.start_log(edit self, link: Link, fill: fn(edit Change, edit Draft) fails Problem) -> Node
-    fails Problem {
-  var draft = Log.empty(link.home).draft()
-  fill(edit self, edit draft)
+// Writes the whole log of a new node.
+fn start_log(link: Link, draft: Draft) -> Node {
+  claim every persist(page, at, bytes) returned _ {
+    page == link.home or draft.has_run(page, at, bytes)
+  }
+
   draft.stage()
   logs.set_marker(link.home, draft.end)
   nodes.from_draft(link, draft)

@@ -15,6 +15,8 @@ pub fn create(path: Str, contents: [u8] = []) -> ignorable File fails Problem
 }
 
 fn Change.start_file(edit self, link: Link, contents: [u8]) -> Node fails Problem {
+  claim every persist(page, _, _) returned _ { page == link.home or @taken.has(page) }
+
   planned = packing.plan(contents.size, logs.empty_span) else return @start_large(link, contents)
 
   // Nothing leads here yet, so the marker can be stored together with the entries.
@@ -29,12 +31,19 @@ fn Change.start_file(edit self, link: Link, contents: [u8]) -> Node fails Proble
 }
 
 fn Change.start_large(edit self, link: Link, contents: [u8]) -> Node fails Problem {
-  @start_log(link, (change, draft) => change.write(edit draft, FileIndex(), 0, contents))
+  claim every persist(page, _, _) returned _ { page == link.home or @taken.has(page) }
+
+  var draft = Log.empty(link.home).draft()
+  @write(edit draft, FileIndex(), 0, contents)
+  start_log(link, draft)
 }
 
 // Takes the pages that a packed file needs, and stores its blocks there.
 fn Change.fill_pages(edit self, home: Page, planned: Packed, contents: [u8]) -> Packed
     fails Problem {
+  claim every persist(page, _, _) returned _ { @taken[old @taken.size..].has(page) }
+  claim @taken.starts_with(old @taken)
+
   var packed = planned
   if packed.page_count == 0 { return packed }
   start = @take_pages(home, planned.page_count)
@@ -75,9 +84,16 @@ pub fn save(path: Str, contents: [u8]) fails Problem uses Memory, Volume, tasks 
 
 fn Change.replace_contents(edit self, home: Page, take file: FileNode, contents: [u8])
     fails Problem {
-  // The new log is never written over the one that it replaces.
+  claim every persist(page, _, _) returned _ { @taken.has(page) }
+
+  // The new entries are never written over the old log. They lie beside it, or go on from its end.
   claim before Draft.in_home(page, span, _) {
     page == home and every at in span.start..span.end { not file.has_log_at(at) }
+  }
+
+  claim before Change.submit(change, draft) {
+    (any Draft.in_home(_, _, _) returned made { identical(draft, made) })
+      or draft.lies_after(file.log_end(home), change.taken)
   }
 
   if packing.plan(contents.size, file.home_span()) is some(planned) {
@@ -169,6 +185,11 @@ pub fn File.resize(self, size: Size) fails Problem uses Memory, Volume, tasks {
 }
 
 fn Change.write_to(edit self, file: IndexedFile, offset: Size, bytes: [u8]) fails Problem {
+  claim every persist(page, at, _) returned _ { @taken.has(page) or file.index.ends_by(page, at) }
+  claim before Change.submit(change, draft) {
+    draft.home == file.log.home and draft.lies_after(file.log.end, change.taken)
+  }
+
   if bytes.is_empty() { return }
   var draft = file.log.draft()
   @write(edit draft, file.index, offset, bytes)
@@ -179,6 +200,12 @@ fn Change.write_to(edit self, file: IndexedFile, offset: Size, bytes: [u8]) fail
 // them.
 fn Change.write(edit self, edit draft: Draft, index: FileIndex, offset: Size, bytes: [u8])
     fails Problem {
+  claim every persist(page, at, _) returned _ { @taken.has(page) or index.ends_by(page, at) }
+  claim @taken.starts_with(old @taken) and draft.home == old draft.home
+  claim every end: Position {
+    if succeeds and (old draft).lies_after(end, old @taken) { draft.lies_after(end, @taken) }
+  }
+
   if bytes.size > max_file_size - offset { fail :too_large }
 
   // Taking the pages together means that a write that's too large for the memory fails at once.

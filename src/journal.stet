@@ -14,6 +14,10 @@ const set_at = line_size
 const moves_at = set_at + word_size
 const move_size = 2 * word_size
 
+pub spec fn is_in_journal(page: Int, at: Int, size: Int) -> Bool {
+  page == 0 and 64 <= at and at + size <= 128
+}
+
 // A log, and its new end. The entries up to there have to be safe already.
 pub data Move { home: Page, end: Position }
 

@@ -15,6 +15,7 @@ pub const first_entry_at = 16
 
 // Stores bytes and waits until they're safe. All of the file system's writes go through here.
 pub fn persist(page: Page, at: Int, bytes: [u8]) {
+  claim Memory.store(page, at, bytes) returned _ and Memory.store.calls.size == 1
   claim after Memory.store(stored_page, stored_at, stored) returned _ {
     Memory.flush(stored_page, stored_at, stored.size) returned _
   }
@@ -167,8 +168,27 @@ pub type Draft {
   room: Int,  // What's left of the last page.
 }
 
+// Whether each run goes on from `end`, or begins one of the `fresh` pages. The draft then disturbs
+// nothing that a log ending at `end` has committed. Its own end is that of its last run.
+pub spec fn Draft.lies_after(self, end: Position, fresh: [Page]) -> Bool {
+  (every run in @earlier { run.lies_after(end, fresh) })
+    and @last.lies_after(end, fresh)
+    and @end.page == @last.page
+    and @end.at == @last.at + @last.bytes.size
+}
+
+// Whether all that the draft would store is in the `fresh` pages.
+pub spec fn Draft.lies_in(self, fresh: [Page]) -> Bool {
+  (every run in @earlier { fresh.has(run.page) })
+    and (fresh.has(@last.page) or (@last.bytes.is_empty() and @room == 0))
+}
+
+spec fn Run.lies_after(self, end: Position, fresh: [Page]) -> Bool {
+  (@page == end.page and @at == end.at) or (@at == 0 and fresh.has(@page))
+}
+
 // What it takes to add to a log.
-pub type Tail { pub readonly home: Page, end: Position, chain_size: Int }
+pub type Tail { pub readonly home: Page, pub readonly end: Position, chain_size: Int }
 
 pub fn Log.tail(self) -> Tail { Tail { home: @home, end: @end, chain_size: @pages.size } }
 
@@ -190,6 +210,8 @@ pub fn Draft.replacing(home: Page) -> Draft { Draft { ..Log.empty(home).draft(),
 // A draft of a whole new log that's `bytes` in `span` of the home page.
 pub fn Draft.in_home(home: Page, span: Span, take bytes: List<u8>) -> Draft {
   require bytes.size == span.end - span.start
+  claim result.home == home and result.end == Position.of_span(home, span)
+  claim result.earlier.is_empty() and result.last == Run { page: home, at: span.start, bytes }
 
   var draft = Log.in_home(home, span).draft()
   draft.last = Run { page: home, at: span.start, bytes }
@@ -239,8 +261,14 @@ fn Draft.begin_page(edit self, page: Page) {
   @room = page_size - first_entry_at
 }
 
+pub spec fn Draft.has_run(self, page: Int, at: Int, bytes: [u8]) -> Bool {
+  (any run in @earlier { run.page == page and run.at == at and run.bytes == bytes })
+    or (@last.page == page and @last.at == at and @last.bytes == bytes)
+}
+
 // Makes the entries safe. They still don't count until the marker is moved to `end`.
 pub fn Draft.stage(self) {
+  claim every persist(page, at, bytes) returned _ { @has_run(page, at, bytes) }
   claim every run in @earlier { persist(run.page, run.at, run.bytes) returned _ }
   claim @last.bytes.is_empty() or persist(@last.page, @last.at, @last.bytes) returned _
 

@@ -4,7 +4,7 @@
 import ../memory { page_size }
 import ./blocks { FileIndex, Patch }
 import ./entries { Entry, Link, Page }
-import ./logs { Draft, Log, Run, Span, first_entry_at }
+import ./logs { Draft, Log, Position, Run, Span, first_entry_at }
 import ./names { DirectoryNames, Names }
 import ./packing { Packed }
 
@@ -30,6 +30,13 @@ pub spec fn FileNode.has_log_at(self, at: Int) -> Bool {
   match self {
     :packed(packed) => packed.log_start <= at < packed.log_end()
     :indexed(file) => file.log.home_span.has(at)
+  }
+}
+
+pub spec fn FileNode.log_end(self, home: Page) -> Position {
+  match self {
+    :packed(packed) => Position.of_span(home, packed.span())
+    :indexed(file) => file.log.end
   }
 }
 

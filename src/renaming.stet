@@ -56,6 +56,12 @@ fn rename_holding_tree(from: Split, to: Split) fails Problem {
 
 // Plans to move a name between two held directories, which may be the same.
 fn Change.move(edit self, source: View, from_name: Str, target: View, to_name: Str) fails Problem {
+  claim before Change.submit(change, draft) {
+    any tail in [source.tail, target.tail] {
+      draft.home == tail.home and draft.lies_after(tail.end, change.taken)
+    }
+  }
+
   moved = source.found else fail :missing
   if target.found is some(replaced) {
     if replaced == moved { return }
