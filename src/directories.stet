@@ -4,6 +4,13 @@ part of logfs
 
 // Makes an empty directory. Its parent has to exist.
 pub fn make_directory(path: Str) fails Problem uses Memory, Volume, tasks {
+  // The parent only commits the name of a directory whose own log is safe.
+  claim before Change.make_safe(_) {
+    any Change.append(_, _, entry) returned _ {
+      entry is :link(_, link) and start_log(link, _) returned _
+    }
+  }
+
   _ = create_node(path, :directory, (_, link) => start_log(link, Log.empty(link.home).draft()))
 }
 
@@ -71,6 +78,8 @@ fn start_log(link: Link, draft: Draft) -> Node {
   claim every persist(page, at, bytes) returned _ {
     page == link.home or draft.has_run(page, at, bytes)
   }
+
+  claim Draft.stage(draft) returned _ and logs.set_marker(link.home, draft.end) returned _
 
   draft.stage()
   logs.set_marker(link.home, draft.end)

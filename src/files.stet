@@ -11,11 +11,38 @@ pub File is Equal
 // Makes a file, which appears with all of its contents or not at all.
 pub fn create(path: Str, contents: [u8] = []) -> ignorable File fails Problem
     uses Memory, Volume, tasks {
+  // The directory only commits the name of a file whose own log and pages are safe.
+  claim before Change.make_safe(_) {
+    any Change.append(_, _, entry) returned _ {
+      entry is :link(_, link) and Change.start_file(_, link, contents) returned _
+    }
+  }
+
   File { link: create_node(path, :file, (change, link) => change.start_file(link, contents)) }
+}
+
+// Whether `bytes` are the start of a new packed file's home page: its marker, and then its log.
+spec fn is_new_home(bytes: [u8], home: Page, packed: Packed, contents: [u8]) -> Bool {
+  bytes.size == packed.log_end()
+    and bytes.size >= logs.first_entry_at
+    and bytes.load_le64(0) == Position.of_span(home, packed.span()).word()
+    and packed.has_log(bytes, packed.log_start, contents)
 }
 
 fn Change.start_file(edit self, link: Link, contents: [u8]) -> Node fails Problem {
   claim every persist(page, _, _) returned _ { page == link.home or @taken.has(page) }
+
+  claim if succeeds {
+    Change.start_large(_, link, contents) returned _
+      or any Change.fill_pages(_, _, _, filled) returned packed {
+        filled == contents
+          and result is :file(:packed(made))
+          and made == packed
+          and any persist(page, at, bytes) returned _ {
+            page == link.home and at == 0 and is_new_home(bytes, link.home, packed, contents)
+          }
+      }
+  }
 
   planned = packing.plan(contents.size, logs.empty_span) else return @start_large(link, contents)
 
@@ -32,6 +59,11 @@ fn Change.start_file(edit self, link: Link, contents: [u8]) -> Node fails Proble
 
 fn Change.start_large(edit self, link: Link, contents: [u8]) -> Node fails Problem {
   claim every persist(page, _, _) returned _ { page == link.home or @taken.has(page) }
+  claim if succeeds {
+    any Change.write(_, draft, _, offset, bytes) returned _ {
+      offset == 0 and bytes == contents and start_log(link, draft) returned _
+    }
+  }
 
   var draft = Log.empty(link.home).draft()
   @write(edit draft, FileIndex(), 0, contents)
@@ -41,8 +73,19 @@ fn Change.start_large(edit self, link: Link, contents: [u8]) -> Node fails Probl
 // Takes the pages that a packed file needs, and stores its blocks there.
 fn Change.fill_pages(edit self, home: Page, planned: Packed, contents: [u8]) -> Packed
     fails Problem {
+  proved require planned.is_sound() and planned.size == contents.size
   claim every persist(page, _, _) returned _ { @taken[old @taken.size..].has(page) }
   claim @taken.starts_with(old @taken)
+  claim if succeeds { result == Packed { ..planned, pages: result.pages } }
+  claim if succeeds {
+    every n in 0..result.page_count {
+      persist(
+        result.pages[n],
+        0,
+        contents[n * page_size..min((n + 1) * page_size, contents.size)],
+      ) returned _
+    }
+  }
 
   var packed = planned
   if packed.page_count == 0 { return packed }
@@ -89,6 +132,13 @@ fn Change.replace_contents(edit self, home: Page, take file: FileNode, contents:
   // The new entries are never written over the old log. They lie beside it, or go on from its end.
   claim before Draft.in_home(page, span, _) {
     page == home and every at in span.start..span.end { not file.has_log_at(at) }
+  }
+
+  // A packed file's pages are safe before its log is planned, and that log is theirs.
+  claim before Draft.in_home(_, span, log) {
+    any Change.fill_pages(_, _, _, filled) returned packed {
+      filled == contents and span == packed.span() and packed.has_log(log, 0, contents)
+    }
   }
 
   claim before Change.submit(change, draft) {
@@ -204,6 +254,15 @@ fn Change.write(edit self, edit draft: Draft, index: FileIndex, offset: Size, by
   claim @taken.starts_with(old @taken) and draft.home == old draft.home
   claim every end: Position {
     if succeeds and (old draft).lies_after(end, old @taken) { draft.lies_after(end, @taken) }
+  }
+
+  // No entry names a block's page until the bytes that it adds there are safe.
+  claim before Change.add(_, _, entry) {
+    if entry is :block(_, page, length) {
+      any persist(stored_page, at, stored) returned _ {
+        stored_page == page and at + stored.size == length
+      }
+    }
   }
 
   if bytes.size > max_file_size - offset { fail :too_large }

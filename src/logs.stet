@@ -85,7 +85,11 @@ pub proof fn marker_reads_back(home: Page, span: Span) {
 }
 
 // This is the commit.
-pub fn set_marker(home: Page, end: Position) { persist_word(home, 0, end.word()) }
+pub fn set_marker(home: Page, end: Position) {
+  claim persist(home, 0, end.word().le_bytes()) returned _ and persist.calls.size == 1
+
+  persist_word(home, 0, end.word())
+}
 
 // Entries that lie together in one page. If `at` is 0, `bytes` begin with the page's header.
 pub data Run { page: Page, at: Int, bytes: List<u8> }

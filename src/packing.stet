@@ -47,6 +47,14 @@ pub spec fn Packed.has_headers(self, bytes: [u8], at: Int) -> Bool {
   }
 }
 
+// Whether those entries are followed by the rest of `contents`, which has no page.
+pub spec fn Packed.has_log(self, bytes: [u8], at: Int, contents: [u8]) -> Bool {
+  paged = @page_count * page_size
+  @has_headers(bytes, at)
+    and (paged >= contents.size
+      or appears_at(bytes, contents[paged..], at + (@page_count + 1) * header_size))
+}
+
 // The log of a packed file that has none of its bytes there is never longer than this.
 const max_short_log = max_pages * header_size
 
@@ -59,6 +67,8 @@ pub fn plan(size: Size, used: Span) -> Packed? {
       and packed.pages == [0; max_pages]
       and (used.start >= used.end or packed.log_end() <= used.start or packed.log_start >= used.end)
   }
+
+  claim if used.start >= used.end and result is some(packed) { packed.log_start == first_entry_at }
 
   // A file of up to six pages is always packed if it's new, or if the old log left room.
   claim if size <= 6 * page_size and (used.start >= used.end or leaves_room(used)) {
@@ -131,10 +141,7 @@ pub fn Packed.encode(self, contents: [u8], edit out: List<u8>) {
   proved require @is_sound()
   spec at = old out.size
   claim out.starts_with(old out) and out.size - at == @log_end() - @log_start
-  claim @has_headers(out, at)
-  claim every n in @paged_size()..@size {
-    out[at + @rest_at() - @log_start + n - @paged_size()] == contents[n]
-  }
+  claim @has_log(out, at, contents)
 
   spec var done = 0
   @each_block((offset, page, length) => {
