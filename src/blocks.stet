@@ -1,5 +1,7 @@
 // A file's index, which says where in memory each of its bytes is. It's rebuilt from the log.
 
+part proofs/blocks
+
 import ../memory { Memory, page_size }
 import ./entries { Entry, Page, header_size, stored_size }
 
@@ -22,6 +24,9 @@ pub type FileIndex {
 }
 
 pub fn FileIndex.new() -> FileIndex {
+  claim result.is_sound()
+    and result.size == 0
+    and every position: Size { result.source(position) is none }
   claim every page: Int {
     every at: Int { not result.ends_by(page, at) }
   }
@@ -37,6 +42,90 @@ type Block { page: Page = 0, length: u16 = 0, patches: List<Patch> = [] }
 pub data Patch { start: u16, end: u16, page: Page, at: u16 }
 
 fn Patch.size(self) -> Int { Int(@end) - @start }
+
+// An index means this: the address in memory of each byte of the file, or none for a zero.
+pub spec fn FileIndex.source(self, position: Int) -> Int? {
+  @block_at(position / page_size * page_size).source(position % page_size)
+}
+
+spec fn Block.source(self, at: Int) -> Int? {
+  patched(@patches, at) else if at < @length { @page * page_size + at } else { none }
+}
+
+// The newest patch that covers a byte has it.
+spec fn patched(patches: [Patch], at: Int) -> Int? {
+  claim (result is none) == every patch in patches { not (patch.start <= at < patch.end) }
+
+  patch = patches.last() else return none
+  if patch.start <= at < patch.end { return patch.page * page_size + patch.at + at - patch.start }
+  patched(patches[..patches.size - 1], at)
+}
+
+spec fn FileIndex.block_at(self, offset: Int) -> Block {
+  if 0 <= offset < @leading.size * page_size { return @leading[offset / page_size] }
+  @scattered.get(offset) else Block {}
+}
+
+// Each block is kept in one place, and nothing lies past the end of its block or of the file.
+pub spec fn FileIndex.is_sound(self) -> Bool {
+  (@leading.size - 1) * page_size < @size
+    and (every n, block in @leading { block.fits(@size - n * page_size) })
+    and every offset, block in @scattered {
+      offset % page_size == 0
+        and @leading.size * page_size <= offset < @size
+        and block.fits(@size - offset)
+    }
+}
+
+spec fn Block.fits(self, room: Int) -> Bool {
+  @length <= min(room, page_size)
+    and every patch in @patches { patch.start < patch.end <= min(room, page_size) }
+}
+
+// What an entry of a file's log says, with a patch's bytes left where they're stored.
+pub type Piece = block(Size, Page, u16) | patch(Size, Patch) | resize(Size)
+
+// Where a byte is after this piece, given where it was before.
+pub spec fn Piece.source(self, position: Int, before: Int?) -> Int? {
+  match self {
+    :block(offset, page, length) => if not (offset <= position < offset + page_size) {
+      before
+    } else if position < offset + length {
+      page * page_size + position - offset
+    } else {
+      none
+    }
+    :patch(offset, patch) => if offset + patch.start <= position < offset + patch.end {
+      patch.page * page_size + patch.at + position - offset - patch.start
+    } else {
+      before
+    }
+    :resize(size) => if position < size { before } else { none }
+  }
+}
+
+pub spec fn Piece.file_size(self, before: Int) -> Int {
+  match self {
+    :block(offset, _, length) => max(before, offset + length)
+    :patch(offset, patch) => max(before, offset + patch.end)
+    :resize(size) => size
+  }
+}
+
+pub spec fn Piece.is_sound(self) -> Bool {
+  match self {
+    :block(offset, _, length) => offset % page_size == 0 and 0 < length <= page_size
+    :patch(offset, patch) => offset % page_size == 0 and patch.start < patch.end <= page_size
+    :resize(_) => true
+  }
+}
+
+// Whether this index is `before` with just the change that `piece` describes.
+pub spec fn FileIndex.follows(self, before: FileIndex, piece: Piece) -> Bool {
+  @is_sound() and @size == piece.file_size(before.size) and every position: Size {
+    @source(position) == piece.source(position, before.source(position))
+  }
+}
 
 fn FileIndex.block(self, offset: Size) -> edit Block? {
   n = offset / page_size
@@ -61,6 +150,8 @@ inline fn FileIndex.each_block<E>(self, visit: fn(Size, Block) fails E) fails E 
 
 // The size of the entries that still describe this block.
 fn Block.log_bytes(self) -> Int {
+  claim (result == 0) == (@length == 0 and @patches.is_empty())
+
   Int(@length > 0) * header_size + @patches.sum(patch => stored_size(patch.size()))
 }
 
@@ -90,6 +181,9 @@ pub fn FileIndex.set_block(
   length: u16,
   edit freed: List<Page>,
 ) {
+  spec piece = Piece.block(offset, page, length)
+  claim if (old self).is_sound() and piece.is_sound() { @follows(old self, piece) }
+
   old_block = replace(edit @block_or_new(offset), Block { page, length })
   if old_block.length > 0 and old_block.page != page { freed.push(old_block.page) }
   @block_log_bytes += header_size - old_block.log_bytes()
@@ -98,34 +192,80 @@ pub fn FileIndex.set_block(
 
 // Returns false if the block has too many patches, which only a damaged log can cause.
 pub fn FileIndex.add_patch(edit self, offset: Size, patch: Patch) -> Bool {
+  spec piece = Piece.patch(offset, patch)
+  claim if (old self).is_sound() and piece.is_sound() { @follows(old self, piece) }
+
   @size = max(@size, offset + patch.end)
   edit block = @block_or_new(offset)
+  growth = block.add_patch(patch)
+  has_room = block.patches.size <= max_patches
+  @block_log_bytes += growth
+  has_room
+}
+
+// Drops the patches that the new one covers. Returns how much `log_bytes` grows.
+inline fn Block.add_patch(edit self, patch: Patch) -> Int {
+  claim @page == old @page and @length == old @length
+  claim every room: Int {
+    if (old self).fits(room) and patch.start < patch.end <= min(room, page_size) { @fits(room) }
+  }
+
+  claim every at in 0..page_size { patched(@patches, at) == patched(old @patches + [patch], at) }
+
   var kept = 0, growth = stored_size(patch.size())
-  for n in 0..block.patches.size {
-    older = block.patches[n]
+  for n in 0..@patches.size {
+    invariant kept <= n
+      and @patches.size == old @patches.size
+      and @patches[n..] == old @patches[n..]
+    invariant @patches[..kept]
+      == old @patches[..n].filter(older => older.start < patch.start or older.end > patch.end)
+
+    older = @patches[n]
     if older.start < patch.start or older.end > patch.end {
-      block.patches[kept] = older
+      @patches[kept] = older
       kept += 1
     } else {
       growth -= stored_size(older.size())
     }
   }
 
-  block.patches.truncate(kept)
-  block.patches.push(patch)
-  @block_log_bytes += growth
-  kept < max_patches
+  @patches.truncate(kept)
+  @patches.push(patch)
+  prove every at in 0..page_size {
+    patched(@patches, at) == patched(old @patches + [patch], at)
+  } by {
+    covered_patches_are_dead(old @patches, patch, at)
+  }
+
+  growth
 }
 
 pub fn FileIndex.resize(edit self, size: Size, edit freed: List<Page>) {
-  for offset in @offsets_from(size / page_size * page_size) {
+  claim if (old self).is_sound() { @follows(old self, :resize(size)) }
+
+  offsets = @offsets_from(size / page_size * page_size)
+  for n, offset in offsets {
+    invariant @size == old @size and @leading.size == old @leading.size
+    invariant if (old self).is_sound() { @is_sound() }
+    invariant if (old self).is_sound() {
+      every other, _ in @scattered {
+        (old @scattered).has(other) and (other < size or not offsets[..n].has(other))
+      }
+    }
+
+    invariant if (old self).is_sound() {
+      every other in offsets[..n] { @block_at(other).fits(max(size - other, 0)) }
+    }
+
+    invariant if (old self).is_sound() {
+      every position in 0..size { @source(position) == (old self).source(position) }
+    }
+
     edit block = @block(offset) else panic("the offsets are blocks'")
     before = block.log_bytes()
     kept = u16(max(size - offset, 0))
     if block.length > 0 and kept == 0 { freed.push(block.page) }
-    block.length = min(block.length, kept)
-    block.patches.retain(patch => patch.start < kept)
-    for edit patch in block.patches { patch.end = min(patch.end, kept) }
+    block.cut(kept)
     after = block.log_bytes()
     @block_log_bytes += after - before
     if after == 0 { @scattered.swap_remove(offset) }
@@ -135,17 +275,58 @@ pub fn FileIndex.resize(edit self, size: Size, edit freed: List<Page>) {
   @size = size
 }
 
+inline fn Block.cut(edit self, kept: u16) {
+  claim @page == old @page and @length == min(old @length, kept)
+  claim every room: Int {
+    if (old self).fits(room) { @fits(min(room, kept)) }
+  }
+
+  claim every at in 0..kept { patched(@patches, at) == patched(old @patches, at) }
+
+  @length = min(@length, kept)
+  @patches.retain(patch => patch.start < kept)
+  for edit patch in @patches { patch.end = min(patch.end, kept) }
+  prove @patches == cut_patches(old @patches, kept)
+  prove every at in 0..kept { patched(@patches, at) == patched(old @patches, at) } by {
+    cutting_keeps_the_rest(old @patches, kept, at)
+  }
+}
+
 // The offsets of the blocks from `first` on. It searches the range or the Map, whichever is
 // smaller, so neither trimming a large file nor emptying a sparse one is slow.
 fn FileIndex.offsets_from(self, first: Size) -> List<Int> {
+  claim if @is_sound() and first % page_size == 0 {
+    (every offset in result { offset >= first and offset % page_size == 0 })
+      and (every n in first / page_size..@leading.size { result.has(n * page_size) })
+      and every offset, _ in @scattered { offset < first or result.has(offset) }
+  }
+
   var offsets = List<Int>()
-  for offset in first..@leading.size * page_size by page_size { offsets.push(offset) }
+  for offset in first..@leading.size * page_size by page_size {
+    invariant offsets.size * page_size == offset - first
+    invariant every n, found in offsets { found == first + n * page_size }
+
+    offsets.push(offset)
+  }
+
+  spec leading = offsets
+  prove if first % page_size == 0 {
+    every n in first / page_size..@leading.size { offsets[n - first / page_size] == n * page_size }
+  }
+
   if (@size - first) / page_size > @scattered.size {
     for offset, _ in @scattered {
+      invariant offsets.starts_with(leading)
+
       if offset >= first { offsets.push(offset) }
     }
   } else {
     for offset in first..@size by page_size {
+      invariant offsets.starts_with(leading)
+      invariant every other, _ in @scattered {
+        if first <= other < offset and (other - first) % page_size == 0 { offsets.has(other) }
+      }
+
       if @scattered.has(offset) { offsets.push(offset) }
     }
   }
