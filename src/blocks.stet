@@ -127,6 +127,23 @@ pub spec fn FileIndex.follows(self, before: FileIndex, piece: Piece) -> Bool {
   }
 }
 
+// The same, for several pieces in turn.
+pub spec fn FileIndex.follows_all(self, before: FileIndex, pieces: [Piece]) -> Bool {
+  @is_sound() and @size == size_after(pieces, before.size) and every position: Size {
+    @source(position) == source_after(pieces, position, before.source(position))
+  }
+}
+
+pub spec fn source_after(pieces: [Piece], position: Int, first: Int?) -> Int? {
+  piece = pieces.last() else return first
+  piece.source(position, source_after(pieces[..pieces.size - 1], position, first))
+}
+
+pub spec fn size_after(pieces: [Piece], first: Int) -> Int {
+  piece = pieces.last() else return first
+  piece.file_size(size_after(pieces[..pieces.size - 1], first))
+}
+
 fn FileIndex.block(self, offset: Size) -> edit Block? {
   n = offset / page_size
   if n < @leading.size { return @leading[n] }

@@ -203,6 +203,10 @@ pub inline fn Tail.draft(self) -> Draft {
   Draft { home: @home, end: @end, last, chain_size: @chain_size, room: page_size - Int(@end.at) }
 }
 
+pub spec fn Draft.runs(self) -> [Run] {
+  if @last.bytes.is_empty() { @earlier } else { @earlier + [@last] }
+}
+
 pub inline fn Draft.each_run(self, visit: fn(Run)) {
   for run in @earlier { visit(run) }
   if not @last.bytes.is_empty() { visit(@last) }

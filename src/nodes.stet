@@ -1,8 +1,10 @@
 // A node is a file or a directory: its log, and the index of what that log describes. An index only
 // changes by `replay`, both after a commit and at startup, so the two can't come to differ.
 
+part proofs/nodes
+
 import ../memory { page_size }
-import ./blocks { FileIndex, Patch }
+import ./blocks { FileIndex, Patch, Piece }
 import ./entries { Entry, Link, Page }
 import ./logs { Draft, Log, Position, Run, Span, first_entry_at }
 import ./names { DirectoryNames, Names }
@@ -88,9 +90,23 @@ fn IndexedFile.empty(home: Page) -> IndexedFile {
 
 // Builds a file's index from its whole log, or returns none if that's damaged.
 pub fn index_runs(home: Page, runs: [Run]) -> IndexedFile? {
+  claim if result is some(file) {
+    file.index.follows_all(FileIndex(), runs.flat_map(pieces_of))
+  }
+
   var file = IndexedFile.empty(home), freed = List<Page>()
-  for run in runs {
+  for n, run in runs {
+    invariant file.index.follows_all(FileIndex(), runs[..n].flat_map(pieces_of))
+
+    spec before = file.index
     if not file.replay(run, edit freed) { return none }
+    proof blocks.following_joins(
+      FileIndex(),
+      before,
+      file.index,
+      runs[..n].flat_map(pieces_of),
+      pieces_of(run),
+    )
   }
 
   file
@@ -120,19 +136,47 @@ pub fn from_draft(link: Link, draft: Draft) -> Node {
 // Replays runs that this volume has just written, and adds the data pages that they free to
 // `freed`.
 pub fn Node.apply(edit self, draft: Draft, edit freed: List<Page>) {
+  claim (old self).leads_to(self, draft.runs())
+
   if self is :file(:packed(packed)) {
     self = :file(:indexed(Frozen.of(unpack(draft.home, packed))))
   }
 
+  spec first = self
+  spec var done: [Run] = []
   draft.each_run(run => {
-    is_sound = match edit self {
-      :file(:indexed(frozen)) => frozen.edit_value(file => file.replay(run, edit freed))
-      :directory(directory) => directory.replay(run)
-      :vacant | :lock | :file(:packed(_)) => false
-    }
+    invariant done.is_prefix_of(draft.runs())
+    invariant first.leads_to(self, done)
 
-    if not is_sound { panic("a change only writes sound entries") }
+    spec previous = self
+    @replay(run, edit freed)
+    proof leading_joins(first, previous, self, done, run)
+    spec done = done + [run]
   })
+
+  prove done == draft.runs()
+}
+
+inline fn Node.replay(edit self, run: Run, edit freed: List<Page>) {
+  claim (old self).leads_to(self, [run])
+
+  is_sound = match edit self {
+    :file(:indexed(frozen)) => frozen.edit_value(file => file.replay(run, edit freed))
+    :directory(directory) => directory.replay(run)
+    :vacant | :lock | :file(:packed(_)) => false
+  }
+
+  if not is_sound { panic("a change only writes sound entries") }
+}
+
+// If this is a file with an index, whether `later` has the index that these runs make of it.
+pub spec fn Node.leads_to(self, later: Node, runs: [Run]) -> Bool {
+  if self is :file(:indexed(before)) and before.index.is_sound() {
+    later is :file(:indexed(after))
+      and after.index.follows_all(before.index, runs.flat_map(pieces_of))
+  } else {
+    true
+  }
 }
 
 pub fn Node.as_directory(self) -> edit Directory {
@@ -174,12 +218,46 @@ pub fn Directory.swap_log(edit self, draft: Draft, edit freed: List<Page>) {
   draft.each_run(run => @log.extend(run))
 }
 
+// What a file's entry says, if it's stored at `at` in `page`.
+spec fn piece_of(entry: Entry, page: Page, at: Int) -> Piece? {
+  match entry {
+    :block(offset, data_page, length) => :block(offset, data_page, length)
+    :resize(size) => :resize(size)
+    :patch(offset, bytes) => :patch(offset / page_size * page_size, Patch {
+      start: u16(offset % page_size),
+      end: u16.wrap(offset % page_size + bytes.size),
+      page,
+      at: u16.wrap(at + 16),
+    })
+    :link(_, _) | :unlink(_) => none
+  }
+}
+
+// What a run's entries say, from the one at `at` in its page on.
+spec fn pieces_from(run: Run, at: Int) -> [Piece] {
+  decreases run.at + run.bytes.size - at
+
+  if not (run.at <= at < run.at + run.bytes.size) { return [] }
+  entry = entries.decode(run.bytes[at - run.at..]) else return []
+  piece = piece_of(entry, run.page, at) else return []
+  [piece] + pieces_from(run, at + entry.size())
+}
+
+pub spec fn pieces_of(run: Run) -> [Piece] { pieces_from(run, max(run.at, first_entry_at)) }
+
 // Applies a committed run, and returns false if it's damaged.
 fn IndexedFile.replay(edit self, run: Run, edit freed: List<Page>) -> Bool {
+  claim if result and (old @index).is_sound() { @index.follows_all(old @index, pieces_of(run)) }
+
   var at = max(run.at, first_entry_at)
+  spec var done: [Piece] = []
   while at < run.at + run.bytes.size {
+    invariant done + pieces_from(run, at) == pieces_of(run)
+    invariant if (old @index).is_sound() { @index.follows_all(old @index, done) }
+
     entry = entries.decode(run.bytes[at - run.at..]) else return false
     if not apply_to_file(edit @index, entry, run.page, at, edit freed) { return false }
+    spec done = done + [piece_of(entry, run.page, at) else :resize(0)]
     at += entry.size()
   }
 
@@ -226,6 +304,12 @@ inline fn apply_to_file(
   at: Int,
   edit freed: List<Page>,
 ) -> Bool {
+  claim if result and entry.is_valid() and (old index).is_sound() {
+    piece_of(entry, page, at) is some(piece) and index.follows(old index, piece)
+  }
+
+  claim if result { piece_of(entry, page, at) is not none }
+
   match entry {
     :block(offset, data_page, length) => index.set_block(offset, data_page, length, edit freed)
     :resize(size) => index.resize(size, edit freed)

@@ -18,3 +18,32 @@ proof fn cutting_keeps_the_rest(patches: [Patch], kept: u16, at: Int) {
   require at < kept
   claim patched(cut_patches(patches, kept), at) == patched(patches, at)
 }
+
+pub proof fn pieces_join(first: [Piece], second: [Piece], position: Int, before: Int?) {
+  about source_after(second, position, source_after(first, position, before))
+  claim source_after(first + second, position, before)
+    == source_after(second, position, source_after(first, position, before))
+}
+
+pub proof fn sizes_join(first: [Piece], second: [Piece], before: Int) {
+  about size_after(second, size_after(first, before))
+  claim size_after(first + second, before) == size_after(second, size_after(first, before))
+}
+
+pub proof fn following_joins(
+  a: FileIndex,
+  b: FileIndex,
+  c: FileIndex,
+  first: [Piece],
+  second: [Piece],
+) {
+  claim if b.follows_all(a, first) and c.follows_all(b, second) { c.follows_all(a, first + second) }
+
+  sizes_join(first, second, a.size)
+  prove every position: Size {
+    source_after(first + second, position, a.source(position))
+      == source_after(second, position, source_after(first, position, a.source(position)))
+  } by {
+    pieces_join(first, second, position, a.source(position))
+  }
+}
