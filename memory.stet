@@ -29,6 +29,16 @@ pub port Memory {
     require size > 0, 0 <= at <= page_size - size
 }
 
+// Whether every load so far gave what `image` has there. Claims about reading suppose this.
+internal spec fn loads_match(image: [u8]) -> Bool {
+  every Memory.load(page, at, into) returned _ { appears_at(image, into, page * page_size + at) }
+}
+
+// Whether `byte` is what `image` has at `source`, or is a zero that has no source.
+internal spec fn is_from(image: [u8], source: Int?, byte: u8) -> Bool {
+  if source is some(address) { image.get(address) == byte } else { byte == 0 }
+}
+
 // How many lines hold some of the `size` bytes from `at` on.
 internal fn line_count(at: Int, size: Int) -> Int {
   (at + size - 1) / line_size - at / line_size + 1

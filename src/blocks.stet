@@ -2,7 +2,7 @@
 
 part proofs/blocks
 
-import ../memory { Memory, page_size }
+import ../memory { Memory, is_from, loads_match, page_size }
 import ./entries { Entry, Page, header_size, stored_size }
 
 // Larger writes get a page of their own, so that compacting a log doesn't copy them.
@@ -48,8 +48,10 @@ pub spec fn FileIndex.source(self, position: Int) -> Int? {
   @block_at(position / page_size * page_size).source(position % page_size)
 }
 
-spec fn Block.source(self, at: Int) -> Int? {
-  patched(@patches, at) else if at < @length { @page * page_size + at } else { none }
+spec fn Block.source(self, at: Int) -> Int? { patched(@patches, at) else @in_page(at) }
+
+spec fn Block.in_page(self, at: Int) -> Int? {
+  if at < @length { @page * page_size + at } else { none }
 }
 
 // The newest patch that covers a byte has it.
@@ -372,17 +374,52 @@ pub inline fn each_part<E>(offset: Size, size: Size, visit: fn(Size, Int, Int) f
 
 // Fills `into` with the bytes from `offset` on. Those past the end of the file are zeros.
 pub fn FileIndex.read(self, offset: Size, edit into: [u8]) {
-  each_part(offset, into.size, (block_offset, start, end) => {
-    edit part = into[block_offset + start - offset..block_offset + end - offset]
-    if @block(block_offset) is some(block) { block.read(start, edit part) } else { part.fill(0) }
-  })
+  claim every image: List<u8> {
+    if loads_match(image) {
+      every n, byte in into { is_from(image, @source(offset + n), byte) }
+    }
+  }
+
+  var done = 0
+  while done < into.size {
+    invariant every image: List<u8> {
+      if loads_match(image) {
+        every n in 0..done { is_from(image, @source(offset + n), into[n]) }
+      }
+    }
+
+    start = (offset + done) % page_size
+    end = min(done + page_size - start, into.size)
+    edit part = into[done..end]
+    if @block(offset + done - start) is some(block) {
+      block.read(start, edit part)
+    } else {
+      part.fill(0)
+    }
+
+    done = end
+  }
 }
 
 fn Block.read(self, start: Int, edit into: [u8]) {
+  claim every image: List<u8> {
+    if loads_match(image) {
+      every n, byte in into { is_from(image, @source(start + n), byte) }
+    }
+  }
+
   in_page = (@length - start).clamp(0, into.size)
   if in_page > 0 { Memory.load(@page, start, edit into[..in_page]) }
   into[in_page..].fill(0)
-  for patch in @patches {
+  for done, patch in @patches {
+    invariant every image: List<u8> {
+      if loads_match(image) {
+        every n, byte in into {
+          is_from(image, patched(@patches[..done], start + n) else @in_page(start + n), byte)
+        }
+      }
+    }
+
     from = max(start, patch.start)
     to = min(start + into.size, patch.end)
     if from < to {

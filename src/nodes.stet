@@ -69,8 +69,29 @@ pub fn FileNode.with_index(take self, home: Page) -> Frozen<IndexedFile> {
 
 // Gives a packed file the index that its log would.
 pub fn unpack(home: Page, packed: Packed) -> IndexedFile {
+  claim result.log.home == home and result.log.home_span == packed.span()
+  claim if packed.is_sound() {
+    result.index.is_sound() and result.index.size == packed.size and every position: Size {
+      result.index.source(position) == packed.source(home, position)
+    }
+  }
+
   var index = FileIndex(), freed = List<Page>()
-  packed.each_block((offset, page, length) => index.set_block(offset, page, length, edit freed))
+  spec var done = 0
+  packed.each_block((offset, page, length) => {
+    invariant if packed.is_sound() {
+      index.is_sound()
+        and index.size == min(done * page_size, packed.size)
+        and every position: Size {
+          index.source(position)
+            == if position < done * page_size { packed.source(home, position) } else { none }
+        }
+    }
+
+    index.set_block(offset, page, length, edit freed)
+    spec done += 1
+  })
+
   if packed.paged_size() < packed.size {
     end = u16(packed.size - packed.paged_size())
     _ = index.add_patch(packed.paged_size(), Patch {

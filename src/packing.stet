@@ -4,8 +4,7 @@
 //
 // Saving it again writes a whole new log beside the old one, and the marker swaps them.
 
-import ../memory { Memory, line_size, page_size }
-import ./blocks { each_part }
+import ../memory { Memory, is_from, line_size, loads_match, page_size }
 import ./entries { Entry, Header, Page, has_header, header_size, stored_size }
 import ./logs { Span, first_entry_at }
 
@@ -210,16 +209,39 @@ pub fn decode(span: Span, head: [u8]) -> Packed? {
   if packed.span() == span { packed } else { none }
 }
 
+// The address in memory of one of the file's bytes, or none if that's past its end.
+pub spec fn Packed.source(self, home: Page, position: Int) -> Int? {
+  if not (0 <= position < @size) { return none }
+  n = position / page_size
+  if n < min(@page_count, max_pages) { return @pages[n] * page_size + position % page_size }
+  home * page_size + @log_start + (@page_count + 1) * header_size + position % page_size
+}
+
 // Fills `into` with the bytes from `offset` on.
 pub fn Packed.read(self, home: Page, offset: Size, edit into: [u8]) {
   require into.is_empty() or offset + into.size <= @size
-
-  each_part(offset, into.size, (block, start, end) => {
-    edit part = into[block + start - offset..block + end - offset]
-    if block < @paged_size() {
-      Memory.load(@pages[block / page_size], start, edit part)
-    } else {
-      Memory.load(home, @rest_at() + start, edit part)
+  claim every image: List<u8> {
+    if @is_sound() and loads_match(image) {
+      every n, byte in into { is_from(image, @source(home, offset + n), byte) }
     }
-  })
+  }
+
+  var done = 0
+  while done < into.size {
+    invariant every image: List<u8> {
+      if @is_sound() and loads_match(image) {
+        every n in 0..done { is_from(image, @source(home, offset + n), into[n]) }
+      }
+    }
+
+    (block, start) = ((offset + done) / page_size, (offset + done) % page_size)
+    end = min(done + page_size - start, into.size)
+    if block < @page_count {
+      Memory.load(@pages[block], start, edit into[done..end])
+    } else {
+      Memory.load(home, @rest_at() + start, edit into[done..end])
+    }
+
+    done = end
+  }
 }
