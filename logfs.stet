@@ -16,7 +16,7 @@ part src/compacting, src/paths
 import parallel
 import tasks
 import ./memory { Memory, page_size }
-import ./src/blocks { FileIndex, each_part }
+import ./src/blocks { FileIndex, Piece, each_part }
 import ./src/entries { Entry, Link, Page, is_name, many_renames, max_file_size }
 import ./src/journal { Move }
 import ./src/logs { Draft, Log, Position, Run, Span, Tail, load_word, persist, persist_word }

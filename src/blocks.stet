@@ -3,7 +3,7 @@
 part proofs/blocks
 
 import ../memory { Memory, is_from, loads_match, page_size }
-import ./entries { Entry, Page, header_size, stored_size }
+import ./entries { Page, header_size, stored_size }
 
 // Larger writes get a page of their own, so that compacting a log doesn't copy them.
 pub const max_patch_size = 1024
@@ -41,7 +41,7 @@ type Block { page: Page = 0, length: u16 = 0, patches: List<Patch> = [] }
 // Bytes `start` to `end` of a block, which are stored in the log, at `at` in `page`.
 pub data Patch { start: u16, end: u16, page: Page, at: u16 }
 
-fn Patch.size(self) -> Int { Int(@end) - @start }
+pub fn Patch.size(self) -> Int { Int(@end) - @start }
 
 // An index means this: the address in memory of each byte of the file, or none for a zero.
 pub spec fn FileIndex.source(self, position: Int) -> Int? {
@@ -177,18 +177,81 @@ fn Block.log_bytes(self) -> Int {
 // The size of the shortest log that describes the file.
 pub fn FileIndex.log_bytes(self) -> Int { @block_log_bytes + Int(@size > 0) * header_size }
 
-// Calls `visit` with the entries of that log.
-pub fn FileIndex.each_live_entry<E>(self, visit: fn(Entry) fails E) fails E {
-  var buffer = [u8(0); page_size]
-  @each_block((offset, block) => {
-    if block.length > 0 { visit(:block(offset, block.page, block.length)) }
-    for patch in block.patches {
-      Memory.load(patch.page, patch.at, edit buffer[..patch.size()])
-      visit(:patch(offset + patch.start, buffer[..patch.size()]))
-    }
-  })
+// What that log says.
+pub fn FileIndex.live_pieces(self) -> List<Piece> {
+  // Replaying them gives a file of the same size, with the same bytes.
+  claim if @is_sound() {
+    @follows_all(FileIndex(), result) and every piece in result { piece.is_sound() }
+  }
 
-  if @size > 0 { visit(:resize(@size)) }
+  var pieces = List<Piece>()
+  pieces.reserve(@leading.size + @scattered.size + 1)
+  for n, block in @leading {
+    invariant if @is_sound() {
+      are_within(pieces, @size) and every position: Size {
+        source_after(pieces, position, none)
+          == if position < n * page_size { @source(position) } else { none }
+      }
+    }
+
+    block.add_pieces(n * page_size, edit pieces)
+  }
+
+  for offset, block in @scattered {
+    invariant if @is_sound() {
+      are_within(pieces, @size) and every position: Size {
+        source_after(pieces, position, none)
+          == if _rest.has(position / page_size * page_size) { none } else { @source(position) }
+      }
+    }
+
+    block.add_pieces(offset, edit pieces)
+  }
+
+  if @size > 0 { pieces.push(:resize(@size)) }
+  pieces
+}
+
+spec fn are_within(pieces: [Piece], size: Int) -> Bool {
+  (size > 0 or pieces.is_empty()) and every piece in pieces { piece.is_sound() }
+}
+
+inline fn Block.add_pieces(self, offset: Size, edit pieces: List<Piece>) {
+  claim if @fits(page_size)
+      and offset % page_size == 0
+      and (every piece in old pieces { piece.is_sound() }) {
+    every piece in pieces { piece.is_sound() }
+  }
+
+  claim if @fits(page_size) {
+    every position: Size {
+      before = source_after(old pieces, position, none)
+      after = source_after(pieces, position, none)
+      if offset <= position < offset + page_size {
+        before is not none or after == @source(position - offset)
+      } else {
+        after == before
+      }
+    }
+  }
+
+  if @length > 0 { pieces.push(:block(offset, @page, @length)) }
+  for n, patch in @patches {
+    invariant if @fits(page_size) {
+      every position: Size {
+        before = source_after(old pieces, position, none)
+        after = source_after(pieces, position, none)
+        at = position - offset
+        if 0 <= at < page_size {
+          before is not none or after == (patched(@patches[..n], at) else @in_page(at))
+        } else {
+          after == before
+        }
+      }
+    }
+
+    pieces.push(:patch(offset, patch))
+  }
 }
 
 // The next three methods apply an entry, and add the data pages that it frees to `freed`.

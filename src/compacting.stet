@@ -36,6 +36,16 @@ fn Change.rewrite(edit self, link: Link, file: Frozen<IndexedFile>?) fails Probl
     draft.home == link.home and draft.lies_in(change.taken)
   }
 
+  // Nothing that's live is left out of a file's new log.
+  claim before Change.submit(_, _) {
+    file is none
+      or any FileIndex.live_pieces(index) returned pieces {
+        file is some(found)
+          and identical(index, found.index)
+          and every piece in pieces { add_piece(piece: piece) returned _ }
+      }
+  }
+
   names = if file is none { Volume.live_entries(shard_of(link), link.home) } else { [] }
   live_bytes = file?.index.log_bytes() else names.size
 
@@ -43,7 +53,19 @@ fn Change.rewrite(edit self, link: Link, file: Frozen<IndexedFile>?) fails Probl
   _ = @take_pages(link.home, logs.fewest_pages_for(live_bytes))
   var draft = Draft.replacing(link.home), used = 0
   if file is some(found) {
-    found.index.each_live_entry(entry => draft.add(entry, () => @next_page(link, edit used)))
+    var buffer = [u8(0); page_size]
+    pieces = found.index.live_pieces()
+    for n, piece in pieces {
+      invariant every done in pieces[..n] { add_piece(piece: done) returned _ }
+
+      add_piece(edit draft, piece, edit buffer, () => @next_page(link, edit used))
+    }
+
+    prove every piece in pieces { add_piece(piece: piece) returned _ }
+    prove any FileIndex.live_pieces(index) returned made {
+      identical(index, found.index) and made == pieces
+    }
+
     @effect = :compact(nodes.from_draft(link, draft))
   } else {
     draft.add_links(names, () => @next_page(link, edit used))
@@ -51,6 +73,37 @@ fn Change.rewrite(edit self, link: Link, file: Frozen<IndexedFile>?) fails Probl
   }
 
   @submit(draft)
+}
+
+// Adds the entry that says what `piece` does. A patch's bytes pass through `buffer`.
+inline fn add_piece(
+  edit draft: Draft,
+  piece: Piece,
+  edit buffer: [u8],
+  new_page: fn() -> Page fails Problem,
+) fails Problem {
+  claim if succeeds { Draft.add returned _ }
+  claim before Draft.add(_, entry, _) {
+    match piece {
+      :block(offset, page, length) => entry == Entry.block(offset, page, length)
+      :resize(size) => entry == Entry.resize(size)
+      :patch(offset, patch) => entry is :patch(start, bytes)
+        and start == offset + patch.start
+        and bytes.size == patch.end - patch.start
+        and any Memory.load(page, at, into) returned _ {
+          page == patch.page and at == patch.at and into == bytes
+        }
+    }
+  }
+
+  match piece {
+    :block(offset, page, length) => draft.add(:block(offset, page, length), new_page)
+    :resize(size) => draft.add(:resize(size), new_page)
+    :patch(offset, patch) => {
+      Memory.load(patch.page, patch.at, edit buffer[..patch.size()])
+      draft.add(:patch(offset + patch.start, buffer[..patch.size()]), new_page)
+    }
+  }
 }
 
 // `used` counts the pages that have been returned.

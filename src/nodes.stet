@@ -105,6 +105,25 @@ pub fn unpack(home: Page, packed: Packed) -> IndexedFile {
   IndexedFile { log: Log.in_home(home, packed.span()), index }
 }
 
+// Whether `run` is the whole log that `Packed.encode` gives for these contents.
+pub spec fn is_packed_run(packed: Packed, contents: [u8], run: Run) -> Bool {
+  packed.is_sound()
+    and contents.size == packed.size
+    and run.at == packed.log_start
+    and run.at + run.bytes.size == packed.log_end()
+    and packed.has_log(run.bytes, 0, contents)
+}
+
+// Replaying a packed file's log finds each byte where the layout has it.
+pub proof fn packed_log_means_its_layout(packed: Packed, contents: [u8], run: Run, position: Size) {
+  require is_packed_run(packed, contents, run)
+  claim blocks.size_after(pieces_of(run), 0) == packed.size
+  claim blocks.source_after(pieces_of(run), position, none) == packed.source(run.page, position)
+
+  packed_run_decodes(packed, contents, run, packed.block_count())
+  packed_pieces_mean(packed, run.page, packed.block_count(), position)
+}
+
 fn IndexedFile.empty(home: Page) -> IndexedFile {
   IndexedFile { log: Log.empty(home), index: FileIndex() }
 }
@@ -158,6 +177,9 @@ pub fn from_draft(link: Link, draft: Draft) -> Node {
 // `freed`.
 pub fn Node.apply(edit self, draft: Draft, edit freed: List<Page>) {
   claim (old self).leads_to(self, draft.runs())
+  claim if old self is :file(:packed(packed)) and unpack(draft.home, packed) returns unpacked {
+    Node.file(:indexed(Frozen.of(unpacked))).leads_to(self, draft.runs())
+  }
 
   if self is :file(:packed(packed)) {
     self = :file(:indexed(Frozen.of(unpack(draft.home, packed))))

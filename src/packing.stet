@@ -16,11 +16,13 @@ pub data Packed { size: u16, log_start: u16, page_count: u8, pages: [Page; max_p
 // Every block but the last is full and has a page, and the log lies inside the home page.
 pub spec fn Packed.is_sound(self) -> Bool {
   @page_count <= max_pages
-    and @size / page_size <= @page_count <= (@size + page_size - 1) / page_size
+    and @size / page_size <= @page_count <= @block_count()
     and first_entry_at <= @log_start
     and @log_start % header_size == 0
     and @log_end() <= page_size
 }
+
+pub spec fn Packed.block_count(self) -> Int { (@size + page_size - 1) / page_size }
 
 // Where the log ends, worked out from the entries that it has.
 pub spec fn Packed.log_end(self) -> Int {
@@ -41,9 +43,7 @@ spec fn Packed.header(self, n: Int) -> Header {
 
 // Whether the log has an entry for each block in order, from `at` on in `bytes`.
 pub spec fn Packed.has_headers(self, bytes: [u8], at: Int) -> Bool {
-  every n in 0..(@size + page_size - 1) / page_size {
-    has_header(bytes, at + n * header_size, @header(n))
-  }
+  every n in 0..@block_count() { has_header(bytes, at + n * header_size, @header(n)) }
 }
 
 // Whether those entries are followed by the rest of `contents`, which has no page.
