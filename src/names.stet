@@ -1,10 +1,15 @@
 // A hash table from names to links. A Map would do, but a lookup there waits for three cache lines
 // in turn. Here a name of up to `width` bytes is in the same cell as its link.
 
+part proofs/names
+
 import ./entries { Kind, Link, Page, stored_size }
 
 // Only what it takes to find a name is outside the Box.
 pub type Names<width> { cells: List<Cell<width>> = [], rest: Box<Rest> }
+  claim every pub method {
+    if (old self).is_sound() { @is_sound() }
+  }
 
 // A directory's cell is one cache line.
 pub type DirectoryNames = Names<47>
@@ -40,7 +45,56 @@ type Other { link: Link, is_listed: Bool }
 
 const max_distance = 31
 
-pub fn Names.new() -> Names<width> { Names { rest: Box.of(Rest {}) } }
+// What a name means, by a search of every cell. This is the plain Map that the table stands for.
+pub spec fn Names.meaning(self, name: [u8]) -> Link? {
+  link_in(@cells, name) else @rest.others.get(name)?.link
+}
+
+spec fn link_in<width>(cells: [Cell<width>], name: [u8]) -> Link? {
+  if position_in(cells, name) is some(n) { cells[n].link() } else { none }
+}
+
+spec fn position_in<width>(cells: [Cell<width>], name: [u8]) -> Int? {
+  opaque
+
+  claim if result is some(n) {
+    0 <= n < cells.size and cells[n].size > 0 and cells[n].key() == name
+  }
+
+  claim if result is none {
+    every cell in cells { cell.size == 0 or cell.key() != name }
+  }
+
+  cells.find_where(cell => cell.size > 0 and cell.key() == name)
+}
+
+spec fn Cell.key(self) -> [u8] { @name[..min(@size, width)] }
+
+// No name is there twice, and a search from a name's hash reaches its cell.
+pub spec fn Names.is_sound(self) -> Bool {
+  are_reachable(@cells)
+    and are_distinct(@cells)
+    and every name, _ in @rest.others { position_in(@cells, name) is none }
+}
+
+// Whether this is `before`, but for what one name means.
+pub spec fn Names.follows(self, before: Names<width>, name: [u8], link: Link?) -> Bool {
+  @is_sound() and every other: List<u8> {
+    @meaning(other) == if other == name { link } else { before.meaning(other) }
+  }
+}
+
+pub spec fn Names.means_the_same_as(self, before: Names<width>) -> Bool {
+  @is_sound() and every name: List<u8> { @meaning(name) == before.meaning(name) }
+}
+
+pub fn Names.new() -> Names<width> {
+  claim result.is_sound()
+    and result.size() == 0
+    and every name: List<u8> { result.meaning(name) is none }
+
+  Names { rest: Box.of(Rest {}) }
+}
 
 pub fn Names.size(self) -> Size { @rest.size }
 
@@ -50,6 +104,9 @@ pub fn Names.live_bytes(self) -> Int { @rest.live_bytes }
 fn mix(a: u64, b: u64) -> u64 { (a *% b) ^ a.mul_high(b) }
 
 pub inline fn hash_of(name: [u8]) -> u32 {
+  claim never panics
+  claim terminates
+
   var state = u64(name.size) ^ 0xa076_1d64_78bd_642f, low: u64 = 0, high: u64 = 0
   if name.size >= 8 {
     var at = 0
@@ -75,14 +132,27 @@ fn Cell.set_link(edit self, link: Link) {
 }
 
 // The cell that's `distance` past another, or past a hash. The number of cells is a power of two.
-fn Names.after(self, start: Int, distance: Int) -> Int { (start + distance) & (@cells.size - 1) }
+fn Names.after(self, start: Int, distance: Int) -> Int {
+  claim if @cells.size.is_power_of_two() and start >= 0 and distance >= 0 {
+    result == wrapped(start + distance, @cells.size)
+  }
+
+  (start + distance) & (@cells.size - 1)
+}
 
 inline fn Names.find_cell(self, name: [u8], hash: u32) -> Int? {
+  proved require hash == hash_of(name)
+  claim if @is_sound() { result == position_in(@cells, name) }
+
   if @cells.is_empty() or name.size > width { return none }
 
   // This fetches all of a wide cell at once, and the one that's most likely to be needed next.
   @cells.prefetch(@after(hash, if width > 47 { 0 } else { 1 }))
   for distance in 0..=max_distance {
+    invariant if @is_sound() and position_in(@cells, name) is some(found) {
+      @cells[found].distance >= distance
+    }
+
     n = @after(hash, distance)
     cell = @cells[n]
     if cell.size == 0 { return none }
@@ -93,12 +163,18 @@ inline fn Names.find_cell(self, name: [u8], hash: u32) -> Int? {
 }
 
 pub fn Names.get(self, name: [u8]) -> Link? {
+  claim if @is_sound() { result == @meaning(name) }
+
   if @find_cell(name, hash_of(name)) is some(n) { return @cells[n].link() }
   if @rest.others.is_empty() { none } else { @rest.others.get(name)?.link }
 }
 
 pub fn Names.put(edit self, name: [u8], link: Link) {
   require not name.is_empty()
+  claim if (old self).is_sound() { @follows(old self, name, link) }
+  claim if (old self).is_sound() {
+    @size() == (old self).size() + Int((old self).meaning(name) is none)
+  }
 
   hash = hash_of(name)
   if @find_cell(name, hash) is some(n) { return @cells[n].set_link(link) }
@@ -116,21 +192,53 @@ pub fn Names.put(edit self, name: [u8], link: Link) {
 
 // Makes room for more names. At most half of the cells are ever in use.
 pub fn Names.reserve(edit self, more: Size) {
+  claim if (old self).is_sound() { @means_the_same_as(old self) }
+  claim @size() == (old self).size()
+
   wanted = @rest.size - @rest.others.size + more
   if 2 * wanted > @cells.size { @rebuild(wanted) }
 }
 
 fn Names.rebuild(edit self, wanted: Size) {
+  claim if (old self).is_sound() { @means_the_same_as(old self) }
+  claim @size() == (old self).size()
+
   count = if wanted == 0 { 0 } else { 1 << (2 * wanted - 1).bit_width() }
-  for cell in replace(edit @cells, List.filled(count, Cell {})) {
+  cells = replace(edit @cells, List.filled(count, Cell {}))
+  for done, cell in cells {
+    invariant @size() == (old self).size()
+    invariant if (old self).is_sound() { @is_sound() }
+    invariant if (old self).is_sound() {
+      every name: List<u8> {
+        @meaning(name)
+          == if position_in(cells, name) is some(n) and n >= done {
+            none
+          } else {
+            (old self).meaning(name)
+          }
+      }
+    }
+
     name = cell.name[..cell.size]
     if cell.size > 0 { @insert(name, hash_of(name), cell.link(), cell.is_listed) }
   }
 }
 
 inline fn Names.insert(edit self, name: [u8], hash: u32, link: Link, is_listed: Bool) {
+  proved require hash == hash_of(name) and not name.is_empty()
+  claim if (old self).is_sound() and (old self).meaning(name) is none {
+    @follows(old self, name, link)
+  }
+
+  claim @size() == (old self).size()
+
   if name.size <= width {
     for distance in 0..=max_distance {
+      invariant identical(self, old self)
+      invariant if @is_sound() {
+        every step in 0..distance { @cells[wrapped(hash + step, @cells.size)].size > 0 }
+      }
+
       n = @after(hash, distance)
       edit cell = @cells[n]
       if cell.size > 0 { continue }
@@ -146,6 +254,10 @@ inline fn Names.insert(edit self, name: [u8], hash: u32, link: Link, is_listed: 
 
 // Returns false if the name isn't there.
 pub fn Names.remove(edit self, name: [u8]) -> Bool {
+  claim if (old self).is_sound() { @follows(old self, name, none) }
+  claim if (old self).is_sound() { result == ((old self).meaning(name) is not none) }
+  claim @size() == (old self).size() - Int(result)
+
   was_listed = if @find_cell(name, hash_of(name)) is some(n) {
     @clear_cell(n)
   } else {
@@ -163,21 +275,44 @@ pub fn Names.remove(edit self, name: [u8]) -> Bool {
 
 // Returns whether the cell's name was listed. Later cells move back, since a search stops at a gap.
 fn Names.clear_cell(edit self, cleared: Int) -> Bool {
+  claim if (old self).is_sound() and old @cells[cleared].size > 0 {
+    @follows(old self, old @cells[cleared].key(), none)
+  }
+
+  claim identical(@rest, old @rest)
+
   was_listed = @cells[cleared].is_listed
   var gap = cleared, distance = 1
+  spec is_sound = (old self).is_sound() and old @cells[cleared].size > 0
   while distance <= max_distance {
+    invariant 0 <= gap < @cells.size and distance >= 1 and @cells.size == old @cells.size
+    invariant if is_sound {
+      are_reachable(@cells) and @cells[gap].size > 0 and stay_put(@cells, gap, distance)
+    }
+
+    invariant if is_sound { are_same_but_for(old @cells, cleared, @cells, gap) }
+
     n = @after(gap, distance)
     if @cells[n].size == 0 { break }
     if @cells[n].distance >= distance {
+      spec before = @cells
       @cells[gap] = @cells[n]
       @cells[gap].distance -= u8(distance)
+      proof if is_sound {
+        moving_back_is_sound(before, @cells, gap, distance)
+        moving_keeps_names(old @cells, cleared, before, @cells, gap, n)
+      }
+
       (gap, distance) = (n, 0)
     }
 
     distance += 1
   }
 
+  spec before = @cells
   @cells[gap].size = 0
+  proof if is_sound { emptying_is_sound(before, @cells, gap, distance) }
+
   was_listed
 }
 
@@ -202,6 +337,9 @@ fn Names.is_listed(self, name: [u8]) -> Bool {
 
 // Makes listing quick, until the names change. They have to be text, with no slashes.
 pub fn Names.sort(edit self) {
+  claim if (old self).is_sound() { @means_the_same_as(old self) }
+  claim @size() == (old self).size()
+
   var added = List<[u8]>()
   added.reserve(@rest.unlisted_count)
   for cell in @cells {
@@ -230,6 +368,7 @@ pub fn Names.sort(edit self) {
   (@rest.unlisted_count, @rest.has_lost_listed) = (0, false)
   for edit cell in @cells { cell.is_listed = true }
   for _, edit other in @rest.others { other.is_listed = true }
+  proof if (old self).is_sound() { listing_changes_no_name(old @cells, @cells) }
 }
 
 fn add_name(edit listing: List<u8>, name: [u8]) {
