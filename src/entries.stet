@@ -4,6 +4,8 @@
 //     byte 0    1        2         4       8         16
 //          tag  renames  length    page    number    name or data
 
+part proofs/entries
+
 import ../memory { page_size }
 
 pub const header_size = 16
@@ -156,9 +158,35 @@ pub fn encode_link(name: [u8], link: Link, edit stored: List<u8>) {
   claim is_link(stored[old stored.size..])
   claim stored_name(stored[old stored.size..]) == name
   claim stored_link(stored[old stored.size..]) == link
+  claim if is_whole(old stored) {
+    is_whole(stored) and every other: List<u8> {
+      link_after(stored, other, none)
+        == if other == name { link } else { link_after(old stored, other, none) }
+    }
+  }
 
   tags = u16(tag_of(link.kind)) | (u16(link.renames) << 8)
   encode_parts(tags, name.size, link.home, link.serial, name, edit stored)
+  spec added = stored[old stored.size..]
+  prove stored == old stored + added and first_size(added) == added.size
+  prove is_link(added[..header_size]) and stored_link(added[..header_size]) == link
+  prove if is_whole(old stored) { is_whole(stored) } by {
+    whole_logs_join(old stored, added, name, none)
+  }
+
+  prove every other: List<u8> {
+    link_after(added, other, link_after(old stored, other, none))
+      == if other == name { link } else { link_after(old stored, other, none) }
+  }
+
+  prove every other: List<u8> {
+    if is_whole(old stored) {
+      link_after(stored, other, none)
+        == link_after(added, other, link_after(old stored, other, none))
+    }
+  } by {
+    whole_logs_join(old stored, added, other, none)
+  }
 }
 
 pub inline fn is_link(stored: [u8]) -> Bool { stored[0] == file_tag or stored[0] == directory_tag }
@@ -170,6 +198,31 @@ pub inline fn stored_link(stored: [u8]) -> Link {
 
 pub inline fn stored_name(stored: [u8]) -> [u8] {
   stored[header_size..header_size + Int(stored.load_le16(2))]
+}
+
+// What a name means after a directory's entries, given what it meant before them.
+pub spec fn link_after(stored: [u8], name: [u8], before: Link?) -> Link? {
+  decreases stored.size
+
+  size = first_size(stored) else return before
+  header = stored[..header_size]
+  meant: Link? = if is_link(header) { stored_link(header) } else { none }
+  is_named = stored[header_size..header_size + stored.load_le16(2)] == name
+  link_after(stored[size..], name, if is_named { meant } else { before })
+}
+
+// Whether `stored` ends where an entry does.
+pub spec fn is_whole(stored: [u8]) -> Bool {
+  decreases stored.size
+
+  size = first_size(stored) else return stored.is_empty()
+  is_whole(stored[size..])
+}
+
+spec fn first_size(stored: [u8]) -> Int? {
+  if stored.size < header_size { return none }
+  size = header_size + (stored.load_le16(2) + 15) / 16 * 16
+  if size <= stored.size { size } else { none }
 }
 
 fn tag_of(kind: Kind) -> u8 {

@@ -3,7 +3,7 @@
 
 part proofs/names
 
-import ./entries { Kind, Link, Page, stored_size }
+import ./entries { Kind, Link, Page, is_whole, link_after, stored_size }
 
 // Only what it takes to find a name is outside the Box.
 pub type Names<width> { cells: List<Cell<width>> = [], rest: Box<Rest> }
@@ -322,6 +322,42 @@ pub inline fn Names.each(self, visit: fn([u8], Link)) {
   }
 
   for name, other in @rest.others { visit(name, other.link) }
+}
+
+// The entries of the shortest log that describes these names.
+pub fn Names.live_entries(self) -> List<u8> {
+  claim if @is_sound() {
+    every name: List<u8> { link_after(result, name, none) == @meaning(name) }
+  }
+
+  var stored = List<u8>()
+  stored.reserve(@live_bytes() + entries.header_size)
+  for done, cell in @cells {
+    invariant is_whole(stored)
+    invariant if @is_sound() {
+      every name: List<u8> {
+        link_after(stored, name, none)
+          == if position_in(@cells, name) is some(n) and n < done { @meaning(name) } else { none }
+      }
+    }
+
+    if cell.size > 0 {
+      entries.encode_link(cell.name[..cell.size], cell.link(), edit stored)
+    }
+  }
+
+  for name, other in @rest.others {
+    invariant is_whole(stored)
+    invariant if @is_sound() {
+      every key: List<u8> {
+        link_after(stored, key, none) == if _rest.has(key) { none } else { @meaning(key) }
+      }
+    }
+
+    entries.encode_link(name, other.link, edit stored)
+  }
+
+  stored
 }
 
 // Whether `list` would give the names in the order of their bytes.

@@ -5,7 +5,7 @@ part proofs/nodes
 
 import ../memory { page_size }
 import ./blocks { FileIndex, Patch, Piece }
-import ./entries { Entry, Link, Page }
+import ./entries { Entry, Link, Page, link_after }
 import ./logs { Draft, Log, Position, Run, Span, first_entry_at }
 import ./names { DirectoryNames, Names }
 import ./packing { Packed }
@@ -154,9 +154,25 @@ pub fn index_runs(home: Page, runs: [Run]) -> IndexedFile? {
 
 // Rebuilds a node from its whole log, or returns none if that's damaged.
 pub fn from_runs(link: Link, runs: [Run]) -> Node? {
+  claim if result is some(node) {
+    match link.kind {
+      :file => node is :file(:indexed(file))
+        and file.index.follows_all(FileIndex(), runs.flat_map(pieces_of))
+      :directory => node is :directory(directory)
+        and directory.names.is_sound()
+        and every name: List<u8> {
+          directory.names.meaning(name) == link_after_runs(runs, name, none)
+        }
+    }
+  }
+
   if link.kind == :directory {
     var directory = Directory { log: Box.of(Log.empty(link.home)), names: Names() }
-    for run in runs {
+    for n, run in runs {
+      invariant directory.names.is_sound() and every name: List<u8> {
+        directory.names.meaning(name) == link_after_runs(runs[..n], name, none)
+      }
+
       if not (has_sound_names(run) and directory.replay(run)) { return none }
     }
 
@@ -212,14 +228,27 @@ inline fn Node.replay(edit self, run: Run, edit freed: List<Page>) {
   if not is_sound { panic("a change only writes sound entries") }
 }
 
-// If this is a file with an index, whether `later` has the index that these runs make of it.
+// Whether `later` has the index that these runs make of this node's.
 pub spec fn Node.leads_to(self, later: Node, runs: [Run]) -> Bool {
-  if self is :file(:indexed(before)) and before.index.is_sound() {
-    later is :file(:indexed(after))
+  match self {
+    :file(:indexed(before)) if before.index.is_sound() => later is :file(:indexed(after))
       and after.index.follows_all(before.index, runs.flat_map(pieces_of))
-  } else {
-    true
+    :directory(before) if before.names.is_sound() => later is :directory(after)
+      and after.names.is_sound()
+      and every name: List<u8> {
+        after.names.meaning(name) == link_after_runs(runs, name, before.names.meaning(name))
+      }
+    else => true
   }
+}
+
+spec fn stored_entries(run: Run) -> [u8] {
+  run.bytes[min(max(first_entry_at - run.at, 0), run.bytes.size)..]
+}
+
+spec fn link_after_runs(runs: [Run], name: [u8], first: Link?) -> Link? {
+  run = runs.last() else return first
+  link_after(stored_entries(run), name, link_after_runs(runs[..runs.size - 1], name, first))
 }
 
 pub fn Node.as_directory(self) -> edit Directory {
@@ -256,6 +285,9 @@ pub fn Node.add_pages(self, edit pages: List<Page>) {
 
 // Takes note of a new log that has the same names.
 pub fn Directory.swap_log(edit self, draft: Draft, edit freed: List<Page>) {
+  claim identical(@names, old @names)
+  claim freed == old freed + old @log.pages
+
   freed.extend(@log.pages)
   @log.value = Log.empty(draft.home)
   draft.each_run(run => @log.extend(run))
@@ -320,10 +352,26 @@ fn has_sound_names(run: Run) -> Bool {
   true
 }
 
+// Whether each name means what the run's last entry for it says, or else what it did `before`.
+pub spec fn Directory.follows(self, before: Directory, run: Run) -> Bool {
+  @names.is_sound() and every name: List<u8> {
+    @names.meaning(name) == link_after(stored_entries(run), name, before.names.meaning(name))
+  }
+}
+
 // Applies a committed run that has sound names. Returns false if it unlinks one that isn't there.
 fn Directory.replay(edit self, run: Run) -> Bool {
+  claim if result and (old @names).is_sound() { @follows(old self, run) }
+
   var rest = run.entry_bytes()
   while not rest.is_empty() {
+    invariant if (old @names).is_sound() {
+      @names.is_sound() and every name: List<u8> {
+        link_after(rest, name, @names.meaning(name))
+          == link_after(stored_entries(run), name, (old @names).meaning(name))
+      }
+    }
+
     name = entries.stored_name(rest)
     size = entries.stored_size(name.size)
     if entries.is_link(rest) {

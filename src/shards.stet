@@ -304,11 +304,7 @@ pub Shard is Volume {
   }
 
   fn live_entries(self, _shard: Int, home: Page) -> List<u8> {
-    names = @slots[home / shard_count].node.as_directory().names
-    var bytes = List<u8>()
-    bytes.reserve(names.live_bytes() + entries.header_size)
-    names.each((name, link) => entries.encode_link(name, link, edit bytes))
-    bytes
+    @slots[home / shard_count].node.as_directory().names.live_entries()
   }
 
   fn is_mostly_dead(self, _shard: Int, home: Page) -> Bool {
