@@ -235,6 +235,14 @@ inline fn Change.submit(edit self, take draft: Draft) {
 
 // Plans to do away with a node whose name the change takes. Its directory has to be held already.
 fn Change.remove(edit self, link: Link) fails Problem {
+  claim if succeeds {
+    @removed == link and (link.kind == :file or @unnames_a_directory)
+  }
+
+  claim if succeeds and link.kind == :directory {
+    any Change.hold_directory(_, held, _, _) returned view { held == link and view.name_count == 0 }
+  }
+
   if link.kind == :file {
     @hold(link)
   } else if @hold_directory(link).name_count > 0 {
@@ -291,6 +299,9 @@ fn Change.make_safe(self) {
     every draft in @drafts[..@draft_count] { Draft.stage(draft) returned _ }
   }
 
+  // Two logs only ever move together, through the journal.
+  claim before logs.set_marker(_, _) { @draft_count == 1 or journal.set returned _ }
+
   claim every draft in @drafts[..@draft_count] { logs.set_marker(draft.home, draft.end) returned _ }
 
   for draft in @drafts[..@draft_count] { draft.stage() }
@@ -307,6 +318,17 @@ fn Change.make_safe(self) {
 
 // Shows the change to other threads, and releases the nodes whose logs it changed.
 fn Change.publish(edit self, edit surplus: Surplus) -> [Link?; 2] {
+  // Before a directory loses its name, the parent is hidden and then all paths are forgotten.
+  claim before Volume.apply {
+    not old @unnames_a_directory or Volume.forget_paths(paths_shard) returned _
+  }
+
+  claim before Volume.forget_paths {
+    every draft in (old self).drafts[..old @draft_count] {
+      Volume.hide(draft.home % shard_count, draft.home) returned _
+    }
+  }
+
   if @created.take() is some((link, node)) { Volume.install(shard_of(link), link, node) }
 
   // With the old name hidden, no thread can follow a path through it and have that remembered.

@@ -11,21 +11,38 @@ const max_path_bytes = 8 << 20
 
 // `version` counts the times that a directory has lost its name.
 type KnownPaths { links: Names<239> = Names(), version: Int = 0 }
+  claim @links.is_sound()
 
 type Recall = known(Link) | unknown(Int)
 
 fn KnownPaths.recall(self, path: Str) -> Recall {
+  claim result == if @links.meaning(path) is some(link) { :known(link) } else { :unknown(@version) }
+
   if @links.get(path) is some(link) { :known(link) } else { :unknown(@version) }
 }
 
 // `version` is from before the path was followed. If it has changed, the link may be out of date.
 fn KnownPaths.remember(edit self, path: Str, link: Link, version: Int) {
+  // A path is only ever recalled as what it was found to be, since paths were last forgotten.
+  claim @version == old @version
+  claim every other: List<u8> {
+    @links.meaning(other) is none
+      or @links.meaning(other) == (old @links).meaning(other)
+      or (other == path.bytes and @links.meaning(other) == link and version == @version)
+  }
+
+  claim if version == @version { @links.meaning(path) == link }
+
   if version != @version { return }
   if @links.size() >= max_path_count or @links.live_bytes() > max_path_bytes { @links = Names() }
   @links.put(path, link)
 }
 
-fn KnownPaths.forget(edit self) { self = KnownPaths { version: @version + 1 } }
+fn KnownPaths.forget(edit self) {
+  claim @version > old @version and every path: List<u8> { @links.meaning(path) is none }
+
+  self = KnownPaths { version: @version + 1 }
+}
 
 // A path, divided into its directory's path and its last name. Only the name has been checked.
 data Split { directory: Str, name: Str }
@@ -50,6 +67,17 @@ fn check_path(path: Str) fails Problem {
 
 // Checks a path, and returns the directory that it leads to, without holding anything.
 inline fn find_directory(path: Str) -> Link fails Problem {
+  // What's remembered is what this path led to, with the version from before it was followed.
+  claim before follow(_, _) { Volume.recall(paths_shard, path) returned :unknown(_) }
+  claim before Volume.remember(shard, remembered, link, version) {
+    shard == paths_shard
+      and remembered == path
+      and follow(path: path) returned link
+      and follow.calls.size == 1
+      and Volume.recall.calls.size == 1
+      and Volume.recall returned :unknown(version)
+  }
+
   if path.is_empty() { return root }
   match Volume.recall(paths_shard, path) {
     :known(link) => link

@@ -62,6 +62,29 @@ fn Change.move(edit self, source: View, from_name: Str, target: View, to_name: S
     }
   }
 
+  claim before Change.submit(change, _) {
+    source.found?.kind != :directory or change.unnames_a_directory
+  }
+
+  // The old name goes in the same change in which the new one comes, and that's the same node's.
+  claim if succeeds and target.found != source.found {
+    source.found is some(node)
+      and (any Change.add(_, draft, entry) returned _ {
+        draft.home == source.tail.home and entry == Entry.unlink(from_name)
+      })
+      and (any Change.add(_, draft, entry) returned _ {
+        draft.home == target.tail.home
+          and entry is :link(name, link)
+          and name == to_name
+          and link == Link { ..node, renames: link.renames }
+      })
+      and @draft_count
+        == old @draft_count + if source.tail.home == target.tail.home { 1 } else { 2 }
+  }
+
+  // Only the journal's holder may use it.
+  claim if succeeds and @draft_count == old @draft_count + 2 { hold(journal_link) returned _ }
+
   moved = source.found else fail :missing
   if target.found is some(replaced) {
     if replaced == moved { return }

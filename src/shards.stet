@@ -147,6 +147,7 @@ fn slot_of(slots: [Slot], link: Link) -> edit Slot? {
 // turn.
 fn Slot.admits(self, purpose: Purpose) -> Bool {
   claim if result and @holders > 0 { purpose == :reading and @purpose == :reading }
+  claim if @holders == 0 { result }
 
   @holders == 0 or (purpose == :reading and @purpose == :reading and not @has_waiters)
 }
