@@ -84,6 +84,14 @@ spec fn Block.fits(self, room: Int) -> Bool {
     and every patch in @patches { patch.start < patch.end <= min(room, page_size) }
 }
 
+// How many blocks have this page.
+pub spec fn FileIndex.uses(self, page: Page) -> Int {
+  @leading.count(block => block.has_page(page))
+    + @scattered.values().count(block => block.has_page(page))
+}
+
+spec fn Block.has_page(self, page: Page) -> Bool { @length > 0 and @page == page }
+
 // What an entry of a file's log says, with a patch's bytes left where they're stored.
 pub type Piece = block(Size, Page, u16) | patch(Size, Patch) | resize(Size)
 
@@ -160,11 +168,6 @@ fn FileIndex.block_or_new(edit self, offset: Size) -> edit Block {
   }
 
   if n < @leading.size { @leading[n] } else { @scattered.get_or_insert(offset, Block {}) }
-}
-
-inline fn FileIndex.each_block<E>(self, visit: fn(Size, Block) fails E) fails E {
-  for n, block in @leading { visit(n * page_size, block) }
-  for offset, block in @scattered { visit(offset, block) }
 }
 
 // The size of the entries that still describe this block.
@@ -266,6 +269,15 @@ pub fn FileIndex.set_block(
   spec piece = Piece.block(offset, page, length)
   claim if (old self).is_sound() and piece.is_sound() { @follows(old self, piece) }
 
+  // The block's old page is freed, unless it's the one that's being continued.
+  claim if (old self).is_sound() and piece.is_sound() {
+    every other: Page {
+      is_new = other == page and not (old self).block_at(offset).has_page(page)
+      @uses(other) + freed.count_of(other)
+        == (old self).uses(other) + (old freed).count_of(other) + Int(is_new)
+    }
+  }
+
   old_block = replace(edit @block_or_new(offset), Block { page, length })
   if old_block.length > 0 and old_block.page != page { freed.push(old_block.page) }
   @block_log_bytes += header_size - old_block.log_bytes()
@@ -276,6 +288,7 @@ pub fn FileIndex.set_block(
 pub fn FileIndex.add_patch(edit self, offset: Size, patch: Patch) -> Bool {
   spec piece = Piece.patch(offset, patch)
   claim if (old self).is_sound() and piece.is_sound() { @follows(old self, piece) }
+  claim every page: Page { @uses(page) == (old self).uses(page) }
 
   @size = max(@size, offset + patch.end)
   edit block = @block_or_new(offset)
@@ -324,9 +337,20 @@ inline fn Block.add_patch(edit self, patch: Patch) -> Int {
 
 pub fn FileIndex.resize(edit self, size: Size, edit freed: List<Page>) {
   claim if (old self).is_sound() { @follows(old self, :resize(size)) }
+  claim if (old self).is_sound() {
+    every page: Page {
+      @uses(page) + freed.count_of(page) == (old self).uses(page) + (old freed).count_of(page)
+    }
+  }
 
   offsets = @offsets_from(size / page_size * page_size)
   for n, offset in offsets {
+    invariant if (old self).is_sound() {
+      every page: Page {
+        @uses(page) + freed.count_of(page) == (old self).uses(page) + (old freed).count_of(page)
+      }
+    }
+
     invariant @size == old @size and @leading.size == old @leading.size
     invariant if (old self).is_sound() { @is_sound() }
     invariant if (old self).is_sound() {
@@ -351,6 +375,10 @@ pub fn FileIndex.resize(edit self, size: Size, edit freed: List<Page>) {
     after = block.log_bytes()
     @block_log_bytes += after - before
     if after == 0 { @scattered.swap_remove(offset) }
+  }
+
+  prove if (old self).is_sound() {
+    every block in @leading[min(size.ceil_div(page_size), @leading.size)..] { block.length == 0 }
   }
 
   @leading.truncate(size.ceil_div(page_size))
@@ -423,7 +451,17 @@ pub fn FileIndex.has_page_from(self, size: Size) -> Bool {
 }
 
 pub fn FileIndex.add_data_pages(self, edit pages: List<Page>) {
-  @each_block((_, block) => if block.length > 0 { pages.push(block.page) })
+  claim every page: Page {
+    pages.count_of(page) == (old pages).count_of(page) + @uses(page)
+  }
+
+  for block in @leading {
+    if block.length > 0 { pages.push(block.page) }
+  }
+
+  for _, block in @scattered {
+    if block.length > 0 { pages.push(block.page) }
+  }
 }
 
 // Calls `visit` with each part of a range that lies in one block. It gets the block's offset, and

@@ -267,6 +267,19 @@ pub fn Node.is_mostly_dead(self) -> Bool {
   }
 }
 
+// How often the node has this page, for its log or its data. Its home isn't counted.
+pub spec fn Node.uses(self, page: Page) -> Int {
+  claim result >= 0
+
+  match self {
+    :vacant | :lock => 0
+    :file(:packed(packed)) =>
+      packed.pages[..min(packed.page_count, packing.max_pages)].count_of(page)
+    :file(:indexed(file)) => file.log.pages.count_of(page) + file.index.uses(page)
+    :directory(directory) => directory.log.pages.count_of(page)
+  }
+}
+
 // Adds the pages that the node's log has, apart from its home.
 pub fn Node.add_log_pages(self, edit pages: List<Page>) {
   match self {
@@ -278,6 +291,10 @@ pub fn Node.add_log_pages(self, edit pages: List<Page>) {
 
 // Adds all the pages that the node uses, apart from its home.
 pub fn Node.add_pages(self, edit pages: List<Page>) {
+  claim every page: Page {
+    pages.count_of(page) == (old pages).count_of(page) + @uses(page)
+  }
+
   @add_log_pages(edit pages)
   if self is :file(:packed(packed)) { pages.extend(packed.data_pages()) }
   if self is :file(:indexed(file)) { file.index.add_data_pages(edit pages) }

@@ -178,6 +178,13 @@ inline fn Shard.admit<T: Owned>(
   :done(look(slot))
 }
 
+// How often a page is free here, or in the node at `home`, or on its way back to another shard.
+spec fn Shard.count_of(self, page: Page, home: Page, surplus: Surplus) -> Int {
+  @pool.count_of(page)
+    + surplus.pages.count_of(page)
+    + (@slots.get(home / shard_count)?.node.uses(page) else 0)
+}
+
 inline fn Shard.finish(
   edit self,
   home: Page,
@@ -329,6 +336,11 @@ pub Shard is Volume {
   }
 
   fn replace(edit self, _shard: Int, home: Page, packed: Packed, edit surplus: Surplus) uses tasks {
+    claim every page: Page {
+      @count_of(page, home, surplus)
+        == (old self).count_of(page, home, old surplus) + Node.file(:packed(packed)).uses(page)
+    }
+
     @finish(home, edit surplus, (node, freed) => {
       node.add_pages(edit freed)
       node = :file(:packed(packed))
@@ -336,6 +348,12 @@ pub Shard is Volume {
   }
 
   fn discard(edit self, _shard: Int, home: Page, edit surplus: Surplus) uses tasks {
+    claim @slots[home / shard_count].node is :vacant
+    claim every page: Page {
+      @count_of(page, home, surplus)
+        == (old self).count_of(page, home, old surplus) + Int(page == home)
+    }
+
     @finish(home, edit surplus, (node, freed) => {
       replace(edit node, :vacant).add_pages(edit freed)
       freed.push(home)

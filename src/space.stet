@@ -48,12 +48,23 @@ type Surplus { pages: List<Page> = [], owed: Size = 0 }
 
 fn Pool.size(self) -> Size { @free.size + @borrowed.size }
 
+spec fn Pool.count_of(self, page: Page) -> Int { @free.count_of(page) + @borrowed.count_of(page) }
+
 // Fills as much of `into` as it can, and returns how many pages that was.
 fn Pool.take_pages(edit self, is_overwrite: Bool, edit into: [Page]) -> Size {
+  claim result == min((old self).size(), into.size)
+  claim every page: Page {
+    @count_of(page) + into[..result].count_of(page) == (old self).count_of(page)
+  }
+
   count = min(@size(), into.size)
-  for edit page in into[..count] {
+  for n in 0..count {
+    invariant every page: Page {
+      @count_of(page) + into[..n].count_of(page) == (old self).count_of(page)
+    }
+
     borrows = @free.is_empty() or (is_overwrite and not @borrowed.is_empty())
-    page = (if borrows { @borrowed.pop() } else { @free.pop() }) else panic("there are enough")
+    into[n] = (if borrows { @borrowed.pop() } else { @free.pop() }) else panic("there are enough")
   }
 
   count
@@ -61,9 +72,19 @@ fn Pool.take_pages(edit self, is_overwrite: Bool, edit into: [Page]) -> Size {
 
 // Moves other shards' pages out of `free`, from `start` on. A few are kept, and more are surplus.
 inline fn Pool.sort_out(edit self, shard: Int, start: Size, edit surplus: Surplus) {
+  claim every page: Page {
+    @count_of(page) + surplus.pages.count_of(page)
+      == (old self).count_of(page) + (old surplus.pages).count_of(page)
+  }
+
   // In `free`, another thread could take the page that's owed.
   if surplus.owed > 0 { surplus.pages.append(@free.split_off(start)) }
   for n in reverse start..@free.size {
+    invariant every page: Page {
+      @count_of(page) + surplus.pages.count_of(page)
+        == (old self).count_of(page) + (old surplus.pages).count_of(page)
+    }
+
     if @free[n] % shard_count != shard { @borrowed.push(@free.swap_remove(n)) }
   }
 
@@ -105,12 +126,35 @@ fn gather(first: Int, done: Size, edit into: [Page]) -> Bool {
   filled == into.size
 }
 
+fn first_shard_of(page: Page) -> Int { page % shard_count }
+
+// How often a page has been given back so far.
+spec fn times_given(page: Page) -> Int {
+  Volume.give_pages.calls.sum(call => call.args.pages.count_of(page))
+    + Volume.repay.calls.sum(call => call.args.pages.count_of(page))
+}
+
 // Returns the first `owed` pages to the reserve, and the rest to the shards that first had them.
 fn give_back(pages: [Page], owed: Size = 0) {
+  claim every page: Page { times_given(page) == pages.count_of(page) }
+
   if owed > 0 { Volume.repay(reserve_shard, pages[..owed]) }
   var sorted = copy pages[owed..]
-  sorted.sort_by_int(page => page % shard_count)
-  for run in sorted.chunks_by(page => page % shard_count) {
-    Volume.give_pages(run[0] % shard_count, run)
+  sorted.sort_by_int(first_shard_of)
+  prove every page: Page { sorted.count_of(page) == pages[owed..].count_of(page) } by {
+    permutation_count_of(sorted, pages[owed..], page)
+  }
+
+  runs = sorted.chunks_by(first_shard_of)
+  for n, run in runs {
+    invariant every page: Page {
+      times_given(page) == pages[..owed].count_of(page) + count_in_runs(runs[..n], page)
+    }
+
+    Volume.give_pages(first_shard_of(run[0]), run)
+  }
+
+  prove every page: Page { count_in_runs(runs, page) == sorted.count_of(page) } by {
+    runs_have_every_page(sorted, page)
   }
 }
