@@ -33,12 +33,35 @@ pub fn format() fails Problem uses Memory {
 
 pub type ThreadCount = Int where it >= 1
 
+// How many owners a page has: the header, a node whose home it is, a log, a block or a pool.
+spec fn owner_count(shards: [Shard], page: Page) -> Int {
+  Int(page == 0) + Int(is_home_in(shards, page)) + uses_in(shards, page) + free_in(shards, page)
+}
+
+spec fn is_home_in(shards: [Shard], page: Page) -> Bool {
+  shards.get(page % shard_count)?.slots.get(page / shard_count)?.node
+    is some(:file(_) | :directory(_))
+}
+
+spec fn uses_in(shards: [Shard], page: Page) -> Int { shards.sum(shard => shard.uses(page)) }
+
+spec fn Shard.uses(self, page: Page) -> Int { @slots.sum(slot => slot.node.uses(page)) }
+
+spec fn free_in(shards: [Shard], page: Page) -> Int {
+  shards.sum(shard => shard.pool.count_of(page))
+}
+
 // Rebuilds the indexes from the logs, for `with Volume = logfs.mount() { … }`. Only one volume may
 // be mounted on a memory at a time.
 //
 // The indexes are built on at most `threads` threads, or by default on all the cores.
 pub fn mount(threads: ThreadCount? = none) -> List<Shard> fails Problem uses Memory, tasks {
   claim never uses Memory.store except [persist]
+
+  // Whatever the memory holds, no page comes out of a mount with two owners.
+  claim if succeeds {
+    every page: Page { owner_count(result, page) <= 1 }
+  }
 
   page_count = Memory.page_count(0)
   if page_count == 0 or load_word(0, magic_at) != magic { fail :not_formatted }
@@ -54,13 +77,24 @@ pub fn mount(threads: ThreadCount? = none) -> List<Shard> fails Problem uses Mem
 
   var is_used = List.filled(page_count, false)
   is_used[0] = true
+  prove every shard in shards { shard.is_bare() }
   for link in [journal_link, shortage_link, tree_link] {
+    invariant every shard in shards { shard.is_bare() }
+
     shards[shard_of(link)].install(0, link, :lock)
+  }
+
+  prove every page: Page { owner_count(shards, page) == Int(page == 0) } by {
+    bare_shards_own_nothing(shards, page)
   }
 
   recover_tree(edit shards, edit is_used, threads)
   var reserved = 0
   for page in reverse 0..page_count {
+    invariant every other: Page {
+      owner_count(shards, other) <= Int(is_marked(is_used, other) or other >= page)
+    }
+
     if is_used[page] { continue }
     shard = if reserved < reserved_pages { reserve_shard } else { page % shard_count }
     reserved += Int(shard == reserve_shard)
@@ -76,28 +110,72 @@ const batch_size = 2048
 
 // Recovers the tree a level at a time, since a directory's log names the logs below it.
 fn recover_tree(edit shards: [Shard], edit is_used: [Bool], threads: ThreadCount?) fails Problem {
+  proved require are_accounted_for(shards, is_used, [], [])
+  claim if succeeds { are_accounted_for(shards, is_used, [], []) }
+
   var level: List<Link> = [root]
   while not level.is_empty() {
+    invariant are_accounted_for(shards, is_used, [], [])
+
     for batch in replace(edit level, []).chunks(batch_size) {
+      invariant are_accounted_for(shards, is_used, [], [])
+
       // Marking a home before its log is read means that no log is read twice, even in a cycle.
-      for link in batch { mark_used(edit is_used, link.home) }
+      for n, link in batch {
+        invariant are_accounted_for(shards, is_used, batch[..n], [])
+
+        mark_used(edit is_used, link.home)
+      }
+
       var copies = List<(Link, List<Run>)>()
       for links in batch.chunks(128) {
-        each_head(links, (link, packed) => if packed is some(found) {
-          for page in found.data_pages() { mark_used(edit is_used, page) }
-          shards[shard_of(link)].install(0, link, :file(:packed(found)))
-        } else {
-          copies.push((link, logs.read(link.home, is_used.size) else fail Problem.damaged))
+        invariant are_accounted_for(shards, is_used, batch, [])
+          and every (link, _) in copies { batch.has(link) }
+
+        prove every link in links { batch.has(link) }
+        each_head(links, (link, packed) => {
+          invariant are_accounted_for(shards, is_used, batch, [])
+            and every (other, _) in copies { batch.has(other) }
+
+          if packed is some(found) {
+            mark_all_used(edit is_used, found.data_pages())
+            adopt(edit shards, link, :file(:packed(found)))
+          } else {
+            copies.push((link, logs.read(link.home, is_used.size) else fail Problem.damaged))
+          }
         })
       }
 
-      for found in take rebuild_all(copies, threads) {
-        for page in found.pages { mark_used(edit is_used, page) }
-        for (link, node) in take found.nodes { shards[shard_of(link)].install(0, link, node) }
+      rebuilt = rebuild_all(copies, threads)
+      prove every found in rebuilt { found.is_from(batch) }
+      for found in take rebuilt {
+        invariant are_accounted_for(shards, is_used, batch, [])
+
+        mark_all_used(edit is_used, found.pages)
+        spec nodes_found = found.nodes
+        for n, (link, node) in take found.nodes {
+          invariant are_accounted_for(shards, is_used, batch, nodes_found[n..])
+
+          adopt(edit shards, link, node)
+        }
+
         level.extend(found.children)
       }
     }
   }
+}
+
+inline fn adopt(edit shards: [Shard], link: Link, take node: Node) {
+  claim every page: Page {
+    uses_in(shards, page) <= uses_in(old shards, page) + node.uses(page)
+  }
+
+  claim every page: Page { free_in(shards, page) == free_in(old shards, page) }
+  claim every page: Page {
+    if is_home_in(shards, page) { page == link.home or is_home_in(old shards, page) }
+  }
+
+  shards[shard_of(link)].install(0, link, node)
 }
 
 // Calls `visit` with each node, and its layout if it's a packed file. Every log is in another page,
@@ -130,21 +208,52 @@ fn packable_span(link: Link, marker: u64) -> Span? {
 // This is pure, and its results come in order, so the number of threads can't matter.
 fn rebuild_all(copies: [(Link, List<Run>)], threads: ThreadCount?) -> List<Recovered>
     fails Problem {
+  claim if succeeds {
+    every found in result { found.is_from(copies.map(((link, _)) => link)) }
+  }
+
   share_size = if threads is some(count) { copies.size.ceil_div(count) } else { copies.size / 64 }
   parallel.map(copies.chunks(max(share_size, 1)).list(), rebuild)
 }
 
 fn mark_used(edit is_used: [Bool], page: Page) fails Problem {
+  claim if succeeds {
+    every other: Page {
+      Int(is_marked(is_used, other)) == Int(is_marked(old is_used, other)) + Int(other == page)
+    }
+  }
+
   if page >= is_used.size or is_used[page] { fail :damaged }
   is_used[page] = true
+}
+
+inline fn mark_all_used(edit is_used: [Bool], pages: [Page]) fails Problem {
+  claim if succeeds {
+    every page: Page {
+      Int(is_marked(is_used, page)) == Int(is_marked(old is_used, page)) + pages.count_of(page)
+    }
+  }
+
+  for n, page in pages {
+    invariant every other: Page {
+      Int(is_marked(is_used, other))
+        == Int(is_marked(old is_used, other)) + pages[..n].count_of(other)
+    }
+
+    mark_used(edit is_used, page)
+  }
 }
 
 // Some nodes, with their pages other than their homes, and all that their directories name.
 type Recovered { nodes: List<(Link, Node)> = [], pages: List<Page> = [], children: List<Link> = [] }
 
 fn rebuild(share: [(Link, List<Run>)]) -> Recovered fails Problem {
+  claim if succeeds { result.is_from(share.map(((link, _)) => link)) }
+
   var found = Recovered {}
   for (link, runs) in share {
+    invariant found.is_from(share.map(((other, _)) => other))
+
     node = nodes.from_runs(link, runs) else fail :damaged
     node.add_pages(edit found.pages)
     if node is :directory(directory) {

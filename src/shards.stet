@@ -223,7 +223,24 @@ pub Shard is Volume {
   fn new_serial(edit self, _shard: Int) -> u64 { replace(edit @next_serial, @next_serial +% 1) }
 
   fn install(edit self, _shard: Int, link: Link, take node: Node) {
-    while @slots.size <= link.home / shard_count { @slots.push(Slot {}) }
+    spec place = link.home / shard_count
+    claim every page: Page { @uses(page) <= (old self).uses(page) + node.uses(page) }
+    claim identical(@pool, old @pool) and identical(@slots[place].node, node)
+    claim every n, slot in @slots {
+      n == place
+        or if n < old @slots.size { identical(slot, old @slots[n]) } else { slot.node is :vacant }
+    }
+
+    while @slots.size <= link.home / shard_count {
+      invariant every page: Page { @uses(page) == (old self).uses(page) }
+      invariant @slots.size >= old @slots.size
+      invariant every n, slot in @slots {
+        if n < old @slots.size { identical(slot, old @slots[n]) } else { slot.node is :vacant }
+      }
+
+      @slots.push(Slot {})
+    }
+
     @slots[link.home / shard_count] = Slot { serial: link.serial, renames: link.renames, node }
   }
 

@@ -13,3 +13,43 @@ proof fn runs_have_every_page(pages: [Page], page: Page) {
     count_of_concat(run, pages[run.size..], page)
   }
 }
+
+spec fn is_marked(is_used: [Bool], page: Page) -> Bool { is_used.get(page) == true }
+
+spec fn uses_among(found: [(Link, Node)], page: Page) -> Int {
+  found.sum(((_, node)) => node.uses(page))
+}
+
+// Whether each page has at most one owner, and is marked if it has. That counts the homes of a
+// batch, and the other pages of the nodes that are `waiting` to be installed.
+spec fn are_accounted_for(
+  shards: [Shard],
+  is_used: [Bool],
+  batch: [Link],
+  waiting: [(Link, Node)],
+) -> Bool {
+  every page: Page {
+    is_to_be_home = not is_home_in(shards, page) and any link in batch { link.home == page }
+    owner_count(shards, page) + Int(is_to_be_home) + uses_among(waiting, page)
+      <= Int(is_marked(is_used, page))
+  }
+}
+
+// Whether these are some of a batch's nodes, and `pages` has just the pages that they use.
+spec fn Recovered.is_from(self, batch: [Link]) -> Bool {
+  (every (link, _) in @nodes { batch.has(link) })
+    and every page: Page { @pages.count_of(page) == uses_among(@nodes, page) }
+}
+
+spec fn Shard.is_bare(self) -> Bool {
+  @pool.free.is_empty()
+    and @pool.borrowed.is_empty()
+    and every slot in @slots { slot.node is :vacant | :lock }
+}
+
+proof fn bare_shards_own_nothing(shards: [Shard], page: Page) {
+  require every shard in shards { shard.is_bare() }
+  claim owner_count(shards, page) == Int(page == 0)
+
+  prove every shard in shards { shard.uses(page) == 0 }
+}
