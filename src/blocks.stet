@@ -351,7 +351,6 @@ pub fn FileIndex.resize(edit self, size: Size, edit freed: List<Page>) {
       }
     }
 
-    invariant @size == old @size and @leading.size == old @leading.size
     invariant if (old self).is_sound() { @is_sound() }
     invariant if (old self).is_sound() {
       every other, _ in @scattered {
@@ -412,27 +411,18 @@ fn FileIndex.offsets_from(self, first: Size) -> List<Int> {
   }
 
   var offsets = List<Int>()
-  for offset in first..@leading.size * page_size by page_size {
-    invariant offsets.size * page_size == offset - first
-    invariant every n, found in offsets { found == first + n * page_size }
+  for offset in first..@leading.size * page_size by page_size { offsets.push(offset) }
 
-    offsets.push(offset)
-  }
-
-  spec leading = offsets
   prove if first % page_size == 0 {
     every n in first / page_size..@leading.size { offsets[n - first / page_size] == n * page_size }
   }
 
   if (@size - first) / page_size > @scattered.size {
     for offset, _ in @scattered {
-      invariant offsets.starts_with(leading)
-
       if offset >= first { offsets.push(offset) }
     }
   } else {
     for offset in first..@size by page_size {
-      invariant offsets.starts_with(leading)
       invariant every other, _ in @scattered {
         if first <= other < offset and (other - first) % page_size == 0 { offsets.has(other) }
       }

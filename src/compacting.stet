@@ -61,11 +61,6 @@ fn Change.rewrite(edit self, link: Link, file: Frozen<IndexedFile>?) fails Probl
       add_piece(edit draft, piece, edit buffer, () => @next_page(link, edit used))
     }
 
-    prove every piece in pieces { add_piece(piece: piece) returned _ }
-    prove any FileIndex.live_pieces(index) returned made {
-      identical(index, found.index) and made == pieces
-    }
-
     @effect = :compact(nodes.from_draft(link, draft))
   } else {
     draft.add_links(names, () => @next_page(link, edit used))

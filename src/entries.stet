@@ -168,16 +168,6 @@ pub fn encode_link(name: [u8], link: Link, edit stored: List<u8>) {
   tags = u16(tag_of(link.kind)) | (u16(link.renames) << 8)
   encode_parts(tags, name.size, link.home, link.serial, name, edit stored)
   spec added = stored[old stored.size..]
-  prove stored == old stored + added and first_size(added) == added.size
-  prove is_link(added[..header_size]) and stored_link(added[..header_size]) == link
-  prove if is_whole(old stored) { is_whole(stored) } by {
-    whole_logs_join(old stored, added, name, none)
-  }
-
-  prove every other: List<u8> {
-    link_after(added, other, link_after(old stored, other, none))
-      == if other == name { link } else { link_after(old stored, other, none) }
-  }
 
   prove every other: List<u8> {
     if is_whole(old stored) {

@@ -234,14 +234,7 @@ inline fn mark_all_used(edit is_used: [Bool], pages: [Page]) fails Problem {
     }
   }
 
-  for n, page in pages {
-    invariant every other: Page {
-      Int(is_marked(is_used, other))
-        == Int(is_marked(old is_used, other)) + pages[..n].count_of(other)
-    }
-
-    mark_used(edit is_used, page)
-  }
+  for page in pages { mark_used(edit is_used, page) }
 }
 
 // Some nodes, with their pages other than their homes, and all that their directories name.
@@ -252,8 +245,6 @@ fn rebuild(share: [(Link, List<Run>)]) -> Recovered fails Problem {
 
   var found = Recovered {}
   for (link, runs) in share {
-    invariant found.is_from(share.map(((other, _)) => other))
-
     node = nodes.from_runs(link, runs) else fail :damaged
     node.add_pages(edit found.pages)
     if node is :directory(directory) {

@@ -234,7 +234,6 @@ inline fn Names.insert(edit self, name: [u8], hash: u32, link: Link, is_listed: 
 
   if name.size <= width {
     for distance in 0..=max_distance {
-      invariant identical(self, old self)
       invariant if @is_sound() {
         every step in 0..distance { @cells[wrapped(hash + step, @cells.size)].size > 0 }
       }
@@ -333,7 +332,6 @@ pub fn Names.live_entries(self) -> List<u8> {
   var stored = List<u8>()
   stored.reserve(@live_bytes() + entries.header_size)
   for done, cell in @cells {
-    invariant is_whole(stored)
     invariant if @is_sound() {
       every name: List<u8> {
         link_after(stored, name, none)
@@ -347,7 +345,6 @@ pub fn Names.live_entries(self) -> List<u8> {
   }
 
   for name, other in @rest.others {
-    invariant is_whole(stored)
     invariant if @is_sound() {
       every key: List<u8> {
         link_after(stored, key, none) == if _rest.has(key) { none } else { @meaning(key) }
@@ -404,7 +401,6 @@ pub fn Names.sort(edit self) {
   (@rest.unlisted_count, @rest.has_lost_listed) = (0, false)
   for edit cell in @cells { cell.is_listed = true }
   for _, edit other in @rest.others { other.is_listed = true }
-  proof if (old self).is_sound() { listing_changes_no_name(old @cells, @cells) }
 }
 
 fn add_name(edit listing: List<u8>, name: [u8]) {

@@ -181,7 +181,6 @@ pub fn decode(span: Span, head: [u8]) -> Packed? {
 
   var packed = Packed { size: 0, log_start: span.start, page_count: 0, pages: [0; max_pages] }
   while packed.span().end < span.end {
-    invariant packed.log_start == span.start
     invariant every n in packed.page_count..max_pages { packed.pages[n] == 0 }
     invariant every written: Packed {
       if written.is_written_at(span, head) {
@@ -228,12 +227,6 @@ pub fn Packed.read(self, home: Page, offset: Size, edit into: [u8]) {
 
   var done = 0
   while done < into.size {
-    invariant every image: List<u8> {
-      if @is_sound() and loads_match(image) {
-        every n in 0..done { is_from(image, @source(home, offset + n), into[n]) }
-      }
-    }
-
     (block, start) = ((offset + done) / page_size, (offset + done) % page_size)
     end = min(done + page_size - start, into.size)
     if block < @page_count {

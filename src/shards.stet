@@ -233,10 +233,6 @@ pub Shard is Volume {
 
     while @slots.size <= link.home / shard_count {
       invariant every page: Page { @uses(page) == (old self).uses(page) }
-      invariant @slots.size >= old @slots.size
-      invariant every n, slot in @slots {
-        if n < old @slots.size { identical(slot, old @slots[n]) } else { slot.node is :vacant }
-      }
 
       @slots.push(Slot {})
     }

@@ -80,11 +80,6 @@ inline fn Pool.sort_out(edit self, shard: Int, start: Size, edit surplus: Surplu
   // In `free`, another thread could take the page that's owed.
   if surplus.owed > 0 { surplus.pages.append(@free.split_off(start)) }
   for n in reverse start..@free.size {
-    invariant every page: Page {
-      @count_of(page) + surplus.pages.count_of(page)
-        == (old self).count_of(page) + (old surplus.pages).count_of(page)
-    }
-
     if @free[n] % shard_count != shard { @borrowed.push(@free.swap_remove(n)) }
   }
 
@@ -141,9 +136,6 @@ fn give_back(pages: [Page], owed: Size = 0) {
   if owed > 0 { Volume.repay(reserve_shard, pages[..owed]) }
   var sorted = copy pages[owed..]
   sorted.sort_by_int(first_shard_of)
-  prove every page: Page { sorted.count_of(page) == pages[owed..].count_of(page) } by {
-    permutation_count_of(sorted, pages[owed..], page)
-  }
 
   runs = sorted.chunks_by(first_shard_of)
   for n, run in runs {

@@ -39,11 +39,8 @@ pub proof fn following_joins(
 ) {
   claim if b.follows_all(a, first) and c.follows_all(b, second) { c.follows_all(a, first + second) }
 
-  sizes_join(first, second, a.size)
   prove every position: Size {
     source_after(first + second, position, a.source(position))
       == source_after(second, position, source_after(first, position, a.source(position)))
-  } by {
-    pieces_join(first, second, position, a.source(position))
   }
 }

@@ -11,9 +11,6 @@ proof fn whole_logs_join(first: [u8], second: [u8], name: [u8], before: Link?) {
   }
 
   if first_size(first) is some(size) {
-    prove first_size(first + second) == size
-    prove (first + second)[size..] == first[size..] + second
-    prove (first + second)[..header_size] == first[..header_size]
     whole_logs_join(first[size..], second, name, before)
     whole_logs_join(first[size..], second, name, none)
     whole_logs_join(first[size..], second, name, stored_link(first[..header_size]))

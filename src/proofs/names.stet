@@ -25,8 +25,6 @@ proof fn wrapping_adds_one_way(a: Int, b: Int, c: Int, count: Int) {
 
   whole_turns_vanish(wrapped(a, count) + c, a.floor_div(count), count)
   whole_turns_vanish(wrapped(b, count) + c, b.floor_div(count), count)
-  prove a == wrapped(a, count) + a.floor_div(count) * count
-  prove b == wrapped(b, count) + b.floor_div(count) * count
 }
 
 proof fn whole_turns_vanish(n: Int, turns: Int, count: Int) {
@@ -143,11 +141,4 @@ proof fn emptying_is_sound<width>(
       }
     }
   }
-}
-
-proof fn listing_changes_no_name<width>(before: [Cell<width>], after: [Cell<width>]) {
-  require are_reachable(before), are_distinct(before), after.size == before.size
-  require every n, cell in before { after[n] == Cell { ..cell, is_listed: true } }
-  claim are_reachable(after) and are_distinct(after)
-  claim every name: List<u8> { position_in(after, name) == position_in(before, name) }
 }

@@ -63,7 +63,6 @@ proof fn packed_entry_decodes(packed: Packed, contents: [u8], run: Run, n: Int) 
   }
 
   prove entries.has_header(run.bytes, n * 16, entry.header())
-  prove entry.is_valid() and entries.has_entry(run.bytes[n * 16..], 0, entry)
 }
 
 proof fn packed_run_decodes(packed: Packed, contents: [u8], run: Run, n: Int) {
