@@ -213,10 +213,11 @@ test "calls that have gone to sleep are woken when their nodes are released" {
       held = each(find_directory("/a"), find_directory("/b"), file.link, journal_link)
       hold(held)
       if held.kind == :directory { Volume.hide(shard_of(held), held.home) }
-      tasks.each_index(4, n => match n {
+      tasks.each_index(5, n => match n {
         0 => rename("/a/f", "/b/f")
         1 => _ = file.append("er")
         2 => _ = (kind_of("/a/f"), list("/b"))
+        3 => _ = create("/b/g")
         else => {
           _ = tasks.sleep(1s)
           release(held)

@@ -15,6 +15,7 @@ pub const first_entry_at = 16
 
 // Stores bytes and waits until they're safe. All of the file system's writes go through here.
 pub fn persist(page: Page, at: Int, bytes: [u8]) {
+  require not bytes.is_empty()
   claim Memory.store(page, at, bytes) returned _ and Memory.store.calls.size == 1
   claim after Memory.store(stored_page, stored_at, stored) returned _ {
     Memory.flush(stored_page, stored_at, stored.size) returned _

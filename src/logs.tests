@@ -55,3 +55,15 @@ test "a chain that loops, strays or leaves the memory is refused" {
   persist_word(5, 0, Position { page: Page(page), at: u16(at) }.word())
   expect read_back() is none
 }
+
+test "a chain that skips a page, or has another log's, is refused" {
+  var log = Log.empty(home), spare: List<Page> = [2, 7, 5]
+  append(edit log, 9, edit spare)
+  if each(true, false) {
+    persist_word(7, 0, load_word(5, 0))
+  } else {
+    persist(5, 8, (home + 1).le_bytes())
+  }
+
+  expect read_back() is none
+}

@@ -124,3 +124,17 @@ test "saves of every size agree with each other, and with the next mount" (sizes
     }
   }
 }
+
+// The two memories are filled alike, so the directory gets the file's page and serial.
+test "a handle from other memory doesn't reach a directory" {
+  file = with Memory = memory.new(64) {
+    logfs.format()
+    with Volume = logfs.mount() { logfs.create("/a") }
+  }
+
+  logfs.format()
+  with Volume = logfs.mount() {
+    logfs.make_directory("/a")
+    expect file.size() fails :missing
+  }
+}

@@ -3,7 +3,7 @@ import logfs { Volume }
 import random
 import sim
 import logfs/memory { Memory, page_size }
-import ./model { Tree }
+import ./model { Step, Tree }
 import ./steps { attempt, current_tree, random_step, recover }
 
 with Memory = memory.new(300)
@@ -117,6 +117,42 @@ test "a file can be removed while more threads are removing than the reserve has
 
       expect logfs.free_pages() == remover_count
       expect recover(memory.image()).free_pages == remover_count
+    }
+  }
+}
+
+// Each shard has two or three pages, so the write gets some before it finds that it won't fit.
+test "a write that's far too large costs no space" {
+  with Memory = memory.new(700) {
+    logfs.format()
+    with Volume = logfs.mount() {
+      file = logfs.create("/f")
+      free = logfs.free_pages()
+      expect file.write(0, List.filled(800 * page_size, u8(1))) fails :no_space
+      expect logfs.free_pages() == free
+    }
+  }
+}
+
+// Seven patches would fit in two pages if they could be split, so compaction finds out late that it
+// needs a third.
+test "a compaction that runs out of room partway changes nothing, and costs no space" {
+  var tree = Tree {}
+  with Memory = memory.new(each(14..21)) {
+    logfs.format()
+    with Volume = logfs.mount() {
+      for n in 0..24 {
+        step: Step = if n == 0 {
+          :create("/f", [])
+        } else {
+          :write("/f", n % 7 * 2 * page_size + 1, [u8(n); 1024])
+        }
+
+        problem = attempt(step)
+        if problem != :no_space { expect problem == tree.attempt(step) }
+        found = recover(memory.image())
+        expect found.tree == tree and found.free_pages == logfs.free_pages()
+      }
     }
   }
 }

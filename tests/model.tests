@@ -83,7 +83,8 @@ fn Tree.add(edit self, path: Str, take item: Item) fails Problem {
 
 // What's at a path. It fails unless everything above that is a directory.
 fn Tree.item(self, path: Str) -> Item? fails Problem {
-  (parent, _) = path.cut_last('/')
+  (parent, name) = path.cut_last('/')
+  if name is none { fail :bad_path }
   if not parent.is_empty() {
     above = @item(parent) else fail :missing
     if above is not :directory { fail :not_a_directory }

@@ -93,3 +93,33 @@ test "a directory that contains the root, or a page with two owners, is damage" 
   image.store_le32(b, each(u32(0), 1, image.load_le32(a), 16))
   expect use_everything(image, 2) is none
 }
+
+test "memory that has grown or shrunk since it was formatted is damaged" {
+  var image = crashed_image(1)
+  if each(true, false) {
+    image.grow_by(page_size, 0)
+  } else {
+    image.truncate(image.size - page_size)
+  }
+
+  expect use_everything(image, 1) is none
+}
+
+test "a format leaves nothing of a rename that a crash interrupted" {
+  with Memory, History = crashes.new(20) {
+    logfs.format()
+    with Volume = logfs.mount() {
+      logfs.make_directory("/d")
+      logfs.create("/f")
+      History.forget()
+      logfs.rename("/f", "/d/f")
+    }
+
+    for at in 0..=History.steps() {
+      with Memory = memory.from_image(History.image_after(at, :kept)) else panic("whole pages") {
+        logfs.format()
+        expect recover(memory.image()) == Recovery { tree: Tree {}, free_pages: 10 }
+      }
+    }
+  }
+}

@@ -37,6 +37,27 @@ test "a change that's stopped as it commits counts as a crash" {
   with Volume = logfs.mount() { expect logfs.load("/f") == "new".bytes }
 }
 
+// There are enough files to have one in every shard.
+test "after a stop, no call trusts the volume, wherever its node is" {
+  sim.allow_panics(1)
+  with Memory = memory.new(600) {
+    logfs.format()
+    with Volume = logfs.mount() {
+      files = List.filled_by(580, n => logfs.create("/{n}"))
+      expect tasks.isolated(() => with Memory = Failing {} {
+        logfs.save("/0", "new")
+      }) fails tasks.StopReport(_)
+
+      for file in files { expect file.size() fails :needs_mount }
+      expect logfs.kind_of("/1") fails :needs_mount
+      expect logfs.list("/") fails :needs_mount
+      expect logfs.remove("/1") fails :needs_mount
+      expect logfs.rename("/1", "/one") fails :needs_mount
+      expect logfs.free_pages() fails :needs_mount
+    }
+  }
+}
+
 test "a read that's stopped does no harm" {
   sim.allow_panics(1)
   logfs.format()
@@ -82,6 +103,21 @@ test "what a mount shows after a stop would survive a power failure" {
     with Volume = logfs.mount() {
       expect recover(History.image_after(History.steps(), :lost)).tree == current_tree()
       logfs.create("/d/later")
+      expect recover(History.image_after(History.steps(), :lost)).tree == current_tree()
+    }
+  }
+}
+
+// The format's last store is the magic number, and that's still unflushed.
+test "a volume that's mounted after a stopped format survives a power failure" {
+  sim.allow_panics(1)
+  with Memory, History = crashes.new(20) {
+    expect tasks.isolated(() => with Memory = StopsAt { step: 9 } {
+      logfs.format()
+    }) fails tasks.StopReport(_)
+
+    with Volume = logfs.mount() {
+      logfs.create("/f", "kept")
       expect recover(History.image_after(History.steps(), :lost)).tree == current_tree()
     }
   }

@@ -242,3 +242,33 @@ test "renames with no directory in common share the journal safely" {
     [:change(:rename("/c/y", "/d/y"))],
   ])
 }
+
+test "a look in a directory that's being removed finds nothing, and doesn't fail" {
+  with Memory = memory.new(32) {
+    logfs.format()
+    with Volume = logfs.mount() {
+      logfs.make_directory("/d")
+      simulate(only: [], () => cores.each(3, thread => if thread == 0 {
+        logfs.remove("/d")
+      } else {
+        for _ in 0..8 { expect logfs.kind_of("/d/f") is none }
+      }))
+    }
+  }
+}
+
+// The second save reuses the pages and the log's place that the load began with.
+test "a load sees one version of a file, while saves reuse its pages" {
+  with Memory = memory.new(32) {
+    logfs.format()
+    with Volume = logfs.mount() {
+      versions = List.filled_by(4, n => List.filled(9000, u8(n)))
+      logfs.create("/f", versions[0])
+      simulate(only: [], () => cores.each(3, thread => if thread == 0 {
+        for version in versions[1..] { logfs.save("/f", version) }
+      } else {
+        for _ in 0..3 { expect versions.has(logfs.load("/f")) }
+      }))
+    }
+  }
+}
