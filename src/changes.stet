@@ -187,6 +187,10 @@ inline fn Change.take_pages(edit self, near: Int, count: Size, is_overwrite: Boo
   claim @taken.starts_with(old @taken)
   claim if succeeds { result == old @taken.size and @taken.size == result + count }
   claim if fails { @taken == old @taken }
+  claim if succeeds {
+    (any allocate(_, _, pages) returned _ { @taken[result..] == pages })
+      or any borrow_page returned page { @taken[result..] == [page] }
+  }
 
   start = @taken.size
   @taken.reserve(max(count, 8))
@@ -210,6 +214,10 @@ inline fn Change.add(edit self, edit draft: Draft, entry: Entry) fails Problem {
   claim @taken.starts_with(old @taken) and draft.home == old draft.home
   claim every end: Position {
     if succeeds and (old draft).lies_after(end, old @taken) { draft.lies_after(end, @taken) }
+  }
+
+  claim if succeeds {
+    entries.has_entry(draft.last.bytes, draft.last.bytes.size - entry.size(), entry)
   }
 
   near = Int(draft.home) + draft.chain_size / run_size
