@@ -179,6 +179,13 @@ pub fn decode(span: Span, head: [u8]) -> Packed? {
     packed.log_start == span.start and packed.log_end() == span.end
   }
 
+  claim if result is some(packed)
+      and first_entry_at <= span.start
+      and span.start % header_size == 0
+      and span.end <= page_size {
+    packed.is_sound()
+  }
+
   var packed = Packed { size: 0, log_start: span.start, page_count: 0, pages: [0; max_pages] }
   while packed.span().end < span.end {
     invariant every n in packed.page_count..max_pages { packed.pages[n] == 0 }
