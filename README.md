@@ -99,30 +99,65 @@ Recovering 200,000 files of 11 entries each takes about 220 ms on one thread, an
 bench/odd.stet times tiny and unusual uses.
 
 ## What's proved, and what's tested
-The proofs cover single steps of the design:
-- Formatting, mounting and changes flush every store that they make.
-- A change flushes its entries before it commits them, and moves its markers before it updates an
-  index or frees a page.
-- The journal is filled in before it's set, set before either marker moves, and cleared only after
-  both have.
-- The choice of where a write goes never picks the used part of a block's page, and never makes a
-  new page too short for the block's old bytes.
-- A packed file's new log is planned inside its page, and clear of the part that the old log is said
-  to take. Finding that part, and that the bytes written match the plan, is only tested.
-- The rule for sharing a file only lets readers in together.
-- Decoding an entry never panics, whatever the bytes. Recognizing a packed file's log is only
-  tested.
+Each proof is about one step of the design, on one thread. That the steps add up to the rules in
+NOTES.md is only tested. Most say that a step does no harm, or is right if it succeeds, so that
+calls do succeed is tested too.
 
-That these add up to the rules in NOTES.md is only tested, mostly against a plain model:
+### Proved
+- **Where a change stores.** It only stores in pages that it has taken, past the end of a log, past
+  the used part of a block's page, in a marker or in the journal. A save's new log may also lie
+  beside the old one, and never overlaps it, however many pages that has. The proofs take the
+  volume's record of a node as true. That it matches the memory, and that a taken page is really
+  free, is only tested.
+- **The order of a commit.** Every store is flushed. Entries are safe before their marker moves, and
+  a block's bytes before its entry. Markers move before an index is updated or a page is freed.
+- **New files and directories.** A node's own log and pages are safe before its name is committed.
+  A packed file's are proved to hold its contents. For a larger one, that's only tested.
+- **Renames.** The old name's removal and the new name are planned in one change. Two logs only move
+  through the journal, which is filled in before it's set, set before either marker moves, and
+  cleared only after both have. Recovering from the journal is only tested.
+- **Entries.** An entry decodes to what was encoded, and decoding never panics, whatever the bytes.
+  Chaining entries over pages, and reading the chain back, is only tested.
+- **Packed files.** The log that's encoded takes just the span that was planned, and is recognized
+  as the same layout. That layout, the index that's made from it and a replay of the log all find
+  each byte in the same place. A new file of up to six pages is always packed.
+- **Replay.** A file's index has the size and the bytes that its entries describe, and reading
+  through it gives those bytes. A directory's names mean what their last entries say. That a write
+  chooses entries that describe the caller's bytes is only tested.
+- **Compaction.** The entries that it lists for a file or a directory describe just what the index
+  does, and it writes them only to pages that it has taken. That they reach the new log whole and in
+  order is only tested.
+- **The table of names** finds, adds and removes names as a Map would. Listing and sorting them is
+  only tested.
+- **Remembered paths.** A path is only recalled as what it was found to lead to. All are forgotten
+  before a directory's move or removal is shown, and one that was being followed then isn't kept.
+  Following a path is only tested.
+- **One owner for each page.** No page has two owners after a mount, whatever the memory holds. An
+  index frees just the pages that it drops, and replacing or removing a node frees just its own. A
+  pool neither loses a page nor hands one out twice. That this holds from call to call, and that a
+  mount loses no page, is only tested.
+- **Sharing.** The rule for holding a node only lets readers in together.
+
+The claims are at the top of each function, and in proved.stet. Their lemmas are in src/proofs/.
+
+### Checked at run time
+A change panics if it encodes an invalid entry, if what it committed can't be replayed, or if that
+doesn't continue the log that the volume knows. Many indexes and sums keep their guards. Only
+decoding an entry and hashing a name are claimed never to panic.
+
+### Tested
+These mostly compare with a plain model (tests/model.tests), or with a plain reader of the format
+(tests/survey.tests).
 - **Crashes.** Random operations are crashed after every store and flush, with unflushed words lost,
   kept or mixed. The tree has to be the one before or the one after, and a renamed file has one
-  name.
-- **Compaction** leaves the tree as it was, through a crash at any step.
+  name. Whole files are tried on both sides of the limit of packing.
+- **Stores.** No store touches a byte that a committed log or file is using.
+- **Pages.** After each change and each mount, every page is free or has exactly one owner.
+- **Compaction** leaves the tree as it was, through a crash at any step or a lack of room.
 - **Recovery** gives the same tree and free space with any number of threads. Simulated tests run
   the shares in turn, and test/real_threads.stet uses real threads.
 - **Races.** Threads' answers, and what a crash leaves, have to be ones that taking turns could
-  give.
-- **The fast forms** agree with plain ones: a packed file with an index of the same log, a
-  directory's table with a Map, and remembered paths with the model.
+  give. A simulation tries a sample of orders, from a few dozen up, and `stet test --for 5m` tries
+  more.
 - **Memory from the first version** mounts, and can be changed.
-- **Full and damaged memory,** and the number of flushes for each operation.
+- **Full and damaged memory,** stopped changes, and the number of flushes for each operation.
