@@ -62,6 +62,7 @@ proof fn packed_entry_decodes(packed: Packed, contents: [u8], run: Run, n: Int) 
     Entry.patch(offset, contents[offset..])
   }
 
+  // This entry is the one that's stored there, so it's what `decode` returns.
   prove entries.has_header(run.bytes, n * 16, entry.header())
 }
 
