@@ -2,7 +2,7 @@ import cores
 import random
 import sim
 import ./crashes { History }
-import ./tests/model { Tree }
+import ./tests/model { Step, Tree }
 import ./tests/steps { attempt, current_tree, random_file_step, random_step, recover }
 import ./tests/survey { survey }
 
@@ -272,6 +272,34 @@ test "a save or a load notices that its file was renamed while it waited" {
       })
 
       expect load("/x") == "new".bytes and load("/y") == "old".bytes and open("/y") == file
+    }
+  }
+}
+
+// The call finds the old /d and waits for it. If that's hidden, even a look in it has to wait.
+test "a call whose directory is replaced while it waits acts in the new one" {
+  is_hidden = each(true, false)
+  step =
+    each(Step.create("/d/x", []), :save("/d/x", []), :make_directory("/d/x"), :rename("/f", "/d/x"))
+  with Memory = memory.new(20) {
+    format()
+    with Volume = mount() {
+      for path in ["/d", "/new"] { make_directory(path) }
+      create("/f")
+      old_one = find_directory("/d")
+      hold(old_one)
+      if is_hidden { Volume.hide(shard_of(old_one), old_one.home) }
+      tasks.each_index(3, n => match n {
+        0 => expect attempt(step) is none
+        1 => expect list("/d").all(name => name == "x")
+        else => {
+          _ = tasks.sleep(1s)
+          release(old_one)
+          rename("/new", "/d")
+        }
+      })
+
+      expect list("/d") == ["x"] and recover(memory.image()).free_pages == free_pages()
     }
   }
 }
