@@ -98,3 +98,11 @@ pub fn Tree.contents(self, path: Str) -> List<u8> fails Problem {
   :file(contents) = item else fail :is_a_directory
   contents
 }
+
+// The names in a directory other than the root, in order.
+pub fn Tree.names(self, path: Str) -> List<Text> fails Problem {
+  item = @item(path) else fail :missing
+  if item is not :directory { fail :not_a_directory }
+  below = @items.filter_map((other, _) => other.strip_prefix("{path}/"))
+  below.filter(name => not name.has('/')).map(name => copy name).sorted()
+}

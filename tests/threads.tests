@@ -6,8 +6,8 @@ import logfs/memory { Memory }
 import ./model { Step, Tree }
 import ./steps { attempt, current_tree, recover, recover_tree }
 
-type Request = change(Step) | load(Text)
-type Answer = done | loaded(List<u8>) | refused(Problem)
+type Request = change(Step) | load(Text) | list(Text)
+type Answer = done | loaded(List<u8>) | listed(List<Text>) | refused(Problem)
 
 // `start` and `end` count the memory's steps.
 data Call { request: Request, answer: Answer, start: Size, end: Size }
@@ -17,6 +17,7 @@ fn call(request: Request) -> Call {
   answer: Answer = match request {
     :change(step) => if attempt(step) is some(problem) { :refused(problem) } else { :done }
     :load(path) => Answer.loaded(logfs.load(path)) catch problem { :refused(problem) }
+    :list(path) => Answer.listed(logfs.list(path)) catch problem { :refused(problem) }
   }
 
   Call { request, answer, start, end: History.steps() }
@@ -26,6 +27,7 @@ fn Tree.answer(edit self, request: Request) -> Answer {
   match request {
     :change(step) => if @attempt(step) is some(problem) { :refused(problem) } else { :done }
     :load(path) => Answer.loaded(@contents(path)) catch problem { :refused(problem) }
+    :list(path) => Answer.listed(@names(path)) catch problem { :refused(problem) }
   }
 }
 
@@ -105,6 +107,42 @@ test "threads that share a few names get what taking turns would give" (seed: u3
     [:make_directory("/a"), :make_directory("/b"), :save("/a/x", [1]), :save("/b/x", [2])],
     List.filled_by(3, _ => List.filled_by(3, _ => random_request(edit rng))),
   )
+}
+
+fn random_directory_change(edit rng: Rng) -> Request {
+  :change(match rng.below(6) {
+    0 => :remove("/d")
+    1 => :make_directory("/d")
+    2..=3 => :rename("/empty", "/d")
+    4 => :rename("/full", "/d")
+    else => :rename("/p/empty", "/d")
+  })
+}
+
+fn random_request_in_directory(edit rng: Rng) -> Request {
+  match rng.below(10) {
+    0 => :change(:save("/d/x", [3]))
+    1 => :change(:create("/d/x", [4]))
+    2 => :change(:make_directory("/d/y"))
+    3 => :change(:remove("/d/x"))
+    4 => :change(:rename("/d/x", "/d/z"))
+    5 => :change(:rename("/f", "/d/x"))
+    6 => :change(:rename("/p/sub", "/d/y"))
+    7 => :load("/d/x")
+    else => :list("/d")
+  }
+}
+
+// No path leads through a directory before that's moved, so rule 6's exception doesn't apply.
+test "so do threads that use a directory as it's removed, made and replaced" (seed: u32) {
+  var rng = random.new(seed)
+  setup =
+    ["/d", "/empty", "/full", "/p", "/p/empty", "/p/sub"].map(path => Step.make_directory(path))
+  check_race(setup + [Step.save("/full/x", [1]), Step.save("/f", [2])], [
+    List.filled_by(2, _ => random_directory_change(edit rng)),
+    List.filled_by(2, _ => random_request_in_directory(edit rng)),
+    List.filled_by(2, _ => random_request_in_directory(edit rng)),
+  ])
 }
 
 test "two directories can't be moved into each other" {
