@@ -28,8 +28,10 @@ pub fn remove(path: Str) fails Problem uses Memory, Volume, tasks {
 
 // The names in a directory, sorted by their bytes.
 pub fn list(path: Str) -> List<Text> fails Problem uses Volume, tasks {
-  link = find_directory(path)
+  in_directory(path, names_in)
+}
 
+fn names_in(link: Link) -> List<Text> fails Problem {
   var is_first_try = true
   loop {
     match wait_for(link, () => Volume.try_list(shard_of(link), link, is_first_try)) {
@@ -59,17 +61,18 @@ inline fn create_node(
   fill: fn(edit Change, Link) -> Node fails Problem,
 ) -> Link fails Problem {
   Split { directory, name } = split_path(path)
-  parent_link = find_directory(directory)
-  shard = wait_for(parent_link, () => Volume.try_place(shard_of(parent_link), parent_link, name))
-  transact(change => {
-    home = change.take_page(shard)
-    link = Link { home, serial: Volume.new_serial(home % shard_count), kind }
-    change.created = (link, fill(edit change, link))
+  in_directory(directory, parent_link => {
+    shard = wait_for(parent_link, () => Volume.try_place(shard_of(parent_link), parent_link, name))
+    transact(change => {
+      home = change.take_page(shard)
+      link = Link { home, serial: Volume.new_serial(home % shard_count), kind }
+      change.created = (link, fill(edit change, link))
 
-    parent = change.hold_directory(parent_link, name)
-    if parent.found is not none { fail :exists }
-    change.append(parent.tail, :link(name, link))
-    link
+      parent = change.hold_directory(parent_link, name)
+      if parent.found is not none { fail :exists }
+      change.append(parent.tail, :link(name, link))
+      link
+    })
   })
 }
 

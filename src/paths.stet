@@ -89,6 +89,18 @@ inline fn find_directory(path: Str) -> Link fails Problem {
   }
 }
 
+// Calls `act` with the directory that `path` leads to. A rename may replace that before `act` gets
+// to it. The path was then never missing, so `act` gets another try in the new directory.
+inline fn in_directory<R: Owned>(path: Str, act: fn(Link) -> R fails Problem) -> R fails Problem {
+  var tried: Link? = none
+  loop {
+    link = find_directory(path)
+    if link == tried { fail :missing }
+    tried = link
+    return act(link) catch :missing { continue }
+  }
+}
+
 // Checks a path, and follows it one name at a time. Calls `visit` with each directory after the
 // root, and returns the last.
 fn follow(path: Str, visit: fn(Link)) -> Link fails Problem {

@@ -10,28 +10,38 @@ part of logfs
 // directory replaces an empty directory.
 pub fn rename(from: Str, to: Str) fails Problem uses Memory, Volume, tasks {
   (source, target) = (split_path(from), split_path(to))
-  if not try_quick_rename(source, target) { rename_holding_tree(source, target) }
-}
 
-// Returns false if a directory is to change its parent, or if the source stays busy.
-fn try_quick_rename(from: Split, to: Split) -> Bool fails Problem {
-  from_link = find_directory(from.directory) catch problem {
-    check_path(to.directory)
+  // If this directory is replaced meanwhile, it was empty, and so `:missing` is right.
+  from_link = find_directory(source.directory) catch problem {
+    check_path(target.directory)
     fail problem
   }
 
-  to_link = if to.directory == from.directory { from_link } else { find_directory(to.directory) }
-  transact(change => {
-    if from_link == to_link {
-      (source, target) = change.hold_one_end(from_link, from.name, to.name)
-      change.move(source, from.name, target, to.name)
-      return true
-    }
+  if target.directory == source.directory {
+    return rename_within(from_link, source.name, target.name)
+  }
 
-    target = change.hold_directory(to_link, to.name)
-    source = change.hold_directory_soon(from_link, from.name) else return false
+  in_directory(target.directory, to_link => if to_link == from_link {
+    rename_within(from_link, source.name, target.name)
+  } else if not try_quick_rename(from_link, source.name, to_link, target.name) {
+    rename_holding_tree(source, target)
+  })
+}
+
+fn rename_within(directory: Link, from_name: Str, to_name: Str) fails Problem {
+  transact(change => {
+    (source, target) = change.hold_one_end(directory, from_name, to_name)
+    change.move(source, from_name, target, to_name)
+  })
+}
+
+// Returns false if a directory is to change its parent, or if the source stays busy.
+fn try_quick_rename(from: Link, from_name: Str, to: Link, to_name: Str) -> Bool fails Problem {
+  transact(change => {
+    target = change.hold_directory(to, to_name)
+    source = change.hold_directory_soon(from, from_name) else return false
     if source.found?.kind == :directory { return false }
-    change.move(source, from.name, target, to.name)
+    change.move(source, from_name, target, to_name)
     true
   })
 }
