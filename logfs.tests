@@ -377,3 +377,39 @@ test "a removal that finds all of the reserve lent waits for a page, or for the 
     }
   }
 }
+
+// This is a cache that drops its oldest file whenever it runs out of room.
+test "a directory that there's no room to compact isn't copied at each change" {
+  with Memory = memory.new(60) {
+    format()
+    with Volume = mount() {
+      var next = 0, oldest = 0
+      while next < 100 {
+        create("{next}".pad_start(255, 'n')) catch :no_space {
+          remove("{oldest}".pad_start(255, 'n'))
+          oldest += 1
+          continue
+        }
+
+        next += 1
+      }
+
+      expect Volume.is_mostly_dead(shard_of(root), root.home)
+      expect Volume.live_entries.calls.size <= 1
+    }
+  }
+}
+
+// Three patches fit in a page, so the live ones need 100 pages. Their bytes alone would fit in 77.
+test "a file whose compaction runs out of room partway isn't copied at each change" {
+  count = 300
+  with Memory = memory.new(10 + 299) {
+    format()
+    with Volume = mount() {
+      file = create("/f")
+      for n in 0..count * 3 - 10 { file.write(n % count * page_size + 1, [u8(1); 1024]) }
+      expect Volume.is_mostly_dead(shard_of(file.link), file.link.home)
+      expect Memory.load.calls.size <= 10 * count
+    }
+  }
+}
