@@ -36,6 +36,10 @@ fn Change.rewrite(edit self, link: Link, file: Frozen<IndexedFile>?) fails Probl
     draft.home == link.home and draft.lies_in(change.taken)
   }
 
+  // A memory that's plainly too full is noticed before any of the log is copied.
+  claim before Volume.live_entries { Change.take_pages returned _ }
+  claim before FileIndex.live_pieces { Change.take_pages returned _ }
+
   // Nothing that's live is left out of a file's new log.
   claim before Change.submit(_, _) {
     file is none

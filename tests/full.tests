@@ -156,3 +156,46 @@ test "a compaction that runs out of room partway changes nothing, and costs no s
     }
   }
 }
+
+const record_count = 400
+
+// Records are names in the root, or else small writes that each have a block of one file.
+data Records { are_names: Bool, size: Size }
+
+fn Records.name(self, n: Int) -> Text { "{n}".pad_start(@size, 'n') }
+
+// Each round replaces every record, and so adds about as much to the log as is live.
+fn Records.step(self, n: Int) -> Step {
+  if not @are_names {
+    return :write("/f", n % record_count * page_size + 1, List.filled(@size, 1))
+  }
+
+  if n < record_count { :create(@name(n), []) } else { :rename(@name(n - record_count), @name(n)) }
+}
+
+// What three rounds allocate, in a memory whose logs can have `room` pages.
+fn Records.cost(self, room: Size) -> Int {
+  steps = List.filled_by(3 * record_count, n => @step(n))
+  with Memory = memory.new(11 + room + if @are_names { record_count } else { 0 }) {
+    logfs.format()
+    with Volume = logfs.mount() {
+      logfs.create("/f")
+      sim.bytes_allocated(() => for step in steps { _ = attempt(step) })
+    }
+  }
+}
+
+// Copying a log allocates, so this counts the work. A log is due for compaction at twice its live
+// size, and the rest of the room runs from none to enough.
+test "changes take little more work however short of room their compaction is" (seed: u32) {
+  var rng = random.new(seed)
+  are_names = rng.chance(0.3)
+  records = Records {
+    are_names,
+    size: if are_names { rng.between(4, 255) } else { rng.between(1, 1024) },
+  }
+
+  live_pages = (record_count * (16 + records.size)).ceil_div(page_size)
+  room = rng.between(2 * live_pages, 4 * live_pages)
+  expect records.cost(room) <= 3 * records.cost(8 * live_pages + 8)
+}
