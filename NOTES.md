@@ -35,7 +35,8 @@ SPEC.md is a short brief. Where it's silent, this is what was decided.
   that much of its end there if it fits. A later save uses what room the old version leaves, so the
   same file can take a page more or less from one save to the next.
 - Overwriting needs room for the new bytes before the old ones are freed. Compaction needs room too,
-  and without it is put off until the log's next change.
+  and without it is put off until a change to that log finds enough. Each time that it runs out
+  partway, it waits for a sixteenth more room than its entries' bytes need.
 - When the memory is nearly full, a call can be refused for pages that another thread has taken and
   is about to give back. A `remove`, or a `resize` that frees a page, waits instead.
 - Removing a file frees it at once, even if somebody has its `File`.

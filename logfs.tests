@@ -190,6 +190,10 @@ test "the known paths don't grow without end" {
   expect paths.recall("{count - 1}".pad_start(size)) == :known(root)
 }
 
+fn free_counts() -> List<Size> {
+  List.filled_by(shard_count, shard => Volume.free_count(shard))
+}
+
 test "a large file is dealt out among the shards, and its pages go back to them" {
   with Memory = memory.new(shard_count * 50) {
     format()
@@ -410,6 +414,24 @@ test "a file whose compaction runs out of room partway isn't copied at each chan
       for n in 0..count * 3 - 10 { file.write(n % count * page_size + 1, [u8(1); 1024]) }
       expect Volume.is_mostly_dead(shard_of(file.link), file.link.home)
       expect Memory.load.calls.size <= 10 * count
+    }
+  }
+}
+
+test "a compaction that has run out of room partway is done once there's enough" {
+  count = 300
+  with Memory = memory.new(10 + 299 + 21) {
+    format()
+    with Volume = mount() {
+      create("/filler", List.filled(20 * page_size, u8(1)))
+      file = create("/f")
+      for n in 0..count * 2 + 30 { file.write(n % count * page_size + 1, [u8(1); 1024]) }
+      expect Volume.room_to_compact(shard_of(file.link), file.link.home).margin > 0
+
+      remove("/filler")
+      file.write(1, [u8(1); 1024])
+      expect free_pages() == 299 + 21 - 1 - 100
+      expect Volume.room_to_compact(shard_of(file.link), file.link.home).margin == 0
     }
   }
 }

@@ -7,8 +7,10 @@ part of logfs
 // that's left as it is gets another try at its next change.
 fn compact_if_possible(link: Link) {
   var change = Change {}
-  change.compact(link) catch _ {
+  change.compact(link) catch problem {
     // There's no room, or the node has been removed, or we were canceled while waiting for it.
+    ran_out_partway = problem == :no_space and not change.taken.is_empty()
+    if ran_out_partway { Volume.note_shortfall(shard_of(link), link.home) }
     change.abort()
     return
   }
@@ -50,11 +52,9 @@ fn Change.rewrite(edit self, link: Link, file: Frozen<IndexedFile>?) fails Probl
       }
   }
 
-  names = if file is none { Volume.live_entries(shard_of(link), link.home) } else { [] }
-  live_bytes = file?.index.log_bytes() else names.size
-
-  // Taking most of the pages first means that a full memory is noticed before any work is done.
-  _ = @take_pages(link.home, logs.fewest_pages_for(live_bytes))
+  Room { fewest, margin } = Volume.room_to_compact(shard_of(link), link.home)
+  if margin > 0 and count_free() < fewest + margin { fail :no_space }
+  _ = @take_pages(link.home, fewest)
   var draft = Draft.replacing(link.home), used = 0
   if file is some(found) {
     var buffer = [u8(0); page_size]
@@ -67,6 +67,7 @@ fn Change.rewrite(edit self, link: Link, file: Frozen<IndexedFile>?) fails Probl
 
     @effect = :compact(nodes.from_draft(link, draft))
   } else {
+    names = Volume.live_entries(shard_of(link), link.home)
     draft.add_links(names, () => @next_page(link, edit used))
     @effect = :compact(none)
   }

@@ -104,6 +104,7 @@ pub type Log {
   pub readonly home_span: Span,
   pub readonly pages: List<Page> = [],
   pub readonly entry_bytes: Int = 0,
+  shortfalls: u8 = 0,  // How often compacting it has run out of room partway.
 }
   claim @home_span.end - @home_span.start <= @entry_bytes and @home_span.start <= @home_span.end
   claim if @end.page == @home { @end.at == @home_span.end }
@@ -227,10 +228,17 @@ pub fn Draft.in_home(home: Page, span: Span, take bytes: List<u8>) -> Draft {
   draft
 }
 
-// How many pages a log with these entries needs at the least, beside its home.
-pub fn fewest_pages_for(entry_bytes: Int) -> Size {
-  entry_bytes.ceil_div(page_size - first_entry_at)
+// A compacted log needs at least `fewest` pages, beside its home. An entry can't be split between
+// pages, so it may need up to twice that, and it takes a copy of the log to find out. So each
+// shortfall adds a sixteenth to the `margin`, which has to be free too before the next try.
+pub data Room { fewest: Size, margin: Size }
+
+pub fn Log.room_to_compact(self, live_bytes: Int) -> Room {
+  fewest = live_bytes.ceil_div(page_size - first_entry_at)
+  Room { fewest, margin: fewest * @shortfalls / 16 }
 }
+
+pub fn Log.note_shortfall(edit self) { @shortfalls = min(@shortfalls + 1, 15) }
 
 // Adds an entry, with a page from `new_page` if it doesn't fit in the last one.
 pub inline fn Draft.add<E>(edit self, entry: Entry, new_page: fn() -> Page fails E) fails E {

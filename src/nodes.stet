@@ -6,7 +6,7 @@ part proofs/nodes
 import ../memory { page_size }
 import ./blocks { FileIndex, Patch, Piece }
 import ./entries { Entry, Link, Page, link_after }
-import ./logs { Draft, Log, Position, Run, Span, first_entry_at }
+import ./logs { Draft, Log, Position, Room, Run, Span, first_entry_at }
 import ./names { DirectoryNames, Names }
 import ./packing { Packed }
 
@@ -258,6 +258,22 @@ pub fn Node.is_mostly_dead(self) -> Bool {
     :file(:indexed(file)) => file.log.entry_bytes > max(page_size, 2 * file.index.log_bytes())
     :directory(directory) =>
       directory.log.entry_bytes > max(page_size, 2 * directory.names.live_bytes())
+  }
+}
+
+pub fn Node.room_to_compact(self) -> Room {
+  match self {
+    :vacant | :lock | :file(:packed(_)) => Room { fewest: 0, margin: 0 }
+    :file(:indexed(file)) => file.log.room_to_compact(file.index.log_bytes())
+    :directory(directory) => directory.log.room_to_compact(directory.names.live_bytes())
+  }
+}
+
+pub fn Node.note_shortfall(edit self) {
+  match edit self {
+    :vacant | :lock | :file(:packed(_)) => panic("only a log that's mostly dead is compacted")
+    :file(:indexed(frozen)) => frozen.edit_value(file => file.log.note_shortfall())
+    :directory(directory) => directory.log.note_shortfall()
   }
 }
 

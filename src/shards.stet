@@ -68,6 +68,10 @@ pub port Volume {
   internal live_entries(shard: Int, home: Page) readonly -> List<u8>
 
   internal is_mostly_dead(shard: Int, home: Page) readonly -> Bool
+  internal room_to_compact(shard: Int, home: Page) readonly -> Room
+
+  // Notes that compacting a held node's log ran out of room partway.
+  internal note_shortfall(shard: Int, home: Page)
 
   // The next four each release a held node, and free pages. They may leave some that belong
   // elsewhere in `surplus`, for the caller to give back.
@@ -330,6 +334,14 @@ pub Shard is Volume {
 
   fn is_mostly_dead(self, _shard: Int, home: Page) -> Bool {
     @slots[home / shard_count].node.is_mostly_dead()
+  }
+
+  fn room_to_compact(self, _shard: Int, home: Page) -> Room {
+    @slots[home / shard_count].node.room_to_compact()
+  }
+
+  fn note_shortfall(edit self, _shard: Int, home: Page) {
+    @slots[home / shard_count].node.note_shortfall()
   }
 
   fn apply(edit self, _shard: Int, draft: Draft, edit surplus: Surplus) -> Bool uses tasks {

@@ -11,7 +11,7 @@ const reserve_shard = shard_of(shortage_link)
 // none.
 pub fn free_pages() -> Size fails Problem uses Volume, tasks {
   _turn = hold_shortage()
-  free_counts().sum()
+  count_free()
 }
 
 // Threads that are short of pages take turns, so that they don't all fail with a part each.
@@ -26,8 +26,10 @@ fn borrow_page() -> Page fails Problem {
   wait_for(shortage_link, () => Volume.try_borrow(reserve_shard))
 }
 
-fn free_counts() -> List<Size> {
-  List.filled_by(shard_count, shard => Volume.free_count(shard))
+fn count_free() -> Size {
+  var count = 0
+  for shard in 0..shard_count { count += Volume.free_count(shard) }
+  count
 }
 
 // Large files are dealt out among the shards this many pages at a time. The shards then fill up
@@ -96,14 +98,14 @@ inline fn allocate(near: Int, is_overwrite: Bool, edit into: [Page]) fails Probl
 // If this fails, the `done` pages at the start of `into` are given back too.
 fn allocate_rest(shard: Int, done: Size, edit into: [Page]) fails Problem {
   // A request that's far too large mustn't leave other threads without pages, even for a moment.
-  if into.size - done > 64 and free_counts().sum() < into.size - done {
+  if into.size - done > 64 and count_free() < into.size - done {
     give_back(into[..done])
   } else if gather(shard + 1, done, edit into) {
     return
   }
 
   _turn = hold_shortage()
-  if free_counts().sum() < into.size or not gather(shard, 0, edit into) { fail :no_space }
+  if count_free() < into.size or not gather(shard, 0, edit into) { fail :no_space }
 }
 
 // Fills the rest of `into` with a run from each shard in turn, or else gives it all back.
