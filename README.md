@@ -133,9 +133,9 @@ calls do succeed is tested too.
   before a directory's move or removal is shown, and one that was being followed then isn't kept.
   Following a path is only tested.
 - **One owner for each page.** No page has two owners after a mount, whatever the memory holds. An
-  index frees just the pages that it drops, and replacing or removing a node frees just its own. A
-  pool neither loses a page nor hands one out twice. That this holds from call to call, and that a
-  mount loses no page, is only tested.
+  index frees just the pages that it drops, and replacing or removing a node frees just its own.
+  Compaction frees just the old log's. A pool neither loses a page nor hands one out twice. That
+  this holds from call to call, and that a mount loses no page, is only tested.
 - **Sharing.** The rule for holding a node only lets readers in together.
 
 The claims are at the top of each function, and in proved.stet. Their lemmas are in src/proofs/.

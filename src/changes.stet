@@ -135,6 +135,15 @@ inline fn transact<R: Owned>(prepare: fn(edit Change) -> R fails Problem) -> R f
     Change.rewrite,
   ]
 
+  // Only a commit changes an index or frees a node's pages. The others give back what they took.
+  claim never uses Volume.install except [Change.commit]
+  claim never uses Volume.apply except [Change.commit]
+  claim never uses Volume.swap except [Change.commit]
+  claim never uses Volume.replace except [Change.commit]
+  claim never uses Volume.discard except [Change.commit]
+  claim never uses Volume.give_pages except [Change.commit, Change.abort, allocate]
+  claim never uses Volume.repay except [Change.commit, Change.abort, allocate]
+
   under_way = UnderWay {}
   var change = Change {}
   result = prepare(edit change) catch problem {

@@ -11,6 +11,10 @@ pub fn make_directory(path: Str) fails Problem uses Memory, Volume, tasks {
     }
   }
 
+  claim before start_log(link, _) {
+    any Change.take_page(_, _) returned page { page == link.home }
+  }
+
   _ = create_node(path, :directory, (_, link) => start_log(link, Log.empty(link.home).draft()))
 }
 

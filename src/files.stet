@@ -18,6 +18,8 @@ pub fn create(path: Str, contents: [u8] = []) -> ignorable File fails Problem
     }
   }
 
+  claim before Change.start_file(change, link, _) { change.taken.has(link.home) }
+
   File { link: create_node(path, :file, (change, link) => change.start_file(link, contents)) }
 }
 
@@ -31,6 +33,7 @@ spec fn is_new_home(bytes: [u8], home: Page, packed: Packed, contents: [u8]) -> 
 
 fn Change.start_file(edit self, link: Link, contents: [u8]) -> Node fails Problem {
   claim every persist(page, _, _) returned _ { page == link.home or @taken.has(page) }
+  claim if contents.size <= 6 * page_size { Change.start_large never called }
 
   claim if succeeds {
     Change.start_large(_, link, contents) returned _

@@ -39,7 +39,17 @@ pub fn commit(first: Move, second: Move) {
   clear()
 }
 
+spec fn has_move(bytes: [u8], at: Int, move: Move) -> Bool {
+  bytes.load_le64(at) == move.home and bytes.load_le64(at + 8) == move.end.word()
+}
+
 fn record(first: Move, second: Move) {
+  claim any persist(page, at, bytes) returned _ {
+    (page, at, bytes.size) == (0, 72, 32)
+      and has_move(bytes, 0, first)
+      and has_move(bytes, 16, second)
+  }
+
   var bytes = [u8(0); 2 * move_size]
   for n, move in [first, second] {
     bytes.store_le64(n * move_size, move.home)
@@ -49,9 +59,17 @@ fn record(first: Move, second: Move) {
   persist(0, moves_at, bytes)
 }
 
-fn set() { persist_word(0, set_at, 1) }
+fn set() {
+  claim persist(0, 64, u64(1).le_bytes()) returned _ and persist.calls.size == 1
 
-pub fn clear() { persist_word(0, set_at, 0) }
+  persist_word(0, set_at, 1)
+}
+
+pub fn clear() {
+  claim persist(0, 64, u64(0).le_bytes()) returned _ and persist.calls.size == 1
+
+  persist_word(0, set_at, 0)
+}
 
 // Finishes a change that a crash interrupted. It's safe to crash in here too. Returns false if the
 // journal is damaged.

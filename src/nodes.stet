@@ -290,6 +290,15 @@ pub spec fn Node.uses(self, page: Page) -> Int {
   }
 }
 
+// The same, for its log alone.
+pub spec fn Node.log_uses(self, page: Page) -> Int {
+  match self {
+    :vacant | :lock | :file(:packed(_)) => 0
+    :file(:indexed(file)) => file.log.pages.count_of(page)
+    :directory(directory) => directory.log.pages.count_of(page)
+  }
+}
+
 // Adds the pages that the node's log has, apart from its home.
 pub fn Node.add_log_pages(self, edit pages: List<Page>) {
   match self {

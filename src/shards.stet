@@ -351,6 +351,14 @@ pub Shard is Volume {
 
   fn swap(edit self, _shard: Int, draft: Draft, take file: Node?, edit surplus: Surplus)
       uses tasks {
+    // Only the old log's pages are freed, and never a file's data.
+    claim every page: Page {
+      @pool.count_of(page) + surplus.pages.count_of(page)
+        == (old @pool).count_of(page)
+          + (old surplus.pages).count_of(page)
+          + (old @slots[draft.home / shard_count].node).log_uses(page)
+    }
+
     var compacted = file
     @finish(draft.home, edit surplus, (node, freed) => if compacted.take() is some(new) {
       node.add_log_pages(edit freed)
