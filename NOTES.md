@@ -11,6 +11,21 @@ SPEC.md is a short brief. Where it's silent, this is what was decided.
 - **How low is "very low"?** Two flushes for a small write, a small save or a removal, three to
   create a small file or a directory, and seven for a rename between directories. An entry costs
   one more for each further line that it reaches into.
+- **Should room be kept for compaction?** None is, so a log that can't be compacted grows into all
+  the space that's freed a little at a time. A cache that only drops its oldest file when it's
+  refused shrinks from 1,975 files to 127 in 2,000 pages. A file of scattered 1 KiB records that
+  fills 40% of the memory can be overwritten one and a half times, and is then refused until
+  something is removed. Keeping room would stop both, but refuse some calls while pages are free.
+- **Should a second `mount` shut the first volume out?** It doesn't, so a save through one can
+  silently undo a save through the other. Every change would have to check a word of page 0.
+- **Should a `File` know its memory?** It doesn't, and on another memory it's likely to read or
+  overwrite some other file. `format` would have to be given an id for the memory.
+- **Should `load` have a limit?** It has none, so a sparse file that's larger than ordinary memory
+  ends the program. `File.read` is safe at any size.
+- **Should there be checksums?** There are none. One flipped bit in the journal repeats the last
+  rename between directories, which can silently undo the later changes to both of them.
+- **Should moving a directory wait for the calls inside it?** It doesn't, as in Unix. So a save to
+  /d/f can land in /backup/f just after /d has been renamed to /backup.
 
 ## Rules that must always hold
 1. After a crash, each operation is wholly there or wholly absent, and one that returned is there.
@@ -27,7 +42,7 @@ SPEC.md is a short brief. Where it's silent, this is what was decided.
   extra slashes are ignored. The root has no name, so only `list` and `kind_of` accept it.
 - A path is followed one name at a time, as in Unix. So rule 6 has an exception: if a directory on
   the path is renamed meanwhile, the call may act in that directory at its new place. That goes for
-  both paths of a rename.
+  both paths of a rename. If the directory is replaced instead, the call acts in the new one.
 - A file can have 2^56 bytes, and holes take no space. A write of no bytes doesn't extend a file.
 - Every file and directory takes at least a page. The memory needs at least ten: two for the header
   and the root, and eight that are kept for `remove`, and for a `resize` that frees a page.
@@ -45,5 +60,6 @@ SPEC.md is a short brief. Where it's silent, this is what was decided.
   fail with `:needs_mount` until the volume is mounted again.
 - `mount` flushes one line for each file and directory, in case a stopped change hadn't.
 - `mount` refuses logs whose structure is wrong, with `:damaged`. There are no checksums, so damage
-  that leaves a sound structure isn't noticed.
+  that leaves a sound structure isn't noticed. It may finish an interrupted rename
+  before it refuses.
 - Nothing stops a second `mount` or a `format` while a volume is in use, and either can ruin it.

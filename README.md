@@ -37,7 +37,8 @@ fn main() {
 | `rename(from, to)`, `remove(path)` | Move or remove a file or a directory. |
 | `free_pages()` | Says how much room is left. |
 
-A call that's refused fails with a `Problem`, and changes nothing. NOTES.md has the finer rules.
+A call that's refused fails with a `Problem`, and changes nothing. Leave some room free, since a log
+can only be compacted if there's room for its live entries. NOTES.md has the finer rules.
 
 `Memory` is a port, so you can supply your own. `memory.new` is a fast simulation that counts line
 flushes, and `memory.image` and `from_image` let you keep its bytes. `crashes.new` records every
@@ -153,11 +154,12 @@ These mostly compare with a plain model (tests/model.tests), or with a plain rea
   name. Whole files are tried on both sides of the limit of packing.
 - **Stores.** No store touches a byte that a committed log or file is using.
 - **Pages.** After each change and each mount, every page is free or has exactly one owner.
-- **Compaction** leaves the tree as it was, through a crash at any step or a lack of room.
+- **Compaction** leaves the tree as it was, through a crash at any step or a lack of room. Changes
+  take little more work while it's put off.
 - **Recovery** gives the same tree and free space with any number of threads. Simulated tests run
   the shares in turn, and test/real_threads.stet uses real threads.
 - **Races.** Threads' answers, and what a crash leaves, have to be ones that taking turns could
-  give. A simulation tries a sample of orders, from a few dozen up, and `stet test --for 5m` tries
-  more.
+  give, even as a directory that they use is removed or replaced. A simulation tries a sample of
+  orders, from a few dozen up, and `stet test --for 5m` tries more.
 - **Memory from the first version** mounts, and can be changed.
 - **Full and damaged memory,** stopped changes, and the number of flushes for each operation.

@@ -4,7 +4,7 @@
 part of logfs
 
 // The change that called for this has been committed, so nothing here may make that fail. A log
-// that's left as it is gets another try at its next change.
+// that's left as it is gets another try at its next change, so finding no room has to be quick.
 fn compact_if_possible(link: Link) {
   var change = Change {}
   change.compact(link) catch problem {
