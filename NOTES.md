@@ -18,14 +18,8 @@ SPEC.md is a short brief. Where it's silent, this is what was decided.
   something is removed. Keeping room would stop both, but refuse some calls while pages are free.
 - **Should a second `mount` shut the first volume out?** It doesn't, so a save through one can
   silently undo a save through the other. Every change would have to check a word of page 0.
-- **Should a `File` know its memory?** It doesn't, and on another memory it's likely to read or
-  overwrite some other file. `format` would have to be given an id for the memory.
 - **Should `load` have a limit?** It has none, so a sparse file that's larger than ordinary memory
   ends the program. `File.read` is safe at any size.
-- **Should there be checksums?** There are none. One flipped bit in the journal repeats the last
-  rename between directories, which can silently undo the later changes to both of them.
-- **Should moving a directory wait for the calls inside it?** It doesn't, as in Unix. So a save to
-  /d/f can land in /backup/f just after /d has been renamed to /backup.
 
 ## Rules that must always hold
 1. After a crash, each operation is wholly there or wholly absent, and one that returned is there.
@@ -40,9 +34,14 @@ SPEC.md is a short brief. Where it's silent, this is what was decided.
 ## Other rules
 - A name is 1 to 255 bytes of UTF-8, and can't be `.` or `..`. Every path starts at the root, and
   extra slashes are ignored. The root has no name, so only `list` and `kind_of` accept it.
-- A path is followed one name at a time, as in Unix. So rule 6 has an exception: if a directory on
-  the path is renamed meanwhile, the call may act in that directory at its new place. That goes for
-  both paths of a rename. If the directory is replaced instead, the call acts in the new one.
+- A path is followed one name at a time, as in Unix, and moving a directory doesn't wait for calls
+  inside it. So rule 6 has an exception: if a directory on the path is renamed meanwhile, the call
+  may act in that directory at its new place. That goes for both paths of a rename. If the directory
+  is replaced instead, the call acts in the new one.
+- A rename whose paths change under it may be refused for what either path led to at some moment of
+  the call.
+- A `File` belongs to the memory that it came from, and to copies of that. On any other it may
+  overwrite another file.
 - A file can have 2^56 bytes, and holes take no space. A write of no bytes doesn't extend a file.
 - Every file and directory takes at least a page. The memory needs at least ten: two for the header
   and the root, and eight that are kept for `remove`, and for a `resize` that frees a page.
@@ -59,7 +58,7 @@ SPEC.md is a short brief. Where it's silent, this is what was decided.
 - If a panic or a limit stops a task in the middle of a change, that counts as a crash. Calls then
   fail with `:needs_mount` until the volume is mounted again.
 - `mount` flushes one line for each file and directory, in case a stopped change hadn't.
-- `mount` refuses logs whose structure is wrong, with `:damaged`. There are no checksums, so damage
-  that leaves a sound structure isn't noticed. It may finish an interrupted rename
-  before it refuses.
+- `mount` refuses logs whose structure is wrong, with `:damaged`. It may finish an interrupted
+  rename before it refuses.
+- There are no checksums, so damage that leaves a sound structure isn't noticed.
 - Nothing stops a second `mount` or a `format` while a volume is in use, and either can ruin it.

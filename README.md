@@ -31,11 +31,16 @@ fn main() {
 |-|-|
 | `format()`, `mount(threads)` | Makes an empty file system, and recovers one. `threads` is optional. |
 | `save(path, bytes)`, `load(path)` | Makes or replaces a whole file, and reads one. |
-| `create(path, bytes)`, `open(path)` | Return a `File`, which needn't be closed. |
+| `create(path, bytes)`, `open(path)` | Return a `File`, which needn't be closed. Only use it on this memory. |
 | `file.read(offset, edit into)`, `write(offset, bytes)`, `append(bytes)`, `resize(size)`, `size()` | Use part of a file. A write of any size is all or nothing. |
 | `make_directory(path)`, `list(path)`, `kind_of(path)` | Make and look in directories. |
 | `rename(from, to)`, `remove(path)` | Move or remove a file or a directory. |
 | `free_pages()` | Says how much room is left. |
+
+**A `File` belongs to the memory that it came from,** and to copies of that. On any other it may
+overwrite another file.
+
+**There are no checksums.** The package guards against power failures, and not against flipped bits.
 
 A call that's refused fails with a `Problem`, and changes nothing. Leave some room free, since a log
 can only be compacted if there's room for its live entries. NOTES.md has the finer rules.
