@@ -171,6 +171,12 @@ fn Change.replace_contents(edit self, home: Page, take file: FileNode, contents:
 // Returns all of a file, holes included. For one that may not fit in ordinary memory, use
 // `File.read`.
 pub fn load(path: Str) -> List<u8> fails Problem uses Memory, Volume, tasks {
+  // Holes can't make it return more than a GiB, unless the memory itself is as large.
+  claim if succeeds {
+    result.size <= 1 << 30
+      or any Memory.page_count(_) returned count { result.size <= count * page_size }
+  }
+
   Split { directory, name } = split_path(path)
   loop {
     parent = find_directory(directory)
