@@ -18,8 +18,6 @@ SPEC.md is a short brief. Where it's silent, this is what was decided.
   something is removed. Keeping room would stop both, but refuse some calls while pages are free.
 - **Should a second `mount` shut the first volume out?** It doesn't, so a save through one can
   silently undo a save through the other. Every change would have to check a word of page 0.
-- **Should `load` have a limit?** It has none, so a sparse file that's larger than ordinary memory
-  ends the program. `File.read` is safe at any size.
 
 ## Rules that must always hold
 1. After a crash, each operation is wholly there or wholly absent, and one that returned is there.

@@ -40,6 +40,9 @@ fn main() {
 **A `File` belongs to the memory that it came from,** and to copies of that. On any other it may
 overwrite another file.
 
+`load` fails with `:too_large` if a file is larger than both 1 GiB and the whole memory, as one with
+holes can be. Read such a file in parts, with `File.read`.
+
 **There are no checksums.** The package guards against power failures, and not against flipped bits.
 
 A call that's refused fails with a `Problem`, and changes nothing. Leave some room free, since a log
@@ -142,6 +145,8 @@ calls do succeed is tested too.
   index frees just the pages that it drops, and replacing or removing a node frees just its own.
   Compaction frees just the old log's. A pool neither loses a page nor hands one out twice. That
   this holds from call to call, and that a mount loses no page, is only tested.
+- **Loading.** `load` never returns more than 1 GiB, unless the memory is as large. That it refuses
+  before it allocates is only tested.
 - **Sharing.** The rule for holding a node only lets readers in together.
 
 The claims are at the top of each function, and in proved.stet. Their lemmas are in src/proofs/.

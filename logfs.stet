@@ -34,7 +34,7 @@ pub table Problem | message: Str {
   is_a_directory  | "that's a directory"
   not_empty       | "that directory isn't empty"
   into_itself     | "a directory can't be moved into itself"
-  too_large       | "a file can't be larger than 2^56 bytes"
+  too_large       | "the file is too large to load whole, or would be larger than 2^56 bytes"
   canceled        | "the task was canceled while it waited for another thread"
   no_space        | "the memory is full"
   needs_mount     | "a change was stopped partway, so the volume has to be mounted again"

@@ -168,8 +168,8 @@ fn Change.replace_contents(edit self, home: Page, take file: FileNode, contents:
   @submit(draft)
 }
 
-// Returns all of a file, holes included. For one that may not fit in ordinary memory, use
-// `File.read`.
+// Returns all of a file, holes included. One that's larger than both 1 GiB and the whole memory is
+// refused with `:too_large`. `File.read` works at any size.
 pub fn load(path: Str) -> List<u8> fails Problem uses Memory, Volume, tasks {
   // Holes can't make it return more than a GiB, unless the memory itself is as large.
   claim if succeeds {
@@ -184,6 +184,7 @@ pub fn load(path: Str) -> List<u8> fails Problem uses Memory, Volume, tasks {
     return inspect(link, held => {
       if not held.has_name { check_still_named(parent, name, link) }
       file = held.file
+      if not is_loadable(file.size()) { fail :too_large }
       var contents = List.filled(file.size(), u8(0))
       file.read(link.home, 0, edit contents)
       contents
@@ -192,6 +193,9 @@ pub fn load(path: Str) -> List<u8> fails Problem uses Memory, Volume, tasks {
     }
   }
 }
+
+// Only holes can make a file larger than the memory.
+fn is_loadable(size: Size) -> Bool { size <= 1 << 30 or size <= Memory.page_count(0) * page_size }
 
 inline fn find_file(parent: Link, name: Str) -> Link? fails Problem {
   link = try lookup(parent, name)
