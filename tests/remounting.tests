@@ -1,5 +1,8 @@
 import logfs { Volume }
+import random { Rng }
 import logfs/memory { Memory }
+import ./model { Tree }
+import ./steps { attempt, current_tree, random_step }
 
 with Memory = memory.new(128)
 
@@ -51,6 +54,62 @@ test "mounting a copy of the memory shuts nobody out" {
       }
 
       expect logfs.load("/f") == "original {n}".bytes
+    }
+  }
+}
+
+// Memory that may only be read.
+type Untouched {}
+
+Untouched is Memory {
+  forward page_count, load, flush
+
+  fn store(self, _page: Int, _at: Int, _bytes: [u8]) { panic("a replaced volume stored something") }
+}
+
+// Every kind of change and read, whether or not the volume knows of the path.
+fn check_shut_out(edit rng: Rng, tree: Tree) {
+  for _ in 0..30 {
+    step = random_step(edit rng, tree)
+
+    // Opening a file may answer as it did before.
+    if step is :write(path, _, _) | :append(path, _) | :resize(path, _) {
+      _ = logfs.open(path) catch _ { continue }
+    }
+
+    expect attempt(step) == :needs_mount
+  }
+
+  for path in tree.items.keys() {
+    expect logfs.load(path) fails :needs_mount
+    file = logfs.open(path) catch _ { continue }
+    var bytes = [u8(0); 8]
+    expect file.read(0, edit bytes) fails :needs_mount
+  }
+}
+
+fn take_steps(edit rng: Rng, edit tree: Tree) {
+  expect current_tree() == tree
+  for _ in 0..rng.below(20) {
+    step = random_step(edit rng, tree)
+    expect attempt(step) == tree.attempt(step)
+  }
+}
+
+test "a replaced volume neither changes the memory nor reads a file from it" (seed: u32) {
+  var rng = random.new(seed), tree = Tree {}
+  logfs.format()
+  with Volume = logfs.mount() {
+    take_steps(edit rng, edit tree)
+    for _ in 0..3 {
+      if rng.chance(0.3) {
+        logfs.format()
+        tree = Tree {}
+      } else {
+        with Volume = logfs.mount() { take_steps(edit rng, edit tree) }
+      }
+
+      with Memory = Untouched {} { check_shut_out(edit rng, tree) }
     }
   }
 }
