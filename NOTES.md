@@ -16,8 +16,6 @@ SPEC.md is a short brief. Where it's silent, this is what was decided.
   refused shrinks from 1,975 files to 127 in 2,000 pages. A file of scattered 1 KiB records that
   fills 40% of the memory can be overwritten one and a half times, and is then refused until
   something is removed. Keeping room would stop both, but refuse some calls while pages are free.
-- **Should a second `mount` shut the first volume out?** It doesn't, so a save through one can
-  silently undo a save through the other. Every change would have to check a word of page 0.
 
 ## Rules that must always hold
 1. After a crash, each operation is wholly there or wholly absent, and one that returned is there.
@@ -28,6 +26,7 @@ SPEC.md is a short brief. Where it's silent, this is what was decided.
 6. Threads that work at once get what they'd have got by taking turns, and a save to one file
    doesn't wait for a save to another.
 7. I can always remove a file, even when the memory is full.
+8. A volume that a later mount has replaced never changes the memory.
 
 ## Other rules
 - A name is 1 to 255 bytes of UTF-8, and can't be `.` or `..`. Every path starts at the root, and
@@ -59,4 +58,7 @@ SPEC.md is a short brief. Where it's silent, this is what was decided.
 - `mount` refuses logs whose structure is wrong, with `:damaged`. It may finish an interrupted
   rename before it refuses.
 - There are no checksums, so damage that leaves a sound structure isn't noticed.
-- Nothing stops a second `mount` or a `format` while a volume is in use, and either can ruin it.
+- A replaced volume says `:needs_mount` ahead of any other problem, even for a change that would
+  have done nothing. `list`, `kind_of`, `open`, `File.size` and `free_pages` answer as they did
+  before.
+- A `mount` that fails shuts no volume out.

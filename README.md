@@ -43,6 +43,10 @@ overwrite another file.
 `load` fails with `:too_large` if a file is larger than both 1 GiB and the whole memory, as one with
 holes can be. Read such a file in parts, with `File.read`.
 
+**The latest mount wins.** Once a later `mount` or `format` of the same memory has returned, a change
+or a read of a file's bytes through the earlier volume fails with `:needs_mount`, and stores nothing.
+It's your job to stop any calls that are under way during that mount or format.
+
 **There are no checksums.** The package guards against power failures, and not against flipped bits.
 
 A call that's refused fails with a `Problem`, and changes nothing. Leave some room free, since a log
@@ -171,5 +175,6 @@ These mostly compare with a plain model (tests/model.tests), or with a plain rea
 - **Races.** Threads' answers, and what a crash leaves, have to be ones that taking turns could
   give, even as a directory that they use is removed or replaced. A simulation tries a sample of
   orders, from a few dozen up, and `stet test --for 5m` tries more.
+- **A replaced volume** refuses every kind of change and read, and stores nothing.
 - **Memory from the first version** mounts, and can be changed.
 - **Full and damaged memory,** stopped changes, and the number of flushes for each operation.

@@ -37,7 +37,7 @@ pub table Problem | message: Str {
   too_large       | "the file is too large to load whole, or would be larger than 2^56 bytes"
   canceled        | "the task was canceled while it waited for another thread"
   no_space        | "the memory is full"
-  needs_mount     | "a change was stopped partway, so the volume has to be mounted again"
+  needs_mount     | "a later mount or format replaced the volume, or a change was stopped partway"
   not_formatted   | "the memory doesn't hold a file system"
   damaged         | "the file system is damaged"
 }

@@ -15,11 +15,13 @@ pub fn make_directory(path: Str) fails Problem uses Memory, Volume, tasks {
     any Change.take_page(_, _) returned page { page == link.home }
   }
 
+  check_stamp()
   _ = create_node(path, :directory, (_, link) => start_log(link, Log.empty(link.home).draft()))
 }
 
 // Removes a file or an empty directory. This works even when the memory is full.
 pub fn remove(path: Str) fails Problem uses Memory, Volume, tasks {
+  check_stamp()
   Split { directory, name } = split_path(path)
   parent_link = find_directory(directory)
   transact(change => {

@@ -22,6 +22,7 @@ pub fn create(path: Str, contents: [u8] = []) -> ignorable File fails Problem
 
   claim before Change.start_file(change, link, _) { change.taken.has(link.home) }
 
+  check_stamp()
   File { link: create_node(path, :file, (change, link) => change.start_file(link, contents)) }
 }
 
@@ -108,6 +109,7 @@ pub fn open(path: Str) -> File fails Problem uses Volume, tasks {
 
 // Replaces a file's contents, or makes the file. There has to be room for both versions at once.
 pub fn save(path: Str, contents: [u8]) fails Problem uses Memory, Volume, tasks {
+  check_stamp()
   Split { directory, name } = split_path(path)
 
   // This only goes round again if another thread has just changed what the name means.
@@ -177,6 +179,7 @@ pub fn load(path: Str) -> List<u8> fails Problem uses Memory, Volume, tasks {
       or any Memory.page_count(_) returned count { result.size <= count * page_size }
   }
 
+  check_stamp()
   Split { directory, name } = split_path(path)
   loop {
     parent = find_directory(directory)
@@ -215,6 +218,7 @@ pub fn File.size(self) -> Size fails Problem uses Volume, tasks {
 // Reads from `offset` until `into` is full or the file ends, and returns how many bytes that was.
 pub fn File.read(self, offset: Size, edit into: [u8]) -> Size fails Problem
     uses Memory, Volume, tasks {
+  check_stamp()
   inspect(@link, held => {
     file = held.file
     count = (file.size() - offset).clamp(0, into.size)
@@ -225,6 +229,7 @@ pub fn File.read(self, offset: Size, edit into: [u8]) -> Size fails Problem
 
 // Writes all of `bytes` or none. Any gap after the old end reads as zeros, and takes no space.
 pub fn File.write(self, offset: Size, bytes: [u8]) fails Problem uses Memory, Volume, tasks {
+  check_stamp()
   transact(
     change => change.write_to(change.hold_file(@link).file.with_index(@link.home), offset, bytes)
   )
@@ -232,6 +237,7 @@ pub fn File.write(self, offset: Size, bytes: [u8]) fails Problem uses Memory, Vo
 
 // Writes at the end of the file, and returns where that was.
 pub fn File.append(self, bytes: [u8]) -> ignorable Size fails Problem uses Memory, Volume, tasks {
+  check_stamp()
   transact(change => {
     file = change.hold_file(@link).file.with_index(@link.home)
     change.write_to(file, file.index.size, bytes)
@@ -241,6 +247,7 @@ pub fn File.append(self, bytes: [u8]) -> ignorable Size fails Problem uses Memor
 
 // Cuts the file short, or extends it with zeros.
 pub fn File.resize(self, size: Size) fails Problem uses Memory, Volume, tasks {
+  check_stamp()
   transact(change => {
     file = change.hold_file(@link).file.with_index(@link.home)
     if size == file.index.size { return }

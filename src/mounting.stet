@@ -15,7 +15,20 @@ const root = Link { home: 1, serial: 0, kind: :directory }
 // Each mount takes this many serials, so that making a file doesn't have to save a counter.
 const serials_per_mount: u64 = 1 << 40
 
-// Replaces whatever the memory holds with an empty file system. It mustn't be mounted.
+// The word after the root's marker counts mounts and formats, and a volume's stamp is what its own
+// mount left there. In page 0, every call that reads it would contend with the journal.
+const stamp_at = 8
+
+// A call that uses the memory starts with this, since a replaced volume may be wrong about
+// anything.
+inline fn check_stamp() fails Problem {
+  if load_word(root.home, stamp_at) != Volume.stamp(paths_shard) { fail :needs_mount }
+}
+
+fn next_stamp() -> u64 { load_word(root.home, stamp_at) +% 1 }
+
+// Replaces whatever the memory holds with an empty file system, and shuts out any volume on it.
+// No call may be under way on that.
 pub fn format() fails Problem uses Memory {
   claim never uses Memory.store except [persist]
 
@@ -27,7 +40,10 @@ pub fn format() fails Problem uses Memory {
   persist_word(0, magic_at, 0)
   persist_word(0, page_count_at, u64(page_count))
   journal.clear()
-  logs.set_marker(root.home, logs.Log.empty(root.home).end)
+  persist(root.home, 0, concat([
+    Log.empty(root.home).end.word().le_bytes(),
+    next_stamp().le_bytes(),
+  ]))
   persist_word(0, magic_at, magic)
 }
 
@@ -51,8 +67,8 @@ spec fn free_in(shards: [Shard], page: Page) -> Int {
   shards.sum(shard => shard.pool.count_of(page))
 }
 
-// Rebuilds the indexes from the logs, for `with Volume = logfs.mount() { … }`. Only one volume may
-// be mounted on a memory at a time.
+// Rebuilds the indexes from the logs, for `with Volume = logfs.mount() { … }`. That shuts out any
+// earlier volume on the same memory. No call may be under way on that.
 //
 // The indexes are built on at most `threads` threads, or by default on all the cores.
 pub fn mount(threads: ThreadCount? = none) -> List<Shard> fails Problem uses Memory, tasks {
@@ -65,12 +81,15 @@ pub fn mount(threads: ThreadCount? = none) -> List<Shard> fails Problem uses Mem
 
   page_count = Memory.page_count(0)
   if page_count == 0 or load_word(0, magic_at) != magic { fail :not_formatted }
-  if load_word(0, page_count_at) != u64(page_count) { fail :damaged }
+  if page_count <= root.home or load_word(0, page_count_at) != u64(page_count) { fail :damaged }
   if not journal.recover(page_count) { fail :damaged }
 
   next_serial = load_word(0, next_serial_at)
-  var shards =
-    List.filled_by(all_shard_count, _ => Shard { next_serial, released: tasks.Notify.new() })
+  stamp = next_stamp()
+  var shards = List.filled_by(all_shard_count, _ => {
+    Shard { stamp, next_serial, released: tasks.Notify.new() }
+  })
+
   for edit shard in shards[..shard_count] {
     shard.slots.reserve_exact(min(page_count / shard_count, 4096))
   }
@@ -102,6 +121,7 @@ pub fn mount(threads: ThreadCount? = none) -> List<Shard> fails Problem uses Mem
   }
 
   persist_word(0, next_serial_at, next_serial +% serials_per_mount)
+  persist_word(root.home, stamp_at, stamp)
   shards
 }
 

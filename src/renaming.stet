@@ -9,6 +9,7 @@ part of logfs
 // Gives a file or a directory another name. A file replaces any file that has the new name, and a
 // directory replaces an empty directory.
 pub fn rename(from: Str, to: Str) fails Problem uses Memory, Volume, tasks {
+  check_stamp()
   (source, target) = (split_path(from), split_path(to))
 
   // If this directory is replaced meanwhile, it was empty, and so `:missing` is right.

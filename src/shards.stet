@@ -24,6 +24,8 @@ fn shard_of(link: Link) -> Int {
 
 // A mounted file system, which `mount` provides. Each operation's first argument picks the shard.
 pub port Volume {
+  internal stamp(shard: Int) readonly -> u64
+
   internal free_count(shard: Int) readonly -> Size
 
   // Fills as much of `into` as it can with free pages, and returns how many that was.
@@ -98,6 +100,7 @@ pub locked type Shard {
   // A node is at its home's number divided by `shard_count`.
   slots: List<Slot> = [],
   released: tasks.Notify,
+  stamp: u64,
   is_abandoned: Bool = false,
   paths: KnownPaths = KnownPaths {},
   padding: [u8; 128] = [0; 128],
@@ -203,6 +206,8 @@ inline fn Shard.finish(
 }
 
 pub Shard is Volume {
+  fn stamp(self, _shard: Int) -> u64 { @stamp }
+
   fn free_count(self, _shard: Int) -> Size { @pool.size() }
 
   fn take_pages(edit self, _shard: Int, is_overwrite: Bool, edit into: [Page]) -> Size {

@@ -7,13 +7,16 @@ import ./steps { current_tree, recover }
 
 with Memory = memory.new(20)
 
-// Memory that panics when it's read, or when a marker is flushed.
+// Memory that panics when a file is read, or when a marker is flushed.
 type Failing {}
 
 Failing is Memory {
   forward page_count, store
 
-  fn load(self, _page: Int, _at: Int, edit _into: [u8]) { panic("stopped") }
+  fn load(self, page: Int, at: Int, edit into: [u8]) {
+    if page > 1 { panic("stopped") }
+    Memory.load(page, at, edit into)
+  }
 
   fn flush(self, page: Int, at: Int, size: Int) {
     if at == 0 { panic("stopped") }
