@@ -11,11 +11,6 @@ SPEC.md is a short brief. Where it's silent, this is what was decided.
 - **How low is "very low"?** Two flushes for a small write, a small save or a removal, three to
   create a small file or a directory, and seven for a rename between directories. An entry costs
   one more for each further line that it reaches into.
-- **Should room be kept for compaction?** None is, so a log that can't be compacted grows into all
-  the space that's freed a little at a time. A cache that only drops its oldest file when it's
-  refused shrinks from 1,975 files to 127 in 2,000 pages. A file of scattered 1 KiB records that
-  fills 40% of the memory can be overwritten one and a half times, and is then refused until
-  something is removed. Keeping room would stop both, but refuse some calls while pages are free.
 
 ## Rules that must always hold
 1. After a crash, each operation is wholly there or wholly absent, and one that returned is there.
@@ -27,6 +22,8 @@ SPEC.md is a short brief. Where it's silent, this is what was decided.
    doesn't wait for a save to another.
 7. I can always remove a file, even when the memory is full.
 8. A volume that a later mount has replaced never changes the memory.
+9. Within README.md's limit, data that doesn't grow goes on fitting, however long I keep changing it.
+10. Reclaiming room never changes what I read, even through a crash.
 
 ## Other rules
 - A name is 1 to 255 bytes of UTF-8, and can't be `.` or `..`. Every path starts at the root, and

@@ -49,13 +49,21 @@ It's your job to stop any calls that are under way during that mount or format.
 
 **There are no checksums.** The package guards against power failures, and not against flipped bits.
 
-A call that's refused fails with a `Problem`, and changes nothing. Leave some room free, since a log
-can only be compacted if there's room for its live entries. NOTES.md has the finer rules.
+A call that's refused fails with a `Problem`, and changes nothing. NOTES.md has the finer rules.
 
 `Memory` is a port, so you can supply your own. `memory.new` is a fast simulation that counts line
 flushes, and `memory.image` and `from_image` let you keep its bytes. `crashes.new` records every
 store and flush, and shows what a power failure would leave after any of them. demo/main.stet uses
 that to crash a save and a rename at each step.
+
+## Room
+**Overwriting is never refused while your data counts for at most 98% of the memory's pages, less
+16.** That's 1,944 of 2,000. Nor is a save or a rename, or making what you've removed. Count:
+- a page for each file and directory, including the root
+- a page for each block of 4 KiB that has been written to, so not for holes
+- a page for each 1,000 bytes of names, with 32 bytes added to each name
+- a page for each block that your largest write or save touches, since both versions are there for
+  a moment
 
 ## How it works
 - **Logs** (src/logs.stet). A file's first page holds its end marker and the start of its log. Later

@@ -1,0 +1,125 @@
+// README.md's limit on how full a memory may be, tried on memories that are filled right up to it.
+
+import logfs { File, Volume }
+import random { Rng }
+import logfs/memory { Memory, PageCount, page_size }
+import ./steps { recover }
+
+// A file that uses `blocks` blocks, and has a hole after each if it's sparse.
+data Subject { path: Text, blocks: Size, is_sparse: Bool, contents: List<u8> = [] }
+
+// No change writes to more than `widest` blocks.
+pub data Workload { subjects: List<Subject>, directories: Size, name_size: Size, widest: Size }
+
+// Counts pages as README.md says to.
+pub fn Workload.count(self) -> Int {
+  names = @subjects.size * (@name_size + 32) + @directories * (3 + 32)
+  1 + @directories + @subjects.sum(file => 1 + file.blocks) + names.ceil_div(1000) + @widest
+}
+
+// The smallest memory that has this count within its limit.
+pub fn pages_for(count: Int) -> PageCount { PageCount(((count + 16) * 100).ceil_div(98)) }
+
+pub fn draw_workload(edit rng: Rng, files: Size, most_blocks: Size) -> Workload {
+  var work = Workload {
+    subjects: [],
+    directories: 1 + rng.below(min(files, 8)),
+    name_size: [6, 40, 255][rng.below(3)],
+    widest: [2, 2, 9][rng.below(3)],
+  }
+
+  for _ in 0..files {
+    work.subjects.push(Subject {
+      path: work.new_path(edit rng),
+      blocks: rng.between(most_blocks.ceil_div(4), most_blocks),
+      is_sparse: rng.chance(0.3),
+    })
+  }
+
+  work
+}
+
+fn Workload.new_path(self, edit rng: Rng) -> Text {
+  loop {
+    path = "/{rng.below(@directories)}/{rng.below(1_000_000).zero_pad(@name_size)}"
+    if not @subjects.any(file => file.path == path) { return path }
+  }
+}
+
+// A file that starts empty gets its blocks from the writes, which keeps their bytes in its log.
+pub fn Workload.create(edit self, edit rng: Rng) {
+  for n in 0..@directories { logfs.make_directory("/{n}") }
+  for edit file in @subjects {
+    if not file.is_sparse and rng.chance(0.6) { file.contents = rng.bytes(file.blocks * page_size) }
+    logfs.create(file.path, file.contents)
+  }
+}
+
+pub fn Subject.overwrite(edit self, edit rng: Rng, size: Size, is_aligned: Bool) {
+  block = rng.below(@blocks)
+  at = if is_aligned { 0 } else { rng.below(page_size) }
+  (offset, room) = if @is_sparse {
+    (2 * block * page_size + at, page_size - at)
+  } else {
+    (block * page_size + at, (@blocks - block) * page_size - at)
+  }
+
+  bytes = List.filled(min(size, room), u8(rng.between(1, 255)))
+  logfs.open(@path).write(offset, bytes)
+  @contents.grow_to(offset + bytes.size, 0)
+  @contents[offset..offset + bytes.size].copy_from(bytes)
+}
+
+// Changes a few neighboring files in one way, and leaves what that wastes for others to find.
+fn Workload.churn(edit self, edit rng: Rng, changes: Size) {
+  (first, count) = (rng.below(@subjects.size), [1, 3, @subjects.size][rng.below(3)])
+  size = [rng.between(1, 200), rng.between(200, 1024), 1024, 1024, 3000][rng.below(5)]
+  is_aligned = rng.chance(0.4)
+  for _ in 0..changes {
+    n = (first + rng.below(count)) % @subjects.size
+    other_path = @new_path(edit rng)
+    edit file = @subjects[n]
+    match rng.below(40) {
+      0 if file.blocks <= @widest and not file.is_sparse => {
+        file.contents = rng.bytes(rng.below(file.blocks * page_size + 1))
+        if rng.chance(0.5) { logfs.remove(file.path) }
+        logfs.save(file.path, file.contents)
+      }
+      1..=4 => logfs.rename(replace(edit file.path, other_path), other_path)
+      5 => file.overwrite(edit rng, rng.between(1, (@widest - 1) * page_size), is_aligned)
+      else => file.overwrite(edit rng, size, is_aligned)
+    }
+  }
+}
+
+pub fn Workload.check(self) {
+  found = recover(memory.image())
+  expect found.free_pages == logfs.free_pages()
+  for file in @subjects {
+    expect logfs.load(file.path) == file.contents
+    expect found.tree.contents(file.path) == file.contents
+  }
+}
+
+fn check_limit(seed: u32, files: Size, most_blocks: Size) {
+  var rng = random.new(seed)
+  var work = draw_workload(edit rng, rng.between(1, files), rng.between(1, most_blocks))
+  with Memory = memory.new(pages_for(work.count())) {
+    logfs.format()
+    with Volume = logfs.mount() { work.create(edit rng) }
+    for _ in 0..3 {
+      with Volume = logfs.mount() {
+        for _ in 0..3 { work.churn(edit rng, work.count() + 100) }
+        work.check()
+      }
+    }
+  }
+}
+
+test "within the limit, one file can be changed without end" (seed: u32) {
+  check_limit(seed, files: 1, most_blocks: 600)
+}
+
+test "so can a few large files" (seed: u32) { check_limit(seed, files: 8, most_blocks: 100) }
+
+test "so can many small ones" (seed: u32) { check_limit(seed, files: 200, most_blocks: 4) }
