@@ -4,6 +4,7 @@ part proofs/blocks
 
 import ../memory { Memory, is_from, loads_match, page_size }
 import ./entries { Page, header_size, stored_size }
+import ./folding { Folded }
 
 // Larger writes get a page of their own, so that compacting a log doesn't copy them.
 pub const max_patch_size = 1024
@@ -21,6 +22,9 @@ pub type FileIndex {
 
   scattered: Map<Int, Block> = Map(),  // The rest, by their offsets.
   block_log_bytes: Int = 0,            // The total of the blocks' `log_bytes`.
+
+  // The total of the blocks' `folded`, and an entry for the file's size.
+  pub readonly folded: Folded = Folded { log_bytes: header_size },
 }
 
 pub fn FileIndex.new() -> FileIndex {
@@ -177,6 +181,10 @@ fn Block.log_bytes(self) -> Int {
   Int(@length > 0) * header_size + @patches.sum(patch => stored_size(patch.size()))
 }
 
+fn Block.folded(self) -> Folded {
+  if @length > 0 { Folded.of_paged_block() } else { Folded.of_patches(@log_bytes()) }
+}
+
 // The size of the shortest log that describes the file.
 pub fn FileIndex.log_bytes(self) -> Int { @block_log_bytes + Int(@size > 0) * header_size }
 
@@ -281,6 +289,7 @@ pub fn FileIndex.set_block(
   old_block = replace(edit @block_or_new(offset), Block { page, length })
   if old_block.length > 0 and old_block.page != page { freed.push(old_block.page) }
   @block_log_bytes += header_size - old_block.log_bytes()
+  @folded.update(old_block.folded(), Folded.of_paged_block())
   @size = max(@size, offset + length)
 }
 
@@ -292,8 +301,10 @@ pub fn FileIndex.add_patch(edit self, offset: Size, patch: Patch) -> Bool {
 
   @size = max(@size, offset + patch.end)
   edit block = @block_or_new(offset)
+  folded_before = block.folded()
   growth = block.add_patch(patch)
   has_room = block.patches.size <= max_patches
+  @folded.update(folded_before, block.folded())
   @block_log_bytes += growth
   has_room
 }
@@ -367,11 +378,12 @@ pub fn FileIndex.resize(edit self, size: Size, edit freed: List<Page>) {
     }
 
     edit block = @block(offset) else panic("the offsets are blocks'")
-    before = block.log_bytes()
+    (before, folded_before) = (block.log_bytes(), block.folded())
     kept = u16(max(size - offset, 0))
     if block.length > 0 and kept == 0 { freed.push(block.page) }
     block.cut(kept)
     after = block.log_bytes()
+    @folded.update(folded_before, block.folded())
     @block_log_bytes += after - before
     if after == 0 { @scattered.swap_remove(offset) }
   }
@@ -564,4 +576,29 @@ fn Block.placement(self, start: Int, end: Int) -> Placement {
   } else {
     :new_page(length)
   }
+}
+
+// What `folded` will be once these bytes have been written where `placement` says.
+pub fn FileIndex.folded_after(self, offset: Size, size: Size) -> Folded {
+  var folded = @folded
+  each_part(offset, size, (block, start, end) => {
+    is_patch = @placement(block, start, end) == :in_log
+    if @block(block) is some(found) {
+      folded.update(found.folded(), found.folded_after(start, end, is_patch))
+    } else {
+      folded.update(Folded {}, Block {}.folded_after(start, end, is_patch))
+    }
+  })
+
+  folded
+}
+
+fn Block.folded_after(self, start: Int, end: Int, is_patch: Bool) -> Folded {
+  if @length > 0 or not is_patch { return Folded.of_paged_block() }
+  var log_bytes = stored_size(end - start)
+  for older in @patches {
+    if older.start < start or older.end > end { log_bytes += stored_size(older.size()) }
+  }
+
+  Folded.of_patches(log_bytes)
 }

@@ -1,3 +1,4 @@
+import random
 import ../memory
 
 with Memory = memory.new(4)
@@ -77,5 +78,32 @@ test "blocks are found whether or not they were written in order" (numbers: List
     model[number % 6] = Page(step)
     for n in 0..6 { expect index.block(n * page_size)?.page == model.get(n) }
     expect freed.size + model.size == step + 1 and index.log_bytes() == 16 * (model.size + 1)
+  }
+}
+
+test "what folding would give is kept up to date, and is known before each write" (seed: u32) {
+  var rng = random.new(seed), index = FileIndex {}, freed = List<Page>()
+  for _ in 0..100 {
+    (offset, size) = (rng.below(8 * page_size), rng.between(1, [40, 1024, 5000][rng.below(3)]))
+    if rng.chance(0.1) {
+      need = index.folded.need()
+      index.resize(offset, edit freed)
+      expect index.folded.need() <= need
+    } else {
+      expected = index.folded_after(offset, size)
+      before = copy index
+      each_part(offset, size, (block, start, end) => match before.placement(block, start, end) {
+        :in_log =>
+          _ = index.add_patch(block, Patch { start: u16(start), end: u16(end), page: 2, at: 0 })
+        :after_end_of(page) => index.set_block(block, page, u16(end), edit freed)
+        :new_page(length) => index.set_block(block, 1, u16(length), edit freed)
+      })
+
+      expect index.folded == expected
+    }
+
+    all = (index.leading + index.scattered.values()).map(block => block.folded())
+    expect index.folded.new_pages == all.sum(folded => folded.new_pages)
+    expect index.folded.log_bytes == header_size + all.sum(folded => folded.log_bytes)
   }
 }
