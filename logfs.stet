@@ -18,6 +18,7 @@ import tasks
 import ./memory { Memory, page_size }
 import ./src/blocks { FileIndex, Piece, each_part }
 import ./src/entries { Entry, Link, Page, is_name, many_renames, max_file_size }
+import ./src/folding { Folded, reserved_pages }
 import ./src/journal { Move }
 import ./src/logs { Draft, Log, Position, Room, Run, Span, Tail, load_word, persist, persist_word }
 import ./src/names { Names }

@@ -368,10 +368,14 @@ test "a removal that finds all of the reserve lent waits for a page, or for the 
   is_repaid = each(true, false)
   with Memory = memory.from_image(full_image()) else panic("whole pages") {
     with Volume = mount() {
-      lent = List.filled_by(reserved_pages, _ => borrow_page())
+      lent = borrow_pages(reserved_pages)
       tasks.each_index(2, n => if n == 1 {
         _ = tasks.sleep(1s)
-        if is_repaid { give_back(lent, owed: reserved_pages) } else { abandon_volume() }
+        if is_repaid {
+          settle(Surplus { pages: lent, owed: reserved_pages })
+        } else {
+          abandon_volume()
+        }
       } else if is_repaid {
         remove(long_path(0))
         expect Volume.free_count(reserve_shard) == reserved_pages
@@ -404,10 +408,13 @@ test "a directory that there's no room to compact isn't copied at each change" {
   }
 }
 
+// What's kept for a file that's 300 patches of 1 KiB.
+const kept_for_patches = 95
+
 // Three patches fit in a page, so the live ones need 100 pages. Their bytes alone would fit in 77.
 test "a file whose compaction runs out of room partway isn't copied at each change" {
   count = 300
-  with Memory = memory.new(10 + 299) {
+  with Memory = memory.new(10 + kept_for_patches + 299) {
     format()
     with Volume = mount() {
       file = create("/f")
@@ -420,7 +427,7 @@ test "a file whose compaction runs out of room partway isn't copied at each chan
 
 test "a compaction that has run out of room partway is done once there's enough" {
   count = 300
-  with Memory = memory.new(10 + 299 + 21) {
+  with Memory = memory.new(10 + kept_for_patches + 299 + 21) {
     format()
     with Volume = mount() {
       create("/filler", List.filled(20 * page_size, u8(1)))

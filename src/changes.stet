@@ -111,6 +111,7 @@ type Change {
   unnames_a_directory: Bool = false,
   frees_a_page: Bool = false,  // If so, it may take one from the reserve.
   owed_pages: Size = 0,
+  kept_pages: Size = 0,  // It has added these to the reserve, ahead of its commit.
 }
 
 // Has `prepare` describe a change, and commits that unless it fails.
@@ -142,7 +143,7 @@ inline fn transact<R: Owned>(prepare: fn(edit Change) -> R fails Problem) -> R f
   claim never uses Volume.replace except [Change.commit]
   claim never uses Volume.discard except [Change.commit]
   claim never uses Volume.give_pages except [Change.commit, Change.abort, allocate]
-  claim never uses Volume.repay except [Change.commit, Change.abort, allocate]
+  claim never uses Volume.repay except [Change.commit, Change.abort]
 
   under_way = UnderWay {}
   var change = Change {}
@@ -198,7 +199,7 @@ inline fn Change.take_pages(edit self, near: Int, count: Size, is_overwrite: Boo
   claim if fails { @taken == old @taken }
   claim if succeeds {
     (any allocate(_, _, pages) returned _ { @taken[result..] == pages })
-      or any borrow_page returned page { @taken[result..] == [page] }
+      or any borrow_pages(_) returned pages { @taken[result..] == pages }
   }
 
   start = @taken.size
@@ -207,7 +208,7 @@ inline fn Change.take_pages(edit self, near: Int, count: Size, is_overwrite: Boo
   allocate(near, is_overwrite, edit @taken[start..]) catch problem {
     @taken.truncate(start)
     if problem != :no_space or not @frees_a_page or count != 1 { fail problem }
-    @taken.push(borrow_page())
+    @taken.extend(borrow_pages(1))
     (@frees_a_page, @owed_pages) = (false, 1)
   }
 
@@ -217,6 +218,20 @@ inline fn Change.take_pages(edit self, near: Int, count: Size, is_overwrite: Boo
 inline fn Change.take_page(edit self, near: Int) -> Page fails Problem {
   at = @take_pages(near, 1)
   @taken[at]
+}
+
+// A node may only grow once the reserve has what it would then take to reclaim it.
+inline fn Change.keep_room(edit self, home: Page, before: Folded, after: Folded) fails Problem {
+  if after.kept() <= before.kept() { return }
+  var pages = List.filled(after.kept() - before.kept(), Page(0))
+  allocate(home + after.kept() / run_size, false, edit pages)
+  Volume.keep(reserve_shard, pages)
+  @kept_pages += pages.size
+}
+
+inline fn Change.keep_room_for_name(edit self, directory: View, name: Str) fails Problem {
+  after = Folded { log_bytes: directory.folded.log_bytes + entries.stored_size(name.size) }
+  @keep_room(directory.tail.home, directory.folded, after)
 }
 
 inline fn Change.add(edit self, edit draft: Draft, entry: Entry) fails Problem {
@@ -271,7 +286,7 @@ fn Change.remove(edit self, link: Link) fails Problem {
 }
 
 fn Change.abort(self) {
-  give_back(@taken, @owed_pages)
+  settle(Surplus { pages: @taken, owed: @owed_pages, kept: -@kept_pages })
   for link in @held[..@held_count] { release(link) }
 }
 
@@ -285,7 +300,7 @@ fn Change.commit(edit self) -> [Link?; 2] {
   claim before Volume.discard { Change.make_safe returned _ }
 
   @make_safe()
-  var surplus = Surplus { owed: @owed_pages }
+  var surplus = Surplus { owed: @owed_pages, kept: -@kept_pages }
   mostly_dead = @publish(edit surplus)
   for link in @held[..@held_count] {
     if link == @removed {
@@ -295,7 +310,7 @@ fn Change.commit(edit self) -> [Link?; 2] {
     }
   }
 
-  if not surplus.pages.is_empty() { give_back(surplus.pages, surplus.owed) }
+  settle(surplus)
   mostly_dead
 }
 
@@ -346,7 +361,10 @@ fn Change.publish(edit self, edit surplus: Surplus) -> [Link?; 2] {
     }
   }
 
-  if @created.take() is some((link, node)) { Volume.install(shard_of(link), link, node) }
+  if @created.take() is some((link, node)) {
+    surplus.kept += node.folded().kept()
+    Volume.install(shard_of(link), link, node)
+  }
 
   // With the old name hidden, no thread can follow a path through it and have that remembered.
   if @unnames_a_directory {

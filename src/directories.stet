@@ -76,6 +76,7 @@ inline fn create_node(
 
       parent = change.hold_directory(parent_link, name)
       if parent.found is not none { fail :exists }
+      change.keep_room_for_name(parent, name)
       change.append(parent.tail, :link(name, link))
       link
     })

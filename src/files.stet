@@ -288,6 +288,7 @@ fn Change.write(edit self, edit draft: Draft, index: FileIndex, offset: Size, by
   }
 
   if bytes.size > max_file_size - offset { fail :too_large }
+  @keep_room(draft.home, index.folded, index.folded_after(offset, bytes.size))
 
   // Taking the pages together means that a write that's too large for the memory fails at once.
   var page_count = 0

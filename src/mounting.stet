@@ -108,6 +108,7 @@ pub fn mount(threads: ThreadCount? = none) -> List<Shard> fails Problem uses Mem
   }
 
   recover_tree(edit shards, edit is_used, threads)
+  kept = reserved_pages + shards.sum(shard => shard.slots.sum(slot => slot.node.folded().kept()))
   var reserved = 0
   for page in reverse 0..page_count {
     invariant every other: Page {
@@ -115,11 +116,13 @@ pub fn mount(threads: ThreadCount? = none) -> List<Shard> fails Problem uses Mem
     }
 
     if is_used[page] { continue }
-    shard = if reserved < reserved_pages { reserve_shard } else { page % shard_count }
+    shard = if reserved < kept { reserve_shard } else { page % shard_count }
     reserved += Int(shard == reserve_shard)
     shards[shard].pool.free.push(Page(page))
   }
 
+  shards[reserve_shard].kept_count = kept
+  for edit shard in shards[..shard_count] { shard.pool.is_in_debt = reserved < kept }
   persist_word(0, next_serial_at, next_serial +% serials_per_mount)
   persist_word(root.home, stamp_at, stamp)
   shards

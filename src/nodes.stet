@@ -6,6 +6,7 @@ part proofs/nodes
 import ../memory { page_size }
 import ./blocks { FileIndex, Patch, Piece }
 import ./entries { Entry, Link, Page, link_after }
+import ./folding { Folded }
 import ./logs { Draft, Log, Position, Room, Run, Span, first_entry_at }
 import ./names { DirectoryNames, Names }
 import ./packing { Packed }
@@ -248,6 +249,17 @@ spec fn link_after_runs(runs: [Run], name: [u8], first: Link?) -> Link? {
 pub fn Node.as_directory(self) -> edit Directory {
   :directory(directory) = edit self else panic("the caller checked the link's kind")
   directory
+}
+
+pub fn Directory.folded(self) -> Folded { Folded { log_bytes: @names.live_bytes() } }
+
+// A packed file has nothing to reclaim.
+pub fn Node.folded(self) -> Folded {
+  match self {
+    :vacant | :lock | :file(:packed(_)) => Folded {}
+    :file(:indexed(file)) => file.index.folded
+    :directory(directory) => directory.folded()
+  }
 }
 
 // Compacting such a log copies less than it drops, so on average a change pays for at most one more

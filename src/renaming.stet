@@ -104,6 +104,8 @@ fn Change.move(edit self, source: View, from_name: Str, target: View, to_name: S
     }
 
     @remove(replaced)
+  } else {
+    @keep_room_for_name(target, to_name)
   }
 
   var link = moved

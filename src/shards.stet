@@ -32,9 +32,14 @@ pub port Volume {
   internal take_pages(shard: Int, is_overwrite: Bool, edit into: [Page]) -> Size
   internal give_pages(shard: Int, pages: [Page])
 
-  // These two are for the reserve, which is busy while all of its pages are lent.
-  internal try_borrow(shard: Int) -> Attempt<Page>
-  internal repay(shard: Int, pages: [Page])
+  // These three are for the reserve, which is busy while pages that are wanted are lent.
+  internal try_borrow(shard: Int, count: Size) -> Attempt<List<Page>>
+  internal keep(shard: Int, pages: [Page])
+
+  // Moves pages between the reserve and `surplus`. Returns whether it then has all that it should.
+  internal repay(shard: Int, edit surplus: Surplus) -> Bool
+
+  internal end_debt(shard: Int)
 
   internal new_serial(shard: Int) -> u64
   internal install(shard: Int, link: Link, take node: Node)
@@ -106,6 +111,7 @@ pub locked type Shard {
   padding: [u8; 128] = [0; 128],
   pool: Pool = Pool {},
   lent_count: Size = 0,
+  kept_count: Size = 0,  // How many pages the reserve should have, including those that are lent.
   next_serial: u64,
   more_padding: [u8; 128] = [0; 128],
 }
@@ -126,7 +132,7 @@ type Slot {
 type Attempt<T> = done(T) | busy | refused(Problem)
 
 // What a directory's holder needs to know: where its log ends, and what two names mean in it.
-type View { tail: Tail, name_count: Size, found: Link?, other_found: Link? }
+type View { tail: Tail, name_count: Size, folded: Folded, found: Link?, other_found: Link? }
 
 // `has_name` is true if the file is sure to have the name that its link came from.
 type HeldFile { file: FileNode, has_name: Bool }
@@ -199,8 +205,9 @@ inline fn Shard.finish(
   update: fn(edit Node, edit List<Page>),
 ) {
   edit slot = @slots[home / shard_count]
-  before = @pool.free.size
+  (before, kept) = (@pool.free.size, slot.node.folded().kept())
   update(edit slot.node, edit @pool.free)
+  surplus.kept += slot.node.folded().kept() - kept
   @pool.sort_out(home % shard_count, before, edit surplus)
   slot.release(@released)
 }
@@ -216,18 +223,35 @@ pub Shard is Volume {
 
   fn give_pages(edit self, _shard: Int, pages: [Page]) { @pool.free.extend(pages) }
 
-  fn try_borrow(edit self, _shard: Int) -> Attempt<Page> {
+  fn try_borrow(edit self, _shard: Int, count: Size) -> Attempt<List<Page>> {
     if @is_abandoned { return :refused(:needs_mount) }
-    page = @pool.free.pop() else return if @lent_count > 0 { :busy } else { :refused(:no_space) }
-    @lent_count += 1
-    :done(page)
+    if count > @pool.free.size + @lent_count { return :refused(:no_space) }
+    if count > @pool.free.size { return :busy }
+    @lent_count += count
+    :done(@pool.free.split_off(@pool.free.size - count))
   }
 
-  fn repay(edit self, _shard: Int, pages: [Page]) uses tasks {
+  fn keep(edit self, _shard: Int, pages: [Page]) {
     @pool.free.extend(pages)
-    @lent_count -= pages.size
-    @released.wake_all()
+    @kept_count += pages.size
   }
+
+  fn repay(edit self, _shard: Int, edit surplus: Surplus) -> Bool uses tasks {
+    claim every page: Page {
+      @pool.count_of(page) + surplus.pages.count_of(page)
+        == (old @pool).count_of(page) + (old surplus.pages).count_of(page)
+    }
+
+    @lent_count -= surplus.owed
+    @kept_count += surplus.kept
+    due = @kept_count - @lent_count
+    @pool.free.append(surplus.pages.take())
+    surplus.pages = @pool.free.split_off(due.clamp(0, @pool.free.size))
+    @released.wake_all()
+    @pool.free.size >= due
+  }
+
+  fn end_debt(edit self, _shard: Int) { @pool.is_in_debt = false }
 
   fn new_serial(edit self, _shard: Int) -> u64 { replace(edit @next_serial, @next_serial +% 1) }
 
@@ -310,6 +334,7 @@ pub Shard is Volume {
       View {
         tail: directory.log.tail(),
         name_count: directory.names.size(),
+        folded: directory.folded(),
         found: directory.names.get(name),
         other_found: if other_name.is_empty() { none } else { directory.names.get(other_name) },
       }

@@ -2,13 +2,11 @@
 
 part of logfs
 
-// Removing a file takes an entry in a log, which may need a page. So this many are kept in a shard
-// of their own, and a change that uses one has to put one back.
-const reserved_pages = 8
+// Removing a file takes an entry in a log, which may need a page, and reclaiming a node takes pages
+// before it frees any. So some are kept in a shard of their own, which only lends them.
 const reserve_shard = shard_of(shortage_link)
 
-// How many pages are free, apart from the few that are kept so that `remove` works when there are
-// none.
+// How many pages are free, apart from those that are kept for removing and reclaiming.
 pub fn free_pages() -> Size fails Problem uses Volume, tasks {
   _turn = hold_shortage()
   count_free()
@@ -20,10 +18,14 @@ fn hold_shortage() -> Holding fails Problem {
   Holding { link: shortage_link }
 }
 
-// Takes a page of the reserve. If other changes have them all, it waits for one to be repaid. A
+// Takes pages of the reserve. If other changes have them, it waits for them to be repaid. A
 // borrower waits for nothing after this, so that won't be long.
-fn borrow_page() -> Page fails Problem {
-  wait_for(shortage_link, () => Volume.try_borrow(reserve_shard))
+fn borrow_pages(count: Size) -> List<Page> fails Problem {
+  claim if succeeds { result.size == count }
+
+  pages = wait_for(shortage_link, () => Volume.try_borrow(reserve_shard, count))
+  if pages.size != count { panic("the reserve lends all or none") }
+  pages
 }
 
 fn count_free() -> Size {
@@ -43,10 +45,19 @@ type Pool {
   // Other shards' pages that a large file here has freed. Its next overwrite can use them, so that
   // needn't visit those shards, or drain this one.
   borrowed: List<Page> = [],
+
+  // An earlier version may have left too little free to fill the reserve. Until that's whole, it
+  // gets every page that's freed.
+  is_in_debt: Bool = false,
 }
 
-// Pages that a change has freed, and has yet to give back. The first `owed` go to the reserve.
-type Surplus { pages: List<Page> = [], owed: Size = 0 }
+// What a change has yet to settle.
+type Surplus {
+  pages: List<Page> = [],  // It has freed these, or didn't use them.
+  owed: Size = 0,          // It borrowed this many of the reserve.
+  kept: Int = 0,           // The reserve is to have this many more.
+  is_in_debt: Bool = false,
+}
 
 fn Pool.size(self) -> Size { @free.size + @borrowed.size }
 
@@ -80,7 +91,8 @@ inline fn Pool.sort_out(edit self, shard: Int, start: Size, edit surplus: Surplu
   }
 
   // In `free`, another thread could take the page that's owed.
-  if surplus.owed > 0 { surplus.pages.append(@free.split_off(start)) }
+  if surplus.owed > 0 or @is_in_debt { surplus.pages.append(@free.split_off(start)) }
+  if @is_in_debt { surplus.is_in_debt = true }
   for n in reverse start..@free.size {
     if @free[n] % shard_count != shard { @borrowed.push(@free.swap_remove(n)) }
   }
@@ -125,25 +137,34 @@ fn gather(first: Int, done: Size, edit into: [Page]) -> Bool {
 
 fn first_shard_of(page: Page) -> Int { page % shard_count }
 
+// The reserve takes what it's short of, or gives up what it no longer needs, and the rest go back.
+inline fn settle(take surplus: Surplus) {
+  var left = surplus
+  if left.owed > 0 or left.kept != 0 or left.is_in_debt {
+    is_whole = Volume.repay(reserve_shard, edit left)
+    if is_whole and left.is_in_debt {
+      for shard in 0..shard_count { Volume.end_debt(shard) }
+    }
+  }
+
+  if not left.pages.is_empty() { give_back(left.pages) }
+}
+
 // How often a page has been given back so far.
 spec fn times_given(page: Page) -> Int {
   Volume.give_pages.calls.sum(call => call.args.pages.count_of(page))
-    + Volume.repay.calls.sum(call => call.args.pages.count_of(page))
 }
 
-// Returns the first `owed` pages to the reserve, and the rest to the shards that first had them.
-fn give_back(pages: [Page], owed: Size = 0) {
+// Returns pages to the shards that first had them.
+fn give_back(pages: [Page]) {
   claim every page: Page { times_given(page) == pages.count_of(page) }
 
-  if owed > 0 { Volume.repay(reserve_shard, pages[..owed]) }
-  var sorted = copy pages[owed..]
+  var sorted = copy pages
   sorted.sort_by_int(first_shard_of)
 
   runs = sorted.chunks_by(first_shard_of)
   for n, run in runs {
-    invariant every page: Page {
-      times_given(page) == pages[..owed].count_of(page) + count_in_runs(runs[..n], page)
-    }
+    invariant every page: Page { times_given(page) == count_in_runs(runs[..n], page) }
 
     Volume.give_pages(first_shard_of(run[0]), run)
   }

@@ -1,0 +1,86 @@
+import logfs { Volume }
+import random
+import logfs/memory { Memory, page_size }
+import ./steps { recover }
+import ./survey { survey }
+
+with Memory = memory.new(2000)
+
+// The pages that are neither used nor said to be free, beyond the eight that are always kept.
+fn kept() -> Int {
+  expect recover(memory.image()).free_pages == logfs.free_pages()
+  Memory.page_count(0) - survey().pages.size - logfs.free_pages() - 8
+}
+
+test "little is kept for a large file or a large directory, and nothing for small ones" {
+  logfs.format()
+  with Volume = logfs.mount() {
+    file = logfs.create("/f", List.filled(1500 * page_size, u8(1)))
+    expect kept() == 0
+    file.append(List.filled(400 * page_size, u8(1)))
+    expect kept() == 2
+    file.resize(0)
+    for n in 0..1900 {
+      logfs.create("/{n}")
+      if n == 750 { expect kept() == 0 }
+    }
+
+    expect kept() == 12
+  }
+}
+
+test "a file whose bytes are all in its log has room kept for a copy, until they're gone" {
+  logfs.format()
+  with Volume = logfs.mount() {
+    file = logfs.create("/f")
+    for n in 0..300 { file.write(n * page_size + 1, [u8(1); 1024]) }
+    expect kept() == 103 - 8
+
+    // These blocks would now get a page each.
+    for n in 0..300 { file.write(n * page_size + 2000, "more") }
+    expect kept() == 300 + 2 - 8
+
+    match each(0..4) {
+      0 => logfs.remove("/f")
+      1 => logfs.save("/f", "small")
+      2 => file.resize(page_size)
+      else => {
+        logfs.create("/g")
+        logfs.rename("/g", "/f")
+      }
+    }
+
+    expect kept() == 0
+  }
+}
+
+// Each way of growing meets the last page at some size of memory.
+test "however a node grows into the last pages, what it needs is kept" (seed: u32) {
+  var rng = random.new(seed)
+  with Memory = memory.new(rng.between(30, 150)) {
+    logfs.format()
+    with Volume = logfs.mount() {
+      logfs.make_directory("/d")
+      file = logfs.create("/f")
+      way = rng.below(4)
+      for n in 0..400 {
+        long_path = "/d/{n.zero_pad(255)}"
+        {
+          match way {
+            0 => _ = logfs.create(long_path)
+            1 => {
+              logfs.save("/new", [])
+              logfs.rename("/new", long_path)
+            }
+            2 => file.write(n * page_size + 1, rng.bytes(1024))
+            else => file.write(rng.below(150 * page_size), rng.bytes(rng.between(1, 1500)))
+          }
+        } catch :no_space {}
+      }
+
+      // A mount would keep a page that's freed now, if any were owed.
+      logfs.remove(if way < 2 { "/f" } else { "/d" })
+      expect kept() >= 0 and logfs.free_pages() > 0
+    }
+  }
+}
