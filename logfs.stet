@@ -11,7 +11,7 @@
 pub module
 
 part src/shards, src/space, src/mounting, src/changes, src/directories, src/files, src/renaming
-part src/compacting, src/paths, src/proofs/space
+part src/compacting, src/reclaiming, src/paths, src/proofs/space
 
 import parallel
 import tasks
@@ -22,7 +22,7 @@ import ./src/folding { Folded, reserved_pages }
 import ./src/journal { Move }
 import ./src/logs { Draft, Log, Position, Room, Run, Span, Tail, load_word, persist, persist_word }
 import ./src/names { Names }
-import ./src/nodes { Directory, FileNode, IndexedFile, Node }
+import ./src/nodes { Directory, FileNode, IndexedFile, Node, Plan }
 import ./src/packing { Packed }
 
 pub type Kind = entries.Kind

@@ -78,7 +78,12 @@ fn check_owners(shards: [Shard]) {
 
   expect used.map(page => Int(page)).sorted() == survey().pages.sorted()
   expect (used + free).sorted() == List.filled_by(Memory.page_count(0), n => Page(n))
-  expect shards[reserve_shard].pool.free.size == reserved_pages
+
+  // The reserve and the counts of waste are just what the nodes call for.
+  all = shards.flat_map(shard => shard.slots.map(slot => (slot.node.folded(), slot.node.waste())))
+  expect shards[reserve_shard].pool.free.size == reserved_pages + all.sum(node => node.0.kept())
+  expect shards.sum(shard => shard.wasted - shard.recovered) == all.sum(node => node.1)
+  expect shards.sum(shard => shard.wasteful.size) == all.count(node => node.1 > 0)
 }
 
 // The smaller memory is often full, so changes there fail partway, or use the reserve.
@@ -387,7 +392,7 @@ test "a removal that finds all of the reserve lent waits for a page, or for the 
 }
 
 // This is a cache that drops its oldest file whenever it runs out of room.
-test "a directory that there's no room to compact isn't copied at each change" {
+test "a directory in a full memory is reclaimed, and isn't copied at each change" {
   with Memory = memory.new(60) {
     format()
     with Volume = mount() {
@@ -402,8 +407,8 @@ test "a directory that there's no room to compact isn't copied at each change" {
         next += 1
       }
 
-      expect Volume.is_mostly_dead(shard_of(root), root.home)
-      expect Volume.live_entries.calls.size <= 1
+      expect not Volume.is_mostly_dead(shard_of(root), root.home)
+      expect Volume.live_entries.calls.size <= 2
     }
   }
 }

@@ -5,6 +5,7 @@ part proofs/blocks
 import ../memory { Memory, is_from, loads_match, page_size }
 import ./entries { Page, header_size, stored_size }
 import ./folding { Folded }
+import ./logs { Span }
 
 // Larger writes get a page of their own, so that compacting a log doesn't copy them.
 pub const max_patch_size = 1024
@@ -415,7 +416,7 @@ inline fn Block.cut(edit self, kept: u16) {
 
 // The offsets of the blocks from `first` on. It searches the range or the Map, whichever is
 // smaller, so neither trimming a large file nor emptying a sparse one is slow.
-fn FileIndex.offsets_from(self, first: Size) -> List<Int> {
+pub fn FileIndex.offsets_from(self, first: Size) -> List<Int> {
   claim if @is_sound() and first % page_size == 0 {
     (every offset in result { offset >= first and offset % page_size == 0 })
       and (every n in first / page_size..@leading.size { result.has(n * page_size) })
@@ -601,4 +602,41 @@ fn Block.folded_after(self, start: Int, end: Int, is_patch: Bool) -> Folded {
   }
 
   Folded.of_patches(log_bytes)
+}
+
+// How a block's patches go into `page`, or a new one if that's none. The page has the block's first
+// `length` bytes once these `parts` of it have been stored.
+pub data Fold { page: Page?, length: u16, parts: List<Span> }
+
+// Whether `page` is a block's, and no read gets these bytes from it. They're past the part that the
+// block uses, or else under a patch.
+pub spec fn FileIndex.hides(self, page: Int, start: Int, end: Int) -> Bool {
+  any offset: Size {
+    @block(offset) is some(block)
+      and block.page == page
+      and block.length > 0
+      and (start >= block.length
+        or any patch in block.patches { patch.start <= start and end <= patch.end })
+  }
+}
+
+// Returns none if the block is to stay as it is.
+pub fn FileIndex.plan_fold(self, offset: Size) -> Fold? {
+  claim if result is some(fold) and fold.page is some(page) {
+    every part in fold.parts { @hides(page, part.start, part.end) }
+  }
+
+  block = try @block(offset)
+  if block.patches.is_empty() or (block.length == 0 and block.folded().new_pages == 0) {
+    return none
+  }
+
+  var length = block.length, parts = List<Span>()
+  for patch in block.patches {
+    length = max(length, patch.end)
+    if patch.start < block.length { parts.push(Span { start: patch.start, end: patch.end }) }
+  }
+
+  if length > block.length { parts.push(Span { start: block.length, end: length }) }
+  Fold { page: if block.length > 0 { block.page } else { none }, length, parts }
 }

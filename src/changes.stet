@@ -105,6 +105,8 @@ type Change {
   draft_count: Size = 0,
 
   taken: List<Page> = [],  // These go back if the change fails.
+  unused: List<Page> = [],  // And these do if it commits.
+  wanted: Size = 0,  // If it fails for lack of room, this many free pages would get it further.
   created: (Link, Node)? = none,
   effect: Effect = :extend,
   removed: Link? = none,
@@ -114,7 +116,8 @@ type Change {
   kept_pages: Size = 0,  // It has added these to the reserve, ahead of its commit.
 }
 
-// Has `prepare` describe a change, and commits that unless it fails.
+// Has `prepare` describe a change, and commits that unless it fails. If it finds no room and some
+// can be reclaimed, it starts again.
 inline fn transact<R: Owned>(prepare: fn(edit Change) -> R fails Problem) -> R fails Problem {
   claim never uses Memory.store except [persist]
 
@@ -123,6 +126,7 @@ inline fn transact<R: Owned>(prepare: fn(edit Change) -> R fails Problem) -> R f
     Change.write,
     Change.fill_pages,
     Change.start_file,
+    Change.fold,
     start_log,
     Change.make_safe,
   ]
@@ -133,7 +137,7 @@ inline fn transact<R: Owned>(prepare: fn(edit Change) -> R fails Problem) -> R f
     Change.move,
     Change.write_to,
     Change.replace_contents,
-    Change.rewrite,
+    Change.write_log,
   ]
 
   // Only a commit changes an index or frees a node's pages. The others give back what they took.
@@ -146,19 +150,29 @@ inline fn transact<R: Owned>(prepare: fn(edit Change) -> R fails Problem) -> R f
   claim never uses Volume.repay except [Change.commit, Change.abort]
 
   under_way = UnderWay {}
-  var change = Change {}
-  result = prepare(edit change) catch problem {
-    change.abort()
+  loop {
+    var change = Change {}
+    result = prepare(edit change) catch problem {
+      change.abort()
+      reason = if problem == :no_space { refusal_for(change.wanted) } else { problem }
+      refusal = reason else continue
+      under_way.cancel_cleanup()
+      fail refusal
+    }
+
+    for mostly_dead in change.commit() {
+      if mostly_dead is some(link) { compact_if_possible(link) }
+    }
+
     under_way.cancel_cleanup()
-    fail problem
+    return result
   }
+}
 
-  for mostly_dead in change.commit() {
-    if mostly_dead is some(link) { compact_if_possible(link) }
-  }
-
-  under_way.cancel_cleanup()
-  result
+// Returns none if room has been made.
+fn refusal_for(wanted: Size) -> Problem? {
+  make_room(wanted) catch problem { return problem }
+  none
 }
 
 fn Change.note_held(edit self, link: Link) {
@@ -207,6 +221,7 @@ inline fn Change.take_pages(edit self, near: Int, count: Size, is_overwrite: Boo
   for _ in 0..count { @taken.push(0) }
   allocate(near, is_overwrite, edit @taken[start..]) catch problem {
     @taken.truncate(start)
+    @note_shortage(count)
     if problem != :no_space or not @frees_a_page or count != 1 { fail problem }
     @taken.extend(borrow_pages(1))
     (@frees_a_page, @owed_pages) = (false, 1)
@@ -214,6 +229,8 @@ inline fn Change.take_pages(edit self, near: Int, count: Size, is_overwrite: Boo
 
   start
 }
+
+fn Change.note_shortage(edit self, count: Size) { @wanted = @taken.size + @kept_pages + count }
 
 inline fn Change.take_page(edit self, near: Int) -> Page fails Problem {
   at = @take_pages(near, 1)
@@ -224,7 +241,11 @@ inline fn Change.take_page(edit self, near: Int) -> Page fails Problem {
 inline fn Change.keep_room(edit self, home: Page, before: Folded, after: Folded) fails Problem {
   if after.kept() <= before.kept() { return }
   var pages = List.filled(after.kept() - before.kept(), Page(0))
-  allocate(home + after.kept() / run_size, false, edit pages)
+  allocate(home + after.kept() / run_size, false, edit pages) catch problem {
+    @note_shortage(pages.size)
+    fail problem
+  }
+
   Volume.keep(reserve_shard, pages)
   @kept_pages += pages.size
 }
@@ -300,7 +321,7 @@ fn Change.commit(edit self) -> [Link?; 2] {
   claim before Volume.discard { Change.make_safe returned _ }
 
   @make_safe()
-  var surplus = Surplus { owed: @owed_pages, kept: -@kept_pages }
+  var surplus = Surplus { pages: @unused.take(), owed: @owed_pages, kept: -@kept_pages }
   mostly_dead = @publish(edit surplus)
   for link in @held[..@held_count] {
     if link == @removed {

@@ -33,14 +33,37 @@ fn Change.hold_either(edit self, link: Link) -> Frozen<IndexedFile>? fails Probl
 }
 
 fn Change.rewrite(edit self, link: Link, file: Frozen<IndexedFile>?) fails Problem {
-  // The old log is left as it is until the marker moves.
-  claim before Change.submit(change, draft) {
-    draft.home == link.home and draft.lies_in(change.taken)
-  }
-
   // A memory that's plainly too full is noticed before any of the log is copied.
   claim before Volume.live_entries { Change.take_pages returned _ }
   claim before FileIndex.live_pieces { Change.take_pages returned _ }
+
+  // The old log may be using its home page.
+  claim before Change.write_log(_, _, _, moves_home, _) { not moves_home }
+
+  Room { fewest, margin } = Volume.room_to_compact(shard_of(link), link.home)
+  if margin > 0 and count_free() < fewest + margin { fail :no_space }
+  _ = @take_pages(link.home, fewest)
+  var used = 0
+  @write_log(link, file, moves_home: false, edit used)
+}
+
+// Plans a log of the live entries, in the pages that have been taken and aren't `used` yet.
+fn Change.write_log(
+  edit self,
+  link: Link,
+  file: Frozen<IndexedFile>?,
+  moves_home: Bool,
+  edit used: Int,
+) fails Problem {
+  // The old log is left as it is until the marker moves.
+  claim before Change.submit(change, draft) {
+    draft.home == link.home
+      and if moves_home {
+        draft.lies_after(Position.of_span(link.home, logs.empty_span), change.taken)
+      } else {
+        draft.lies_in(change.taken)
+      }
+  }
 
   // Nothing that's live is left out of a file's new log.
   claim before Change.submit(_, _) {
@@ -52,10 +75,7 @@ fn Change.rewrite(edit self, link: Link, file: Frozen<IndexedFile>?) fails Probl
       }
   }
 
-  Room { fewest, margin } = Volume.room_to_compact(shard_of(link), link.home)
-  if margin > 0 and count_free() < fewest + margin { fail :no_space }
-  _ = @take_pages(link.home, fewest)
-  var draft = Draft.replacing(link.home), used = 0
+  var draft = if moves_home { Log.empty(link.home).draft() } else { Draft.replacing(link.home) }
   if file is some(found) {
     var buffer = [u8(0); page_size]
     pieces = found.index.live_pieces()

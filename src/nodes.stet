@@ -262,6 +262,37 @@ pub fn Node.folded(self) -> Folded {
   }
 }
 
+fn Node.log(self) -> read Log? {
+  match self {
+    :vacant | :lock | :file(:packed(_)) => none
+    :file(:indexed(file)) => file.log
+    :directory(directory) => directory.log.value
+  }
+}
+
+// No fewer than the pages that reclaiming would free, or 0 if that isn't worth it. A log that's
+// mostly dead counts twice, since a compaction that's under way may have taken as many again.
+pub fn Node.waste(self) -> Size {
+  log = @log() else return 0
+  if log.pages.is_empty() or not @folded().is_worth_it(log.pages.size) { return 0 }
+  log.pages.size * if @is_mostly_dead() { 2 } else { 1 }
+}
+
+// A short log is reclaimed in two steps. The first leaves its home empty, and the next moves it
+// there.
+pub data Plan { need: Size, moves_home: Bool }
+
+pub fn Node.plan_reclaiming(self) -> Plan? {
+  // A new log is never written over the old one.
+  claim if result is some(plan) and plan.moves_home {
+    @log() is some(log) and every at: Int { not log.home_span.has(at) }
+  }
+
+  if @waste() == 0 { return none }
+  span = try @log()?.home_span
+  Plan { need: @folded().need(), moves_home: span.start == span.end and @folded().fits_in_home() }
+}
+
 // Compacting such a log copies less than it drops, so on average a change pays for at most one more
 // copy of its entry. A log of a page or less has no page to give back.
 pub fn Node.is_mostly_dead(self) -> Bool {

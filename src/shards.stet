@@ -41,6 +41,16 @@ pub port Volume {
 
   internal end_debt(shard: Int)
 
+  // Both of these only go up. The shard of a node counts its waste as that grows, and the reserve's
+  // counts all waste that's gone, once its pages are free.
+  internal wasted(shard: Int) readonly -> Int
+  internal try_recovered(shard: Int) readonly -> Attempt<Int>
+  internal note_recovered(shard: Int, count: Size)
+
+  // The nodes that are worth reclaiming, and how to reclaim one that's held.
+  internal wasteful_nodes(shard: Int, includes_held: Bool) readonly -> List<Link>
+  internal plan_reclaiming(shard: Int, home: Page) readonly -> Plan?
+
   internal new_serial(shard: Int) -> u64
   internal install(shard: Int, link: Link, take node: Node)
 
@@ -112,6 +122,9 @@ pub locked type Shard {
   pool: Pool = Pool {},
   lent_count: Size = 0,
   kept_count: Size = 0,  // How many pages the reserve should have, including those that are lent.
+  wasteful: Set<Page> = Set(),
+  wasted: Int = 0,
+  recovered: Int = 0,
   next_serial: u64,
   more_padding: [u8; 128] = [0; 128],
 }
@@ -205,11 +218,20 @@ inline fn Shard.finish(
   update: fn(edit Node, edit List<Page>),
 ) {
   edit slot = @slots[home / shard_count]
-  (before, kept) = (@pool.free.size, slot.node.folded().kept())
+  (before, kept, waste) = (@pool.free.size, slot.node.folded().kept(), slot.node.waste())
   update(edit slot.node, edit @pool.free)
   surplus.kept += slot.node.folded().kept() - kept
   @pool.sort_out(home % shard_count, before, edit surplus)
   slot.release(@released)
+  surplus.recovered += @note_waste(home, waste, slot.node.waste())
+}
+
+// Returns how much less the node wastes than it did.
+inline fn Shard.note_waste(edit self, home: Page, before: Size, after: Size) -> Size {
+  if after == before { return 0 }
+  if after > 0 { @wasteful.add(home) } else { @wasteful.swap_remove(home) }
+  @wasted += max(after - before, 0)
+  max(before - after, 0)
 }
 
 pub Shard is Volume {
@@ -253,6 +275,27 @@ pub Shard is Volume {
 
   fn end_debt(edit self, _shard: Int) { @pool.is_in_debt = false }
 
+  fn wasted(self, _shard: Int) -> Int { @wasted }
+
+  fn try_recovered(self, _shard: Int) -> Attempt<Int> {
+    if @is_abandoned { :refused(:needs_mount) } else { :done(@recovered) }
+  }
+
+  fn note_recovered(edit self, _shard: Int, count: Size) { @recovered += count }
+
+  fn wasteful_nodes(self, _shard: Int, includes_held: Bool) -> List<Link> {
+    @wasteful.filter_map(home => {
+      slot = @slots[home / shard_count]
+      if slot.holders > 0 and not includes_held { return none }
+      kind: Kind = if slot.node is :directory(_) { :directory } else { :file }
+      Link { home, serial: slot.serial, kind }
+    })
+  }
+
+  fn plan_reclaiming(self, _shard: Int, home: Page) -> Plan? {
+    @slots[home / shard_count].node.plan_reclaiming()
+  }
+
   fn new_serial(edit self, _shard: Int) -> u64 { replace(edit @next_serial, @next_serial +% 1) }
 
   fn install(edit self, _shard: Int, link: Link, take node: Node) {
@@ -270,6 +313,7 @@ pub Shard is Volume {
       @slots.push(Slot {})
     }
 
+    _ = @note_waste(link.home, 0, node.waste())
     @slots[link.home / shard_count] = Slot { serial: link.serial, renames: link.renames, node }
   }
 

@@ -56,6 +56,7 @@ type Surplus {
   pages: List<Page> = [],  // It has freed these, or didn't use them.
   owed: Size = 0,          // It borrowed this many of the reserve.
   kept: Int = 0,           // The reserve is to have this many more.
+  recovered: Size = 0,     // Its nodes waste this many fewer.
   is_in_debt: Bool = false,
 }
 
@@ -148,6 +149,7 @@ inline fn settle(take surplus: Surplus) {
   }
 
   if not left.pages.is_empty() { give_back(left.pages) }
+  if left.recovered > 0 { Volume.note_recovered(reserve_shard, left.recovered) }
 }
 
 // How often a page has been given back so far.

@@ -1,0 +1,81 @@
+// A change that finds no room has it reclaimed from the nodes that waste some, and tries again.
+// That borrows the pages that were kept for it, and commits as a compaction does.
+
+part of logfs
+
+// Returns once `wanted` pages are free. If they plainly couldn't be, it leaves the nodes alone.
+fn make_room(wanted: Size) fails Problem {
+  var may_wait = false
+  loop {
+    // Read in this order, the counts can't miss pages that another thread is still giving back.
+    recovered = wait_for(shortage_link, () => Volume.try_recovered(reserve_shard))
+    free = count_free()
+    if free >= wanted { return }
+    if free + count_wasted() - recovered < wanted { fail :no_space }
+
+    // It only waits for a node that's in use if the others weren't enough.
+    if not reclaim_all(may_wait) and may_wait { fail :no_space }
+    may_wait = true
+  }
+}
+
+fn count_wasted() -> Int {
+  var count = 0
+  for shard in 0..shard_count { count += Volume.wasted(shard) }
+  count
+}
+
+// Returns false if it's stuck, which takes memory that an earlier version left too full.
+fn reclaim_all(may_wait: Bool) -> Bool fails Problem {
+  var has_reclaimed = false, lacked_room = false
+  for shard in 0..shard_count {
+    for link in Volume.wasteful_nodes(shard, may_wait) {
+      var change = Change {}
+      change.reclaim(link) catch problem {
+        change.abort()
+        if problem is not (:no_space | :missing) { fail problem }
+        if problem == :no_space { lacked_room = true }
+        continue
+      }
+
+      _ = change.commit()
+      has_reclaimed = true
+    }
+  }
+
+  has_reclaimed or not lacked_room
+}
+
+fn Change.reclaim(edit self, link: Link) fails Problem {
+  file = @hold_either(link)
+
+  // Another thread may have come first.
+  plan = Volume.plan_reclaiming(shard_of(link), link.home) else return
+  @taken = borrow_pages(plan.need)
+  @owed_pages = plan.need
+
+  var used = 0
+  folded = file.map(found => Frozen.of(@fold(link, found, edit used)))
+  @write_log(link, folded, plan.moves_home, edit used)
+  @unused = @taken.split_off(used)
+}
+
+// Stores the patches' bytes in their blocks' pages, and returns the file that those describe. The
+// old log still describes the same one, so a crash in here does no harm.
+fn Change.fold(edit self, link: Link, file: IndexedFile, edit used: Int) -> IndexedFile
+    fails Problem {
+  claim every persist(page, at, bytes) returned _ {
+    @taken.has(page) or file.index.hides(page, at, at + bytes.size)
+  }
+
+  var folded = copy file, buffer = [u8(0); page_size], freed = List<Page>()
+  for offset in file.index.offsets_from(0) {
+    fold = file.index.plan_fold(offset) else continue
+    page = fold.page else @next_page(link, edit used)
+    file.index.read(offset, edit buffer[..fold.length])
+    for part in fold.parts { persist(page, part.start, buffer[part.start..part.end]) }
+    folded.index.set_block(offset, page, fold.length, edit freed)
+  }
+
+  folded
+}
