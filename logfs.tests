@@ -80,10 +80,10 @@ fn check_owners(shards: [Shard]) {
   expect (used + free).sorted() == List.filled_by(Memory.page_count(0), n => Page(n))
 
   // The reserve and the counts of waste are just what the nodes call for.
-  all = shards.flat_map(shard => shard.slots.map(slot => (slot.node.folded(), slot.node.waste())))
-  expect shards[reserve_shard].pool.free.size == reserved_pages + all.sum(node => node.0.kept())
-  expect shards.sum(shard => shard.wasted - shard.recovered) == all.sum(node => node.1)
-  expect shards.sum(shard => shard.wasteful.size) == all.count(node => node.1 > 0)
+  all = shards.flat_map(shard => shard.slots.map(slot => slot.node.upkeep()))
+  expect shards[reserve_shard].pool.free.size == reserved_pages + all.sum(node => node.kept)
+  expect shards.sum(shard => shard.wasted - shard.recovered) == all.sum(node => node.waste)
+  expect shards.sum(shard => shard.wasteful.size) == all.count(node => node.waste > 0)
 }
 
 // The smaller memory is often full, so changes there fail partway, or use the reserve.

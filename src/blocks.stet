@@ -182,7 +182,7 @@ fn Block.log_bytes(self) -> Int {
   Int(@length > 0) * header_size + @patches.sum(patch => stored_size(patch.size()))
 }
 
-fn Block.folded(self) -> Folded {
+inline fn Block.folded(self) -> Folded {
   if @length > 0 { Folded.of_paged_block() } else { Folded.of_patches(@log_bytes()) }
 }
 
@@ -583,19 +583,20 @@ fn Block.placement(self, start: Int, end: Int) -> Placement {
 pub fn FileIndex.folded_after(self, offset: Size, size: Size) -> Folded {
   var folded = @folded
   each_part(offset, size, (block, start, end) => {
-    is_patch = @placement(block, start, end) == :in_log
     if @block(block) is some(found) {
-      folded.update(found.folded(), found.folded_after(start, end, is_patch))
+      if found.length > 0 { return }
+      folded.update(found.folded(), found.folded_after(start, end, @placement(block, start, end)))
     } else {
-      folded.update(Folded {}, Block {}.folded_after(start, end, is_patch))
+      folded.update(Folded {}, Block {}.folded_after(start, end, @placement(block, start, end)))
     }
   })
 
   folded
 }
 
-fn Block.folded_after(self, start: Int, end: Int, is_patch: Bool) -> Folded {
-  if @length > 0 or not is_patch { return Folded.of_paged_block() }
+// For a block that has no page yet.
+fn Block.folded_after(self, start: Int, end: Int, placement: Placement) -> Folded {
+  if placement != :in_log { return Folded.of_paged_block() }
   var log_bytes = stored_size(end - start)
   for older in @patches {
     if older.start < start or older.end > end { log_bytes += stored_size(older.size()) }

@@ -383,7 +383,7 @@ fn Change.publish(edit self, edit surplus: Surplus) -> [Link?; 2] {
   }
 
   if @created.take() is some((link, node)) {
-    surplus.kept += node.folded().kept()
+    surplus.kept += node.upkeep().kept
     Volume.install(shard_of(link), link, node)
   }
 

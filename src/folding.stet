@@ -70,3 +70,10 @@ pub proof fn directory_is_within_limit(name_bytes: Size, pages: Size) {
   spec folded = Folded { log_bytes: name_bytes }
   claim folded.is_worth_it(pages) or 1000 * (pages + folded.kept()) <= name_bytes
 }
+
+// A log that's all in its home page has at most three blocks that would get a page.
+pub proof fn short_logs_keep_nothing(folded: Folded) {
+  require 0 <= folded.new_pages, 0 <= folded.log_bytes
+  require folded.new_pages * max_unfolded_bytes + folded.log_bytes <= page_size
+  claim folded.kept() == 0
+}

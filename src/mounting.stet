@@ -108,7 +108,7 @@ pub fn mount(threads: ThreadCount? = none) -> List<Shard> fails Problem uses Mem
   }
 
   recover_tree(edit shards, edit is_used, threads)
-  kept = reserved_pages + shards.sum(shard => shard.slots.sum(slot => slot.node.folded().kept()))
+  kept = reserved_pages + shards.sum(shard => shard.slots.sum(slot => slot.node.upkeep().kept))
   var reserved = 0
   for page in reverse 0..page_count {
     invariant every other: Page {

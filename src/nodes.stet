@@ -253,8 +253,7 @@ pub fn Node.as_directory(self) -> edit Directory {
 
 pub fn Directory.folded(self) -> Folded { Folded { log_bytes: @names.live_bytes() } }
 
-// A packed file has nothing to reclaim.
-pub fn Node.folded(self) -> Folded {
+fn Node.folded(self) -> Folded {
   match self {
     :vacant | :lock | :file(:packed(_)) => Folded {}
     :file(:indexed(file)) => file.index.folded
@@ -262,7 +261,7 @@ pub fn Node.folded(self) -> Folded {
   }
 }
 
-fn Node.log(self) -> read Log? {
+inline fn Node.log(self) -> read Log? {
   match self {
     :vacant | :lock | :file(:packed(_)) => none
     :file(:indexed(file)) => file.log
@@ -270,12 +269,19 @@ fn Node.log(self) -> read Log? {
   }
 }
 
-// No fewer than the pages that reclaiming would free, or 0 if that isn't worth it. A log that's
-// mostly dead counts twice, since a compaction that's under way may have taken as many again.
-pub fn Node.waste(self) -> Size {
-  log = @log() else return 0
-  if log.pages.is_empty() or not @folded().is_worth_it(log.pages.size) { return 0 }
-  log.pages.size * if @is_mostly_dead() { 2 } else { 1 }
+// The pages that are `kept` for reclaiming a node. Its `waste` is no fewer than that would free, or
+// else 0 if it isn't worth it.
+pub data Upkeep { kept: Size = 0, waste: Size = 0 }
+
+// Most logs are all in their home pages, and the reserve is always enough for those.
+pub inline fn Node.upkeep(self) -> Upkeep {
+  pages = @log()?.pages.size else 0
+  if pages == 0 { return Upkeep {} }
+  folded = @folded()
+  if not folded.is_worth_it(pages) { return Upkeep { kept: folded.kept() } }
+
+  // A compaction that's under way may have taken as many pages again.
+  Upkeep { kept: folded.kept(), waste: if @is_mostly_dead() { 2 * pages } else { pages } }
 }
 
 // A short log is reclaimed in two steps. The first leaves its home empty, and the next moves it
@@ -288,7 +294,7 @@ pub fn Node.plan_reclaiming(self) -> Plan? {
     @log() is some(log) and every at: Int { not log.home_span.has(at) }
   }
 
-  if @waste() == 0 { return none }
+  if @upkeep().waste == 0 { return none }
   span = try @log()?.home_span
   Plan { need: @folded().need(), moves_home: span.start == span.end and @folded().fits_in_home() }
 }

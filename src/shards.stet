@@ -218,20 +218,20 @@ inline fn Shard.finish(
   update: fn(edit Node, edit List<Page>),
 ) {
   edit slot = @slots[home / shard_count]
-  (before, kept, waste) = (@pool.free.size, slot.node.folded().kept(), slot.node.waste())
+  (first_freed, before) = (@pool.free.size, slot.node.upkeep())
   update(edit slot.node, edit @pool.free)
-  surplus.kept += slot.node.folded().kept() - kept
-  @pool.sort_out(home % shard_count, before, edit surplus)
+  after = slot.node.upkeep()
+  @pool.sort_out(home % shard_count, first_freed, edit surplus)
   slot.release(@released)
-  surplus.recovered += @note_waste(home, waste, slot.node.waste())
+  surplus.kept += after.kept - before.kept
+  surplus.recovered += max(before.waste - after.waste, 0)
+  @note_waste(home, before.waste, after.waste)
 }
 
-// Returns how much less the node wastes than it did.
-inline fn Shard.note_waste(edit self, home: Page, before: Size, after: Size) -> Size {
-  if after == before { return 0 }
+inline fn Shard.note_waste(edit self, home: Page, before: Size, after: Size) {
+  if after == before { return }
   if after > 0 { @wasteful.add(home) } else { @wasteful.swap_remove(home) }
-  @wasted += max(after - before, 0)
-  max(before - after, 0)
+  if after > before { @wasted += after - before }
 }
 
 pub Shard is Volume {
@@ -313,7 +313,7 @@ pub Shard is Volume {
       @slots.push(Slot {})
     }
 
-    _ = @note_waste(link.home, 0, node.waste())
+    @note_waste(link.home, 0, node.upkeep().waste)
     @slots[link.home / shard_count] = Slot { serial: link.serial, renames: link.renames, node }
   }
 
