@@ -8,9 +8,11 @@ import ./steps { attempt, current_tree, random_step, recover }
 // directories. Each line that isn't all zeros is there, after its number in two bytes.
 const lines: [u8] = embed "first_format.lines"
 
-fn old_image() -> List<u8> {
-  var image = List.filled(48 * page_size, u8(0))
-  for line in lines.chunks(2 + line_size) {
+fn old_image() -> List<u8> { image_of(lines, 48) }
+
+pub fn image_of(stored: [u8], page_count: Size) -> List<u8> {
+  var image = List.filled(page_count * page_size, u8(0))
+  for line in stored.chunks(2 + line_size) {
     image.chunk(line.load_le16(0), line_size).copy_from(line[2..])
   }
 
