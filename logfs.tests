@@ -447,3 +447,23 @@ test "a compaction that has run out of room partway is done once there's enough"
     }
   }
 }
+
+test "a call that needs room only waits for a file in use if no other has any to give" {
+  with Memory = memory.new(10 + 2 * 6) {
+    format()
+    with Volume = mount() {
+      files = ["/busy", "/idle"].map(path => create(path, [u8(1); 4 * page_size]))
+      for file in files {
+        for n in 0..4 { file.write(n * page_size, [u8(2); 1024]) }
+      }
+
+      expect free_pages() == 0
+      hold(files[0].link)
+      create("/first")
+      expect tasks.limit_waits(1s, () => create("/second")) fails :canceled
+      release(files[0].link)
+      create("/second")
+      expect create("/third") fails :no_space
+    }
+  }
+}

@@ -13,9 +13,10 @@ fn make_room(wanted: Size) fails Problem {
     if free >= wanted { return }
     if free + count_wasted() - recovered < wanted { fail :no_space }
 
-    // It only waits for a node that's in use if the others weren't enough.
-    if not reclaim_all(may_wait) and may_wait { fail :no_space }
-    may_wait = true
+    // It only waits for a node that's in use once the others have nothing left to give.
+    sweep = reclaim_all(may_wait)
+    if sweep == :lacked_room and may_wait { fail :no_space }
+    may_wait = sweep != :reclaimed_some
   }
 }
 
@@ -25,25 +26,27 @@ fn count_wasted() -> Int {
   count
 }
 
-// Returns false if it's stuck, which takes memory that an earlier version left too full.
-fn reclaim_all(may_wait: Bool) -> Bool fails Problem {
-  var has_reclaimed = false, lacked_room = false
+// Room is only lacking in memory that an earlier version left too full.
+type Sweep = found_none | lacked_room | reclaimed_some
+
+fn reclaim_all(may_wait: Bool) -> Sweep fails Problem {
+  var sweep = Sweep.found_none
   for shard in 0..shard_count {
     for link in Volume.wasteful_nodes(shard, may_wait) {
       var change = Change {}
       change.reclaim(link) catch problem {
         change.abort()
         if problem is not (:no_space | :missing) { fail problem }
-        if problem == :no_space { lacked_room = true }
+        if problem == :no_space and sweep == :found_none { sweep = :lacked_room }
         continue
       }
 
       _ = change.commit()
-      has_reclaimed = true
+      sweep = :reclaimed_some
     }
   }
 
-  has_reclaimed or not lacked_room
+  sweep
 }
 
 fn Change.reclaim(edit self, link: Link) fails Problem {

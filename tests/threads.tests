@@ -310,3 +310,33 @@ test "a load sees one version of a file, while saves reuse its pages" {
     }
   }
 }
+
+// The file has five pages of data, and five of patches beside its home.
+fn wasteful_file(path: Str) -> List<Step> {
+  [Step.create(path, List.filled(5 * 4096, 1))]
+    + List.filled_by(18, n => Step.write(path, n * 1024, List.filled(1024, 2)))
+}
+
+// No page is free at first, and the model refuses nothing for lack of room. A thread may need the
+// pages that another is reclaiming, or is freeing along with their file.
+test "threads that all need room to be reclaimed get it" (seed: u32) {
+  var rng = random.new(seed)
+  other = if rng.chance(0.5) {
+    wasteful_file("/b")
+  } else {
+    [Step.create("/b", List.filled(10 * 4096, 1))]
+  }
+
+  last: Request = match rng.below(4) {
+    0 => :change(:remove("/a"))
+    1 => :change(:save("/a", [3]))
+    2 => :change(:resize("/a", 0))
+    else => :load("/a")
+  }
+
+  check_race(wasteful_file("/a") + other, [
+    [:change(:create("/c", [4])), :load("/a")],
+    [:change(:write("/b", 4096, List.filled(2000, 5))), :change(:make_directory("/d"))],
+    [last],
+  ])
+}
