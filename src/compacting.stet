@@ -57,12 +57,13 @@ fn Change.write_log(
 ) fails Problem {
   // The old log is left as it is until the marker moves.
   claim before Change.submit(change, draft) {
-    draft.home == link.home
-      and if moves_home {
-        draft.lies_after(Position.of_span(link.home, logs.empty_span), change.taken)
-      } else {
-        draft.lies_in(change.taken)
-      }
+    draft.home == link.home and (moves_home or draft.lies_in(change.taken))
+  }
+
+  claim before Change.submit(change, draft) {
+    if moves_home {
+      draft.lies_after(Position.of_span(link.home, logs.empty_span), change.taken)
+    }
   }
 
   // Nothing that's live is left out of a file's new log.

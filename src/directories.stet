@@ -5,12 +5,11 @@ part of logfs
 // Makes an empty directory. Its parent has to exist.
 pub fn make_directory(path: Str) fails Problem uses Memory, Volume, tasks {
   // The parent only commits the name of a directory whose own log is safe.
-  claim before Change.make_safe(_) {
-    any Change.append(_, _, entry) returned _ {
-      entry is :link(_, link) and start_log(link, _) returned _
-    }
+  claim before Change.append(_, _, entry) {
+    entry is :link(_, link) and start_log(link, _) returned _
   }
 
+  claim if succeeds { Change.append returned _ }
   claim before start_log(link, _) {
     any Change.take_page(_, _) returned page { page == link.home }
   }

@@ -14,12 +14,11 @@ pub File is Equal
 pub fn create(path: Str, contents: [u8] = []) -> ignorable File fails Problem
     uses Memory, Volume, tasks {
   // The directory only commits the name of a file whose own log and pages are safe.
-  claim before Change.make_safe(_) {
-    any Change.append(_, _, entry) returned _ {
-      entry is :link(_, link) and Change.start_file(_, link, contents) returned _
-    }
+  claim before Change.append(_, _, entry) {
+    entry is :link(_, link) and Change.start_file(_, link, contents) returned _
   }
 
+  claim if succeeds { Change.append returned _ }
   claim before Change.start_file(change, link, _) { change.taken.has(link.home) }
 
   check_stamp()

@@ -50,6 +50,13 @@ fn reclaim_all(may_wait: Bool) -> Sweep fails Problem {
 }
 
 fn Change.reclaim(edit self, link: Link) fails Problem {
+  // A log only moves to a home that the volume says is empty.
+  claim before Change.write_log(_, _, _, moves_home, _) {
+    any Volume.plan_reclaiming(_, home) returned found {
+      home == link.home and found is some(plan) and moves_home == plan.moves_home
+    }
+  }
+
   file = @hold_either(link)
 
   // Another thread may have come first.

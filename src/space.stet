@@ -140,6 +140,14 @@ fn first_shard_of(page: Page) -> Int { page % shard_count }
 
 // The reserve takes what it's short of, or gives up what it no longer needs, and the rest go back.
 inline fn settle(take surplus: Surplus) {
+  claim if Volume.repay never called {
+    surplus.owed == 0 and every page: Page { times_given(page) == surplus.pages.count_of(page) }
+  }
+
+  claim every Volume.repay(_, rest) returned _ {
+    every page: Page { times_given(page) == rest.pages.count_of(page) }
+  }
+
   var left = surplus
   if left.owed > 0 or left.kept != 0 or left.is_in_debt {
     is_whole = Volume.repay(reserve_shard, edit left)
