@@ -467,3 +467,14 @@ test "a call that needs room only waits for a file in use if no other has any to
     }
   }
 }
+
+// Another thread could be refused while those pages were in the reserve.
+test "a write that's far too large has no room kept for it, even for a moment" {
+  with Memory = memory.new(20) {
+    format()
+    with Volume = mount() {
+      expect create("/f", List.filled(2000 * page_size, u8(1))) fails :no_space
+      expect Volume.keep.calls.is_empty()
+    }
+  }
+}

@@ -287,7 +287,6 @@ fn Change.write(edit self, edit draft: Draft, index: FileIndex, offset: Size, by
   }
 
   if bytes.size > max_file_size - offset { fail :too_large }
-  @keep_room(draft.home, index.folded, index.folded_after(offset, bytes.size))
 
   // Taking the pages together means that a write that's too large for the memory fails at once.
   var page_count = 0
@@ -298,6 +297,7 @@ fn Change.write(edit self, edit draft: Draft, index: FileIndex, offset: Size, by
   is_overwrite = offset + bytes.size <= index.size
   near = draft.home + if is_overwrite { 0 } else { offset / (run_size * page_size) }
   var next = if page_count > 0 { @take_pages(near, page_count, is_overwrite) } else { 0 }
+  @keep_room(draft.home, index.folded, index.folded_after(offset, bytes.size))
   each_part(offset, bytes.size, (block, start, end) => {
     part = bytes[block + start - offset..block + end - offset]
     match index.placement(block, start, end) {
