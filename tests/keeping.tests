@@ -55,7 +55,7 @@ test "a file whose bytes are all in its log has room kept for a copy, until they
 }
 
 // Each way of growing meets the last page at some size of memory.
-test "however a node grows into the last pages, what it needs is kept" (seed: u32) {
+fn check_growth(seed: u32) {
   var rng = random.new(seed)
   with Memory = memory.new(rng.between(30, 150)) {
     logfs.format()
@@ -78,9 +78,16 @@ test "however a node grows into the last pages, what it needs is kept" (seed: u3
         } catch :no_space {}
       }
 
-      // A mount would keep a page that's freed now, if any were owed.
+      // If the reserve were short, a mount would keep the page that's freed now.
+      before = kept()
       logfs.remove(if way < 2 { "/f" } else { "/d" })
-      expect kept() >= 0 and logfs.free_pages() > 0
+      expect kept() == before
     }
   }
 }
+
+test "however a node grows into the last pages, what it needs is kept" (seed: u32) {
+  check_growth(seed)
+}
+
+test "even if the removal's own entry takes the page that it frees" { check_growth(65_791) }
