@@ -305,7 +305,7 @@ pub fn FileIndex.add_patch(edit self, offset: Size, patch: Patch) -> Bool {
   folded_before = block.folded()
   growth = block.add_patch(patch)
   has_room = block.patches.size <= max_patches
-  @folded.update(folded_before, block.folded())
+  if block.length == 0 { @folded.update(folded_before, block.folded()) }
   @block_log_bytes += growth
   has_room
 }
@@ -580,7 +580,7 @@ fn Block.placement(self, start: Int, end: Int) -> Placement {
 }
 
 // What `folded` will be once these bytes have been written where `placement` says.
-pub fn FileIndex.folded_after(self, offset: Size, size: Size) -> Folded {
+pub inline fn FileIndex.folded_after(self, offset: Size, size: Size) -> Folded {
   var folded = @folded
   each_part(offset, size, (block, start, end) => {
     if @block(block) is some(found) {

@@ -122,7 +122,7 @@ pub fn mount(threads: ThreadCount? = none) -> List<Shard> fails Problem uses Mem
   }
 
   shards[reserve_shard].kept_count = kept
-  for edit shard in shards[..shard_count] { shard.pool.is_in_debt = reserved < kept }
+  for edit shard in shards[..shard_count] { shard.is_in_debt = reserved < kept }
   persist_word(0, next_serial_at, next_serial +% serials_per_mount)
   persist_word(root.home, stamp_at, stamp)
   shards

@@ -118,14 +118,21 @@ pub locked type Shard {
   stamp: u64,
   is_abandoned: Bool = false,
   paths: KnownPaths = KnownPaths {},
+
+  // An earlier version may have left too little free to fill the reserve. Until that's whole, it
+  // gets every page that's freed.
+  is_in_debt: Bool = false,
+
   padding: [u8; 128] = [0; 128],
   pool: Pool = Pool {},
-  lent_count: Size = 0,
-  kept_count: Size = 0,  // How many pages the reserve should have, including those that are lent.
-  wasteful: Set<Page> = Set(),
-  wasted: Int = 0,
-  recovered: Int = 0,
   next_serial: u64,
+  wasted: Int = 0,
+  wasteful: Set<Page> = Set(),
+
+  // Only the reserve uses these. It should have `kept_count` pages, including those that are lent.
+  lent_count: Size = 0,
+  kept_count: Size = 0,
+  recovered: Int = 0,
   more_padding: [u8; 128] = [0; 128],
 }
 
@@ -221,6 +228,7 @@ inline fn Shard.finish(
   (first_freed, before) = (@pool.free.size, slot.node.upkeep())
   update(edit slot.node, edit @pool.free)
   after = slot.node.upkeep()
+  if @is_in_debt { surplus.is_in_debt = true }
   @pool.sort_out(home % shard_count, first_freed, edit surplus)
   slot.release(@released)
   surplus.kept += after.kept - before.kept
@@ -230,7 +238,8 @@ inline fn Shard.finish(
 
 inline fn Shard.note_waste(edit self, home: Page, before: Size, after: Size) {
   if after == before { return }
-  if after > 0 { @wasteful.add(home) } else { @wasteful.swap_remove(home) }
+  if before == 0 { @wasteful.add(home) }
+  if after == 0 { @wasteful.swap_remove(home) }
   if after > before { @wasted += after - before }
 }
 
@@ -273,7 +282,7 @@ pub Shard is Volume {
     @pool.free.size >= due
   }
 
-  fn end_debt(edit self, _shard: Int) { @pool.is_in_debt = false }
+  fn end_debt(edit self, _shard: Int) { @is_in_debt = false }
 
   fn wasted(self, _shard: Int) -> Int { @wasted }
 

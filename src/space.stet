@@ -45,10 +45,6 @@ type Pool {
   // Other shards' pages that a large file here has freed. Its next overwrite can use them, so that
   // needn't visit those shards, or drain this one.
   borrowed: List<Page> = [],
-
-  // An earlier version may have left too little free to fill the reserve. Until that's whole, it
-  // gets every page that's freed.
-  is_in_debt: Bool = false,
 }
 
 // What a change has yet to settle.
@@ -92,8 +88,7 @@ inline fn Pool.sort_out(edit self, shard: Int, start: Size, edit surplus: Surplu
   }
 
   // In `free`, another thread could take the page that's owed.
-  if surplus.owed > 0 or @is_in_debt { surplus.pages.append(@free.split_off(start)) }
-  if @is_in_debt { surplus.is_in_debt = true }
+  if surplus.owed > 0 or surplus.is_in_debt { surplus.pages.append(@free.split_off(start)) }
   for n in reverse start..@free.size {
     if @free[n] % shard_count != shard { @borrowed.push(@free.swap_remove(n)) }
   }
