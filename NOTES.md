@@ -11,6 +11,9 @@ SPEC.md is a short brief. Where it's silent, this is what was decided.
 - **How low is "very low"?** Two flushes for a small write, a small save or a removal, three to
   create a small file or a directory, and seven for a rename between directories. An entry costs
   one more for each further line that it reaches into.
+- **May a save wait for another file when it would otherwise be refused?** Rule 6 says that it gets
+  what taking turns would give, and also that it doesn't wait. Those clash when the only room left
+  is waste in a file that another thread is using. It then waits, which keeps rule 9 too.
 
 ## Rules that must always hold
 1. After a crash, each operation is wholly there or wholly absent, and one that returned is there.
@@ -22,7 +25,8 @@ SPEC.md is a short brief. Where it's silent, this is what was decided.
    doesn't wait for a save to another.
 7. I can always remove a file, even when the memory is full.
 8. A volume that a later mount has replaced never changes the memory.
-9. Within README.md's limit, data that doesn't grow goes on fitting, however long I keep changing it.
+9. Within README.md's limit, data that doesn't grow goes on fitting, however long I keep changing
+   it.
 10. Reclaiming room never changes what I read, even through a crash.
 
 ## Other rules
@@ -38,15 +42,22 @@ SPEC.md is a short brief. Where it's silent, this is what was decided.
   overwrite another file.
 - A file can have 2^56 bytes, and holes take no space. A write of no bytes doesn't extend a file.
 - Every file and directory takes at least a page. The memory needs at least ten: two for the header
-  and the root, and eight that are kept for `remove`, and for a `resize` that frees a page.
+  and the root, and eight that are kept for reclaiming, for `remove`, and for a `resize` that frees
+  a page.
 - A file of up to 3,936 bytes is created in one page, and a larger one of up to about 28 KB keeps
   that much of its end there if it fits. A later save uses what room the old version leaves, so the
   same file can take a page more or less from one save to the next.
-- Overwriting needs room for the new bytes before the old ones are freed. Compaction needs room too,
-  and without it is put off until a change to that log finds enough. Each time that it runs out
-  partway, it waits for a sixteenth more room than its entries' bytes need.
-- When the memory is nearly full, a call can be refused for pages that another thread has taken and
-  is about to give back. A `remove`, or a `resize` that frees a page, waits instead.
+- A write, or a new name, is refused if the room that would then be kept for its file or directory
+  isn't there.
+- With no room for it, compaction is put off until a change to that log finds enough, or the log is
+  reclaimed. Each time that it runs out partway, it waits for a sixteenth more room than its
+  entries' bytes need.
+- A call that's refused may have reclaimed room first, so `free_pages` can be higher after it.
+- In memory that an earlier version left too full for the room that's kept, freed pages go to that
+  first, and `free_pages` is 0 until it's whole. A large log there may not be reclaimed until
+  something has been removed.
+- Beyond README.md's limit, a call can be refused for pages that another thread has taken and is
+  about to give back. A `remove`, or a `resize` that frees a page, waits instead.
 - Removing a file frees it at once, even if somebody has its `File`.
 - A task that's canceled while it waits for another thread fails with `:canceled`.
 - If a panic or a limit stops a task in the middle of a change, that counts as a crash. Calls then

@@ -35,7 +35,7 @@ fn main() {
 | `file.read(offset, edit into)`, `write(offset, bytes)`, `append(bytes)`, `resize(size)`, `size()` | Use part of a file. A write of any size is all or nothing. |
 | `make_directory(path)`, `list(path)`, `kind_of(path)` | Make and look in directories. |
 | `rename(from, to)`, `remove(path)` | Move or remove a file or a directory. |
-| `free_pages()` | Says how much room is left. |
+| `free_pages()` | Says how much room is left, without what's kept. |
 
 **A `File` belongs to the memory that it came from,** and to copies of that. On any other it may
 overwrite another file.
@@ -43,9 +43,9 @@ overwrite another file.
 `load` fails with `:too_large` if a file is larger than both 1 GiB and the whole memory, as one with
 holes can be. Read such a file in parts, with `File.read`.
 
-**The latest mount wins.** Once a later `mount` or `format` of the same memory has returned, a change
-or a read of a file's bytes through the earlier volume fails with `:needs_mount`, and stores nothing.
-It's your job to stop any calls that are under way during that mount or format.
+**The latest mount wins.** Once a later `mount` or `format` of the same memory has returned, a
+change or a read of a file's bytes through the earlier volume fails with `:needs_mount`, and stores
+nothing. It's your job to stop any calls that are under way during that mount or format.
 
 **There are no checksums.** The package guards against power failures, and not against flipped bits.
 
@@ -65,6 +65,25 @@ that to crash a save and a rename at each step.
 - a page for each block that your largest write or save touches, since both versions are there for
   a moment
 
+With several threads, count each one's largest write, and 16 more pages for each after the first.
+Beyond the limit calls often still fit, since small files and small writes take less than they count
+for.
+
+A call that finds no room reclaims dead entries and overwritten bytes, from whichever files and
+directories have enough to be worth it, and then goes on. So `free_pages` can be 0 while calls still
+succeed.
+
+**Some room is kept for that,** which `free_pages` leaves out. Eight pages always are, and so is
+whatever any one file or directory needs beyond eight:
+
+| It has | It needs | So nothing more is kept for up to |
+|-|-|-|
+| Blocks that have their own pages | A page for every 191 | A file of 5.9 MiB |
+| Names | A page for every 3,056 bytes of entries, which are 32 bytes for a short name | 764 short names |
+| Blocks that only have small writes, which are in the log | About a third of a page for each with 1 KiB, and a page for each with more | 23 such blocks, or 7 |
+
+That's 2 more pages for a file of 1,900, and 12 for a directory of 1,900 short names.
+
 ## How it works
 - **Logs** (src/logs.stet). A file's first page holds its end marker and the start of its log. Later
   pages link backward, so the marker alone says what the log is.
@@ -79,12 +98,15 @@ that to crash a save and a rename at each step.
   those take turns. So do changes to one file or one directory.
 - **Compaction** (src/compacting.stet) rewrites a log that's over half dead, and commits by the same
   marker. The change that tips it over does the work.
+- **Reclaiming** (src/reclaiming.stet, src/folding.stet) copies a block's small writes into its
+  page, under the entries that still hide those bytes, and then compacts the log. A short log moves
+  back to its first page. A log is only copied if that frees over a quarter as much.
 - **Recovery** (src/mounting.stet) follows the logs down from the root. One thread copies them out
   and recognizes the packed files, and all the threads build the indexes. Any page that no log leads
   to is free.
 
-Memory that the first version wrote still mounts. The first version refuses most that this one has
-written, as damaged.
+Memory that earlier versions wrote still mounts, however full it is. The first version refuses most
+that this one has written, as damaged.
 
 ## Speed
 These are in 2 GiB on a shared machine with four cores, and vary by a third or more between runs.
@@ -96,7 +118,7 @@ touched.
 | Part of the day | Time |
 |-|-:|
 | Check out 100,000 files | 0.16 s |
-| Make four million mixed calls | 2.1 s |
+| Make four million mixed calls | 2.2 s |
 | Mount on one thread, and on four | 85 ms and 65 ms |
 | Load every file, twice | 0.18 s |
 
@@ -119,6 +141,9 @@ last column would matter most. It includes compaction, and entries that straddle
 Recovering 200,000 files of 11 entries each takes about 220 ms on one thread, and 155 ms on four.
 bench/odd.stet times tiny and unusual uses.
 
+With the memory at its limit, overwriting 1 KiB flushes about 40 lines on average. The call that
+reclaims does it for the whole volume, which took up to 135 ms in 2 GiB.
+
 ## What's proved, and what's tested
 Each proof is about one step of the design, on one thread. That the steps add up to the rules in
 NOTES.md is only tested. Most say that a step does no harm, or is right if it succeeds, so that
@@ -127,9 +152,10 @@ calls do succeed is tested too.
 ### Proved
 - **Where a change stores.** It only stores in pages that it has taken, past the end of a log, past
   the used part of a block's page, in a marker or in the journal. A save's new log may also lie
-  beside the old one, and never overlaps it, however many pages that has. The proofs take the
-  volume's record of a node as true. That it matches the memory, and that a taken page is really
-  free, is only tested.
+  beside the old one, and never overlaps it, however many pages that has. Reclaiming may also store
+  in the part of a block's page that a later write hides, and in a first page that holds no entries.
+  The proofs take the volume's record of a node as true. That it matches the memory, and that a
+  taken page is really free, is only tested.
 - **The order of a commit.** Every store is flushed. Entries are safe before their marker moves, and
   a block's bytes before its entry. Markers move before an index is updated or a page is freed.
 - **New files and directories.** A node's own log and pages are safe before its name is committed.
@@ -146,8 +172,12 @@ calls do succeed is tested too.
   through it gives those bytes. A directory's names mean what their last entries say. That a write
   chooses entries that describe the caller's bytes is only tested.
 - **Compaction.** The entries that it lists for a file or a directory describe just what the index
-  does, and it writes them only to pages that it has taken. That they reach the new log whole and in
-  order is only tested.
+  does, and it writes them only to pages that it has taken, or to that empty first page. That they
+  reach the new log whole and in order is only tested. So is that reclaiming copies the right bytes
+  into a block's page.
+- **The sums behind the limit.** A file or a directory that isn't worth reclaiming takes at most 2%
+  more than it counts for, including what's kept for it. That the volume's figures for it are right,
+  that the room is kept and reclaimed, and so the limit itself, are only tested.
 - **The table of names** finds, adds and removes names as a Map would. Listing and sorting them is
   only tested.
 - **Remembered paths.** A path is only recalled as what it was found to lead to. All are forgotten
@@ -164,9 +194,10 @@ calls do succeed is tested too.
 The claims are at the top of each function, and in proved.stet. Their lemmas are in src/proofs/.
 
 ### Checked at run time
-A change panics if it encodes an invalid entry, if what it committed can't be replayed, or if that
-doesn't continue the log that the volume knows. Many indexes and sums keep their guards. Only
-decoding an entry and hashing a name are claimed never to panic.
+A change panics if it encodes an invalid entry, if what it committed can't be replayed, if that
+doesn't continue the log that the volume knows, or if it's lent the wrong number of pages. Many
+indexes and sums keep their guards. Only decoding an entry and hashing a name are claimed never to
+panic.
 
 ### Tested
 These mostly compare with a plain model (tests/model.tests), or with a plain reader of the format
@@ -174,15 +205,20 @@ These mostly compare with a plain model (tests/model.tests), or with a plain rea
 - **Crashes.** Random operations are crashed after every store and flush, with unflushed words lost,
   kept or mixed. The tree has to be the one before or the one after, and a renamed file has one
   name. Whole files are tried on both sides of the limit of packing.
-- **Stores.** No store touches a byte that a committed log or file is using.
+- **Stores.** With room to spare, no store touches a byte that a committed log or file is using.
 - **Pages.** After each change and each mount, every page is free or has exactly one owner.
 - **Compaction** leaves the tree as it was, through a crash at any step or a lack of room. Changes
   take little more work while it's put off.
+- **The limit.** Drawn workloads of one file, a few or many are never refused in the smallest memory
+  that has them within it. test/steady_use.stet comes near it on real threads.
+- **Reclaiming** leaves the tree as it was, through a crash at any step, and flushes only a few
+  copies of what was written. A mount keeps the same room.
 - **Recovery** gives the same tree and free space with any number of threads. Simulated tests run
   the shares in turn, and test/real_threads.stet uses real threads.
 - **Races.** Threads' answers, and what a crash leaves, have to be ones that taking turns could
   give, even as a directory that they use is removed or replaced. A simulation tries a sample of
   orders, from a few dozen up, and `stet test --for 5m` tries more.
 - **A replaced volume** refuses every kind of change and read, and stores nothing.
-- **Memory from the first version** mounts, and can be changed.
+- **Memory from earlier versions** mounts, and can be changed, even if it was left with no page
+  free.
 - **Full and damaged memory,** stopped changes, and the number of flushes for each operation.

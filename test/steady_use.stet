@@ -30,7 +30,7 @@ fn cache(saves_per_mount: Int) {
   }
 }
 
-// Each thread overwrites its own files, which together are at README.md's limit.
+// Each thread overwrites its own files, which together are near README.md's limit.
 fn overwrite(files: Int, blocks: Size) {
   logfs.format()
   (contents, free) = with Volume = logfs.mount() {
