@@ -11,9 +11,9 @@ SPEC.md is a short brief. Where it's silent, this is what was decided.
 - **How low is "very low"?** Two flushes for a small write, a small save or a removal, three to
   create a small file or a directory, and seven for a rename between directories. An entry costs
   one more for each further line that it reaches into.
-- **May a save wait for another file when it would otherwise be refused?** Rule 6 says that it gets
-  what taking turns would give, and also that it doesn't wait. Those clash when the only room left
-  is waste in a file that another thread is using. It then waits, which keeps rule 9 too.
+- **Does merging a block count as compaction, in a batch's limit of 4n + 4 lines?** It's taken to.
+  Once a block has 32 small writes in the log, or a page's worth, the next one copies them to a
+  page, which flushes up to 64 more lines. A batch does that just when a single call would.
 
 ## Rules that must always hold
 1. After a crash, each operation is wholly there or wholly absent, and one that returned is there.
@@ -22,12 +22,17 @@ SPEC.md is a short brief. Where it's silent, this is what was decided.
 4. Recovery gives me the same tree with any number of threads.
 5. An operation that fails changes nothing, and no crash or failure costs me space for good.
 6. Threads that work at once get what they'd have got by taking turns, and a save to one file
-   doesn't wait for a save to another.
+   doesn't wait for a save to another, or for a batch that doesn't touch it. Only a call that would
+   otherwise be refused for room may wait for a file that's in use.
 7. I can always remove a file, even when the memory is full.
 8. A volume that a later mount has replaced never changes the memory.
 9. Within README.md's limit, data that doesn't grow goes on fitting, however long I keep changing
    it.
 10. Reclaiming room never changes what I read, even through a crash.
+11. After a crash, a batch is wholly there or wholly absent, and no thread ever sees part of one.
+12. A batch that succeeds does just what its steps would do in order, and one that's refused changes
+    nothing.
+13. Batches and single calls never wait for each other in a circle.
 
 ## Other rules
 - A name is 1 to 255 bytes of UTF-8, and can't be `.` or `..`. Every path starts at the root, and
@@ -36,6 +41,13 @@ SPEC.md is a short brief. Where it's silent, this is what was decided.
   inside it. So rule 6 has an exception: if a directory on the path is renamed meanwhile, the call
   may act in that directory at its new place. That goes for both paths of a rename. If the directory
   is replaced instead, the call acts in the new one.
+- A batch's own steps have no such exception. And if it's a batch that moves or removes the
+  directory before a call has got to its file or name, the call follows its path again.
+- Batches take turns with each other, even those that only check. A call that makes, removes or
+  renames something in a directory on one of a batch's paths waits for it too.
+- Only what a batch leaves in the end is stored, so a file that it makes and removes takes no room.
+  Its steps are all tried before it looks for room.
+- A check of no bytes holds at any offset up to the file's size.
 - A rename whose paths change under it may be refused for what either path led to at some moment of
   the call.
 - A `File` belongs to the memory that it came from, and to copies of that. On any other it may
@@ -64,7 +76,7 @@ SPEC.md is a short brief. Where it's silent, this is what was decided.
   fail with `:needs_mount` until the volume is mounted again.
 - `mount` flushes one line for each file and directory, in case a stopped change hadn't.
 - `mount` refuses logs whose structure is wrong, with `:damaged`. It may finish an interrupted
-  rename before it refuses.
+  rename or batch before it refuses.
 - There are no checksums, so damage that leaves a sound structure isn't noticed.
 - A replaced volume says `:needs_mount` ahead of any other problem, even for a change that would
   have done nothing. `list`, `kind_of`, `open`, `File.size` and `free_pages` answer as they did
