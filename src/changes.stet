@@ -361,10 +361,10 @@ fn Change.make_safe(self) {
   match @drafts[..@draft_count] {
     [] => {}
     [only] => logs.set_marker(only.home, only.end)
-    [first, second] => journal.commit(
+    [first, second] => journal.commit([
       Move { home: first.home, end: first.end },
       Move { home: second.home, end: second.end },
-    )
+    ])
     else => panic("no change adds to more than two logs")
   }
 }

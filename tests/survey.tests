@@ -1,5 +1,6 @@
-// A plain reader of the format, written from the comments in src/logs.stet and src/entries.stet. It
-// calls nothing of the real one's, so it can say which bytes and pages a change has to leave alone.
+// A plain reader of the format, written from the comments in src/logs.stet, src/entries.stet and
+// src/journal.stet. It calls nothing of the real one's, so it can say which bytes and pages a
+// change has to leave alone.
 
 import logfs/memory { Memory, page_size }
 import ./model { Tree }
@@ -27,10 +28,24 @@ fn word_at(page: Int, at: Int) -> u64 {
   bytes_of(Extent { page, start: at, end: at + 8 }).load_le64(0)
 }
 
-// While the journal is set, it overrides two markers.
+// Where the journal's moves are, if it's set.
+fn journal_extents() -> List<Extent> {
+  if word_at(0, 64) == 1 { return [Extent { page: 0, start: 72, end: 104 }] }
+  var extents = List<Extent>(), page = if word_at(0, 64) == 2 { Int(word_at(0, 72)) } else { 0 }
+  while page != 0 {
+    extents.push(Extent { page, start: 16, end: 16 + 16 * min(Int(word_at(page, 0)), 255) })
+    page = Int(word_at(page, 8))
+  }
+
+  extents
+}
+
+// While the journal is set, it overrides some markers.
 fn marker_of(home: Int) -> u64 {
-  for at in [72, 88] {
-    if word_at(0, 64) == 1 and word_at(0, at) == u64(home) { return word_at(0, at + 8) }
+  for Extent { page, start, end } in journal_extents() {
+    for at in start..end by 16 {
+      if word_at(page, at) == u64(home) { return word_at(page, at + 8) }
+    }
   }
 
   word_at(home, 0)
@@ -132,7 +147,9 @@ pub Watchful is Memory {
     // A marker changes alone, and a journal that's set can only be cleared.
     if found.homes.has(page) and at < 16 { expect (at, end) == (0, 8) }
     if page == 0 {
-      expect 64 <= at and end <= if word_at(0, 64) == 1 { 72 } else { 104 }
+      expect 64 <= at and end <= if word_at(0, 64) != 0 { 72 } else { 104 }
+    } else {
+      expect not journal_extents().any(list => list.page == page)
     }
 
     Memory.store(page, at, bytes)
