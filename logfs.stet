@@ -11,12 +11,13 @@
 pub module
 
 part src/shards, src/space, src/mounting, src/changes, src/directories, src/files, src/renaming
-part src/compacting, src/reclaiming, src/paths, src/proofs/space
+part src/compacting, src/reclaiming, src/paths, src/rehearsing, src/proofs/space
 
 import parallel
 import tasks
 import ./memory { Memory, page_size }
 import ./src/blocks { FileIndex, Piece, each_part }
+import ./src/edits { Edits, Original }
 import ./src/entries { Entry, Link, Page, is_name, many_renames, max_file_size }
 import ./src/folding { Folded, reserved_pages }
 import ./src/journal { Move }
@@ -41,6 +42,7 @@ pub table Problem | message: Str {
   needs_mount     | "a later mount or format replaced the volume, or a change was stopped partway"
   not_formatted   | "the memory doesn't hold a file system"
   damaged         | "the file system is damaged"
+  changed         | "a check in the batch doesn't hold"
 }
 
 Problem is Shown {

@@ -2,8 +2,8 @@ import cores
 import random
 import sim
 import ./crashes { History }
-import ./tests/model { Step, Tree }
-import ./tests/steps { attempt, current_tree, random_file_step, random_step, recover }
+import ./tests/model { Tree }
+import ./tests/steps { attempt, current_tree, random_batch, random_file_step, random_step, recover }
 import ./tests/survey { survey }
 
 test "only formatted memory can be mounted" {
@@ -475,6 +475,41 @@ test "a write that's far too large has no room kept for it, even for a moment" {
     with Volume = mount() {
       expect create("/f", List.filled(2000 * page_size, u8(1))) fails :no_space
       expect Volume.keep.calls.is_empty()
+    }
+  }
+}
+
+test "a rehearsal refuses just what the model does, and stores nothing" (seed: u32) {
+  var rng = random.new(seed), tree = Tree {}
+  with Memory = memory.new(150) {
+    format()
+    with Volume = mount() {
+      for _ in 0..30 {
+        step = random_step(edit rng, tree)
+        expect attempt(step) == tree.attempt(step)
+      }
+
+      before = memory.image()
+      var overlay = Overlay {}
+      overlay.begin()
+      for step in random_batch(edit rng, tree, 60) {
+        if tree.attempt(step) is some(problem) {
+          expect overlay.take_step(step) fails problem
+        } else {
+          overlay.take_step(step)
+        }
+      }
+
+      for path, item in tree.items {
+        if item is :file(contents) {
+          overlay.take_step(:check_size(path, contents.size))
+          overlay.take_step(:check_bytes(path, 0, contents))
+        }
+      }
+
+      overlay.release()
+      expect memory.image() == before
+      create("/afterward")
     }
   }
 }

@@ -61,6 +61,10 @@ inline fn hold_file(link: Link, purpose: Purpose) -> HeldFile fails Problem {
   wait_for(link, () => Volume.try_hold_file(shard_of(link), link, purpose))
 }
 
+inline fn hold_directory(link: Link, name: Str, other_name: Str) -> View fails Problem {
+  wait_for(link, () => Volume.try_hold_directory(shard_of(link), link, name, other_name))
+}
+
 fn release(link: Link) { Volume.release(shard_of(link), link.home) }
 
 // What a name means in a directory. This sees only what's committed, and doesn't wait for the
@@ -193,7 +197,7 @@ inline fn Change.hold_file(edit self, link: Link) -> HeldFile fails Problem {
 
 inline fn Change.hold_directory(edit self, link: Link, name: Str = "", other_name: Str = "") -> View
     fails Problem {
-  view = wait_for(link, () => Volume.try_hold_directory(shard_of(link), link, name, other_name))
+  view = hold_directory(link, name, other_name)
   @note_held(link)
   view
 }

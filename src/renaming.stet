@@ -99,10 +99,7 @@ fn Change.move(edit self, source: View, from_name: Str, target: View, to_name: S
   moved = source.found else fail :missing
   if target.found is some(replaced) {
     if replaced == moved { return }
-    if replaced.kind != moved.kind {
-      fail if moved.kind == :file { Problem.is_a_directory } else { Problem.not_a_directory }
-    }
-
+    check_same_kind(moved.kind, replaced.kind)
     @remove(replaced)
   } else {
     @keep_room_for_name(target, to_name)
@@ -127,6 +124,11 @@ fn Change.move(edit self, source: View, from_name: Str, target: View, to_name: S
     @append(target.tail, :link(to_name, link))
     @hold(journal_link)
   }
+}
+
+fn check_same_kind(moved: Kind, replaced: Kind) fails Problem {
+  if replaced == moved { return }
+  fail if moved == :file { Problem.is_a_directory } else { Problem.not_a_directory }
 }
 
 // The directories from the root to `path`, including both.

@@ -8,15 +8,7 @@ pub type Item = directory | file(List<u8>)
 // Paths are spelled one way, as in "/a/b". The root isn't listed.
 pub data Tree { items: Map<Text, Item> = Map() }
 
-pub type Step =
-  | make_directory(Text)
-  | create(Text, List<u8>)
-  | save(Text, List<u8>)
-  | write(Text, Size, List<u8>)
-  | append(Text, List<u8>)
-  | resize(Text, Size)
-  | remove(Text)
-  | rename(Text, Text)
+pub type Step = logfs.Step
 
 // Takes a step, or returns why it can't be taken.
 pub fn Tree.attempt(edit self, step: Step) -> Problem? {
@@ -52,6 +44,10 @@ fn Tree.apply(edit self, step: Step) fails Problem {
       @items.swap_remove(path)
     }
     :rename(from, to) => @rename(from, to)
+    :check_size(path, size) => if @contents(path).size != size { fail :changed }
+    :check_bytes(path, offset, bytes) => {
+      if @contents(path).slice(offset, offset + bytes.size) != bytes { fail :changed }
+    }
   }
 }
 

@@ -22,6 +22,7 @@ fn run(step: Step) fails Problem {
     :resize(path, size) => logfs.open(path).resize(size)
     :remove(path) => logfs.remove(path)
     :rename(from, to) => logfs.rename(from, to)
+    :check_size(_, _) | :check_bytes(_, _, _) => panic("only a batch has checks")
   }
 }
 
@@ -79,6 +80,31 @@ pub fn random_step(edit rng: Rng, tree: Tree) -> Step {
     12 => :remove(anything)
     else => :rename(anything, fresh)
   }
+}
+
+// A check of one of the files, which usually holds.
+fn random_check(edit rng: Rng, tree: Tree) -> Step {
+  path = random_path(edit rng, tree.items.filter((_, item) => item is :file(_)).keys())
+  contents = tree.contents(path) catch _ { return :check_size(path, 0) }
+  is_wrong = rng.chance(0.2)
+  if rng.chance(0.3) { return :check_size(path, contents.size + Int(is_wrong)) }
+  offset = rng.below(contents.size + 1)
+  var bytes = copy contents[offset..].first_items(random_size(edit rng))
+  if is_wrong { bytes.push(0) }
+  :check_bytes(path, offset, bytes)
+}
+
+// Each step is drawn for the tree that the earlier ones leave. Few of those that would be refused
+// are kept, so that most batches succeed.
+pub fn random_batch(edit rng: Rng, first: Tree, most_steps: Size) -> List<Step> {
+  var tree = copy first, steps = List<Step>()
+  for _ in 0..rng.between(1, most_steps) {
+    step = if rng.chance(0.15) { random_check(edit rng, tree) } else { random_step(edit rng, tree) }
+
+    if tree.attempt(step) is none or rng.chance(0.1) { steps.push(step) }
+  }
+
+  steps
 }
 
 // Most of these are small writes, which make the file's log grow.
