@@ -579,9 +579,9 @@ fn Block.placement(self, start: Int, end: Int) -> Placement {
   }
 }
 
-// What `folded` will be once these bytes have been written where `placement` says.
-pub inline fn FileIndex.folded_after(self, offset: Size, size: Size) -> Folded {
-  var folded = @folded
+// What `before` becomes once these bytes have been written where `placement` says.
+pub inline fn FileIndex.folded_after(self, before: Folded, offset: Size, size: Size) -> Folded {
+  var folded = before
   each_part(offset, size, (block, start, end) => {
     if @block(block) is some(found) {
       if found.length > 0 { return }

@@ -90,7 +90,7 @@ test "what folding would give is kept up to date, and is known before each write
       index.resize(offset, edit freed)
       expect index.folded.need() <= need
     } else {
-      expected = index.folded_after(offset, size)
+      expected = index.folded_after(index.folded, offset, size)
       before = copy index
       each_part(offset, size, (block, start, end) => match before.placement(block, start, end) {
         :in_log =>

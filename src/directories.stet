@@ -69,8 +69,7 @@ inline fn create_node(
   in_directory(directory, parent_link => {
     shard = wait_for(parent_link, () => Volume.try_place(shard_of(parent_link), parent_link, name))
     transact(change => {
-      home = change.take_page(shard)
-      link = Link { home, serial: Volume.new_serial(home % shard_count), kind }
+      link = change.new_link(shard, kind)
       change.created = (link, fill(edit change, link))
 
       parent = change.hold_directory(parent_link, name)
@@ -80,6 +79,12 @@ inline fn create_node(
       link
     })
   })
+}
+
+// Takes a home for a new node.
+inline fn Change.new_link(edit self, shard: Int, kind: Kind) -> Link fails Problem {
+  home = @take_page(shard)
+  Link { home, serial: Volume.new_serial(home % shard_count), kind }
 }
 
 // Writes the whole log of a new node.
@@ -97,7 +102,7 @@ fn start_log(link: Link, draft: Draft) -> Node {
 
 // Scatters new nodes over the shards, and so over the locks. The log's end makes even a name that's
 // used over and over go to a new shard each time.
-fn shard_for_child(directory: Directory, name: Str) -> Int {
-  mixed = (directory.log.end.word() ^ u64(names.hash_of(name))) *% 0x9e37_79b9_7f4a_7c15
+fn shard_for_child(log_end: Position, name: Str) -> Int {
+  mixed = (log_end.word() ^ u64(names.hash_of(name))) *% 0x9e37_79b9_7f4a_7c15
   Int(mixed >> 40) % shard_count
 }

@@ -24,6 +24,10 @@ pub data Link { home: Page, serial: u64, kind: Kind, renames: u8 = 0 }
 // The count stops here, and from then on tells nothing.
 pub const many_renames = 255
 
+pub fn Link.renamed(self) -> Link {
+  Link { ..self, renames: u8(min(Int(@renames) + 1, many_renames)) }
+}
+
 // A file is divided into blocks, each as large as a page.
 pub type Entry =
   | link(Str, Link)  // The name now means this, whatever it meant before.

@@ -268,9 +268,16 @@ fn Change.write_to(edit self, file: IndexedFile, offset: Size, bytes: [u8]) fail
 }
 
 // Stores `bytes` where they disturb nothing in `index`, and adds the entries that will point to
-// them.
-fn Change.write(edit self, edit draft: Draft, index: FileIndex, offset: Size, bytes: [u8])
-    fails Problem {
+// them. Returns the file's new `folded`, which the draft's next write has to be given as `earlier`.
+// That has to be in other blocks.
+fn Change.write(
+  edit self,
+  edit draft: Draft,
+  index: FileIndex,
+  offset: Size,
+  bytes: [u8],
+  earlier: Folded? = none,
+) -> ignorable Folded fails Problem {
   claim every persist(page, at, _) returned _ { @taken.has(page) or index.ends_by(page, at) }
   claim @taken.starts_with(old @taken) and draft.home == old draft.home
   claim every end: Position {
@@ -297,7 +304,9 @@ fn Change.write(edit self, edit draft: Draft, index: FileIndex, offset: Size, by
   is_overwrite = offset + bytes.size <= index.size
   near = draft.home + if is_overwrite { 0 } else { offset / (run_size * page_size) }
   var next = if page_count > 0 { @take_pages(near, page_count, is_overwrite) } else { 0 }
-  @keep_room(draft.home, index.folded, index.folded_after(offset, bytes.size))
+  before = earlier else index.folded
+  after = index.folded_after(before, offset, bytes.size)
+  @keep_room(draft.home, before, after)
   each_part(offset, bytes.size, (block, start, end) => {
     part = bytes[block + start - offset..block + end - offset]
     match index.placement(block, start, end) {
@@ -319,6 +328,8 @@ fn Change.write(edit self, edit draft: Draft, index: FileIndex, offset: Size, by
       }
     }
   })
+
+  after
 }
 
 // Stores the first `length` bytes of a block in `page`, with `part` in place of those at `offset`.

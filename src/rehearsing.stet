@@ -26,9 +26,13 @@ type Overlay { items: List<Item> = [], held: List<Link> = [] }
 // An item's place in the overlay.
 type ItemId = Size
 
-// A node that the batch makes has no link until it's stored.
-type Item { link: Link? = none, body: Body, is_removed: Bool = false }
+// A node that the batch makes has no link yet, but only a `shard` to look for its home in.
+type Item { link: Link? = none, shard: Int = 0, body: Body, is_removed: Bool = false }
 type Body = file(Edits) | directory(Folder)
+
+fn Item.kind(self) -> Kind {
+  if @body is :file(_) { :file } else { :directory }
+}
 
 // `names` has just those that the steps have looked up. A new directory has no `view`.
 type Folder { view: View? = none, name_count: Size = 0, names: Map<Text, Naming> = Map() }
@@ -58,7 +62,7 @@ fn Overlay.take_step(edit self, step: Step) fails Problem {
     :save(path, contents) => {
       place = @place_of(split_path(path))
       id = place.found else @create(place, :file(Edits()))
-      if @kind_of(id) != :file { fail :is_a_directory }
+      if @items[id].kind() != :file { fail :is_a_directory }
       @edits(id).resize(0)
       @write(id, 0, contents)
     }
@@ -91,7 +95,7 @@ fn Overlay.take_step(edit self, step: Step) fails Problem {
 
 fn Overlay.open(edit self, path: Str) -> ItemId fails Problem {
   id = @place_of(split_path(path)).found else fail :missing
-  if @kind_of(id) != :file { fail :is_a_directory }
+  if @items[id].kind() != :file { fail :is_a_directory }
   id
 }
 
@@ -102,7 +106,8 @@ fn Overlay.write(edit self, id: ItemId, offset: Size, bytes: [u8]) fails Problem
 
 fn Overlay.create(edit self, place: Place, take body: Body) -> ItemId fails Problem {
   if place.found is not none { fail :exists }
-  id = @add(Item { body })
+  end = (@folder(place.parent()).view?.tail else Log.empty(0).tail()).end
+  id = @add(Item { shard: shard_for_child(end, place.name) + @items.size, body })
   @set_name(place, id)
   id
 }
@@ -119,7 +124,7 @@ fn Overlay.rename(edit self, from: Split, to: Split) fails Problem {
   if target.route.has(moved) { fail :into_itself }
   if target.found is some(replaced) {
     if replaced == moved { return }
-    check_same_kind(@kind_of(moved), @kind_of(replaced))
+    check_same_kind(@items[moved].kind(), @items[replaced].kind())
     @remove(replaced)
   }
 
@@ -135,7 +140,7 @@ fn Overlay.place_of(edit self, path: Split) -> Place fails Problem {
   for name in path.directory.split('/') {
     if name.is_empty() { continue }
     id = @lookup(id, name) else fail :missing
-    if @kind_of(id) != :directory { fail :not_a_directory }
+    if @items[id].kind() != :directory { fail :not_a_directory }
     route.push(id)
   }
 
@@ -176,10 +181,6 @@ fn Overlay.hold(edit self, link: Link) -> ItemId fails Problem {
 fn Overlay.add(edit self, take item: Item) -> ItemId {
   @items.push(item)
   @items.size - 1
-}
-
-fn Overlay.kind_of(self, id: ItemId) -> Kind {
-  if @items[id].body is :file(_) { :file } else { :directory }
 }
 
 fn Overlay.edits(self, id: ItemId) -> edit Edits {

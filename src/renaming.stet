@@ -1,4 +1,4 @@
-// Renaming, which is the only change that can involve two logs.
+// Renaming, which is the only single call that can involve two logs.
 //
 // So that no threads wait for each other in a circle, they wait for nodes in this order: the tree,
 // a directory before anything under it, files, and then the journal. Only the tree's holder may
@@ -108,7 +108,7 @@ fn Change.move(edit self, source: View, from_name: Str, target: View, to_name: S
   var link = moved
   if link.kind == :file {
     // From here on, `save` and `load` check the file's name once they hold it.
-    link.renames = u8(min(Int(moved.renames) + 1, many_renames))
+    link = moved.renamed()
     wait_for(link, () => Volume.try_count_rename(shard_of(link), link))
   } else {
     @unnames_a_directory = true

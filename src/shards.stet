@@ -78,6 +78,9 @@ pub port Volume {
   // Gives a file the count of renames in `link`, at a moment when nobody holds it.
   internal try_count_rename(shard: Int, link: Link) -> Attempt<()>
 
+  // Does the same for a file that the caller holds.
+  internal count_rename(shard: Int, link: Link)
+
   // Has the node's next release wake those who wait on the result.
   internal note_waiter(shard: Int, home: Page) -> tasks.Notify
 
@@ -350,7 +353,10 @@ pub Shard is Volume {
   }
 
   fn try_place(self, _shard: Int, directory: Link, name: Str) -> Attempt<Int> {
-    match @look_in(directory, found => (found.names.get(name), shard_for_child(found, name))) {
+    match @look_in(
+      directory,
+      found => (found.names.get(name), shard_for_child(found.log.end, name)),
+    ) {
       :done((none, shard)) => :done(shard)
       :done(_) => :refused(:exists)
       :busy => :busy
@@ -404,6 +410,10 @@ pub Shard is Volume {
     if slot.holders > 0 { return :busy }
     slot.renames = link.renames
     :done(())
+  }
+
+  fn count_rename(edit self, _shard: Int, link: Link) {
+    @slots[link.home / shard_count].renames = link.renames
   }
 
   fn note_waiter(edit self, _shard: Int, home: Page) -> tasks.Notify {

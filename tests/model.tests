@@ -1,7 +1,7 @@
 // The plain version: a file system as a Map from paths to contents, with no logs, pages or locks.
 // It calls nothing of the real one's. steps.tests runs the same steps on that.
 
-import logfs { Problem }
+import logfs { Problem, Refusal }
 
 pub type Item = directory | file(List<u8>)
 
@@ -13,6 +13,17 @@ pub type Step = logfs.Step
 // Takes a step, or returns why it can't be taken.
 pub fn Tree.attempt(edit self, step: Step) -> Problem? {
   @apply(step) catch problem { return problem }
+  none
+}
+
+// Takes all of the steps or none.
+pub fn Tree.attempt_batch(edit self, steps: [Step]) -> Refusal? {
+  var changed = copy self
+  for n, step in steps {
+    if changed.attempt(step) is some(problem) { return Refusal { problem, step: n } }
+  }
+
+  self = changed
   none
 }
 

@@ -1,6 +1,6 @@
 // Runs the model's steps on the real file system, and makes up steps to run.
 
-import logfs { Problem, Volume }
+import logfs { Problem, Refusal, Volume }
 import random { Rng }
 import logfs/crashes
 import logfs/memory { Memory, page_size }
@@ -9,6 +9,11 @@ import ./model { Item, Step, Tree }
 // Takes a step, or returns why it couldn't be taken.
 pub fn attempt(step: Step) -> Problem? {
   run(step) catch problem { return problem }
+  none
+}
+
+pub fn attempt_batch(steps: [Step]) -> Refusal? {
+  logfs.batch(steps) catch refusal { return refusal }
   none
 }
 

@@ -1,0 +1,242 @@
+// A batch is a change to any number of nodes. Once its steps have been rehearsed, it drafts what
+// they left of each node, and commits all of those drafts through the journal.
+
+part of logfs
+
+// Why a batch was refused. `step` counts from 0, and is none for `:no_space`, `:needs_mount` and
+// `:canceled`.
+pub data Refusal { problem: Problem, step: Size? }
+
+Refusal is Shown {
+  fn text(self) -> Text {
+    if @step is some(step) { "step {step}: {@problem.message}" } else { @problem.message }
+  }
+}
+
+// Takes the steps in order, as one change. If any is refused, nothing has changed.
+pub fn batch(steps: [Step]) fails Refusal uses Memory, Volume, tasks {
+  var reached = 0
+  run_batch(steps, edit reached) catch problem {
+    has_step = problem is not (:no_space | :needs_mount | :canceled)
+    fail Refusal { problem, step: if has_step { reached } else { none } }
+  }
+}
+
+type Batch {
+  overlay: Overlay = Overlay {},
+  change: Change = Change {},  // This takes the pages, and plans one node's draft at a time.
+  updates: List<Update> = [],
+  journal_pages: List<Page> = [],
+
+  created: List<(Link, Node)> = [],
+  removed: List<Link> = [],
+  renamed: List<Link> = [],  // These are files, with their new counts of renames.
+  unnames_a_directory: Bool = false,
+}
+
+// A draft for a node that was there before. If it's `packed`, it replaces the whole log.
+type Update { link: Link, draft: Draft, packed: Packed? }
+
+// This is to a batch what `transact` is to a single call.
+fn run_batch(steps: [Step], edit reached: Int) fails Problem {
+  check_stamp()
+  under_way = UnderWay {}
+  loop {
+    var work = Batch {}
+    work.prepare(steps, edit reached) catch problem {
+      work.abort()
+      reason = if problem == :no_space { refusal_for(work.change.wanted) } else { problem }
+      refusal = reason else continue
+      under_way.cancel_cleanup()
+      fail refusal
+    }
+
+    for link in work.commit() { compact_if_possible(link) }
+    under_way.cancel_cleanup()
+    return
+  }
+}
+
+fn Batch.prepare(edit self, steps: [Step], edit reached: Int) fails Problem {
+  @overlay.begin()
+  for n, step in steps {
+    reached = n
+    @overlay.take_step(step)
+  }
+
+  @plan()
+}
+
+fn Batch.plan(edit self) fails Problem {
+  // A directory's entries have its children's links, so the new nodes get their homes first.
+  items = @overlay.items.take()
+  var links = List<Link?>()
+  for item in items { links.push(@link_for(item)) }
+
+  for id, item in take items {
+    link = links[id] else continue
+    if item.is_removed {
+      @removed.push(link)
+      continue
+    }
+
+    match take item.body {
+      :file(edits) => @plan_file(link, edits)
+      :directory(folder) => @plan_directory(link, folder, links)
+    }
+  }
+
+  if @updates.size < 2 { return }
+  for _ in 0..journal.pages_for(@updates.size) {
+    @journal_pages.push(@change.take_page(@updates[0].link.home))
+  }
+
+  @change.hold(journal_link)
+}
+
+// The link that an item's new name would have. It's none if the batch made it and removed it.
+fn Batch.link_for(edit self, item: Item) -> Link? fails Problem {
+  link = item.link else {
+    return if item.is_removed { none } else { @change.new_link(item.shard, item.kind()) }
+  }
+
+  if link.kind == :file { link.renamed() } else { link }
+}
+
+// No larger file is packed.
+const max_whole_size = (packing.max_pages + 1) * page_size
+
+fn Batch.plan_file(edit self, link: Link, take rehearsed: Edits) fails Problem {
+  var edits = rehearsed
+  edits.cut_between_blocks()
+  whole = edits.whole(max_whole_size)
+  original = edits.original else {
+    node = if whole is some(contents) {
+      @change.start_file(link, contents)
+    } else {
+      start_log(link, @change.draft_edits(Log.empty(link.home).tail(), FileIndex(), edits))
+    }
+
+    return @created.push((link, node))
+  }
+
+  if edits.is_unchanged() { return }
+  if whole is some(contents) {
+    @change.replace_contents(link.home, original.file, contents)
+  } else {
+    file = original.file.with_index(link.home)
+    @change.submit(@change.draft_edits(file.log.tail(), file.index, edits))
+  }
+
+  @collect(link)
+}
+
+// Stores a file's parts, and returns the entries that turn `index` into the edited file.
+fn Change.draft_edits(edit self, tail: Tail, index: FileIndex, edits: Edits) -> Draft
+    fails Problem {
+  var draft = tail.draft(), folded = index.folded, size = edits.kept
+  if edits.is_cut() { @add(edit draft, :resize(edits.kept)) }
+  nothing = FileIndex()
+  for (block, part) in edits.parts.pairs() {
+    under = if block < edits.kept { index } else { nothing }
+    folded = @write(edit draft, under, block + part.start, part.bytes, folded)
+    size = max(size, block + part.end())
+  }
+
+  if size < edits.size { @add(edit draft, :resize(edits.size)) }
+  draft
+}
+
+fn Batch.plan_directory(edit self, link: Link, folder: Folder, links: [Link?]) fails Problem {
+  before = folder.view?.folded else Folded {}
+  var draft = (folder.view?.tail else Log.empty(link.home).tail()).draft(), after = before
+  for name, naming in folder.names {
+    if naming.now == naming.before { continue }
+    if naming.before is some(id) {
+      if links[id]?.kind == :directory { @unnames_a_directory = true }
+      after.log_bytes -= entries.stored_size(name.size)
+    }
+
+    if naming.now is some(id) {
+      child = links[id] else panic("a node with a name has a link")
+      if child.renames > 0 { @renamed.push(child) }
+      @change.add(edit draft, :link(name, child))
+      after.log_bytes += entries.stored_size(name.size)
+    } else {
+      @change.add(edit draft, :unlink(name))
+    }
+  }
+
+  @change.keep_room(link.home, before, after)
+  if folder.view is none {
+    @created.push((link, start_log(link, draft)))
+  } else if not draft.is_empty() {
+    @change.submit(draft)
+    @collect(link)
+  }
+}
+
+// Moves the draft that `change` has just planned to `updates`.
+fn Batch.collect(edit self, link: Link) {
+  draft = replace(edit @change.drafts[0], Log.empty(0).draft())
+  packed: Packed? = if @change.effect is :replace(layout) { layout } else { none }
+  (@change.draft_count, @change.effect) = (0, :extend)
+  @updates.push(Update { link, draft, packed })
+}
+
+fn Batch.abort(edit self) {
+  @change.abort()
+  @overlay.release()
+}
+
+// Returns the nodes whose logs are now mostly dead.
+fn Batch.commit(edit self) -> List<Link> {
+  @make_safe()
+  if @updates.size >= 2 { release(journal_link) }
+  var surplus = Surplus { pages: @journal_pages.take(), kept: -@change.kept_pages }
+  mostly_dead = @publish(edit surplus)
+  for link in @removed { Volume.discard(shard_of(link), link.home, edit surplus) }
+
+  released = Set.of(@updates.map(update => update.link.home) + @removed.map(link => link.home))
+  @overlay.held.retain(link => not released.has(link.home))
+  @overlay.release()
+  settle(surplus)
+  mostly_dead
+}
+
+fn Batch.make_safe(self) {
+  for update in @updates { update.draft.stage() }
+  moves = @updates.map(update => Move { home: update.draft.home, end: update.draft.end })
+  match moves {
+    [] => {}
+    [only] => logs.set_marker(only.home, only.end)
+    else => journal.commit(moves, @journal_pages)
+  }
+}
+
+// Shows the batch to other threads, and releases the nodes whose logs it changed. Its files are
+// held and its directories are hidden until each is shown, so nobody sees a new node and then an
+// old one.
+fn Batch.publish(edit self, edit surplus: Surplus) -> List<Link> {
+  for (link, node) in @created.take() {
+    surplus.kept += node.upkeep().kept
+    Volume.install(shard_of(link), link, node)
+  }
+
+  for link in @renamed { Volume.count_rename(shard_of(link), link) }
+  for update in @updates {
+    if update.link.kind == :directory { Volume.hide(shard_of(update.link), update.link.home) }
+  }
+
+  if @unnames_a_directory { Volume.forget_paths(paths_shard) }
+  var mostly_dead = List<Link>()
+  for Update { link, draft, packed } in @updates {
+    if packed is some(layout) {
+      Volume.replace(shard_of(link), link.home, layout, edit surplus)
+    } else if Volume.apply(shard_of(link), draft, edit surplus) {
+      mostly_dead.push(link)
+    }
+  }
+
+  mostly_dead
+}

@@ -1,0 +1,121 @@
+import logfs { Refusal, Volume }
+import random
+import logfs/memory { Memory, page_size }
+import ./model { Step, Tree }
+import ./steps { attempt, attempt_batch, current_tree, random_batch, random_file_step, recover }
+
+with Memory = memory.new(200)
+
+// Formats the memory, with records in /data and their index in /index.
+pub fn set_up_records() {
+  logfs.format()
+  with Volume = logfs.mount() {
+    logfs.create("/data", "aaaa")
+    logfs.create("/index", "4")
+  }
+}
+
+pub fn add_record() -> List<Step> {
+  [:check_size("/data", 4), :append("/data", "bb".bytes), :save("/index", "6".bytes)]
+}
+
+pub fn one_of_each() -> List<Step> {
+  [
+    :make_directory("/d"),
+    :create("/d/x", "hello".bytes),
+    :write("/d/x", 0, "J".bytes),
+    :resize("/d/x", 7),
+    :rename("/d", "/e"),
+    :append("/e/x", "!".bytes),
+    :rename("/data", "/e/y"),
+    :remove("/index"),
+    :create("/index", "new".bytes),
+  ]
+}
+
+pub fn check_mount() {
+  found = recover(memory.image())
+  expect found.tree == current_tree() and found.free_pages == logfs.free_pages()
+}
+
+test "a batch changes a file and its index, unless its check no longer holds" {
+  set_up_records()
+  with Volume = logfs.mount() {
+    logfs.batch(add_record())
+    expect attempt_batch(add_record()) == Refusal { problem: :changed, step: 0 }
+    expect logfs.load("/data") == "aaaabb".bytes and logfs.load("/index") == "6".bytes
+    check_mount()
+  }
+}
+
+test "each step sees what the earlier ones did, and open files follow" {
+  set_up_records()
+  with Volume = logfs.mount() {
+    (records, index) = (logfs.open("/data"), logfs.open("/index"))
+    logfs.batch(one_of_each())
+    expect logfs.list("/") == ["e", "index"] and logfs.list("/e") == ["x", "y"]
+    expect logfs.load("/e/x") == "Jello\0\0!".bytes and logfs.load("/index") == "new".bytes
+
+    var bytes = [u8(0); 4]
+    expect records.read(0, edit bytes) == 4 and bytes.utf8() == "aaaa"
+    expect index.read(0, edit bytes) fails :missing
+
+    logfs.batch([:save("/e/y", "saved".bytes)])
+    expect records.size() == 5 and logfs.open("/e/y") == records
+    check_mount()
+  }
+}
+
+fn check_refusal(steps: [Step], refusal: Refusal) {
+  (before, free) = (memory.image(), logfs.free_pages())
+  expect attempt_batch(steps) == refusal
+  expect memory.image() == before and logfs.free_pages() == free
+  check_mount()
+}
+
+test "a refusal names the first step that's refused, and changes nothing" {
+  set_up_records()
+  with Volume = logfs.mount() {
+    check_refusal(
+      [:save("/index", "9".bytes), :rename("/data", "/old"), :append("/data", "b".bytes)],
+      Refusal { problem: :missing, step: 2 },
+    )
+
+    check_refusal([:make_directory("/d"), :create("/d/x", []), :remove("/d")], Refusal {
+      problem: :not_empty,
+      step: 2,
+    })
+
+    check_refusal([:save("/index", "9".bytes), :check_bytes("/index", 0, "4".bytes)], Refusal {
+      problem: :changed,
+      step: 1,
+    })
+
+    check_refusal([:check_bytes("/data", 3, "aa".bytes), :remove("/nothing")], Refusal {
+      problem: :changed,
+      step: 0,
+    })
+  }
+}
+
+// The smaller batches leave more of a file's earlier life to be found under the later ones.
+test "a batch does just what its steps would do in order, or nothing" (seed: u32) {
+  var rng = random.new(seed), tree = Tree {}
+  logfs.format()
+  for _ in 0..3 {
+    with Volume = logfs.mount() {
+      for _ in 0..8 {
+        steps = if rng.chance(0.5) {
+          random_batch(edit rng, tree, 12)
+        } else {
+          List.filled_by(rng.between(1, 6), _ => random_file_step(edit rng, "/a"))
+        }
+
+        expect attempt_batch(steps) == tree.attempt_batch(steps)
+        expect current_tree() == tree
+      }
+
+      check_mount()
+    }
+  }
+}
