@@ -3,7 +3,9 @@ import random
 import sim
 import ./crashes { History }
 import ./tests/model { Tree }
-import ./tests/steps { attempt, current_tree, random_batch, random_file_step, random_step, recover }
+import ./tests/steps {
+  attempt, attempt_batch, current_tree, random_batch, random_file_step, random_step, recover,
+}
 import ./tests/survey { survey }
 
 test "only formatted memory can be mounted" {
@@ -105,6 +107,24 @@ test "every page has exactly one owner, after each change and each mount" (seed:
         if problem != :no_space { expect problem == tree.attempt(step) }
         check_owners(shards)
       }
+    }
+  }
+}
+
+test "and after each batch, even one that runs out of room partway" (seed: u32) {
+  var rng = random.new(seed), tree = Tree {}
+  with Memory = memory.new(if seed % 2 == 0 { 30 } else { 300 }) {
+    format()
+    var shards = mount()
+    for _ in 0..40 {
+      steps = random_batch(edit rng, tree, 10)
+      refusal = with Volume = edit shards { attempt_batch(steps) }
+      if refusal != (Refusal { problem: :no_space, step: none }) {
+        expect refusal == tree.attempt_batch(steps)
+      }
+
+      check_owners(shards)
+      expect survey().tree == tree
     }
   }
 }

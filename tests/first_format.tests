@@ -2,7 +2,7 @@ import logfs { Volume }
 import random
 import logfs/memory { Memory, line_size, page_size }
 import ./model { Item, Tree }
-import ./steps { attempt, current_tree, random_step, recover }
+import ./steps { attempt, attempt_batch, current_tree, random_batch, random_step, recover }
 
 // What the first version of logfs left in 48 pages, when the power failed in a rename between
 // directories. Each line that isn't all zeros is there, after its number in two bytes.
@@ -47,6 +47,12 @@ test "what the first version wrote still opens, and can be changed" (seed: u32) 
         step = random_step(edit rng, tree)
         problem = attempt(step)
         if problem != :no_space { expect problem == tree.attempt(step) }
+      }
+
+      for _ in 0..10 {
+        steps = random_batch(edit rng, tree, 6)
+        refusal = attempt_batch(steps)
+        if refusal?.problem != :no_space { expect refusal == tree.attempt_batch(steps) }
       }
 
       found = recover(memory.image())

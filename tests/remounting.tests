@@ -1,8 +1,8 @@
-import logfs { Volume }
+import logfs { Refusal, Volume }
 import random { Rng }
 import logfs/memory { Memory }
 import ./model { Tree }
-import ./steps { attempt, current_tree, random_step }
+import ./steps { attempt, attempt_batch, current_tree, random_batch, random_step }
 
 with Memory = memory.new(128)
 
@@ -78,6 +78,11 @@ fn check_shut_out(edit rng: Rng, tree: Tree) {
     }
 
     expect attempt(step) == :needs_mount
+  }
+
+  for _ in 0..5 {
+    refusal = attempt_batch(random_batch(edit rng, tree, 3))
+    expect refusal == Refusal { problem: :needs_mount, step: none }
   }
 
   for path in tree.items.keys() {

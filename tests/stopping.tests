@@ -76,9 +76,9 @@ test "a read that's stopped does no harm" {
 }
 
 // Memory that panics in place of the flush that would be this step.
-type StopsAt { step: Int }
+pub data StopsAt { step: Int }
 
-StopsAt is Memory {
+pub StopsAt is Memory {
   forward page_count, load, store
 
   fn flush(self, page: Int, at: Int, size: Int) {

@@ -2,7 +2,9 @@ import logfs { Volume }
 import random
 import logfs/memory { Memory }
 import ./model { Step, Tree }
-import ./steps { attempt, counting_from, random_file_step, random_step }
+import ./steps {
+  attempt, attempt_batch, counting_from, random_batch, random_file_step, random_step,
+}
 import ./survey { Watchful, survey }
 
 with Memory = memory.new(128)
@@ -42,6 +44,24 @@ test "nor does it as directories' logs grow and are compacted" {
     for n in 0..70 {
       check_stores(edit tree, :create("/{name}", counting_from(n, 10)))
       check_stores(edit tree, :rename("/{name}", "/d/{name}"))
+    }
+  }
+}
+
+// A step that cuts a file mustn't let a later one store over the bytes that it cut off.
+test "nor does a batch, whatever its earlier steps have dropped" (seed: u32) {
+  var rng = random.new(seed), tree = Tree {}
+  logfs.format()
+  with Volume = logfs.mount() {
+    for _ in 0..20 {
+      steps = if rng.chance(0.3) {
+        random_batch(edit rng, tree, 8)
+      } else {
+        List.filled_by(rng.between(1, 5), _ => random_file_step(edit rng, "/a"))
+      }
+
+      expect (with Memory = Watchful {} { attempt_batch(steps) }) == tree.attempt_batch(steps)
+      expect survey().tree == tree
     }
   }
 }

@@ -1,0 +1,102 @@
+import logfs { Refusal, Volume }
+import random
+import sim
+import tasks
+import logfs/crashes { History, Unflushed }
+import logfs/memory { Memory }
+import ./batches { add_record, one_of_each, set_up_records }
+import ./model { Step, Tree }
+import ./steps { Recovery, attempt_batch, current_tree, random_batch, recover }
+import ./stopping { StopsAt }
+
+fn recovery_now() -> Recovery {
+  Recovery { tree: current_tree(), free_pages: logfs.free_pages() }
+}
+
+// Calls `check` with what a power failure after each step so far could have left.
+fn each_image(check: fn(List<u8>) fails logfs.Problem) {
+  for at in 0..=History.steps() {
+    for unflushed in [Unflushed.lost, :kept, :torn(at)] {
+      check(History.image_after(at, unflushed))
+    }
+  }
+}
+
+// A crash in the mount of `image` can't undo what that mount would have found.
+fn check_second_crash(image: [u8], found: Recovery) {
+  with Memory, History = crashes.from_image(image) else panic("an image is whole pages") {
+    _ = logfs.mount(1)
+    each_image(again => expect recover(again) == found)
+  }
+}
+
+test "a batch is wholly there or wholly absent after a crash, and after another in the mount" {
+  set_time_limit(120s)
+  steps = each(add_record(), one_of_each(), [
+    Step.append("/data", "bb".bytes),
+    Step.save("/index", "6".bytes),
+    Step.create("/new", []),
+  ])
+
+  with Memory, History = crashes.new(200) {
+    set_up_records()
+    with Volume = logfs.mount() {
+      before = recovery_now()
+      History.forget()
+      logfs.batch(steps)
+      after = recovery_now()
+      each_image(image => {
+        found = recover(image)
+        expect found == before or found == after
+        check_second_crash(image, found)
+      })
+
+      expect recover(History.image_after(History.steps(), :lost)) == after
+    }
+  }
+}
+
+test "so is a drawn batch" (seed: u32) {
+  var rng = random.new(seed), tree = Tree {}
+  with Memory, History = crashes.new(100) {
+    logfs.format()
+    with Volume = logfs.mount() {
+      for _ in 0..5 {
+        (before, steps) = (tree, random_batch(edit rng, tree, 8))
+        History.forget()
+        expect attempt_batch(steps) == tree.attempt_batch(steps)
+        each_image(image => {
+          found = recover(image).tree
+          expect found == before or found == tree
+        })
+
+        expect recover(History.image_after(History.steps(), :lost))
+          == Recovery { tree, free_pages: logfs.free_pages() }
+      }
+    }
+  }
+}
+
+// There are three drafts, the list and its place, the commit, three markers and the journal's end.
+test "a batch that's stopped counts as a crash" {
+  sim.allow_panics(1)
+  step = each(0..10) * 2 + 1
+  with Memory, History = crashes.new(20) {
+    logfs.format()
+    paths: List<Text> = ["/a", "/b", "/c"]
+    with Volume = logfs.mount() {
+      for path in paths { logfs.create(path, "old") }
+      History.forget()
+      expect tasks.isolated(() => with Memory = StopsAt { step } {
+        logfs.batch(paths.map(path => Step.save(path, "new".bytes)))
+      }) fails tasks.StopReport(_)
+
+      expect attempt_batch([]) == Refusal { problem: :needs_mount, step: none }
+    }
+
+    with Volume = logfs.mount() {
+      expect paths.all(path => logfs.load(path) == logfs.load("/a"))
+      expect recover(History.image_after(History.steps(), :lost)) == recovery_now()
+    }
+  }
+}
