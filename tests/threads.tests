@@ -1,13 +1,20 @@
 import cores
-import logfs { Problem, Volume }
+import logfs { Problem, Refusal, Volume }
 import random { Rng }
 import logfs/crashes { History }
 import logfs/memory { Memory }
 import ./model { Step, Tree }
-import ./steps { attempt, current_tree, recover, recover_tree }
+import ./steps { attempt, attempt_batch, current_tree, recover, recover_tree }
 
-type Request = change(Step) | load(Text) | list(Text)
-type Answer = done | loaded(List<u8>) | listed(List<Text>) | refused(Problem)
+pub type Request = change(Step) | batch(List<Step>) | load(Text) | list(Text) | look_for(Text)
+
+type Answer =
+  | done
+  | batched(Refusal?)
+  | loaded(List<u8>)
+  | listed(List<Text>)
+  | found(Bool)
+  | refused(Problem)
 
 // `start` and `end` count the memory's steps.
 data Call { request: Request, answer: Answer, start: Size, end: Size }
@@ -16,6 +23,8 @@ fn call(request: Request) -> Call {
   start = History.steps()
   answer: Answer = match request {
     :change(step) => if attempt(step) is some(problem) { :refused(problem) } else { :done }
+    :batch(steps) => :batched(attempt_batch(steps))
+    :look_for(path) => :found(logfs.kind_of(path) is not none)
     :load(path) => Answer.loaded(logfs.load(path)) catch problem { :refused(problem) }
     :list(path) => Answer.listed(logfs.list(path)) catch problem { :refused(problem) }
   }
@@ -26,6 +35,8 @@ fn call(request: Request) -> Call {
 fn Tree.answer(edit self, request: Request) -> Answer {
   match request {
     :change(step) => if @attempt(step) is some(problem) { :refused(problem) } else { :done }
+    :batch(steps) => :batched(@attempt_batch(steps))
+    :look_for(path) => :found(@items.has(path))
     :load(path) => Answer.loaded(@contents(path)) catch problem { :refused(problem) }
     :list(path) => Answer.listed(@names(path)) catch problem { :refused(problem) }
   }
@@ -67,7 +78,7 @@ const crash_stride = 4
 
 // Runs each list of requests on its own thread. Their answers, the tree that they leave and the
 // tree after a crash at any step all have to be ones that taking turns could give.
-fn check_race(setup: [Step], scripts: [List<Request>]) {
+pub fn check_race(setup: [Step], scripts: [List<Request>]) {
   first_crash = each(0..crash_stride)
   with Memory, History = crashes.new(32) {
     logfs.format()
@@ -89,7 +100,7 @@ fn check_race(setup: [Step], scripts: [List<Request>]) {
   }
 }
 
-fn random_request(edit rng: Rng) -> Request {
+pub fn random_request(edit rng: Rng) -> Request {
   paths: List<Text> = ["/a/x", "/a/y", "/b/x"]
   path = paths[rng.below(3)]
   match rng.below(9) {
@@ -312,7 +323,7 @@ test "a load sees one version of a file, while saves reuse its pages" {
 }
 
 // The file has five pages of data, and five of patches beside its home.
-fn wasteful_file(path: Str) -> List<Step> {
+pub fn wasteful_file(path: Str) -> List<Step> {
   [Step.create(path, List.filled(5 * 4096, 1))]
     + List.filled_by(18, n => Step.write(path, n * 1024, List.filled(1024, 2)))
 }

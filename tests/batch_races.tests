@@ -1,0 +1,75 @@
+import cores
+import logfs { Volume }
+import random { Rng }
+import logfs/memory { Memory }
+import ./model { Step }
+import ./threads { Request, check_race, random_request, wasteful_file }
+
+fn random_small_batch(edit rng: Rng) -> Request {
+  paths: List<Text> = ["/a/x", "/a/y", "/b/x"]
+  :batch(List.filled_by(rng.between(2, 3), _ => {
+    path = paths[rng.below(3)]
+    match rng.below(8) {
+      0..=2 => Step.save(path, rng.bytes(1))
+      3 => :append(path, rng.bytes(1))
+      4 => :check_size(path, 1)
+      5 => :remove(path)
+      else => :rename(path, paths[rng.below(3)])
+    }
+  }))
+}
+
+test "batches and single calls that share a few names get what taking turns would give" (
+  seed: u32,
+) {
+  var rng = random.new(seed)
+  check_race(
+    [:make_directory("/a"), :make_directory("/b"), :save("/a/x", [1]), :save("/b/x", [2])],
+    List.filled_by(3, _ => List.filled_by(2, _ => {
+      if rng.chance(0.4) { random_small_batch(edit rng) } else { random_request(edit rng) }
+    })),
+  )
+}
+
+// The looks go in both orders, so whichever is shown first, a part would be seen.
+test "once a call has seen any of a batch, every later call sees all of it" {
+  looks: List<Request> = [:look_for("/a/new"), :load("/b/x"), :list("/b"), :load("/a/x")]
+  check_race(
+    [:make_directory("/a"), :make_directory("/b"), :save("/a/x", [1]), :save("/b/x", [2])],
+    [
+      [:batch([:save("/a/x", [3]), :create("/a/new", []), :rename("/b/x", "/b/y")])],
+      looks,
+      looks.reversed(),
+    ],
+  )
+}
+
+test "batches and single calls that take nodes in opposite orders don't wait for each other" {
+  check_race(
+    [:make_directory("/a"), :make_directory("/a/b"), :save("/a/x", [1]), :save("/a/b/y", [2])],
+    [
+      [:batch([:append("/a/b/y", [3]), :append("/a/x", [4])])],
+      [:batch([:append("/a/x", [5]), :append("/a/b/y", [6])])],
+      [:change(each(Step.rename("/a/x", "/a/b/y"), :rename("/a/b/y", "/a/x"), :remove("/a/b")))],
+    ],
+  )
+}
+
+test "a batch's steps all follow their paths in one tree, while a directory is moved" {
+  check_race(
+    [:make_directory("/p"), :make_directory("/p/a"), :make_directory("/q"), :save("/p/a/x", [1])],
+    [
+      [:batch([:append("/p/a/x", [2]), :create("/p/a/y", [3]), :create("/q/z", [])])],
+      [:change(:rename("/p/a", each("/p/b", "/q/a"))), :change(:make_directory("/p/a"))],
+    ],
+  )
+}
+
+// No page is free at first, and each batch holds a file that has some to give.
+test "batches that need room to be reclaimed get it" {
+  check_race(wasteful_file("/a") + wasteful_file("/b"), [
+    [:batch([:create("/c", [4]), :write("/a", 0, List.filled(2000, 5))])],
+    [:batch([:check_size("/b", 5 * 4096), :make_directory("/d")])],
+    [:change(:create("/e", [])), :load("/a")],
+  ])
+}
