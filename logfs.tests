@@ -155,7 +155,7 @@ test "compacting a log never changes what it describes, even in a crash" (seed: 
 
       for path in tree.items.keys() + ["/"] {
         History.forget()
-        link = if kind_of(path) == :file { open(path).link } else { find_directory(path) }
+        link = if kind_of(path) == :file { open(path).link } else { find_directory(path).directory }
         transact(change => change.rewrite(link, change.hold_either(link)))
         expect current_tree() == tree
         for at in 0..=History.steps() {
@@ -212,7 +212,7 @@ test "the known paths don't grow without end" {
   var paths = KnownPaths {}
   for n in 0..count { paths.remember("{n}".pad_start(size), root, 0) }
   expect paths.links.size() < count and paths.links.live_bytes() < max_path_bytes + 2 * size
-  expect paths.recall("{count - 1}".pad_start(size)) == :known(root)
+  expect paths.recall("{count - 1}".pad_start(size)) == :known(root, 0)
 }
 
 fn free_counts() -> List<Size> {
@@ -239,7 +239,12 @@ test "calls that have gone to sleep are woken when their nodes are released" {
     with Volume = mount() {
       for path in ["/a", "/b"] { make_directory(path) }
       file = create("/a/f", "old")
-      held = each(find_directory("/a"), find_directory("/b"), file.link, journal_link)
+      held = each(
+        find_directory("/a").directory,
+        find_directory("/b").directory,
+        file.link,
+        journal_link,
+      )
       hold(held)
       if held.kind == :directory { Volume.hide(shard_of(held), held.home) }
       tasks.each_index(5, n => match n {
@@ -315,7 +320,7 @@ test "a call whose directory is replaced while it waits acts in the new one" {
     with Volume = mount() {
       for path in ["/d", "/new"] { make_directory(path) }
       create("/f")
-      old_one = find_directory("/d")
+      old_one = find_directory("/d").directory
       hold(old_one)
       if is_hidden { Volume.hide(shard_of(old_one), old_one.home) }
       tasks.each_index(3, n => match n {
@@ -532,4 +537,40 @@ test "a rehearsal refuses just what the model does, and stores nothing" (seed: u
       create("/afterward")
     }
   }
+}
+
+// The batch doesn't touch the file that the calls are waiting for.
+test "a call whose directory a batch swaps while it waits acts in the new one" {
+  with Memory = memory.new(20) {
+    format()
+    with Volume = mount() {
+      for path in ["/live", "/staged"] { make_directory(path) }
+      file = create("/live/v", "old")
+      create("/staged/v", "new")
+      hold(file.link)
+      tasks.each_index(3, n => match n {
+        0 => expect load("/live/v") != "old".bytes
+        1 => save("/live/v", "saved")
+        else => {
+          _ = tasks.sleep(1s)
+          batch([:rename("/live", "/old"), :rename("/staged", "/live")])
+          release(file.link)
+        }
+      })
+
+      expect load("/old/v") == "old".bytes and load("/live/v") == "saved".bytes
+    }
+  }
+}
+
+test "a path is only stale once a batch has taken one of its names, or very many" {
+  var paths = KnownPaths {}
+  paths.forget(["live"])
+  paths.forget([])
+  expect paths.is_stale("/a//live/b", 0) and not paths.is_stale("/a/live/b", 1)
+  expect not paths.is_stale("/a/lively", 0)
+
+  paths.forget(List.filled_by(max_lost_names, n => "{n}"))
+  expect paths.lost_names.is_empty()
+  expect paths.is_stale("/7", 2) and paths.is_stale("/live", 0) and not paths.is_stale("/7", 3)
 }

@@ -30,8 +30,8 @@ type Batch {
 
   created: List<(Link, Node)> = [],
   removed: List<Link> = [],
-  renamed: List<Link> = [],  // These are files, with their new counts of renames.
-  unnames_a_directory: Bool = false,
+  renamed: List<Link> = [],     // These are files, with their new counts of renames.
+  lost_names: List<Text> = [],  // Directories had these.
 }
 
 // A draft for a node that was there before. If it's `packed`, it replaces the whole log.
@@ -153,7 +153,7 @@ fn Batch.plan_directory(edit self, link: Link, folder: Folder, links: [Link?]) f
   for name, naming in folder.names {
     if naming.now == naming.before { continue }
     if naming.before is some(id) {
-      if links[id]?.kind == :directory { @unnames_a_directory = true }
+      if links[id]?.kind == :directory { @lost_names.push(name) }
       after.log_bytes -= entries.stored_size(name.size)
     }
 
@@ -228,7 +228,7 @@ fn Batch.publish(edit self, edit surplus: Surplus) -> List<Link> {
     if update.link.kind == :directory { Volume.hide(shard_of(update.link), update.link.home) }
   }
 
-  if @unnames_a_directory { Volume.forget_paths(paths_shard) }
+  if not @lost_names.is_empty() { Volume.forget_paths(paths_shard, @lost_names) }
   var mostly_dead = List<Link>()
   for Update { link, draft, packed } in @updates {
     if packed is some(layout) {

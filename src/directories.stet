@@ -22,18 +22,22 @@ pub fn make_directory(path: Str) fails Problem uses Memory, Volume, tasks {
 pub fn remove(path: Str) fails Problem uses Memory, Volume, tasks {
   check_stamp()
   Split { directory, name } = split_path(path)
-  parent_link = find_directory(directory)
-  transact(change => {
-    parent = change.hold_directory(parent_link, name)
+  in_directory(directory, lead => transact(change => {
+    parent = change.hold_directory(lead.directory, name)
+    lead.confirm()
     change.remove(parent.found else fail :missing)
     change.frees_a_page = true
     change.append(parent.tail, :unlink(name))
-  })
+  }))
 }
 
 // The names in a directory, sorted by their bytes.
 pub fn list(path: Str) -> List<Text> fails Problem uses Volume, tasks {
-  in_directory(path, names_in)
+  in_directory(path, lead => {
+    names = names_in(lead.directory)
+    lead.confirm()
+    names
+  })
 }
 
 fn names_in(link: Link) -> List<Text> fails Problem {
@@ -53,9 +57,7 @@ fn names_in(link: Link) -> List<Text> fails Problem {
 // Whether `path` is a file or a directory, or none if there's nothing there.
 pub fn kind_of(path: Str) -> Kind? fails Problem uses Volume, tasks {
   if is_root(path) { return :directory }
-  Split { directory, name } = split_path(path)
-  parent = find_directory(directory) catch :missing { return none }
-  lookup(parent, name)?.kind
+  lookup_path(path)?.kind catch :missing { none }
 }
 
 // Makes a node, whose log `fill` writes. That needs no journal, since nothing leads to the new log
@@ -66,13 +68,15 @@ inline fn create_node(
   fill: fn(edit Change, Link) -> Node fails Problem,
 ) -> Link fails Problem {
   Split { directory, name } = split_path(path)
-  in_directory(directory, parent_link => {
+  in_directory(directory, lead => {
+    parent_link = lead.directory
     shard = wait_for(parent_link, () => Volume.try_place(shard_of(parent_link), parent_link, name))
     transact(change => {
       link = change.new_link(shard, kind)
       change.created = (link, fill(edit change, link))
 
       parent = change.hold_directory(parent_link, name)
+      lead.confirm()
       if parent.found is not none { fail :exists }
       change.keep_room_for_name(parent, name)
       change.append(parent.tail, :link(name, link))

@@ -101,8 +101,8 @@ fn Change.fill_pages(edit self, home: Page, planned: Packed, contents: [u8]) -> 
 }
 
 pub fn open(path: Str) -> File fails Problem uses Volume, tasks {
-  Split { directory, name } = split_path(path)
-  link = find_file(find_directory(directory), name) else fail :missing
+  link = lookup_path(path) else fail :missing
+  if link.kind != :file { fail :is_a_directory }
   File { link: Link { ..link, renames: 0 } }
 }
 
@@ -113,21 +113,25 @@ pub fn save(path: Str, contents: [u8]) fails Problem uses Memory, Volume, tasks 
 
   // This only goes round again if another thread has just changed what the name means.
   loop {
-    parent = find_directory(directory)
-    link = find_file(parent, name) else {
-      create(path, contents) catch :exists { continue }
-      return
-    }
+    if in_directory(directory, lead => save_over(lead, name, contents)) { return }
+    create(path, contents) catch :exists { continue }
+    return
+  }
+}
 
+// Returns false if there's no such file.
+inline fn save_over(lead: Lead, name: Str, contents: [u8]) -> Bool fails Problem {
+  loop {
+    link = find_file(lead.directory, name) else return false
     transact(change => {
       HeldFile { file, has_name } = change.hold_file(link)
-      if not has_name { check_still_named(parent, name, link) }
+      check_still_named(lead, name, link, has_name)
       change.replace_contents(link.home, file, contents)
     }) catch :missing {
       continue
     }
 
-    return
+    return true
   }
 }
 
@@ -180,20 +184,22 @@ pub fn load(path: Str) -> List<u8> fails Problem uses Memory, Volume, tasks {
 
   check_stamp()
   Split { directory, name } = split_path(path)
-  loop {
-    parent = find_directory(directory)
-    link = find_file(parent, name) else fail :missing
-    return inspect(link, held => {
-      if not held.has_name { check_still_named(parent, name, link) }
-      file = held.file
-      if not is_loadable(file.size()) { fail :too_large }
-      var contents = List.filled(file.size(), u8(0))
-      file.read(link.home, 0, edit contents)
-      contents
-    }) catch :missing {
-      continue
-    }
-  }
+  in_directory(
+    directory,
+    lead => loop {
+      link = find_file(lead.directory, name) else fail :missing
+      return inspect(link, held => {
+        check_still_named(lead, name, link, held.has_name)
+        file = held.file
+        if not is_loadable(file.size()) { fail :too_large }
+        var contents = List.filled(file.size(), u8(0))
+        file.read(link.home, 0, edit contents)
+        contents
+      }) catch :missing {
+        continue
+      }
+    },
+  )
 }
 
 // Only holes can make a file larger than the memory.
@@ -206,8 +212,9 @@ inline fn find_file(parent: Link, name: Str) -> Link? fails Problem {
 }
 
 // A file may have lost its name before it was held. If a rename ends after this, that comes second.
-fn check_still_named(parent: Link, name: Str, link: Link) fails Problem {
-  if lookup(parent, name) != link { fail :missing }
+inline fn check_still_named(lead: Lead, name: Str, link: Link, has_name: Bool) fails Problem {
+  if not has_name and lookup(lead.directory, name) != link { fail :missing }
+  lead.confirm()
 }
 
 pub fn File.size(self) -> Size fails Problem uses Volume, tasks {

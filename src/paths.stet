@@ -9,16 +9,27 @@ const paths_shard = shard_count + 3
 const max_path_count = 1 << 16
 const max_path_bytes = 8 << 20
 
+// With more lost names than this, every call that's under way follows its path again.
+const max_lost_names = 4096
+
 // `version` counts the times that a directory has lost its name.
-type KnownPaths { links: Names<239> = Names(), version: Int = 0 }
+type KnownPaths {
+  links: Names<239> = Names(),
+  version: Int = 0,
+
+  // The version in which a batch last took each name from a directory, wherever that was.
+  lost_names: Map<Text, Int> = Map(),
+  all_lost_in: Int = 0,
+}
   claim @links.is_sound()
 
-type Recall = known(Link) | unknown(Int)
+type Recall = known(Link, Int) | unknown(Int)
 
 fn KnownPaths.recall(self, path: Str) -> Recall {
-  claim result == if @links.meaning(path) is some(link) { :known(link) } else { :unknown(@version) }
+  claim result
+    == if @links.meaning(path) is some(link) { :known(link, @version) } else { :unknown(@version) }
 
-  if @links.get(path) is some(link) { :known(link) } else { :unknown(@version) }
+  if @links.get(path) is some(link) { :known(link, @version) } else { :unknown(@version) }
 }
 
 // `version` is from before the path was followed. If it has changed, the link may be out of date.
@@ -38,10 +49,23 @@ fn KnownPaths.remember(edit self, path: Str, link: Link, version: Int) {
   @links.put(path, link)
 }
 
-fn KnownPaths.forget(edit self) {
+fn KnownPaths.forget(edit self, lost_names: [Text]) {
   claim @version > old @version and every path: List<u8> { @links.meaning(path) is none }
 
-  self = KnownPaths { version: @version + 1 }
+  @links = Names()
+  @version += 1
+  if @lost_names.size + lost_names.size > max_lost_names {
+    (@lost_names, @all_lost_in) = (Map(), @version)
+  } else {
+    for name in lost_names { @lost_names[name] = @version }
+  }
+}
+
+// Whether a batch may have moved or removed a directory on this path, since `version`.
+fn KnownPaths.is_stale(self, path: Str, version: Int) -> Bool {
+  if version == @version { return false }
+  version < @all_lost_in
+    or path.split('/').any(name => @lost_names.get(name) is some(lost_in) and version < lost_in)
 }
 
 // A path, divided into its directory's path and its last name. Only the name has been checked.
@@ -65,8 +89,26 @@ fn check_path(path: Str) fails Problem {
   if not path.split('/').all(name => name.is_empty() or is_name(name)) { fail :bad_path }
 }
 
-// Checks a path, and returns the directory that it leads to, without holding anything.
-inline fn find_directory(path: Str) -> Link fails Problem {
+// Where a path led. `version` is from before it was followed.
+type Lead { path: Str, directory: Link, version: Int }
+
+inline fn is_stale(path: Str, version: Int) -> Bool {
+  not path.is_empty() and Volume.is_stale(paths_shard, path, version)
+}
+
+// A call that followed its path before a batch, and got to its node afterward, would see part of
+// the batch. So it calls this once it has its answer, or holds what it will use.
+inline fn Lead.confirm(self) fails Problem {
+  if is_stale(@path, @version) { fail :changed }
+}
+
+// Checks a path, and finds the directory that it leads to, without holding anything.
+inline fn find_directory(path: Str) -> Lead fails Problem {
+  loop { return try_find_directory(path) else continue }
+}
+
+// Returns none if it was refused by way of a directory that a batch has moved or removed.
+inline fn try_find_directory(path: Str) -> Lead? fails Problem {
   // What's remembered is what this path led to, with the version from before it was followed.
   claim before follow(_, _) { Volume.recall(paths_shard, path) returned :unknown(_) }
   claim before Volume.remember(shard, remembered, link, version) {
@@ -78,27 +120,46 @@ inline fn find_directory(path: Str) -> Link fails Problem {
       and Volume.recall returned :unknown(version)
   }
 
-  if path.is_empty() { return root }
+  if path.is_empty() { return Lead { path, directory: root, version: 0 } }
   match Volume.recall(paths_shard, path) {
-    :known(link) => link
+    :known(directory, version) => Lead { path, directory, version }
     :unknown(version) => {
-      link = follow(path, _ => {})
-      Volume.remember(paths_shard, path, link, version)
-      link
+      directory = follow(path, _ => {}) catch problem {
+        if is_stale(path, version) { return none }
+        fail problem
+      }
+
+      Volume.remember(paths_shard, path, directory, version)
+      Lead { path, directory, version }
     }
   }
 }
 
-// Calls `act` with the directory that `path` leads to. A rename may replace that before `act` gets
-// to it. The path was then never missing, so `act` gets another try in the new directory.
-inline fn in_directory<R: Owned>(path: Str, act: fn(Link) -> R fails Problem) -> R fails Problem {
+// Calls `act` with the directory that `path` leads to, and again if a batch has moved or removed
+// one on the way. A rename may also replace the directory before `act` gets to it. The path was
+// then never missing, so `act` gets another try in the new one.
+inline fn in_directory<R: Owned>(path: Str, act: fn(Lead) -> R fails Problem) -> R fails Problem {
   var tried: Link? = none
   loop {
-    link = find_directory(path)
-    if link == tried { fail :missing }
-    tried = link
-    return act(link) catch :missing { continue }
+    lead = find_directory(path)
+    if lead.directory == tried { fail :missing }
+    return act(lead) catch problem {
+      was_moved = is_stale(path, lead.version)
+      if problem != :missing and not was_moved { fail problem }
+      tried = if was_moved { none } else { lead.directory }
+      continue
+    }
   }
+}
+
+// What a path's last name means.
+inline fn lookup_path(path: Str) -> Link? fails Problem {
+  Split { directory, name } = split_path(path)
+  in_directory(directory, lead => {
+    found = lookup(lead.directory, name)
+    lead.confirm()
+    found
+  })
 }
 
 // Checks a path, and follows it one name at a time. Calls `visit` with each directory after the

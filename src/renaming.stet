@@ -11,37 +11,39 @@ part of logfs
 pub fn rename(from: Str, to: Str) fails Problem uses Memory, Volume, tasks {
   check_stamp()
   (source, target) = (split_path(from), split_path(to))
-
-  // If this directory is replaced meanwhile, it was empty, and so `:missing` is right.
-  from_link = find_directory(source.directory) catch problem {
+  in_directory(source.directory, from_lead => if target.directory == source.directory {
+    rename_within(from_lead, source.name, from_lead, target.name)
+  } else {
+    in_directory(target.directory, to_lead => if to_lead.directory == from_lead.directory {
+      rename_within(from_lead, source.name, to_lead, target.name)
+    } else if not try_quick_rename(from_lead, source.name, to_lead, target.name) {
+      rename_holding_tree(source, target)
+    })
+  }) catch problem {
+    // A bad name in either path comes ahead of any other problem.
     check_path(target.directory)
     fail problem
   }
-
-  if target.directory == source.directory {
-    return rename_within(from_link, source.name, target.name)
-  }
-
-  in_directory(target.directory, to_link => if to_link == from_link {
-    rename_within(from_link, source.name, target.name)
-  } else if not try_quick_rename(from_link, source.name, to_link, target.name) {
-    rename_holding_tree(source, target)
-  })
 }
 
-fn rename_within(directory: Link, from_name: Str, to_name: Str) fails Problem {
+// Both paths led to the same directory.
+fn rename_within(from: Lead, from_name: Str, to: Lead, to_name: Str) fails Problem {
   transact(change => {
-    (source, target) = change.hold_one_end(directory, from_name, to_name)
+    (source, target) = change.hold_one_end(from.directory, from_name, to_name)
+    from.confirm()
+    if to.path != from.path { to.confirm() }
     change.move(source, from_name, target, to_name)
   })
 }
 
 // Returns false if a directory is to change its parent, or if the source stays busy.
-fn try_quick_rename(from: Link, from_name: Str, to: Link, to_name: Str) -> Bool fails Problem {
+fn try_quick_rename(from: Lead, from_name: Str, to: Lead, to_name: Str) -> Bool fails Problem {
   transact(change => {
-    target = change.hold_directory(to, to_name)
-    source = change.hold_directory_soon(from, from_name) else return false
+    target = change.hold_directory(to.directory, to_name)
+    source = change.hold_directory_soon(from.directory, from_name) else return false
     if source.found?.kind == :directory { return false }
+    from.confirm()
+    to.confirm()
     change.move(source, from_name, target, to_name)
     true
   })

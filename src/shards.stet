@@ -56,7 +56,10 @@ pub port Volume {
 
   internal recall(shard: Int, path: Str) readonly -> Recall
   internal remember(shard: Int, path: Str, directory: Link, version: Int)
-  internal forget_paths(shard: Int)
+  internal is_stale(shard: Int, path: Str, version: Int) readonly -> Bool
+
+  // A batch also says which names it has taken from directories.
+  internal forget_paths(shard: Int, lost_names: [Text])
 
   // These three see what's committed. They're only busy in the moment in which a rename is shown.
   internal try_lookup(shard: Int, directory: Link, name: Str) readonly -> Attempt<Link?>
@@ -335,7 +338,9 @@ pub Shard is Volume {
     @paths.remember(path, directory, version)
   }
 
-  fn forget_paths(edit self, _shard: Int) { @paths.forget() }
+  fn is_stale(self, _shard: Int, path: Str, version: Int) -> Bool { @paths.is_stale(path, version) }
+
+  fn forget_paths(edit self, _shard: Int, lost_names: [Text]) { @paths.forget(lost_names) }
 
   fn try_lookup(self, _shard: Int, directory: Link, name: Str) -> Attempt<Link?> {
     attempt = @look_in(directory, found => found.names.get(name))

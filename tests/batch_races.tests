@@ -73,3 +73,63 @@ test "batches that need room to be reclaimed get it" {
     [:change(:create("/e", [])), :load("/a")],
   ])
 }
+
+// Each of these leaves a /live/d/v, but the directory that had it is changed or gone.
+fn random_swap(edit rng: Rng) -> Request {
+  swap: List<Step> = [:rename("/live", "/old"), :rename("/staged", "/live")]
+  :batch(match rng.below(4) {
+    0 => swap + [Step.remove("/old/d/v"), Step.remove("/old/d"), Step.remove("/old")]
+    1 => swap + [Step.remove("/old/d/v"), Step.create("/old/d/w", [3])]
+    2 => swap + [Step.save("/old/d/v", [3]), Step.make_directory("/old/d/w")]
+    else => [
+      :remove("/live/d/v"),
+      :remove("/live/d"),
+      :make_directory("/live/d"),
+      :create("/live/d/v", [3]),
+    ]
+  })
+}
+
+fn random_request_in_live(edit rng: Rng) -> Request {
+  match rng.below(10) {
+    0 => :change(:save("/live/d/v", [4]))
+    1 => :change(:create("/live/d/v", [5]))
+    2 => :change(:remove("/live/d/v"))
+    3 => :change(:rename("/live/d/v", "/live/d/w"))
+    4 => :change(:rename("/live/d/v", "/v"))
+    5 => :change(:rename("/f", "/live/d/w"))
+    6 => :list("/live/d")
+    7 => :look_for("/live/d/v")
+    else => :load("/live/d/v")
+  }
+}
+
+test "no call follows its path before a batch, and then finds what the batch left" (seed: u32) {
+  var rng = random.new(seed)
+  setup = ["/live", "/live/d", "/staged", "/staged/d"].map(path => Step.make_directory(path))
+  files: List<Step> = [:save("/live/d/v", [1]), :save("/staged/d/v", [2]), :save("/f", [])]
+  check_race(setup + files, [
+    [random_swap(edit rng)],
+    List.filled_by(3, _ => random_request_in_live(edit rng)),
+    List.filled_by(3, _ => random_request_in_live(edit rng)),
+  ])
+}
+
+// It's a single call that empties the old directory, after the batch has returned.
+test "a file that every version of a directory has is never missing" {
+  with Memory = memory.new(32) {
+    logfs.format()
+    with Volume = logfs.mount() {
+      for path in ["/live", "/staged"] { logfs.make_directory(path) }
+      for path in ["/live/v", "/staged/v"] { logfs.create(path) }
+      simulate(only: [], () => cores.each(3, thread => if thread == 0 {
+        logfs.batch([:rename("/live", "/old"), :rename("/staged", "/live")])
+        logfs.rename("/old/v", "/v")
+      } else {
+        for _ in 0..12 {
+          expect logfs.kind_of("/live/v") == :file and logfs.load("/live/v") == []
+        }
+      }))
+    }
+  }
+}
