@@ -71,6 +71,7 @@ test "one shard can take every page but the reserve, and none twice" (counts: Li
 fn check_owners(shards: [Shard]) {
   var used: List<Page> = [0], free = List<Page>()
   for n, shard in shards {
+    expect shard.hidden_names.is_empty() and shard.slots.all(slot => slot.holders == 0)
     free.extend(shard.pool.free + shard.pool.borrowed)
     for place, slot in shard.slots {
       if slot.node is :file(_) | :directory(_) { used.push(Page(place * shard_count + n)) }
@@ -573,4 +574,53 @@ test "a path is only stale once a batch has taken one of its names, or very many
   paths.forget(List.filled_by(max_lost_names, n => "{n}"))
   expect paths.lost_names.is_empty()
   expect paths.is_stale("/7", 2) and paths.is_stale("/live", 0) and not paths.is_stale("/7", 3)
+}
+
+// The batch has all of its nodes by the time that it waits for the journal.
+test "a batch holds up no save to a file that it doesn't touch, and can be canceled" {
+  with Memory = memory.new(30) {
+    format()
+    with Volume = mount() {
+      make_directory("/d")
+      for path in ["/d/touched", "/d/other", "/other"] { create(path, "old") }
+      steps: List<Step> = [
+        :save("/d/touched", "new".bytes),
+        :create("/d/x", []),
+        :rename("/d", "/e"),
+      ]
+      free = free_pages()
+      hold(journal_link)
+      expect tasks.limit_waits(1s, () => batch(steps)) fails Refusal {
+        problem: :canceled,
+        step: none,
+      }
+
+      expect free_pages() == free
+
+      tasks.each_index(2, n => if n == 0 {
+        batch(steps)
+      } else {
+        _ = tasks.sleep(1s)
+        for path in ["/d/other", "/other"] { save(path, "saved") }
+        expect tasks.limit_waits(1s, () => load("/d/touched")) fails :canceled
+        release(journal_link)
+      })
+
+      expect load("/e/touched") == "new".bytes and load("/e/other") == "saved".bytes
+    }
+  }
+}
+
+test "nor does it while it's being shown" {
+  with Memory = memory.new(20) {
+    format()
+    with Volume = mount() {
+      for path in ["/touched", "/other"] { create(path) }
+      hold(root)
+      Volume.hide_names(shard_of(root), root.home, Set.of(["touched"]))
+      save("/other", "saved")
+      expect tasks.limit_waits(1s, () => kind_of("/touched")) fails :canceled
+      expect tasks.limit_waits(1s, () => list("/")) fails :canceled
+    }
+  }
 }

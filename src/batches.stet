@@ -29,6 +29,7 @@ type Batch {
   journal_pages: List<Page> = [],
 
   created: List<(Link, Node)> = [],
+  changed_names: List<(Link, Set<Text>)> = [],  // For each directory in `updates`.
   removed: List<Link> = [],
   renamed: List<Link> = [],     // These are files, with their new counts of renames.
   lost_names: List<Text> = [],  // Directories had these.
@@ -124,7 +125,7 @@ fn Batch.plan_file(edit self, link: Link, take rehearsed: Edits) fails Problem {
   if whole is some(contents) {
     @change.replace_contents(link.home, original.file, contents)
   } else {
-    file = original.file.with_index(link.home)
+    file = (copy original.file).with_index(link.home)
     @change.submit(@change.draft_edits(file.log.tail(), file.index, edits))
   }
 
@@ -150,8 +151,8 @@ fn Change.draft_edits(edit self, tail: Tail, index: FileIndex, edits: Edits) -> 
 fn Batch.plan_directory(edit self, link: Link, folder: Folder, links: [Link?]) fails Problem {
   before = folder.view?.folded else Folded {}
   var draft = (folder.view?.tail else Log.empty(link.home).tail()).draft(), after = before
-  for name, naming in folder.names {
-    if naming.now == naming.before { continue }
+  changed = folder.names.filter((_, naming) => naming.now != naming.before)
+  for name, naming in changed {
     if naming.before is some(id) {
       if links[id]?.kind == :directory { @lost_names.push(name) }
       after.log_bytes -= entries.stored_size(name.size)
@@ -170,7 +171,8 @@ fn Batch.plan_directory(edit self, link: Link, folder: Folder, links: [Link?]) f
   @change.keep_room(link.home, before, after)
   if folder.view is none {
     @created.push((link, start_log(link, draft)))
-  } else if not draft.is_empty() {
+  } else if not changed.is_empty() {
+    @changed_names.push((link, Set.of(changed.keys())))
     @change.submit(draft)
     @collect(link)
   }
@@ -215,8 +217,8 @@ fn Batch.make_safe(self) {
 }
 
 // Shows the batch to other threads, and releases the nodes whose logs it changed. Its files are
-// held and its directories are hidden until each is shown, so nobody sees a new node and then an
-// old one.
+// held and its names are hidden until each is shown, so nobody sees something new and then
+// something old.
 fn Batch.publish(edit self, edit surplus: Surplus) -> List<Link> {
   for (link, node) in @created.take() {
     surplus.kept += node.upkeep().kept
@@ -224,10 +226,7 @@ fn Batch.publish(edit self, edit surplus: Surplus) -> List<Link> {
   }
 
   for link in @renamed { Volume.count_rename(shard_of(link), link) }
-  for update in @updates {
-    if update.link.kind == :directory { Volume.hide(shard_of(update.link), update.link.home) }
-  }
-
+  for (link, names) in @changed_names.take() { Volume.hide_names(shard_of(link), link.home, names) }
   if not @lost_names.is_empty() { Volume.forget_paths(paths_shard, @lost_names) }
   var mostly_dead = List<Link>()
   for Update { link, draft, packed } in @updates {

@@ -68,7 +68,7 @@ inline fn hold_directory(link: Link, name: Str, other_name: Str) -> View fails P
 fn release(link: Link) { Volume.release(shard_of(link), link.home) }
 
 // What a name means in a directory. This sees only what's committed, and doesn't wait for the
-// directory's holder, apart from the moment in which a rename is shown.
+// directory's holder, apart from the moment in which a rename or a batch is shown.
 inline fn lookup(directory: Link, name: Str) -> Link? fails Problem {
   wait_for(directory, () => Volume.try_lookup(shard_of(directory), directory, name))
 }

@@ -209,8 +209,6 @@ pub spec fn Draft.runs(self) -> [Run] {
   if @last.bytes.is_empty() { @earlier } else { @earlier + [@last] }
 }
 
-pub fn Draft.is_empty(self) -> Bool { @last.bytes.is_empty() }
-
 pub inline fn Draft.each_run(self, visit: fn(Run)) {
   for run in @earlier { visit(run) }
   if not @last.bytes.is_empty() { visit(@last) }

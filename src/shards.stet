@@ -61,7 +61,7 @@ pub port Volume {
   // A batch also says which names it has taken from directories.
   internal forget_paths(shard: Int, lost_names: [Text])
 
-  // These three see what's committed. They're only busy in the moment in which a rename is shown.
+  // These three see what's committed. They're only busy while a rename or a batch is shown.
   internal try_lookup(shard: Int, directory: Link, name: Str) readonly -> Attempt<Link?>
   internal try_list(shard: Int, directory: Link, may_sort: Bool) readonly -> Attempt<Listing>
 
@@ -72,6 +72,10 @@ pub port Volume {
 
   // Puts off lookups in a held directory until it's released.
   internal hide(shard: Int, home: Page)
+
+  // Does the same until it's changed, but lets other names be looked up. A batch can take long to
+  // show, and a save to a file that it doesn't touch mustn't wait for that.
+  internal hide_names(shard: Int, home: Page, take names: Set<Text>)
 
   internal try_hold(shard: Int, link: Link) -> Attempt<()>
   internal try_hold_file(shard: Int, link: Link, purpose: Purpose) -> Attempt<HeldFile>
@@ -134,6 +138,7 @@ pub locked type Shard {
   next_serial: u64,
   wasted: Int = 0,
   wasteful: Set<Page> = Set(),
+  hidden_names: Map<Page, Set<Text>> = Map(),  // For directories that are only hidden in part.
 
   // Only the reserve uses these. It should have `kept_count` pages, including those that are lent.
   lent_count: Size = 0,
@@ -197,10 +202,21 @@ fn Slot.release(edit self, released: tasks.Notify) {
   if @holders == 0 and replace(edit @has_waiters, false) { released.wake_all() }
 }
 
-inline fn Shard.look_in<T: Owned>(self, directory: Link, look: fn(Directory) -> T) -> Attempt<T> {
+// `look` only looks at `name`, or else at all of them.
+inline fn Shard.look_in<T: Owned>(
+  self,
+  directory: Link,
+  name: Str?,
+  look: fn(Directory) -> T,
+) -> Attempt<T> {
   if @is_abandoned { return :refused(:needs_mount) }
   slot = slot_of(@slots, directory) else return :refused(:missing)
-  if slot.is_hidden { :busy } else { :done(look(slot.node.as_directory())) }
+  if slot.is_hidden and not @spares(directory.home, name) { return :busy }
+  :done(look(slot.node.as_directory()))
+}
+
+fn Shard.spares(self, home: Page, name: Str?) -> Bool {
+  name is some(wanted) and @hidden_names.get(home) is some(hidden) and not hidden.has(wanted)
 }
 
 inline fn Shard.admit<T: Owned>(
@@ -343,12 +359,12 @@ pub Shard is Volume {
   fn forget_paths(edit self, _shard: Int, lost_names: [Text]) { @paths.forget(lost_names) }
 
   fn try_lookup(self, _shard: Int, directory: Link, name: Str) -> Attempt<Link?> {
-    attempt = @look_in(directory, found => found.names.get(name))
+    attempt = @look_in(directory, name, found => found.names.get(name))
     if attempt is :refused(:missing) { :done(none) } else { attempt }
   }
 
   fn try_list(self, _shard: Int, directory: Link, may_sort: Bool) -> Attempt<Listing> {
-    @look_in(directory, found => if found.names.is_sorted() {
+    @look_in(directory, none, found => if found.names.is_sorted() {
       Listing.sorted(found.names.list())
     } else if not may_sort or found.names.unlisted_count() > max_sorted_size {
       :unsorted(found.names.list())
@@ -358,10 +374,11 @@ pub Shard is Volume {
   }
 
   fn try_place(self, _shard: Int, directory: Link, name: Str) -> Attempt<Int> {
-    match @look_in(
-      directory,
-      found => (found.names.get(name), shard_for_child(found.log.end, name)),
-    ) {
+    attempt = @look_in(directory, name, found => {
+      (found.names.get(name), shard_for_child(found.log.end, name))
+    })
+
+    match attempt {
       :done((none, shard)) => :done(shard)
       :done(_) => :refused(:exists)
       :busy => :busy
@@ -374,6 +391,11 @@ pub Shard is Volume {
   }
 
   fn hide(edit self, _shard: Int, home: Page) { @slots[home / shard_count].is_hidden = true }
+
+  fn hide_names(edit self, _shard: Int, home: Page, take names: Set<Text>) {
+    @slots[home / shard_count].is_hidden = true
+    @hidden_names[home] = names
+  }
 
   fn try_hold(edit self, _shard: Int, link: Link) -> Attempt<()> {
     @admit(link, :changing, _ => ())
@@ -443,6 +465,7 @@ pub Shard is Volume {
   }
 
   fn apply(edit self, _shard: Int, draft: Draft, edit surplus: Surplus) -> Bool uses tasks {
+    if @slots[draft.home / shard_count].is_hidden { @hidden_names.swap_remove(draft.home) }
     @finish(draft.home, edit surplus, (node, freed) => node.apply(draft, edit freed))
     @slots[draft.home / shard_count].node.is_mostly_dead()
   }
