@@ -65,7 +65,15 @@ that to crash a save and a rename at each step.
 - a page for each block that your largest write or save touches, since both versions are there for
   a moment
 
-With several threads, count each one's largest write, and 16 more pages for each after the first.
+**Nor is a batch,** if you count your data as it is beforehand, and the batch in place of that write:
+- a page for each file or directory that it makes or changes, where making, removing or renaming
+  something changes just its directories
+- a page for each block that it writes to
+- a page for each 1,000 bytes of the names that it makes or removes, with 32 bytes added to each
+
+So a batch that only removes can be refused in a full memory, though a single `remove` never is.
+
+With several threads, count each one's largest write or batch, and 16 more pages for each after the first.
 Beyond the limit calls often still fit, since small files and small writes take less than they count
 for.
 

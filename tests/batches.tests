@@ -2,7 +2,9 @@ import logfs { Refusal, Volume }
 import random
 import logfs/memory { Memory, page_size }
 import ./model { Step, Tree }
-import ./steps { attempt, attempt_batch, current_tree, random_batch, random_file_step, recover }
+import ./steps {
+  attempt, attempt_batch, counting_from, current_tree, random_batch, random_file_step, recover,
+}
 
 with Memory = memory.new(200)
 
@@ -117,5 +119,32 @@ test "a batch does just what its steps would do in order, or nothing" (seed: u32
 
       check_mount()
     }
+  }
+}
+
+fn save_both(round: Int) -> List<Step> {
+  [:save("/a", counting_from(round, 81_920)), :save("/b", counting_from(round + 1, 81_920))]
+}
+
+test "a batch needs room for the old and new versions of all of its files" {
+  with Memory = memory.new(80) {
+    logfs.format()
+    with Volume = logfs.mount() {
+      logfs.batch(save_both(0))
+      (before, free) = (current_tree(), logfs.free_pages())
+      expect attempt_batch(save_both(2)) == Refusal { problem: :no_space, step: none }
+      expect current_tree() == before and logfs.free_pages() == free
+      check_mount()
+      for step in save_both(2) { expect attempt(step) is none }
+    }
+  }
+}
+
+test "and costs no space for good" {
+  logfs.format()
+  with Volume = logfs.mount() {
+    for round in 0..=1000 { logfs.batch(save_both(round)) }
+    expect logfs.load("/b") == counting_from(1001, 81_920)
+    check_mount()
   }
 }

@@ -1,7 +1,8 @@
 import logfs { Volume }
 import random
 import logfs/memory { Memory, page_size }
-import ./steps { recover }
+import ./model { Step }
+import ./steps { attempt_batch, recover }
 import ./survey { survey }
 
 with Memory = memory.new(2000)
@@ -51,6 +52,28 @@ test "a file whose bytes are all in its log has room kept for a copy, until they
     }
 
     expect kept() == 0
+  }
+}
+
+// No one step of these needs any more to be kept.
+test "a batch has as much kept as its steps would, or is refused" {
+  are_names = each(true, false)
+  steps = List.filled_by(300, n => if are_names {
+    Step.create("/{n.zero_pad(255)}", [])
+  } else {
+    Step.write("/f", n * page_size + 1, List.filled(1024, 1))
+  })
+
+  // A page holds 15 of the names, or 3 of the writes. The root already has one short name.
+  (used, needed) = if are_names { (300 + 20, 27 - 8) } else { (99, 103 - 8) }
+  spare = each(-1, 0)
+  with Memory = memory.new(11 + used + needed + spare) {
+    logfs.format()
+    with Volume = logfs.mount() {
+      logfs.create("/f")
+      is_done = attempt_batch(steps) is none
+      expect is_done == (spare == 0) and kept() == if is_done { needed } else { 0 }
+    }
   }
 }
 

@@ -3,7 +3,8 @@
 import logfs { File, Volume }
 import random { Rng }
 import logfs/memory { Memory, PageCount, page_size }
-import ./steps { recover }
+import ./model { Step }
+import ./steps { attempt, recover }
 
 // A file that uses `blocks` blocks, and has a hole after each if it's sparse.
 data Subject { path: Text, blocks: Size, is_sparse: Bool, contents: List<u8> = [] }
@@ -56,6 +57,11 @@ pub fn Workload.create(edit self, edit rng: Rng) {
 }
 
 pub fn Subject.overwrite(edit self, edit rng: Rng, size: Size, is_aligned: Bool) {
+  expect attempt(@draw_overwrite(edit rng, size, is_aligned)) is none
+}
+
+// The caller has to take the step.
+fn Subject.draw_overwrite(edit self, edit rng: Rng, size: Size, is_aligned: Bool) -> Step {
   block = rng.below(@blocks)
   at = if is_aligned { 0 } else { rng.below(page_size) }
   (offset, room) = if @is_sparse {
@@ -65,9 +71,9 @@ pub fn Subject.overwrite(edit self, edit rng: Rng, size: Size, is_aligned: Bool)
   }
 
   bytes = List.filled(min(size, room), u8(rng.between(1, 255)))
-  logfs.open(@path).write(offset, bytes)
   @contents.grow_to(offset + bytes.size, 0)
   @contents[offset..offset + bytes.size].copy_from(bytes)
+  :write(@path, offset, bytes)
 }
 
 // Changes a few neighboring files in one way, and leaves what that wastes for others to find.
@@ -123,3 +129,130 @@ test "within the limit, one file can be changed without end" (seed: u32) {
 test "so can a few large files" (seed: u32) { check_limit(seed, files: 8, most_blocks: 100) }
 
 test "so can many small ones" (seed: u32) { check_limit(seed, files: 200, most_blocks: 4) }
+
+// What a batch counts for, as README.md says. Nodes are named by any path that they've had.
+data Tally { nodes: Set<Text> = Set(), blocks: Set<(Text, Int)> = Set(), name_bytes: Int = 0 }
+
+fn Tally.count(self) -> Int { @nodes.size + @blocks.size + @name_bytes.ceil_div(1000) }
+
+fn Tally.add_name(edit self, path: Str) {
+  (directory, name) = path.cut_last('/')
+  @nodes.add(directory)
+  @name_bytes += (name else panic("a path has a slash")).size + 32
+}
+
+fn Tally.add_bytes(edit self, path: Str, offset: Size, size: Size) {
+  @nodes.add(path)
+  for block in offset / page_size..(offset + size).ceil_div(page_size) {
+    @blocks.add((path, block))
+  }
+}
+
+fn Tally.add(edit self, step: Step) {
+  match step {
+    :write(path, offset, bytes) => @add_bytes(path, offset, bytes.size)
+    :save(path, bytes) => @add_bytes(path, 0, bytes.size)
+    :resize(path, _) => @nodes.add(path)
+    :create(path, bytes) => {
+      @add_name(path)
+      @add_bytes(path, 0, bytes.size)
+    }
+    :make_directory(path) => {
+      @add_name(path)
+      @nodes.add(path)
+    }
+    :remove(path) => @add_name(path)
+    :rename(from, to) => for path in [from, to] { @add_name(path) }
+    :append(_, _) | :check_size(_, _) | :check_bytes(_, _, _) => panic("these aren't drawn")
+  }
+}
+
+fn count_of(steps: [Step]) -> Int {
+  var tally = Tally {}
+  for step in steps { tally.add(step) }
+  tally.count()
+}
+
+fn Subject.draw_steps(edit self, edit rng: Rng, size: Size, other_path: Str) -> List<Step> {
+  match rng.below(20) {
+    0 if not @is_sparse => {
+      @contents = rng.bytes(rng.below(@blocks * page_size + 1))
+      if rng.chance(0.5) { return [:save(@path, @contents)] }
+      [:remove(@path), :create(@path, @contents)]
+    }
+    1 => {
+      @contents.truncate(rng.between(@contents.size * 9 / 10, @contents.size))
+      [:resize(@path, @contents.size)]
+    }
+    2..=3 => [:rename(replace(edit @path, other_path), other_path)]
+    else => [@draw_overwrite(edit rng, size, rng.chance(0.4))]
+  }
+}
+
+// Draws steps for as long as they count for no more than `widest`.
+fn Workload.draw_batch(edit self, edit rng: Rng) -> List<Step> {
+  var steps = List<Step>(), tally = Tally {}
+  size = [8, rng.between(200, 1024), 1024, 3000, page_size][rng.below(5)]
+  for _ in 0..2 * @widest {
+    n = rng.below(@subjects.size)
+    var file = copy @subjects[n]
+    more = file.draw_steps(edit rng, size, @new_path(edit rng))
+    for step in more { tally.add(step) }
+    if tally.count() > @widest { break }
+    @subjects[n] = file
+    steps.extend(more)
+  }
+
+  steps
+}
+
+// The single calls leave waste that a batch has to reclaim.
+fn check_batch_limit(seed: u32, files: Size, most_blocks: Size) {
+  var rng = random.new(seed)
+  var work = draw_workload(edit rng, rng.between(1, files), rng.between(1, most_blocks))
+  work.widest = rng.between(4, work.count())
+  with Memory = memory.new(pages_for(work.count())) {
+    logfs.format()
+    with Volume = logfs.mount() {
+      work.create(edit rng)
+      for _ in 0..12 {
+        for _ in 0..rng.below(work.count()) {
+          work.subjects[rng.below(work.subjects.size)].overwrite(edit rng, 1024, rng.chance(0.4))
+        }
+
+        logfs.batch(work.draw_batch(edit rng))
+      }
+
+      work.check()
+    }
+  }
+}
+
+test "within the limit, no batch is refused, in a few large files" (seed: u32) {
+  check_batch_limit(seed, files: 3, most_blocks: 80)
+}
+
+test "or in many small ones" (seed: u32) { check_batch_limit(seed, files: 150, most_blocks: 3) }
+
+test "or if it makes a whole tree, or removes one" (seed: u32) {
+  var rng = random.new(seed)
+  var work = draw_workload(edit rng, rng.between(1, 600), rng.between(1, 2))
+  var making = List.filled_by(work.directories, n => Step.make_directory("/{n}"))
+  for edit file in work.subjects {
+    file.contents = rng.bytes(file.blocks * page_size)
+    making.push(:create(file.path, file.contents))
+  }
+
+  removing = work.subjects.map(file => Step.remove(file.path))
+  is_removed = rng.chance(0.5)
+  work.widest = count_of(removing)
+  with Memory =
+      memory.new(pages_for(if is_removed { work.count() } else { 1 + count_of(making) })) {
+    logfs.format()
+    with Volume = logfs.mount() {
+      logfs.batch(making)
+      work.check()
+      if is_removed { logfs.batch(removing) }
+    }
+  }
+}
