@@ -148,3 +148,72 @@ test "and costs no space for good" {
     check_mount()
   }
 }
+
+test "a step is refused for what its single call would be, however odd its paths" {
+  paths: List<Text> = [
+    "",
+    "/",
+    "data",
+    "//d//",
+    "/d/..",
+    "/./data",
+    "/data/x",
+    "/d/e",
+    "/d/e/f",
+    "/no/x",
+    "/no/./x",
+    "/{"n".repeat(256)}",
+  ]
+
+  path = paths[each(0..12)]
+  var steps: List<Step> = [
+    :create(path, []),
+    :save(path, [1]),
+    :write(path, 1 << 56, []),
+    :write(path, 1 << 56, [1]),
+    :append(path, [1]),
+    :resize(path, 9),
+    :make_directory(path),
+    :remove(path),
+  ]
+
+  steps.extend(paths.map(other => Step.rename(path, other)))
+  for step in steps {
+    outcomes = [true, false].map(is_batch => with Memory = memory.new(20) {
+      set_up_records()
+      with Volume = logfs.mount() {
+        for directory in ["/d", "/d/e"] { logfs.make_directory(directory) }
+        (if is_batch { attempt_batch([step])?.problem } else { attempt(step) }, current_tree())
+      }
+    })
+
+    expect outcomes[0] == outcomes[1]
+  }
+}
+
+test "a batch's holes take no space, up to the largest size" {
+  set_up_records()
+  with Volume = logfs.mount() {
+    (last, free) = ((1 << 56) - 1, logfs.free_pages())
+    logfs.batch([:create("/f", [1]), :write("/f", last, [2]), :resize("/data", 1 << 56)])
+    logfs.batch([:check_bytes("/f", last - 2, [0, 0, 2]), :check_bytes("/data", last, [0])])
+    expect logfs.free_pages() == free - 1
+    expect attempt_batch([:append("/f", [3])]) == Refusal { problem: :too_large, step: 0 }
+    expect attempt_batch([:check_bytes("/f", last, [2, 0])])?.problem == :changed
+  }
+}
+
+test "only what a batch leaves takes room, and a small file takes one page" {
+  set_up_records()
+  with Volume = logfs.mount() {
+    free = logfs.free_pages()
+    logfs.batch([
+      :create("/huge", counting_from(0, 300 * page_size)),
+      :remove("/huge"),
+      :create("/small", counting_from(0, 3000)),
+      :append("/small", counting_from(0, 936)),
+    ])
+
+    expect logfs.free_pages() == free - 1
+  }
+}

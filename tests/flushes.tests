@@ -1,8 +1,10 @@
-import logfs { Volume }
+import logfs { Refusal, Volume }
 import random
+import logfs/crashes { History }
 import logfs/memory { Memory, page_size }
+import ./batches { set_up_records }
 import ./model { Step }
-import ./steps { attempt }
+import ./steps { attempt, attempt_batch }
 
 // The lines that some steps flush, in a volume that has a directory /d and a page-long file /d/f.
 fn flushes(steps: [Step]) -> Int {
@@ -49,4 +51,65 @@ test "merging and compacting add little to the average" {
   expect flushes(List.filled(count, Step.write("/d/f", 0, bytes(8)))) <= count * 26 / 10
   expect flushes(List.filled(count, Step.append("/d/f", bytes(64)))) <= count * 33 / 10
   expect flushes(scattered) <= count * 46 / 10
+}
+
+fn overwrites(count: Size, offset: Size) -> List<Step> {
+  List.filled_by(count, n => Step.write("/{n}", offset, bytes(8)))
+}
+
+// The lines that the overwrites flush, in files of `size` bytes.
+fn overwrite_flushes(count: Size, size: Size, offset: Size, is_batch: Bool) -> Int {
+  var banks = memory.new(20 + 4 * count)
+  var volume = with Memory = edit banks {
+    logfs.format()
+    with Volume = logfs.mount() {
+      for n in 0..count { logfs.create("/{n}", bytes(size)) }
+    }
+
+    logfs.mount()
+  }
+
+  before = memory.flushed_lines(banks)
+  with Memory = edit banks, Volume = edit volume {
+    if is_batch {
+      logfs.batch(overwrites(count, offset))
+    } else {
+      for step in overwrites(count, offset) { expect attempt(step) is none }
+    }
+  }
+
+  memory.flushed_lines(banks) - before
+}
+
+test "a batch of 100 overwrites flushes little more than single calls do" {
+  expect overwrite_flushes(100, size: 100, offset: 0, is_batch: false) == 200
+  expect overwrite_flushes(100, size: 100, offset: 0, is_batch: true) == 200 + 26 + 3
+}
+
+// The sizes put the new entry at each place in a line, and the last write is in two blocks.
+test "a batch of n overwrites flushes at most 4n + 4 lines, wherever its entries fall" {
+  count = each(1, 2, 3, 4, 255, 256)
+  (size, offset) = each((8, 0), (32, 5), (48, 5), (64, 5), (3936, 99), (8192, page_size - 4))
+  expect overwrite_flushes(count, size, offset, is_batch: true) <= 4 * count + 4
+}
+
+test "a batch that only checks stores nothing, and nor does any through a replaced volume" {
+  checks: List<List<Step>> = [[], [:check_size("/data", 4)], [:check_bytes("/index", 0, "4".bytes)]]
+  with Memory, History = crashes.new(200) {
+    set_up_records()
+    with Volume = logfs.mount() {
+      for n in 0..100 { logfs.create("/{n}", bytes(100)) }
+      History.forget()
+      for steps in checks { logfs.batch(steps) }
+      expect History.steps() == 0
+
+      _ = logfs.mount()
+      History.forget()
+      for steps in checks + [overwrites(100, 0)] {
+        expect attempt_batch(steps) == Refusal { problem: :needs_mount, step: none }
+      }
+
+      expect History.steps() == 0
+    }
+  }
 }
