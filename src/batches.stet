@@ -40,6 +40,36 @@ type Update { link: Link, draft: Draft, packed: Packed? }
 
 // This is to a batch what `transact` is to a single call.
 fn run_batch(steps: [Step], edit reached: Int) fails Problem {
+  claim never uses Memory.store except [persist]
+
+  // Each of these has claims that say where it stores, or where its drafts lie.
+  claim never uses persist except [
+    Change.write,
+    Change.fill_pages,
+    Change.start_file,
+    Change.fold,
+    start_log,
+    Change.make_safe,
+    Batch.make_safe,
+  ]
+
+  claim never uses Change.submit except [
+    Change.replace_contents,
+    Change.write_log,
+    Change.edit_file,
+    Batch.plan_directory,
+  ]
+
+  // Only a commit changes an index or frees a node's pages. A `Change` here reclaims or compacts.
+  claim never uses Volume.install except [Batch.commit, Change.commit]
+  claim never uses Volume.apply except [Batch.commit, Change.commit]
+  claim never uses Volume.replace except [Batch.commit, Change.commit]
+  claim never uses Volume.discard except [Batch.commit, Change.commit]
+
+  // A batch is committed once if it succeeds, and never if it's refused.
+  claim before Batch.commit { last Batch.prepare returned _ }
+  claim Batch.commit.calls.size == Int(succeeds)
+
   check_stamp()
   under_way = UnderWay {}
   loop {
@@ -59,8 +89,23 @@ fn run_batch(steps: [Step], edit reached: Int) fails Problem {
 }
 
 fn Batch.prepare(edit self, steps: [Step], edit reached: Int) fails Problem {
+  // The steps are taken in order, and nothing is stored unless none is refused.
+  claim before Overlay.take_step(_, step) {
+    steps.get(Overlay.take_step.calls.size) == step and Overlay.take_step never failed
+  }
+
+  claim before Batch.plan {
+    Overlay.take_step.calls.size == steps.size and Overlay.take_step never failed
+  }
+
+  claim never uses Memory.store except [Batch.plan]
+  claim if succeeds { Batch.plan returned _ }
+  claim if Overlay.take_step failed { reached == Overlay.take_step.calls.size - 1 }
+
   @overlay.begin()
   for n, step in steps {
+    invariant Overlay.take_step.calls.size == n
+
     reached = n
     @overlay.take_step(step)
   }
@@ -69,6 +114,9 @@ fn Batch.prepare(edit self, steps: [Step], edit reached: Int) fails Problem {
 }
 
 fn Batch.plan(edit self) fails Problem {
+  // Only the journal's holder may use it.
+  claim if succeeds and @updates.size >= 2 { hold(journal_link) returned _ }
+
   // A directory's entries have its children's links, so the new nodes get their homes first.
   items = @overlay.items.take()
   var links = List<Link?>()
@@ -125,16 +173,29 @@ fn Batch.plan_file(edit self, link: Link, take rehearsed: Edits) fails Problem {
   if whole is some(contents) {
     @change.replace_contents(link.home, original.file, contents)
   } else {
-    file = (copy original.file).with_index(link.home)
-    @change.submit(@change.draft_edits(file.log.tail(), file.index, edits))
+    @change.edit_file((copy original.file).with_index(link.home), edits)
   }
 
   @collect(link)
 }
 
+fn Change.edit_file(edit self, file: IndexedFile, edits: Edits) fails Problem {
+  claim every persist(page, at, _) returned _ { @taken.has(page) or file.index.ends_by(page, at) }
+  claim before Change.submit(change, draft) {
+    draft.home == file.log.home and draft.lies_after(file.log.end, change.taken)
+  }
+
+  @submit(@draft_edits(file.log.tail(), file.index, edits))
+}
+
 // Stores a file's parts, and returns the entries that turn `index` into the edited file.
 fn Change.draft_edits(edit self, tail: Tail, index: FileIndex, edits: Edits) -> Draft
     fails Problem {
+  claim every persist(page, at, _) returned _ { @taken.has(page) or index.ends_by(page, at) }
+  claim if succeeds {
+    result.home == tail.home and result.lies_after(tail.end, @taken)
+  }
+
   var draft = tail.draft(), folded = index.folded, size = edits.kept
   if edits.is_cut() { @add(edit draft, :resize(edits.kept)) }
   nothing = FileIndex()
@@ -149,6 +210,12 @@ fn Change.draft_edits(edit self, tail: Tail, index: FileIndex, edits: Edits) -> 
 }
 
 fn Batch.plan_directory(edit self, link: Link, folder: Folder, links: [Link?]) fails Problem {
+  claim before Change.submit(change, draft) {
+    folder.view is some(view)
+      and draft.home == view.tail.home
+      and draft.lies_after(view.tail.end, change.taken)
+  }
+
   before = folder.view?.folded else Folded {}
   var draft = (folder.view?.tail else Log.empty(link.home).tail()).draft(), after = before
   changed = folder.names.filter((_, naming) => naming.now != naming.before)
@@ -193,6 +260,12 @@ fn Batch.abort(edit self) {
 
 // Returns the nodes whose logs are now mostly dead.
 fn Batch.commit(edit self) -> List<Link> {
+  // No other thread sees the batch, or gets a page that it frees, until it would survive a crash.
+  claim before Batch.publish { Batch.make_safe returned _ }
+  claim before Volume.discard { Batch.publish returned _ }
+  claim before Volume.release { Batch.make_safe returned _ }
+  claim before settle { Batch.make_safe returned _ }
+
   @make_safe()
   if @updates.size >= 2 { release(journal_link) }
   var surplus = Surplus { pages: @journal_pages.take(), kept: -@change.kept_pages }
@@ -207,6 +280,34 @@ fn Batch.commit(edit self) -> List<Link> {
 }
 
 fn Batch.make_safe(self) {
+  // It stores the drafts' runs, their logs' markers and the journal, and nothing else.
+  claim before persist(page, at, bytes) {
+    journal.is_in_journal(page, at, bytes.size)
+      or @journal_pages.has(page)
+      or any update in @updates {
+        update.draft.has_run(page, at, bytes)
+          or (page == update.draft.home and at == 0 and bytes.size == 8)
+      }
+  }
+
+  // Nothing is committed until the entries for every log are safe, and then all go together.
+  claim before logs.set_marker(_, _) {
+    every update in @updates { Draft.stage(update.draft) returned _ }
+  }
+
+  claim before journal.commit(moves, _) {
+    moves.size == @updates.size and every n, update in @updates {
+      Draft.stage(update.draft) returned _
+        and moves[n] == Move { home: update.draft.home, end: update.draft.end }
+    }
+  }
+
+  claim before logs.set_marker(_, _) { @updates.size == 1 or journal.set returned _ }
+  claim journal.commit.calls.size <= 1
+  claim every update in @updates {
+    logs.set_marker(update.draft.home, update.draft.end) returned _
+  }
+
   for update in @updates { update.draft.stage() }
   moves = @updates.map(update => Move { home: update.draft.home, end: update.draft.end })
   match moves {
@@ -216,10 +317,28 @@ fn Batch.make_safe(self) {
   }
 }
 
+spec fn are_hidden(changed_names: [(Link, Set<Text>)]) -> Bool {
+  every (link, _) in changed_names { Volume.hide_names(home: link.home) returned _ }
+}
+
+spec fn are_forgotten(lost_names: [Text]) -> Bool {
+  lost_names.is_empty() or Volume.forget_paths(paths_shard, lost_names) returned _
+}
+
 // Shows the batch to other threads, and releases the nodes whose logs it changed. Its files are
 // held and its names are hidden until each is shown, so nobody sees something new and then
 // something old.
 fn Batch.publish(edit self, edit surplus: Surplus) -> List<Link> {
+  // Before any node is shown, the changed names are hidden, and then the lost ones are forgotten.
+  claim before Volume.forget_paths { are_hidden(old @changed_names) }
+  claim before Volume.apply {
+    are_hidden(old @changed_names) and are_forgotten(old @lost_names)
+  }
+
+  claim before Volume.replace {
+    are_hidden(old @changed_names) and are_forgotten(old @lost_names)
+  }
+
   for (link, node) in @created.take() {
     surplus.kept += node.upkeep().kept
     Volume.install(shard_of(link), link, node)

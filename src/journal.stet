@@ -92,6 +92,8 @@ fn record(first: Move, second: Move) {
 }
 
 fn record_list(moves: [Move], pages: [Page]) {
+  claim before persist(page, at, bytes) { pages.has(page) or is_in_journal(page, at, bytes.size) }
+
   for n, page in pages {
     rest = moves[n * moves_per_page..]
     var bytes = List<u8>()

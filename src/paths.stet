@@ -51,6 +51,7 @@ fn KnownPaths.remember(edit self, path: Str, link: Link, version: Int) {
 
 fn KnownPaths.forget(edit self, lost_names: [Text]) {
   claim @version > old @version and every path: List<u8> { @links.meaning(path) is none }
+  claim every name in lost_names { @lost_in(name) == @version }
 
   @links = Names()
   @version += 1
@@ -63,10 +64,10 @@ fn KnownPaths.forget(edit self, lost_names: [Text]) {
 
 // Whether a batch may have moved or removed a directory on this path, since `version`.
 fn KnownPaths.is_stale(self, path: Str, version: Int) -> Bool {
-  if version == @version { return false }
-  version < @all_lost_in
-    or path.split('/').any(name => @lost_names.get(name) is some(lost_in) and version < lost_in)
+  version != @version and path.split('/').any(name => version < @lost_in(name))
 }
+
+fn KnownPaths.lost_in(self, name: Str) -> Int { @lost_names.get(name) else @all_lost_in }
 
 // A path, divided into its directory's path and its last name. Only the name has been checked.
 data Split { directory: Str, name: Str }
