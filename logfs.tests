@@ -624,3 +624,29 @@ test "nor does it while it's being shown" {
     }
   }
 }
+
+// The journal is held as a batch would hold it, for longer than anyone would spin.
+test "nor by way of a rename over that file, which is waiting for the journal" {
+  is_canceled = each(false, true)
+  with Memory = memory.new(20) {
+    format()
+    with Volume = mount() {
+      make_directory("/d")
+      for path in ["/new", "/d/f"] { create(path, path) }
+      hold(journal_link)
+      tasks.each_index(2, n => if n == 1 {
+        _ = tasks.sleep(1s)
+        tasks.limit_waits(1s, () => save("/d/f", "saved"))
+        _ = tasks.sleep(5s)
+        release(journal_link)
+      } else if is_canceled {
+        expect tasks.limit_waits(3s, () => rename("/new", "/d/f")) fails :canceled
+      } else {
+        rename("/new", "/d/f")
+      })
+
+      expect load("/d/f").utf8() == if is_canceled { "saved" } else { "/new" }
+      expect recover(memory.image()).free_pages == free_pages()
+    }
+  }
+}

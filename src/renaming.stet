@@ -3,6 +3,9 @@
 // So that no threads wait for each other in a circle, they wait for nodes in this order: the tree,
 // a directory before anything under it, files, and then the journal. Only the tree's holder may
 // wait for a directory while it has one that isn't above it.
+//
+// Whoever holds a file's directory may wait for that file at any time. Nobody else can be holding
+// the file and waiting for another node.
 
 part of logfs
 
@@ -96,7 +99,9 @@ fn Change.move(edit self, source: View, from_name: Str, target: View, to_name: S
   }
 
   // Only the journal's holder may use it.
-  claim if succeeds and @draft_count == old @draft_count + 2 { hold(journal_link) returned _ }
+  claim if succeeds and @draft_count == old @draft_count + 2 {
+    hold(journal_link) returned _ or Volume.try_hold(_, journal_link) returned :done(_)
+  }
 
   moved = source.found else fail :missing
   if target.found is some(replaced) {
@@ -124,8 +129,23 @@ fn Change.move(edit self, source: View, from_name: Str, target: View, to_name: S
   } else {
     @append(source.tail, :unlink(from_name))
     @append(target.tail, :link(to_name, link))
-    @hold(journal_link)
+    @hold_journal()
   }
+}
+
+// A batch can keep the journal for long, and a save to the file that a rename replaces mustn't wait
+// for that. So the file is let go meanwhile. It keeps its name, since its directory is held.
+fn Change.hold_journal(edit self) fails Problem {
+  replaced = @held[@held_count - 1]
+  if replaced.kind != :file { return @hold(journal_link) }
+  if try_awhile(() => Volume.try_hold(shard_of(journal_link), journal_link)) is not none {
+    return @note_held(journal_link)
+  }
+
+  @held_count -= 1
+  release(replaced)
+  @hold(journal_link)
+  @hold(replaced)
 }
 
 fn check_same_kind(moved: Kind, replaced: Kind) fails Problem {
