@@ -650,3 +650,16 @@ test "nor by way of a rename over that file, which is waiting for the journal" {
     }
   }
 }
+
+test "a batch that's far too large takes no pages, even for a moment" {
+  with Memory = memory.new(200) {
+    format()
+    with Volume = mount() {
+      steps = List.filled_by(40, n => Step.save("/{n}", List.filled(4 * page_size, u8(1))))
+      expect batch(steps) fails Refusal { problem: :no_space, step: none }
+      expect Volume.take_pages.calls.is_empty()
+      batch(steps[..38])
+      expect free_pages() == 0
+    }
+  }
+}

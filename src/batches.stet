@@ -117,8 +117,14 @@ fn Batch.plan(edit self) fails Problem {
   // Only the journal's holder may use it.
   claim if succeeds and @updates.size >= 2 { hold(journal_link) returned _ }
 
-  // A directory's entries have its children's links, so the new nodes get their homes first.
   items = @overlay.items.take()
+  fewest = items.sum(item => item.fewest_pages())
+  if is_plainly_short(fewest) {
+    @change.note_shortage(fewest)
+    fail :no_space
+  }
+
+  // A directory's entries have its children's links, so the new nodes get their homes first.
   var links = List<Link?>()
   for item in items { links.push(@link_for(item)) }
 
@@ -141,6 +147,15 @@ fn Batch.plan(edit self) fails Problem {
   }
 
   @change.hold(journal_link)
+}
+
+// A new node takes a home, and a block that's written whole takes a page.
+fn Item.fewest_pages(self) -> Size {
+  if @is_removed { return 0 }
+  :file(edits) = @body else return Int(@link is none)
+  var count = Int(@link is none)
+  for (_, part) in edits.parts.pairs() { count += Int(part.bytes.size == page_size) }
+  count
 }
 
 // The link that an item's new name would have. It's none if the batch made it and removed it.

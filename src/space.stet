@@ -103,10 +103,12 @@ inline fn allocate(near: Int, is_overwrite: Bool, edit into: [Page]) fails Probl
   if done < into.size { allocate_rest(shard, done, edit into) }
 }
 
+// A request that's far too large mustn't leave other threads without pages, even for a moment.
+fn is_plainly_short(count: Int) -> Bool { count > 64 and count_free() < count }
+
 // If this fails, the `done` pages at the start of `into` are given back too.
 fn allocate_rest(shard: Int, done: Size, edit into: [Page]) fails Problem {
-  // A request that's far too large mustn't leave other threads without pages, even for a moment.
-  if into.size - done > 64 and count_free() < into.size - done {
+  if is_plainly_short(into.size - done) {
     give_back(into[..done])
   } else if gather(shard + 1, done, edit into) {
     return
