@@ -47,6 +47,8 @@ SPEC.md is a short brief. Where it's silent, this is what was decided.
   renames something in a directory on one of a batch's paths waits for it too.
 - Only what a batch leaves in the end is stored, so a file that it makes and removes takes no room.
   Its steps are all tried before it looks for room.
+- A batch that writes twice in one block stores the bytes between as well, so it may take a page
+  where the single calls would have used the log.
 - A check of no bytes holds at any offset up to the file's size.
 - A rename whose paths change under it may be refused for what either path led to at some moment of
   the call.

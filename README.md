@@ -35,6 +35,7 @@ fn main() {
 | `file.read(offset, edit into)`, `write(offset, bytes)`, `append(bytes)`, `resize(size)`, `size()` | Use part of a file. A write of any size is all or nothing. |
 | `make_directory(path)`, `list(path)`, `kind_of(path)` | Make and look in directories. |
 | `rename(from, to)`, `remove(path)` | Move or remove a file or a directory. |
+| `batch(steps)` | Makes several changes as one. |
 | `free_pages()` | Says how much room is left, without what's kept. |
 
 **A `File` belongs to the memory that it came from,** and to copies of that. On any other it may
@@ -49,12 +50,48 @@ nothing. It's your job to stop any calls that are under way during that mount or
 
 **There are no checksums.** The package guards against power failures, and not against flipped bits.
 
-A call that's refused fails with a `Problem`, and changes nothing. NOTES.md has the finer rules.
+A single call that's refused fails with a `Problem`, and changes nothing. NOTES.md has the finer rules.
 
 `Memory` is a port, so you can supply your own. `memory.new` is a fast simulation that counts line
 flushes, and `memory.image` and `from_image` let you keep its bytes. `crashes.new` records every
 store and flush, and shows what a power failure would leave after any of them. demo/main.stet uses
 that to crash a save and a rename at each step.
+
+## Batches
+A batch takes its steps in order, as one change. A crash leaves all of it or none, and no thread
+sees part of it. Checks let you read, decide and then change, with no locks of your own:
+
+```stet
+// Adds a record to /data, and the place where it starts to /index.
+fn add_indexed(record: Str) {
+  loop {
+    size = logfs.open("/data").size()
+    logfs.batch([
+      :check_size("/data", size),
+      :append("/data", record.bytes),
+      :append("/index", "{size}\n".bytes),
+    ]) catch logfs.Refusal { problem: :changed, .. } {
+      continue  // Another thread came first, so look again.
+    }
+
+    return
+  }
+}
+```
+
+| `Step` | What it does |
+|-|-|
+| `:create(path, bytes)`, `:save(path, bytes)`, `:make_directory(path)`, `:rename(from, to)`, `:remove(path)` | The same as the call of that name. |
+| `:write(path, offset, bytes)`, `:append(path, bytes)`, `:resize(path, size)` | The same as opening the file and making that call. |
+| `:check_size(path, size)`, `:check_bytes(path, offset, bytes)` | Is refused with `:changed` unless the file has that size, or those bytes there. Holes are zeros, and nothing lies past the end. |
+
+If a step is refused, nothing has changed, and `batch` fails with a `Refusal`. That has the
+`problem`, and the `step`'s number from 0, which is none for `:no_space`, `:needs_mount` and
+`:canceled`.
+
+Only room limits a batch's length. Until it returns, it keeps a copy of the bytes that it writes in
+ordinary memory. Batches take turns with each other, but a save to an existing file that a batch
+doesn't touch goes on meanwhile.
 
 ## Room
 **Overwriting is never refused while your data counts for at most 98% of the memory's pages, less
@@ -73,9 +110,9 @@ that to crash a save and a rename at each step.
 
 So a batch that only removes can be refused in a full memory, though a single `remove` never is.
 
-With several threads, count each one's largest write or batch, and 16 more pages for each after the first.
-Beyond the limit calls often still fit, since small files and small writes take less than they count
-for.
+With several threads, count each one's largest write or batch, and 16 more pages for each after the
+first. Beyond the limit calls often still fit, since small files and small writes take less than
+they count for.
 
 A call that finds no room reclaims dead entries and overwritten bytes, from whichever files and
 directories have enough to be worth it, and then goes on. So `free_pages` can be 0 while calls still
@@ -102,8 +139,12 @@ That's 2 more pages for a file of 1,900, and 12 for a directory of 1,900 short n
   marker swaps them. Such a file needs no index until part of it is changed.
 - **Paths** (src/paths.stet). The volume remembers which directory a path led to, until any
   directory is moved or removed.
-- **The journal** (src/journal.stet) is one line. Only a rename between directories needs it, so
-  those take turns. So do changes to one file or one directory.
+- **The journal** (src/journal.stet) is one line. A rename between directories needs it, and so
+  does a batch that changes several logs, so those take turns. So do changes to one file or one
+  directory. For more than two logs, the line leads to a list in pages that are then freed.
+- **Batches** (src/rehearsing.stet, src/batches.stet) hold each node on their paths, and rehearse
+  their steps in ordinary memory. They then store what's left of each node, with at most one write
+  for each block. A call that has passed through a directory that a batch moves starts again.
 - **Compaction** (src/compacting.stet) rewrites a log that's over half dead, and commits by the same
   marker. The change that tips it over does the work.
 - **Reclaiming** (src/reclaiming.stet, src/folding.stet) copies a block's small writes into its
@@ -114,7 +155,8 @@ That's 2 more pages for a file of 1,900, and 12 for a directory of 1,900 short n
   to is free.
 
 Memory that earlier versions wrote still mounts, however full it is. The first version refuses most
-that this one has written, as damaged.
+that this one has written, as damaged. Any earlier one may do that after a crash in a batch, until
+this one has mounted it.
 
 ## Speed
 These are in 2 GiB on a shared machine with four cores, and vary by a third or more between runs.
@@ -149,6 +191,10 @@ last column would matter most. It includes compaction, and entries that straddle
 Recovering 200,000 files of 11 entries each takes about 220 ms on one thread, and 155 ms on four.
 bench/odd.stet times tiny and unusual uses.
 
+A batch of 8-byte overwrites, one in each of n files, flushes at most 4n + 4 lines, apart from
+compacting, reclaiming and merging a block's small writes. For 100 small files it's 229. Making
+20,000 files in one batch and removing them in another takes about 70 ms.
+
 With the memory at its limit, overwriting 1 KiB flushes about 40 lines on average. The call that
 reclaims does it for the whole volume, which took up to 135 ms in 2 GiB.
 
@@ -159,11 +205,11 @@ calls do succeed is tested too.
 
 ### Proved
 - **Where a change stores.** It only stores in pages that it has taken, past the end of a log, past
-  the used part of a block's page, in a marker or in the journal. A save's new log may also lie
-  beside the old one, and never overlaps it, however many pages that has. Reclaiming may also store
-  in the part of a block's page that a later write hides, and in a first page that holds no entries.
-  The proofs take the volume's record of a node as true. That it matches the memory, and that a
-  taken page is really free, is only tested.
+  the used part of a block's page, in a marker or in the journal. That goes for a batch too. A
+  save's new log may also lie beside the old one, and never overlaps it, however many pages that
+  has. Reclaiming may also store in the part of a block's page that a later write hides, and in a
+  first page that holds no entries. The proofs take the volume's record of a node as true. That it
+  matches the memory, and that a taken page is really free, is only tested.
 - **The order of a commit.** Every store is flushed. Entries are safe before their marker moves, and
   a block's bytes before its entry. Markers move before an index is updated or a page is freed.
 - **New files and directories.** A node's own log and pages are safe before its name is committed.
@@ -171,6 +217,14 @@ calls do succeed is tested too.
 - **Renames.** The old name's removal and the new name are planned in one change. Two logs only move
   through the journal, which is filled in before it's set, set before either marker moves, and
   cleared only after both have. Recovering from the journal is only tested.
+- **A batch's steps** are rehearsed in order, and nothing of it is stored unless none is refused. A
+  batch is committed once if it succeeds, and never if it's refused. In the rehearsal, a write or a
+  resize changes just the bytes that it should, and a check of bytes holds just when they're there.
+  What steps do to names, and that the drafts describe what was rehearsed, is only tested.
+- **A batch's commit.** All of its drafts are safe before any marker moves, and several only move
+  together, through the journal. Nothing is shown until they have. The names that it has listed as
+  changed are hidden before any node is shown. That this list is complete, that the journal's list
+  reads back, and so that no crash or thread finds part of a batch, is only tested.
 - **Entries.** An entry decodes to what was encoded, and decoding never panics, whatever the bytes.
   Chaining entries over pages, and reading the chain back, is only tested.
 - **Packed files.** The log that's encoded takes just the span that was planned, and is recognized
@@ -226,7 +280,11 @@ These mostly compare with a plain model (tests/model.tests), or with a plain rea
 - **Races.** Threads' answers, and what a crash leaves, have to be ones that taking turns could
   give, even as a directory that they use is removed or replaced. A simulation tries a sample of
   orders, from a few dozen up, and `stet test --for 5m` tries more.
-- **A replaced volume** refuses every kind of change and read, and stores nothing.
+- **Batches** are drawn at random, and compared with the model, crashed at every step, watched for
+  where they store and run at the limit. A few are crashed again at every step of the next mount.
+  They race with each other and with single calls, even as they swap directories, and never wait in
+  a circle or hold up another file's save. test/large_batches.stet has real threads and large sizes.
+- **A replaced volume** refuses every kind of change, batch and read, and stores nothing.
 - **Memory from earlier versions** mounts, and can be changed, even if it was left with no page
   free.
 - **Full and damaged memory,** stopped changes, and the number of flushes for each operation.

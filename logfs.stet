@@ -6,7 +6,8 @@
 //     }
 //
 // Any thread may make any call. A change is safe once its call returns, and a crash before that
-// leaves all of it or none. A call that fails has changed nothing.
+// leaves all of it or none. A call that fails has changed nothing. `batch` does the same for
+// several changes at once.
 
 pub module
 

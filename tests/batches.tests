@@ -1,3 +1,4 @@
+import cores
 import logfs { Refusal, Volume }
 import random
 import logfs/memory { Memory, page_size }
@@ -215,5 +216,31 @@ test "only what a batch leaves takes room, and a small file takes one page" {
     ])
 
     expect logfs.free_pages() == free - 1
+  }
+}
+
+// This is README.md's example.
+// Adds a record to /data, and the place where it starts to /index.
+fn add_indexed(record: Str) {
+  loop {
+    size = logfs.open("/data").size()
+    logfs.batch([
+      :check_size("/data", size),
+      :append("/data", record.bytes),
+      :append("/index", "{size}\n".bytes),
+    ]) catch logfs.Refusal { problem: :changed, .. } {
+      continue  // Another thread came first, so look again.
+    }
+
+    return
+  }
+}
+
+test "a check and a retry keep an index right, with no locks" {
+  logfs.format()
+  with Volume = logfs.mount() {
+    for path in ["/data", "/index"] { logfs.create(path) }
+    simulate(only: [], () => cores.each(3, _ => add_indexed("ab")))
+    expect logfs.load("/data") == "ababab".bytes and logfs.load("/index") == "0\n2\n4\n".bytes
   }
 }
