@@ -212,15 +212,17 @@ calls do succeed is tested too.
   matches the memory, and that a taken page is really free, is only tested.
 - **The order of a commit.** Every store is flushed. Entries are safe before their marker moves, and
   a block's bytes before its entry. Markers move before an index is updated or a page is freed.
-- **New files and directories.** A node's own log and pages are safe before its name is committed.
-  A packed file's are proved to hold its contents. For a larger one, that's only tested.
+- **New files and directories.** A node's own log and pages are safe before a single call commits
+  its name. A packed file's are proved to hold its contents. For a larger one that's only tested,
+  and so is that a batch does the same.
 - **Renames.** The old name's removal and the new name are planned in one change. Two logs only move
   through the journal, which is filled in before it's set, set before either marker moves, and
   cleared only after both have. Recovering from the journal is only tested.
 - **A batch's steps** are rehearsed in order, and nothing of it is stored unless none is refused. A
   batch is committed once if it succeeds, and never if it's refused. In the rehearsal, a write or a
   resize changes just the bytes that it should, and a check of bytes holds just when they're there.
-  What steps do to names, and that the drafts describe what was rehearsed, is only tested.
+  That each step is given to the right file, what steps do to names, and that the drafts describe
+  what was rehearsed, is only tested.
 - **A batch's commit.** All of its drafts are safe before any marker moves, and several only move
   together, through the journal. Nothing is shown until they have. The names that it has listed as
   changed are hidden before any node is shown. That this list is complete, that the journal's list
@@ -244,7 +246,8 @@ calls do succeed is tested too.
   only tested.
 - **Remembered paths.** A path is only recalled as what it was found to lead to. All are forgotten
   before a directory's move or removal is shown, and one that was being followed then isn't kept.
-  Following a path is only tested.
+  Following a path is only tested, and so is that a batch notices each directory that it moves or
+  removes.
 - **One owner for each page.** No page has two owners after a mount, whatever the memory holds. An
   index frees just the pages that it drops, and replacing or removing a node frees just its own.
   Compaction frees just the old log's. A pool neither loses a page nor hands one out twice. That
