@@ -564,6 +564,48 @@ test "a call whose directory a batch swaps while it waits acts in the new one" {
   }
 }
 
+// Each call has found the old /live/d, and has to wait to look in it or to hold it.
+test "so does every other kind of call" {
+  step = each(
+    Step.create("/live/d/x", []),
+    :make_directory("/live/d/x"),
+    :remove("/live/d/v"),
+    :rename("/live/d/v", "/live/d/x"),
+    :rename("/live/d/v", "/t/x"),
+    :rename("/f", "/live/d/x"),
+  )
+
+  is_hidden = step is not :rename(_, "/t/x") and each(true, false)
+  with Memory = memory.new(30) {
+    format()
+    with Volume = mount() {
+      for path in ["/live", "/live/d", "/staged", "/staged/d", "/t"] { make_directory(path) }
+      for path in ["/f", "/live/d/v", "/staged/d/v", "/staged/d/new"] { create(path) }
+      swap: List<Step> = [:rename("/live", "/old"), :rename("/staged", "/live")]
+      var tree = current_tree()
+      expect tree.attempt_batch(swap + [step]) is none
+
+      // A rename that waits for its source holds the tree, so that one waits for its target
+      // instead.
+      held = find_directory(if step is :rename(_, "/t/x") { "/t" } else { "/live/d" }).directory
+      hold(held)
+      if is_hidden { Volume.hide(shard_of(held), held.home) }
+      tasks.each_index(4, n => match n {
+        0 => expect attempt(step) is none
+        1 => expect list("/live/d").has("new") == is_hidden
+        2 => expect (kind_of("/live/d/new") == :file) == is_hidden
+        else => {
+          _ = tasks.sleep(1s)
+          batch(swap)
+          release(held)
+        }
+      })
+
+      expect current_tree() == tree
+    }
+  }
+}
+
 test "a path is only stale once a batch has taken one of its names, or very many" {
   var paths = KnownPaths {}
   paths.forget(["live"])
