@@ -104,8 +104,6 @@ fn Batch.prepare(edit self, steps: [Step], edit reached: Int) fails Problem {
 
   @overlay.begin()
   for n, step in steps {
-    invariant Overlay.take_step.calls.size == n
-
     reached = n
     @overlay.take_step(step)
   }

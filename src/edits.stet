@@ -156,11 +156,11 @@ pub fn Edits.write(edit self, offset: Size, bytes: [u8]) {
 
   var done = 0
   while done < bytes.size {
-    invariant done <= bytes.size
     invariant if (old self).is_sound() {
       @is_sound() and @size == if done == 0 { old @size } else { max(old @size, offset + done) }
     }
 
+    // So far, just the bytes that are done have been written.
     invariant every base: List<u8> {
       if (old self).is_sound() and reads_match(base) {
         @has_written(old self, base, offset, bytes[..done])
