@@ -22,8 +22,8 @@ SPEC.md is a short brief. Where it's silent, this is what was decided.
 4. Recovery gives me the same tree with any number of threads.
 5. An operation that fails changes nothing, and no crash or failure costs me space for good.
 6. Threads that work at once get what they'd have got by taking turns, and a save to one file
-   doesn't wait for a save to another, or for a batch that doesn't touch it. Only a call that would
-   otherwise be refused for room may wait for a file that's in use.
+   doesn't wait for a save to another, or for a batch that doesn't touch it. But a call that would
+   otherwise be refused for room may wait for any file that's in use.
 7. I can always remove a file, even when the memory is full.
 8. A volume that a later mount has replaced never changes the memory.
 9. Within README.md's limit, data that doesn't grow goes on fitting, however long I keep changing

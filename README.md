@@ -50,7 +50,8 @@ nothing. It's your job to stop any calls that are under way during that mount or
 
 **There are no checksums.** The package guards against power failures, and not against flipped bits.
 
-A single call that's refused fails with a `Problem`, and changes nothing. NOTES.md has the finer rules.
+A single call that's refused fails with a `Problem`, and changes nothing. NOTES.md has the finer
+rules.
 
 `Memory` is a port, so you can supply your own. `memory.new` is a fast simulation that counts line
 flushes, and `memory.image` and `from_image` let you keep its bytes. `crashes.new` records every
@@ -102,11 +103,12 @@ doesn't touch goes on meanwhile.
 - a page for each block that your largest write or save touches, since both versions are there for
   a moment
 
-**Nor is a batch,** if you count your data as it is beforehand, and the batch in place of that write:
-- a page for each file or directory that it makes or changes, where making, removing or renaming
-  something changes just its directories
+**Nor is a batch refused.** Count your data as it is beforehand, and in place of that write:
+- a page for each file or directory that the batch makes
+- a page for each other file whose bytes or size it changes, and each other directory whose names it
+  changes
 - a page for each block that it writes to
-- a page for each 1,000 bytes of the names that it makes or removes, with 32 bytes added to each
+- a page for each 1,000 bytes of the names that it adds or removes, with 32 bytes added to each
 
 So a batch that only removes can be refused in a full memory, though a single `remove` never is.
 
