@@ -11,9 +11,6 @@ SPEC.md is a short brief. Where it's silent, this is what was decided.
 - **How low is "very low"?** Two flushes for a small write, a small save or a removal, three to
   create a small file or a directory, and seven for a rename between directories. An entry costs
   one more for each further line that it reaches into.
-- **Does merging a block count as compaction, in a batch's limit of 4n + 4 lines?** It's taken to.
-  Once a block has 32 small writes in the log, or a page's worth, the next one copies them to a
-  page, which flushes up to 64 more lines. A batch does that just when a single call would.
 
 ## Rules that must always hold
 1. After a crash, each operation is wholly there or wholly absent, and one that returned is there.
@@ -24,7 +21,7 @@ SPEC.md is a short brief. Where it's silent, this is what was decided.
 6. Threads that work at once get what they'd have got by taking turns, and a save to one file
    doesn't wait for a save to another, or for a batch that doesn't touch it. But a call that would
    otherwise be refused for room may wait for any file that's in use.
-7. I can always remove a file, even when the memory is full.
+7. I can always remove a file or a tree, even when the memory is full.
 8. A volume that a later mount has replaced never changes the memory.
 9. Within README.md's limit, data that doesn't grow goes on fitting, however long I keep changing
    it.
@@ -33,6 +30,7 @@ SPEC.md is a short brief. Where it's silent, this is what was decided.
 12. A batch that succeeds does just what its steps would do in order, and one that's refused changes
     nothing.
 13. Batches and single calls never wait for each other in a circle.
+14. Removing a tree leaves nothing of it, and changes nothing outside it.
 
 ## Other rules
 - A name is 1 to 255 bytes of UTF-8, and can't be `.` or `..`. Every path starts at the root, and
@@ -49,6 +47,14 @@ SPEC.md is a short brief. Where it's silent, this is what was decided.
   Its steps are all tried before it looks for room.
 - A batch that writes twice in one block stores the bytes between as well, so it may take a page
   where the single calls would have used the log.
+- Once a block has 32 small writes in the log, or a page's worth, the next one merges them into a
+  page, which flushes up to 64 more lines. A batch does that just when a single call would, and it
+  counts as compaction in the limit of 4n + 4 lines.
+- `remove_tree` takes turns with batches, with other calls of it and with moving a directory to
+  another. It waits for every file and directory in the tree that's in use. A call that makes,
+  removes or renames something in the tree's parent waits for it.
+- A tree counts toward README.md's limit until the call that removes it has returned, though other
+  threads may find it gone sooner.
 - A check of no bytes holds at any offset up to the file's size.
 - A rename whose paths change under it may be refused for what either path led to at some moment of
   the call.
@@ -56,7 +62,7 @@ SPEC.md is a short brief. Where it's silent, this is what was decided.
   overwrite another file.
 - A file can have 2^56 bytes, and holes take no space. A write of no bytes doesn't extend a file.
 - Every file and directory takes at least a page. The memory needs at least ten: two for the header
-  and the root, and eight that are kept for reclaiming, for `remove`, and for a `resize` that frees
+  and the root, and eight that are kept for reclaiming, for removing, and for a `resize` that frees
   a page.
 - A file of up to 3,936 bytes is created in one page, and a larger one of up to about 28 KB keeps
   that much of its end there if it fits. A later save uses what room the old version leaves, so the
@@ -71,7 +77,7 @@ SPEC.md is a short brief. Where it's silent, this is what was decided.
   first, and `free_pages` is 0 until it's whole. A large log there may not be reclaimed until
   something has been removed.
 - Beyond README.md's limit, a call can be refused for pages that another thread has taken and is
-  about to give back. A `remove`, or a `resize` that frees a page, waits instead.
+  about to give back. A `remove`, a `remove_tree` or a `resize` that frees a page waits instead.
 - Removing a file frees it at once, even if somebody has its `File`.
 - A task that's canceled while it waits for another thread fails with `:canceled`.
 - If a panic or a limit stops a task in the middle of a change, that counts as a crash. Calls then
