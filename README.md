@@ -34,7 +34,8 @@ fn main() {
 | `create(path, bytes)`, `open(path)` | Return a `File`, which needn't be closed. Only use it on this memory. |
 | `file.read(offset, edit into)`, `write(offset, bytes)`, `append(bytes)`, `resize(size)`, `size()` | Use part of a file. A write of any size is all or nothing. |
 | `make_directory(path)`, `list(path)`, `kind_of(path)` | Make and look in directories. |
-| `rename(from, to)`, `remove(path)` | Move or remove a file or a directory. |
+| `rename(from, to)`, `remove(path)` | Move a file or a directory, and remove a file or an empty directory. |
+| `remove_tree(path)` | Removes a file, or a directory with everything under it, however deep. |
 | `batch(steps)` | Makes several changes as one. |
 | `free_pages()` | Says how much room is left, without what's kept. |
 

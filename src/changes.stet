@@ -114,6 +114,11 @@ type Change {
   created: (Link, Node)? = none,
   effect: Effect = :extend,
   removed: Link? = none,
+
+  // These are held too. Each comes after its directory, so no name is left that leads to a node
+  // that's gone, which `load` and `save` would keep trying.
+  removed_tree: List<Link> = [],
+
   unnames_a_directory: Bool = false,
   frees_a_page: Bool = false,  // If so, it may take one from the reserve.
   owed_pages: Size = 0,
@@ -310,8 +315,27 @@ fn Change.remove(edit self, link: Link) fails Problem {
   if link.kind == :directory { @unnames_a_directory = true }
 }
 
+// Does the same for a node and everything under it. The change has to hold `tree_link` too.
+fn Change.remove_tree(edit self, top: Link) fails Problem {
+  hold(top)
+  @removed_tree = [top]
+  if top.kind == :directory { @unnames_a_directory = true }
+
+  var next = 0
+  while next < @removed_tree.size {
+    link = @removed_tree[next]
+    next += 1
+    if link.kind == :file { continue }
+    for child in Volume.children(shard_of(link), link.home) {
+      hold(child)
+      @removed_tree.push(child)
+    }
+  }
+}
+
 fn Change.abort(self) {
   settle(Surplus { pages: @taken, owed: @owed_pages, kept: -@kept_pages })
+  for link in @removed_tree { release(link) }
   for link in @held[..@held_count] { release(link) }
 }
 
@@ -327,6 +351,7 @@ fn Change.commit(edit self) -> [Link?; 2] {
   @make_safe()
   var surplus = Surplus { pages: @unused.take(), owed: @owed_pages, kept: -@kept_pages }
   mostly_dead = @publish(edit surplus)
+  for link in @removed_tree { Volume.discard(shard_of(link), link.home, edit surplus) }
   for link in @held[..@held_count] {
     if link == @removed {
       Volume.discard(shard_of(link), link.home, edit surplus)

@@ -31,6 +31,23 @@ pub fn remove(path: Str) fails Problem uses Memory, Volume, tasks {
   }))
 }
 
+// Removes a file, or a directory with everything under it. This works even when the memory is full.
+//
+// Only the top's name is removed from a log. Nothing leads to the rest after that, so it's free.
+pub fn remove_tree(path: Str) fails Problem uses Memory, Volume, tasks {
+  check_stamp()
+  Split { directory, name } = split_path(path)
+  in_directory(directory, lead => transact(change => {
+    // It will wait for directories while it has others that aren't above them.
+    change.hold(tree_link)
+    parent = change.hold_directory(lead.directory, name)
+    lead.confirm()
+    change.remove_tree(parent.found else fail :missing)
+    change.frees_a_page = true
+    change.append(parent.tail, :unlink(name))
+  }))
+}
+
 // The names in a directory, sorted by their bytes.
 pub fn list(path: Str) -> List<Text> fails Problem uses Volume, tasks {
   in_directory(path, lead => {

@@ -91,6 +91,9 @@ pub port Volume {
   // Has the node's next release wake those who wait on the result.
   internal note_waiter(shard: Int, home: Page) -> tasks.Notify
 
+  // What a held directory's names mean, in no order.
+  internal children(shard: Int, home: Page) readonly -> List<Link>
+
   // The entries of the shortest log that describes a held directory.
   internal live_entries(shard: Int, home: Page) readonly -> List<u8>
 
@@ -446,6 +449,12 @@ pub Shard is Volume {
   fn note_waiter(edit self, _shard: Int, home: Page) -> tasks.Notify {
     @slots[home / shard_count].has_waiters = true
     @released
+  }
+
+  fn children(self, _shard: Int, home: Page) -> List<Link> {
+    var links = List<Link>()
+    @slots[home / shard_count].node.as_directory().names.each((_, link) => links.push(link))
+    links
   }
 
   fn live_entries(self, _shard: Int, home: Page) -> List<u8> {
