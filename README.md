@@ -84,6 +84,7 @@ fn add_indexed(record: Str) {
 | `Step` | What it does |
 |-|-|
 | `:create(path, bytes)`, `:save(path, bytes)`, `:make_directory(path)`, `:rename(from, to)`, `:remove(path)` | The same as the call of that name. |
+| `:remove_tree(path)` | Removes the tree as the earlier steps left it. What they put into it goes too, and what they moved out stays. |
 | `:write(path, offset, bytes)`, `:append(path, bytes)`, `:resize(path, size)` | The same as opening the file and making that call. |
 | `:check_size(path, size)`, `:check_bytes(path, offset, bytes)` | Is refused with `:changed` unless the file has that size, or those bytes there. Holes are zeros, and nothing lies past the end. |
 
@@ -111,7 +112,8 @@ doesn't touch goes on meanwhile.
 - a page for each block that it writes to
 - a page for each 1,000 bytes of the names that it adds or removes, with 32 bytes added to each
 
-So a batch that only removes can be refused in a full memory, though a single `remove` never is.
+`:remove_tree` counts as one `:remove` of its path does. So a batch that only removes can be refused
+in a full memory, though a single `remove` or `remove_tree` never is.
 
 With several threads, count each one's largest write or batch, and 16 more pages for each after the
 first. Beyond the limit calls often still fit, since small files and small writes take less than

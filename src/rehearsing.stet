@@ -1,8 +1,8 @@
 // A batch's steps are first rehearsed in ordinary memory, on an overlay of the nodes that they
 // reach. That stores nothing and takes no pages, so there's nothing to undo if a step is refused.
 //
-// It holds the tree, and then each node as a path first leads to it. So it only ever waits for a
-// node whose directory it holds, which keeps to the order in renaming.stet.
+// It holds the tree, and then each node as a path or a tree's removal first leads to it. So it only
+// ever waits for a node whose directory it holds, which keeps to the order in renaming.stet.
 
 part of logfs
 
@@ -17,6 +17,7 @@ pub type Step =
   | make_directory(Text)
   | rename(Text, Text)
   | remove(Text)
+  | remove_tree(Text)
   | check_size(Text, Size)
   | check_bytes(Text, Size, List<u8>)  // The file has these bytes at this offset.
 
@@ -82,6 +83,11 @@ fn Overlay.take_step(edit self, step: Step) fails Problem {
       @remove(place.found else fail :missing)
       @set_name(place, none)
     }
+    :remove_tree(path) => {
+      place = @place_of(split_path(path))
+      @remove_tree(place.found else fail :missing)
+      @set_name(place, none)
+    }
     :check_size(path, size) => {
       id = @open(path)
       if @edits(id).size != size { fail :changed }
@@ -115,6 +121,31 @@ fn Overlay.create(edit self, place: Place, take body: Body) -> ItemId fails Prob
 fn Overlay.remove(edit self, id: ItemId) fails Problem {
   if @items[id].body is :directory(folder) and folder.name_count > 0 { fail :not_empty }
   @items[id].is_removed = true
+}
+
+fn Overlay.remove_tree(edit self, top: ItemId) fails Problem {
+  var left: List<ItemId> = [top]
+  while left.pop() is some(id) {
+    @items[id].is_removed = true
+    if @items[id].kind() == :directory { left.append(@hold_children(id)) }
+  }
+}
+
+// What a directory has in it now. The items that this adds get no names, so it's only for a
+// directory that no later step can reach.
+fn Overlay.hold_children(edit self, directory: ItemId) -> List<ItemId> fails Problem {
+  var children = List<ItemId>(), looked_up = Set<Link>()
+  for _, naming in @folder(directory).names {
+    if naming.now is some(id) { children.push(id) }
+    if naming.before is some(id) and @items[id].link is some(link) { looked_up.add(link) }
+  }
+
+  parent = @items[directory].link else return children
+  for link in Volume.children(shard_of(parent), parent.home) {
+    if not looked_up.has(link) { children.push(@hold(link)) }
+  }
+
+  children
 }
 
 fn Overlay.rename(edit self, from: Split, to: Split) fails Problem {

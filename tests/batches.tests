@@ -69,7 +69,7 @@ test "each step sees what the earlier ones did, and open files follow" {
   }
 }
 
-fn check_refusal(steps: [Step], refusal: Refusal) {
+pub fn check_refusal(steps: [Step], refusal: Refusal) {
   (before, free) = (memory.image(), logfs.free_pages())
   expect attempt_batch(steps) == refusal
   expect memory.image() == before and logfs.free_pages() == free
@@ -176,6 +176,7 @@ test "a step is refused for what its single call would be, however odd its paths
     :resize(path, 9),
     :make_directory(path),
     :remove(path),
+    :remove_tree(path),
   ]
 
   steps.extend(paths.map(other => Step.rename(path, other)))

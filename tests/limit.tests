@@ -161,7 +161,7 @@ fn Tally.add(edit self, step: Step) {
       @add_name(path)
       @nodes.add(path)
     }
-    :remove(path) => @add_name(path)
+    :remove(path) | :remove_tree(path) => @add_name(path)
     :rename(from, to) => for path in [from, to] { @add_name(path) }
     :append(_, _) | :check_size(_, _) | :check_bytes(_, _, _) => panic("these aren't drawn")
   }

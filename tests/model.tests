@@ -54,6 +54,10 @@ fn Tree.apply(edit self, step: Step) fails Problem {
       if @has_items_under(path) { fail :not_empty }
       @items.swap_remove(path)
     }
+    :remove_tree(path) => {
+      if @item(path) is none { fail :missing }
+      @items.retain((other, _) => other != path and not other.starts_with("{path}/"))
+    }
     :rename(from, to) => @rename(from, to)
     :check_size(path, size) => if @contents(path).size != size { fail :changed }
     :check_bytes(path, offset, bytes) => {

@@ -26,6 +26,7 @@ fn run(step: Step) fails Problem {
     :append(path, bytes) => _ = logfs.open(path).append(bytes)
     :resize(path, size) => logfs.open(path).resize(size)
     :remove(path) => logfs.remove(path)
+    :remove_tree(path) => logfs.remove_tree(path)
     :rename(from, to) => logfs.rename(from, to)
     :check_size(_, _) | :check_bytes(_, _, _) => panic("only a batch has checks")
   }

@@ -1,8 +1,8 @@
 // Removing a directory with everything in it.
 
-import logfs { Volume }
+import logfs { Refusal, Volume }
 import logfs/memory { Memory }
-import ./batches { check_mount }
+import ./batches { check_mount, check_refusal }
 import ./steps { counting_from }
 
 with Memory = memory.new(200)
@@ -74,5 +74,35 @@ test "a tree's removal is refused as a plain one is, but for not being empty" {
     mounted = memory.image()
     expect logfs.remove_tree("/build") fails :needs_mount
     expect memory.image() == mounted
+  }
+}
+
+test "a batch removes a tree as its earlier steps left it" {
+  set_up_build()
+  with Volume = logfs.mount() {
+    (moved_in, moved_out) = (logfs.open("/keep"), logfs.open("/build/sub/b.o"))
+    logfs.batch([
+      :rename("/build/sub/b.o", "/b.o"),
+      :rename("/keep", "/build/sub/keep"),
+      :create("/build/sub/e/new", []),
+      :remove_tree("/build"),
+      :rename("/build2", "/build"),
+    ])
+
+    expect logfs.list("/") == ["b.o", "build"] and logfs.list("/build") == ["x"]
+    var bytes = [u8(0); 1]
+    expect moved_out.read(0, edit bytes) == 1 and bytes.utf8() == "b"
+    expect moved_in.read(0, edit bytes) fails :missing
+    check_mount()
+  }
+}
+
+test "a later step finds the tree gone, and its refusal leaves the tree whole" {
+  set_up_build()
+  with Volume = logfs.mount() {
+    check_refusal(
+      [:save("/keep", "z".bytes), :remove_tree("/build"), :append("/build/sub/b.o", "!".bytes)],
+      Refusal { problem: :missing, step: 2 },
+    )
   }
 }
