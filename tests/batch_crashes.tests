@@ -9,12 +9,12 @@ import ./model { Step, Tree }
 import ./steps { Recovery, attempt_batch, current_tree, random_batch, recover }
 import ./stopping { StopsAt }
 
-fn recovery_now() -> Recovery {
+pub fn recovery_now() -> Recovery {
   Recovery { tree: current_tree(), free_pages: logfs.free_pages() }
 }
 
 // Calls `check` with what a power failure after each step so far could have left.
-fn each_image(check: fn(List<u8>) fails logfs.Problem) {
+pub fn each_image(check: fn(List<u8>) fails logfs.Problem) {
   for at in 0..=History.steps() {
     for unflushed in [Unflushed.lost, :kept, :torn(at)] {
       check(History.image_after(at, unflushed))

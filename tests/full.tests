@@ -54,7 +54,7 @@ test "a step that finds no room changes nothing, and costs no space" (seed: u32)
         step = random_step(edit rng, tree)
         problem = attempt(step)
         if problem == :no_space {
-          expect step is not :remove(_)
+          expect step is not (:remove(_) | :remove_tree(_))
         } else {
           expect problem == tree.attempt(step)
         }

@@ -45,6 +45,7 @@ fn step_of<E>(choice: Int, from: Str, to: Str, spell: fn(Str) -> Text fails E) -
     3 => :save(spell(from), to.bytes)
     4 => :create(spell(from), to.bytes)
     5..7 => :remove(spell(from))
+    7 => :remove_tree(spell(from))
     else => :rename(spell(from), spell(to))
   }
 }
@@ -80,7 +81,7 @@ test "a path means the same however it's spelled, and whatever it meant before" 
   logfs.format()
   with Volume = logfs.mount() {
     for _ in 0..300 {
-      (choice, from, to) = (rng.below(10), random_path(edit rng), random_path(edit rng))
+      (choice, from, to) = (rng.below(11), random_path(edit rng), random_path(edit rng))
       expected = tree.attempt(step_of(choice, from, to, plain_below_root)) catch problem { problem }
       expect attempt(step_of(choice, from, to, path => copy path)) == expected
       path = random_path(edit rng)

@@ -76,7 +76,7 @@ pub fn random_step(edit rng: Rng, tree: Tree) -> Step {
   anything = random_path(edit rng, tree.items.keys())
   bytes = random_bytes(edit rng, random_size(edit rng))
   whole = random_bytes(edit rng, random_whole_size(edit rng, tree))
-  match rng.below(16) {
+  match rng.below(17) {
     0..=1 => :make_directory(fresh)
     2 => :create(fresh, whole)
     3..=4 => :save(if rng.chance(0.5) { file } else { fresh }, whole)
@@ -84,6 +84,7 @@ pub fn random_step(edit rng: Rng, tree: Tree) -> Step {
     9..=10 => :append(file, bytes)
     11 => :resize(file, random_size(edit rng))
     12 => :remove(anything)
+    13 => :remove_tree(anything)
     else => :rename(anything, fresh)
   }
 }

@@ -1,9 +1,14 @@
 // Removing a directory with everything in it.
 
 import logfs { Refusal, Volume }
+import random { Rng }
+import logfs/crashes { History }
 import logfs/memory { Memory }
 import ./batches { check_mount, check_refusal }
-import ./steps { counting_from }
+import ./batch_crashes { each_image, recovery_now }
+import ./model { Step, Tree }
+import ./steps { attempt, attempt_batch, counting_from, current_tree, random_step, recover }
+import ./survey { Watchful }
 
 with Memory = memory.new(200)
 
@@ -104,5 +109,101 @@ test "a later step finds the tree gone, and its refusal leaves the tree whole" {
       [:save("/keep", "z".bytes), :remove_tree("/build"), :append("/build/sub/b.o", "!".bytes)],
       Refusal { problem: :missing, step: 2 },
     )
+  }
+}
+
+test "after a crash, a tree is all there or all gone, and so are its pages" {
+  var steps: List<Step> = [:remove_tree("/build")]
+  if each(false, true) { steps.insert(0, :rename("/build/sub/b.o", "/build2/b.o")) }
+  is_batch = steps.size > 1 or each(false, true)
+  with Memory, History = crashes.new(40) {
+    set_up_build()
+    with Volume = logfs.mount() {
+      before = recovery_now()
+      History.forget()
+      if is_batch { logfs.batch(steps) } else { expect attempt(steps[0]) is none }
+      after = recovery_now()
+      each_image(image => expect [before, after].has(recover(image)))
+      expect recover(History.image_after(History.steps(), :lost)) == after
+    }
+  }
+}
+
+fn random_place(edit rng: Rng, tree: Tree) -> Text {
+  directories = tree.items.filter((_, item) => item is :directory).keys()
+  parent = if rng.chance(0.85) and rng.choice(directories) is some(path) { path } else { "" }
+  "{parent}/{["a", "a2", "b", "n".repeat(100)][rng.below(4)]}"
+}
+
+// `random_step` seldom leaves much in a directory. Here some names start with others, and some are
+// too long for a cell of the table. Each file holds the path that it was made at.
+fn grow_tree(edit rng: Rng) -> Tree {
+  var tree = Tree {}
+  for _ in 0..60 {
+    path = random_place(edit rng, tree)
+    step: Step = if rng.chance(0.5) { :make_directory(path) } else { :create(path, path.bytes) }
+    expect attempt(step) == tree.attempt(step)
+  }
+
+  tree
+}
+
+// This goes by open files and by pages, without the model's removal.
+test "removing a tree leaves nothing of it, and changes nothing outside it" (seed: u32) {
+  var rng = random.new(seed)
+  logfs.format()
+  with Volume = logfs.mount() {
+    before = grow_tree(edit rng)
+    paths = before.items.keys()
+    files = before.items.filter_map((path, item) => if item is :file(_) {
+      some((copy path, logfs.open(path)))
+    } else {
+      none
+    })
+
+    (top, free) = (paths[rng.below(paths.size / 3 + 1)], logfs.free_pages())
+    with Memory = Watchful {} {
+      if rng.chance(0.5) { logfs.remove_tree(top) } else { logfs.batch([:remove_tree(top)]) }
+    }
+
+    outside = before.items.filter((path, _) => not "{path}/".starts_with("{top}/"))
+    expect current_tree().items == outside
+    expect logfs.free_pages() == free + paths.size - outside.size
+    for (path, file) in files {
+      if outside.has(path) {
+        expect file.size() == path.size
+      } else {
+        expect file.size() fails :missing
+      }
+    }
+
+    check_mount()
+  }
+}
+
+test "a batch that moves things into and out of trees removes what its steps would" (seed: u32) {
+  var rng = random.new(seed)
+  logfs.format()
+  with Volume = logfs.mount() {
+    var tree = grow_tree(edit rng)
+    for _ in 0..4 {
+      var after = copy tree, steps = List<Step>()
+      for _ in 0..12 {
+        paths = after.items.keys()
+        path = rng.choice(paths) else "/a"
+        step: Step = match rng.below(6) {
+          0 => :remove_tree(path)
+          1 => :make_directory(random_place(edit rng, after))
+          2 => random_step(edit rng, after)
+          else => :rename(path, random_place(edit rng, after))
+        }
+
+        if after.attempt(step) is none or rng.chance(0.05) { steps.push(step) }
+      }
+
+      expect attempt_batch(steps) == tree.attempt_batch(steps)
+      expect current_tree() == tree
+      check_mount()
+    }
   }
 }
