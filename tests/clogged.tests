@@ -50,7 +50,12 @@ test "memory that an earlier version clogged mounts, and recovers once there's r
 
 test "the file that clogged it can be removed, cut or replaced" {
   var tree = old_tree()
-  step = each(Step.remove("/sparse"), :resize("/sparse", 0), :save("/sparse", []))
+  step = each(
+    Step.remove("/sparse"),
+    :remove_tree("/sparse"),
+    :resize("/sparse", 0),
+    :save("/sparse", []),
+  )
   with Memory = memory.from_image(image_of(lines, 160)) else panic("an image is whole pages") {
     with Volume = logfs.mount() {
       expect attempt(step) == tree.attempt(step)

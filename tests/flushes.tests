@@ -40,6 +40,7 @@ test "each operation flushes only a few lines" {
   expect flushes([:create("/d/g", bytes(32))]) == 3 + 1
   expect flushes([:make_directory("/e")]) == 3 + 1
   expect flushes([:remove("/d/f")]) == 2 + 1
+  expect flushes([:remove_tree("/d")]) == 2 + 1
   expect flushes([:rename("/d/f", "/d/g")]) == 2 + 1
   expect flushes([:rename("/d/f", "/g")]) == 7 + 2
 }

@@ -31,6 +31,27 @@ test "a file can be removed however full the memory is" {
   }
 }
 
+// The long names take the root's log onto new pages, which have to come from the reserve.
+test "so can a tree" {
+  logfs.format()
+  with Volume = logfs.mount() {
+    logfs.make_directory("/filler")
+    for n in 0..60 {
+      logfs.make_directory(long_name(n))
+      logfs.make_directory("{long_name(n)}/d")
+      logfs.create("{long_name(n)}/d/f")
+    }
+
+    for n in 0..60 {
+      fill_up()
+      logfs.remove_tree(long_name(n))
+      expect recover(memory.image()).free_pages == logfs.free_pages()
+    }
+
+    expect logfs.list("/") == ["filler"]
+  }
+}
+
 test "a file can be cut by a page however full the memory is" {
   logfs.format()
   with Volume = logfs.mount() {

@@ -55,6 +55,21 @@ test "a file whose bytes are all in its log has room kept for a copy, until they
   }
 }
 
+test "what's kept for the nodes in a tree is freed with it" {
+  logfs.format()
+  with Volume = logfs.mount() {
+    free = logfs.free_pages()
+    for path in ["/t", "/t/d"] { logfs.make_directory(path) }
+    for n in 0..300 { logfs.create("/t/d/{n.zero_pad(255)}") }
+    file = logfs.create("/t/d/f")
+    for n in 0..300 { file.write(n * page_size + 1, [u8(1); 1024]) }
+    expect kept() == (27 - 8) + (103 - 8)
+
+    if each(false, true) { logfs.batch([:remove_tree("/t")]) } else { logfs.remove_tree("/t") }
+    expect kept() == 0 and logfs.free_pages() == free
+  }
+}
+
 // No one step of these needs any more to be kept.
 test "a batch has as much kept as its steps would, or is refused" {
   are_names = each(true, false)

@@ -256,3 +256,23 @@ test "or if it makes a whole tree, or removes one" (seed: u32) {
     }
   }
 }
+
+test "a step that removes a tree counts as one plain removal, however large that is" (seed: u32) {
+  var rng = random.new(seed)
+  var work = draw_workload(edit rng, rng.between(1, 300), rng.between(1, 2))
+  removing = List.filled_by(work.directories, n => Step.remove_tree("/{n}"))
+  work.widest = count_of(removing)
+  with Memory = memory.new(pages_for(work.count())) {
+    logfs.format()
+    with Volume = logfs.mount() {
+      empty = logfs.free_pages()
+      work.create(edit rng)
+      for _ in 0..work.count() {
+        work.subjects[rng.below(work.subjects.size)].overwrite(edit rng, 1024, is_aligned: true)
+      }
+
+      logfs.batch(removing)
+      expect logfs.free_pages() == empty and recover(memory.image()).free_pages == empty
+    }
+  }
+}
