@@ -1,4 +1,4 @@
-// Batches on real threads, and at sizes that the tests can't afford.
+// Batches and the removal of trees on real threads, and at sizes that the tests can't afford.
 
 import cores
 import logfs { Refusal, Step, Volume }
@@ -65,6 +65,42 @@ fn swap_directories() {
   check(logfs.load("/live/v") == "1".bytes, "the first version is back")
 }
 
+fn live_version() -> Int {
+  logfs.load("/live/v").to_int() else panic("a version is a number")
+}
+
+// The readers' directory is moved by one batch, and removed by the next.
+fn rotate_directories() {
+  count = 20_000
+  for path in ["/live", "/old"] {
+    logfs.make_directory(path)
+    logfs.create("{path}/v", "0")
+  }
+
+  cores.each(3, thread => if thread == 0 {
+    for n in 1..=count {
+      logfs.batch([
+        :make_directory("/new"),
+        :create("/new/v", "{n}".bytes),
+        :remove_tree("/old"),
+        :rename("/live", "/old"),
+        :rename("/new", "/live"),
+      ])
+
+      check(live_version() == n, "the new version is live")
+    }
+  } else {
+    var last = 0
+    while last < count {
+      found = live_version()
+      check(found >= last, "no version comes back")
+      last = found
+    }
+  })
+
+  check(logfs.load("/old/v") == "19999".bytes, "the last version but one is kept")
+}
+
 fn encode(balance: Int) -> List<u8> { copy u64.wrap(balance).le_bytes()[..] }
 
 fn balance_of(account: Int) -> Int { Int.wrap(logfs.load("/{account}").load_le64(0)) }
@@ -111,11 +147,12 @@ fn random_path(edit rng: random.Rng) -> Text {
 
 fn random_step(edit rng: random.Rng) -> Step {
   path = random_path(edit rng)
-  match rng.below(6) {
+  match rng.below(7) {
     0 => :make_directory(path)
     1 => :save(path, rng.bytes(rng.below(5000)))
     2 => :write(path, rng.below(5000), rng.bytes(900))
     3 => :remove(path)
+    4 => :remove_tree(path)
     else => :rename(path, random_path(edit rng))
   }
 }
@@ -126,6 +163,7 @@ fn take_alone(step: Step) {
     :save(path, bytes) => logfs.save(path, bytes)
     :write(path, offset, bytes) => logfs.open(path).write(offset, bytes)
     :remove(path) => logfs.remove(path)
+    :remove_tree(path) => logfs.remove_tree(path)
     :rename(from, to) => logfs.rename(from, to)
     else => panic("no other step is drawn")
   }
@@ -165,6 +203,40 @@ fn make_and_remove_a_tree() {
   check(logfs.list("/").is_empty(), "everything is removed")
 }
 
+// Makes a chain of directories, each named d, at /d. The renames are inside that, since in the root
+// they would leave its log with more pages.
+fn make_chain(depth: Size) {
+  for path in ["/d", "/d/d"] { logfs.make_directory(path) }
+  for _ in 2..depth {
+    logfs.make_directory("/d/top")
+    logfs.rename("/d/d", "/d/top/d")
+    logfs.rename("/d/top", "/d/d")
+  }
+}
+
+// Removes a wide tree and a deep one by single calls, and then again by a batch.
+fn remove_trees(directories: Size, files_in_each: Size, depth: Size) {
+  empty = logfs.free_pages()
+  for is_batch in [false, true] {
+    logfs.make_directory("/t")
+    for d in 0..directories {
+      logfs.make_directory("/t/{d}")
+      for n in 0..files_in_each { logfs.create("/t/{d}/{n}", [u8(1); 200]) }
+    }
+
+    make_chain(depth)
+    start = Clock.monotonic()
+    if is_batch {
+      logfs.batch([:remove_tree("/t"), :remove_tree("/d")])
+    } else {
+      for path in ["/t", "/d"] { logfs.remove_tree(path) }
+    }
+
+    check(Clock.monotonic() - start < 10s, "removing both takes under ten seconds")
+    check(logfs.list("/").is_empty() and logfs.free_pages() == empty, "every page is free")
+  }
+}
+
 // Each of these would take minutes if a step's time grew with the batch or with the file.
 fn take_many_steps() {
   count = 200_000
@@ -197,9 +269,12 @@ fn save_large_files() {
 
 table Job   | pages: PageCount {
   swaps     | 200
+  rotations | 200
   transfers | 200
   mixture   | 36
   tree      | 30_000
+  removals  | 30_000
+  extremes  | 320_000
   steps     | 250_000
   bytes     | 140_000
 }
@@ -212,9 +287,12 @@ fn main() {
         start = Clock.monotonic()
         match job {
           :swaps => swap_directories()
+          :rotations => rotate_directories()
           :transfers => make_transfers()
           :mixture => mix_with_single_calls()
           :tree => make_and_remove_a_tree()
+          :removals => remove_trees(directories: 100, files_in_each: 200, depth: 3000)
+          :extremes => remove_trees(directories: 1, files_in_each: 200_000, depth: 100_000)
           :steps => take_many_steps()
           :bytes => save_large_files()
         }
