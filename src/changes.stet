@@ -315,18 +315,61 @@ fn Change.remove(edit self, link: Link) fails Problem {
   if link.kind == :directory { @unnames_a_directory = true }
 }
 
-// Does the same for a node and everything under it. The change has to hold `tree_link` too.
+spec fn are_held(links: [Link]) -> Bool {
+  every link in links { hold(link) returned _ }
+}
+
+// Whether `links` has all that the volume found in `parent`.
+spec fn has_children_of(links: [Link], parent: Link) -> Bool {
+  parent.kind == :file
+    or any Volume.children(_, home) returned children {
+      home == parent.home and every child in children { links.has(child) }
+    }
+}
+
+spec fn was_found(link: Link) -> Bool {
+  any Volume.children(_, _) returned children { children.has(link) }
+}
+
+// Plans to do away with a node and all under it. The change has to hold `tree_link` too.
 fn Change.remove_tree(edit self, top: Link) fails Problem {
+  claim if succeeds {
+    @removed_tree.has(top) and (top.kind == :file or @unnames_a_directory)
+  }
+
+  claim if succeeds { are_held(@removed_tree) }
+
+  // Nothing under the top is left out, and nothing else is taken.
+  claim if succeeds {
+    every link in @removed_tree { has_children_of(@removed_tree, link) }
+  }
+
+  claim if succeeds {
+    every link in @removed_tree { link == top or was_found(link) }
+  }
+
+  claim before Volume.children(_, home) {
+    any hold(link) returned _ { link.home == home and (link == top or was_found(link)) }
+  }
+
   hold(top)
   @removed_tree = [top]
   if top.kind == :directory { @unnames_a_directory = true }
 
   var next = 0
   while next < @removed_tree.size {
+    invariant 0 <= next <= @removed_tree.size and @removed_tree.has(top) and are_held(@removed_tree)
+    invariant every done in @removed_tree[..next] { has_children_of(@removed_tree, done) }
+    invariant every listed in @removed_tree { listed == top or was_found(listed) }
+
     link = @removed_tree[next]
     next += 1
     if link.kind == :file { continue }
-    for child in Volume.children(shard_of(link), link.home) {
+    children = Volume.children(shard_of(link), link.home)
+    spec before = @removed_tree
+    for n, child in children {
+      invariant @removed_tree == before + children[..n] and are_held(@removed_tree)
+
       hold(child)
       @removed_tree.push(child)
     }
@@ -347,6 +390,12 @@ fn Change.commit(edit self) -> [Link?; 2] {
   claim before Volume.swap { Change.make_safe returned _ }
   claim before Volume.replace { Change.make_safe returned _ }
   claim before Volume.discard { Change.make_safe returned _ }
+
+  // All of a removed tree is freed, and no node that wasn't removed.
+  claim every link in old @removed_tree { Volume.discard(home: link.home) returned _ }
+  claim before Volume.discard(_, home, _) {
+    (old @removed)?.home == home or any link in old @removed_tree { link.home == home }
+  }
 
   @make_safe()
   var surplus = Surplus { pages: @unused.take(), owed: @owed_pages, kept: -@kept_pages }

@@ -35,6 +35,19 @@ pub fn remove(path: Str) fails Problem uses Memory, Volume, tasks {
 //
 // Only the top's name is removed from a log. Nothing leads to the rest after that, so it's free.
 pub fn remove_tree(path: Str) fails Problem uses Memory, Volume, tasks {
+  // The only entry that it plans takes a name from a directory, and the tree is what that meant.
+  claim before Change.append(_, tail, entry) {
+    entry is :unlink(name)
+      and any Change.hold_directory(_, _, held_name, _) returned view {
+        held_name == name
+          and view.tail == tail
+          and view.found is some(top)
+          and last Change.remove_tree(_, top) returned _
+      }
+  }
+
+  claim if succeeds { Change.append returned _ }
+
   check_stamp()
   Split { directory, name } = split_path(path)
   in_directory(directory, lead => transact(change => {
