@@ -323,6 +323,31 @@ pub inline fn Names.each(self, visit: fn([u8], Link)) {
   for name, other in @rest.others { visit(name, other.link) }
 }
 
+// What the names mean, in no order.
+pub fn Names.links(self) -> List<Link> {
+  claim every name: List<u8> {
+    if @meaning(name) is some(link) { result.has(link) }
+  }
+
+  claim if @is_sound() {
+    every link in result {
+      any name: List<u8> { @meaning(name) == link }
+    }
+  }
+
+  var links = List<Link>()
+  for done, cell in @cells {
+    invariant every seen in @cells[..done] { seen.size == 0 or links.has(seen.link()) }
+    invariant every link in links {
+      any seen in @cells { seen.size > 0 and seen.link() == link }
+    }
+
+    if cell.size > 0 { links.push(cell.link()) }
+  }
+
+  links + @rest.others.map((_, other) => other.link)
+}
+
 // The entries of the shortest log that describes these names.
 pub fn Names.live_entries(self) -> List<u8> {
   claim if @is_sound() {

@@ -123,9 +123,46 @@ fn Overlay.remove(edit self, id: ItemId) fails Problem {
   @items[id].is_removed = true
 }
 
+spec fn Overlay.has_removed(self, id: Int) -> Bool { @items.get(id)?.is_removed else false }
+
+spec fn was_reached(id: Int) -> Bool {
+  any Overlay.hold_children(_, _) returned children { children.has(id) }
+}
+
 fn Overlay.remove_tree(edit self, top: ItemId) fails Problem {
+  // It removes the top and all that's found under it, and nothing else.
+  claim if succeeds {
+    every id: ItemId {
+      @has_removed(id) == ((old self).has_removed(id) or id == top or was_reached(id))
+    }
+  }
+
+  // It looks in every directory that it removes, and in no other.
+  claim before Overlay.hold_children(_, id) { id == top or was_reached(id) }
+  claim if succeeds {
+    every id, item in @items {
+      if item.kind() == :directory and (id == top or was_reached(id)) {
+        Overlay.hold_children(_, id) returned _
+      }
+    }
+  }
+
   var left: List<ItemId> = [top]
   while left.pop() is some(id) {
+    invariant every other: ItemId {
+      (@has_removed(other) or left.has(other))
+        == ((old self).has_removed(other) or other == top or was_reached(other))
+    }
+
+    invariant every other in left { other == top or was_reached(other) }
+    invariant every other: ItemId {
+      if other == top or was_reached(other) {
+        left.has(other)
+          or @items.get(other)?.kind() == :file
+          or Overlay.hold_children(_, other) returned _
+      }
+    }
+
     @items[id].is_removed = true
     if @items[id].kind() == :directory { left.append(@hold_children(id)) }
   }
@@ -134,6 +171,9 @@ fn Overlay.remove_tree(edit self, top: ItemId) fails Problem {
 // What a directory has in it now. The items that this adds get no names, so it's only for a
 // directory that no later step can reach.
 fn Overlay.hold_children(edit self, directory: ItemId) -> List<ItemId> fails Problem {
+  claim every id: ItemId { @has_removed(id) == (old self).has_removed(id) }
+  claim every id, item in old @items { @items.get(id)?.kind() == item.kind() }
+
   var children = List<ItemId>(), looked_up = Set<Link>()
   for _, naming in @folder(directory).names {
     if naming.now is some(id) { children.push(id) }

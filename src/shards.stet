@@ -452,9 +452,7 @@ pub Shard is Volume {
   }
 
   fn children(self, _shard: Int, home: Page) -> List<Link> {
-    var links = List<Link>()
-    @slots[home / shard_count].node.as_directory().names.each((_, link) => links.push(link))
-    links
+    @slots[home / shard_count].node.as_directory().names.links()
   }
 
   fn live_entries(self, _shard: Int, home: Page) -> List<u8> {
