@@ -359,17 +359,15 @@ fn Change.remove_tree(edit self, top: Link) fails Problem {
   var next = 0
   while next < @removed_tree.size {
     invariant 0 <= next <= @removed_tree.size and @removed_tree.has(top) and are_held(@removed_tree)
-    invariant every done in @removed_tree[..next] { has_children_of(@removed_tree, done) }
     invariant every listed in @removed_tree { listed == top or was_found(listed) }
+
+    // The list is also the queue: those before `next` have been looked in.
+    invariant every done in @removed_tree[..next] { has_children_of(@removed_tree, done) }
 
     link = @removed_tree[next]
     next += 1
     if link.kind == :file { continue }
-    children = Volume.children(shard_of(link), link.home)
-    spec before = @removed_tree
-    for n, child in children {
-      invariant @removed_tree == before + children[..n] and are_held(@removed_tree)
-
+    for child in Volume.children(shard_of(link), link.home) {
       hold(child)
       @removed_tree.push(child)
     }

@@ -338,9 +338,6 @@ pub fn Names.links(self) -> List<Link> {
   var links = List<Link>()
   for done, cell in @cells {
     invariant every seen in @cells[..done] { seen.size == 0 or links.has(seen.link()) }
-    invariant every link in links {
-      any seen in @cells { seen.size > 0 and seen.link() == link }
-    }
 
     if cell.size > 0 { links.push(cell.link()) }
   }

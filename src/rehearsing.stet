@@ -154,7 +154,6 @@ fn Overlay.remove_tree(edit self, top: ItemId) fails Problem {
         == ((old self).has_removed(other) or other == top or was_reached(other))
     }
 
-    invariant every other in left { other == top or was_reached(other) }
     invariant every other: ItemId {
       if other == top or was_reached(other) {
         left.has(other)
