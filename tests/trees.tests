@@ -56,6 +56,11 @@ test "neither an open file nor a path that was used leads into a removed tree" {
     expect logfs.list("/build").is_empty()
     expect logfs.load("/build/sub/b.o") fails :missing
     expect logfs.save("/build/sub/b.o", "c") fails :missing
+
+    // The path has to lead to the new directory, and not just nowhere.
+    logfs.make_directory("/build/sub")
+    logfs.save("/build/sub/b.o", "c")
+    expect logfs.list("/build/sub") == ["b.o"]
     check_mount()
   }
 }
