@@ -50,8 +50,8 @@ SPEC.md is a short brief. Where it's silent, this is what was decided.
 - Once a block has 32 small writes in the log, or a page's worth, the next one merges them into a
   page, which flushes up to 64 more lines. A batch does that just when a single call would, and it
   counts as compaction in the limit of 4n + 4 lines.
-- `remove_tree` takes turns with batches, with other calls of it and with moving a directory to
-  another. It waits for every file and directory in the tree that's in use. A call that makes,
+- Calls of `remove_tree` take turns with each other, with batches and with moving a directory to a
+  new parent. One waits for every file and directory in its tree that's in use. A call that makes,
   removes or renames something in the tree's parent waits for it.
 - A tree counts toward README.md's limit until the call that removes it has returned, though other
   threads may find it gone sooner.

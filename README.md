@@ -150,6 +150,8 @@ That's 2 more pages for a file of 1,900, and 12 for a directory of 1,900 short n
 - **Batches** (src/rehearsing.stet, src/batches.stet) hold each node on their paths, and rehearse
   their steps in ordinary memory. They then store what's left of each node, with at most one write
   for each block. A call that has passed through a directory that a batch moves starts again.
+- **Removing a tree** (src/directories.stet) holds every node in it, from the top down, and then
+  removes only the top's name from a log. Nothing leads to the rest after that, so it's free.
 - **Compaction** (src/compacting.stet) rewrites a log that's over half dead, and commits by the same
   marker. The change that tips it over does the work.
 - **Reclaiming** (src/reclaiming.stet, src/folding.stet) copies a block's small writes into its
@@ -197,8 +199,12 @@ Recovering 200,000 files of 11 entries each takes about 220 ms on one thread, an
 bench/odd.stet times tiny and unusual uses.
 
 A batch of 8-byte overwrites, one in each of n files, flushes at most 4n + 4 lines, apart from
-compacting, reclaiming and merging a block's small writes. For 100 small files it's 229. Making
-20,000 files in one batch and removing them in another takes about 70 ms.
+reclaiming and compaction, which includes merging a block's small writes. For 100 small files it's
+229. Making 20,000 files in one batch and removing them in another takes about 70 ms.
+
+`remove_tree` flushes what one `remove` does, whatever the tree's size. It takes about 4 ms for
+23,000 files and directories, and 75 ms for 300,000. As a batch's step it takes two or three times
+as long.
 
 With the memory at its limit, overwriting 1 KiB flushes about 40 lines on average. The call that
 reclaims does it for the whole volume, which took up to 135 ms in 2 GiB.
@@ -223,6 +229,11 @@ calls do succeed is tested too.
 - **Renames.** The old name's removal and the new name are planned in one change. Two logs only move
   through the journal, which is filled in before it's set, set before either marker moves, and
   cleared only after both have. Recovering from the journal is only tested.
+- **Removing a tree.** The call and the step each take the top and all that they find under it, and
+  nothing else. The call holds all of those, plans to remove the name that led to the top, and frees
+  each of them as it commits. What's found in a directory's table is just what its names mean. That
+  the step allows for what earlier steps did to those names, and that other threads and crashes
+  never find part of a tree, is only tested.
 - **A batch's steps** are rehearsed in order, and nothing of it is stored unless none is refused. A
   batch is committed once if it succeeds, and never if it's refused. In the rehearsal, a write or a
   resize changes just the bytes that it should, and a check of bytes holds just when they're there.
@@ -292,6 +303,9 @@ These mostly compare with a plain model (tests/model.tests), or with a plain rea
   where they store and run at the limit. A few are crashed again at every step of the next mount.
   They race with each other and with single calls, even as they swap directories, and never wait in
   a circle or hold up another file's save. test/large_batches.stet has real threads and large sizes.
+- **Trees** are drawn and removed, and nothing outside them may change. Removals are crashed at
+  every step, raced with calls in and around the tree, and made in a full memory.
+  test/large_batches.stet removes 200,000 files in one directory, and a chain 100,000 deep.
 - **A replaced volume** refuses every kind of change, batch and read, and stores nothing.
 - **Memory from earlier versions** mounts, and can be changed, even if it was left with no page
   free.

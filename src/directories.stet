@@ -35,7 +35,7 @@ pub fn remove(path: Str) fails Problem uses Memory, Volume, tasks {
 //
 // Only the top's name is removed from a log. Nothing leads to the rest after that, so it's free.
 pub fn remove_tree(path: Str) fails Problem uses Memory, Volume, tasks {
-  // The only entry that it plans takes a name from a directory, and the tree is what that meant.
+  // What it appends takes a name from a directory, and the tree is what that meant.
   claim before Change.append(_, tail, entry) {
     entry is :unlink(name)
       and any Change.hold_directory(_, _, held_name, _) returned view {
