@@ -241,8 +241,9 @@ calls do succeed is tested too.
   what was rehearsed, is only tested.
 - **A batch's commit.** All of its drafts are safe before any marker moves, and several only move
   together, through the journal. Nothing is shown until they have. The names that it has listed as
-  changed are hidden before any node is shown. That this list is complete, that the journal's list
-  reads back, and so that no crash or thread finds part of a batch, is only tested.
+  changed, and the directories that it removes, are hidden before any node is shown. That those
+  lists are complete, that the journal's list reads back, and so that no crash or thread finds part
+  of a batch, is only tested.
 - **Entries.** An entry decodes to what was encoded, and decoding never panics, whatever the bytes.
   Chaining entries over pages, and reading the chain back, is only tested.
 - **Packed files.** The log that's encoded takes just the span that was planned, and is recognized

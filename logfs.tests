@@ -785,3 +785,25 @@ test "a tree's removal follows its path again if a batch has swapped a directory
     }
   }
 }
+
+// The save followed its path before a single call moved the directory, so the batch takes none of
+// that path's names.
+test "a call in a directory that a batch removes doesn't reach a file that was moved out of it" {
+  removal = each(Step.remove("/t/e"), :remove_tree("/t"))
+  with Memory = memory.new(20) {
+    format()
+    with Volume = mount() {
+      for path in ["/d", "/t"] { make_directory(path) }
+      create("/d/f", "old")
+      lead = find_directory("/d")
+      rename("/d", "/t/e")
+      is_done = simulate(only: [], () => cores.map([true, false], is_batch => {
+        if not is_batch { return save_over(lead, "f", "saved") }
+        batch([:rename("/t/e/f", "/x"), :append("/x", "!".bytes), removal])
+        true
+      }))
+
+      expect load("/x").utf8() == if is_done[1] { "saved!" } else { "old!" }
+    }
+  }
+}

@@ -334,6 +334,12 @@ spec fn are_hidden(changed_names: [(Link, Set<Text>)]) -> Bool {
   every (link, _) in changed_names { Volume.hide_names(home: link.home) returned _ }
 }
 
+spec fn are_directories_hidden(links: [Link]) -> Bool {
+  every link in links {
+    link.kind == :file or Volume.hide(home: link.home) returned _
+  }
+}
+
 spec fn are_forgotten(lost_names: [Text]) -> Bool {
   lost_names.is_empty() or Volume.forget_paths(paths_shard, lost_names) returned _
 }
@@ -352,6 +358,10 @@ fn Batch.publish(edit self, edit surplus: Surplus) -> List<Link> {
     are_hidden(old @changed_names) and are_forgotten(old @lost_names)
   }
 
+  // Nor can anybody still look in a directory that the batch removes.
+  claim before Volume.apply { are_directories_hidden(old @removed) }
+  claim before Volume.replace { are_directories_hidden(old @removed) }
+
   for (link, node) in @created.take() {
     surplus.kept += node.upkeep().kept
     Volume.install(shard_of(link), link, node)
@@ -359,6 +369,12 @@ fn Batch.publish(edit self, edit surplus: Surplus) -> List<Link> {
 
   for link in @renamed { Volume.count_rename(shard_of(link), link) }
   for (link, names) in @changed_names.take() { Volume.hide_names(shard_of(link), link.home, names) }
+
+  // A removed directory keeps its old names until it's discarded, even for what was moved out.
+  for link in @removed {
+    if link.kind == :directory { Volume.hide(shard_of(link), link.home) }
+  }
+
   if not @lost_names.is_empty() { Volume.forget_paths(paths_shard, @lost_names) }
   var mostly_dead = List<Link>()
   for Update { link, draft, packed } in @updates {
