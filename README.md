@@ -210,17 +210,18 @@ With the memory at its limit, overwriting 1 KiB flushes about 40 lines on averag
 reclaims does it for the whole volume, which took up to 135 ms in 2 GiB.
 
 ## What's proved, and what's tested
-Each proof is about one step of the design, on one thread. That the steps add up to the rules in
-NOTES.md is only tested. Most say that a step does no harm, or is right if it succeeds, so that
-calls do succeed is tested too.
+Each proof is about one step of the design, on one thread. That the calls use those steps rightly,
+and so keep the rules in NOTES.md, is only tested. Most proofs say that a step does no harm, or is
+right if it succeeds. That calls do succeed is only tested, and nothing proves that they finish.
 
 ### Proved
-- **Where a change stores.** It only stores in pages that it has taken, past the end of a log, past
-  the used part of a block's page, in a marker or in the journal. That goes for a batch too. A
-  save's new log may also lie beside the old one, and never overlaps it, however many pages that
-  has. Reclaiming may also store in the part of a block's page that a later write hides, and in a
-  first page that holds no entries. The proofs take the volume's record of a node as true. That it
-  matches the memory, and that a taken page is really free, is only tested.
+- **Where a change stores.** A single call only stores in pages that it has taken, past the end of a
+  log or of a block's bytes, in a marker or in the journal. A save may also put its new log beside
+  the old one, and never over it. Reclaiming may also store over bytes that a later write hides, and
+  in a first page that holds no entries. A batch keeps to the same places when it writes data or
+  adds to a log. That it only starts a new log, or the journal's list, in a fresh page is only
+  tested. So is that a taken page is really free, and that the volume's record of each log matches
+  the memory.
 - **The order of a commit.** Every store is flushed. Entries are safe before their marker moves, and
   a block's bytes before its entry. Markers move before an index is updated or a page is freed.
 - **New files and directories.** A node's own log and pages are safe before a single call commits
@@ -229,26 +230,26 @@ calls do succeed is tested too.
 - **Renames.** The old name's removal and the new name are planned in one change. Two logs only move
   through the journal, which is filled in before it's set, set before either marker moves, and
   cleared only after both have. Recovering from the journal is only tested.
-- **Removing a tree.** The call and the step each take the top and all that they find under it, and
-  nothing else. The call holds all of those, plans to remove the name that led to the top, and frees
-  each of them as it commits. What's found in a directory's table is just what its names mean. That
-  the step allows for what earlier steps did to those names, and that other threads and crashes
-  never find part of a tree, is only tested.
-- **A batch's steps** are rehearsed in order, and nothing of it is stored unless none is refused. A
-  batch is committed once if it succeeds, and never if it's refused. In the rehearsal, a write or a
-  resize changes just the bytes that it should, and a check of bytes holds just when they're there.
-  That each step is given to the right file, what steps do to names, and that the drafts describe
-  what was rehearsed, is only tested.
-- **A batch's commit.** All of its drafts are safe before any marker moves, and several only move
-  together, through the journal. Nothing is shown until they have. The names that it has listed as
-  changed, and the directories that it removes, are hidden before any node is shown. That those
-  lists are complete, that the journal's list reads back, and so that no crash or thread finds part
-  of a batch, is only tested.
+- **Removing a tree.** `remove_tree` holds the top and all that's listed under it, and nothing else.
+  It plans to remove the top's name, and frees all of them as it commits. A directory's table lists
+  just what its names mean. For the step `:remove_tree`, it's only proved that it marks what it
+  finds as removed. That it finds the right things and frees them is only tested. So is that other
+  threads and crashes never find part of a tree.
+- **A batch's steps** are rehearsed in order, and nothing is stored if any is refused. A batch is
+  committed once if it succeeds, and never if it's refused. In the rehearsal, a write or a resize
+  changes just the bytes that it should, and comparing bytes gives the right answer. The rest is
+  only tested: that a failed check refuses the batch, that each step gets the right file and offset,
+  what steps do to names, and that what's stored is what was rehearsed.
+- **A batch's commit.** All of its new entries are safe before any marker moves, and several markers
+  only move together, through the journal. Other threads are shown nothing until then. The names
+  that it has noted as changed, and the directories that it has noted as removed, are hidden first.
+  That it notes them all, that the journal's list reads back, and so that no crash or thread finds
+  part of a batch, is only tested.
 - **Entries.** An entry decodes to what was encoded, and decoding never panics, whatever the bytes.
   Chaining entries over pages, and reading the chain back, is only tested.
 - **Packed files.** The log that's encoded takes just the span that was planned, and is recognized
   as the same layout. That layout, the index that's made from it and a replay of the log all find
-  each byte in the same place. A new file of up to six pages is always packed.
+  each byte in the same place. `create` always packs a file of up to six pages.
 - **Replay.** A file's index has the size and the bytes that its entries describe, and reading
   through it gives those bytes. A directory's names mean what their last entries say. That a write
   chooses entries that describe the caller's bytes is only tested.
@@ -271,7 +272,8 @@ calls do succeed is tested too.
   this holds from call to call, and that a mount loses no page, is only tested.
 - **Loading.** `load` never returns more than 1 GiB, unless the memory is as large. That it refuses
   before it allocates is only tested.
-- **Sharing.** The rule for holding a node only lets readers in together.
+- **Sharing.** The rule for who may use a file or a directory lets in one writer, or only readers.
+  That every call obeys it is only tested.
 
 The claims are at the top of each function, and in proved.stet. Their lemmas are in src/proofs/.
 
