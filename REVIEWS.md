@@ -58,3 +58,66 @@ now calls those parts only tested.
 - `:remove_tree` leaves out what was already in the tree, or a batch frees nothing that it removes.
 - A check of bytes that doesn't hold is ignored.
 - A reader is let into a file that's being changed.
+
+## 2027-01-09, second review, at 8215b43
+This looked where the one above didn't, with callers made by `stet build`, and found three more
+bugs. The program wasn't changed, so the two above are still open.
+
+### Bugs
+**3. Within README.md's limit, a large save or batch doesn't finish while another file is written.**
+- Input: a memory of 32,000 pages has /db/0, of 10,000 blocks, and the empty file /src/out. One
+  thread keeps overwriting a random aligned 1 KiB of /db/0. After half a second, another saves
+  20,000 blocks (78 MiB) to /src/out. By README.md's count that's 94% of the memory.
+- Right answer: the save returns promptly. It takes 15 ms alone, and 56 ms beside the writer in
+  36,000 pages. README.md says that there's room for it. Rule 6 lets it wait for a file that's in
+  use, but not through millions of other calls on that file.
+- What it did: in five runs of five, it only returned when the writer was stopped. The longest was
+  two minutes, in which 53 million writes succeeded. Unlike in bug 1, no batch was running.
+- Batches stall with more room. The same save as a batch's one step, in 40,000 pages (75%), waited
+  out the writer in four runs of five, once for two minutes. It takes about 0.1 s alone. In 31,000
+  pages, a writer that paused for 10 µs after each write was enough.
+- A batch that creates 20,000 files of one byte, in 32,000 pages, waited out the writer in four runs
+  of four, against 24 ms alone.
+
+**4. One thread that keeps reading a large file shuts out every change to it.**
+- Input: /d/f has 100 MiB, in 200,000 pages. One thread keeps calling `file.read(0, edit into)`,
+  with one buffer of that size. Another calls `file.write(0, "x")`.
+- Right answer: the write goes in after the read that's under way, or one soon after. That's
+  hundredths of a second, and with three such readers it took 0.6 s.
+- What it did: in six runs it waited from 9 s to 30 s, and two of those only ended because the
+  reader was stopped. With 300 MiB it waited out all of two minutes. With 32 MiB it took from 3 s to
+  14 s.
+- `remove` and `rename` of the file stall too, and then so do other files. While a rename to /d/g
+  waited out 30 s of reads, a third thread's save of one byte to the new file /d/new took 29 s.
+
+**5. A replaced volume still writes, and loses a saved file, if its memory was restored or wiped.**
+- Input: format 100 pages, mount, save /keep, and take `memory.image()` as a backup. Mount again, as
+  volume A. Put the backup back in the same memory, by `Memory.store` and `flush` of each page.
+  Mount that as volume B, and save /new through it. Then save /stale through A, and mount once more.
+- Right answer: A fails with `:needs_mount`, and the root lists keep and new. Rule 8 and README.md
+  promise that once a later mount or format of the same memory has returned, with no exception.
+- What it did: A's save succeeded, and the root listed keep and stale. /new was gone, with no error.
+- It needs no backup. Format and mount as A, store zeros in every page, then format and mount as B,
+  and go on as above. The root listed only stale.
+
+### For the owner to decide
+- **Cutting a long way off a file with many blocks is slow, and so are later mounts.** For i from 1
+  to 200,000: extend a file to 1 GiB past block i, write that block, and cut the file just after it.
+  That took 67 s and the next mount 7 s, against 0.9 s and 38 ms when it's extended by 1 MiB.
+  Trimming a quarter of 200,000 blocks that lie 1 GiB apart, one at a time, made a mount take 15 s.
+  Both grow about as the square. It isn't counted as a bug, since few programs would do either.
+
+### Tried, with no bug found
+- 3,500 rounds of four real threads in 30 to 150 pages, with 197,000 calls and batches canceled by
+  deadlines and 520,000 refused for room. Those changed nothing and leaked no page. Each of 140,000
+  torn crashes in those rounds kept every call that had returned, and no part of another.
+- 300 workloads right at README.md's limit on one thread, with 3,000 to 40,000 pages of data, sparse
+  files, long names and batches as large as the data. None was refused.
+- 300 memories that three earlier versions filled, 222 of them with no page free. Each read the
+  same, could be changed and emptied, and then had its room back.
+- 9,000 copies of those with up to three bits flipped. Each was refused or could be used, with no
+  panic.
+- 80,000 reads, listings and calls of `free_pages` stopped by a CPU limit, and mounts in a canceled
+  task. Nothing stayed held, and nothing was left out.
+- README.md's two examples, in a new program that adds the package with just `may use tasks`. Four
+  threads added 80,000 records by `add_indexed`, and the index was right.
