@@ -59,16 +59,16 @@ test "mounting a copy of the memory shuts nobody out" {
 }
 
 // Memory that may only be read.
-type Untouched {}
+pub data Untouched {}
 
-Untouched is Memory {
+pub Untouched is Memory {
   forward page_count, load, flush
 
   fn store(self, _page: Int, _at: Int, _bytes: [u8]) { panic("a replaced volume stored something") }
 }
 
 // Every kind of change and read, whether or not the volume knows of the path.
-fn check_shut_out(edit rng: Rng, tree: Tree) {
+pub fn check_shut_out(edit rng: Rng, tree: Tree) {
   for _ in 0..30 {
     step = random_step(edit rng, tree)
 

@@ -1,7 +1,10 @@
 // Volumes and open files that outlive what the memory held when they were made.
 
 import logfs { Volume }
+import random { Rng }
 import logfs/memory { Memory, page_size }
+import ./remounting { Untouched, check_shut_out }
+import ./steps { attempt, current_tree, random_step }
 
 const page_count = 100
 
@@ -42,4 +45,36 @@ test "so is one from before the memory was zeroed and formatted" {
   }
 
   with Volume = logfs.mount() { expect logfs.list("/") == ["new"] }
+}
+
+// Puts any earlier image in the memory, or a new file system, or leaves it as it is.
+fn replace_at_random(edit rng: Rng, images: [List<u8>]) {
+  match rng.below(6) {
+    0..3 => restore(images[rng.below(images.size)])
+    3 => {
+      wipe()
+      logfs.format()
+    }
+    4 => logfs.format()
+    else => {}
+  }
+}
+
+test "only the latest volume uses the memory, whatever was put there between mounts" (seed: u32) {
+  var rng = random.new(seed)
+  logfs.format()
+  var images: List<List<u8>> = [memory.image()], volumes = List.filled_by(1, _ => logfs.mount())
+  for latest in 0..6 {
+    tree = with Volume = edit volumes[latest] {
+      for _ in 0..4 { _ = attempt(random_step(edit rng, current_tree())) }
+      current_tree()
+    }
+
+    images.push(memory.image())
+    replace_at_random(edit rng, images)
+    volumes.push(logfs.mount())
+    for edit earlier in volumes[..=latest] {
+      with Memory = Untouched {}, Volume = edit earlier { check_shut_out(edit rng, tree) }
+    }
+  }
 }
