@@ -22,7 +22,8 @@ SPEC.md is a short brief. Where it's silent, this is what was decided.
    doesn't wait for a save to another, or for a batch that doesn't touch it. But a call that would
    otherwise be refused for room may wait for any file that's in use.
 7. I can always remove a file or a tree, even when the memory is full.
-8. A volume that a later mount has replaced never changes the memory.
+8. A volume that a later mount has replaced never changes the memory, whatever was put in the
+   memory between the two mounts.
 9. Within README.md's limit, data that doesn't grow goes on fitting, however long I keep changing
    it.
 10. Reclaiming room never changes what I read, even through a crash.

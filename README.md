@@ -3,8 +3,9 @@ A file system for simulated persistent memory, as a Stet package. Every file and
 own linked log, so threads save independently, and a change commits by storing one word: its log's
 end marker. After a crash, each operation is wholly there or wholly absent.
 
-Add it with `stet add DIR local/logfs`, and put `may use tasks` under its entry in package.stet. It
-needs that to wait for a file that another thread is using.
+Add it with `stet add DIR local/logfs`, and put `may use Random, tasks` under its entry in
+package.stet. `mount` needs random numbers to tell one volume from another, and any call may have to
+wait for a file that another thread is using.
 
 ```stet
 import cores
@@ -48,6 +49,10 @@ holes can be. Read such a file in parts, with `File.read`.
 **The latest mount wins.** Once a later `mount` or `format` of the same memory has returned, a
 change or a read of a file's bytes through the earlier volume fails with `:needs_mount`, and stores
 nothing. It's your job to stop any calls that are under way during that mount or format.
+
+**It's also your job to mount after a restore, before any other call.** That shuts out the earlier
+volumes, whatever you put in the memory. Each mount draws 64 random bits, so the chance of mistaking
+one volume for another is 1 in 2^64.
 
 **There are no checksums.** The package guards against power failures, and not against flipped bits.
 
@@ -309,7 +314,8 @@ These mostly compare with a plain model (tests/model.tests), or with a plain rea
 - **Trees** are drawn and removed, and nothing outside them may change. Removals are crashed at
   every step, raced with calls in and around the tree, and made in a full memory.
   test/large_batches.stet removes 200,000 files in one directory, and a chain 100,000 deep.
-- **A replaced volume** refuses every kind of change, batch and read, and stores nothing.
+- **A replaced volume** refuses every kind of change, batch and read, and stores nothing, even after
+  drawn restores, wipes and formats.
 - **Memory from earlier versions** mounts, and can be changed, even if it was left with no page
   free.
 - **Full and damaged memory,** stopped changes, and the number of flushes for each operation.

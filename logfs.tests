@@ -1,3 +1,4 @@
+import clock { FakeRandom }
 import cores
 import random
 import sim
@@ -358,7 +359,7 @@ fn long_path(n: Int) -> Text { "/{"n".repeat(254)}{n.hex(1)}" }
 
 // Returns memory with no free page, in which the root's log is about to need one.
 fn full_image() -> List<u8> {
-  with Memory = memory.new(36) {
+  with Memory = memory.new(36), Random = FakeRandom.new() {
     format()
     with Volume = mount() {
       make_directory("/filler")

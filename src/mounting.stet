@@ -15,8 +15,8 @@ const root = Link { home: 1, serial: 0, kind: :directory }
 // Each mount takes this many serials, so that making a file doesn't have to save a counter.
 const serials_per_mount: u64 = 1 << 40
 
-// The word after the root's marker counts mounts and formats, and a volume's stamp is what its own
-// mount left there. In page 0, every call that reads it would contend with the journal.
+// Each mount leaves its volume's stamp in the word after the root's marker, and a format changes
+// that. In page 0, every call that reads it would contend with the journal.
 const stamp_at = 8
 
 // A call that uses the memory starts with this, since a replaced volume may be wrong about
@@ -25,7 +25,8 @@ inline fn check_stamp() fails Problem {
   if load_word(root.home, stamp_at) != Volume.stamp(paths_shard) { fail :needs_mount }
 }
 
-fn next_stamp() -> u64 { load_word(root.home, stamp_at) +% 1 }
+// What tells mounts apart can't come from the memory, since a restore takes that back.
+fn random_word() -> u64 { Random.bytes(8).load_le64(0) }
 
 // Replaces whatever the memory holds with an empty file system, and shuts out any volume on it.
 // No call may be under way on that.
@@ -42,7 +43,7 @@ pub fn format() fails Problem uses Memory {
   journal.clear()
   persist(root.home, 0, concat([
     Log.empty(root.home).end.word().le_bytes(),
-    next_stamp().le_bytes(),
+    (load_word(root.home, stamp_at) +% 1).le_bytes(),
   ]))
   persist_word(0, magic_at, magic)
 }
@@ -71,7 +72,7 @@ spec fn free_in(shards: [Shard], page: Page) -> Int {
 // earlier volume on the same memory. No call may be under way on that.
 //
 // The indexes are built on at most `threads` threads, or by default on all the cores.
-pub fn mount(threads: ThreadCount? = none) -> List<Shard> fails Problem uses Memory, tasks {
+pub fn mount(threads: ThreadCount? = none) -> List<Shard> fails Problem uses Memory, Random, tasks {
   claim never uses Memory.store except [persist]
 
   // Whatever the memory holds, no page comes out of a mount with two owners.
@@ -85,7 +86,7 @@ pub fn mount(threads: ThreadCount? = none) -> List<Shard> fails Problem uses Mem
   if not journal.recover(page_count) { fail :damaged }
 
   next_serial = load_word(0, next_serial_at)
-  stamp = next_stamp()
+  stamp = random_word()
   var shards = List.filled_by(all_shard_count, _ => {
     Shard { stamp, next_serial, released: tasks.Notify.new() }
   })

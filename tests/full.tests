@@ -1,3 +1,4 @@
+import clock { FakeRandom }
 import cores
 import logfs { Volume }
 import random
@@ -105,7 +106,7 @@ const remover_count = 9
 
 // Each directory's log exactly fills its home page, so each removal needs a page of the reserve.
 fn image_with_full_directories() -> List<u8> {
-  with Memory = memory.new(2 * remover_count + 11) {
+  with Memory = memory.new(2 * remover_count + 11), Random = FakeRandom.new() {
     logfs.format()
     with Volume = logfs.mount() {
       logfs.make_directory("/filler")
