@@ -1,6 +1,6 @@
 // Volumes and open files that outlive what the memory held when they were made.
 
-import logfs { Volume }
+import logfs { File, Volume }
 import random { Rng }
 import logfs/memory { Memory, page_size }
 import ./remounting { Untouched, check_shut_out }
@@ -76,5 +76,36 @@ test "only the latest volume uses the memory, whatever was put there between mou
     for edit earlier in volumes[..=latest] {
       with Memory = Untouched {}, Volume = edit earlier { check_shut_out(edit rng, tree) }
     }
+  }
+}
+
+test "in a backup, an open file goes on working if it's there, and is missing if it's not" {
+  is_in_place = each(false, true)
+  logfs.format()
+  keep = with Volume = logfs.mount() { logfs.create("/keep", "k") }
+  backup = memory.image()
+  draft = with Volume = logfs.mount() { logfs.create("/draft", "scratch") }
+  if is_in_place {
+    restore(backup)
+    check_backup(keep, draft)
+  } else {
+    with Memory = memory.from_image(backup) else panic("an image is whole pages") {
+      check_backup(keep, draft)
+    }
+  }
+}
+
+fn check_backup(keep: File, draft: File) {
+  with Volume = logfs.mount() {
+    logfs.create("/draft", "precious")
+    logfs.rename("/draft", "/final")
+    var bytes = [u8(0); 4]
+    expect draft.write(0, "XXXX") fails :missing
+    expect draft.read(0, edit bytes) fails :missing
+    expect draft.size() fails :missing
+    expect logfs.load("/final") == "precious".bytes
+
+    keep.append("!")
+    expect logfs.load("/keep") == "k!".bytes
   }
 }
