@@ -109,3 +109,44 @@ fn check_backup(keep: File, draft: File) {
     expect logfs.load("/keep") == "k!".bytes
   }
 }
+
+// Each file holds its own number. The names are few, so the copies make their files in the same
+// pages.
+test "on any older or newer copy, an open file reaches the one that was opened or none" (
+  seed: u32,
+) {
+  var rng = random.new(seed), files = List<File>()
+  logfs.format()
+  var images: List<List<u8>> = [memory.image()]
+  for _ in 0..8 {
+    replace_at_random(edit rng, images)
+    with Volume = logfs.mount() {
+      for _ in 0..3 {
+        (path, other) = ("/{rng.below(2)}", "/{rng.below(3)}")
+        logfs.remove(path) catch :missing {}
+        if rng.chance(0.5) {
+          files.push(logfs.create(path, [u8(files.size)]))
+        } else {
+          logfs.batch([:create(path, [u8(files.size)])])
+          files.push(logfs.open(path))
+        }
+
+        if rng.chance(0.5) { logfs.rename(path, other) }
+        if rng.chance(0.5) { images.push(memory.image()) }
+        check_reach(files)
+      }
+    }
+  }
+}
+
+fn check_reach(files: [File]) {
+  present = logfs.list("/").map(name => Int(logfs.load("/{name}")[0]))
+  for n, file in files {
+    var number = [u8(0)]
+    if present.has(n) {
+      expect file.read(0, edit number) == 1 and number[0] == n
+    } else {
+      expect file.read(0, edit number) fails :missing
+    }
+  }
+}
