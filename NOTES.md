@@ -11,6 +11,10 @@ SPEC.md is a short brief. Where it's silent, this is what was decided.
 - **How low is "very low"?** Two flushes for a small write, a small save or a removal, three to
   create a small file or a directory, and seven for a rename between directories. An entry costs
   one more for each further line that it reaches into.
+- **Does rule 15 cover files that an earlier version made?** Yes, with one exception. If that
+  version made one file before a restore and another after it, it may have given both the same
+  identity. Nothing in the two copies tells that from a file that was renamed and rewritten, whose
+  `File` has to go on working.
 
 ## Rules that must always hold
 1. After a crash, each operation is wholly there or wholly absent, and one that returned is there.
@@ -32,6 +36,8 @@ SPEC.md is a short brief. Where it's silent, this is what was decided.
     nothing.
 13. Batches and single calls never wait for each other in a circle.
 14. Removing a tree leaves nothing of it, and changes nothing outside it.
+15. On its own memory, and on any older or newer copy of it, an open file reaches the file that I
+    opened or nothing.
 
 ## Other rules
 - A name is 1 to 255 bytes of UTF-8, and can't be `.` or `..`. Every path starts at the root, and
@@ -59,8 +65,6 @@ SPEC.md is a short brief. Where it's silent, this is what was decided.
 - A check of no bytes holds at any offset up to the file's size.
 - A rename whose paths change under it may be refused for what either path led to at some moment of
   the call.
-- A `File` belongs to the memory that it came from, and to copies of that. On any other it may
-  overwrite another file.
 - A file can have 2^56 bytes, and holes take no space. A write of no bytes doesn't extend a file.
 - Every file and directory takes at least a page. The memory needs at least ten: two for the header
   and the root, and eight that are kept for reclaiming, for removing, and for a `resize` that frees

@@ -4,7 +4,7 @@ own linked log, so threads save independently, and a change commits by storing o
 end marker. After a crash, each operation is wholly there or wholly absent.
 
 Add it with `stet add DIR local/logfs`, and put `may use Random, tasks` under its entry in
-package.stet. `mount` needs random numbers to tell one volume from another, and any call may have to
+package.stet. `mount` needs random numbers to tell volumes and files apart, and any call may have to
 wait for a file that another thread is using.
 
 ```stet
@@ -40,8 +40,11 @@ fn main() {
 | `batch(steps)` | Makes several changes as one. |
 | `free_pages()` | Says how much room is left, without what's kept. |
 
-**A `File` belongs to the memory that it came from,** and to copies of that. On any other it may
-overwrite another file.
+**A `File` belongs to the memory that it came from,** and to older and newer copies of that. In a
+copy that lacks its file, it fails with `:missing`. The chance of mistaking another file for it is
+1 in 2^64 for each file that's made, which is under one in a billion for ten billion of them. On any
+other memory it may overwrite another file. So it may if an earlier version made both files, one
+before a restore and one after.
 
 `load` fails with `:too_large` if a file is larger than both 1 GiB and the whole memory, as one with
 holes can be. Read such a file in parts, with `File.read`.
@@ -316,6 +319,7 @@ These mostly compare with a plain model (tests/model.tests), or with a plain rea
   test/large_batches.stet removes 200,000 files in one directory, and a chain 100,000 deep.
 - **A replaced volume** refuses every kind of change, batch and read, and stores nothing, even after
   drawn restores, wipes and formats.
+- **An open file** reaches its own file or none, on drawn older and newer copies of its memory.
 - **Memory from earlier versions** mounts, and can be changed, even if it was left with no page
   free.
 - **Full and damaged memory,** stopped changes, and the number of flushes for each operation.

@@ -15,7 +15,8 @@ pub const max_file_size = 1 << 56
 pub type Page = u32
 pub type Kind = file | directory
 
-// Identifies a file or a directory by its first page. Pages are used again, but serials aren't.
+// Identifies a file or a directory by its first page. Pages are used again, but serials aren't:
+// each mount counts them from a random start.
 //
 // `renames` counts the times that a file had been renamed when it got this name. Its node has the
 // count too, so whoever holds it can tell that it still has the name, without looking again.

@@ -5,7 +5,8 @@ part of logfs
 // Refers to a file wherever it's renamed, on any thread and in later mounts of the same memory. It
 // needn't be closed. Once the file is removed, its methods fail with `:missing`.
 //
-// It belongs to its memory, and to copies of that. On any other it may overwrite another file.
+// It belongs to its memory, and to older and newer copies of that. In a copy that lacks the file,
+// it's `:missing`. On any other memory it may overwrite another file.
 pub type File { link: Link }
 
 pub File is Equal

@@ -1,19 +1,16 @@
 // Formatting, and recovery. There's no unmount, so every mount is a recovery from a crash.
 //
-// Page 0 begins with the three words below, and then the journal. Page 1 is the root directory's
-// home. Any other page is in use only if the root's log leads to it.
+// Page 0 begins with the two words below, and its second line is the journal. Earlier versions
+// count serials in its third word. Page 1 is the root directory's home. Any other page is in use
+// only if the root's log leads to it.
 
 part of logfs
 
 const magic_at = 0
 const page_count_at = 8
-const next_serial_at = 16
 
 const magic: u64 = 0x3176_7366_676f_6c00  // "\0logfsv1"
 const root = Link { home: 1, serial: 0, kind: :directory }
-
-// Each mount takes this many serials, so that making a file doesn't have to save a counter.
-const serials_per_mount: u64 = 1 << 40
 
 // Each mount leaves its volume's stamp in the word after the root's marker, and a format changes
 // that. In page 0, every call that reads it would contend with the journal.
@@ -25,7 +22,7 @@ inline fn check_stamp() fails Problem {
   if load_word(root.home, stamp_at) != Volume.stamp(paths_shard) { fail :needs_mount }
 }
 
-// What tells mounts apart can't come from the memory, since a restore takes that back.
+// A stamp or a serial can't be counted in the memory, since a restore would take the count back.
 fn random_word() -> u64 { Random.bytes(8).load_le64(0) }
 
 // Replaces whatever the memory holds with an empty file system, and shuts out any volume on it.
@@ -36,8 +33,7 @@ pub fn format() fails Problem uses Memory {
   page_count = Memory.page_count(0)
   if page_count < 2 + reserved_pages { fail :no_space }
 
-  // A crash in between leaves memory that isn't formatted, and never a mixture. The next serial is
-  // left as it is, so that an old File can't reach a new one.
+  // A crash in between leaves memory that isn't formatted, and never a mixture.
   persist_word(0, magic_at, 0)
   persist_word(0, page_count_at, u64(page_count))
   journal.clear()
@@ -85,8 +81,7 @@ pub fn mount(threads: ThreadCount? = none) -> List<Shard> fails Problem uses Mem
   if page_count <= root.home or load_word(0, page_count_at) != u64(page_count) { fail :damaged }
   if not journal.recover(page_count) { fail :damaged }
 
-  next_serial = load_word(0, next_serial_at)
-  stamp = random_word()
+  (stamp, next_serial) = (random_word(), random_word())
   var shards = List.filled_by(all_shard_count, _ => {
     Shard { stamp, next_serial, released: tasks.Notify.new() }
   })
@@ -124,7 +119,9 @@ pub fn mount(threads: ThreadCount? = none) -> List<Shard> fails Problem uses Mem
 
   shards[reserve_shard].kept_count = kept
   for edit shard in shards[..shard_count] { shard.is_in_debt = reserved < kept }
-  persist_word(0, next_serial_at, next_serial +% serials_per_mount)
+
+  // A format that was stopped may not have flushed its last word.
+  Memory.flush(0, magic_at, memory.word_size)
   persist_word(root.home, stamp_at, stamp)
   shards
 }

@@ -1,3 +1,4 @@
+import clock { FakeRandom }
 import logfs { Volume }
 import logfs/memory { Memory, page_size }
 import ./steps { recover }
@@ -125,15 +126,16 @@ test "saves of every size agree with each other, and with the next mount" (sizes
   }
 }
 
-// The two memories are filled alike, so the directory gets the file's page and serial.
+// The two memories are filled alike, from the same random numbers, so the directory gets the file's
+// page and serial.
 test "a handle from other memory doesn't reach a directory" {
-  file = with Memory = memory.new(64) {
+  file = with Memory = memory.new(64), Random = FakeRandom.new() {
     logfs.format()
     with Volume = logfs.mount() { logfs.create("/a") }
   }
 
   logfs.format()
-  with Volume = logfs.mount() {
+  with Volume = (with Random = FakeRandom.new() { logfs.mount() }) {
     logfs.make_directory("/a")
     expect file.size() fails :missing
   }
