@@ -1,0 +1,141 @@
+// Each call has to get its turn beside threads that stay busy, on real threads and at large sizes.
+// Give it the names of some jobs to run just those.
+
+import cores
+import logfs { Volume }
+import tasks
+import logfs/memory { Memory, PageCount }
+
+const head_start = 500ms
+const time_limit = 5s
+
+// The busy threads give up after this long, so that a call that's shut out is reported.
+const longest_run = 12s
+
+const large_size = 100 << 20
+
+// What the busy threads do.
+table Load | pages: PageCount {
+  reads    | 200_000
+  saves    | 200_000
+}
+
+table Job           | load: Load | busy_threads: Size {
+  write             | :reads     | 1
+  write_among_three | :reads     | 3
+  batched_write     | :reads     | 1
+  remove            | :reads     | 1
+  remove_tree       | :reads     | 1
+  rename            | :reads     | 1
+  read              | :saves     | 1
+}
+
+locked port Race = Progress { finish, is_on }
+
+type Progress { start: MonotonicTime, is_finished: Bool = false }
+
+fn Progress.finish(edit self) { @is_finished = true }
+
+fn Progress.is_on(self, now: MonotonicTime) -> Bool {
+  not @is_finished and now - @start < longest_run
+}
+
+fn is_racing() -> Bool { Race.is_on(Clock.monotonic()) }
+
+fn check(is_true: Bool, what: Str) {
+  if not is_true { panic("expected that {what}") }
+}
+
+fn filled(size: Size) -> List<u8> { List.filled(size, 1) }
+
+fn Load.set_up(self) {
+  match self {
+    :reads | :saves => {
+      logfs.make_directory("/d")
+      logfs.create("/d/f", filled(large_size))
+    }
+  }
+}
+
+fn Load.stay_busy(self) {
+  match self {
+    :reads => {
+      file = logfs.open("/d/f")
+      var into = filled(large_size)
+      while is_racing() {
+        _ = file.read(0, edit into) catch :missing { return }
+      }
+    }
+    :saves => {
+      contents = filled(large_size)
+      while is_racing() { logfs.save("/d/f", contents) }
+    }
+  }
+}
+
+fn Job.call(self) {
+  match self {
+    :write | :write_among_three => logfs.open("/d/f").write(0, "x")
+    :batched_write => logfs.batch([:write("/d/f", 0, "x".bytes)])
+    :remove => logfs.remove("/d/f")
+    :remove_tree => logfs.remove_tree("/d")
+    :rename => logfs.rename("/d/f", "/d/g")
+    :read => {
+      var byte = [u8(0)]
+      check(logfs.open("/d/f").read(0, edit byte) == 1 and byte[0] == 1, "a byte is read")
+    }
+  }
+}
+
+fn Job.time<E>(self, delay: Duration, call: fn() fails E) fails E {
+  _ = tasks.sleep(delay)
+  start = Clock.monotonic()
+  call()
+  took = Clock.monotonic() - start
+  Console.print("{self}: {took.ms()} ms")
+  check(took < time_limit, "{self} returns within {time_limit}")
+}
+
+fn Job.race(self) {
+  with Race = Progress { start: Clock.monotonic() } {
+    cores.each(2 + @busy_threads, thread => match thread {
+      0 => {
+        @time(head_start, () => @call())
+        Race.finish()
+      }
+      1 => if self == :rename { @time(head_start + 200ms, () => logfs.save("/d/new", "n")) }
+      else => @load.stay_busy()
+    })
+  }
+}
+
+// Every path with its contents, and the number of free pages.
+fn describe() -> (List<(Text, List<u8>)>, Int) {
+  var found = List<(Text, List<u8>)>(), directories: List<Text> = [""]
+  while directories.pop() is some(directory) {
+    for name in logfs.list(directory) {
+      path = "{directory}/{name}"
+      is_file = logfs.kind_of(path) == :file
+      found.push((path, if is_file { logfs.load(path) } else { [] }))
+      if not is_file { directories.push(path) }
+    }
+  }
+
+  (found, logfs.free_pages())
+}
+
+fn main() {
+  names = Env.args()
+  for job in Job.all.filter(job => names.is_empty() or names.any(name => name == job.name)) {
+    with Memory = memory.new(job.load.pages) {
+      logfs.format()
+      before = with Volume = logfs.mount() {
+        job.load.set_up()
+        job.race()
+        describe()
+      }
+
+      with Volume = logfs.mount() { check(describe() == before, "a mount finds the same") }
+    }
+  }
+}
