@@ -1,0 +1,150 @@
+// Every call gets its turn, however long other threads stay busy.
+//
+// Tasks only switch when they wait. So a busy task here sleeps while it has something, and lets go
+// and takes it again in one step, which is the worst that a real thread can do to a waiter.
+
+import random { Rng }
+import ../tests/steps { Recovery, attempt, attempt_batch, current_tree, recover }
+import ../tests/threads { Request }
+
+// What a busy task has while it sleeps.
+type Grip = reads(Text) | changes(Text) | hides(Text) | locks(Link) | borrows
+
+fn link_at(path: Str) -> Link fails Problem {
+  if is_root(path) { root } else { lookup_path(path) else fail :missing }
+}
+
+fn Grip.keep(self, time: Duration) fails Problem {
+  match self {
+    :reads(path) => inspect(link_at(path), _ => _ = tasks.sleep(time))
+    :changes(path) => Grip.locks(link_at(path)).keep(time)
+    :hides(path) => {
+      link = link_at(path)
+      hold(link)
+      Volume.hide(shard_of(link), link.home)
+      _ = tasks.sleep(time)
+      release(link)
+    }
+    :locks(link) => {
+      hold(link)
+      _ = tasks.sleep(time)
+      release(link)
+    }
+    :borrows => {
+      pages = borrow_pages(reserved_pages)
+      _ = tasks.sleep(time)
+      settle(Surplus { pages, owed: reserved_pages })
+    }
+  }
+}
+
+// Returns why it was refused.
+fn ask(request: Request) -> Problem? {
+  {
+    match request {
+      :change(step) => return attempt(step)
+      :batch(steps) => return attempt_batch(steps)?.problem
+      :look_for(path) => _ = kind_of(path)
+      :load(path) => _ = load(path)
+      :list(path) => _ = list(path)
+    }
+  } catch problem {
+    return problem
+  }
+
+  none
+}
+
+// In each round, a busy task keeps its grip for a while, and then goes through its routine.
+data Busy { grip: Grip, routine: List<Request> = [] }
+
+const most_rounds = 60
+
+shared port Race = Progress { finish, is_finished }
+
+type Progress { has_finished: Bool = false }
+
+fn Progress.finish(edit self) { @has_finished = true }
+
+fn Progress.is_finished(self) -> Bool { @has_finished }
+
+fn Busy.go_on(self, time: Duration) {
+  for _ in 0..most_rounds {
+    if Race.is_finished() { return }
+    @grip.keep(time) catch :missing { _ = tasks.sleep(time) }
+    for request in @routine { expect ask(request) != :no_space }
+  }
+
+  expect Race.is_finished()
+}
+
+// The call has to succeed while the busy tasks are still going.
+fn check_turn(busy: [Busy], call: Request) {
+  with Race = Progress {} {
+    tasks.each_index(busy.size + 1, n => if n < busy.size {
+      busy[n].go_on(1s + 100ms * n)
+    } else {
+      _ = tasks.sleep(500ms)
+      expect ask(call) is none
+      Race.finish()
+    })
+  }
+
+  expect recover(memory.image()) == Recovery { tree: current_tree(), free_pages: free_pages() }
+}
+
+fn pages_of_ones(count: Size) -> List<u8> { List.filled(count * page_size, 1) }
+
+fn set_up_files() {
+  for path in ["/d", "/e"] { make_directory(path) }
+  for path in ["/d/f", "/e/x"] { create(path, pages_of_ones(2)) }
+}
+
+fn random_grip(edit rng: Rng) -> Grip {
+  directory: Text = ["/", "/d", "/e"][rng.below(3)]
+  match rng.below(8) {
+    0..2 => :reads("/d/f")
+    2 => :changes("/d/f")
+    3 => :changes(directory)
+    4..6 => :hides(directory)
+    else => :locks([journal_link, tree_link, shortage_link][rng.below(3)])
+  }
+}
+
+fn random_call(edit rng: Rng) -> Request {
+  match rng.below(13) {
+    0 => :change(:write("/d/f", 0, [2]))
+    1 => :change(:save("/d/f", pages_of_ones(30)))
+    2 => :change(:resize("/d/f", 5))
+    3 => :change(:save("/d/new", [2]))
+    4 => :change(:remove("/d/f"))
+    5 => :change(:remove_tree("/d"))
+    6 => :change(:rename("/d/f", ["/d/g", "/e/g"][rng.below(2)]))
+    7 => :change(:rename("/e/x", "/d/f"))
+    8 => :change(:rename("/d", "/e/d"))
+    9 => :batch([:append("/d/f", [2]), :remove("/e/x")])
+    10 => :list("/d")
+    11 => :look_for("/d/f")
+    else => :load("/d/f")
+  }
+}
+
+test "a call gets its turn at whatever busy threads keep using" (seed: u32) {
+  var rng = random.new(seed)
+  with Memory = memory.new(64) {
+    format()
+    with Volume = mount() {
+      set_up_files()
+      busy = List.filled_by(rng.between(1, 4), _ => Busy { grip: random_grip(edit rng) })
+      check_turn(busy, random_call(edit rng))
+    }
+  }
+}
+
+test "a removal gets its turn at the reserve" {
+  with Memory = memory.from_image(full_image()) else panic("whole pages") {
+    with Volume = mount() {
+      check_turn([Busy { grip: :borrows }], :change(:remove(long_path(0))))
+    }
+  }
+}
