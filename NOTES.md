@@ -38,6 +38,7 @@ SPEC.md is a short brief. Where it's silent, this is what was decided.
 14. Removing a tree leaves nothing of it, and changes nothing outside it.
 15. On its own memory, and on any older or newer copy of it, an open file reaches the file that I
     opened or nothing.
+16. Every call gets its turn, however long other threads stay busy.
 
 ## Other rules
 - A name is 1 to 255 bytes of UTF-8, and can't be `.` or `..`. Every path starts at the root, and
@@ -84,6 +85,8 @@ SPEC.md is a short brief. Where it's silent, this is what was decided.
 - Beyond README.md's limit, a call can be refused for pages that another thread has taken and is
   about to give back. A `remove`, a `remove_tree` or a `resize` that frees a page waits instead.
 - Removing a file frees it at once, even if somebody has its `File`.
+- Calls that wait for the same file or directory aren't served strictly in order. One that has been
+  passed over gets in line, and after that nobody who comes later goes ahead of it.
 - A task that's canceled while it waits for another thread fails with `:canceled`.
 - If a panic or a limit stops a task in the middle of a change, that counts as a crash. Calls then
   fail with `:needs_mount` until the volume is mounted again.

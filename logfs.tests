@@ -72,7 +72,8 @@ test "one shard can take every page but the reserve, and none twice" (counts: Li
 fn check_owners(shards: [Shard]) {
   var used: List<Page> = [0], free = List<Page>()
   for n, shard in shards {
-    expect shard.hidden_names.is_empty() and shard.slots.all(slot => slot.holders == 0)
+    expect shard.hidden_names.is_empty() and shard.lines.is_empty()
+    expect shard.slots.all(slot => slot.holders == 0)
     free.extend(shard.pool.free + shard.pool.borrowed)
     for place, slot in shard.slots {
       if slot.node is :file(_) | :directory(_) { used.push(Page(place * shard_count + n)) }
@@ -197,14 +198,14 @@ test "readers share a file with each other, but not with a change, which they do
     format()
     with Volume = mount() {
       link = create("/f").link
-      expect Volume.try_hold_file(shard_of(link), link, :reading) is :done(_)
-      expect Volume.try_hold_file(shard_of(link), link, :reading) is :done(_)
-      expect Volume.try_hold_file(shard_of(link), link, :changing) is :busy
+      expect Volume.try_hold_file(shard_of(link), link, :reading, none) is :done(_)
+      expect Volume.try_hold_file(shard_of(link), link, :reading, none) is :done(_)
+      expect Volume.try_hold_file(shard_of(link), link, :changing, none) is :busy
       _ = Volume.note_waiter(shard_of(link), link.home)
-      expect Volume.try_hold_file(shard_of(link), link, :reading) is :busy
+      expect Volume.try_hold_file(shard_of(link), link, :reading, none) is :busy
       for _ in 0..2 { release(link) }
-      expect Volume.try_hold_file(shard_of(link), link, :changing) is :done(_)
-      expect Volume.try_hold_file(shard_of(link), link, :reading) is :busy
+      expect Volume.try_hold_file(shard_of(link), link, :changing, none) is :done(_)
+      expect Volume.try_hold_file(shard_of(link), link, :reading, none) is :busy
     }
   }
 }

@@ -4,65 +4,21 @@
 
 part of logfs
 
-// A node is seldom held for more than a few microseconds, and going to sleep takes as long.
-const attempts_before_sleep = 20
-const pause_length = 200
-
-// Makes an attempt on a node until it isn't busy.
-inline fn wait_for<T: Owned>(link: Link, attempt: nonblocking fn() -> Attempt<T>) -> T
-    fails Problem {
-  match attempt() {
-    :done(value) => value
-    :refused(problem) => fail problem
-    :busy => keep_trying(link, attempt)
-  }
-}
-
-// Returns none if the node stays busy.
-fn try_awhile<T: Owned>(attempt: nonblocking fn() -> Attempt<T>) -> T? fails Problem {
-  for _ in 0..attempts_before_sleep {
-    match attempt() {
-      :done(value) => return some(value)
-      :refused(problem) => fail problem
-      :busy => {}
-    }
-
-    // This also leaves the shard's lock alone for a moment, since the holder needs that to finish.
-    for _ in 0..pause_length {
-      if tasks.is_canceled() { return none }
-    }
-  }
-
-  none
-}
-
-fn keep_trying<T: Owned>(link: Link, attempt: nonblocking fn() -> Attempt<T>) -> T fails Problem {
-  if try_awhile(attempt) is some(value) { return value }
-  outcome = Volume.note_waiter(shard_of(link), link.home).wait_for_item(() => {
-    _ = Volume.note_waiter(shard_of(link), link.home)
-    match attempt() {
-      :done(value) => some(value)
-      :refused(problem) => fail problem
-      :busy => none
-    }
-  })
-
-  :ok(value) = take outcome else fail :canceled
-  value
-}
-
 // Waits for a turn at a node. No other thread can change it until it's released.
 inline fn hold(link: Link) fails Problem {
-  wait_for(link, () => Volume.try_hold(shard_of(link), link))
+  wait_for(link, ticket => Volume.try_hold(shard_of(link), link, ticket))
 }
 
 // Careful: drop the result before `Volume.apply`, or that has to copy the file's whole index.
 inline fn hold_file(link: Link, purpose: Purpose) -> HeldFile fails Problem {
-  wait_for(link, () => Volume.try_hold_file(shard_of(link), link, purpose))
+  wait_for(link, ticket => Volume.try_hold_file(shard_of(link), link, purpose, ticket))
 }
 
 inline fn hold_directory(link: Link, name: Str, other_name: Str) -> View fails Problem {
-  wait_for(link, () => Volume.try_hold_directory(shard_of(link), link, name, other_name))
+  wait_for(
+    link,
+    ticket => Volume.try_hold_directory(shard_of(link), link, name, other_name, ticket),
+  )
 }
 
 fn release(link: Link) { Volume.release(shard_of(link), link.home) }
@@ -70,7 +26,7 @@ fn release(link: Link) { Volume.release(shard_of(link), link.home) }
 // What a name means in a directory. This sees only what's committed, and doesn't wait for the
 // directory's holder, apart from the moment in which a rename or a batch is shown.
 inline fn lookup(directory: Link, name: Str) -> Link? fails Problem {
-  wait_for(directory, () => Volume.try_lookup(shard_of(directory), directory, name))
+  wait_to_look(directory, () => Volume.try_lookup(shard_of(directory), directory, name))
 }
 
 // Calls `look` while no thread can change the file, or reuse its pages.
@@ -209,7 +165,7 @@ inline fn Change.hold_directory(edit self, link: Link, name: Str = "", other_nam
 
 // Returns none rather than wait for long.
 fn Change.hold_directory_soon(edit self, link: Link, name: Str) -> View? fails Problem {
-  view = try try_awhile(() => Volume.try_hold_directory(shard_of(link), link, name, ""))
+  view = try try_awhile(() => Volume.try_hold_directory(shard_of(link), link, name, "", none))
   @note_held(link)
   view
 }

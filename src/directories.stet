@@ -73,7 +73,7 @@ pub fn list(path: Str) -> List<Text> fails Problem uses Volume, tasks {
 fn names_in(link: Link) -> List<Text> fails Problem {
   var is_first_try = true
   loop {
-    match wait_for(link, () => Volume.try_list(shard_of(link), link, is_first_try)) {
+    match wait_to_look(link, () => Volume.try_list(shard_of(link), link, is_first_try)) {
       :sorted(names) => return names
       :unsorted(names) => return names.sorted()
       :needs_sort => Volume.sort(shard_of(link), link)
@@ -100,7 +100,8 @@ inline fn create_node(
   Split { directory, name } = split_path(path)
   in_directory(directory, lead => {
     parent_link = lead.directory
-    shard = wait_for(parent_link, () => Volume.try_place(shard_of(parent_link), parent_link, name))
+    shard =
+      wait_to_look(parent_link, () => Volume.try_place(shard_of(parent_link), parent_link, name))
     transact(change => {
       link = change.new_link(shard, kind)
       change.created = (link, fill(edit change, link))

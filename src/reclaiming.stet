@@ -8,7 +8,7 @@ fn make_room(wanted: Size) fails Problem {
   var may_wait = false
   loop {
     // Read in this order, the counts can't miss pages that another thread is still giving back.
-    recovered = wait_for(shortage_link, () => Volume.try_recovered(reserve_shard))
+    recovered = wait_to_look(shortage_link, () => Volume.try_recovered(reserve_shard))
     free = count_free()
     if free >= wanted { return }
     if free + count_wasted() - recovered < wanted { fail :no_space }

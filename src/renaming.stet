@@ -100,7 +100,7 @@ fn Change.move(edit self, source: View, from_name: Str, target: View, to_name: S
 
   // Only the journal's holder may use it.
   claim if succeeds and @draft_count == old @draft_count + 2 {
-    hold(journal_link) returned _ or Volume.try_hold(_, journal_link) returned :done(_)
+    hold(journal_link) returned _ or Volume.try_hold(_, journal_link, _) returned :done(_)
   }
 
   moved = source.found else fail :missing
@@ -116,7 +116,7 @@ fn Change.move(edit self, source: View, from_name: Str, target: View, to_name: S
   if link.kind == :file {
     // From here on, `save` and `load` check the file's name once they hold it.
     link = moved.renamed()
-    wait_for(link, () => Volume.try_count_rename(shard_of(link), link))
+    wait_for(link, ticket => Volume.try_count_rename(shard_of(link), link, ticket))
   } else {
     @unnames_a_directory = true
   }
@@ -138,7 +138,7 @@ fn Change.move(edit self, source: View, from_name: Str, target: View, to_name: S
 fn Change.hold_journal(edit self) fails Problem {
   replaced = @held[@held_count - 1]
   if replaced.kind != :file { return @hold(journal_link) }
-  if try_awhile(() => Volume.try_hold(shard_of(journal_link), journal_link)) is not none {
+  if try_awhile(() => Volume.try_hold(shard_of(journal_link), journal_link, none)) is not none {
     return @note_held(journal_link)
   }
 

@@ -33,7 +33,7 @@ pub port Volume {
   internal give_pages(shard: Int, pages: [Page])
 
   // These three are for the reserve, which is busy while pages that are wanted are lent.
-  internal try_borrow(shard: Int, count: Size) -> Attempt<List<Page>>
+  internal try_borrow(shard: Int, count: Size, ticket: Ticket?) -> Attempt<List<Page>>
   internal keep(shard: Int, pages: [Page])
 
   // Moves pages between the reserve and `surplus`. Returns whether it then has all that it should.
@@ -77,19 +77,38 @@ pub port Volume {
   // show, and a save to a file that it doesn't touch mustn't wait for that.
   internal hide_names(shard: Int, home: Page, take names: Set<Text>)
 
-  internal try_hold(shard: Int, link: Link) -> Attempt<()>
-  internal try_hold_file(shard: Int, link: Link, purpose: Purpose) -> Attempt<HeldFile>
-  internal try_hold_directory(shard: Int, link: Link, name: Str, other_name: Str) -> Attempt<View>
+  // While a node has a line, whatever takes a ticket is busy for all but the first in it.
+  internal try_hold(shard: Int, link: Link, ticket: Ticket?) -> Attempt<()>
+
+  internal try_hold_file(
+    shard: Int,
+    link: Link,
+    purpose: Purpose,
+    ticket: Ticket?,
+  ) -> Attempt<HeldFile>
+
+  internal try_hold_directory(
+    shard: Int,
+    link: Link,
+    name: Str,
+    other_name: Str,
+    ticket: Ticket?,
+  ) -> Attempt<View>
+
   internal release(shard: Int, home: Page)
 
   // Gives a file the count of renames in `link`, at a moment when nobody holds it.
-  internal try_count_rename(shard: Int, link: Link) -> Attempt<()>
+  internal try_count_rename(shard: Int, link: Link, ticket: Ticket?) -> Attempt<()>
 
   // Does the same for a file that the caller holds.
   internal count_rename(shard: Int, link: Link)
 
   // Has the node's next release wake those who wait on the result.
   internal note_waiter(shard: Int, home: Page) -> tasks.Notify
+
+  // The first in a node's line is woken when it gets there, and at each release.
+  internal join_line(shard: Int, home: Page, ticket: Ticket, end: LineEnd)
+  internal leave_line(shard: Int, home: Page, ticket: Ticket)
 
   // What a held directory's names mean, in no order.
   internal children(shard: Int, home: Page) readonly -> List<Link>
@@ -128,6 +147,7 @@ pub locked type Shard {
   // A node is at its home's number divided by `shard_count`.
   slots: List<Slot> = [],
   released: tasks.Notify,
+  lines: Map<Page, List<Ticket>> = Map(),  // Only for the nodes that have one.
   stamp: u64,
   is_abandoned: Bool = false,
   paths: KnownPaths = KnownPaths {},
@@ -190,19 +210,31 @@ fn slot_of(slots: [Slot], link: Link) -> edit Slot? {
   }
 }
 
-// New readers don't join the old ones once somebody is waiting, or a change might never get its
-// turn.
-fn Slot.admits(self, purpose: Purpose) -> Bool {
+// New readers don't join the old ones once somebody is asleep for the node, or it might never be
+// released. The first in line has already waited, so it does.
+fn Slot.admits(self, purpose: Purpose, is_in_line: Bool) -> Bool {
   claim if result and @holders > 0 { purpose == :reading and @purpose == :reading }
   claim if @holders == 0 { result }
 
-  @holders == 0 or (purpose == :reading and @purpose == :reading and not @has_waiters)
+  @holders == 0
+    or (purpose == :reading and @purpose == :reading and (is_in_line or not @has_waiters))
 }
 
-fn Slot.release(edit self, released: tasks.Notify) {
-  @holders -= 1
-  @is_hidden = false
-  if @holders == 0 and replace(edit @has_waiters, false) { released.wake_all() }
+inline fn Shard.first_in_line(self, home: Page) -> Ticket? {
+  if @lines.is_empty() { none } else { @lines.get(home)?.first() }
+}
+
+inline fn Shard.wake_first(self, home: Page) {
+  if @first_in_line(home) is some(ticket) { ticket.wake_all() }
+}
+
+inline fn Shard.let_go(edit self, home: Page) {
+  edit slot = @slots[home / shard_count]
+  slot.holders -= 1
+  slot.is_hidden = false
+  if slot.holders > 0 { return }
+  if replace(edit slot.has_waiters, false) { @released.wake_all() }
+  @wake_first(home)
 }
 
 // `look` only looks at `name`, or else at all of them.
@@ -226,11 +258,16 @@ inline fn Shard.admit<T: Owned>(
   edit self,
   link: Link,
   purpose: Purpose,
+  ticket: Ticket?,
   look: fn(Slot) -> T,
 ) -> Attempt<T> {
+  // Nobody is let in ahead of those who are in line.
+  claim if result is :done(_) and @lines.get(link.home) is some(line) { line.first() == ticket }
+
   if @is_abandoned { return :refused(:needs_mount) }
+  is_next = @first_in_line(link.home) == ticket
   edit slot = slot_of(edit @slots, link) else return :refused(:missing)
-  if not slot.admits(purpose) { return :busy }
+  if not (is_next and slot.admits(purpose, is_in_line: ticket is not none)) { return :busy }
   slot.holders += 1
   slot.purpose = purpose
   :done(look(slot))
@@ -255,7 +292,7 @@ inline fn Shard.finish(
   after = slot.node.upkeep()
   if @is_in_debt { surplus.is_in_debt = true }
   @pool.sort_out(home % shard_count, first_freed, edit surplus)
-  slot.release(@released)
+  @let_go(home)
   surplus.kept += after.kept - before.kept
   surplus.recovered += max(before.waste - after.waste, 0)
   @note_waste(home, before.waste, after.waste)
@@ -279,10 +316,10 @@ pub Shard is Volume {
 
   fn give_pages(edit self, _shard: Int, pages: [Page]) { @pool.free.extend(pages) }
 
-  fn try_borrow(edit self, _shard: Int, count: Size) -> Attempt<List<Page>> {
+  fn try_borrow(edit self, _shard: Int, count: Size, ticket: Ticket?) -> Attempt<List<Page>> {
     if @is_abandoned { return :refused(:needs_mount) }
     if count > @pool.free.size + @lent_count { return :refused(:no_space) }
-    if count > @pool.free.size { return :busy }
+    if count > @pool.free.size or @first_in_line(shortage_link.home) != ticket { return :busy }
     @lent_count += count
     :done(@pool.free.split_off(@pool.free.size - count))
   }
@@ -304,6 +341,7 @@ pub Shard is Volume {
     @pool.free.append(surplus.pages.take())
     surplus.pages = @pool.free.split_off(due.clamp(0, @pool.free.size))
     @released.wake_all()
+    @wake_first(shortage_link.home)
     @pool.free.size >= due
   }
 
@@ -400,12 +438,18 @@ pub Shard is Volume {
     @hidden_names[home] = names
   }
 
-  fn try_hold(edit self, _shard: Int, link: Link) -> Attempt<()> {
-    @admit(link, :changing, _ => ())
+  fn try_hold(edit self, _shard: Int, link: Link, ticket: Ticket?) -> Attempt<()> {
+    @admit(link, :changing, ticket, _ => ())
   }
 
-  fn try_hold_file(edit self, _shard: Int, link: Link, purpose: Purpose) -> Attempt<HeldFile> {
-    @admit(link, purpose, slot => {
+  fn try_hold_file(
+    edit self,
+    _shard: Int,
+    link: Link,
+    purpose: Purpose,
+    ticket: Ticket?,
+  ) -> Attempt<HeldFile> {
+    @admit(link, purpose, ticket, slot => {
       :file(file) = slot.node else panic("the caller checked the link's kind")
       HeldFile { file, has_name: slot.renames == link.renames and link.renames < many_renames }
     })
@@ -417,8 +461,9 @@ pub Shard is Volume {
     link: Link,
     name: Str,
     other_name: Str,
+    ticket: Ticket?,
   ) -> Attempt<View> {
-    @admit(link, :changing, slot => {
+    @admit(link, :changing, ticket, slot => {
       directory = slot.node.as_directory()
       View {
         tail: directory.log.tail(),
@@ -430,14 +475,13 @@ pub Shard is Volume {
     })
   }
 
-  fn release(edit self, _shard: Int, home: Page) uses tasks {
-    @slots[home / shard_count].release(@released)
-  }
+  fn release(edit self, _shard: Int, home: Page) uses tasks { @let_go(home) }
 
-  fn try_count_rename(edit self, _shard: Int, link: Link) -> Attempt<()> {
+  fn try_count_rename(edit self, _shard: Int, link: Link, ticket: Ticket?) -> Attempt<()> {
     if @is_abandoned { return :refused(:needs_mount) }
+    is_next = @first_in_line(link.home) == ticket
     edit slot = slot_of(edit @slots, link) else return :refused(:missing)
-    if slot.holders > 0 { return :busy }
+    if slot.holders > 0 or not is_next { return :busy }
     slot.renames = link.renames
     :done(())
   }
@@ -449,6 +493,21 @@ pub Shard is Volume {
   fn note_waiter(edit self, _shard: Int, home: Page) -> tasks.Notify {
     @slots[home / shard_count].has_waiters = true
     @released
+  }
+
+  fn join_line(edit self, _shard: Int, home: Page, ticket: Ticket, end: LineEnd) {
+    edit line = @lines.get_or_insert(home, [])
+    line.insert(if end == :front { 0 } else { line.size }, ticket)
+  }
+
+  fn leave_line(edit self, _shard: Int, home: Page, ticket: Ticket) uses tasks {
+    edit line = @lines.get(home) else return
+    line.retain(other => other != ticket)
+    if line.is_empty() { @lines.swap_remove(home) }
+    @wake_first(home)
+
+    // If the line was all that kept others from the node, no release will wake them.
+    if @slots[home / shard_count].holders == 0 { @released.wake_all() }
   }
 
   fn children(self, _shard: Int, home: Page) -> List<Link> {
@@ -524,5 +583,6 @@ pub Shard is Volume {
   fn abandon(edit self, _shard: Int) uses tasks {
     @is_abandoned = true
     @released.wake_all()
+    for home, _ in @lines { @wake_first(home) }
   }
 }

@@ -23,7 +23,7 @@ fn hold_shortage() -> Holding fails Problem {
 fn borrow_pages(count: Size) -> List<Page> fails Problem {
   claim if succeeds { result.size == count }
 
-  pages = wait_for(shortage_link, () => Volume.try_borrow(reserve_shard, count))
+  pages = wait_for(shortage_link, ticket => Volume.try_borrow(reserve_shard, count, ticket))
   if pages.size != count { panic("the reserve lends all or none") }
   pages
 }

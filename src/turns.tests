@@ -4,6 +4,7 @@
 // and takes it again in one step, which is the worst that a real thread can do to a waiter.
 
 import random { Rng }
+import sim
 import ../tests/steps { Recovery, attempt, attempt_batch, current_tree, recover }
 import ../tests/threads { Request }
 
@@ -145,6 +146,79 @@ test "a removal gets its turn at the reserve" {
   with Memory = memory.from_image(full_image()) else panic("whole pages") {
     with Volume = mount() {
       check_turn([Busy { grip: :borrows }], :change(:remove(long_path(0))))
+    }
+  }
+}
+
+// After a second, wakes those who are asleep for a held node, so that they get in line.
+fn pass_over(link: Link) {
+  _ = tasks.sleep(1s)
+  Volume.note_waiter(shard_of(link), link.home).wake_all()
+}
+
+type Ending = canceled | stopped | abandoned | removed
+
+test "a call that leaves the line without its turn holds up nobody behind it" {
+  ending = each(Ending.all)
+  if ending == :stopped { sim.allow_panics(1) }
+  with Memory = memory.new(20) {
+    format()
+    with Volume = mount() {
+      file = create("/f")
+      hold(file.link)
+      tasks.each_index(3, n => match n {
+        0 => match ending {
+          :canceled => expect tasks.limit_waits(3s, () => file.size()) fails :canceled
+          :stopped => expect tasks.isolated(
+            () => tasks.all(
+              () => file.size(),
+              () => {
+                _ = tasks.sleep(3s)
+                panic("stopped")
+              },
+            )
+          ) fails tasks.StopReport(_)
+          :abandoned => expect file.size() fails :needs_mount
+          :removed => remove("/f")
+        }
+        1 => {
+          _ = tasks.sleep(1500ms)
+          match ending {
+            :canceled | :stopped => file.write(0, "x")
+            :abandoned => expect file.write(0, "x") fails :needs_mount
+            :removed => expect file.write(0, "x") fails :missing
+          }
+        }
+        else => {
+          for _ in 0..2 { pass_over(file.link) }
+          _ = tasks.sleep(2s)
+          if ending == :abandoned { abandon_volume() } else { release(file.link) }
+        }
+      })
+    }
+  }
+}
+
+// The other task is first in line, and then keeps the directory as a long batch would.
+test "a save that waits to look in a directory doesn't wait for its next holder" {
+  with Memory = memory.new(20) {
+    format()
+    with Volume = mount() {
+      create("/f")
+      hold(root)
+      Volume.hide(shard_of(root), root.home)
+      tasks.each_index(3, n => match n {
+        0 => Grip.locks(root).keep(1m)
+        1 => {
+          _ = tasks.sleep(1500ms)
+          expect tasks.limit_waits(10s, () => save("/f", "saved")) succeeds
+        }
+        else => {
+          for _ in 0..2 { pass_over(root) }
+          _ = tasks.sleep(1s)
+          release(root)
+        }
+      })
     }
   }
 }
