@@ -2,7 +2,8 @@
 // Give it the names of some jobs to run just those.
 
 import cores
-import logfs { Volume }
+import logfs { Refusal, Step, Volume }
+import random
 import tasks
 import logfs/memory { Memory, PageCount }
 
@@ -13,11 +14,14 @@ const time_limit = 5s
 const longest_run = 12s
 
 const large_size = 100 << 20
+const record_size = 1024
+const record_count = 40_000
 
 // What the busy threads do.
 table Load | pages: PageCount {
   reads    | 200_000
   saves    | 200_000
+  records  | 32_000
 }
 
 table Job           | load: Load | busy_threads: Size {
@@ -28,6 +32,10 @@ table Job           | load: Load | busy_threads: Size {
   remove_tree       | :reads     | 1
   rename            | :reads     | 1
   read              | :saves     | 1
+  large_save        | :records   | 1
+  batched_save      | :records   | 1
+  empty_files       | :records   | 1
+  small_files       | :records   | 1
 }
 
 locked port Race = Progress { finish, is_on }
@@ -54,6 +62,11 @@ fn Load.set_up(self) {
       logfs.make_directory("/d")
       logfs.create("/d/f", filled(large_size))
     }
+    :records => {
+      for path in ["/db", "/src"] { logfs.make_directory(path) }
+      logfs.create("/db/0", filled(record_count * record_size))
+      logfs.create("/src/out")
+    }
   }
 }
 
@@ -70,7 +83,24 @@ fn Load.stay_busy(self) {
       contents = filled(large_size)
       while is_racing() { logfs.save("/d/f", contents) }
     }
+    :records => overwrite_records()
   }
+}
+
+fn overwrite_records() {
+  file = logfs.open("/db/0")
+  var rng = random.new(1), expected = filled(record_count * record_size)
+  while is_racing() {
+    n = rng.below(record_count)
+    expected.chunk(n, record_size).fill(u8(rng.below(256)))
+    file.write(n * record_size, expected.chunk(n, record_size))
+  }
+
+  check(logfs.load("/db/0") == expected, "each record holds its last write")
+}
+
+fn creations(size: Size) -> List<Step> {
+  List.filled_by(20_000, n => Step.create("/src/{n}", filled(size)))
 }
 
 fn Job.call(self) {
@@ -84,6 +114,12 @@ fn Job.call(self) {
       var byte = [u8(0)]
       check(logfs.open("/d/f").read(0, edit byte) == 1 and byte[0] == 1, "a byte is read")
     }
+    :large_save => logfs.save("/src/out", filled(81_920_000))
+    :batched_save => logfs.batch([:save("/src/out", filled(81_920_000))])
+    :empty_files => logfs.batch(creations(0))
+
+    // This one is beyond README.md's limit.
+    :small_files => logfs.batch(creations(1)) catch Refusal { problem: :no_space, .. } {}
   }
 }
 
