@@ -5,6 +5,7 @@
 
 import random { Rng }
 import sim
+import ../tests/limit { pages_for }
 import ../tests/steps { Recovery, attempt, attempt_batch, current_tree, recover }
 import ../tests/threads { Request }
 
@@ -219,6 +220,49 @@ test "a save that waits to look in a directory doesn't wait for its next holder"
           release(root)
         }
       })
+    }
+  }
+}
+
+const database_blocks = 80
+const largest_change = 120
+
+// A round of these uses up more room than a memory at its limit has to spare.
+fn random_writer(edit rng: Rng, path: Str) -> Busy {
+  routine = List.filled_by(rng.between(200, 300), _ => {
+    Request.change(:write(path, rng.below(4 * database_blocks) * 1024, List.filled(1024, 2)))
+  })
+
+  Busy { grip: if rng.chance(0.5) { :changes(path) } else { :reads(path) }, routine }
+}
+
+// Each of these counts for no more than `largest_change`.
+fn random_large_call(edit rng: Rng) -> Request {
+  contents = pages_of_ones(largest_change - 4)
+  match rng.below(5) {
+    0 => :change(:save("/d/f", contents))
+    1 => :change(:create("/d/new", contents))
+    2 => :change(:append("/d/f", contents))
+    3 => :batch([:save("/d/f", contents)])
+    else => :batch(List.filled_by(90, n => Step.create("/d/{n.zero_pad(255)}", [1])))
+  }
+}
+
+test "within the limit, a call gets its room however busy threads keep using it up" (seed: u32) {
+  var rng = random.new(seed)
+  paths = List.filled_by(rng.between(1, 3), n => "/db{n}")
+
+  // Each writer counts for its file, its write, and 16 pages as a further thread.
+  count = 10 + largest_change + paths.size * (1 + database_blocks + 1 + 16)
+  with Memory = memory.new(pages_for(count)) {
+    format()
+    with Volume = mount() {
+      set_up_files()
+      for path in paths { create(path, pages_of_ones(database_blocks)) }
+      var busy = paths.map(path => random_writer(edit rng, path))
+      for request in busy.flat_map(writer => writer.routine) { expect ask(request) is none }
+      if rng.chance(0.7) { busy.push(Busy { grip: random_grip(edit rng) }) }
+      check_turn(busy, random_large_call(edit rng))
     }
   }
 }
