@@ -78,6 +78,8 @@ SPEC.md is a short brief. Where it's silent, this is what was decided.
 - With no room for it, compaction is put off until a change to that log finds enough, or the log is
   reclaimed. Each time that it runs out partway, it waits for a sixteenth more room than its
   entries' bytes need.
+- Calls that find no room take turns, so one may wait until another has returned, however large that
+  is. What a call has set aside for itself isn't in `free_pages`.
 - A call that's refused may have reclaimed room first, so `free_pages` can be higher after it.
 - In memory that an earlier version left too full for the room that's kept, freed pages go to that
   first, and `free_pages` is 0 until it's whole. A large log there may not be reclaimed until

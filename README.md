@@ -129,7 +129,7 @@ they count for.
 
 A call that finds no room reclaims dead entries and overwritten bytes, from whichever files and
 directories have enough to be worth it, and then goes on. So `free_pages` can be 0 while calls still
-succeed.
+succeed. Such calls take turns, and each sets its room aside, so that busy threads can't use it up.
 
 **Some room is kept for that,** which `free_pages` leaves out. Eight pages always are, and so is
 whatever any one file or directory needs beyond eight:

@@ -39,8 +39,8 @@ test "a crash while formatting leaves the old file system, the new one or none" 
 }
 
 fn allocated(shard: Int, count: Size) -> List<Page> fails Problem {
-  var pages = List.filled(count, Page(0))
-  allocate(shard, false, edit pages)
+  var pages = List.filled(count, Page(0)), aside = List<Page>()
+  allocate(shard, false, edit pages, edit aside)
   pages
 }
 

@@ -72,11 +72,17 @@ fn run_batch(steps: [Step], edit reached: Int) fails Problem {
 
   check_stamp()
   under_way = UnderWay {}
+  var work = Batch {}, turn = RoomTurn {}
   loop {
-    var work = Batch {}
     work.prepare(steps, edit reached) catch problem {
       work.abort()
-      reason = if problem == :no_space { refusal_for(work.change.wanted) } else { problem }
+      wanted = replace(edit work, Batch {}).change.wanted
+      reason = if problem == :no_space {
+        work.change.refusal_for(wanted, edit turn)
+      } else {
+        problem
+      }
+
       refusal = reason else continue
       under_way.cancel_cleanup()
       fail refusal
@@ -117,7 +123,7 @@ fn Batch.plan(edit self) fails Problem {
 
   items = @overlay.items.take()
   fewest = items.sum(item => item.fewest_pages())
-  if is_plainly_short(fewest) {
+  if is_plainly_short(fewest - @change.unused.size) {
     @change.note_shortage(fewest)
     fail :no_space
   }
@@ -281,7 +287,11 @@ fn Batch.commit(edit self) -> List<Link> {
 
   @make_safe()
   if @updates.size >= 2 { release(journal_link) }
-  var surplus = Surplus { pages: @journal_pages.take(), kept: -@change.kept_pages }
+  var surplus = Surplus {
+    pages: @journal_pages.take() + @change.unused.take(),
+    kept: -@change.kept_pages,
+  }
+
   mostly_dead = @publish(edit surplus)
   for link in @removed { Volume.discard(shard_of(link), link.home, edit surplus) }
 

@@ -65,7 +65,7 @@ type Change {
   draft_count: Size = 0,
 
   taken: List<Page> = [],  // These go back if the change fails.
-  unused: List<Page> = [],  // And these do if it commits.
+  unused: List<Page> = [],  // And these do either way. It takes any that are here first.
   wanted: Size = 0,  // If it fails for lack of room, this many free pages would get it further.
   created: (Link, Node)? = none,
   effect: Effect = :extend,
@@ -115,11 +115,12 @@ inline fn transact<R: Owned>(prepare: fn(edit Change) -> R fails Problem) -> R f
   claim never uses Volume.repay except [Change.commit, Change.abort]
 
   under_way = UnderWay {}
+  var change = Change {}, turn = RoomTurn {}
   loop {
-    var change = Change {}
     result = prepare(edit change) catch problem {
       change.abort()
-      reason = if problem == :no_space { refusal_for(change.wanted) } else { problem }
+      wanted = replace(edit change, Change {}).wanted
+      reason = if problem == :no_space { change.refusal_for(wanted, edit turn) } else { problem }
       refusal = reason else continue
       under_way.cancel_cleanup()
       fail refusal
@@ -132,12 +133,6 @@ inline fn transact<R: Owned>(prepare: fn(edit Change) -> R fails Problem) -> R f
     under_way.cancel_cleanup()
     return result
   }
-}
-
-// Returns none if room has been made.
-fn refusal_for(wanted: Size) -> Problem? {
-  make_room(wanted) catch problem { return problem }
-  none
 }
 
 fn Change.note_held(edit self, link: Link) {
@@ -177,14 +172,14 @@ inline fn Change.take_pages(edit self, near: Int, count: Size, is_overwrite: Boo
   claim if succeeds { result == old @taken.size and @taken.size == result + count }
   claim if fails { @taken == old @taken }
   claim if succeeds {
-    (any allocate(_, _, pages) returned _ { @taken[result..] == pages })
+    (any allocate(_, _, pages, _) returned _ { @taken[result..] == pages })
       or any borrow_pages(_) returned pages { @taken[result..] == pages }
   }
 
   start = @taken.size
   @taken.reserve(max(count, 8))
   for _ in 0..count { @taken.push(0) }
-  allocate(near, is_overwrite, edit @taken[start..]) catch problem {
+  allocate(near, is_overwrite, edit @taken[start..], edit @unused) catch problem {
     @taken.truncate(start)
     @note_shortage(count)
     if problem != :no_space or not @frees_a_page or count != 1 { fail problem }
@@ -206,7 +201,7 @@ inline fn Change.take_page(edit self, near: Int) -> Page fails Problem {
 inline fn Change.keep_room(edit self, home: Page, before: Folded, after: Folded) fails Problem {
   if after.kept() <= before.kept() { return }
   var pages = List.filled(after.kept() - before.kept(), Page(0))
-  allocate(home + after.kept() / run_size, false, edit pages) catch problem {
+  allocate(home + after.kept() / run_size, false, edit pages, edit @unused) catch problem {
     @note_shortage(pages.size)
     fail problem
   }
@@ -331,7 +326,7 @@ fn Change.remove_tree(edit self, top: Link) fails Problem {
 }
 
 fn Change.abort(self) {
-  settle(Surplus { pages: @taken, owed: @owed_pages, kept: -@kept_pages })
+  settle(Surplus { pages: @taken + @unused, owed: @owed_pages, kept: -@kept_pages })
   for link in @removed_tree { release(link) }
   for link in @held[..@held_count] { release(link) }
 }

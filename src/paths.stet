@@ -3,7 +3,7 @@
 
 part of logfs
 
-const paths_shard = shard_count + 3
+const paths_shard = shard_count + 4
 
 // When there are more paths than this, or they're longer in all, they're forgotten.
 const max_path_count = 1 << 16

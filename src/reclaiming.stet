@@ -3,21 +3,66 @@
 
 part of logfs
 
-// Returns once `wanted` pages are free. If they plainly couldn't be, it leaves the nodes alone.
-fn make_room(wanted: Size) fails Problem {
-  var may_wait = false
+// Calls that are short of room take turns, and each keeps its turn until it ends. So a busy thread
+// can only use up the room that's free, and then has to wait. They hold nothing else meanwhile.
+//
+// A call only knows what would get it further, so it sets aside a `margin` too, if that's free.
+type RoomTurn { holding: Holding? = none, margin: Size = 0 }
+
+// One sweep finds a node, and a second moves it home. After a third, others must be using the room.
+const patient_sweeps = 3
+
+// Sets room aside for a change that's about to start again. Returns none if it has.
+fn Change.refusal_for(edit self, wanted: Size, edit turn: RoomTurn) -> Problem? {
+  @make_room(wanted, edit turn) catch problem {
+    @abort()
+    return problem
+  }
+
+  none
+}
+
+// Returns once `wanted` pages are in `unused`. If they plainly couldn't be, it leaves the nodes
+// alone.
+fn Change.make_room(edit self, wanted: Size, edit turn: RoomTurn) fails Problem {
+  claim if succeeds { @unused.size >= wanted }
+
+  if turn.holding is none { turn.holding = hold_room(wanted) }
+  var may_wait = false, sweeps = 0
   loop {
     // Read in this order, the counts can't miss pages that another thread is still giving back.
     recovered = wait_to_look(shortage_link, () => Volume.try_recovered(reserve_shard))
-    free = count_free()
-    if free >= wanted { return }
-    if free + count_wasted() - recovered < wanted { fail :no_space }
+    free = @unused.size + count_free()
+    if free < wanted and free + count_wasted() - recovered < wanted { fail :no_space }
+
+    // At first it leaves the free pages to others, unless they're enough.
+    is_overtaken = sweeps >= patient_sweeps
+    if free >= wanted or is_overtaken {
+      set_aside(min(wanted + wanted / 32 + turn.margin, free), edit @unused)
+    }
+
+    if @unused.size >= wanted {
+      // The margin grows quickly, so that a call never starts again more than a few times.
+      turn.margin = 4 * (@unused.size - wanted + 1)
+      return
+    }
 
     // It only waits for a node that's in use once the others have nothing left to give.
     sweep = reclaim_all(may_wait)
     if sweep == :lacked_room and may_wait { fail :no_space }
-    may_wait = sweep != :reclaimed_some
+    may_wait = sweep != :reclaimed_some or is_overtaken
+    sweeps += 1
   }
+}
+
+// If another call has the turn, this helps it to reclaim before it waits.
+fn hold_room(wanted: Size) -> Holding fails Problem {
+  if outcome_of(Volume.try_hold(shard_of(room_link), room_link, none)) is none {
+    if count_free() < wanted { _ = reclaim_all(may_wait: false) }
+    hold(room_link)
+  }
+
+  Holding { link: room_link }
 }
 
 fn count_wasted() -> Int {

@@ -1,8 +1,8 @@
 // Renaming, which is the only single call that can involve two logs.
 //
-// So that no threads wait for each other in a circle, they wait for nodes in this order: the tree,
-// a directory before anything under it, files, and then the journal. Only the tree's holder may
-// wait for a directory while it has one that isn't above it.
+// So that no threads wait for each other in a circle, they wait for nodes in this order: the turn
+// for room, the tree, a directory before anything under it, files, and then the journal. Only the
+// tree's holder may wait for a directory while it has one that isn't above it.
 //
 // Whoever holds a file's directory may wait for that file at any time. Nobody else can be holding
 // the file and waiting for another node.

@@ -14,6 +14,7 @@ const shard_count = memory.bank_count
 const journal_link = Link { home: 0, serial: 0, kind: :file }
 const shortage_link = Link { home: 0, serial: 1, kind: :file }
 const tree_link = Link { home: 0, serial: 2, kind: :file }
+const room_link = Link { home: 0, serial: 3, kind: :file }
 
 // The last shard has the known paths.
 const all_shard_count = paths_shard + 1

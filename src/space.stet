@@ -96,8 +96,18 @@ inline fn Pool.sort_out(edit self, shard: Int, start: Size, edit surplus: Surplu
   if @borrowed.size > run_size { surplus.pages.append(@borrowed.take()) }
 }
 
-// Fills `into` with free pages from `near`'s shard and those after it.
-inline fn allocate(near: Int, is_overwrite: Bool, edit into: [Page]) fails Problem {
+// Fills `into` with pages that were set `aside`, or else with free ones from `near`'s shard and
+// those after it.
+inline fn allocate(near: Int, is_overwrite: Bool, edit into: [Page], edit aside: List<Page>)
+    fails Problem {
+  if not aside.is_empty() {
+    if aside.size >= into.size {
+      return into.copy_from(aside.split_off(aside.size - into.size))
+    }
+
+    give_back(aside.take())
+  }
+
   shard = near % shard_count
   done = Volume.take_pages(shard, is_overwrite, edit into.first_items(run_size))
   if done < into.size { allocate_rest(shard, done, edit into) }
@@ -118,8 +128,22 @@ fn allocate_rest(shard: Int, done: Size, edit into: [Page]) fails Problem {
   if count_free() < into.size or not gather(shard, 0, edit into) { fail :no_space }
 }
 
-// Fills the rest of `into` with a run from each shard in turn, or else gives it all back.
+// Fills the rest of `into`, or else gives it all back.
 fn gather(first: Int, done: Size, edit into: [Page]) -> Bool {
+  filled = take_runs(first, done, edit into)
+  if filled < into.size { give_back(into[..filled]) }
+  filled == into.size
+}
+
+// Takes free pages until `aside` has `count`, or there are no more.
+fn set_aside(count: Size, edit aside: List<Page>) {
+  done = aside.size
+  aside.grow_to(count, 0)
+  aside.truncate(take_runs(0, done, edit aside))
+}
+
+// Goes on filling `into` with a run from each shard in turn, and returns how far it got.
+fn take_runs(first: Int, done: Size, edit into: [Page]) -> Size {
   share = max(run_size, into.size.ceil_div(shard_count))
   var filled = done, shard = first, empty_in_a_row = 0
   while filled < into.size and empty_in_a_row < shard_count {
@@ -129,8 +153,7 @@ fn gather(first: Int, done: Size, edit into: [Page]) -> Bool {
     shard += 1
   }
 
-  if filled < into.size { give_back(into[..filled]) }
-  filled == into.size
+  filled
 }
 
 fn first_shard_of(page: Page) -> Int { page % shard_count }

@@ -266,3 +266,35 @@ test "within the limit, a call gets its room however busy threads keep using it 
     }
   }
 }
+
+// Sixty pages are free, and reclaiming /db frees 26 more.
+fn leave_waste() {
+  file = create("/db", pages_of_ones(database_blocks))
+  for n in 0..database_blocks { file.write(n * page_size, [u8(2); 1024]) }
+  create("/filler", pages_of_ones(free_pages() - 61))
+}
+
+// The large call has its room by the time that it waits for the root.
+test "a call that has set room aside holds up no save that fits beside it, and can be canceled" {
+  with Memory = memory.new(200) {
+    format()
+    var shards = mount()
+    with Volume = edit shards {
+      create("/other")
+      leave_waste()
+      hold(root)
+      tasks.each_index(2, n => if n == 0 {
+        expect tasks.limit_waits(5s, () => create("/large", pages_of_ones(70))) fails :canceled
+      } else {
+        _ = tasks.sleep(1s)
+        expect free_pages() < 16
+        expect tasks.limit_waits(1s, () => save("/other", pages_of_ones(8))) succeeds
+      })
+
+      release(root)
+      create("/large", pages_of_ones(70))
+    }
+
+    check_owners(shards)
+  }
+}
