@@ -16,26 +16,37 @@ const longest_run = 12s
 const large_size = 100 << 20
 const record_size = 1024
 const record_count = 40_000
+const listed_count = 100_000
 
 // What the busy threads do.
-table Load | pages: PageCount {
-  reads    | 200_000
-  saves    | 200_000
-  records  | 32_000
+table Load      | pages: PageCount {
+  reads         | 200_000
+  saves         | 200_000
+  records       | 32_000
+  rebuilds      | 200_000
+  new_names     | 200_000
+  slow_rebuilds | 200_000
+  own_rebuilds  | 200_000
+  own_renames   | 200_000
 }
 
-table Job           | load: Load | busy_threads: Size {
-  write             | :reads     | 1
-  write_among_three | :reads     | 3
-  batched_write     | :reads     | 1
-  remove            | :reads     | 1
-  remove_tree       | :reads     | 1
-  rename            | :reads     | 1
-  read              | :saves     | 1
-  large_save        | :records   | 1
-  batched_save      | :records   | 1
-  empty_files       | :records   | 1
-  small_files       | :records   | 1
+table Job           | load: Load     | busy_threads: Size {
+  write             | :reads         | 1
+  write_among_three | :reads         | 3
+  batched_write     | :reads         | 1
+  remove            | :reads         | 1
+  remove_tree       | :reads         | 1
+  rename            | :reads         | 1
+  read              | :saves         | 1
+  large_save        | :records       | 1
+  batched_save      | :records       | 1
+  empty_files       | :records       | 1
+  small_files       | :records       | 1
+  unrelated_save    | :rebuilds      | 1
+  larger_save       | :new_names     | 1
+  listing           | :slow_rebuilds | 1
+  replaced_save     | :own_rebuilds  | 1
+  renamed_save      | :own_renames   | 1
 }
 
 locked port Race = Progress { finish, is_on }
@@ -67,6 +78,13 @@ fn Load.set_up(self) {
       logfs.create("/db/0", filled(record_count * record_size))
       logfs.create("/src/out")
     }
+    :rebuilds | :new_names | :slow_rebuilds => {
+      for path in ["/a", "/a/build", "/b", "/b/build", "/b/j0"] { logfs.make_directory(path) }
+      if self == :slow_rebuilds {
+        for n in 0..listed_count { logfs.create("/a/build/{n}") }
+      }
+    }
+    :own_rebuilds | :own_renames => logfs.make_directory("/d")
   }
 }
 
@@ -84,7 +102,36 @@ fn Load.stay_busy(self) {
       while is_racing() { logfs.save("/d/f", contents) }
     }
     :records => overwrite_records()
+    :rebuilds => while is_racing() { rebuild("/b/build", "/b/build") }
+    :new_names => {
+      var n = 0
+      while is_racing() {
+        rebuild("/b/j{n}", "/b/j{n + 1}")
+        n += 1
+      }
+    }
+    :slow_rebuilds => while is_racing() {
+      rebuild("/b/build", "/b/build")
+      _ = tasks.sleep(1ms)
+    }
+    :own_rebuilds => {
+      while is_racing() { rebuild("/d", "/d") }
+      rebuild("/d", "/d")
+      check(logfs.list("/d").is_empty(), "one more batch leaves nothing")
+    }
+    :own_renames => while is_racing() {
+      logfs.make_directory("/e")
+      logfs.rename("/e", "/d") catch :not_empty { return }
+    }
   }
+}
+
+fn rebuild(removed: Str, made: Str) { logfs.batch([:remove_tree(removed), :make_directory(made)]) }
+
+fn save_and_load(size: Size) {
+  contents = filled(size)
+  logfs.save("/a/build/out", contents)
+  check(logfs.load("/a/build/out") == contents, "the file loads back whole")
 }
 
 fn overwrite_records() {
@@ -117,6 +164,10 @@ fn Job.call(self) {
     :large_save => logfs.save("/src/out", filled(81_920_000))
     :batched_save => logfs.batch([:save("/src/out", filled(81_920_000))])
     :empty_files => logfs.batch(creations(0))
+    :unrelated_save => save_and_load(large_size)
+    :larger_save => save_and_load(3 * large_size)
+    :listing => check(logfs.list("/a/build").size == listed_count, "every name is listed")
+    :replaced_save | :renamed_save => logfs.save("/d/out", filled(large_size))
 
     // This one is beyond README.md's limit.
     :small_files => logfs.batch(creations(1)) catch Refusal { problem: :no_space, .. } {}
