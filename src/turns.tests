@@ -298,3 +298,114 @@ test "a call that has set room aside holds up no save that fits beside it, and c
     check_owners(shards)
   }
 }
+
+fn set_up_twins() {
+  for top in ["/d", "/e"] {
+    for path in [top, "{top}/sub"] { make_directory(path) }
+    create("{top}/f", pages_of_ones(2))
+  }
+
+  create("/x")
+}
+
+// Each of these leaves a /d/f and a /d/sub at every moment, but not the same ones.
+fn random_replacer(edit rng: Rng) -> Busy {
+  path: Text = ["/d", "/d/f", "/d/sub"][rng.below(3)]
+  routine: List<Request> = match rng.below(4) {
+    0 => [:batch([:rename("/d", "/t"), :rename("/e", "/d"), :rename("/t", "/e")])]
+    1 => [
+      :batch([
+        :remove_tree("/d"),
+        :make_directory("/d"),
+        :make_directory("/d/sub"),
+        :create("/d/f", []),
+      ]),
+    ]
+    2 => [:change(:make_directory("/new")), :change(:rename("/new", "/d/sub"))]
+    else => [:change(:create("/next", [3])), :change(:rename("/next", "/d/f"))]
+  }
+
+  is_hidden = path != "/d/f" and rng.chance(0.3)
+  Busy { grip: if is_hidden { :hides(path) } else { :changes(path) }, routine }
+}
+
+fn random_call_by_path(edit rng: Rng) -> Request {
+  match rng.below(12) {
+    0 => :change(:save("/d/f", pages_of_ones(3)))
+    1 => :change(:save("/d/sub/new", pages_of_ones(3)))
+    2 => :change(:make_directory("/d/sub/new"))
+    3 => :change(:remove("/d/f"))
+    4 => :change(:remove_tree("/d/sub"))
+    5 => :change(:rename("/d/f", "/d/g"))
+    6 => :change(:rename("/d/f", "/d/sub/g"))
+    7 => :change(:rename("/x", "/d/sub/g"))
+    8 => :change(:rename("/d/sub", "/g"))
+    9 => :list("/d/sub")
+    10 => :look_for("/d/sub/new")
+    else => :load("/d/f")
+  }
+}
+
+test "a call gets its turn however busy threads keep replacing what its path leads to" (seed: u32) {
+  var rng = random.new(seed)
+  with Memory = memory.new(64) {
+    format()
+    with Volume = mount() {
+      set_up_twins()
+      busy = List.filled_by(rng.between(1, 3), _ => random_replacer(edit rng))
+      check_turn(busy, random_call_by_path(edit rng))
+    }
+  }
+}
+
+// These make, move and remove directories in /e, with the names that are on the call's path or with
+// thousands of others.
+fn take_names_elsewhere(seed: u32) {
+  var rng = random.new(seed)
+  if rng.chance(0.1) {
+    batch([:make_directory("/e/0")])
+    for n in 0..5000 { batch([:rename("/e/{n}", "/e/{n + 1}")]) }
+  }
+
+  for _ in 0..rng.between(1, 6) {
+    (from, to) = (["d", "sub", "f"][rng.below(3)], ["d", "sub", "g"][rng.below(3)])
+    _ = attempt_batch(match rng.below(3) {
+      0 => [:rename("/e/{from}", "/e/{to}")]
+      1 => [:remove_tree("/e/{from}"), :make_directory("/e/{to}")]
+      else => [:make_directory("/e/{to}")]
+    })
+  }
+}
+
+// The call is kept waiting at its file or directory meanwhile. After that a batch keeps its turn.
+test "batches that don't touch a call neither make it start again nor keep it waiting" (seed: u32) {
+  (path, call) = [
+    ("/d/f", Request.change(:save("/d/f", [2]))),
+    ("/d/f", Request.load("/d/f")),
+    ("/d/sub", Request.change(:create("/d/sub/new", pages_of_ones(3)))),
+    ("/d/sub", Request.change(:rename("/d/f", "/d/sub/g"))),
+    ("/d/sub", Request.list("/d/sub")),
+    ("/d/sub", Request.look_for("/d/sub/new")),
+  ][seed % 6]
+
+  with Memory = memory.new(64) {
+    format()
+    with Volume = mount() {
+      set_up_twins()
+      link = link_at(path)
+      hold(link)
+      if call is :list(_) | :look_for(_) { Volume.hide(shard_of(link), link.home) }
+      tasks.each_index(2, n => if n == 0 {
+        expect tasks.limit_waits(1m, () => ask(call)) is none
+      } else {
+        _ = tasks.sleep(1s)
+        take_names_elsewhere(seed)
+        for batches_hold in [tree_link, root] { hold(batches_hold) }
+        paths_followed = Volume.recall.calls.size
+        release(link)
+        _ = tasks.sleep(2m)
+        expect Volume.recall.calls.size == paths_followed
+      })
+    }
+  }
+}
