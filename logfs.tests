@@ -608,16 +608,32 @@ test "so does every other kind of call" {
   }
 }
 
-test "a path is only stale once a batch has taken one of its names, or very many" {
-  var paths = KnownPaths {}
-  paths.forget(["live"])
-  paths.forget([])
-  expect paths.is_stale("/a//live/b", 0) and not paths.is_stale("/a/live/b", 1)
-  expect not paths.is_stale("/a/lively", 0)
+test "a path is only stale once a batch has moved or removed one of its own directories" {
+  with Memory = memory.new(20) {
+    format()
+    with Volume = mount() {
+      for path in ["/a", "/a/live", "/a/live/b", "/a/lively", "/live"] { make_directory(path) }
+      (lead, beside) = (find_directory("/a//live/b"), find_directory("/a/lively"))
+      batch([:rename("/live", "/a/live/b/a")])
+      expect not lead.is_stale()
 
-  paths.forget(List.filled_by(max_lost_names, n => "{n}"))
-  expect paths.lost_names.is_empty()
-  expect paths.is_stale("/7", 2) and paths.is_stale("/live", 0) and not paths.is_stale("/7", 3)
+      match each(0..3) {
+        0 => batch([:rename("/a/live", "/live")])
+        1 => batch([
+          :remove_tree("/a/live"),
+          :make_directory("/a/live"),
+          :make_directory("/a/live/b"),
+        ])
+        else => {
+          batch([:rename("/a/live", "/live")])
+          batch([:rename("/live", "/a/live")])
+          expect not find_directory("/a/live/b").is_stale()
+        }
+      }
+
+      expect lead.is_stale() and not beside.is_stale()
+    }
+  }
 }
 
 // The batch has all of its nodes by the time that it waits for the journal.

@@ -31,8 +31,9 @@ type Batch {
   created: List<(Link, Node)> = [],
   changed_names: List<(Link, Set<Text>)> = [],  // For each directory in `updates`.
   removed: List<Link> = [],
-  renamed: List<Link> = [],     // These are files, with their new counts of renames.
-  lost_names: List<Text> = [],  // Directories had these.
+  renamed: List<Link> = [],  // These are files, with their new counts of renames.
+  moved: List<Link> = [],    // And these are directories that have new names.
+  unnames_a_directory: Bool = false,
 }
 
 // A draft for a node that was there before. If it's `packed`, it replaces the whole log.
@@ -131,6 +132,7 @@ fn Batch.plan(edit self) fails Problem {
   // A directory's entries have its children's links, so the new nodes get their homes first.
   var links = List<Link?>()
   for item in items { links.push(@link_for(item)) }
+  is_new = items.map(item => item.link is none)
 
   for id, item in take items {
     link = links[id] else continue
@@ -141,7 +143,7 @@ fn Batch.plan(edit self) fails Problem {
 
     match take item.body {
       :file(edits) => @plan_file(link, edits)
-      :directory(folder) => @plan_directory(link, folder, links)
+      :directory(folder) => @plan_directory(link, folder, links, is_new)
     }
   }
 
@@ -228,7 +230,8 @@ fn Change.draft_edits(edit self, tail: Tail, index: FileIndex, edits: Edits) -> 
   draft
 }
 
-fn Batch.plan_directory(edit self, link: Link, folder: Folder, links: [Link?]) fails Problem {
+fn Batch.plan_directory(edit self, link: Link, folder: Folder, links: [Link?], is_new: [Bool])
+    fails Problem {
   claim before Change.submit(change, draft) {
     folder.view is some(view)
       and draft.home == view.tail.home
@@ -240,13 +243,14 @@ fn Batch.plan_directory(edit self, link: Link, folder: Folder, links: [Link?]) f
   changed = folder.names.filter((_, naming) => naming.now != naming.before)
   for name, naming in changed {
     if naming.before is some(id) {
-      if links[id]?.kind == :directory { @lost_names.push(name) }
+      if links[id]?.kind == :directory { @unnames_a_directory = true }
       after.log_bytes -= entries.stored_size(name.size)
     }
 
     if naming.now is some(id) {
       child = links[id] else panic("a node with a name has a link")
       if child.renames > 0 { @renamed.push(child) }
+      if child.kind == :directory and not is_new[id] { @moved.push(child) }
       @change.add(edit draft, :link(name, child))
       after.log_bytes += entries.stored_size(name.size)
     } else {
@@ -350,22 +354,25 @@ spec fn are_directories_hidden(links: [Link]) -> Bool {
   }
 }
 
-spec fn are_forgotten(lost_names: [Text]) -> Bool {
-  lost_names.is_empty() or Volume.forget_paths(paths_shard, lost_names) returned _
+spec fn Batch.has_told_of_directories(self) -> Bool {
+  not @unnames_a_directory
+    or (Volume.forget_paths(paths_shard, true) returned _
+      and every link in @moved { Volume.note_move(home: link.home) returned _ })
 }
 
 // Shows the batch to other threads, and releases the nodes whose logs it changed. Its files are
 // held and its names are hidden until each is shown, so nobody sees something new and then
 // something old.
 fn Batch.publish(edit self, edit surplus: Surplus) -> List<Link> {
-  // Before any node is shown, the changed names are hidden, and then the lost ones are forgotten.
+  // Before any node is shown, the changed names are hidden. Then paths are forgotten, and the
+  // directories' moves are noted.
   claim before Volume.forget_paths { are_hidden(old @changed_names) }
   claim before Volume.apply {
-    are_hidden(old @changed_names) and are_forgotten(old @lost_names)
+    are_hidden(old @changed_names) and (old self).has_told_of_directories()
   }
 
   claim before Volume.replace {
-    are_hidden(old @changed_names) and are_forgotten(old @lost_names)
+    are_hidden(old @changed_names) and (old self).has_told_of_directories()
   }
 
   // Nor can anybody still look in a directory that the batch removes.
@@ -385,7 +392,12 @@ fn Batch.publish(edit self, edit surplus: Surplus) -> List<Link> {
     if link.kind == :directory { Volume.hide(shard_of(link), link.home) }
   }
 
-  if not @lost_names.is_empty() { Volume.forget_paths(paths_shard, @lost_names) }
+  if @unnames_a_directory {
+    Volume.forget_paths(paths_shard, is_batch: true)
+    version = Volume.batch_version(paths_shard)
+    for link in @moved { Volume.note_move(shard_of(link), link.home, version) }
+  }
+
   var mostly_dead = List<Link>()
   for Update { link, draft, packed } in @updates {
     if packed is some(layout) {

@@ -417,7 +417,7 @@ fn Change.publish(edit self, edit surplus: Surplus) -> [Link?; 2] {
   // With the old name hidden, no thread can follow a path through it and have that remembered.
   if @unnames_a_directory {
     for draft in @drafts[..@draft_count] { Volume.hide(draft.home % shard_count, draft.home) }
-    Volume.forget_paths(paths_shard, [])
+    Volume.forget_paths(paths_shard, is_batch: false)
   }
 
   match @drafts[..@draft_count] {

@@ -9,18 +9,9 @@ const paths_shard = shard_count + 4
 const max_path_count = 1 << 16
 const max_path_bytes = 8 << 20
 
-// With more lost names than this, every call that's under way follows its path again.
-const max_lost_names = 4096
-
-// `version` counts the times that a directory has lost its name.
-type KnownPaths {
-  links: Names<239> = Names(),
-  version: Int = 0,
-
-  // The version in which a batch last took each name from a directory, wherever that was.
-  lost_names: Map<Text, Int> = Map(),
-  all_lost_in: Int = 0,
-}
+// `version` counts the times that a directory has lost its name. `batch_version` is the last of
+// those that a batch brought about.
+type KnownPaths { links: Names<239> = Names(), version: Int = 0, batch_version: Int = 0 }
   claim @links.is_sound()
 
 type Recall = known(Link, Int) | unknown(Int)
@@ -49,25 +40,14 @@ fn KnownPaths.remember(edit self, path: Str, link: Link, version: Int) {
   @links.put(path, link)
 }
 
-fn KnownPaths.forget(edit self, lost_names: [Text]) {
+fn KnownPaths.forget(edit self, is_batch: Bool) {
   claim @version > old @version and every path: List<u8> { @links.meaning(path) is none }
-  claim every name in lost_names { @lost_in(name) == @version }
+  claim @batch_version == if is_batch { @version } else { old @batch_version }
 
   @links = Names()
   @version += 1
-  if @lost_names.size + lost_names.size > max_lost_names {
-    (@lost_names, @all_lost_in) = (Map(), @version)
-  } else {
-    for name in lost_names { @lost_names[name] = @version }
-  }
+  if is_batch { @batch_version = @version }
 }
-
-// Whether a batch may have moved or removed a directory on this path, since `version`.
-fn KnownPaths.is_stale(self, path: Str, version: Int) -> Bool {
-  version != @version and path.split('/').any(name => version < @lost_in(name))
-}
-
-fn KnownPaths.lost_in(self, name: Str) -> Int { @lost_names.get(name) else @all_lost_in }
 
 // A path, divided into its directory's path and its last name. Only the name has been checked.
 data Split { directory: Str, name: Str }
@@ -93,14 +73,30 @@ fn check_path(path: Str) fails Problem {
 // Where a path led. `version` is from before it was followed.
 type Lead { path: Str, directory: Link, version: Int }
 
-inline fn is_stale(path: Str, version: Int) -> Bool {
-  not path.is_empty() and Volume.is_stale(paths_shard, path, version)
+// Whether a batch may have moved or removed one of these very directories since `version`.
+fn is_disturbed(route: [Link], version: Int) -> Bool {
+  Volume.batch_version(paths_shard) > version
+    and route.any(link => Volume.has_moved(shard_of(link), link, version))
+}
+
+inline fn Lead.is_stale(self) -> Bool fails Problem {
+  not @path.is_empty() and Volume.batch_version(paths_shard) > @version and not @still_holds()
+}
+
+// It isn't enough that the path leads to the same directory, which may have been away meanwhile.
+fn Lead.still_holds(self) -> Bool fails Problem {
+  route = route_to(@path) catch problem {
+    if problem is :missing | :not_a_directory { return false }
+    fail problem
+  }
+
+  route.last() == @directory and not is_disturbed(route, @version)
 }
 
 // A call that followed its path before a batch, and got to its node afterward, would see part of
 // the batch. So it calls this once it has its answer, or holds what it will use.
 inline fn Lead.confirm(self) fails Problem {
-  if is_stale(@path, @version) { fail :changed }
+  if @is_stale() { fail :changed }
 }
 
 // Checks a path, and finds the directory that it leads to, without holding anything.
@@ -125,8 +121,9 @@ inline fn try_find_directory(path: Str) -> Lead? fails Problem {
   match Volume.recall(paths_shard, path) {
     :known(directory, version) => Lead { path, directory, version }
     :unknown(version) => {
-      directory = follow(path, _ => {}) catch problem {
-        if is_stale(path, version) { return none }
+      var route = List<Link>()
+      directory = follow(path, link => route.push(link)) catch problem {
+        if is_disturbed(route, version) { return none }
         fail problem
       }
 
@@ -145,7 +142,7 @@ inline fn in_directory<R: Owned>(path: Str, act: fn(Lead) -> R fails Problem) ->
     lead = find_directory(path)
     if lead.directory == tried { fail :missing }
     return act(lead) catch problem {
-      was_moved = is_stale(path, lead.version)
+      was_moved = problem == :changed or lead.is_stale()
       if problem != :missing and not was_moved { fail problem }
       tried = if was_moved { none } else { lead.directory }
       continue

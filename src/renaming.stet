@@ -17,15 +17,25 @@ pub fn rename(from: Str, to: Str) fails Problem uses Memory, Volume, tasks {
   in_directory(source.directory, from_lead => if target.directory == source.directory {
     rename_within(from_lead, source.name, from_lead, target.name)
   } else {
-    in_directory(target.directory, to_lead => if to_lead.directory == from_lead.directory {
-      rename_within(from_lead, source.name, to_lead, target.name)
-    } else if not try_quick_rename(from_lead, source.name, to_lead, target.name) {
-      rename_holding_tree(source, target)
+    // Whichever path is stale, both are followed again.
+    is_done = in_directory(target.directory, to_lead => {
+      rename_between(source, from_lead, target, to_lead) catch :changed { return false }
+      true
     })
+
+    if not is_done { fail :changed }
   }) catch problem {
     // A bad name in either path comes ahead of any other problem.
     check_path(target.directory)
     fail problem
+  }
+}
+
+fn rename_between(source: Split, from: Lead, target: Split, to: Lead) fails Problem {
+  if to.directory == from.directory {
+    rename_within(from, source.name, to, target.name)
+  } else if not try_quick_rename(from, source.name, to, target.name) {
+    rename_holding_tree(source, target)
   }
 }
 

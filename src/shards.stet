@@ -57,10 +57,13 @@ pub port Volume {
 
   internal recall(shard: Int, path: Str) readonly -> Recall
   internal remember(shard: Int, path: Str, directory: Link, version: Int)
-  internal is_stale(shard: Int, path: Str, version: Int) readonly -> Bool
+  internal forget_paths(shard: Int, is_batch: Bool)
+  internal batch_version(shard: Int) readonly -> Int
 
-  // A batch also says which names it has taken from directories.
-  internal forget_paths(shard: Int, lost_names: [Text])
+  // A batch notes the paths' version on each directory that it moves. One that's gone has moved
+  // too.
+  internal note_move(shard: Int, home: Page, version: Int)
+  internal has_moved(shard: Int, directory: Link, since: Int) readonly -> Bool
 
   // These three see what's committed. They're only busy while a rename or a batch is shown.
   internal try_lookup(shard: Int, directory: Link, name: Str) readonly -> Attempt<Link?>
@@ -163,6 +166,7 @@ pub locked type Shard {
   wasted: Int = 0,
   wasteful: Set<Page> = Set(),
   hidden_names: Map<Page, Set<Text>> = Map(),  // For directories that are only hidden in part.
+  moved_in: Map<Page, Int> = Map(),            // For directories that a batch has moved.
 
   // Only the reserve uses these. It should have `kept_count` pages, including those that are lent.
   lent_count: Size = 0,
@@ -396,9 +400,16 @@ pub Shard is Volume {
     @paths.remember(path, directory, version)
   }
 
-  fn is_stale(self, _shard: Int, path: Str, version: Int) -> Bool { @paths.is_stale(path, version) }
+  fn forget_paths(edit self, _shard: Int, is_batch: Bool) { @paths.forget(is_batch) }
 
-  fn forget_paths(edit self, _shard: Int, lost_names: [Text]) { @paths.forget(lost_names) }
+  fn batch_version(self, _shard: Int) -> Int { @paths.batch_version }
+
+  fn note_move(edit self, _shard: Int, home: Page, version: Int) { @moved_in[home] = version }
+
+  fn has_moved(self, _shard: Int, directory: Link, since: Int) -> Bool {
+    slot_of(@slots, directory) is none
+      or (@moved_in.get(directory.home) is some(version) and version > since)
+  }
 
   fn try_lookup(self, _shard: Int, directory: Link, name: Str) -> Attempt<Link?> {
     attempt = @look_in(directory, name, found => found.names.get(name))
@@ -575,6 +586,7 @@ pub Shard is Volume {
         == (old self).count_of(page, home, old surplus) + Int(page == home)
     }
 
+    if not @moved_in.is_empty() { @moved_in.swap_remove(home) }
     @finish(home, edit surplus, (node, freed) => {
       replace(edit node, :vacant).add_pages(edit freed)
       freed.push(home)
