@@ -49,6 +49,9 @@ SPEC.md is a short brief. Where it's silent, this is what was decided.
   is replaced instead, the call acts in the new one.
 - A batch's own steps have no such exception. And if it's a batch that moves or removes the
   directory before a call has got to its file or name, the call follows its path again.
+- A call that has had to start again twice, because its file or a directory on its path lost its
+  name, goes first. Later renames and removals anywhere, and batches that have any, wait until it
+  has returned.
 - Batches take turns with each other, even those that only check. A call that makes, removes or
   renames something in a directory on one of a batch's paths waits for it too.
 - Only what a batch leaves in the end is stored, so a file that it makes and removes takes no room.

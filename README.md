@@ -154,12 +154,14 @@ That's 2 more pages for a file of 1,900, and 12 for a directory of 1,900 short n
   directory is moved or removed.
 - **Turns** (src/turns.stet). Whoever asks for a free file or directory gets it at once. But a
   thread that wakes to find it taken again gets in line, and later ones can't go ahead of that.
+  A call that keeps having to start again gets in a line that renames and removals have to pass.
 - **The journal** (src/journal.stet) is one line. A rename between directories needs it, and so
   does a batch that changes several logs, so those take turns. So do changes to one file or one
   directory. For more than two logs, the line leads to a list in pages that are then freed.
 - **Batches** (src/rehearsing.stet, src/batches.stet) hold each node on their paths, and rehearse
   their steps in ordinary memory. They then store what's left of each node, with at most one write
-  for each block. A call that has passed through a directory that a batch moves starts again.
+  for each block. A call that has passed through a directory that a batch moves starts again,
+  and no other does.
 - **Removing a tree** (src/directories.stet) holds every node in it, from the top down, and then
   removes only the top's name from a log. Nothing leads to the rest after that, so it's free.
 - **Compaction** (src/compacting.stet) rewrites a log that's over half dead, and commits by the same

@@ -72,6 +72,7 @@ fn run_batch(steps: [Step], edit reached: Int) fails Problem {
   claim Batch.commit.calls.size == Int(succeeds)
 
   check_stamp()
+  if steps.any(step => step is :rename(_, _) | :remove(_) | :remove_tree(_)) { wait_to_unname() }
   under_way = UnderWay {}
   var work = Batch {}, turn = RoomTurn {}
   loop {

@@ -22,6 +22,7 @@ pub fn make_directory(path: Str) fails Problem uses Memory, Volume, tasks {
 pub fn remove(path: Str) fails Problem uses Memory, Volume, tasks {
   check_stamp()
   Split { directory, name } = split_path(path)
+  wait_to_unname()
   in_directory(directory, lead => transact(change => {
     parent = change.hold_directory(lead.directory, name)
     lead.confirm()
@@ -50,6 +51,7 @@ pub fn remove_tree(path: Str) fails Problem uses Memory, Volume, tasks {
 
   check_stamp()
   Split { directory, name } = split_path(path)
+  wait_to_unname()
   in_directory(directory, lead => transact(change => {
     // It will wait for directories while it has others that aren't above them.
     change.hold(tree_link)

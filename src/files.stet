@@ -113,15 +113,21 @@ pub fn save(path: Str, contents: [u8]) fails Problem uses Memory, Volume, tasks 
   Split { directory, name } = split_path(path)
 
   // This only goes round again if another thread has just changed what the name means.
+  var setbacks = Setbacks {}
   loop {
     if in_directory(directory, lead => save_over(lead, name, contents)) { return }
-    create(path, contents) catch :exists { continue }
+    create(path, contents) catch :exists {
+      setbacks.add()
+      continue
+    }
+
     return
   }
 }
 
 // Returns false if there's no such file.
 inline fn save_over(lead: Lead, name: Str, contents: [u8]) -> Bool fails Problem {
+  var setbacks = Setbacks {}
   loop {
     link = find_file(lead.directory, name) else return false
     transact(change => {
@@ -129,6 +135,7 @@ inline fn save_over(lead: Lead, name: Str, contents: [u8]) -> Bool fails Problem
       check_still_named(lead, name, link, has_name)
       change.replace_contents(link.home, file, contents)
     }) catch :missing {
+      setbacks.add()
       continue
     }
 
@@ -185,6 +192,7 @@ pub fn load(path: Str) -> List<u8> fails Problem uses Memory, Volume, tasks {
 
   check_stamp()
   Split { directory, name } = split_path(path)
+  var setbacks = Setbacks {}
   in_directory(
     directory,
     lead => loop {
@@ -197,6 +205,7 @@ pub fn load(path: Str) -> List<u8> fails Problem uses Memory, Volume, tasks {
         file.read(link.home, 0, edit contents)
         contents
       }) catch :missing {
+        setbacks.add()
         continue
       }
     },

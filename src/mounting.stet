@@ -93,7 +93,7 @@ pub fn mount(threads: ThreadCount? = none) -> List<Shard> fails Problem uses Mem
   var is_used = List.filled(page_count, false)
   is_used[0] = true
   prove every shard in shards { shard.is_bare() }
-  for link in [journal_link, shortage_link, tree_link, room_link] {
+  for link in [journal_link, shortage_link, tree_link, room_link, unnaming_link] {
     invariant every shard in shards { shard.is_bare() }
 
     shards[shard_of(link)].install(0, link, :lock)

@@ -3,7 +3,7 @@
 
 part of logfs
 
-const paths_shard = shard_count + 4
+const paths_shard = shard_count + 5
 
 // When there are more paths than this, or they're longer in all, they're forgotten.
 const max_path_count = 1 << 16
@@ -101,7 +101,11 @@ inline fn Lead.confirm(self) fails Problem {
 
 // Checks a path, and finds the directory that it leads to, without holding anything.
 inline fn find_directory(path: Str) -> Lead fails Problem {
-  loop { return try_find_directory(path) else continue }
+  var setbacks = Setbacks {}
+  loop {
+    if try_find_directory(path) is some(lead) { return lead }
+    setbacks.add()
+  }
 }
 
 // Returns none if it was refused by way of a directory that a batch has moved or removed.
@@ -137,7 +141,7 @@ inline fn try_find_directory(path: Str) -> Lead? fails Problem {
 // one on the way. A rename may also replace the directory before `act` gets to it. The path was
 // then never missing, so `act` gets another try in the new one.
 inline fn in_directory<R: Owned>(path: Str, act: fn(Lead) -> R fails Problem) -> R fails Problem {
-  var tried: Link? = none
+  var tried: Link? = none, setbacks = Setbacks {}
   loop {
     lead = find_directory(path)
     if lead.directory == tried { fail :missing }
@@ -145,6 +149,7 @@ inline fn in_directory<R: Owned>(path: Str, act: fn(Lead) -> R fails Problem) ->
       was_moved = problem == :changed or lead.is_stale()
       if problem != :missing and not was_moved { fail problem }
       tried = if was_moved { none } else { lead.directory }
+      setbacks.add()
       continue
     }
   }

@@ -14,6 +14,7 @@ part of logfs
 pub fn rename(from: Str, to: Str) fails Problem uses Memory, Volume, tasks {
   check_stamp()
   (source, target) = (split_path(from), split_path(to))
+  wait_to_unname()
   in_directory(source.directory, from_lead => if target.directory == source.directory {
     rename_within(from_lead, source.name, from_lead, target.name)
   } else {

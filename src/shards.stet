@@ -15,6 +15,7 @@ const journal_link = Link { home: 0, serial: 0, kind: :file }
 const shortage_link = Link { home: 0, serial: 1, kind: :file }
 const tree_link = Link { home: 0, serial: 2, kind: :file }
 const room_link = Link { home: 0, serial: 3, kind: :file }
+const unnaming_link = Link { home: 0, serial: 4, kind: :file }
 
 // The last shard has the known paths.
 const all_shard_count = paths_shard + 1
@@ -113,6 +114,9 @@ pub port Volume {
   // The first in a node's line is woken when it gets there, and at each release.
   internal join_line(shard: Int, home: Page, ticket: Ticket, end: LineEnd)
   internal leave_line(shard: Int, home: Page, ticket: Ticket)
+
+  // Only waits for those who are ahead in line.
+  internal try_pass(shard: Int, home: Page, ticket: Ticket?) readonly -> Attempt<()>
 
   // What a held directory's names mean, in no order.
   internal children(shard: Int, home: Page) readonly -> List<Link>
@@ -520,6 +524,11 @@ pub Shard is Volume {
 
     // If the line was all that kept others from the node, no release will wake them.
     if @slots[home / shard_count].holders == 0 { @released.wake_all() }
+  }
+
+  fn try_pass(self, _shard: Int, home: Page, ticket: Ticket?) -> Attempt<()> {
+    if @is_abandoned { return :refused(:needs_mount) }
+    if @first_in_line(home) == ticket { :done(()) } else { :busy }
   }
 
   fn children(self, _shard: Int, home: Page) -> List<Link> {

@@ -93,3 +93,23 @@ fn get_in_line(link: Link, end: LineEnd) -> InLine {
 }
 
 fn leave_line(link: Link, ticket: Ticket) { Volume.leave_line(shard_of(link), link.home, ticket) }
+
+// A call starts again if its file or a directory on its path loses its name, and busy threads could
+// do that every time. So after this many setbacks it gets in the line for `unnaming_link`, and
+// stays there until it ends. Only the calls that are ahead of it can then set it back.
+const most_setbacks = 2
+
+type Setbacks { count: Int = 0, in_line: InLine? = none }
+
+fn Setbacks.add(edit self) {
+  @count += 1
+  if @count == most_setbacks { @in_line = get_in_line(unnaming_link, :back) }
+}
+
+// A call that may take a name from a file or a directory does this before it holds anything.
+inline fn wait_to_unname() fails Problem {
+  wait_for(
+    unnaming_link,
+    ticket => Volume.try_pass(shard_of(unnaming_link), unnaming_link.home, ticket),
+  )
+}
