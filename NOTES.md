@@ -90,8 +90,9 @@ SPEC.md is a short brief. Where it's silent, this is what was decided.
 - Beyond README.md's limit, a call can be refused for pages that another thread has taken and is
   about to give back. A `remove`, a `remove_tree` or a `resize` that frees a page waits instead.
 - Removing a file frees it at once, even if somebody has its `File`.
-- Calls that wait for the same file or directory aren't served strictly in order. One that has been
-  passed over gets in line, and after that nobody who comes later goes ahead of it.
+- Calls that wait for the same file or directory aren't served strictly in order. Those that have
+  to sleep get in line, and a later call can only go ahead until the first in line has woken. So a
+  task that never lets the others on its core run also holds up those in line behind them.
 - A task that's canceled while it waits for another thread fails with `:canceled`.
 - If a panic or a limit stops a task in the middle of a change, that counts as a crash. Calls then
   fail with `:needs_mount` until the volume is mounted again.

@@ -152,8 +152,8 @@ That's 2 more pages for a file of 1,900, and 12 for a directory of 1,900 short n
   marker swaps them. Such a file needs no index until part of it is changed.
 - **Paths** (src/paths.stet). The volume remembers which directory a path led to, until any
   directory is moved or removed.
-- **Turns** (src/turns.stet). Whoever asks for a free file or directory gets it at once. But a
-  thread that wakes to find it taken again gets in line, and later ones can't go ahead of that.
+- **Turns** (src/turns.stet). Whoever asks for a free file or directory gets it at once. Those who
+  have to sleep get in line, and once the first of them has woken, it's kept for that one.
   A call that keeps having to start again gets in a line that renames and removals have to pass.
 - **The journal** (src/journal.stet) is one line. A rename between directories needs it, and so
   does a batch that changes several logs, so those take turns. So do changes to one file or one

@@ -201,7 +201,7 @@ test "readers share a file with each other, but not with a change, which they do
       expect Volume.try_hold_file(shard_of(link), link, :reading, none) is :done(_)
       expect Volume.try_hold_file(shard_of(link), link, :reading, none) is :done(_)
       expect Volume.try_hold_file(shard_of(link), link, :changing, none) is :busy
-      _ = Volume.note_waiter(shard_of(link), link.home)
+      _waiter = get_in_line(link, :holder)
       expect Volume.try_hold_file(shard_of(link), link, :reading, none) is :busy
       for _ in 0..2 { release(link) }
       expect Volume.try_hold_file(shard_of(link), link, :changing, none) is :done(_)

@@ -82,9 +82,7 @@ pub fn mount(threads: ThreadCount? = none) -> List<Shard> fails Problem uses Mem
   if not journal.recover(page_count) { fail :damaged }
 
   (stamp, next_serial) = (random_word(), random_word())
-  var shards = List.filled_by(all_shard_count, _ => {
-    Shard { stamp, next_serial, released: tasks.Notify.new() }
-  })
+  var shards = List.filled_by(all_shard_count, _ => Shard { stamp, next_serial })
 
   for edit shard in shards[..shard_count] {
     shard.slots.reserve_exact(min(page_count / shard_count, 4096))

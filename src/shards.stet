@@ -82,7 +82,7 @@ pub port Volume {
   // show, and a save to a file that it doesn't touch mustn't wait for that.
   internal hide_names(shard: Int, home: Page, take names: Set<Text>)
 
-  // While a node has a line, whatever takes a ticket is busy for all but the first in it.
+  // Whatever takes a ticket is also busy while its node is kept for another.
   internal try_hold(shard: Int, link: Link, ticket: Ticket?) -> Attempt<()>
 
   internal try_hold_file(
@@ -108,14 +108,13 @@ pub port Volume {
   // Does the same for a file that the caller holds.
   internal count_rename(shard: Int, link: Link)
 
-  // Has the node's next release wake those who wait on the result.
-  internal note_waiter(shard: Int, home: Page) -> tasks.Notify
-
-  // The first in a node's line is woken when it gets there, and at each release.
-  internal join_line(shard: Int, home: Page, ticket: Ticket, end: LineEnd)
+  internal join_line(shard: Int, home: Page, ticket: Ticket, role: Role)
   internal leave_line(shard: Int, home: Page, ticket: Ticket)
 
-  // Only waits for those who are ahead in line.
+  // Has the node kept for a waiter that has woken, unless others are ahead of it.
+  internal insist(shard: Int, home: Page, ticket: Ticket)
+
+  // Is only busy while the node is kept for another.
   internal try_pass(shard: Int, home: Page, ticket: Ticket?) readonly -> Attempt<()>
 
   // What a held directory's names mean, in no order.
@@ -154,8 +153,7 @@ pub port Volume {
 pub locked type Shard {
   // A node is at its home's number divided by `shard_count`.
   slots: List<Slot> = [],
-  released: tasks.Notify,
-  lines: Map<Page, List<Ticket>> = Map(),  // Only for the nodes that have one.
+  lines: Map<Page, Line> = Map(),  // Only for the nodes that have one.
   stamp: u64,
   is_abandoned: Bool = false,
   paths: KnownPaths = KnownPaths {},
@@ -186,7 +184,6 @@ type Slot {
   serial: u64 = 0,
   holders: u32 = 0,
   purpose: Purpose = :reading,
-  has_waiters: Bool = false,
   is_hidden: Bool = false,
   renames: u8 = 0,
   node: Node = :vacant,
@@ -219,31 +216,34 @@ fn slot_of(slots: [Slot], link: Link) -> edit Slot? {
   }
 }
 
-// New readers don't join the old ones once somebody is asleep for the node, or it might never be
-// released. The first in line has already waited, so it does.
-fn Slot.admits(self, purpose: Purpose, is_in_line: Bool) -> Bool {
+// New readers don't join the old ones ahead of somebody who's waiting, or the node might never be
+// released.
+fn Slot.admits(self, purpose: Purpose, is_first: Bool) -> Bool {
   claim if result and @holders > 0 { purpose == :reading and @purpose == :reading }
   claim if @holders == 0 { result }
 
-  @holders == 0
-    or (purpose == :reading and @purpose == :reading and (is_in_line or not @has_waiters))
+  @holders == 0 or (purpose == :reading and @purpose == :reading and is_first)
 }
 
-inline fn Shard.first_in_line(self, home: Page) -> Ticket? {
-  if @lines.is_empty() { none } else { @lines.get(home)?.first() }
+inline fn line_of(lines: Map<Page, Line>, home: Page) -> read Line? {
+  if lines.is_empty() { none } else { lines.get(home) }
 }
 
-inline fn Shard.wake_first(self, home: Page) {
-  if @first_in_line(home) is some(ticket) { ticket.wake_all() }
+inline fn Shard.is_kept_from(self, home: Page, ticket: Ticket?) -> Bool {
+  line_of(@lines, home)?.due.first() is some(due) and due != ticket
+}
+
+inline fn Shard.wake(self, home: Page) {
+  line = line_of(@lines, home) else return
+  for ticket in line.lookers { ticket.wake_all() }
+  line.wake_first()
 }
 
 inline fn Shard.let_go(edit self, home: Page) {
   edit slot = @slots[home / shard_count]
   slot.holders -= 1
   slot.is_hidden = false
-  if slot.holders > 0 { return }
-  if replace(edit slot.has_waiters, false) { @released.wake_all() }
-  @wake_first(home)
+  if slot.holders == 0 { @wake(home) }
 }
 
 // `look` only looks at `name`, or else at all of them.
@@ -270,13 +270,16 @@ inline fn Shard.admit<T: Owned>(
   ticket: Ticket?,
   look: fn(Slot) -> T,
 ) -> Attempt<T> {
-  // Nobody is let in ahead of those who are in line.
-  claim if result is :done(_) and @lines.get(link.home) is some(line) { line.first() == ticket }
+  // Nobody is let in ahead of a waiter whose turn is due.
+  claim if result is :done(_) and @lines.get(link.home) is some(line) {
+    line.due.is_empty() or line.due.first() == ticket
+  }
 
   if @is_abandoned { return :refused(:needs_mount) }
-  is_next = @first_in_line(link.home) == ticket
+  is_kept = @is_kept_from(link.home, ticket)
+  is_first = line_of(@lines, link.home)?.holders.first() == ticket
   edit slot = slot_of(edit @slots, link) else return :refused(:missing)
-  if not (is_next and slot.admits(purpose, is_in_line: ticket is not none)) { return :busy }
+  if is_kept or not slot.admits(purpose, is_first) { return :busy }
   slot.holders += 1
   slot.purpose = purpose
   :done(look(slot))
@@ -328,7 +331,7 @@ pub Shard is Volume {
   fn try_borrow(edit self, _shard: Int, count: Size, ticket: Ticket?) -> Attempt<List<Page>> {
     if @is_abandoned { return :refused(:needs_mount) }
     if count > @pool.free.size + @lent_count { return :refused(:no_space) }
-    if count > @pool.free.size or @first_in_line(shortage_link.home) != ticket { return :busy }
+    if count > @pool.free.size or @is_kept_from(shortage_link.home, ticket) { return :busy }
     @lent_count += count
     :done(@pool.free.split_off(@pool.free.size - count))
   }
@@ -349,8 +352,7 @@ pub Shard is Volume {
     due = @kept_count - @lent_count
     @pool.free.append(surplus.pages.take())
     surplus.pages = @pool.free.split_off(due.clamp(0, @pool.free.size))
-    @released.wake_all()
-    @wake_first(shortage_link.home)
+    @wake(shortage_link.home)
     @pool.free.size >= due
   }
 
@@ -495,9 +497,9 @@ pub Shard is Volume {
 
   fn try_count_rename(edit self, _shard: Int, link: Link, ticket: Ticket?) -> Attempt<()> {
     if @is_abandoned { return :refused(:needs_mount) }
-    is_next = @first_in_line(link.home) == ticket
+    is_kept = @is_kept_from(link.home, ticket)
     edit slot = slot_of(edit @slots, link) else return :refused(:missing)
-    if slot.holders > 0 or not is_next { return :busy }
+    if slot.holders > 0 or is_kept { return :busy }
     slot.renames = link.renames
     :done(())
   }
@@ -506,29 +508,23 @@ pub Shard is Volume {
     @slots[link.home / shard_count].renames = link.renames
   }
 
-  fn note_waiter(edit self, _shard: Int, home: Page) -> tasks.Notify {
-    @slots[home / shard_count].has_waiters = true
-    @released
-  }
-
-  fn join_line(edit self, _shard: Int, home: Page, ticket: Ticket, end: LineEnd) {
-    edit line = @lines.get_or_insert(home, [])
-    line.insert(if end == :front { 0 } else { line.size }, ticket)
+  fn join_line(edit self, _shard: Int, home: Page, ticket: Ticket, role: Role) {
+    @lines.get_or_insert(home, Line {}).join(ticket, role)
   }
 
   fn leave_line(edit self, _shard: Int, home: Page, ticket: Ticket) uses tasks {
     edit line = @lines.get(home) else return
-    line.retain(other => other != ticket)
+    line.leave(ticket)
     if line.is_empty() { @lines.swap_remove(home) }
-    @wake_first(home)
+  }
 
-    // If the line was all that kept others from the node, no release will wake them.
-    if @slots[home / shard_count].holders == 0 { @released.wake_all() }
+  fn insist(edit self, _shard: Int, home: Page, ticket: Ticket) {
+    if edit @lines.get(home) is some(line) { line.insist(ticket) }
   }
 
   fn try_pass(self, _shard: Int, home: Page, ticket: Ticket?) -> Attempt<()> {
     if @is_abandoned { return :refused(:needs_mount) }
-    if @first_in_line(home) == ticket { :done(()) } else { :busy }
+    if @is_kept_from(home, ticket) { :busy } else { :done(()) }
   }
 
   fn children(self, _shard: Int, home: Page) -> List<Link> {
@@ -604,7 +600,6 @@ pub Shard is Volume {
 
   fn abandon(edit self, _shard: Int) uses tasks {
     @is_abandoned = true
-    @released.wake_all()
-    for home, _ in @lines { @wake_first(home) }
+    for home, _ in @lines { @wake(home) }
   }
 }

@@ -1,6 +1,7 @@
-// Waiting for a turn. Whoever asks for a free node gets it at once, even if others are asleep for
-// it, since waking one takes as long as many calls do. But a thread that has been passed over gets
-// in line, and then nobody who comes later can go ahead of it.
+// Waiting for a turn. Whoever asks for a free node gets it at once, even if others are asleep in
+// its line, since waking one takes as long as a hundred calls. But once the first in line has
+// woken, the node is kept for it. So each gets its turn, and the node is seldom kept for a thread
+// that's asleep.
 
 part of logfs
 
@@ -8,27 +9,56 @@ part of logfs
 const attempts_before_sleep = 20
 const pause_length = 200
 
-// A thread gets in line once it has woken this often to find its node still busy.
-const most_times_passed_over = 1
-
 // A place in a node's line. Its holder is woken through it.
 type Ticket = tasks.Notify
 
-// A thread that only looks in a directory is done at once, and mustn't wait for its next holders.
-// So it goes to the front.
-type LineEnd = front | back
+// Those who wait to hold a node are woken one at a time. Those who only wait to look in it are all
+// woken at each release, since they mustn't wait for its next holder. A `bar` only keeps others
+// out.
+type Role = holder | looker | bar
 
-// Makes an attempt on a node until it isn't busy. That has to be busy for all but the first in
-// line.
+// While any of them is `due`, the node is kept for the first of those.
+type Line { holders: List<Ticket> = [], lookers: List<Ticket> = [], due: List<Ticket> = [] }
+
+fn Line.join(edit self, ticket: Ticket, role: Role) {
+  match role {
+    :holder => @holders.push(ticket)
+    :looker => @lookers.push(ticket)
+    :bar => @due.push(ticket)
+  }
+}
+
+fn Line.insist(edit self, ticket: Ticket) {
+  if @due.has(ticket) { return }
+  if @holders.first() == ticket { @due.push(ticket) }
+  if @lookers.has(ticket) { @due.insert(0, ticket) }
+}
+
+fn Line.leave(edit self, ticket: Ticket) {
+  @holders.retain(other => other != ticket)
+  @lookers.retain(other => other != ticket)
+  @due.retain(other => other != ticket)
+  @wake_first()
+}
+
+fn Line.is_empty(self) -> Bool {
+  @holders.is_empty() and @lookers.is_empty() and @due.is_empty()
+}
+
+fn Line.wake_first(self) {
+  if @holders.first() is some(ticket) { ticket.wake_all() }
+}
+
+// Makes an attempt on a node until it isn't busy. It has to be busy while it's kept for another.
 inline fn wait_for<T: Owned>(link: Link, attempt: nonblocking fn(Ticket?) -> Attempt<T>) -> T
     fails Problem {
-  outcome_of(attempt(none)) else keep_trying(link, :back, attempt)
+  outcome_of(attempt(none)) else keep_trying(link, :holder, attempt)
 }
 
 // The same, for an attempt that holds nothing, and so needn't mind the line.
 inline fn wait_to_look<T: Owned>(link: Link, attempt: nonblocking fn() -> Attempt<T>) -> T
     fails Problem {
-  outcome_of(attempt()) else keep_trying(link, :front, _ => attempt())
+  outcome_of(attempt()) else keep_trying(link, :looker, _ => attempt())
 }
 
 inline fn outcome_of<T: Owned>(take attempt: Attempt<T>) -> T? fails Problem {
@@ -55,40 +85,29 @@ fn try_awhile<T: Owned>(attempt: nonblocking fn() -> Attempt<T>) -> T? fails Pro
 
 fn keep_trying<T: Owned>(
   link: Link,
-  end: LineEnd,
+  role: Role,
   attempt: nonblocking fn(Ticket?) -> Attempt<T>,
 ) -> T fails Problem {
   if try_awhile(() => attempt(none)) is some(value) { return value }
-  if try_until_passed_over(link, () => attempt(none)) is some(value) { return value }
-
-  in_line = get_in_line(link, end)
+  in_line = get_in_line(link, role)
   ticket = in_line.ticket
-  if try_awhile(() => attempt(ticket)) is some(value) { return value }
-  :ok(value) = take ticket.wait_for_item(() => outcome_of(attempt(ticket))) else fail :canceled
-  value
-}
-
-// Sleeps until the node is released, and tries again.
-fn try_until_passed_over<T: Owned>(link: Link, attempt: nonblocking fn() -> Attempt<T>) -> T?
-    fails Problem {
-  var tries = 0
-  outcome = Volume.note_waiter(shard_of(link), link.home).wait_for_item(() => {
-    _ = Volume.note_waiter(shard_of(link), link.home)
-    found = outcome_of(attempt())
-    tries += 1
-    if found is none and tries <= most_times_passed_over { none } else { some(found) }
+  var has_slept = false
+  outcome = ticket.wait_for_item(() => {
+    if not replace(edit has_slept, true) { return outcome_of(attempt(ticket)) }
+    Volume.insist(shard_of(link), link.home, ticket)
+    try_awhile(() => attempt(ticket))
   })
 
-  :ok(found) = take outcome else fail :canceled
-  found
+  :ok(value) = take outcome else fail :canceled
+  value
 }
 
 // Leaves the line when it's dropped, even if its task is stopped.
 unique type InLine { link: Link, ticket: Ticket } cleanup leave_line(link, ticket)
 
-fn get_in_line(link: Link, end: LineEnd) -> InLine {
+fn get_in_line(link: Link, role: Role) -> InLine {
   in_line = InLine { link, ticket: tasks.Notify.new() }
-  Volume.join_line(shard_of(link), link.home, in_line.ticket, end)
+  Volume.join_line(shard_of(link), link.home, in_line.ticket, role)
   in_line
 }
 
@@ -103,7 +122,7 @@ type Setbacks { count: Int = 0, in_line: InLine? = none }
 
 fn Setbacks.add(edit self) {
   @count += 1
-  if @count == most_setbacks { @in_line = get_in_line(unnaming_link, :back) }
+  if @count == most_setbacks { @in_line = get_in_line(unnaming_link, :bar) }
 }
 
 // A call that may take a name from a file or a directory does this before it holds anything.

@@ -151,10 +151,10 @@ test "a removal gets its turn at the reserve" {
   }
 }
 
-// After a second, wakes those who are asleep for a held node, so that they get in line.
+// Lets go of a node and takes it again, so that the first in line wakes and finds it held.
 fn pass_over(link: Link) {
-  _ = tasks.sleep(1s)
-  Volume.note_waiter(shard_of(link), link.home).wake_all()
+  release(link)
+  hold(link)
 }
 
 type Ending = canceled | stopped | abandoned | removed
@@ -191,8 +191,9 @@ test "a call that leaves the line without its turn holds up nobody behind it" {
           }
         }
         else => {
-          for _ in 0..2 { pass_over(file.link) }
-          _ = tasks.sleep(2s)
+          _ = tasks.sleep(1s)
+          pass_over(file.link)
+          _ = tasks.sleep(3s)
           if ending == :abandoned { abandon_volume() } else { release(file.link) }
         }
       })
@@ -215,7 +216,9 @@ test "a save that waits to look in a directory doesn't wait for its next holder"
           expect tasks.limit_waits(10s, () => save("/f", "saved")) succeeds
         }
         else => {
-          for _ in 0..2 { pass_over(root) }
+          _ = tasks.sleep(2s)
+          pass_over(root)
+          Volume.hide(shard_of(root), root.home)
           _ = tasks.sleep(1s)
           release(root)
         }

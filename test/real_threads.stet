@@ -98,9 +98,27 @@ fn deep_and_large() {
   }
 }
 
+// This takes under a second, but half a minute if each call has to wake the thread that's next.
+fn crowd_one_file() {
+  logfs.format()
+  with Volume = logfs.mount() {
+    file = logfs.create("/f", [u8(1); 20_000])
+    start = Clock.monotonic()
+    cores.each(
+      32,
+      _ => for n in 0..6000 {
+        if n % 4 == 0 { file.write(0, "abc") } else { _ = logfs.load("/f") }
+      },
+    )
+
+    check(Clock.monotonic() - start < 15s, "a crowd of threads doesn't wait for wakes")
+  }
+}
+
 fn main() {
   with Memory = memory.new(50_000) {
     race_and_recover()
     deep_and_large()
+    crowd_one_file()
   }
 }
