@@ -115,6 +115,19 @@ test "no call follows its path before a batch, and then finds what the batch lef
   ])
 }
 
+// The path ends up leading to the same directory, which lacked the file while it was away.
+test "nor if one batch takes its directory away, and the next brings it back" (seed: u32) {
+  var rng = random.new(seed)
+  setup = ["/live", "/live/d", "/staged", "/staged/d"].map(path => Step.make_directory(path))
+  files: List<Step> = [:save("/live/d/v", [1]), :save("/staged/d/v", [2]), :save("/f", [])]
+  swap: List<Step> = [:rename("/live", "/t"), :rename("/staged", "/live"), :rename("/t", "/staged")]
+  check_race(setup + files, [
+    [:batch(swap + [Step.remove("/staged/d/v")]), :batch([Step.save("/staged/d/v", [3])] + swap)],
+    List.filled_by(3, _ => random_request_in_live(edit rng)),
+    List.filled_by(3, _ => random_request_in_live(edit rng)),
+  ])
+}
+
 // It's a single call that empties the old directory, after the batch has returned.
 test "a file that every version of a directory has is never missing" {
   with Memory = memory.new(32) {
