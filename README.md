@@ -59,6 +59,9 @@ one volume for another is 1 in 2^64.
 
 **There are no checksums.** The package guards against power failures, and not against flipped bits.
 
+**Every call gets its turn,** however long other threads stay busy. A change to a file that's being
+read goes in after the reads that are under way, or soon after.
+
 A single call that's refused fails with a `Problem`, and changes nothing. NOTES.md has the finer
 rules.
 
@@ -218,6 +221,9 @@ reclaiming and compaction, which includes merging a block's small writes. For 10
 23,000 files and directories, and 75 ms for 300,000. As a batch's step it takes two or three times
 as long.
 
+Cutting a long way off a file with many blocks is slow, and so are later mounts. Doing it over and
+over takes about quadratic time: 67 s for 200,000 blocks, and then 7 s to mount.
+
 With the memory at its limit, overwriting 1 KiB flushes about 40 lines on average. The call that
 reclaims does it for the whole volume, which took up to 135 ms in 2 GiB.
 
@@ -285,7 +291,8 @@ right if it succeeds. That calls do succeed is only tested, and nothing proves t
 - **Loading.** `load` never returns more than 1 GiB, unless the memory is as large. That it refuses
   before it allocates is only tested.
 - **Sharing.** The rule for who may use a file or a directory lets in one writer, or only readers.
-  That every call obeys it is only tested.
+  Nobody comes to hold one while it's kept for a waiter ahead of them. That every call obeys those,
+  and that each waiter's turn comes, is only tested.
 
 The claims are at the top of each function, and in proved.stet. Their lemmas are in src/proofs/.
 
@@ -318,6 +325,9 @@ These mostly compare with a plain model (tests/model.tests), or with a plain rea
   where they store and run at the limit. A few are crashed again at every step of the next mount.
   They race with each other and with single calls, even as they swap directories, and never wait in
   a circle or hold up another file's save. test/large_batches.stet has real threads and large sizes.
+- **Turns.** Drawn calls have to succeed beside tasks that keep holding what they need, using up
+  their room or replacing their paths. Batches elsewhere may not make one start again.
+  test/busy_threads.stet has real threads and large sizes.
 - **Trees** are drawn and removed, and nothing outside them may change. Removals are crashed at
   every step, raced with calls in and around the tree, and made in a full memory.
   test/large_batches.stet removes 200,000 files in one directory, and a chain 100,000 deep.

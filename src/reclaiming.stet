@@ -4,7 +4,7 @@
 part of logfs
 
 // Calls that are short of room take turns, and each keeps its turn until it ends. So a busy thread
-// can only use up the room that's free, and then has to wait. They hold nothing else meanwhile.
+// can only use up the room that's free, and then has to wait, which it does holding nothing.
 //
 // A call only knows what would get it further, so it sets aside a `margin` too, if that's free.
 type RoomTurn { holding: Holding? = none, margin: Size = 0 }
