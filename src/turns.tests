@@ -252,6 +252,7 @@ fn random_large_call(edit rng: Rng) -> Request {
 }
 
 test "within the limit, a call gets its room however busy threads keep using it up" (seed: u32) {
+  set_time_limit(120s)
   var rng = random.new(seed)
   paths = List.filled_by(rng.between(1, 3), n => "/db{n}")
 

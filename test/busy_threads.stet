@@ -128,10 +128,8 @@ fn Load.stay_busy(self) {
 
 fn rebuild(removed: Str, made: Str) { logfs.batch([:remove_tree(removed), :make_directory(made)]) }
 
-fn save_and_load(size: Size) {
-  contents = filled(size)
-  logfs.save("/a/build/out", contents)
-  check(logfs.load("/a/build/out") == contents, "the file loads back whole")
+fn check_saved(size: Size) {
+  check(logfs.load("/a/build/out") == filled(size), "the file loads back whole")
 }
 
 fn overwrite_records() {
@@ -164,8 +162,8 @@ fn Job.call(self) {
     :large_save => logfs.save("/src/out", filled(81_920_000))
     :batched_save => logfs.batch([:save("/src/out", filled(81_920_000))])
     :empty_files => logfs.batch(creations(0))
-    :unrelated_save => save_and_load(large_size)
-    :larger_save => save_and_load(3 * large_size)
+    :unrelated_save => logfs.save("/a/build/out", filled(large_size))
+    :larger_save => logfs.save("/a/build/out", filled(3 * large_size))
     :listing => check(logfs.list("/a/build").size == listed_count, "every name is listed")
     :replaced_save | :renamed_save => logfs.save("/d/out", filled(large_size))
 
@@ -194,6 +192,9 @@ fn Job.race(self) {
       else => @load.stay_busy()
     })
   }
+
+  if self == :unrelated_save { check_saved(large_size) }
+  if self == :larger_save { check_saved(3 * large_size) }
 }
 
 // Every path with its contents, and the number of free pages.
