@@ -144,7 +144,7 @@ fn random_request_in_directory(edit rng: Rng) -> Request {
   }
 }
 
-// No path leads through a directory before that's moved, so rule 6's exception doesn't apply.
+// No path leads through a directory before that's moved, so rule 5's exception doesn't apply.
 test "so do threads that use a directory as it's removed, made and replaced" (seed: u32) {
   var rng = random.new(seed)
   setup =

@@ -24,7 +24,7 @@ fn random_removal(edit rng: Rng) -> Request {
   }
 }
 
-// No path leads through a directory that's moved, so rule 6's exception doesn't apply.
+// No path leads through a directory that's moved, so rule 5's exception doesn't apply.
 fn random_request_near_tree(edit rng: Rng) -> Request {
   paths: List<Text> = ["/t/a/x", "/t/a/y", "/t/b/x", "/o/x"]
   path = paths[rng.below(4)]
