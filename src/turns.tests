@@ -362,6 +362,94 @@ test "a call gets its turn however busy threads keep replacing what its path lea
   }
 }
 
+// Renames a new file over /f, and holds it before the call that waits for the old one can run.
+fn replace_held_file(held: Link) -> Link fails Problem {
+  create("/next")
+  release(held)
+  rename("/next", "/f")
+  link = link_at("/f")
+  hold(link)
+  link
+}
+
+test "removals wait behind a save that has started again twice, and other saves don't" {
+  removal = each(Step.remove("/x"), :remove_tree("/x"))
+  with Memory = memory.new(100) {
+    format()
+    with Volume = mount() {
+      for path in ["/f", "/x", "/y"] { create(path) }
+      first = link_at("/f")
+      hold(first)
+      tasks.each_index(3, n => match n {
+        0 => save("/f", "saved")
+        1 => {
+          _ = tasks.sleep(3s)
+          expect attempt(removal) is none
+        }
+        else => {
+          var held = first
+          for _ in 0..2 {
+            _ = tasks.sleep(1s)
+            held = replace_held_file(held)
+          }
+
+          _ = tasks.sleep(1m)
+          expect tasks.limit_waits(0s, () => save("/y", "other")) succeeds
+          expect list("/") == ["f", "x", "y"]
+          release(held)
+        }
+      })
+
+      expect load("/f") == "saved".bytes and list("/") == ["f", "y"]
+    }
+  }
+}
+
+// A single call moves the directory, so the save may stay in it.
+test "a save whose file is replaced while it waits looks again in the same directory" {
+  with Memory = memory.new(20) {
+    format()
+    with Volume = mount() {
+      make_directory("/d")
+      for path in ["/d/f", "/next"] { create(path) }
+      held = link_at("/d/f")
+      hold(held)
+      tasks.each_index(2, n => if n == 0 {
+        save("/d/f", "saved")
+      } else {
+        _ = tasks.sleep(1s)
+        rename("/d", "/e")
+        release(held)
+        rename("/next", "/e/f")
+      })
+
+      expect load("/e/f") == "saved".bytes
+    }
+  }
+}
+
+test "a rename whose target directory is replaced while it waits keeps its source directory" {
+  with Memory = memory.new(20) {
+    format()
+    with Volume = mount() {
+      for path in ["/a", "/b", "/new"] { make_directory(path) }
+      create("/a/f")
+      held = link_at("/b")
+      hold(held)
+      tasks.each_index(2, n => if n == 0 {
+        rename("/a/f", "/b/f")
+      } else {
+        _ = tasks.sleep(1s)
+        rename("/a", "/c")
+        release(held)
+        rename("/new", "/b")
+      })
+
+      expect list("/b") == ["f"] and list("/c").is_empty()
+    }
+  }
+}
+
 // These make, move and remove directories in /e, with the names that are on the call's path or with
 // thousands of others.
 fn take_names_elsewhere(seed: u32) {

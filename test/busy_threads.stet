@@ -27,6 +27,7 @@ table Load      | pages: PageCount {
   new_names     | 200_000
   slow_rebuilds | 200_000
   own_rebuilds  | 200_000
+  own_removals  | 200_000
   own_renames   | 200_000
 }
 
@@ -46,6 +47,7 @@ table Job           | load: Load     | busy_threads: Size {
   larger_save       | :new_names     | 1
   listing           | :slow_rebuilds | 1
   replaced_save     | :own_rebuilds  | 1
+  removed_save      | :own_removals  | 1
   renamed_save      | :own_renames   | 1
 }
 
@@ -84,7 +86,7 @@ fn Load.set_up(self) {
         for n in 0..listed_count { logfs.create("/a/build/{n}") }
       }
     }
-    :own_rebuilds | :own_renames => logfs.make_directory("/d")
+    :own_rebuilds | :own_removals | :own_renames => logfs.make_directory("/d")
   }
 }
 
@@ -119,6 +121,7 @@ fn Load.stay_busy(self) {
       rebuild("/d", "/d")
       check(logfs.list("/d").is_empty(), "one more batch leaves nothing")
     }
+    :own_removals => remove_until_refused()
     :own_renames => while is_racing() {
       logfs.make_directory("/e")
       logfs.rename("/e", "/d") catch :not_empty { return }
@@ -128,8 +131,23 @@ fn Load.stay_busy(self) {
 
 fn rebuild(removed: Str, made: Str) { logfs.batch([:remove_tree(removed), :make_directory(made)]) }
 
-fn check_saved(size: Size) {
-  check(logfs.load("/a/build/out") == filled(size), "the file loads back whole")
+// This doesn't stop when the race is won, since the next batch has to find the saved file.
+fn remove_until_refused() {
+  start = Clock.monotonic()
+  while Clock.monotonic() - start < longest_run {
+    logfs.batch([:remove("/d"), :make_directory("/d")]) catch refusal {
+      return check(
+        refusal == Refusal { problem: :not_empty, step: 0 },
+        "the file stops the batches",
+      )
+    }
+  }
+
+  panic("expected that a batch is refused")
+}
+
+fn check_saved(path: Str, size: Size) {
+  check(logfs.load(path) == filled(size), "the file loads back whole")
 }
 
 fn overwrite_records() {
@@ -165,7 +183,7 @@ fn Job.call(self) {
     :unrelated_save => logfs.save("/a/build/out", filled(large_size))
     :larger_save => logfs.save("/a/build/out", filled(3 * large_size))
     :listing => check(logfs.list("/a/build").size == listed_count, "every name is listed")
-    :replaced_save | :renamed_save => logfs.save("/d/out", filled(large_size))
+    :replaced_save | :removed_save | :renamed_save => logfs.save("/d/out", filled(large_size))
 
     // This one is beyond README.md's limit.
     :small_files => logfs.batch(creations(1)) catch Refusal { problem: :no_space, .. } {}
@@ -193,8 +211,9 @@ fn Job.race(self) {
     })
   }
 
-  if self == :unrelated_save { check_saved(large_size) }
-  if self == :larger_save { check_saved(3 * large_size) }
+  if self == :unrelated_save { check_saved("/a/build/out", large_size) }
+  if self == :larger_save { check_saved("/a/build/out", 3 * large_size) }
+  if self == :removed_save { check_saved("/d/out", large_size) }
 }
 
 // Every path with its contents, and the number of free pages.

@@ -101,6 +101,34 @@ test "a refusal names the first step that's refused, and changes nothing" {
   }
 }
 
+fn shown_refusal(steps: [Step]) -> Text {
+  refusal = attempt_batch(steps) else panic("the batch is refused")
+  "{refusal}"
+}
+
+test "a refusal is shown with its step, if it has one" {
+  with Memory = memory.new(100) {
+    logfs.format()
+    with Volume = logfs.mount() {
+      expect shown_refusal([:make_directory("/a"), :remove("/b")])
+        == "step 1: there's no such file or directory"
+      expect shown_refusal([:save("/big", List.filled(1 << 20, 1))]) == "the memory is full"
+      expect logfs.list("/").is_empty()
+    }
+  }
+}
+
+test "a write of no bytes doesn't extend a file, and a check of none holds up to its size" {
+  with Memory = memory.new(100) {
+    logfs.format()
+    with Volume = logfs.mount() {
+      logfs.create("/f", "abc")
+      logfs.batch([:write("/f", 100, []), :check_size("/f", 3), :check_bytes("/f", 3, [])])
+      expect attempt_batch([:check_bytes("/f", 4, [])]) == Refusal { problem: :changed, step: 0 }
+    }
+  }
+}
+
 // The smaller batches leave more of a file's earlier life to be found under the later ones.
 test "a batch does just what its steps would do in order, or nothing" (seed: u32) {
   var rng = random.new(seed), tree = Tree {}

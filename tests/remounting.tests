@@ -118,3 +118,38 @@ test "a replaced volume neither changes the memory nor reads a file from it" (se
     }
   }
 }
+
+// The root's entry for /f is made to name a page beyond the memory.
+test "a mount that fails shuts no volume out" {
+  with Memory = memory.new(100) {
+    logfs.format()
+    with Volume = logfs.mount() {
+      logfs.save("/f", "one")
+      Memory.store(1, 20, [100, 0, 0, 0])
+      Memory.flush(1, 20, 4)
+      expect logfs.mount() fails :damaged
+      logfs.save("/f", "two")
+      expect logfs.load("/f") == "two".bytes
+    }
+  }
+}
+
+test "a replaced volume answers from what it knew, and refuses even a change that does nothing" {
+  with Memory = memory.new(100) {
+    logfs.format()
+    with Volume = logfs.mount() {
+      logfs.make_directory("/d")
+      file = logfs.create("/d/f", "abc")
+      with Volume = logfs.mount() {
+        logfs.remove_tree("/d")
+        logfs.save("/new", "new")
+      }
+
+      expect logfs.list("/") == ["d"] and logfs.kind_of("/d/f") == :file
+      expect logfs.open("/d/f") == file and file.size() == 3 and logfs.free_pages() == 88
+      expect file.write(0, "") fails :needs_mount
+      expect file.resize(3) fails :needs_mount
+      expect logfs.make_directory("/..") fails :needs_mount
+    }
+  }
+}
