@@ -72,7 +72,7 @@ test "one shard can take every page but the reserve, and none twice" (counts: Li
 fn check_owners(shards: [Shard]) {
   var used: List<Page> = [0], free = List<Page>()
   for n, shard in shards {
-    expect shard.hidden_names.is_empty() and shard.lines.is_empty()
+    expect shard.hidden_names.is_empty() and shard.queues.is_empty()
     expect shard.slots.all(slot => slot.holders == 0)
     free.extend(shard.pool.free + shard.pool.borrowed)
     for place, slot in shard.slots {
@@ -201,7 +201,7 @@ test "readers share a file with each other, but not with a change, which they do
       expect Volume.try_hold_file(shard_of(link), link, :reading, none) is :done(_)
       expect Volume.try_hold_file(shard_of(link), link, :reading, none) is :done(_)
       expect Volume.try_hold_file(shard_of(link), link, :changing, none) is :busy
-      _waiter = get_in_line(link, :holder)
+      _waiter = join_queue(link, :holder)
       expect Volume.try_hold_file(shard_of(link), link, :reading, none) is :busy
       for _ in 0..2 { release(link) }
       expect Volume.try_hold_file(shard_of(link), link, :changing, none) is :done(_)

@@ -108,8 +108,8 @@ pub port Volume {
   // Does the same for a file that the caller holds.
   internal count_rename(shard: Int, link: Link)
 
-  internal join_line(shard: Int, home: Page, ticket: Ticket, role: Role)
-  internal leave_line(shard: Int, home: Page, ticket: Ticket)
+  internal join_queue(shard: Int, home: Page, ticket: Ticket, role: Role)
+  internal leave_queue(shard: Int, home: Page, ticket: Ticket)
 
   // Has the node kept for a waiter that has woken, unless others are ahead of it.
   internal insist(shard: Int, home: Page, ticket: Ticket)
@@ -153,7 +153,7 @@ pub port Volume {
 pub locked type Shard {
   // A node is at its home's number divided by `shard_count`.
   slots: List<Slot> = [],
-  lines: Map<Page, Line> = Map(),  // Only for the nodes that have one.
+  queues: Map<Page, Queue> = Map(),  // Only for the nodes that have one.
   stamp: u64,
   is_abandoned: Bool = false,
   paths: KnownPaths = KnownPaths {},
@@ -225,18 +225,18 @@ fn Slot.admits(self, purpose: Purpose, is_first: Bool) -> Bool {
   @holders == 0 or (purpose == :reading and @purpose == :reading and is_first)
 }
 
-inline fn line_of(lines: Map<Page, Line>, home: Page) -> read Line? {
-  if lines.is_empty() { none } else { lines.get(home) }
+inline fn queue_of(queues: Map<Page, Queue>, home: Page) -> read Queue? {
+  if queues.is_empty() { none } else { queues.get(home) }
 }
 
 inline fn Shard.is_kept_from(self, home: Page, ticket: Ticket?) -> Bool {
-  line_of(@lines, home)?.due.first() is some(due) and due != ticket
+  queue_of(@queues, home)?.due.first() is some(due) and due != ticket
 }
 
 inline fn Shard.wake(self, home: Page) {
-  line = line_of(@lines, home) else return
-  for ticket in line.lookers { ticket.wake_all() }
-  line.wake_first()
+  queue = queue_of(@queues, home) else return
+  for ticket in queue.lookers { ticket.wake_all() }
+  queue.wake_first()
 }
 
 inline fn Shard.let_go(edit self, home: Page) {
@@ -271,13 +271,13 @@ inline fn Shard.admit<T: Owned>(
   look: fn(Slot) -> T,
 ) -> Attempt<T> {
   // Nobody is let in ahead of a waiter whose turn is due.
-  claim if result is :done(_) and @lines.get(link.home) is some(line) {
-    line.due.is_empty() or line.due.first() == ticket
+  claim if result is :done(_) and @queues.get(link.home) is some(queue) {
+    queue.due.is_empty() or queue.due.first() == ticket
   }
 
   if @is_abandoned { return :refused(:needs_mount) }
   is_kept = @is_kept_from(link.home, ticket)
-  is_first = line_of(@lines, link.home)?.holders.first() == ticket
+  is_first = queue_of(@queues, link.home)?.holders.first() == ticket
   edit slot = slot_of(edit @slots, link) else return :refused(:missing)
   if is_kept or not slot.admits(purpose, is_first) { return :busy }
   slot.holders += 1
@@ -508,18 +508,18 @@ pub Shard is Volume {
     @slots[link.home / shard_count].renames = link.renames
   }
 
-  fn join_line(edit self, _shard: Int, home: Page, ticket: Ticket, role: Role) {
-    @lines.get_or_insert(home, Line {}).join(ticket, role)
+  fn join_queue(edit self, _shard: Int, home: Page, ticket: Ticket, role: Role) {
+    @queues.get_or_insert(home, Queue {}).join(ticket, role)
   }
 
-  fn leave_line(edit self, _shard: Int, home: Page, ticket: Ticket) uses tasks {
-    edit line = @lines.get(home) else return
-    line.leave(ticket)
-    if line.is_empty() { @lines.swap_remove(home) }
+  fn leave_queue(edit self, _shard: Int, home: Page, ticket: Ticket) uses tasks {
+    edit queue = @queues.get(home) else return
+    queue.leave(ticket)
+    if queue.is_empty() { @queues.swap_remove(home) }
   }
 
   fn insist(edit self, _shard: Int, home: Page, ticket: Ticket) {
-    if edit @lines.get(home) is some(line) { line.insist(ticket) }
+    if edit @queues.get(home) is some(queue) { queue.insist(ticket) }
   }
 
   fn try_pass(self, _shard: Int, home: Page, ticket: Ticket?) -> Attempt<()> {
@@ -600,6 +600,6 @@ pub Shard is Volume {
 
   fn abandon(edit self, _shard: Int) uses tasks {
     @is_abandoned = true
-    for home, _ in @lines { @wake(home) }
+    for home, _ in @queues { @wake(home) }
   }
 }

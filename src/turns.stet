@@ -1,5 +1,5 @@
 // Waiting for a turn. Whoever asks for a free node gets it at once, even if others are asleep in
-// its line, since waking one takes as long as a hundred calls. But once the first in line has
+// its queue, since waking one takes as long as a hundred calls. But once the first in the queue has
 // woken, the node is kept for it. So each gets its turn, and the node is seldom kept for a thread
 // that's asleep.
 
@@ -9,7 +9,7 @@ part of logfs
 const attempts_before_sleep = 20
 const pause_length = 200
 
-// A place in a node's line. Its holder is woken through it.
+// A place in a node's queue. Its holder is woken through it.
 type Ticket = tasks.Notify
 
 // Those who wait to hold a node are woken one at a time. Those who only wait to look in it are all
@@ -18,9 +18,9 @@ type Ticket = tasks.Notify
 type Role = holder | looker | bar
 
 // While any of them is `due`, the node is kept for the first of those.
-type Line { holders: List<Ticket> = [], lookers: List<Ticket> = [], due: List<Ticket> = [] }
+type Queue { holders: List<Ticket> = [], lookers: List<Ticket> = [], due: List<Ticket> = [] }
 
-fn Line.join(edit self, ticket: Ticket, role: Role) {
+fn Queue.join(edit self, ticket: Ticket, role: Role) {
   match role {
     :holder => @holders.push(ticket)
     :looker => @lookers.push(ticket)
@@ -28,24 +28,24 @@ fn Line.join(edit self, ticket: Ticket, role: Role) {
   }
 }
 
-fn Line.insist(edit self, ticket: Ticket) {
+fn Queue.insist(edit self, ticket: Ticket) {
   if @due.has(ticket) { return }
   if @holders.first() == ticket { @due.push(ticket) }
   if @lookers.has(ticket) { @due.insert(0, ticket) }
 }
 
-fn Line.leave(edit self, ticket: Ticket) {
+fn Queue.leave(edit self, ticket: Ticket) {
   @holders.retain(other => other != ticket)
   @lookers.retain(other => other != ticket)
   @due.retain(other => other != ticket)
   @wake_first()
 }
 
-fn Line.is_empty(self) -> Bool {
+fn Queue.is_empty(self) -> Bool {
   @holders.is_empty() and @lookers.is_empty() and @due.is_empty()
 }
 
-fn Line.wake_first(self) {
+fn Queue.wake_first(self) {
   if @holders.first() is some(ticket) { ticket.wake_all() }
 }
 
@@ -55,7 +55,7 @@ inline fn wait_for<T: Owned>(link: Link, attempt: nonblocking fn(Ticket?) -> Att
   outcome_of(attempt(none)) else keep_trying(link, :holder, attempt)
 }
 
-// The same, for an attempt that holds nothing, and so needn't mind the line.
+// The same, for an attempt that holds nothing, and so needn't mind the queue.
 inline fn wait_to_look<T: Owned>(link: Link, attempt: nonblocking fn() -> Attempt<T>) -> T
     fails Problem {
   outcome_of(attempt()) else keep_trying(link, :looker, _ => attempt())
@@ -89,8 +89,8 @@ fn keep_trying<T: Owned>(
   attempt: nonblocking fn(Ticket?) -> Attempt<T>,
 ) -> T fails Problem {
   if try_awhile(() => attempt(none)) is some(value) { return value }
-  in_line = get_in_line(link, role)
-  ticket = in_line.ticket
+  in_queue = join_queue(link, role)
+  ticket = in_queue.ticket
   var has_slept = false
   outcome = ticket.wait_for_item(() => {
     if not replace(edit has_slept, true) { return outcome_of(attempt(ticket)) }
@@ -102,27 +102,27 @@ fn keep_trying<T: Owned>(
   value
 }
 
-// Leaves the line when it's dropped, even if its task is stopped.
-unique type InLine { link: Link, ticket: Ticket } cleanup leave_line(link, ticket)
+// Leaves the queue when it's dropped, even if its task is stopped.
+unique type InQueue { link: Link, ticket: Ticket } cleanup leave_queue(link, ticket)
 
-fn get_in_line(link: Link, role: Role) -> InLine {
-  in_line = InLine { link, ticket: tasks.Notify.new() }
-  Volume.join_line(shard_of(link), link.home, in_line.ticket, role)
-  in_line
+fn join_queue(link: Link, role: Role) -> InQueue {
+  in_queue = InQueue { link, ticket: tasks.Notify.new() }
+  Volume.join_queue(shard_of(link), link.home, in_queue.ticket, role)
+  in_queue
 }
 
-fn leave_line(link: Link, ticket: Ticket) { Volume.leave_line(shard_of(link), link.home, ticket) }
+fn leave_queue(link: Link, ticket: Ticket) { Volume.leave_queue(shard_of(link), link.home, ticket) }
 
 // A call starts again if its file or a directory on its path loses its name, and busy threads could
-// do that every time. So after this many setbacks it gets in the line for `unnaming_link`, and
+// do that every time. So after this many setbacks it joins the queue for `unnaming_link`, and
 // stays there until it ends. Only the calls that are ahead of it can then set it back.
 const most_setbacks = 2
 
-type Setbacks { count: Int = 0, in_line: InLine? = none }
+type Setbacks { count: Int = 0, in_queue: InQueue? = none }
 
 fn Setbacks.add(edit self) {
   @count += 1
-  if @count == most_setbacks { @in_line = get_in_line(unnaming_link, :bar) }
+  if @count == most_setbacks { @in_queue = join_queue(unnaming_link, :bar) }
 }
 
 // A call that may take a name from a file or a directory does this before it holds anything.

@@ -151,7 +151,7 @@ test "a removal gets its turn at the reserve" {
   }
 }
 
-// Lets go of a node and takes it again, so that the first in line wakes and finds it held.
+// Lets go of a node and takes it again, so that the first in its queue wakes and finds it held.
 fn pass_over(link: Link) {
   release(link)
   hold(link)
@@ -159,7 +159,7 @@ fn pass_over(link: Link) {
 
 type Ending = canceled | stopped | abandoned | removed
 
-test "a call that leaves the line without its turn holds up nobody behind it" {
+test "a call that leaves a queue without its turn holds up nobody behind it" {
   ending = each(Ending.all)
   if ending == :stopped { sim.allow_panics(1) }
   with Memory = memory.new(20) {
@@ -201,7 +201,7 @@ test "a call that leaves the line without its turn holds up nobody behind it" {
   }
 }
 
-// The other task is first in line, and then keeps the directory as a long batch would.
+// The other task is first in the queue, and then keeps the directory as a long batch would.
 test "a save that waits to look in a directory doesn't wait for its next holder" {
   with Memory = memory.new(20) {
     format()
