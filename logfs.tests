@@ -72,7 +72,7 @@ test "one shard can take every page but the reserve, and none twice" (counts: Li
 fn check_owners(shards: [Shard]) {
   var used: List<Page> = [0], free = List<Page>()
   for n, shard in shards {
-    expect shard.hidden_names.is_empty() and shard.queues.is_empty()
+    expect shard.hidden_names.is_empty() and shard.queues.waiting.is_empty() and not shard.is_locked
     expect shard.slots.all(slot => slot.holders == 0)
     free.extend(shard.pool.free + shard.pool.borrowed)
     for place, slot in shard.slots {
@@ -201,7 +201,7 @@ test "readers share a file with each other, but not with a change, which they do
       expect Volume.try_hold_file(shard_of(link), link, :reading, none) is :done(_)
       expect Volume.try_hold_file(shard_of(link), link, :reading, none) is :done(_)
       expect Volume.try_hold_file(shard_of(link), link, :changing, none) is :busy
-      _waiter = join_queue(link, :holder)
+      _waiter = join_queue(:node(link.home), :holder)
       expect Volume.try_hold_file(shard_of(link), link, :reading, none) is :busy
       for _ in 0..2 { release(link) }
       expect Volume.try_hold_file(shard_of(link), link, :changing, none) is :done(_)
@@ -235,21 +235,22 @@ test "a large file is dealt out among the shards, and its pages go back to them"
   }
 }
 
-// The node is held for longer than anyone would spin.
+// A node, or else the journal, is held for longer than anyone would spin.
 test "calls that have gone to sleep are woken when their nodes are released" {
   with Memory = memory.new(20) {
     format()
     with Volume = mount() {
       for path in ["/a", "/b"] { make_directory(path) }
       file = create("/a/f", "old")
-      held = each(
-        find_directory("/a").directory,
-        find_directory("/b").directory,
-        file.link,
-        journal_link,
-      )
-      hold(held)
-      if held.kind == :directory { Volume.hide(shard_of(held), held.home) }
+      node: Link? =
+        each(some(find_directory("/a").directory), find_directory("/b").directory, file.link, none)
+      if node is some(held) {
+        hold(held)
+        if held.kind == :directory { Volume.hide(shard_of(held), held.home) }
+      } else {
+        take_lock(:journal)
+      }
+
       tasks.each_index(5, n => match n {
         0 => rename("/a/f", "/b/f")
         1 => _ = file.append("er")
@@ -257,7 +258,7 @@ test "calls that have gone to sleep are woken when their nodes are released" {
         3 => _ = create("/b/g")
         else => {
           _ = tasks.sleep(1s)
-          release(held)
+          if node is some(held) { release(held) } else { release_lock(:journal) }
         }
       })
 
@@ -347,10 +348,10 @@ test "only a rename between directories waits for the journal" {
     with Volume = mount() {
       make_directory("/d")
       create("/x")
-      hold(journal_link)
+      take_lock(:journal)
       rename("/x", "/y")
       expect tasks.limit_waits(1s, () => rename("/y", "/d/y")) fails :canceled
-      release(journal_link)
+      release_lock(:journal)
       rename("/y", "/d/y")
     }
   }
@@ -649,7 +650,7 @@ test "a batch holds up no save to a file that it doesn't touch, and can be cance
         :rename("/d", "/e"),
       ]
       free = free_pages()
-      hold(journal_link)
+      take_lock(:journal)
       expect tasks.limit_waits(1s, () => batch(steps)) fails Refusal {
         problem: :canceled,
         step: none,
@@ -663,7 +664,7 @@ test "a batch holds up no save to a file that it doesn't touch, and can be cance
         _ = tasks.sleep(1s)
         for path in ["/d/other", "/other"] { save(path, "saved") }
         expect tasks.limit_waits(1s, () => load("/d/touched")) fails :canceled
-        release(journal_link)
+        release_lock(:journal)
       })
 
       expect load("/e/touched") == "new".bytes and load("/e/other") == "saved".bytes
@@ -693,12 +694,12 @@ test "nor by way of a rename over that file, which is waiting for the journal" {
     with Volume = mount() {
       make_directory("/d")
       for path in ["/new", "/d/f"] { create(path, path) }
-      hold(journal_link)
+      take_lock(:journal)
       tasks.each_index(2, n => if n == 1 {
         _ = tasks.sleep(1s)
         tasks.limit_waits(1s, () => save("/d/f", "saved"))
         _ = tasks.sleep(5s)
-        release(journal_link)
+        release_lock(:journal)
       } else if is_canceled {
         expect tasks.limit_waits(3s, () => rename("/new", "/d/f")) fails :canceled
       } else {
@@ -769,14 +770,14 @@ test "a save in a tree doesn't wait for a batch by way of the tree's removal" {
     with Volume = mount() {
       make_directory("/t")
       file = create("/t/f")
-      hold(tree_link)
+      take_lock(:tree)
       tasks.each_index(2, n => if n == 0 {
         remove_tree("/t")
       } else {
         _ = tasks.sleep(1s)
         save("/t/f", "saved")
         expect file.size() == 5
-        release(tree_link)
+        release_lock(:tree)
       })
 
       expect file.size() fails :missing
@@ -790,12 +791,12 @@ test "a tree's removal follows its path again if a batch has swapped a directory
     format()
     with Volume = mount() {
       for path in ["/live", "/live/d", "/staged", "/staged/d"] { make_directory(path) }
-      hold(tree_link)
+      take_lock(:tree)
       tasks.each_index(2, n => if n == 0 {
         remove_tree("/live/d")
       } else {
         _ = tasks.sleep(1s)
-        release(tree_link)
+        release_lock(:tree)
         batch([:rename("/live", "/old"), :rename("/staged", "/live")])
       })
 

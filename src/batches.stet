@@ -121,7 +121,7 @@ fn Batch.prepare(edit self, steps: [Step], edit reached: Int) fails Problem {
 
 fn Batch.plan(edit self) fails Problem {
   // Only the journal's holder may use it.
-  claim if succeeds and @updates.size >= 2 { hold(journal_link) returned _ }
+  claim if succeeds and @updates.size >= 2 { take_lock(:journal) returned _ }
 
   items = @overlay.items.take()
   fewest = items.sum(item => item.fewest_pages())
@@ -153,7 +153,7 @@ fn Batch.plan(edit self) fails Problem {
     @journal_pages.push(@change.take_page(@updates[0].link.home))
   }
 
-  @change.hold(journal_link)
+  @change.lock_journal()
 }
 
 // A new node takes a home, and a block that's written whole takes a page.
@@ -288,10 +288,11 @@ fn Batch.commit(edit self) -> List<Link> {
   claim before Batch.publish { Batch.make_safe returned _ }
   claim before Volume.discard { Batch.publish returned _ }
   claim before Volume.release { Batch.make_safe returned _ }
+  claim before Volume.unlock { Batch.make_safe returned _ }
   claim before settle { Batch.make_safe returned _ }
 
   @make_safe()
-  if @updates.size >= 2 { release(journal_link) }
+  @change.release_locks()
   var surplus = Surplus {
     pages: @journal_pages.take() + @change.unused.take(),
     kept: -@change.kept_pages,

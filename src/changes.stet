@@ -6,17 +6,17 @@ part of logfs
 
 // Waits for a turn at a node. No other thread can change it until it's released.
 inline fn hold(link: Link) fails Problem {
-  wait_for(link, ticket => Volume.try_hold(shard_of(link), link, ticket))
+  wait_for(:node(link.home), ticket => Volume.try_hold(shard_of(link), link, ticket))
 }
 
 // Careful: drop the result before `Volume.apply`, or that has to copy the file's whole index.
 inline fn hold_file(link: Link, purpose: Purpose) -> HeldFile fails Problem {
-  wait_for(link, ticket => Volume.try_hold_file(shard_of(link), link, purpose, ticket))
+  wait_for(:node(link.home), ticket => Volume.try_hold_file(shard_of(link), link, purpose, ticket))
 }
 
 inline fn hold_directory(link: Link, name: Str, other_name: Str) -> View fails Problem {
   wait_for(
-    link,
+    :node(link.home),
     ticket => Volume.try_hold_directory(shard_of(link), link, name, other_name, ticket),
   )
 }
@@ -26,7 +26,7 @@ fn release(link: Link) { Volume.release(shard_of(link), link.home) }
 // What a name means in a directory. This sees only what's committed, and doesn't wait for the
 // directory's holder, apart from the moment in which a rename or a batch is shown.
 inline fn lookup(directory: Link, name: Str) -> Link? fails Problem {
-  wait_to_look(directory, () => Volume.try_lookup(shard_of(directory), directory, name))
+  wait_to_look(:node(directory.home), () => Volume.try_lookup(shard_of(directory), directory, name))
 }
 
 // Calls `look` while no thread can change the file, or reuse its pages.
@@ -57,9 +57,11 @@ fn abandon_volume() {
 type Effect = extend | compact(Node?) | replace(Packed)
 
 type Change {
-  // At most the tree, two directories, a node that's replaced, and the journal.
-  held: [Link; 5] = [root; 5],
+  // At most two directories, and a node that's replaced.
+  held: [Link; 3] = [root; 3],
   held_count: Size = 0,
+  has_tree: Bool = false,
+  has_journal: Bool = false,
 
   drafts: [Draft; 2] = [Log.empty(0).draft(), Log.empty(0).draft()],
   draft_count: Size = 0,
@@ -156,6 +158,21 @@ inline fn Change.hold_directory(edit self, link: Link, name: Str = "", other_nam
   view = hold_directory(link, name, other_name)
   @note_held(link)
   view
+}
+
+fn Change.lock_tree(edit self) fails Problem {
+  take_lock(:tree)
+  @has_tree = true
+}
+
+fn Change.lock_journal(edit self) fails Problem {
+  take_lock(:journal)
+  @has_journal = true
+}
+
+inline fn Change.release_locks(self) {
+  if @has_tree { release_lock(:tree) }
+  if @has_journal { release_lock(:journal) }
 }
 
 // Returns none rather than wait for long.
@@ -282,7 +299,7 @@ spec fn was_found(link: Link) -> Bool {
   any Volume.children(_, _) returned children { children.has(link) }
 }
 
-// Plans to do away with a node and all under it. The change has to hold `tree_link` too.
+// Plans to do away with a node and all under it. The change has to have the tree's lock.
 fn Change.remove_tree(edit self, top: Link) fails Problem {
   claim if succeeds {
     @removed_tree.has(top) and (top.kind == :file or @unnames_a_directory)
@@ -329,6 +346,7 @@ fn Change.abort(self) {
   settle(Surplus { pages: @taken + @unused, owed: @owed_pages, kept: -@kept_pages })
   for link in @removed_tree { release(link) }
   for link in @held[..@held_count] { release(link) }
+  @release_locks()
 }
 
 // Returns the nodes whose logs are now mostly dead.
@@ -358,6 +376,7 @@ fn Change.commit(edit self) -> [Link?; 2] {
     }
   }
 
+  @release_locks()
   settle(surplus)
   mostly_dead
 }

@@ -54,7 +54,7 @@ pub fn remove_tree(path: Str) fails Problem uses Memory, Volume, tasks {
   wait_to_unname()
   in_directory(directory, lead => transact(change => {
     // It will wait for directories while it has others that aren't above them.
-    change.hold(tree_link)
+    change.lock_tree()
     parent = change.hold_directory(lead.directory, name)
     lead.confirm()
     change.remove_tree(parent.found else fail :missing)
@@ -75,7 +75,10 @@ pub fn list(path: Str) -> List<Text> fails Problem uses Volume, tasks {
 fn names_in(link: Link) -> List<Text> fails Problem {
   var is_first_try = true
   loop {
-    match wait_to_look(link, () => Volume.try_list(shard_of(link), link, is_first_try)) {
+    match wait_to_look(
+      :node(link.home),
+      () => Volume.try_list(shard_of(link), link, is_first_try),
+    ) {
       :sorted(names) => return names
       :unsorted(names) => return names.sorted()
       :needs_sort => Volume.sort(shard_of(link), link)
@@ -102,8 +105,10 @@ inline fn create_node(
   Split { directory, name } = split_path(path)
   in_directory(directory, lead => {
     parent_link = lead.directory
-    shard =
-      wait_to_look(parent_link, () => Volume.try_place(shard_of(parent_link), parent_link, name))
+    shard = wait_to_look(
+      :node(parent_link.home),
+      () => Volume.try_place(shard_of(parent_link), parent_link, name),
+    )
     transact(change => {
       link = change.new_link(shard, kind)
       change.created = (link, fill(edit change, link))

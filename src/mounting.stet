@@ -91,12 +91,6 @@ pub fn mount(threads: ThreadCount? = none) -> List<Shard> fails Problem uses Mem
   var is_used = List.filled(page_count, false)
   is_used[0] = true
   prove every shard in shards { shard.is_bare() }
-  for link in [journal_link, shortage_link, tree_link, room_link, unnaming_link] {
-    invariant every shard in shards { shard.is_bare() }
-
-    shards[shard_of(link)].install(0, link, :lock)
-  }
-
   prove every page: Page { owner_count(shards, page) == Int(page == 0) } by {
     bare_shards_own_nothing(shards, page)
   }

@@ -11,8 +11,7 @@ import ./logs { Draft, Log, Position, Room, Run, Span, first_entry_at }
 import ./names { DirectoryNames, Names }
 import ./packing { Packed }
 
-// A `lock` is only there to be held.
-pub type Node = vacant | lock | file(FileNode) | directory(Directory)
+pub type Node = vacant | file(FileNode) | directory(Directory)
 
 // A file's holder reads its index outside the shard's lock, so that's Frozen. A directory is only
 // used under the lock.
@@ -217,7 +216,7 @@ inline fn Node.replay(edit self, run: Run, edit freed: List<Page>) {
   is_sound = match edit self {
     :file(:indexed(frozen)) => frozen.edit_value(file => file.replay(run, edit freed))
     :directory(directory) => directory.replay(run)
-    :vacant | :lock | :file(:packed(_)) => false
+    :vacant | :file(:packed(_)) => false
   }
 
   if not is_sound { panic("a change only writes sound entries") }
@@ -255,7 +254,7 @@ pub fn Directory.folded(self) -> Folded { Folded { log_bytes: @names.live_bytes(
 
 fn Node.folded(self) -> Folded {
   match self {
-    :vacant | :lock | :file(:packed(_)) => Folded {}
+    :vacant | :file(:packed(_)) => Folded {}
     :file(:indexed(file)) => file.index.folded
     :directory(directory) => directory.folded()
   }
@@ -263,7 +262,7 @@ fn Node.folded(self) -> Folded {
 
 inline fn Node.log(self) -> read Log? {
   match self {
-    :vacant | :lock | :file(:packed(_)) => none
+    :vacant | :file(:packed(_)) => none
     :file(:indexed(file)) => file.log
     :directory(directory) => directory.log.value
   }
@@ -303,7 +302,7 @@ pub fn Node.plan_reclaiming(self) -> Plan? {
 // copy of its entry. A log of a page or less has no page to give back.
 pub fn Node.is_mostly_dead(self) -> Bool {
   match self {
-    :vacant | :lock | :file(:packed(_)) => false
+    :vacant | :file(:packed(_)) => false
     :file(:indexed(file)) => file.log.entry_bytes > max(page_size, 2 * file.index.log_bytes())
     :directory(directory) =>
       directory.log.entry_bytes > max(page_size, 2 * directory.names.live_bytes())
@@ -312,7 +311,7 @@ pub fn Node.is_mostly_dead(self) -> Bool {
 
 pub fn Node.room_to_compact(self) -> Room {
   match self {
-    :vacant | :lock | :file(:packed(_)) => Room { fewest: 0, margin: 0 }
+    :vacant | :file(:packed(_)) => Room { fewest: 0, margin: 0 }
     :file(:indexed(file)) => file.log.room_to_compact(file.index.log_bytes())
     :directory(directory) => directory.log.room_to_compact(directory.names.live_bytes())
   }
@@ -320,7 +319,7 @@ pub fn Node.room_to_compact(self) -> Room {
 
 pub fn Node.note_shortfall(edit self) {
   match edit self {
-    :vacant | :lock | :file(:packed(_)) => panic("only a log that's mostly dead is compacted")
+    :vacant | :file(:packed(_)) => panic("only a log that's mostly dead is compacted")
     :file(:indexed(frozen)) => frozen.edit_value(file => file.log.note_shortfall())
     :directory(directory) => directory.log.note_shortfall()
   }
@@ -331,7 +330,7 @@ pub spec fn Node.uses(self, page: Page) -> Int {
   claim result >= 0
 
   match self {
-    :vacant | :lock => 0
+    :vacant => 0
     :file(:packed(packed)) =>
       packed.pages[..min(packed.page_count, packing.max_pages)].count_of(page)
     :file(:indexed(file)) => file.log.pages.count_of(page) + file.index.uses(page)
@@ -342,7 +341,7 @@ pub spec fn Node.uses(self, page: Page) -> Int {
 // The same, for its log alone.
 pub spec fn Node.log_uses(self, page: Page) -> Int {
   match self {
-    :vacant | :lock | :file(:packed(_)) => 0
+    :vacant | :file(:packed(_)) => 0
     :file(:indexed(file)) => file.log.pages.count_of(page)
     :directory(directory) => directory.log.pages.count_of(page)
   }
@@ -351,7 +350,7 @@ pub spec fn Node.log_uses(self, page: Page) -> Int {
 // Adds the pages that the node's log has, apart from its home.
 pub fn Node.add_log_pages(self, edit pages: List<Page>) {
   match self {
-    :vacant | :lock | :file(:packed(_)) => {}
+    :vacant | :file(:packed(_)) => {}
     :file(:indexed(file)) => pages.extend(file.log.pages)
     :directory(directory) => pages.extend(directory.log.pages)
   }

@@ -3,8 +3,6 @@
 
 part of logfs
 
-const paths_shard = shard_count + 5
-
 // When there are more paths than this, or they're longer in all, they're forgotten.
 const max_path_count = 1 << 16
 const max_path_bytes = 8 << 20

@@ -7,7 +7,7 @@ part of logfs
 // can only use up the room that's free, and then has to wait, which it does holding nothing.
 //
 // A call only knows what would get it further, so it sets aside a `margin` too, if that's free.
-type RoomTurn { holding: Holding? = none, margin: Size = 0 }
+type RoomTurn { lock: HeldLock? = none, margin: Size = 0 }
 
 // One sweep finds a node, and a second moves it home. After a third, others must be using the room.
 const patient_sweeps = 3
@@ -27,11 +27,11 @@ fn Change.refusal_for(edit self, wanted: Size, edit turn: RoomTurn) -> Problem? 
 fn Change.make_room(edit self, wanted: Size, edit turn: RoomTurn) fails Problem {
   claim if succeeds { @unused.size >= wanted }
 
-  if turn.holding is none { turn.holding = hold_room(wanted) }
+  if turn.lock is none { turn.lock = start_reclaiming(wanted) }
   var may_wait = false, sweeps = 0
   loop {
     // Read in this order, the counts can't miss pages that another thread is still giving back.
-    recovered = wait_to_look(shortage_link, () => Volume.try_recovered(reserve_shard))
+    recovered = wait_to_look(:reserve, () => Volume.try_recovered(reserve_shard))
     free = @unused.size + count_free()
     if free < wanted and free + count_wasted() - recovered < wanted { fail :no_space }
 
@@ -56,13 +56,13 @@ fn Change.make_room(edit self, wanted: Size, edit turn: RoomTurn) fails Problem 
 }
 
 // If another call has the turn, this helps it to reclaim before it waits.
-fn hold_room(wanted: Size) -> Holding fails Problem {
-  if outcome_of(Volume.try_hold(shard_of(room_link), room_link, none)) is none {
+fn start_reclaiming(wanted: Size) -> HeldLock fails Problem {
+  if outcome_of(Volume.try_lock(Lock.reclaiming.shard(), :reclaiming, none)) is none {
     if count_free() < wanted { _ = reclaim_all(may_wait: false) }
-    hold(room_link)
+    take_lock(:reclaiming)
   }
 
-  Holding { link: room_link }
+  HeldLock { lock: :reclaiming }
 }
 
 fn count_wasted() -> Int {

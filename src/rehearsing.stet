@@ -1,8 +1,8 @@
 // A batch's steps are first rehearsed in ordinary memory, on an overlay of the nodes that they
 // reach. That stores nothing and takes no pages, so there's nothing to undo if a step is refused.
 //
-// It holds the tree, and then each node as a path or a tree's removal first leads to it. So it only
-// ever waits for a node whose directory it holds, which keeps to the order in renaming.stet.
+// It locks the tree, and then holds each node as a path or a tree's removal first leads to it. So
+// it only waits for a node whose directory it holds, which keeps to the order in turns.stet.
 
 part of logfs
 
@@ -21,8 +21,8 @@ pub type Step =
   | check_size(Text, Size)
   | check_bytes(Text, Size, List<u8>)  // The file has these bytes at this offset.
 
-// The first item is the root. `held` has the tree, and each item that was there before.
-type Overlay { items: List<Item> = [], held: List<Link> = [] }
+// The first item is the root. `held` has each item that was there before.
+type Overlay { items: List<Item> = [], held: List<Link> = [], has_tree: Bool = false }
 
 // An item's place in the overlay.
 type ItemId = Size
@@ -47,8 +47,8 @@ type Place { route: List<ItemId>, name: Str, found: ItemId? }
 fn Place.parent(self) -> ItemId { @route[@route.size - 1] }
 
 fn Overlay.begin(edit self) fails Problem {
-  hold(tree_link)
-  @held.push(tree_link)
+  take_lock(:tree)
+  @has_tree = true
   _ = @hold(root)
 }
 
@@ -266,5 +266,6 @@ fn Overlay.folder(self, id: ItemId) -> edit Folder {
 // The files' indexes have to go before their holds do, or the next changes would copy them.
 fn Overlay.release(edit self) {
   @items.clear()
+  if replace(edit @has_tree, false) { release_lock(:tree) }
   for link in @held.take() { release(link) }
 }

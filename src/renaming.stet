@@ -1,11 +1,4 @@
 // Renaming, which is the only single call that can involve two logs.
-//
-// So that no threads wait for each other in a circle, they wait for nodes in this order: the turn
-// for room, the tree, a directory before anything under it, files, and then the journal. Only the
-// tree's holder may wait for a directory while it has one that isn't above it.
-//
-// Whoever holds a file's directory may wait for that file at any time. Nobody else can be holding
-// the file and waiting for another node.
 
 part of logfs
 
@@ -66,7 +59,7 @@ fn try_quick_rename(from: Lead, from_name: Str, to: Lead, to_name: Str) -> Bool 
 // Holding the tree keeps other directories from changing their parents, so the routes stay true.
 fn rename_holding_tree(from: Split, to: Split) fails Problem {
   transact(change => {
-    change.hold(tree_link)
+    change.lock_tree()
     (from_route, to_route) = (route_to(from.directory), route_to(to.directory))
     (source, target) = change.hold_ends(from_route, from.name, to_route, to.name)
     if source.found is some(moved) {
@@ -111,7 +104,7 @@ fn Change.move(edit self, source: View, from_name: Str, target: View, to_name: S
 
   // Only the journal's holder may use it.
   claim if succeeds and @draft_count == old @draft_count + 2 {
-    hold(journal_link) returned _ or Volume.try_hold(_, journal_link, _) returned :done(_)
+    take_lock(:journal) returned _ or Volume.try_lock(_, :journal, _) returned :done(_)
   }
 
   moved = source.found else fail :missing
@@ -127,7 +120,7 @@ fn Change.move(edit self, source: View, from_name: Str, target: View, to_name: S
   if link.kind == :file {
     // From here on, `save` and `load` check the file's name once they hold it.
     link = moved.renamed()
-    wait_for(link, ticket => Volume.try_count_rename(shard_of(link), link, ticket))
+    wait_for(:node(link.home), ticket => Volume.try_count_rename(shard_of(link), link, ticket))
   } else {
     @unnames_a_directory = true
   }
@@ -140,22 +133,23 @@ fn Change.move(edit self, source: View, from_name: Str, target: View, to_name: S
   } else {
     @append(source.tail, :unlink(from_name))
     @append(target.tail, :link(to_name, link))
-    @hold_journal()
+    @lock_journal_for_rename()
   }
 }
 
 // A batch can keep the journal for long, and a save to the file that a rename replaces mustn't wait
 // for that. So the file is let go meanwhile. It keeps its name, since its directory is held.
-fn Change.hold_journal(edit self) fails Problem {
+fn Change.lock_journal_for_rename(edit self) fails Problem {
   replaced = @held[@held_count - 1]
-  if replaced.kind != :file { return @hold(journal_link) }
-  if try_awhile(() => Volume.try_hold(shard_of(journal_link), journal_link, none)) is not none {
-    return @note_held(journal_link)
+  if replaced.kind != :file { return @lock_journal() }
+  if try_awhile(() => Volume.try_lock(Lock.journal.shard(), :journal, none)) is not none {
+    @has_journal = true
+    return
   }
 
   @held_count -= 1
   release(replaced)
-  @hold(journal_link)
+  @lock_journal()
   @hold(replaced)
 }
 

@@ -10,19 +10,13 @@ part of logfs
 // pages are usually all behind one of its locks.
 const shard_count = memory.bank_count
 
-// These are held as if they were nodes, each in a shard of its own. No node has page 0 as its home.
-const journal_link = Link { home: 0, serial: 0, kind: :file }
-const shortage_link = Link { home: 0, serial: 1, kind: :file }
-const tree_link = Link { home: 0, serial: 2, kind: :file }
-const room_link = Link { home: 0, serial: 3, kind: :file }
-const unnaming_link = Link { home: 0, serial: 4, kind: :file }
+// After those, the reserve, the known paths and each lock have a shard of their own.
+const reserve_shard = shard_count
+const paths_shard = reserve_shard + 1
+const first_lock_shard = paths_shard + 1
+const all_shard_count = first_lock_shard + Lock.all.size
 
-// The last shard has the known paths.
-const all_shard_count = paths_shard + 1
-
-fn shard_of(link: Link) -> Int {
-  if link.home == 0 { shard_count + Int(link.serial) } else { link.home % shard_count }
-}
+fn shard_of(link: Link) -> Int { link.home % shard_count }
 
 // A mounted file system, which `mount` provides. Each operation's first argument picks the shard.
 pub port Volume {
@@ -108,14 +102,17 @@ pub port Volume {
   // Does the same for a file that the caller holds.
   internal count_rename(shard: Int, link: Link)
 
-  internal join_queue(shard: Int, home: Page, ticket: Ticket, role: Role)
-  internal leave_queue(shard: Int, home: Page, ticket: Ticket)
+  internal join_queue(shard: Int, wanted: Wanted, ticket: Ticket, role: Role)
+  internal leave_queue(shard: Int, wanted: Wanted, ticket: Ticket)
 
-  // Has the node kept for a waiter that has woken, unless others are ahead of it.
-  internal insist(shard: Int, home: Page, ticket: Ticket)
+  // Has what's wanted kept for a waiter that has woken, unless others are ahead of it.
+  internal insist(shard: Int, wanted: Wanted, ticket: Ticket)
 
-  // Is only busy while the node is kept for another.
-  internal try_pass(shard: Int, home: Page, ticket: Ticket?) readonly -> Attempt<()>
+  internal try_lock(shard: Int, lock: Lock, ticket: Ticket?) -> Attempt<()>
+  internal unlock(shard: Int, lock: Lock)
+
+  // Is only busy while the lock is kept for another.
+  internal try_pass(shard: Int, lock: Lock, ticket: Ticket?) readonly -> Attempt<()>
 
   // What a held directory's names mean, in no order.
   internal children(shard: Int, home: Page) readonly -> List<Link>
@@ -153,7 +150,7 @@ pub port Volume {
 pub locked type Shard {
   // A node is at its home's number divided by `shard_count`.
   slots: List<Slot> = [],
-  queues: Map<Page, Queue> = Map(),  // Only for the nodes that have one.
+  queues: Queues = Queues {},
   stamp: u64,
   is_abandoned: Bool = false,
   paths: KnownPaths = KnownPaths {},
@@ -163,6 +160,7 @@ pub locked type Shard {
   is_in_debt: Bool = false,
 
   padding: [u8; 128] = [0; 128],
+  is_locked: Bool = false,  // Only a lock's shard uses this.
   pool: Pool = Pool {},
   next_serial: u64,
   wasted: Int = 0,
@@ -225,25 +223,11 @@ fn Slot.admits(self, purpose: Purpose, is_first: Bool) -> Bool {
   @holders == 0 or (purpose == :reading and @purpose == :reading and is_first)
 }
 
-inline fn queue_of(queues: Map<Page, Queue>, home: Page) -> read Queue? {
-  if queues.is_empty() { none } else { queues.get(home) }
-}
-
-inline fn Shard.is_kept_from(self, home: Page, ticket: Ticket?) -> Bool {
-  queue_of(@queues, home)?.due.first() is some(due) and due != ticket
-}
-
-inline fn Shard.wake(self, home: Page) {
-  queue = queue_of(@queues, home) else return
-  for ticket in queue.lookers { ticket.wake_all() }
-  queue.wake_first()
-}
-
 inline fn Shard.let_go(edit self, home: Page) {
   edit slot = @slots[home / shard_count]
   slot.holders -= 1
   slot.is_hidden = false
-  if slot.holders == 0 { @wake(home) }
+  if slot.holders == 0 { @queues.wake(:node(home)) }
 }
 
 // `look` only looks at `name`, or else at all of them.
@@ -271,13 +255,11 @@ inline fn Shard.admit<T: Owned>(
   look: fn(Slot) -> T,
 ) -> Attempt<T> {
   // Nobody is let in ahead of a waiter whose turn is due.
-  claim if result is :done(_) and @queues.get(link.home) is some(queue) {
-    queue.due.is_empty() or queue.due.first() == ticket
-  }
+  claim if result is :done(_) { @queues.has_none_due_before(:node(link.home), ticket) }
 
   if @is_abandoned { return :refused(:needs_mount) }
-  is_kept = @is_kept_from(link.home, ticket)
-  is_first = queue_of(@queues, link.home)?.holders.first() == ticket
+  is_kept = @queues.is_kept_from(:node(link.home), ticket)
+  is_first = @queues.is_first(:node(link.home), ticket)
   edit slot = slot_of(edit @slots, link) else return :refused(:missing)
   if is_kept or not slot.admits(purpose, is_first) { return :busy }
   slot.holders += 1
@@ -331,7 +313,7 @@ pub Shard is Volume {
   fn try_borrow(edit self, _shard: Int, count: Size, ticket: Ticket?) -> Attempt<List<Page>> {
     if @is_abandoned { return :refused(:needs_mount) }
     if count > @pool.free.size + @lent_count { return :refused(:no_space) }
-    if count > @pool.free.size or @is_kept_from(shortage_link.home, ticket) { return :busy }
+    if count > @pool.free.size or @queues.is_kept_from(:reserve, ticket) { return :busy }
     @lent_count += count
     :done(@pool.free.split_off(@pool.free.size - count))
   }
@@ -352,7 +334,7 @@ pub Shard is Volume {
     due = @kept_count - @lent_count
     @pool.free.append(surplus.pages.take())
     surplus.pages = @pool.free.split_off(due.clamp(0, @pool.free.size))
-    @wake(shortage_link.home)
+    @queues.wake(:reserve)
     @pool.free.size >= due
   }
 
@@ -497,7 +479,7 @@ pub Shard is Volume {
 
   fn try_count_rename(edit self, _shard: Int, link: Link, ticket: Ticket?) -> Attempt<()> {
     if @is_abandoned { return :refused(:needs_mount) }
-    is_kept = @is_kept_from(link.home, ticket)
+    is_kept = @queues.is_kept_from(:node(link.home), ticket)
     edit slot = slot_of(edit @slots, link) else return :refused(:missing)
     if slot.holders > 0 or is_kept { return :busy }
     slot.renames = link.renames
@@ -508,23 +490,38 @@ pub Shard is Volume {
     @slots[link.home / shard_count].renames = link.renames
   }
 
-  fn join_queue(edit self, _shard: Int, home: Page, ticket: Ticket, role: Role) {
-    @queues.get_or_insert(home, Queue {}).join(ticket, role)
+  fn join_queue(edit self, _shard: Int, wanted: Wanted, ticket: Ticket, role: Role) {
+    @queues.join(wanted, ticket, role)
   }
 
-  fn leave_queue(edit self, _shard: Int, home: Page, ticket: Ticket) uses tasks {
-    edit queue = @queues.get(home) else return
-    queue.leave(ticket)
-    if queue.is_empty() { @queues.swap_remove(home) }
+  fn leave_queue(edit self, _shard: Int, wanted: Wanted, ticket: Ticket) uses tasks {
+    @queues.leave(wanted, ticket)
   }
 
-  fn insist(edit self, _shard: Int, home: Page, ticket: Ticket) {
-    if edit @queues.get(home) is some(queue) { queue.insist(ticket) }
+  fn insist(edit self, _shard: Int, wanted: Wanted, ticket: Ticket) {
+    @queues.insist(wanted, ticket)
   }
 
-  fn try_pass(self, _shard: Int, home: Page, ticket: Ticket?) -> Attempt<()> {
+  fn try_lock(edit self, _shard: Int, lock: Lock, ticket: Ticket?) -> Attempt<()> {
+    // A lock has one holder, and nobody gets it ahead of a waiter whose turn is due.
+    claim if result is :done(_) {
+      @is_locked and not old @is_locked and @queues.has_none_due_before(:lock(lock), ticket)
+    }
+
     if @is_abandoned { return :refused(:needs_mount) }
-    if @is_kept_from(home, ticket) { :busy } else { :done(()) }
+    if @is_locked or @queues.is_kept_from(:lock(lock), ticket) { return :busy }
+    @is_locked = true
+    :done(())
+  }
+
+  fn unlock(edit self, _shard: Int, lock: Lock) uses tasks {
+    if not replace(edit @is_locked, false) { panic("only its holder releases a lock") }
+    @queues.wake(:lock(lock))
+  }
+
+  fn try_pass(self, _shard: Int, lock: Lock, ticket: Ticket?) -> Attempt<()> {
+    if @is_abandoned { return :refused(:needs_mount) }
+    if @queues.is_kept_from(:lock(lock), ticket) { :busy } else { :done(()) }
   }
 
   fn children(self, _shard: Int, home: Page) -> List<Link> {
@@ -600,6 +597,6 @@ pub Shard is Volume {
 
   fn abandon(edit self, _shard: Int) uses tasks {
     @is_abandoned = true
-    for home, _ in @queues { @wake(home) }
+    @queues.wake_all()
   }
 }

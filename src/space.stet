@@ -2,28 +2,27 @@
 
 part of logfs
 
-// Removing a file takes an entry in a log, which may need a page, and reclaiming a node takes pages
-// before it frees any. So some are kept in a shard of their own, which only lends them.
-const reserve_shard = shard_of(shortage_link)
-
 // How many pages are free, apart from those that are kept for removing and reclaiming.
 pub fn free_pages() -> Size fails Problem uses Volume, tasks {
-  _turn = hold_shortage()
+  _gathering = start_gathering()
   count_free()
 }
 
 // Threads that are short of pages take turns, so that they don't all fail with a part each.
-fn hold_shortage() -> Holding fails Problem {
-  hold(shortage_link)
-  Holding { link: shortage_link }
+fn start_gathering() -> HeldLock fails Problem {
+  take_lock(:gathering)
+  HeldLock { lock: :gathering }
 }
 
+// Removing a file takes an entry in a log, which may need a page, and reclaiming a node takes pages
+// before it frees any. So some are kept in a reserve, which only lends them.
+//
 // Takes pages of the reserve. If other changes have them, it waits for them to be repaid. A
 // borrower waits for nothing after this, so that won't be long.
 fn borrow_pages(count: Size) -> List<Page> fails Problem {
   claim if succeeds { result.size == count }
 
-  pages = wait_for(shortage_link, ticket => Volume.try_borrow(reserve_shard, count, ticket))
+  pages = wait_for(:reserve, ticket => Volume.try_borrow(reserve_shard, count, ticket))
   if pages.size != count { panic("the reserve lends all or none") }
   pages
 }
@@ -124,7 +123,7 @@ fn allocate_rest(shard: Int, done: Size, edit into: [Page]) fails Problem {
     return
   }
 
-  _turn = hold_shortage()
+  _gathering = start_gathering()
   if count_free() < into.size or not gather(shard, 0, edit into) { fail :no_space }
 }
 

@@ -1,7 +1,19 @@
 // Waiting for a turn. Whoever asks for a free node gets it at once, even if others are asleep in
 // its queue, since waking one takes as long as a hundred calls. But once the first in the queue has
 // woken, the node is kept for it. So each gets its turn, and the node is seldom kept for a thread
-// that's asleep.
+// that's asleep. The same goes for a lock, and for the reserve's pages.
+//
+// So that no threads wait for each other in a circle, they wait in this order:
+//
+// 1. To pass the `unnaming` lock, and then for the `reclaiming` lock, both with no node held.
+// 2. For the `tree` lock.
+// 3. For a directory before anything under it. Only the tree's holder may wait for a directory
+//    while it has one that isn't above it.
+// 4. For files, and then for the `journal` lock. But whoever holds a file's directory may wait for
+//    that file at any time, since nobody else can be holding the file and waiting for another node.
+//
+// A thread may wait for the `gathering` lock or the reserve's pages whatever it holds, since those
+// who have them wait for no node and no other lock.
 
 part of logfs
 
@@ -9,7 +21,18 @@ part of logfs
 const attempts_before_sleep = 20
 const pause_length = 200
 
-// A place in a node's queue. Its holder is woken through it.
+// Each of these has its own queue. A node is known by its home.
+type Wanted = node(Page) | lock(Lock) | reserve
+
+fn Wanted.shard(self) -> Int {
+  match self {
+    :node(home) => home % shard_count
+    :lock(lock) => lock.shard()
+    :reserve => reserve_shard
+  }
+}
+
+// A place in a queue. Its holder is woken through it.
 type Ticket = tasks.Notify
 
 // Those who wait to hold a node are woken one at a time. Those who only wait to look in it are all
@@ -20,45 +43,77 @@ type Role = holder | looker | bar
 // While any of them is `due`, the node is kept for the first of those.
 type Queue { holders: List<Ticket> = [], lookers: List<Ticket> = [], due: List<Ticket> = [] }
 
-fn Queue.join(edit self, ticket: Ticket, role: Role) {
-  match role {
-    :holder => @holders.push(ticket)
-    :looker => @lookers.push(ticket)
-    :bar => @due.push(ticket)
-  }
-}
-
-fn Queue.insist(edit self, ticket: Ticket) {
-  if @due.has(ticket) { return }
-  if @holders.first() == ticket { @due.push(ticket) }
-  if @lookers.has(ticket) { @due.insert(0, ticket) }
-}
-
-fn Queue.leave(edit self, ticket: Ticket) {
-  @holders.retain(other => other != ticket)
-  @lookers.retain(other => other != ticket)
-  @due.retain(other => other != ticket)
-  @wake_first()
-}
-
-fn Queue.is_empty(self) -> Bool {
-  @holders.is_empty() and @lookers.is_empty() and @due.is_empty()
-}
-
 fn Queue.wake_first(self) {
   if @holders.first() is some(ticket) { ticket.wake_all() }
 }
 
-// Makes an attempt on a node until it isn't busy. It has to be busy while it's kept for another.
-inline fn wait_for<T: Owned>(link: Link, attempt: nonblocking fn(Ticket?) -> Attempt<T>) -> T
+// A shard's queues. It only has those that somebody is in.
+type Queues { waiting: Map<Wanted, Queue> = Map() }
+
+inline fn Queues.get(self, wanted: Wanted) -> read Queue? {
+  if @waiting.is_empty() { none } else { @waiting.get(wanted) }
+}
+
+fn Queues.join(edit self, wanted: Wanted, ticket: Ticket, role: Role) {
+  edit queue = @waiting.get_or_insert(wanted, Queue {})
+  match role {
+    :holder => queue.holders.push(ticket)
+    :looker => queue.lookers.push(ticket)
+    :bar => queue.due.push(ticket)
+  }
+}
+
+fn Queues.insist(edit self, wanted: Wanted, ticket: Ticket) {
+  edit queue = @waiting.get(wanted) else return
+  if queue.due.has(ticket) { return }
+  if queue.holders.first() == ticket { queue.due.push(ticket) }
+  if queue.lookers.has(ticket) { queue.due.insert(0, ticket) }
+}
+
+fn Queues.leave(edit self, wanted: Wanted, ticket: Ticket) {
+  edit queue = @waiting.get(wanted) else return
+  queue.holders.retain(other => other != ticket)
+  queue.lookers.retain(other => other != ticket)
+  queue.due.retain(other => other != ticket)
+  queue.wake_first()
+  is_empty = queue.holders.is_empty() and queue.lookers.is_empty() and queue.due.is_empty()
+  if is_empty { @waiting.swap_remove(wanted) }
+}
+
+inline fn Queues.is_kept_from(self, wanted: Wanted, ticket: Ticket?) -> Bool {
+  @get(wanted)?.due.first() is some(due) and due != ticket
+}
+
+spec fn Queues.has_none_due_before(self, wanted: Wanted, ticket: Ticket?) -> Bool {
+  queue = @waiting.get(wanted) else return true
+  queue.due.is_empty() or queue.due.first() == ticket
+}
+
+// A thread with no ticket is first only if nobody is waiting to hold it.
+inline fn Queues.is_first(self, wanted: Wanted, ticket: Ticket?) -> Bool {
+  @get(wanted)?.holders.first() == ticket
+}
+
+inline fn Queues.wake(self, wanted: Wanted) {
+  queue = @get(wanted) else return
+  for ticket in queue.lookers { ticket.wake_all() }
+  queue.wake_first()
+}
+
+fn Queues.wake_all(self) {
+  for wanted, _ in @waiting { @wake(wanted) }
+}
+
+// Makes an attempt until it isn't busy. It has to be busy while what's wanted is kept for another.
+inline fn wait_for<T: Owned>(wanted: Wanted, attempt: nonblocking fn(Ticket?) -> Attempt<T>) -> T
     fails Problem {
-  outcome_of(attempt(none)) else keep_trying(link, :holder, attempt)
+  outcome_of(attempt(none)) else keep_trying(wanted, :holder, attempt)
 }
 
 // The same, for an attempt that holds nothing, and so needn't mind the queue.
-inline fn wait_to_look<T: Owned>(link: Link, attempt: nonblocking fn() -> Attempt<T>) -> T
+inline fn wait_to_look<T: Owned>(wanted: Wanted, attempt: nonblocking fn() -> Attempt<T>) -> T
     fails Problem {
-  outcome_of(attempt()) else keep_trying(link, :looker, _ => attempt())
+  outcome_of(attempt()) else keep_trying(wanted, :looker, _ => attempt())
 }
 
 inline fn outcome_of<T: Owned>(take attempt: Attempt<T>) -> T? fails Problem {
@@ -69,7 +124,7 @@ inline fn outcome_of<T: Owned>(take attempt: Attempt<T>) -> T? fails Problem {
   }
 }
 
-// Returns none if the node stays busy.
+// Returns none if the attempt stays busy.
 fn try_awhile<T: Owned>(attempt: nonblocking fn() -> Attempt<T>) -> T? fails Problem {
   for _ in 0..attempts_before_sleep {
     if outcome_of(attempt()) is some(value) { return some(value) }
@@ -84,17 +139,17 @@ fn try_awhile<T: Owned>(attempt: nonblocking fn() -> Attempt<T>) -> T? fails Pro
 }
 
 fn keep_trying<T: Owned>(
-  link: Link,
+  wanted: Wanted,
   role: Role,
   attempt: nonblocking fn(Ticket?) -> Attempt<T>,
 ) -> T fails Problem {
   if try_awhile(() => attempt(none)) is some(value) { return value }
-  in_queue = join_queue(link, role)
+  in_queue = join_queue(wanted, role)
   ticket = in_queue.ticket
   var has_slept = false
   outcome = ticket.wait_for_item(() => {
     if not replace(edit has_slept, true) { return outcome_of(attempt(ticket)) }
-    Volume.insist(shard_of(link), link.home, ticket)
+    Volume.insist(wanted.shard(), wanted, ticket)
     try_awhile(() => attempt(ticket))
   })
 
@@ -103,32 +158,31 @@ fn keep_trying<T: Owned>(
 }
 
 // Leaves the queue when it's dropped, even if its task is stopped.
-unique type InQueue { link: Link, ticket: Ticket } cleanup leave_queue(link, ticket)
+unique type InQueue { wanted: Wanted, ticket: Ticket } cleanup leave_queue(wanted, ticket)
 
-fn join_queue(link: Link, role: Role) -> InQueue {
-  in_queue = InQueue { link, ticket: tasks.Notify.new() }
-  Volume.join_queue(shard_of(link), link.home, in_queue.ticket, role)
+fn join_queue(wanted: Wanted, role: Role) -> InQueue {
+  in_queue = InQueue { wanted, ticket: tasks.Notify.new() }
+  Volume.join_queue(wanted.shard(), wanted, in_queue.ticket, role)
   in_queue
 }
 
-fn leave_queue(link: Link, ticket: Ticket) { Volume.leave_queue(shard_of(link), link.home, ticket) }
+fn leave_queue(wanted: Wanted, ticket: Ticket) {
+  Volume.leave_queue(wanted.shard(), wanted, ticket)
+}
 
 // A call starts again if its file or a directory on its path loses its name, and busy threads could
-// do that every time. So after this many setbacks it joins the queue for `unnaming_link`, and
-// stays there until it ends. Only the calls that are ahead of it can then set it back.
+// do that every time. So after this many setbacks it joins the queue for the `unnaming` lock,
+// and stays there until it ends. Only the calls that are ahead of it can then set it back.
 const most_setbacks = 2
 
 type Setbacks { count: Int = 0, in_queue: InQueue? = none }
 
 fn Setbacks.add(edit self) {
   @count += 1
-  if @count == most_setbacks { @in_queue = join_queue(unnaming_link, :bar) }
+  if @count == most_setbacks { @in_queue = join_queue(:lock(:unnaming), :bar) }
 }
 
 // A call that may take a name from a file or a directory does this before it holds anything.
 inline fn wait_to_unname() fails Problem {
-  wait_for(
-    unnaming_link,
-    ticket => Volume.try_pass(shard_of(unnaming_link), unnaming_link.home, ticket),
-  )
+  wait_for(:lock(:unnaming), ticket => Volume.try_pass(Lock.unnaming.shard(), :unnaming, ticket))
 }

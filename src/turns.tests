@@ -10,7 +10,7 @@ import ../tests/steps { Recovery, attempt, attempt_batch, current_tree, recover 
 import ../tests/threads { Request }
 
 // What a busy task has while it sleeps.
-type Grip = reads(Text) | changes(Text) | hides(Text) | locks(Link) | borrows
+type Grip = reads(Text) | changes(Text) | hides(Text) | locks(Lock) | borrows
 
 fn link_at(path: Str) -> Link fails Problem {
   if is_root(path) { root } else { lookup_path(path) else fail :missing }
@@ -19,18 +19,17 @@ fn link_at(path: Str) -> Link fails Problem {
 fn Grip.keep(self, time: Duration) fails Problem {
   match self {
     :reads(path) => inspect(link_at(path), _ => _ = tasks.sleep(time))
-    :changes(path) => Grip.locks(link_at(path)).keep(time)
-    :hides(path) => {
+    :changes(path) | :hides(path) => {
       link = link_at(path)
       hold(link)
-      Volume.hide(shard_of(link), link.home)
+      if self is :hides(_) { Volume.hide(shard_of(link), link.home) }
       _ = tasks.sleep(time)
       release(link)
     }
-    :locks(link) => {
-      hold(link)
+    :locks(lock) => {
+      take_lock(lock)
       _ = tasks.sleep(time)
-      release(link)
+      release_lock(lock)
     }
     :borrows => {
       pages = borrow_pages(reserved_pages)
@@ -109,7 +108,7 @@ fn random_grip(edit rng: Rng) -> Grip {
     2 => :changes("/d/f")
     3 => :changes(directory)
     4..6 => :hides(directory)
-    else => :locks([journal_link, tree_link, shortage_link][rng.below(3)])
+    else => :locks([Lock.journal, :tree, :gathering][rng.below(3)])
   }
 }
 
@@ -210,7 +209,7 @@ test "a save that waits to look in a directory doesn't wait for its next holder"
       hold(root)
       Volume.hide(shard_of(root), root.home)
       tasks.each_index(3, n => match n {
-        0 => Grip.locks(root).keep(1m)
+        0 => Grip.changes("/").keep(1m)
         1 => {
           _ = tasks.sleep(1500ms)
           expect tasks.limit_waits(10s, () => save("/f", "saved")) succeeds
@@ -492,7 +491,8 @@ test "batches that don't touch a call neither make it start again nor keep it wa
       } else {
         _ = tasks.sleep(1s)
         take_names_elsewhere(seed)
-        for batches_hold in [tree_link, root] { hold(batches_hold) }
+        take_lock(:tree)
+        hold(root)
         paths_followed = Volume.recall.calls.size
         release(link)
         _ = tasks.sleep(2m)

@@ -43,7 +43,7 @@ spec fn Recovered.is_from(self, batch: [Link]) -> Bool {
 spec fn Shard.is_bare(self) -> Bool {
   @pool.free.is_empty()
     and @pool.borrowed.is_empty()
-    and every slot in @slots { slot.node is :vacant | :lock }
+    and every slot in @slots { slot.node is :vacant }
 }
 
 proof fn bare_shards_own_nothing(shards: [Shard], page: Page) {
