@@ -142,7 +142,7 @@ fn live_bytes(link: Link) -> Int {
     return inspect(link, held => held.file.with_index(link.home).index.log_bytes())
   }
 
-  Volume.live_entries(shard_of(link), link.home).size
+  Volume.live_entries(shard_of(link.home), link.home).size
 }
 
 // This compacts logs that aren't mostly dead too, so that it meets every kind of content.
@@ -198,14 +198,14 @@ test "readers share a file with each other, but not with a change, which they do
     format()
     with Volume = mount() {
       link = create("/f").link
-      expect Volume.try_hold_file(shard_of(link), link, :reading, none) is :done(_)
-      expect Volume.try_hold_file(shard_of(link), link, :reading, none) is :done(_)
-      expect Volume.try_hold_file(shard_of(link), link, :changing, none) is :busy
+      expect Volume.try_hold_file(shard_of(link.home), link, :reading, none) is :done(_)
+      expect Volume.try_hold_file(shard_of(link.home), link, :reading, none) is :done(_)
+      expect Volume.try_hold_file(shard_of(link.home), link, :changing, none) is :busy
       _waiter = join_queue(:node(link.home), :holder)
-      expect Volume.try_hold_file(shard_of(link), link, :reading, none) is :busy
+      expect Volume.try_hold_file(shard_of(link.home), link, :reading, none) is :busy
       for _ in 0..2 { release(link) }
-      expect Volume.try_hold_file(shard_of(link), link, :changing, none) is :done(_)
-      expect Volume.try_hold_file(shard_of(link), link, :reading, none) is :busy
+      expect Volume.try_hold_file(shard_of(link.home), link, :changing, none) is :done(_)
+      expect Volume.try_hold_file(shard_of(link.home), link, :reading, none) is :busy
     }
   }
 }
@@ -246,7 +246,7 @@ test "calls that have gone to sleep are woken when their nodes are released" {
         each(some(find_directory("/a").directory), find_directory("/b").directory, file.link, none)
       if node is some(held) {
         hold(held)
-        if held.kind == :directory { Volume.hide(shard_of(held), held.home) }
+        if held.kind == :directory { Volume.hide(shard_of(held.home), held.home) }
       } else {
         take_lock(:journal)
       }
@@ -272,12 +272,12 @@ test "overwriting a large file doesn't drain its shard" {
     format()
     with Volume = mount() {
       file = create("/large", List.filled(100 * page_size, u8(1)))
-      own = shard_of(file.link)
+      own = shard_of(file.link.home)
       before = Volume.free_count(own)
       for n in 0..100 {
         file.write(n * page_size, [u8(2); page_size])
         next = allocated(own, 1)
-        expect next[0] % shard_count == own
+        expect shard_of(next[0]) == own
         give_back(next)
       }
 
@@ -326,7 +326,7 @@ test "a call whose directory is replaced while it waits acts in the new one" {
       create("/f")
       old_one = find_directory("/d").directory
       hold(old_one)
-      if is_hidden { Volume.hide(shard_of(old_one), old_one.home) }
+      if is_hidden { Volume.hide(shard_of(old_one.home), old_one.home) }
       tasks.each_index(3, n => match n {
         0 => expect attempt(step) is none
         1 => expect list("/d").all(name => name == "x")
@@ -436,7 +436,7 @@ test "a directory in a full memory is reclaimed, and isn't copied at each change
         next += 1
       }
 
-      expect not Volume.is_mostly_dead(shard_of(root), root.home)
+      expect not Volume.is_mostly_dead(shard_of(root.home), root.home)
       expect Volume.live_entries.calls.size <= 2
     }
   }
@@ -453,7 +453,7 @@ test "a file whose compaction runs out of room partway isn't copied at each chan
     with Volume = mount() {
       file = create("/f")
       for n in 0..count * 3 - 10 { file.write(n % count * page_size + 1, [u8(1); 1024]) }
-      expect Volume.is_mostly_dead(shard_of(file.link), file.link.home)
+      expect Volume.is_mostly_dead(shard_of(file.link.home), file.link.home)
       expect Memory.load.calls.size <= 10 * count
     }
   }
@@ -467,12 +467,12 @@ test "a compaction that has run out of room partway is done once there's enough"
       create("/filler", List.filled(20 * page_size, u8(1)))
       file = create("/f")
       for n in 0..count * 2 + 30 { file.write(n % count * page_size + 1, [u8(1); 1024]) }
-      expect Volume.room_to_compact(shard_of(file.link), file.link.home).margin > 0
+      expect Volume.room_to_compact(shard_of(file.link.home), file.link.home).margin > 0
 
       remove("/filler")
       file.write(1, [u8(1); 1024])
       expect free_pages() == 299 + 21 - 1 - 100
-      expect Volume.room_to_compact(shard_of(file.link), file.link.home).margin == 0
+      expect Volume.room_to_compact(shard_of(file.link.home), file.link.home).margin == 0
     }
   }
 }
@@ -592,7 +592,7 @@ test "so does every other kind of call" {
       // instead.
       held = find_directory(if step is :rename(_, "/t/x") { "/t" } else { "/live/d" }).directory
       hold(held)
-      if is_hidden { Volume.hide(shard_of(held), held.home) }
+      if is_hidden { Volume.hide(shard_of(held.home), held.home) }
       tasks.each_index(4, n => match n {
         0 => expect attempt(step) is none
         1 => expect list("/live/d").has("new") == is_hidden
@@ -678,7 +678,7 @@ test "nor does it while it's being shown" {
     with Volume = mount() {
       for path in ["/touched", "/other"] { create(path) }
       hold(root)
-      Volume.hide_names(shard_of(root), root.home, Set.of(["touched"]))
+      Volume.hide_names(shard_of(root.home), root.home, Set.of(["touched"]))
       save("/other", "saved")
       expect tasks.limit_waits(1s, () => kind_of("/touched")) fails :canceled
       expect tasks.limit_waits(1s, () => list("/")) fails :canceled

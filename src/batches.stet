@@ -299,7 +299,7 @@ fn Batch.commit(edit self) -> List<Link> {
   }
 
   mostly_dead = @publish(edit surplus)
-  for link in @removed { Volume.discard(shard_of(link), link.home, edit surplus) }
+  for link in @removed { Volume.discard(shard_of(link.home), link.home, edit surplus) }
 
   released = Set.of(@updates.map(update => update.link.home) + @removed.map(link => link.home))
   @overlay.held.retain(link => not released.has(link.home))
@@ -383,28 +383,30 @@ fn Batch.publish(edit self, edit surplus: Surplus) -> List<Link> {
 
   for (link, node) in @created.take() {
     surplus.kept += node.upkeep().kept
-    Volume.install(shard_of(link), link, node)
+    Volume.install(shard_of(link.home), link, node)
   }
 
-  for link in @renamed { Volume.count_rename(shard_of(link), link) }
-  for (link, names) in @changed_names.take() { Volume.hide_names(shard_of(link), link.home, names) }
+  for link in @renamed { Volume.count_rename(shard_of(link.home), link) }
+  for (link, names) in @changed_names.take() {
+    Volume.hide_names(shard_of(link.home), link.home, names)
+  }
 
   // A removed directory keeps its old names until it's discarded, even for what was moved out.
   for link in @removed {
-    if link.kind == :directory { Volume.hide(shard_of(link), link.home) }
+    if link.kind == :directory { Volume.hide(shard_of(link.home), link.home) }
   }
 
   if @unnames_a_directory {
     Volume.forget_paths(paths_shard, is_batch: true)
     version = Volume.batch_version(paths_shard)
-    for link in @moved { Volume.note_move(shard_of(link), link.home, version) }
+    for link in @moved { Volume.note_move(shard_of(link.home), link.home, version) }
   }
 
   var mostly_dead = List<Link>()
   for Update { link, draft, packed } in @updates {
     if packed is some(layout) {
-      Volume.replace(shard_of(link), link.home, layout, edit surplus)
-    } else if Volume.apply(shard_of(link), draft, edit surplus) {
+      Volume.replace(shard_of(link.home), link.home, layout, edit surplus)
+    } else if Volume.apply(shard_of(link.home), draft, edit surplus) {
       mostly_dead.push(link)
     }
   }

@@ -6,27 +6,33 @@ part of logfs
 
 // Waits for a turn at a node. No other thread can change it until it's released.
 inline fn hold(link: Link) fails Problem {
-  wait_for(:node(link.home), ticket => Volume.try_hold(shard_of(link), link, ticket))
+  wait_for(:node(link.home), ticket => Volume.try_hold(shard_of(link.home), link, ticket))
 }
 
 // Careful: drop the result before `Volume.apply`, or that has to copy the file's whole index.
 inline fn hold_file(link: Link, purpose: Purpose) -> HeldFile fails Problem {
-  wait_for(:node(link.home), ticket => Volume.try_hold_file(shard_of(link), link, purpose, ticket))
+  wait_for(
+    :node(link.home),
+    ticket => Volume.try_hold_file(shard_of(link.home), link, purpose, ticket),
+  )
 }
 
 inline fn hold_directory(link: Link, name: Str, other_name: Str) -> View fails Problem {
   wait_for(
     :node(link.home),
-    ticket => Volume.try_hold_directory(shard_of(link), link, name, other_name, ticket),
+    ticket => Volume.try_hold_directory(shard_of(link.home), link, name, other_name, ticket),
   )
 }
 
-fn release(link: Link) { Volume.release(shard_of(link), link.home) }
+fn release(link: Link) { Volume.release(shard_of(link.home), link.home) }
 
 // What a name means in a directory. This sees only what's committed, and doesn't wait for the
 // directory's holder, apart from the moment in which a rename or a batch is shown.
 inline fn lookup(directory: Link, name: Str) -> Link? fails Problem {
-  wait_to_look(:node(directory.home), () => Volume.try_lookup(shard_of(directory), directory, name))
+  wait_to_look(
+    :node(directory.home),
+    () => Volume.try_lookup(shard_of(directory.home), directory, name),
+  )
 }
 
 // Calls `look` while no thread can change the file, or reuse its pages.
@@ -177,7 +183,7 @@ inline fn Change.release_locks(self) {
 
 // Returns none rather than wait for long.
 fn Change.hold_directory_soon(edit self, link: Link, name: Str) -> View? fails Problem {
-  view = try try_awhile(() => Volume.try_hold_directory(shard_of(link), link, name, "", none))
+  view = try try_awhile(() => Volume.try_hold_directory(shard_of(link.home), link, name, "", none))
   @note_held(link)
   view
 }
@@ -335,7 +341,7 @@ fn Change.remove_tree(edit self, top: Link) fails Problem {
     link = @removed_tree[next]
     next += 1
     if link.kind == :file { continue }
-    for child in Volume.children(shard_of(link), link.home) {
+    for child in Volume.children(shard_of(link.home), link.home) {
       hold(child)
       @removed_tree.push(child)
     }
@@ -367,10 +373,10 @@ fn Change.commit(edit self) -> [Link?; 2] {
   @make_safe()
   var surplus = Surplus { pages: @unused.take(), owed: @owed_pages, kept: -@kept_pages }
   mostly_dead = @publish(edit surplus)
-  for link in @removed_tree { Volume.discard(shard_of(link), link.home, edit surplus) }
+  for link in @removed_tree { Volume.discard(shard_of(link.home), link.home, edit surplus) }
   for link in @held[..@held_count] {
     if link == @removed {
-      Volume.discard(shard_of(link), link.home, edit surplus)
+      Volume.discard(shard_of(link.home), link.home, edit surplus)
     } else if not @drafts[..@draft_count].any(draft => draft.home == link.home) {
       release(link)
     }
@@ -424,24 +430,24 @@ fn Change.publish(edit self, edit surplus: Surplus) -> [Link?; 2] {
 
   claim before Volume.forget_paths {
     every draft in (old self).drafts[..old @draft_count] {
-      Volume.hide(draft.home % shard_count, draft.home) returned _
+      Volume.hide(shard_of(draft.home), draft.home) returned _
     }
   }
 
   if @created.take() is some((link, node)) {
     surplus.kept += node.upkeep().kept
-    Volume.install(shard_of(link), link, node)
+    Volume.install(shard_of(link.home), link, node)
   }
 
   // With the old name hidden, no thread can follow a path through it and have that remembered.
   if @unnames_a_directory {
-    for draft in @drafts[..@draft_count] { Volume.hide(draft.home % shard_count, draft.home) }
+    for draft in @drafts[..@draft_count] { Volume.hide(shard_of(draft.home), draft.home) }
     Volume.forget_paths(paths_shard, is_batch: false)
   }
 
   match @drafts[..@draft_count] {
     [only] => {
-      shard = only.home % shard_count
+      shard = shard_of(only.home)
       match replace(edit @effect, :extend) {
         :extend => return [@apply(only, edit surplus), none]
         :compact(file) => Volume.swap(shard, only, file, edit surplus)
@@ -452,7 +458,7 @@ fn Change.publish(edit self, edit surplus: Surplus) -> [Link?; 2] {
     }
     [first, second] => {
       // With the second hidden, other threads never see both of a renamed file's names, or neither.
-      Volume.hide(second.home % shard_count, second.home)
+      Volume.hide(shard_of(second.home), second.home)
       [@apply(first, edit surplus), @apply(second, edit surplus)]
     }
     else => [none, none]
@@ -461,6 +467,6 @@ fn Change.publish(edit self, edit surplus: Surplus) -> [Link?; 2] {
 
 // Returns the draft's node if its log is now mostly dead.
 fn Change.apply(self, draft: Draft, edit surplus: Surplus) -> Link? {
-  if not Volume.apply(draft.home % shard_count, draft, edit surplus) { return none }
+  if not Volume.apply(shard_of(draft.home), draft, edit surplus) { return none }
   @held[..@held_count].first_where(link => link.home == draft.home)
 }

@@ -10,7 +10,7 @@ fn compact_if_possible(link: Link) {
   change.compact(link) catch problem {
     // There's no room, or the node has been removed, or we were canceled while waiting for it.
     ran_out_partway = problem == :no_space and not change.taken.is_empty()
-    if ran_out_partway { Volume.note_shortfall(shard_of(link), link.home) }
+    if ran_out_partway { Volume.note_shortfall(shard_of(link.home), link.home) }
     change.abort()
     return
   }
@@ -22,7 +22,7 @@ fn Change.compact(edit self, link: Link) fails Problem {
   file = @hold_either(link)
 
   // Another thread may have come first.
-  if Volume.is_mostly_dead(shard_of(link), link.home) { @rewrite(link, file) }
+  if Volume.is_mostly_dead(shard_of(link.home), link.home) { @rewrite(link, file) }
 }
 
 // Returns none for a directory.
@@ -40,7 +40,7 @@ fn Change.rewrite(edit self, link: Link, file: Frozen<IndexedFile>?) fails Probl
   // The old log may be using its home page.
   claim before Change.write_log(_, _, _, moves_home, _) { not moves_home }
 
-  Room { fewest, margin } = Volume.room_to_compact(shard_of(link), link.home)
+  Room { fewest, margin } = Volume.room_to_compact(shard_of(link.home), link.home)
   if margin > 0 and count_free() < fewest + margin { fail :no_space }
   _ = @take_pages(link.home, fewest)
   var used = 0
@@ -88,7 +88,7 @@ fn Change.write_log(
 
     @effect = :compact(nodes.from_draft(link, draft))
   } else {
-    names = Volume.live_entries(shard_of(link), link.home)
+    names = Volume.live_entries(shard_of(link.home), link.home)
     draft.add_links(names, () => @next_page(link, edit used))
     @effect = :compact(none)
   }

@@ -77,11 +77,11 @@ fn names_in(link: Link) -> List<Text> fails Problem {
   loop {
     match wait_to_look(
       :node(link.home),
-      () => Volume.try_list(shard_of(link), link, is_first_try),
+      () => Volume.try_list(shard_of(link.home), link, is_first_try),
     ) {
       :sorted(names) => return names
       :unsorted(names) => return names.sorted()
-      :needs_sort => Volume.sort(shard_of(link), link)
+      :needs_sort => Volume.sort(shard_of(link.home), link)
     }
 
     // Other threads may keep changing the names, so the second try takes them as they are.
@@ -107,7 +107,7 @@ inline fn create_node(
     parent_link = lead.directory
     shard = wait_to_look(
       :node(parent_link.home),
-      () => Volume.try_place(shard_of(parent_link), parent_link, name),
+      () => Volume.try_place(shard_of(parent_link.home), parent_link, name),
     )
     transact(change => {
       link = change.new_link(shard, kind)
@@ -126,7 +126,7 @@ inline fn create_node(
 // Takes a home for a new node.
 inline fn Change.new_link(edit self, shard: Int, kind: Kind) -> Link fails Problem {
   home = @take_page(shard)
-  Link { home, serial: Volume.new_serial(home % shard_count), kind }
+  Link { home, serial: Volume.new_serial(shard_of(home)), kind }
 }
 
 // Writes the whole log of a new node.
@@ -146,5 +146,5 @@ fn start_log(link: Link, draft: Draft) -> Node {
 // used over and over go to a new shard each time.
 fn shard_for_child(log_end: Position, name: Str) -> Int {
   mixed = (log_end.word() ^ u64(names.hash_of(name))) *% 0x9e37_79b9_7f4a_7c15
-  Int(mixed >> 40) % shard_count
+  shard_of(Int(mixed >> 40))
 }

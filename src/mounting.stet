@@ -52,8 +52,7 @@ spec fn owner_count(shards: [Shard], page: Page) -> Int {
 }
 
 spec fn is_home_in(shards: [Shard], page: Page) -> Bool {
-  shards.get(page % shard_count)?.slots.get(page / shard_count)?.node
-    is some(:file(_) | :directory(_))
+  shards.get(shard_of(page))?.slots.get(slot_number(page))?.node is some(:file(_) | :directory(_))
 }
 
 spec fn uses_in(shards: [Shard], page: Page) -> Int { shards.sum(shard => shard.uses(page)) }
@@ -104,7 +103,7 @@ pub fn mount(threads: ThreadCount? = none) -> List<Shard> fails Problem uses Mem
     }
 
     if is_used[page] { continue }
-    shard = if reserved < kept { reserve_shard } else { page % shard_count }
+    shard = if reserved < kept { reserve_shard } else { shard_of(page) }
     reserved += Int(shard == reserve_shard)
     shards[shard].pool.free.push(Page(page))
   }
@@ -188,7 +187,7 @@ inline fn adopt(edit shards: [Shard], link: Link, take node: Node) {
     if is_home_in(shards, page) { page == link.home or is_home_in(old shards, page) }
   }
 
-  shards[shard_of(link)].install(0, link, node)
+  shards[shard_of(link.home)].install(0, link, node)
 }
 
 // Calls `visit` with each node, and its layout if it's a packed file. Every log is in another page,

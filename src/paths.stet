@@ -74,7 +74,7 @@ type Lead { path: Str, directory: Link, version: Int }
 // Whether a batch may have moved or removed one of these very directories since `version`.
 fn is_disturbed(route: [Link], version: Int) -> Bool {
   Volume.batch_version(paths_shard) > version
-    and route.any(link => Volume.has_moved(shard_of(link), link, version))
+    and route.any(link => Volume.has_moved(shard_of(link.home), link, version))
 }
 
 inline fn Lead.is_stale(self) -> Bool fails Problem {

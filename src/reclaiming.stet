@@ -105,7 +105,7 @@ fn Change.reclaim(edit self, link: Link) fails Problem {
   file = @hold_either(link)
 
   // Another thread may have come first.
-  plan = Volume.plan_reclaiming(shard_of(link), link.home) else return
+  plan = Volume.plan_reclaiming(shard_of(link.home), link.home) else return
   @taken = borrow_pages(plan.need)
   @owed_pages = plan.need
 

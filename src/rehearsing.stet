@@ -180,7 +180,7 @@ fn Overlay.hold_children(edit self, directory: ItemId) -> List<ItemId> fails Pro
   }
 
   parent = @items[directory].link else return children
-  for link in Volume.children(shard_of(parent), parent.home) {
+  for link in Volume.children(shard_of(parent.home), parent.home) {
     if not looked_up.has(link) { children.push(@hold(link)) }
   }
 

@@ -120,7 +120,7 @@ fn Change.move(edit self, source: View, from_name: Str, target: View, to_name: S
   if link.kind == :file {
     // From here on, `save` and `load` check the file's name once they hold it.
     link = moved.renamed()
-    wait_for(:node(link.home), ticket => Volume.try_count_rename(shard_of(link), link, ticket))
+    wait_for(:node(link.home), ticket => Volume.try_count_rename(shard_of(link.home), link, ticket))
   } else {
     @unnames_a_directory = true
   }

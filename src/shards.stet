@@ -16,7 +16,12 @@ const paths_shard = reserve_shard + 1
 const first_lock_shard = paths_shard + 1
 const all_shard_count = first_lock_shard + Lock.all.size
 
-fn shard_of(link: Link) -> Int { link.home % shard_count }
+// The shard that has a page while it's free, and the node whose home it is. A number that isn't a
+// page's is dealt out in the same way.
+fn shard_of(page: Int) -> Int { page % shard_count }
+
+// Where a node is among its shard's slots.
+fn slot_number(home: Page) -> Int { home / shard_count }
 
 // A mounted file system, which `mount` provides. Each operation's first argument picks the shard.
 pub port Volume {
@@ -148,7 +153,6 @@ pub port Volume {
 
 // The padding keeps fields that often change out of the cache lines of those that are only read.
 pub locked type Shard {
-  // A node is at its home's number divided by `shard_count`.
   slots: List<Slot> = [],
   queues: Queues = Queues {},
   stamp: u64,
@@ -203,7 +207,7 @@ const max_sorted_size = 16_384
 
 // Returns none if the node has been removed, even if another now has its home.
 fn slot_of(slots: [Slot], link: Link) -> edit Slot? {
-  edit slot = try slots.get(link.home / shard_count)
+  edit slot = try slots.get(slot_number(link.home))
   is_directory = slot.node is :directory(_)
   if slot.node is not :vacant
       and slot.serial == link.serial
@@ -224,7 +228,7 @@ fn Slot.admits(self, purpose: Purpose, is_first: Bool) -> Bool {
 }
 
 inline fn Shard.let_go(edit self, home: Page) {
-  edit slot = @slots[home / shard_count]
+  edit slot = @slots[slot_number(home)]
   slot.holders -= 1
   slot.is_hidden = false
   if slot.holders == 0 { @queues.wake(:node(home)) }
@@ -271,7 +275,7 @@ inline fn Shard.admit<T: Owned>(
 spec fn Shard.count_of(self, page: Page, home: Page, surplus: Surplus) -> Int {
   @pool.count_of(page)
     + surplus.pages.count_of(page)
-    + (@slots.get(home / shard_count)?.node.uses(page) else 0)
+    + (@slots.get(slot_number(home))?.node.uses(page) else 0)
 }
 
 inline fn Shard.finish(
@@ -280,12 +284,12 @@ inline fn Shard.finish(
   edit surplus: Surplus,
   update: fn(edit Node, edit List<Page>),
 ) {
-  edit slot = @slots[home / shard_count]
+  edit slot = @slots[slot_number(home)]
   (first_freed, before) = (@pool.free.size, slot.node.upkeep())
   update(edit slot.node, edit @pool.free)
   after = slot.node.upkeep()
   if @is_in_debt { surplus.is_in_debt = true }
-  @pool.sort_out(home % shard_count, first_freed, edit surplus)
+  @pool.sort_out(shard_of(home), first_freed, edit surplus)
   @let_go(home)
   surplus.kept += after.kept - before.kept
   surplus.recovered += max(before.waste - after.waste, 0)
@@ -350,7 +354,7 @@ pub Shard is Volume {
 
   fn wasteful_nodes(self, _shard: Int, includes_held: Bool) -> List<Link> {
     @wasteful.filter_map(home => {
-      slot = @slots[home / shard_count]
+      slot = @slots[slot_number(home)]
       if slot.holders > 0 and not includes_held { return none }
       kind: Kind = if slot.node is :directory(_) { :directory } else { :file }
       Link { home, serial: slot.serial, kind }
@@ -358,13 +362,13 @@ pub Shard is Volume {
   }
 
   fn plan_reclaiming(self, _shard: Int, home: Page) -> Plan? {
-    @slots[home / shard_count].node.plan_reclaiming()
+    @slots[slot_number(home)].node.plan_reclaiming()
   }
 
   fn new_serial(edit self, _shard: Int) -> u64 { replace(edit @next_serial, @next_serial +% 1) }
 
   fn install(edit self, _shard: Int, link: Link, take node: Node) {
-    spec place = link.home / shard_count
+    spec place = slot_number(link.home)
     claim every page: Page { @uses(page) <= (old self).uses(page) + node.uses(page) }
     claim identical(@pool, old @pool) and identical(@slots[place].node, node)
     claim every n, slot in @slots {
@@ -372,14 +376,14 @@ pub Shard is Volume {
         or if n < old @slots.size { identical(slot, old @slots[n]) } else { slot.node is :vacant }
     }
 
-    while @slots.size <= link.home / shard_count {
+    while @slots.size <= slot_number(link.home) {
       invariant every page: Page { @uses(page) == (old self).uses(page) }
 
       @slots.push(Slot {})
     }
 
     @note_waste(link.home, 0, node.upkeep().waste)
-    @slots[link.home / shard_count] = Slot { serial: link.serial, renames: link.renames, node }
+    @slots[slot_number(link.home)] = Slot { serial: link.serial, renames: link.renames, node }
   }
 
   fn recall(self, _shard: Int, path: Str) -> Recall { @paths.recall(path) }
@@ -431,10 +435,10 @@ pub Shard is Volume {
     if edit slot_of(edit @slots, directory) is some(slot) { slot.node.as_directory().names.sort() }
   }
 
-  fn hide(edit self, _shard: Int, home: Page) { @slots[home / shard_count].is_hidden = true }
+  fn hide(edit self, _shard: Int, home: Page) { @slots[slot_number(home)].is_hidden = true }
 
   fn hide_names(edit self, _shard: Int, home: Page, take names: Set<Text>) {
-    @slots[home / shard_count].is_hidden = true
+    @slots[slot_number(home)].is_hidden = true
     @hidden_names[home] = names
   }
 
@@ -487,7 +491,7 @@ pub Shard is Volume {
   }
 
   fn count_rename(edit self, _shard: Int, link: Link) {
-    @slots[link.home / shard_count].renames = link.renames
+    @slots[slot_number(link.home)].renames = link.renames
   }
 
   fn join_queue(edit self, _shard: Int, wanted: Wanted, ticket: Ticket, role: Role) {
@@ -525,29 +529,29 @@ pub Shard is Volume {
   }
 
   fn children(self, _shard: Int, home: Page) -> List<Link> {
-    @slots[home / shard_count].node.as_directory().names.links()
+    @slots[slot_number(home)].node.as_directory().names.links()
   }
 
   fn live_entries(self, _shard: Int, home: Page) -> List<u8> {
-    @slots[home / shard_count].node.as_directory().names.live_entries()
+    @slots[slot_number(home)].node.as_directory().names.live_entries()
   }
 
   fn is_mostly_dead(self, _shard: Int, home: Page) -> Bool {
-    @slots[home / shard_count].node.is_mostly_dead()
+    @slots[slot_number(home)].node.is_mostly_dead()
   }
 
   fn room_to_compact(self, _shard: Int, home: Page) -> Room {
-    @slots[home / shard_count].node.room_to_compact()
+    @slots[slot_number(home)].node.room_to_compact()
   }
 
   fn note_shortfall(edit self, _shard: Int, home: Page) {
-    @slots[home / shard_count].node.note_shortfall()
+    @slots[slot_number(home)].node.note_shortfall()
   }
 
   fn apply(edit self, _shard: Int, draft: Draft, edit surplus: Surplus) -> Bool uses tasks {
-    if @slots[draft.home / shard_count].is_hidden { @hidden_names.swap_remove(draft.home) }
+    if @slots[slot_number(draft.home)].is_hidden { @hidden_names.swap_remove(draft.home) }
     @finish(draft.home, edit surplus, (node, freed) => node.apply(draft, edit freed))
-    @slots[draft.home / shard_count].node.is_mostly_dead()
+    @slots[slot_number(draft.home)].node.is_mostly_dead()
   }
 
   fn swap(edit self, _shard: Int, draft: Draft, take file: Node?, edit surplus: Surplus)
@@ -557,7 +561,7 @@ pub Shard is Volume {
       @pool.count_of(page) + surplus.pages.count_of(page)
         == (old @pool).count_of(page)
           + (old surplus.pages).count_of(page)
-          + (old @slots[draft.home / shard_count].node).log_uses(page)
+          + (old @slots[slot_number(draft.home)].node).log_uses(page)
     }
 
     var compacted = file
@@ -582,7 +586,7 @@ pub Shard is Volume {
   }
 
   fn discard(edit self, _shard: Int, home: Page, edit surplus: Surplus) uses tasks {
-    claim @slots[home / shard_count].node is :vacant
+    claim @slots[slot_number(home)].node is :vacant
     claim every page: Page {
       @count_of(page, home, surplus)
         == (old self).count_of(page, home, old surplus) + Int(page == home)

@@ -89,7 +89,7 @@ inline fn Pool.sort_out(edit self, shard: Int, start: Size, edit surplus: Surplu
   // In `free`, another thread could take the page that's owed.
   if surplus.owed > 0 or surplus.is_in_debt { surplus.pages.append(@free.split_off(start)) }
   for n in reverse start..@free.size {
-    if @free[n] % shard_count != shard { @borrowed.push(@free.swap_remove(n)) }
+    if shard_of(@free[n]) != shard { @borrowed.push(@free.swap_remove(n)) }
   }
 
   if @borrowed.size > run_size { surplus.pages.append(@borrowed.take()) }
@@ -107,7 +107,7 @@ inline fn allocate(near: Int, is_overwrite: Bool, edit into: [Page], edit aside:
     give_back(aside.take())
   }
 
-  shard = near % shard_count
+  shard = shard_of(near)
   done = Volume.take_pages(shard, is_overwrite, edit into.first_items(run_size))
   if done < into.size { allocate_rest(shard, done, edit into) }
 }
@@ -146,7 +146,7 @@ fn take_runs(first: Int, done: Size, edit into: [Page]) -> Size {
   share = max(run_size, into.size.ceil_div(shard_count))
   var filled = done, shard = first, empty_in_a_row = 0
   while filled < into.size and empty_in_a_row < shard_count {
-    count = Volume.take_pages(shard % shard_count, false, edit into[filled..].first_items(share))
+    count = Volume.take_pages(shard_of(shard), false, edit into[filled..].first_items(share))
     empty_in_a_row = if count == 0 { empty_in_a_row + 1 } else { 0 }
     filled += count
     shard += 1
@@ -154,8 +154,6 @@ fn take_runs(first: Int, done: Size, edit into: [Page]) -> Size {
 
   filled
 }
-
-fn first_shard_of(page: Page) -> Int { page % shard_count }
 
 // The reserve takes what it's short of, or gives up what it no longer needs, and the rest go back.
 inline fn settle(take surplus: Surplus) {
@@ -189,13 +187,13 @@ fn give_back(pages: [Page]) {
   claim every page: Page { times_given(page) == pages.count_of(page) }
 
   var sorted = copy pages
-  sorted.sort_by_int(first_shard_of)
+  sorted.sort_by_int(shard_of)
 
-  runs = sorted.chunks_by(first_shard_of)
+  runs = sorted.chunks_by(shard_of)
   for n, run in runs {
     invariant every page: Page { times_given(page) == count_in_runs(runs[..n], page) }
 
-    Volume.give_pages(first_shard_of(run[0]), run)
+    Volume.give_pages(shard_of(run[0]), run)
   }
 
   prove every page: Page { count_in_runs(runs, page) == sorted.count_of(page) } by {

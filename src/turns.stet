@@ -26,7 +26,7 @@ type Wanted = node(Page) | lock(Lock) | reserve
 
 fn Wanted.shard(self) -> Int {
   match self {
-    :node(home) => home % shard_count
+    :node(home) => shard_of(home)
     :lock(lock) => lock.shard()
     :reserve => reserve_shard
   }

@@ -22,7 +22,7 @@ fn Grip.keep(self, time: Duration) fails Problem {
     :changes(path) | :hides(path) => {
       link = link_at(path)
       hold(link)
-      if self is :hides(_) { Volume.hide(shard_of(link), link.home) }
+      if self is :hides(_) { Volume.hide(shard_of(link.home), link.home) }
       _ = tasks.sleep(time)
       release(link)
     }
@@ -207,7 +207,7 @@ test "a save that waits to look in a directory doesn't wait for its next holder"
     with Volume = mount() {
       create("/f")
       hold(root)
-      Volume.hide(shard_of(root), root.home)
+      Volume.hide(shard_of(root.home), root.home)
       tasks.each_index(3, n => match n {
         0 => Grip.changes("/").keep(1m)
         1 => {
@@ -217,7 +217,7 @@ test "a save that waits to look in a directory doesn't wait for its next holder"
         else => {
           _ = tasks.sleep(2s)
           pass_over(root)
-          Volume.hide(shard_of(root), root.home)
+          Volume.hide(shard_of(root.home), root.home)
           _ = tasks.sleep(1s)
           release(root)
         }
@@ -485,7 +485,7 @@ test "batches that don't touch a call neither make it start again nor keep it wa
       set_up_twins()
       link = link_at(path)
       hold(link)
-      if call is :list(_) | :look_for(_) { Volume.hide(shard_of(link), link.home) }
+      if call is :list(_) | :look_for(_) { Volume.hide(shard_of(link.home), link.home) }
       tasks.each_index(2, n => if n == 0 {
         expect tasks.limit_waits(1m, () => ask(call)) is none
       } else {

@@ -6,9 +6,9 @@ spec fn count_in_runs(runs: [[Page]], page: Page) -> Int { runs.sum(run => run.c
 
 proof fn runs_have_every_page(pages: [Page], page: Page) {
   decreases pages.size
-  claim count_in_runs(pages.chunks_by(first_shard_of), page) == pages.count_of(page)
+  claim count_in_runs(pages.chunks_by(shard_of), page) == pages.count_of(page)
 
-  if pages.chunks_by(first_shard_of).first() is some(run) {
+  if pages.chunks_by(shard_of).first() is some(run) {
     runs_have_every_page(pages[run.size..], page)
   }
 }
