@@ -13,7 +13,7 @@ pub module
 
 part src/shards, src/space, src/mounting, src/changes, src/directories, src/files, src/renaming
 part src/compacting, src/reclaiming, src/paths, src/rehearsing, src/batches, src/turns
-part src/locks, src/proofs/space
+part src/volume, src/locks, src/proofs/space
 
 import parallel
 import tasks

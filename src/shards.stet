@@ -1,8 +1,5 @@
 // What a mounted volume keeps in ordinary memory: its nodes and its free pages. They're split among
 // shards, each with a lock that's only held for a moment, and never while `Memory` is in use.
-//
-// With several threads, a call of a shard costs about as much as copying a kilobyte. So each
-// operation here does all that its caller needs from that shard.
 
 part of logfs
 
@@ -22,134 +19,6 @@ fn shard_of(page: Int) -> Int { page % shard_count }
 
 // Where a node is among its shard's slots.
 fn slot_number(home: Page) -> Int { home / shard_count }
-
-// A mounted file system, which `mount` provides. Each operation's first argument picks the shard.
-pub port Volume {
-  internal stamp(shard: Int) readonly -> u64
-
-  internal free_count(shard: Int) readonly -> Size
-
-  // Fills as much of `into` as it can with free pages, and returns how many that was.
-  internal take_pages(shard: Int, is_overwrite: Bool, edit into: [Page]) -> Size
-  internal give_pages(shard: Int, pages: [Page])
-
-  // These three are for the reserve, which is busy while pages that are wanted are lent.
-  internal try_borrow(shard: Int, count: Size, ticket: Ticket?) -> Attempt<List<Page>>
-  internal keep(shard: Int, pages: [Page])
-
-  // Moves pages between the reserve and `surplus`. Returns whether it then has all that it should.
-  internal repay(shard: Int, edit surplus: Surplus) -> Bool
-
-  internal end_debt(shard: Int)
-
-  // Both of these only go up. The shard of a node counts its waste as that grows, and the reserve's
-  // counts all waste that's gone, once its pages are free.
-  internal wasted(shard: Int) readonly -> Int
-  internal try_recovered(shard: Int) readonly -> Attempt<Int>
-  internal note_recovered(shard: Int, count: Size)
-
-  // The nodes that are worth reclaiming, and how to reclaim one that's held.
-  internal wasteful_nodes(shard: Int, includes_held: Bool) readonly -> List<Link>
-  internal plan_reclaiming(shard: Int, home: Page) readonly -> Plan?
-
-  internal new_serial(shard: Int) -> u64
-  internal install(shard: Int, link: Link, take node: Node)
-
-  internal recall(shard: Int, path: Str) readonly -> Recall
-  internal remember(shard: Int, path: Str, directory: Link, version: Int)
-  internal forget_paths(shard: Int, is_batch: Bool)
-  internal batch_version(shard: Int) readonly -> Int
-
-  // A batch notes the paths' version on each directory that it moves. One that's gone has moved
-  // too.
-  internal note_move(shard: Int, home: Page, version: Int)
-  internal has_moved(shard: Int, directory: Link, since: Int) readonly -> Bool
-
-  // These three see what's committed. They're only busy while a rename or a batch is shown.
-  internal try_lookup(shard: Int, directory: Link, name: Str) readonly -> Attempt<Link?>
-  internal try_list(shard: Int, directory: Link, may_sort: Bool) readonly -> Attempt<Listing>
-
-  // Picks a shard for a new node, unless its name is taken.
-  internal try_place(shard: Int, directory: Link, name: Str) readonly -> Attempt<Int>
-
-  internal sort(shard: Int, directory: Link)
-
-  // Puts off lookups in a held directory until it's released.
-  internal hide(shard: Int, home: Page)
-
-  // Does the same until it's changed, but lets other names be looked up. A batch can take long to
-  // show, and a save to a file that it doesn't touch mustn't wait for that.
-  internal hide_names(shard: Int, home: Page, take names: Set<Text>)
-
-  // Whatever takes a ticket is also busy while its node is kept for another.
-  internal try_hold(shard: Int, link: Link, ticket: Ticket?) -> Attempt<()>
-
-  internal try_hold_file(
-    shard: Int,
-    link: Link,
-    purpose: Purpose,
-    ticket: Ticket?,
-  ) -> Attempt<HeldFile>
-
-  internal try_hold_directory(
-    shard: Int,
-    link: Link,
-    name: Str,
-    other_name: Str,
-    ticket: Ticket?,
-  ) -> Attempt<View>
-
-  internal release(shard: Int, home: Page)
-
-  // Gives a file the count of renames in `link`, at a moment when nobody holds it.
-  internal try_count_rename(shard: Int, link: Link, ticket: Ticket?) -> Attempt<()>
-
-  // Does the same for a file that the caller holds.
-  internal count_rename(shard: Int, link: Link)
-
-  internal join_queue(shard: Int, wanted: Wanted, ticket: Ticket, role: Role)
-  internal leave_queue(shard: Int, wanted: Wanted, ticket: Ticket)
-
-  // Has what's wanted kept for a waiter that has woken, unless others are ahead of it.
-  internal insist(shard: Int, wanted: Wanted, ticket: Ticket)
-
-  internal try_lock(shard: Int, lock: Lock, ticket: Ticket?) -> Attempt<()>
-  internal unlock(shard: Int, lock: Lock)
-
-  // Is only busy while the lock is kept for another.
-  internal try_pass(shard: Int, lock: Lock, ticket: Ticket?) readonly -> Attempt<()>
-
-  // What a held directory's names mean, in no order.
-  internal children(shard: Int, home: Page) readonly -> List<Link>
-
-  // The entries of the shortest log that describes a held directory.
-  internal live_entries(shard: Int, home: Page) readonly -> List<u8>
-
-  internal is_mostly_dead(shard: Int, home: Page) readonly -> Bool
-  internal room_to_compact(shard: Int, home: Page) readonly -> Room
-
-  // Notes that compacting a held node's log ran out of room partway.
-  internal note_shortfall(shard: Int, home: Page)
-
-  // The next four each release a held node, and free pages. They may leave some that belong
-  // elsewhere in `surplus`, for the caller to give back.
-
-  // Updates the index with what the log has committed. Returns whether the log is now mostly dead.
-  internal apply(shard: Int, draft: Draft, edit surplus: Surplus) -> Bool
-
-  // Gives the node its compacted log. A file also needs a new index, since that points into its
-  // log.
-  internal swap(shard: Int, draft: Draft, take file: Node?, edit surplus: Surplus)
-
-  // Gives a file its new contents.
-  internal replace(shard: Int, home: Page, packed: Packed, edit surplus: Surplus)
-
-  // Forgets a node that has lost its name.
-  internal discard(shard: Int, home: Page, edit surplus: Surplus)
-
-  // Refuses every hold and lookup from now on.
-  internal abandon(shard: Int)
-}
 
 // The padding keeps fields that often change out of the cache lines of those that are only read.
 pub locked type Shard {
@@ -190,16 +59,6 @@ type Slot {
   renames: u8 = 0,
   node: Node = :vacant,
 }
-
-type Attempt<T> = done(T) | busy | refused(Problem)
-
-// What a directory's holder needs to know: where its log ends, and what two names mean in it.
-type View { tail: Tail, name_count: Size, folded: Folded, found: Link?, other_found: Link? }
-
-// `has_name` is true if the file is sure to have the name that its link came from.
-type HeldFile { file: FileNode, has_name: Bool }
-
-type Listing = sorted(List<Text>) | unsorted(List<Text>) | needs_sort
 
 // With more new names than this, whoever lists a directory sorts them, so that its shard isn't
 // locked for long.
