@@ -11,9 +11,9 @@
 
 pub module
 
-part src/shards, src/space, src/mounting, src/changes, src/directories, src/files, src/renaming
-part src/compacting, src/reclaiming, src/paths, src/rehearsing, src/batches, src/turns
-part src/volume, src/locks, src/proofs/space
+part src/volume, src/shards, src/slots, src/locks, src/turns, src/space, src/reserve, src/paths
+part src/mounting, src/changes, src/directories, src/files, src/renaming, src/compacting
+part src/reclaiming, src/rehearsing, src/batches, src/proofs/space
 
 import parallel
 import tasks

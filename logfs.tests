@@ -60,9 +60,8 @@ test "one shard can take every page but the reserve, and none twice" (counts: Li
       }
 
       taken.extend(allocated(shard, free_pages()))
-      var reserve = [Page(0); reserved_pages + 1]
-      expect Volume.take_pages(reserve_shard, false, edit reserve) == reserved_pages
-      taken.extend(reserve[..reserved_pages])
+      expect borrow_pages(reserved_pages + 1) fails :no_space
+      taken.extend(borrow_pages(reserved_pages))
       expect taken == Set.of(List.filled_by(298, n => Page(n + 2)))
     }
   }
@@ -71,12 +70,15 @@ test "one shard can take every page but the reserve, and none twice" (counts: Li
 // Each page has to be free or in one node, and the nodes' pages have to be those of their logs.
 fn check_owners(shards: [Shard]) {
   var used: List<Page> = [0], free = List<Page>()
-  for n, shard in shards {
-    expect shard.hidden_names.is_empty() and shard.queues.waiting.is_empty() and not shard.is_locked
-    expect shard.slots.all(slot => slot.holders == 0)
-    free.extend(shard.pool.free + shard.pool.borrowed)
-    for place, slot in shard.slots {
-      if slot.node is :file(_) | :directory(_) { used.push(Page(place * shard_count + n)) }
+  expect shards.all(shard => shard.queues.waiting.is_empty() and shard.contents is not :lock(:held))
+  tables = shards[..shard_count].map(shard => shard.contents.as_nodes())
+  reserve = shards[reserve_shard].contents.as_reserve()
+  free.extend(reserve.free)
+  for n, nodes in tables {
+    expect nodes.hidden_names.is_empty() and nodes.slots.all(slot => slot.holders == 0)
+    free.extend(nodes.pool.free + nodes.pool.borrowed)
+    for place, slot in nodes.slots {
+      if slot.node is not :vacant { used.push(Page(place * shard_count + n)) }
       slot.node.add_pages(edit used)
     }
   }
@@ -85,10 +87,10 @@ fn check_owners(shards: [Shard]) {
   expect (used + free).sorted() == List.filled_by(Memory.page_count(0), n => Page(n))
 
   // The reserve and the counts of waste are just what the nodes call for.
-  all = shards.flat_map(shard => shard.slots.map(slot => slot.node.upkeep()))
-  expect shards[reserve_shard].pool.free.size == reserved_pages + all.sum(node => node.kept)
-  expect shards.sum(shard => shard.wasted - shard.recovered) == all.sum(node => node.waste)
-  expect shards.sum(shard => shard.wasteful.size) == all.count(node => node.waste > 0)
+  all = tables.flat_map(nodes => nodes.slots.map(slot => slot.node.upkeep()))
+  expect reserve.free.size == reserved_pages + all.sum(node => node.kept)
+  expect tables.sum(nodes => nodes.wasted) - reserve.recovered == all.sum(node => node.waste)
+  expect tables.sum(nodes => nodes.wasteful.size) == all.count(node => node.waste > 0)
 }
 
 // The smaller memory is often full, so changes there fail partway, or use the reserve.
@@ -373,6 +375,15 @@ fn full_image() -> List<u8> {
   }
 }
 
+// It has just the pages that are always kept, and none is lent.
+fn check_reserve_is_whole() {
+  expect Volume.try_borrow(reserve_shard, reserved_pages + 1, none) is :refused(:no_space)
+  settle(Surplus {
+    pages: tasks.limit_waits(0s, () => borrow_pages(reserved_pages)),
+    owed: reserved_pages,
+  })
+}
+
 // Some of the removals need a page for the root's log, while the others take any that's freed.
 test "the reserve is made whole, however threads race for the last pages" {
   image = sim.cached("full", () => full_image() catch problem { panic("{problem}") })
@@ -392,7 +403,7 @@ test "the reserve is made whole, however threads race for the last pages" {
         ),
       )
 
-      expect Volume.free_count(reserve_shard) == reserved_pages
+      check_reserve_is_whole()
       expect recover(memory.image()).free_pages == free_pages()
     }
   }
@@ -412,7 +423,7 @@ test "a removal that finds all of the reserve lent waits for a page, or for the 
         }
       } else if is_repaid {
         remove(long_path(0))
-        expect Volume.free_count(reserve_shard) == reserved_pages
+        check_reserve_is_whole()
       } else {
         expect remove(long_path(0)) fails :needs_mount
       })

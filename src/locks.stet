@@ -14,6 +14,8 @@ type Lock =
   // A thread has this just while it counts or collects the free pages of all the shards.
   | gathering
 
+type LockState = free | held
+
 fn Lock.shard(self) -> Int { first_lock_shard + Int(self) }
 
 inline fn take_lock(lock: Lock) fails Problem {

@@ -47,20 +47,26 @@ pub fn format() fails Problem uses Memory {
 pub type ThreadCount = Int where it >= 1
 
 // How many owners a page has: the header, a node whose home it is, a log, a block or a pool.
-spec fn owner_count(shards: [Shard], page: Page) -> Int {
-  Int(page == 0) + Int(is_home_in(shards, page)) + uses_in(shards, page) + free_in(shards, page)
+spec fn owner_count(tables: [NodeTable], page: Page) -> Int {
+  Int(page == 0) + Int(is_home_in(tables, page)) + uses_in(tables, page) + free_in(tables, page)
 }
 
-spec fn is_home_in(shards: [Shard], page: Page) -> Bool {
-  shards.get(shard_of(page))?.slots.get(slot_number(page))?.node is some(:file(_) | :directory(_))
+spec fn is_home_in(tables: [NodeTable], page: Page) -> Bool {
+  tables.get(shard_of(page))?.slots.get(slot_number(page))?.node is some(:file(_) | :directory(_))
 }
 
-spec fn uses_in(shards: [Shard], page: Page) -> Int { shards.sum(shard => shard.uses(page)) }
+spec fn uses_in(tables: [NodeTable], page: Page) -> Int { tables.sum(nodes => nodes.uses(page)) }
 
-spec fn Shard.uses(self, page: Page) -> Int { @slots.sum(slot => slot.node.uses(page)) }
+spec fn free_in(tables: [NodeTable], page: Page) -> Int {
+  tables.sum(nodes => nodes.pool.count_of(page))
+}
 
-spec fn free_in(shards: [Shard], page: Page) -> Int {
-  shards.sum(shard => shard.pool.count_of(page))
+spec fn tables_in(shards: [Shard]) -> [NodeTable] {
+  shards.filter_map(shard => if shard.contents is :nodes(nodes) { some(nodes) } else { none })
+}
+
+spec fn reserved_in(shards: [Shard], page: Page) -> Int {
+  shards.sum(shard => if shard.contents is :reserve(kept) { kept.free.count_of(page) } else { 0 })
 }
 
 // Rebuilds the indexes from the logs, for `with Volume = logfs.mount() { … }`. That shuts out any
@@ -72,7 +78,9 @@ pub fn mount(threads: ThreadCount? = none) -> List<Shard> fails Problem uses Mem
 
   // Whatever the memory holds, no page comes out of a mount with two owners.
   claim if succeeds {
-    every page: Page { owner_count(result, page) <= 1 }
+    every page: Page {
+      owner_count(tables_in(result), page) + reserved_in(result, page) <= 1
+    }
   }
 
   page_count = Memory.page_count(0)
@@ -81,77 +89,79 @@ pub fn mount(threads: ThreadCount? = none) -> List<Shard> fails Problem uses Mem
   if not journal.recover(page_count) { fail :damaged }
 
   (stamp, next_serial) = (random_word(), random_word())
-  var shards = List.filled_by(all_shard_count, _ => Shard { stamp, next_serial })
-
-  for edit shard in shards[..shard_count] {
-    shard.slots.reserve_exact(min(page_count / shard_count, 4096))
+  var tables = List.filled_by(shard_count, _ => NodeTable { next_serial })
+  for edit nodes in tables {
+    nodes.slots.reserve_exact(min(page_count / shard_count, 4096))
   }
 
   var is_used = List.filled(page_count, false)
   is_used[0] = true
-  prove every shard in shards { shard.is_bare() }
-  prove every page: Page { owner_count(shards, page) == Int(page == 0) } by {
-    bare_shards_own_nothing(shards, page)
+  prove every nodes in tables { nodes.is_bare() }
+  prove every page: Page { owner_count(tables, page) == Int(page == 0) } by {
+    bare_tables_own_nothing(tables, page)
   }
 
-  recover_tree(edit shards, edit is_used, threads)
-  kept = reserved_pages + shards.sum(shard => shard.slots.sum(slot => slot.node.upkeep().kept))
-  var reserved = 0
+  recover_tree(edit tables, edit is_used, threads)
+  kept = reserved_pages + tables.sum(nodes => nodes.slots.sum(slot => slot.node.upkeep().kept))
+  var reserve = Reserve { kept_count: kept }
   for page in reverse 0..page_count {
     invariant every other: Page {
-      owner_count(shards, other) <= Int(is_marked(is_used, other) or other >= page)
+      owner_count(tables, other) + reserve.free.count_of(other)
+        <= Int(is_marked(is_used, other) or other >= page)
     }
 
     if is_used[page] { continue }
-    shard = if reserved < kept { reserve_shard } else { shard_of(page) }
-    reserved += Int(shard == reserve_shard)
-    shards[shard].pool.free.push(Page(page))
+    if reserve.free.size < kept {
+      reserve.free.push(Page(page))
+    } else {
+      tables[shard_of(page)].pool.free.push(Page(page))
+    }
   }
 
-  shards[reserve_shard].kept_count = kept
-  for edit shard in shards[..shard_count] { shard.is_in_debt = reserved < kept }
+  for edit nodes in tables { nodes.is_in_debt = reserve.free.size < kept }
 
   // A format that was stopped may not have flushed its last word.
   Memory.flush(0, magic_at, memory.word_size)
   persist_word(root.home, stamp_at, stamp)
-  shards
+  make_shards(stamp, tables, reserve)
 }
 
 // Logs are read this many at a time, so that their copies stay small and in the cache.
 const batch_size = 2048
 
 // Recovers the tree a level at a time, since a directory's log names the logs below it.
-fn recover_tree(edit shards: [Shard], edit is_used: [Bool], threads: ThreadCount?) fails Problem {
-  proved require are_accounted_for(shards, is_used, [], [])
-  claim if succeeds { are_accounted_for(shards, is_used, [], []) }
+fn recover_tree(edit tables: [NodeTable], edit is_used: [Bool], threads: ThreadCount?)
+    fails Problem {
+  proved require are_accounted_for(tables, is_used, [], [])
+  claim if succeeds { are_accounted_for(tables, is_used, [], []) }
 
   var level: List<Link> = [root]
   while not level.is_empty() {
-    invariant are_accounted_for(shards, is_used, [], [])
+    invariant are_accounted_for(tables, is_used, [], [])
 
     for batch in replace(edit level, []).chunks(batch_size) {
-      invariant are_accounted_for(shards, is_used, [], [])
+      invariant are_accounted_for(tables, is_used, [], [])
 
       // Marking a home before its log is read means that no log is read twice, even in a cycle.
       for n, link in batch {
-        invariant are_accounted_for(shards, is_used, batch[..n], [])
+        invariant are_accounted_for(tables, is_used, batch[..n], [])
 
         mark_used(edit is_used, link.home)
       }
 
       var copies = List<(Link, List<Run>)>()
       for links in batch.chunks(128) {
-        invariant are_accounted_for(shards, is_used, batch, [])
+        invariant are_accounted_for(tables, is_used, batch, [])
           and every (link, _) in copies { batch.has(link) }
 
         prove every link in links { batch.has(link) }
         each_head(links, (link, packed) => {
-          invariant are_accounted_for(shards, is_used, batch, [])
+          invariant are_accounted_for(tables, is_used, batch, [])
             and every (other, _) in copies { batch.has(other) }
 
           if packed is some(found) {
             mark_all_used(edit is_used, found.data_pages())
-            adopt(edit shards, link, :file(:packed(found)))
+            adopt(edit tables, link, :file(:packed(found)))
           } else {
             copies.push((link, logs.read(link.home, is_used.size) else fail Problem.damaged))
           }
@@ -161,14 +171,14 @@ fn recover_tree(edit shards: [Shard], edit is_used: [Bool], threads: ThreadCount
       rebuilt = rebuild_all(copies, threads)
       prove every found in rebuilt { found.is_from(batch) }
       for found in take rebuilt {
-        invariant are_accounted_for(shards, is_used, batch, [])
+        invariant are_accounted_for(tables, is_used, batch, [])
 
         mark_all_used(edit is_used, found.pages)
         spec nodes_found = found.nodes
         for n, (link, node) in take found.nodes {
-          invariant are_accounted_for(shards, is_used, batch, nodes_found[n..])
+          invariant are_accounted_for(tables, is_used, batch, nodes_found[n..])
 
-          adopt(edit shards, link, node)
+          adopt(edit tables, link, node)
         }
 
         level.extend(found.children)
@@ -177,17 +187,17 @@ fn recover_tree(edit shards: [Shard], edit is_used: [Bool], threads: ThreadCount
   }
 }
 
-inline fn adopt(edit shards: [Shard], link: Link, take node: Node) {
+inline fn adopt(edit tables: [NodeTable], link: Link, take node: Node) {
   claim every page: Page {
-    uses_in(shards, page) <= uses_in(old shards, page) + node.uses(page)
+    uses_in(tables, page) <= uses_in(old tables, page) + node.uses(page)
   }
 
-  claim every page: Page { free_in(shards, page) == free_in(old shards, page) }
+  claim every page: Page { free_in(tables, page) == free_in(old tables, page) }
   claim every page: Page {
-    if is_home_in(shards, page) { page == link.home or is_home_in(old shards, page) }
+    if is_home_in(tables, page) { page == link.home or is_home_in(old tables, page) }
   }
 
-  shards[shard_of(link.home)].install(0, link, node)
+  tables[shard_of(link.home)].install(link, node)
 }
 
 // Calls `visit` with each node, and its layout if it's a packed file. Every log is in another page,

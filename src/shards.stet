@@ -1,10 +1,13 @@
-// What a mounted volume keeps in ordinary memory: its nodes and its free pages. They're split among
-// shards, each with a lock that's only held for a moment, and never while `Memory` is in use.
+// What a mounted volume keeps in ordinary memory is split among shards. One thread at a time can
+// change a shard, which only takes a moment, and `Memory` is never in use meanwhile.
+//
+// A shard passes each operation on to its contents. All that it does itself is to refuse calls once
+// the volume is abandoned, and to mind the queues of those who wait for what it has.
 
 part of logfs
 
-// The shards that hold nodes and pages. They match the simulated memory's banks, so a small file's
-// pages are usually all behind one of its locks.
+// The first shards have the nodes and the free pages. They match the simulated memory's banks, so a
+// small file's pages are usually all in one of those.
 const shard_count = memory.bank_count
 
 // After those, the reserve, the known paths and each lock have a shard of their own.
@@ -17,97 +20,54 @@ const all_shard_count = first_lock_shard + Lock.all.size
 // page's is dealt out in the same way.
 fn shard_of(page: Int) -> Int { page % shard_count }
 
-// Where a node is among its shard's slots.
-fn slot_number(home: Page) -> Int { home / shard_count }
-
-// The padding keeps fields that often change out of the cache lines of those that are only read.
+// The padding keeps the next shard's fields out of this one's cache lines.
 pub locked type Shard {
-  slots: List<Slot> = [],
-  queues: Queues = Queues {},
   stamp: u64,
   is_abandoned: Bool = false,
-  paths: KnownPaths = KnownPaths {},
-
-  // An earlier version may have left too little free to fill the reserve. Until that's whole, it
-  // gets every page that's freed.
-  is_in_debt: Bool = false,
-
+  queues: Queues = Queues {},
+  contents: Contents,
   padding: [u8; 128] = [0; 128],
-  is_locked: Bool = false,  // Only a lock's shard uses this.
-  pool: Pool = Pool {},
-  next_serial: u64,
-  wasted: Int = 0,
-  wasteful: Set<Page> = Set(),
-  hidden_names: Map<Page, Set<Text>> = Map(),  // For directories that are only hidden in part.
-  moved_in: Map<Page, Int> = Map(),            // For directories that a batch has moved.
-
-  // Only the reserve uses these. It should have `kept_count` pages, including those that are lent.
-  lent_count: Size = 0,
-  kept_count: Size = 0,
-  recovered: Int = 0,
-  more_padding: [u8; 128] = [0; 128],
 }
 
-// A node is held by one thread that changes it, or by any number that read it.
-type Purpose = reading | changing
+type Contents = nodes(NodeTable) | reserve(Reserve) | paths(KnownPaths) | lock(LockState)
 
-type Slot {
-  serial: u64 = 0,
-  holders: u32 = 0,
-  purpose: Purpose = :reading,
-  is_hidden: Bool = false,
-  renames: u8 = 0,
-  node: Node = :vacant,
+// Puts each part of a volume in its shard, in the order of the numbers above.
+fn make_shards(stamp: u64, take tables: List<NodeTable>, take reserve: Reserve) -> List<Shard> {
+  var shards = List<Shard>()
+  shards.reserve_exact(all_shard_count)
+  for nodes in take tables { shards.push(Shard { stamp, contents: :nodes(nodes) }) }
+  shards.push(Shard { stamp, contents: :reserve(reserve) })
+  shards.push(Shard { stamp, contents: :paths(KnownPaths {}) })
+  for _ in Lock.all { shards.push(Shard { stamp, contents: :lock(:free) }) }
+  shards
 }
 
-// With more new names than this, whoever lists a directory sorts them, so that its shard isn't
-// locked for long.
-const max_sorted_size = 16_384
-
-// Returns none if the node has been removed, even if another now has its home.
-fn slot_of(slots: [Slot], link: Link) -> edit Slot? {
-  edit slot = try slots.get(slot_number(link.home))
-  is_directory = slot.node is :directory(_)
-  if slot.node is not :vacant
-      and slot.serial == link.serial
-      and is_directory == (link.kind == :directory) {
-    slot
-  } else {
-    none
-  }
+fn Contents.as_nodes(self) -> edit NodeTable {
+  :nodes(nodes) = edit self else panic("the caller picked a shard of nodes")
+  nodes
 }
 
-// New readers don't join the old ones ahead of somebody who's waiting, or the node might never be
-// released.
-fn Slot.admits(self, purpose: Purpose, is_first: Bool) -> Bool {
-  claim if result and @holders > 0 { purpose == :reading and @purpose == :reading }
-  claim if @holders == 0 { result }
-
-  @holders == 0 or (purpose == :reading and @purpose == :reading and is_first)
+fn Contents.as_reserve(self) -> edit Reserve {
+  :reserve(reserve) = edit self else panic("the caller picked the reserve's shard")
+  reserve
 }
 
-inline fn Shard.let_go(edit self, home: Page) {
-  edit slot = @slots[slot_number(home)]
-  slot.holders -= 1
-  slot.is_hidden = false
-  if slot.holders == 0 { @queues.wake(:node(home)) }
+fn Contents.as_paths(self) -> edit KnownPaths {
+  :paths(paths) = edit self else panic("the caller picked the paths' shard")
+  paths
 }
 
-// `look` only looks at `name`, or else at all of them.
 inline fn Shard.look_in<T: Owned>(
   self,
   directory: Link,
   name: Str?,
   look: fn(Directory) -> T,
 ) -> Attempt<T> {
-  if @is_abandoned { return :refused(:needs_mount) }
-  slot = slot_of(@slots, directory) else return :refused(:missing)
-  if slot.is_hidden and not @spares(directory.home, name) { return :busy }
-  :done(look(slot.node.as_directory()))
-}
-
-fn Shard.spares(self, home: Page, name: Str?) -> Bool {
-  name is some(wanted) and @hidden_names.get(home) is some(hidden) and not hidden.has(wanted)
+  if @is_abandoned {
+    :refused(:needs_mount)
+  } else {
+    @contents.as_nodes().look_in(directory, name, look)
+  }
 }
 
 inline fn Shard.admit<T: Owned>(
@@ -123,143 +83,133 @@ inline fn Shard.admit<T: Owned>(
   if @is_abandoned { return :refused(:needs_mount) }
   is_kept = @queues.is_kept_from(:node(link.home), ticket)
   is_first = @queues.is_first(:node(link.home), ticket)
-  edit slot = slot_of(edit @slots, link) else return :refused(:missing)
+  edit slot = @contents.as_nodes().find(link) else return :refused(:missing)
   if is_kept or not slot.admits(purpose, is_first) { return :busy }
   slot.holders += 1
   slot.purpose = purpose
   :done(look(slot))
 }
 
-// How often a page is free here, or in the node at `home`, or on its way back to another shard.
-spec fn Shard.count_of(self, page: Page, home: Page, surplus: Surplus) -> Int {
-  @pool.count_of(page)
-    + surplus.pages.count_of(page)
-    + (@slots.get(slot_number(home))?.node.uses(page) else 0)
-}
-
-inline fn Shard.finish(
-  edit self,
-  home: Page,
-  edit surplus: Surplus,
-  update: fn(edit Node, edit List<Page>),
-) {
-  edit slot = @slots[slot_number(home)]
-  (first_freed, before) = (@pool.free.size, slot.node.upkeep())
-  update(edit slot.node, edit @pool.free)
-  after = slot.node.upkeep()
-  if @is_in_debt { surplus.is_in_debt = true }
-  @pool.sort_out(shard_of(home), first_freed, edit surplus)
-  @let_go(home)
-  surplus.kept += after.kept - before.kept
-  surplus.recovered += max(before.waste - after.waste, 0)
-  @note_waste(home, before.waste, after.waste)
-}
-
-inline fn Shard.note_waste(edit self, home: Page, before: Size, after: Size) {
-  if after == before { return }
-  if before == 0 { @wasteful.add(home) }
-  if after == 0 { @wasteful.swap_remove(home) }
-  if after > before { @wasted += after - before }
-}
+// With more new names than this, whoever lists a directory sorts them, so that its shard isn't kept
+// from others for long.
+const max_sorted_size = 16_384
 
 pub Shard is Volume {
+  // ---- Any shard ----
+
   fn stamp(self, _shard: Int) -> u64 { @stamp }
 
-  fn free_count(self, _shard: Int) -> Size { @pool.size() }
-
-  fn take_pages(edit self, _shard: Int, is_overwrite: Bool, edit into: [Page]) -> Size {
-    @pool.take_pages(is_overwrite, edit into)
+  fn abandon(edit self, _shard: Int) uses tasks {
+    @is_abandoned = true
+    @queues.wake_all()
   }
 
-  fn give_pages(edit self, _shard: Int, pages: [Page]) { @pool.free.extend(pages) }
+  fn join_queue(edit self, _shard: Int, wanted: Wanted, ticket: Ticket, role: Role) {
+    @queues.join(wanted, ticket, role)
+  }
+
+  fn leave_queue(edit self, _shard: Int, wanted: Wanted, ticket: Ticket) uses tasks {
+    @queues.leave(wanted, ticket)
+  }
+
+  fn insist(edit self, _shard: Int, wanted: Wanted, ticket: Ticket) {
+    @queues.insist(wanted, ticket)
+  }
+
+  // ---- A lock's shard ----
+
+  fn try_lock(edit self, _shard: Int, lock: Lock, ticket: Ticket?) -> Attempt<()> {
+    // A lock has one holder, and nobody gets it ahead of a waiter whose turn is due.
+    claim if result is :done(_) {
+      old @contents is :lock(:free)
+        and @contents is :lock(:held)
+        and @queues.has_none_due_before(:lock(lock), ticket)
+    }
+
+    if @is_abandoned { return :refused(:needs_mount) }
+    :lock(state) = @contents else panic("the caller picked a lock's shard")
+    if state == :held or @queues.is_kept_from(:lock(lock), ticket) { return :busy }
+    @contents = :lock(:held)
+    :done(())
+  }
+
+  fn unlock(edit self, _shard: Int, lock: Lock) uses tasks {
+    if @contents is not :lock(:held) { panic("only its holder releases a lock") }
+    @contents = :lock(:free)
+    @queues.wake(:lock(lock))
+  }
+
+  fn try_pass(self, _shard: Int, lock: Lock, ticket: Ticket?) -> Attempt<()> {
+    if @is_abandoned { return :refused(:needs_mount) }
+    if @queues.is_kept_from(:lock(lock), ticket) { :busy } else { :done(()) }
+  }
+
+  // ---- The known paths' shard ----
+
+  fn recall(self, _shard: Int, path: Str) -> Recall { @contents.as_paths().recall(path) }
+
+  fn remember(edit self, _shard: Int, path: Str, directory: Link, version: Int) {
+    @contents.as_paths().remember(path, directory, version)
+  }
+
+  fn forget_paths(edit self, _shard: Int, is_batch: Bool) { @contents.as_paths().forget(is_batch) }
+
+  fn batch_version(self, _shard: Int) -> Int { @contents.as_paths().batch_version }
+
+  // ---- The reserve's shard ----
 
   fn try_borrow(edit self, _shard: Int, count: Size, ticket: Ticket?) -> Attempt<List<Page>> {
     if @is_abandoned { return :refused(:needs_mount) }
-    if count > @pool.free.size + @lent_count { return :refused(:no_space) }
-    if count > @pool.free.size or @queues.is_kept_from(:reserve, ticket) { return :busy }
-    @lent_count += count
-    :done(@pool.free.split_off(@pool.free.size - count))
+    is_kept = @queues.is_kept_from(:reserve, ticket)
+    @contents.as_reserve().try_lend(count, is_kept)
   }
 
-  fn keep(edit self, _shard: Int, pages: [Page]) {
-    @pool.free.extend(pages)
-    @kept_count += pages.size
-  }
+  fn keep(edit self, _shard: Int, pages: [Page]) { @contents.as_reserve().keep(pages) }
 
   fn repay(edit self, _shard: Int, edit surplus: Surplus) -> Bool uses tasks {
-    claim every page: Page {
-      @pool.count_of(page) + surplus.pages.count_of(page)
-        == (old @pool).count_of(page) + (old surplus.pages).count_of(page)
-    }
-
-    @lent_count -= surplus.owed
-    @kept_count += surplus.kept
-    due = @kept_count - @lent_count
-    @pool.free.append(surplus.pages.take())
-    surplus.pages = @pool.free.split_off(due.clamp(0, @pool.free.size))
+    is_whole = @contents.as_reserve().repay(edit surplus)
     @queues.wake(:reserve)
-    @pool.free.size >= due
+    is_whole
   }
-
-  fn end_debt(edit self, _shard: Int) { @is_in_debt = false }
-
-  fn wasted(self, _shard: Int) -> Int { @wasted }
 
   fn try_recovered(self, _shard: Int) -> Attempt<Int> {
-    if @is_abandoned { :refused(:needs_mount) } else { :done(@recovered) }
+    if @is_abandoned { :refused(:needs_mount) } else { :done(@contents.as_reserve().recovered) }
   }
 
-  fn note_recovered(edit self, _shard: Int, count: Size) { @recovered += count }
+  fn note_recovered(edit self, _shard: Int, count: Size) {
+    @contents.as_reserve().recovered += count
+  }
+
+  // ---- A shard of nodes: its free pages ----
+
+  fn free_count(self, _shard: Int) -> Size { @contents.as_nodes().pool.size() }
+
+  fn take_pages(edit self, _shard: Int, is_overwrite: Bool, edit into: [Page]) -> Size {
+    @contents.as_nodes().pool.take_pages(is_overwrite, edit into)
+  }
+
+  fn give_pages(edit self, _shard: Int, pages: [Page]) {
+    @contents.as_nodes().pool.free.extend(pages)
+  }
+
+  fn end_debt(edit self, _shard: Int) { @contents.as_nodes().is_in_debt = false }
+
+  fn wasted(self, _shard: Int) -> Int { @contents.as_nodes().wasted }
 
   fn wasteful_nodes(self, _shard: Int, includes_held: Bool) -> List<Link> {
-    @wasteful.filter_map(home => {
-      slot = @slots[slot_number(home)]
-      if slot.holders > 0 and not includes_held { return none }
-      kind: Kind = if slot.node is :directory(_) { :directory } else { :file }
-      Link { home, serial: slot.serial, kind }
-    })
+    @contents.as_nodes().wasteful_nodes(includes_held)
   }
 
-  fn plan_reclaiming(self, _shard: Int, home: Page) -> Plan? {
-    @slots[slot_number(home)].node.plan_reclaiming()
-  }
+  // ---- A shard of nodes: those that the caller doesn't hold ----
 
-  fn new_serial(edit self, _shard: Int) -> u64 { replace(edit @next_serial, @next_serial +% 1) }
+  fn new_serial(edit self, _shard: Int) -> u64 { @contents.as_nodes().new_serial() }
 
   fn install(edit self, _shard: Int, link: Link, take node: Node) {
-    spec place = slot_number(link.home)
-    claim every page: Page { @uses(page) <= (old self).uses(page) + node.uses(page) }
-    claim identical(@pool, old @pool) and identical(@slots[place].node, node)
-    claim every n, slot in @slots {
-      n == place
-        or if n < old @slots.size { identical(slot, old @slots[n]) } else { slot.node is :vacant }
-    }
-
-    while @slots.size <= slot_number(link.home) {
-      invariant every page: Page { @uses(page) == (old self).uses(page) }
-
-      @slots.push(Slot {})
-    }
-
-    @note_waste(link.home, 0, node.upkeep().waste)
-    @slots[slot_number(link.home)] = Slot { serial: link.serial, renames: link.renames, node }
+    @contents.as_nodes().install(link, node)
   }
-
-  fn recall(self, _shard: Int, path: Str) -> Recall { @paths.recall(path) }
-
-  fn remember(edit self, _shard: Int, path: Str, directory: Link, version: Int) {
-    @paths.remember(path, directory, version)
-  }
-
-  fn forget_paths(edit self, _shard: Int, is_batch: Bool) { @paths.forget(is_batch) }
-
-  fn batch_version(self, _shard: Int) -> Int { @paths.batch_version }
-
-  fn note_move(edit self, _shard: Int, home: Page, version: Int) { @moved_in[home] = version }
 
   fn has_moved(self, _shard: Int, directory: Link, since: Int) -> Bool {
-    slot_of(@slots, directory) is none
-      or (@moved_in.get(directory.home) is some(version) and version > since)
+    @contents.as_nodes().has_moved(directory, since)
   }
 
   fn try_lookup(self, _shard: Int, directory: Link, name: Str) -> Attempt<Link?> {
@@ -291,14 +241,18 @@ pub Shard is Volume {
   }
 
   fn sort(edit self, _shard: Int, directory: Link) {
-    if edit slot_of(edit @slots, directory) is some(slot) { slot.node.as_directory().names.sort() }
+    if edit @contents.as_nodes().find(directory) is some(slot) {
+      slot.node.as_directory().names.sort()
+    }
   }
 
-  fn hide(edit self, _shard: Int, home: Page) { @slots[slot_number(home)].is_hidden = true }
-
-  fn hide_names(edit self, _shard: Int, home: Page, take names: Set<Text>) {
-    @slots[slot_number(home)].is_hidden = true
-    @hidden_names[home] = names
+  fn try_count_rename(edit self, _shard: Int, link: Link, ticket: Ticket?) -> Attempt<()> {
+    if @is_abandoned { return :refused(:needs_mount) }
+    is_kept = @queues.is_kept_from(:node(link.home), ticket)
+    edit slot = @contents.as_nodes().find(link) else return :refused(:missing)
+    if slot.holders > 0 or is_kept { return :busy }
+    slot.renames = link.renames
+    :done(())
   }
 
   fn try_hold(edit self, _shard: Int, link: Link, ticket: Ticket?) -> Attempt<()> {
@@ -338,128 +292,71 @@ pub Shard is Volume {
     })
   }
 
-  fn release(edit self, _shard: Int, home: Page) uses tasks { @let_go(home) }
+  // ---- A shard of nodes: those that the caller holds ----
 
-  fn try_count_rename(edit self, _shard: Int, link: Link, ticket: Ticket?) -> Attempt<()> {
-    if @is_abandoned { return :refused(:needs_mount) }
-    is_kept = @queues.is_kept_from(:node(link.home), ticket)
-    edit slot = slot_of(edit @slots, link) else return :refused(:missing)
-    if slot.holders > 0 or is_kept { return :busy }
-    slot.renames = link.renames
-    :done(())
+  fn release(edit self, _shard: Int, home: Page) uses tasks {
+    edit slot = @contents.as_nodes().at(home)
+    slot.let_go()
+    if slot.holders == 0 { @queues.wake(:node(home)) }
+  }
+
+  fn hide(edit self, _shard: Int, home: Page) { @contents.as_nodes().at(home).is_hidden = true }
+
+  fn hide_names(edit self, _shard: Int, home: Page, take names: Set<Text>) {
+    @contents.as_nodes().hide_names(home, names)
+  }
+
+  fn note_move(edit self, _shard: Int, home: Page, version: Int) {
+    @contents.as_nodes().moved_in[home] = version
   }
 
   fn count_rename(edit self, _shard: Int, link: Link) {
-    @slots[slot_number(link.home)].renames = link.renames
-  }
-
-  fn join_queue(edit self, _shard: Int, wanted: Wanted, ticket: Ticket, role: Role) {
-    @queues.join(wanted, ticket, role)
-  }
-
-  fn leave_queue(edit self, _shard: Int, wanted: Wanted, ticket: Ticket) uses tasks {
-    @queues.leave(wanted, ticket)
-  }
-
-  fn insist(edit self, _shard: Int, wanted: Wanted, ticket: Ticket) {
-    @queues.insist(wanted, ticket)
-  }
-
-  fn try_lock(edit self, _shard: Int, lock: Lock, ticket: Ticket?) -> Attempt<()> {
-    // A lock has one holder, and nobody gets it ahead of a waiter whose turn is due.
-    claim if result is :done(_) {
-      @is_locked and not old @is_locked and @queues.has_none_due_before(:lock(lock), ticket)
-    }
-
-    if @is_abandoned { return :refused(:needs_mount) }
-    if @is_locked or @queues.is_kept_from(:lock(lock), ticket) { return :busy }
-    @is_locked = true
-    :done(())
-  }
-
-  fn unlock(edit self, _shard: Int, lock: Lock) uses tasks {
-    if not replace(edit @is_locked, false) { panic("only its holder releases a lock") }
-    @queues.wake(:lock(lock))
-  }
-
-  fn try_pass(self, _shard: Int, lock: Lock, ticket: Ticket?) -> Attempt<()> {
-    if @is_abandoned { return :refused(:needs_mount) }
-    if @queues.is_kept_from(:lock(lock), ticket) { :busy } else { :done(()) }
+    @contents.as_nodes().at(link.home).renames = link.renames
   }
 
   fn children(self, _shard: Int, home: Page) -> List<Link> {
-    @slots[slot_number(home)].node.as_directory().names.links()
+    @contents.as_nodes().at(home).node.as_directory().names.links()
   }
 
   fn live_entries(self, _shard: Int, home: Page) -> List<u8> {
-    @slots[slot_number(home)].node.as_directory().names.live_entries()
+    @contents.as_nodes().at(home).node.as_directory().names.live_entries()
   }
 
   fn is_mostly_dead(self, _shard: Int, home: Page) -> Bool {
-    @slots[slot_number(home)].node.is_mostly_dead()
+    @contents.as_nodes().at(home).node.is_mostly_dead()
   }
 
   fn room_to_compact(self, _shard: Int, home: Page) -> Room {
-    @slots[slot_number(home)].node.room_to_compact()
+    @contents.as_nodes().at(home).node.room_to_compact()
+  }
+
+  fn plan_reclaiming(self, _shard: Int, home: Page) -> Plan? {
+    @contents.as_nodes().at(home).node.plan_reclaiming()
   }
 
   fn note_shortfall(edit self, _shard: Int, home: Page) {
-    @slots[slot_number(home)].node.note_shortfall()
+    @contents.as_nodes().at(home).node.note_shortfall()
   }
 
   fn apply(edit self, _shard: Int, draft: Draft, edit surplus: Surplus) -> Bool uses tasks {
-    if @slots[slot_number(draft.home)].is_hidden { @hidden_names.swap_remove(draft.home) }
-    @finish(draft.home, edit surplus, (node, freed) => node.apply(draft, edit freed))
-    @slots[slot_number(draft.home)].node.is_mostly_dead()
+    is_mostly_dead = @contents.as_nodes().apply(draft, edit surplus)
+    @queues.wake(:node(draft.home))
+    is_mostly_dead
   }
 
   fn swap(edit self, _shard: Int, draft: Draft, take file: Node?, edit surplus: Surplus)
       uses tasks {
-    // Only the old log's pages are freed, and never a file's data.
-    claim every page: Page {
-      @pool.count_of(page) + surplus.pages.count_of(page)
-        == (old @pool).count_of(page)
-          + (old surplus.pages).count_of(page)
-          + (old @slots[slot_number(draft.home)].node).log_uses(page)
-    }
-
-    var compacted = file
-    @finish(draft.home, edit surplus, (node, freed) => if compacted.take() is some(new) {
-      node.add_log_pages(edit freed)
-      node = new
-    } else {
-      node.as_directory().swap_log(draft, edit freed)
-    })
+    @contents.as_nodes().swap(draft, file, edit surplus)
+    @queues.wake(:node(draft.home))
   }
 
   fn replace(edit self, _shard: Int, home: Page, packed: Packed, edit surplus: Surplus) uses tasks {
-    claim every page: Page {
-      @count_of(page, home, surplus)
-        == (old self).count_of(page, home, old surplus) + Node.file(:packed(packed)).uses(page)
-    }
-
-    @finish(home, edit surplus, (node, freed) => {
-      node.add_pages(edit freed)
-      node = :file(:packed(packed))
-    })
+    @contents.as_nodes().replace(home, packed, edit surplus)
+    @queues.wake(:node(home))
   }
 
   fn discard(edit self, _shard: Int, home: Page, edit surplus: Surplus) uses tasks {
-    claim @slots[slot_number(home)].node is :vacant
-    claim every page: Page {
-      @count_of(page, home, surplus)
-        == (old self).count_of(page, home, old surplus) + Int(page == home)
-    }
-
-    if not @moved_in.is_empty() { @moved_in.swap_remove(home) }
-    @finish(home, edit surplus, (node, freed) => {
-      replace(edit node, :vacant).add_pages(edit freed)
-      freed.push(home)
-    })
-  }
-
-  fn abandon(edit self, _shard: Int) uses tasks {
-    @is_abandoned = true
-    @queues.wake_all()
+    @contents.as_nodes().discard(home, edit surplus)
+    @queues.wake(:node(home))
   }
 }

@@ -14,19 +14,6 @@ fn start_gathering() -> HeldLock fails Problem {
   HeldLock { lock: :gathering }
 }
 
-// Removing a file takes an entry in a log, which may need a page, and reclaiming a node takes pages
-// before it frees any. So some are kept in a reserve, which only lends them.
-//
-// Takes pages of the reserve. If other changes have them, it waits for them to be repaid. A
-// borrower waits for nothing after this, so that won't be long.
-fn borrow_pages(count: Size) -> List<Page> fails Problem {
-  claim if succeeds { result.size == count }
-
-  pages = wait_for(:reserve, ticket => Volume.try_borrow(reserve_shard, count, ticket))
-  if pages.size != count { panic("the reserve lends all or none") }
-  pages
-}
-
 fn count_free() -> Size {
   var count = 0
   for shard in 0..shard_count { count += Volume.free_count(shard) }
