@@ -13,7 +13,7 @@ pub module
 
 part src/volume, src/shards, src/slots, src/locks, src/turns, src/space, src/reserve, src/paths
 part src/mounting, src/changes, src/directories, src/files, src/renaming, src/compacting
-part src/reclaiming, src/rehearsing, src/batches, src/proofs/space
+part src/restarting, src/reclaiming, src/rehearsing, src/batches, src/proofs/space
 
 import parallel
 import tasks

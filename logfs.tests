@@ -828,7 +828,10 @@ test "a call in a directory that a batch removes doesn't reach a file that was m
       lead = find_directory("/d")
       rename("/d", "/t/e")
       is_done = simulate(only: [], () => cores.map([true, false], is_batch => {
-        if not is_batch { return save_over(lead, "f", "saved") }
+        while not is_batch {
+          return save_over(lead, "f", "saved") catch :from_directory { continue }
+        }
+
         batch([:rename("/t/e/f", "/x"), :append("/x", "!".bytes), removal])
         true
       }))

@@ -36,15 +36,16 @@ inline fn lookup(directory: Link, name: Str) -> Link? fails Problem {
 }
 
 // Calls `look` while no thread can change the file, or reuse its pages.
-inline fn inspect<R: Owned>(link: Link, look: fn(HeldFile) -> R fails Problem) -> R fails Problem {
+inline fn inspect<R: Owned, E>(link: Link, look: fn(HeldFile) -> R fails Problem | E) -> R
+    fails Problem | E {
   file = hold_file(link, :reading)
   _reading = Holding { link }
   look_and_drop(file, look)
 }
 
 // The index has to go before its hold does, or the next change would have to copy it.
-inline fn look_and_drop<R: Owned>(take file: HeldFile, look: fn(HeldFile) -> R fails Problem) -> R
-    fails Problem {
+inline fn look_and_drop<R: Owned, E>(take file: HeldFile, look: fn(HeldFile) -> R fails E) -> R
+    fails E {
   look(file)
 }
 
@@ -91,7 +92,8 @@ type Change {
 
 // Has `prepare` describe a change, and commits that unless it fails. If it finds no room and some
 // can be reclaimed, it starts again.
-inline fn transact<R: Owned>(prepare: fn(edit Change) -> R fails Problem) -> R fails Problem {
+inline fn transact<R: Owned, E>(prepare: fn(edit Change) -> R fails Problem | E) -> R
+    fails Problem | E {
   claim never uses Memory.store except [persist]
 
   // Each of these has claims that say where it stores.
@@ -128,10 +130,17 @@ inline fn transact<R: Owned>(prepare: fn(edit Change) -> R fails Problem) -> R f
     result = prepare(edit change) catch problem {
       change.abort()
       wanted = replace(edit change, Change {}).wanted
-      reason = if problem == :no_space { change.refusal_for(wanted, edit turn) } else { problem }
-      refusal = reason else continue
-      under_way.cancel_cleanup()
-      fail refusal
+      match problem {
+        Problem(:no_space) => {
+          refusal = change.refusal_for(wanted, edit turn) else continue
+          under_way.cancel_cleanup()
+          fail refusal
+        }
+        else => {
+          under_way.cancel_cleanup()
+          fail problem
+        }
+      }
     }
 
     for mostly_dead in change.commit() {

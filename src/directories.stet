@@ -15,7 +15,10 @@ pub fn make_directory(path: Str) fails Problem uses Memory, Volume, tasks {
   }
 
   check_stamp()
-  _ = create_node(path, :directory, (_, link) => start_log(link, Log.empty(link.home).draft()))
+  Split { directory, name } = split_path(path)
+  _ = in_directory(directory, lead => {
+    create_node(lead, name, :directory, (_, link) => start_log(link, Log.empty(link.home).draft()))
+  })
 }
 
 // Removes a file or an empty directory. This works even when the memory is full.
@@ -98,28 +101,23 @@ pub fn kind_of(path: Str) -> Kind? fails Problem uses Volume, tasks {
 // Makes a node, whose log `fill` writes. That needs no journal, since nothing leads to the new log
 // until the directory commits its name. The directory isn't held until then.
 inline fn create_node(
-  path: Str,
+  lead: Lead,
+  name: Str,
   kind: Kind,
   fill: fn(edit Change, Link) -> Node fails Problem,
-) -> Link fails Problem {
-  Split { directory, name } = split_path(path)
-  in_directory(directory, lead => {
-    parent_link = lead.directory
-    shard = wait_to_look(
-      :node(parent_link.home),
-      () => Volume.try_place(shard_of(parent_link.home), parent_link, name),
-    )
-    transact(change => {
-      link = change.new_link(shard, kind)
-      change.created = (link, fill(edit change, link))
+) -> Link fails Problem | Restart {
+  home = lead.directory.home
+  shard = wait_to_look(:node(home), () => Volume.try_place(shard_of(home), lead.directory, name))
+  transact(change => {
+    link = change.new_link(shard, kind)
+    change.created = (link, fill(edit change, link))
 
-      parent = change.hold_directory(parent_link, name)
-      lead.confirm()
-      if parent.found is not none { fail :exists }
-      change.keep_room_for_name(parent, name)
-      change.append(parent.tail, :link(name, link))
-      link
-    })
+    parent = change.hold_directory(lead.directory, name)
+    lead.confirm()
+    if parent.found is not none { fail Problem.exists }
+    change.keep_room_for_name(parent, name)
+    change.append(parent.tail, :link(name, link))
+    link
   })
 }
 

@@ -14,6 +14,15 @@ pub File is Equal
 // Makes a file, which appears with all of its contents or not at all.
 pub fn create(path: Str, contents: [u8] = []) -> ignorable File fails Problem
     uses Memory, Volume, tasks {
+  claim if succeeds { create_file(_, _, contents) returned _ }
+  claim never uses Memory.store except [create_file]
+
+  check_stamp()
+  Split { directory, name } = split_path(path)
+  File { link: in_directory(directory, lead => create_file(lead, name, contents)) }
+}
+
+fn create_file(lead: Lead, name: Str, contents: [u8]) -> Link fails Problem | Restart {
   // The directory only commits the name of a file whose own log and pages are safe.
   claim before Change.append(_, _, entry) {
     entry is :link(_, link) and Change.start_file(_, link, contents) returned _
@@ -22,8 +31,7 @@ pub fn create(path: Str, contents: [u8] = []) -> ignorable File fails Problem
   claim if succeeds { Change.append returned _ }
   claim before Change.start_file(change, link, _) { change.taken.has(link.home) }
 
-  check_stamp()
-  File { link: create_node(path, :file, (change, link) => change.start_file(link, contents)) }
+  create_node(lead, name, :file, (change, link) => change.start_file(link, contents))
 }
 
 // Whether `bytes` are the start of a new packed file's home page: its marker, and then its log.
@@ -111,36 +119,25 @@ pub fn open(path: Str) -> File fails Problem uses Volume, tasks {
 pub fn save(path: Str, contents: [u8]) fails Problem uses Memory, Volume, tasks {
   check_stamp()
   Split { directory, name } = split_path(path)
+  in_directory(directory, lead => {
+    if save_over(lead, name, contents) { return }
 
-  // This only goes round again if another thread has just changed what the name means.
-  var setbacks = Setbacks {}
-  loop {
-    if in_directory(directory, lead => save_over(lead, name, contents)) { return }
-    create(path, contents) catch :exists {
-      setbacks.add()
-      continue
+    // The directory may have been renamed while this waited for a file that's gone.
+    _ = try_in_directory(directory, now => create_file(now, name, contents)) catch Problem.exists {
+      fail Restart.from_root
     }
-
-    return
-  }
+  })
 }
 
 // Returns false if there's no such file.
-inline fn save_over(lead: Lead, name: Str, contents: [u8]) -> Bool fails Problem {
-  var setbacks = Setbacks {}
-  loop {
-    link = find_file(lead.directory, name) else return false
-    transact(change => {
-      HeldFile { file, has_name } = change.hold_file(link)
-      check_still_named(lead, name, link, has_name)
-      change.replace_contents(link.home, file, contents)
-    }) catch :missing {
-      setbacks.add()
-      continue
-    }
+inline fn save_over(lead: Lead, name: Str, contents: [u8]) -> Bool fails Problem | Restart {
+  saved = with_file(lead, name, link => transact(change => {
+    HeldFile { file, has_name } = change.hold_file(link)
+    lead.confirm_name(name, link, has_name)
+    change.replace_contents(link.home, file, contents)
+  }))
 
-    return true
-  }
+  saved is not none
 }
 
 fn Change.replace_contents(edit self, home: Page, take file: FileNode, contents: [u8])
@@ -192,39 +189,39 @@ pub fn load(path: Str) -> List<u8> fails Problem uses Memory, Volume, tasks {
 
   check_stamp()
   Split { directory, name } = split_path(path)
-  var setbacks = Setbacks {}
-  in_directory(
-    directory,
-    lead => loop {
-      link = find_file(lead.directory, name) else fail :missing
-      return inspect(link, held => {
-        check_still_named(lead, name, link, held.has_name)
-        file = held.file
-        if not is_loadable(file.size()) { fail :too_large }
-        var contents = List.filled(file.size(), u8(0))
-        file.read(link.home, 0, edit contents)
-        contents
-      }) catch :missing {
-        setbacks.add()
-        continue
-      }
-    },
-  )
+  in_directory(directory, lead => {
+    loaded = with_file(lead, name, link => inspect(link, held => {
+      lead.confirm_name(name, link, held.has_name)
+      file = held.file
+      if not is_loadable(file.size()) { fail Problem.too_large }
+      var contents = List.filled(file.size(), u8(0))
+      file.read(link.home, 0, edit contents)
+      contents
+    }))
+
+    loaded else fail Problem.missing
+  })
 }
 
 // Only holes can make a file larger than the memory.
 fn is_loadable(size: Size) -> Bool { size <= 1 << 30 or size <= Memory.page_count(0) * page_size }
 
-inline fn find_file(parent: Link, name: Str) -> Link? fails Problem {
-  link = try lookup(parent, name)
-  if link.kind != :file { fail :is_a_directory }
-  link
+// Calls `act` with the file that `name` means, or returns none if there's none. `act` has to hold
+// the file, which fails with `:missing` if that has just been removed, and then `confirm_name`.
+inline fn with_file<R: Owned>(
+  lead: Lead,
+  name: Str,
+  act: fn(Link) -> R fails Problem | Restart,
+) -> R? fails Problem | Restart {
+  link = try lookup(lead.directory, name)
+  if link.kind != :file { fail Problem.is_a_directory }
+  some(act(link) catch Problem.missing { fail Restart.from_directory })
 }
 
 // A file may have lost its name before it was held. If a rename ends after this, that comes second.
-inline fn check_still_named(lead: Lead, name: Str, link: Link, has_name: Bool) fails Problem {
-  if not has_name and lookup(lead.directory, name) != link { fail :missing }
-  lead.confirm()
+inline fn Lead.confirm_name(self, name: Str, link: Link, has_name: Bool) fails Problem | Restart {
+  if not has_name and lookup(@directory, name) != link { fail Restart.from_directory }
+  @confirm()
 }
 
 pub fn File.size(self) -> Size fails Problem uses Volume, tasks {

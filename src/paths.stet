@@ -71,43 +71,23 @@ fn check_path(path: Str) fails Problem {
 // Where a path led. `version` is from before it was followed.
 type Lead { path: Str, directory: Link, version: Int }
 
-// Whether a batch may have moved or removed one of these very directories since `version`.
-fn is_disturbed(route: [Link], version: Int) -> Bool {
-  Volume.batch_version(paths_shard) > version
-    and route.any(link => Volume.has_moved(shard_of(link.home), link, version))
-}
-
+// Whether a batch has moved or removed a directory on the path since it was followed. It isn't
+// enough that the path leads to the same directory, which may have been away meanwhile.
 inline fn Lead.is_stale(self) -> Bool fails Problem {
-  not @path.is_empty() and Volume.batch_version(paths_shard) > @version and not @still_holds()
+  if @path.is_empty() or Volume.batch_version(paths_shard) <= @version { return false }
+  route = route_to(@path) catch :missing | :not_a_directory { return true }
+  route.last() != @directory or has_batch_moved_any(route, since: @version)
 }
 
-// It isn't enough that the path leads to the same directory, which may have been away meanwhile.
-fn Lead.still_holds(self) -> Bool fails Problem {
-  route = route_to(@path) catch problem {
-    if problem is :missing | :not_a_directory { return false }
-    fail problem
-  }
-
-  route.last() == @directory and not is_disturbed(route, @version)
+// A directory that's gone counts as moved.
+fn has_batch_moved_any(route: [Link], since: Int) -> Bool {
+  Volume.batch_version(paths_shard) > since
+    and route.any(link => Volume.has_moved(shard_of(link.home), link, since))
 }
 
-// A call that followed its path before a batch, and got to its node afterward, would see part of
-// the batch. So it calls this once it has its answer, or holds what it will use.
-inline fn Lead.confirm(self) fails Problem {
-  if @is_stale() { fail :changed }
-}
-
-// Checks a path, and finds the directory that it leads to, without holding anything.
-inline fn find_directory(path: Str) -> Lead fails Problem {
-  var setbacks = Setbacks {}
-  loop {
-    if try_find_directory(path) is some(lead) { return lead }
-    setbacks.add()
-  }
-}
-
-// Returns none if it was refused by way of a directory that a batch has moved or removed.
-inline fn try_find_directory(path: Str) -> Lead? fails Problem {
+// Checks a path, and finds the directory that it leads to, without holding anything. A refusal
+// doesn't stand if it came by way of a directory that a batch has moved or removed.
+inline fn find_directory(path: Str) -> Lead fails Problem | Restart {
   // What's remembered is what this path led to, with the version from before it was followed.
   claim before follow(_, _) { Volume.recall(paths_shard, path) returned :unknown(_) }
   claim before Volume.remember(shard, remembered, link, version) {
@@ -125,30 +105,12 @@ inline fn try_find_directory(path: Str) -> Lead? fails Problem {
     :unknown(version) => {
       var route = List<Link>()
       directory = follow(path, link => route.push(link)) catch problem {
-        if is_disturbed(route, version) { return none }
+        if has_batch_moved_any(route, since: version) { fail Restart.from_root }
         fail problem
       }
 
       Volume.remember(paths_shard, path, directory, version)
       Lead { path, directory, version }
-    }
-  }
-}
-
-// Calls `act` with the directory that `path` leads to, and again if a batch has moved or removed
-// one on the way. A rename may also replace the directory before `act` gets to it. The path was
-// then never missing, so `act` gets another try in the new one.
-inline fn in_directory<R: Owned>(path: Str, act: fn(Lead) -> R fails Problem) -> R fails Problem {
-  var tried: Link? = none, setbacks = Setbacks {}
-  loop {
-    lead = find_directory(path)
-    if lead.directory == tried { fail :missing }
-    return act(lead) catch problem {
-      was_moved = problem == :changed or lead.is_stale()
-      if problem != :missing and not was_moved { fail problem }
-      tried = if was_moved { none } else { lead.directory }
-      setbacks.add()
-      continue
     }
   }
 }
@@ -176,4 +138,11 @@ fn follow(path: Str, visit: fn(Link)) -> Link fails Problem {
   }
 
   link
+}
+
+// The directories from the root to `path`, including both.
+fn route_to(path: Str) -> List<Link> fails Problem {
+  var route: List<Link> = [root]
+  _ = follow(path, link => route.push(link))
+  route
 }

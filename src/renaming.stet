@@ -11,13 +11,13 @@ pub fn rename(from: Str, to: Str) fails Problem uses Memory, Volume, tasks {
   in_directory(source.directory, from_lead => if target.directory == source.directory {
     rename_within(from_lead, source.name, from_lead, target.name)
   } else {
-    // Whichever path is stale, both are followed again.
-    is_done = in_directory(target.directory, to_lead => {
-      rename_between(source, from_lead, target, to_lead) catch :changed { return false }
-      true
-    })
-
-    if not is_done { fail :changed }
+    try_in_directory(target.directory, to_lead => {
+      rename_between(source, from_lead, target, to_lead)
+    }) catch Restart(_) {
+      // The target's path is always followed again, and the source's only if that's stale.
+      from_lead.confirm()
+      fail Restart.from_directory
+    }
   }) catch problem {
     // A bad name in either path comes ahead of any other problem.
     check_path(target.directory)
@@ -25,7 +25,7 @@ pub fn rename(from: Str, to: Str) fails Problem uses Memory, Volume, tasks {
   }
 }
 
-fn rename_between(source: Split, from: Lead, target: Split, to: Lead) fails Problem {
+fn rename_between(source: Split, from: Lead, target: Split, to: Lead) fails Problem | Restart {
   if to.directory == from.directory {
     rename_within(from, source.name, to, target.name)
   } else if not try_quick_rename(from, source.name, to, target.name) {
@@ -34,7 +34,7 @@ fn rename_between(source: Split, from: Lead, target: Split, to: Lead) fails Prob
 }
 
 // Both paths led to the same directory.
-fn rename_within(from: Lead, from_name: Str, to: Lead, to_name: Str) fails Problem {
+fn rename_within(from: Lead, from_name: Str, to: Lead, to_name: Str) fails Problem | Restart {
   transact(change => {
     (source, target) = change.hold_one_end(from.directory, from_name, to_name)
     from.confirm()
@@ -44,7 +44,8 @@ fn rename_within(from: Lead, from_name: Str, to: Lead, to_name: Str) fails Probl
 }
 
 // Returns false if a directory is to change its parent, or if the source stays busy.
-fn try_quick_rename(from: Lead, from_name: Str, to: Lead, to_name: Str) -> Bool fails Problem {
+fn try_quick_rename(from: Lead, from_name: Str, to: Lead, to_name: Str) -> Bool
+    fails Problem | Restart {
   transact(change => {
     target = change.hold_directory(to.directory, to_name)
     source = change.hold_directory_soon(from.directory, from_name) else return false
@@ -156,13 +157,6 @@ fn Change.lock_journal_for_rename(edit self) fails Problem {
 fn check_same_kind(moved: Kind, replaced: Kind) fails Problem {
   if replaced == moved { return }
   fail if moved == :file { Problem.is_a_directory } else { Problem.not_a_directory }
-}
-
-// The directories from the root to `path`, including both.
-fn route_to(path: Str) -> List<Link> fails Problem {
-  var route: List<Link> = [root]
-  _ = follow(path, link => route.push(link))
-  route
 }
 
 // Holds the directory at the end of each route.

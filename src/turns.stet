@@ -169,20 +169,3 @@ fn join_queue(wanted: Wanted, role: Role) -> InQueue {
 fn leave_queue(wanted: Wanted, ticket: Ticket) {
   Volume.leave_queue(wanted.shard(), wanted, ticket)
 }
-
-// A call starts again if its file or a directory on its path loses its name, and busy threads could
-// do that every time. So after this many setbacks it joins the queue for the `unnaming` lock,
-// and stays there until it ends. Only the calls that are ahead of it can then set it back.
-const most_setbacks = 2
-
-type Setbacks { count: Int = 0, in_queue: InQueue? = none }
-
-fn Setbacks.add(edit self) {
-  @count += 1
-  if @count == most_setbacks { @in_queue = join_queue(:lock(:unnaming), :bar) }
-}
-
-// A call that may take a name from a file or a directory does this before it holds anything.
-inline fn wait_to_unname() fails Problem {
-  wait_for(:lock(:unnaming), ticket => Volume.try_pass(Lock.unnaming.shard(), :unnaming, ticket))
-}
