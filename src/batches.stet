@@ -22,9 +22,9 @@ pub fn batch(steps: [Step]) fails Refusal uses Memory, Volume, tasks {
   }
 }
 
+// What a batch has planned. Its pages and the journal's lock are in the `Change` that it's lent.
 type Batch {
   overlay: Overlay = Overlay {},
-  change: Change = Change {},  // This takes the pages, and plans one node's draft at a time.
   updates: List<Update> = [],
   journal_pages: List<Page> = [],
 
@@ -73,30 +73,19 @@ fn run_batch(steps: [Step], edit reached: Int) fails Problem {
 
   check_stamp()
   if steps.any(step => step is :rename(_, _) | :remove(_) | :remove_tree(_)) { wait_to_unname() }
-  under_way = UnderWay {}
-  var work = Batch {}, turn = RoomTurn {}
-  loop {
-    work.prepare(steps, edit reached) catch problem {
-      work.abort()
-      wanted = replace(edit work, Batch {}).change.wanted
-      reason = if problem == :no_space {
-        work.change.refusal_for(wanted, edit turn)
-      } else {
-        problem
-      }
-
-      refusal = reason else continue
-      under_way.cancel_cleanup()
-      fail refusal
+  carry_out(change => {
+    var work = Batch {}
+    work.prepare(edit change, steps, edit reached) catch problem {
+      change.abort()
+      work.overlay.release()
+      fail problem
     }
 
-    for link in work.commit() { compact_if_possible(link) }
-    under_way.cancel_cleanup()
-    return
-  }
+    for link in work.commit(edit change) { compact_if_possible(link) }
+  })
 }
 
-fn Batch.prepare(edit self, steps: [Step], edit reached: Int) fails Problem {
+fn Batch.prepare(edit self, edit change: Change, steps: [Step], edit reached: Int) fails Problem {
   // The steps are taken in order, and nothing is stored unless none is refused.
   claim before Overlay.take_step(_, step) {
     steps.get(Overlay.take_step.calls.size) == step and Overlay.take_step never failed
@@ -116,23 +105,23 @@ fn Batch.prepare(edit self, steps: [Step], edit reached: Int) fails Problem {
     @overlay.take_step(step)
   }
 
-  @plan()
+  @plan(edit change)
 }
 
-fn Batch.plan(edit self) fails Problem {
+fn Batch.plan(edit self, edit change: Change) fails Problem {
   // Only the journal's holder may use it.
   claim if succeeds and @updates.size >= 2 { take_lock(:journal) returned _ }
 
   items = @overlay.items.take()
   fewest = items.sum(item => item.fewest_pages())
-  if is_plainly_short(fewest - @change.unused.size) {
-    @change.note_shortage(fewest)
+  if is_plainly_short(fewest - change.set_aside.size) {
+    change.note_shortage(fewest)
     fail :no_space
   }
 
   // A directory's entries have its children's links, so the new nodes get their homes first.
   var links = List<Link?>()
-  for item in items { links.push(@link_for(item)) }
+  for item in items { links.push(change.link_for(item)) }
   is_new = items.map(item => item.link is none)
 
   for id, item in take items {
@@ -143,17 +132,17 @@ fn Batch.plan(edit self) fails Problem {
     }
 
     match take item.body {
-      :file(edits) => @plan_file(link, edits)
-      :directory(folder) => @plan_directory(link, folder, links, is_new)
+      :file(edits) => @plan_file(edit change, link, edits)
+      :directory(folder) => @plan_directory(edit change, link, folder, links, is_new)
     }
   }
 
   if @updates.size < 2 { return }
   for _ in 0..journal.pages_for(@updates.size) {
-    @journal_pages.push(@change.take_page(@updates[0].link.home))
+    @journal_pages.push(change.take_page(@updates[0].link.home))
   }
 
-  @change.lock_journal()
+  change.lock_journal()
 }
 
 // A new node takes a home, and a block that's written whole takes a page.
@@ -166,9 +155,9 @@ fn Item.fewest_pages(self) -> Size {
 }
 
 // The link that an item's new name would have. It's none if the batch made it and removed it.
-fn Batch.link_for(edit self, item: Item) -> Link? fails Problem {
+fn Change.link_for(edit self, item: Item) -> Link? fails Problem {
   link = item.link else {
-    return if item.is_removed { none } else { @change.new_link(item.shard, item.kind()) }
+    return if item.is_removed { none } else { @new_link(item.shard, item.kind()) }
   }
 
   if link.kind == :file { link.renamed() } else { link }
@@ -177,15 +166,16 @@ fn Batch.link_for(edit self, item: Item) -> Link? fails Problem {
 // No larger file is packed.
 const max_whole_size = (packing.max_pages + 1) * page_size
 
-fn Batch.plan_file(edit self, link: Link, take rehearsed: Edits) fails Problem {
+fn Batch.plan_file(edit self, edit change: Change, link: Link, take rehearsed: Edits)
+    fails Problem {
   var edits = rehearsed
   edits.cut_between_blocks()
   whole = edits.whole(max_whole_size)
   original = edits.original else {
     node = if whole is some(contents) {
-      @change.start_file(link, contents)
+      change.start_file(link, contents)
     } else {
-      start_log(link, @change.draft_edits(Log.empty(link.home).tail(), FileIndex(), edits))
+      start_log(link, change.draft_edits(Log.empty(link.home).tail(), FileIndex(), edits))
     }
 
     return @created.push((link, node))
@@ -193,12 +183,12 @@ fn Batch.plan_file(edit self, link: Link, take rehearsed: Edits) fails Problem {
 
   if edits.is_unchanged() { return }
   if whole is some(contents) {
-    @change.replace_contents(link.home, original.file, contents)
+    change.replace_contents(link.home, original.file, contents)
   } else {
-    @change.edit_file((copy original.file).with_index(link.home), edits)
+    change.edit_file((copy original.file).with_index(link.home), edits)
   }
 
-  @collect(link)
+  @collect(edit change, link)
 }
 
 fn Change.edit_file(edit self, file: IndexedFile, edits: Edits) fails Problem {
@@ -231,12 +221,18 @@ fn Change.draft_edits(edit self, tail: Tail, index: FileIndex, edits: Edits) -> 
   draft
 }
 
-fn Batch.plan_directory(edit self, link: Link, folder: Folder, links: [Link?], is_new: [Bool])
-    fails Problem {
-  claim before Change.submit(change, draft) {
+fn Batch.plan_directory(
+  edit self,
+  edit change: Change,
+  link: Link,
+  folder: Folder,
+  links: [Link?],
+  is_new: [Bool],
+) fails Problem {
+  claim before Change.submit(planned, draft) {
     folder.view is some(view)
       and draft.home == view.tail.home
-      and draft.lies_after(view.tail.end, change.taken)
+      and draft.lies_after(view.tail.end, planned.taken)
   }
 
   before = folder.view?.folded else Folded {}
@@ -252,38 +248,33 @@ fn Batch.plan_directory(edit self, link: Link, folder: Folder, links: [Link?], i
       child = links[id] else panic("a node with a name has a link")
       if child.renames > 0 { @renamed.push(child) }
       if child.kind == :directory and not is_new[id] { @moved.push(child) }
-      @change.add(edit draft, :link(name, child))
+      change.add(edit draft, :link(name, child))
       after.log_bytes += entries.stored_size(name.size)
     } else {
-      @change.add(edit draft, :unlink(name))
+      change.add(edit draft, :unlink(name))
     }
   }
 
-  @change.keep_room(link.home, before, after)
+  change.keep_room(link.home, before, after)
   if folder.view is none {
     @created.push((link, start_log(link, draft)))
   } else if not changed.is_empty() {
     @changed_names.push((link, Set.of(changed.keys())))
-    @change.submit(draft)
-    @collect(link)
+    change.submit(draft)
+    @collect(edit change, link)
   }
 }
 
 // Moves the draft that `change` has just planned to `updates`.
-fn Batch.collect(edit self, link: Link) {
-  draft = replace(edit @change.drafts[0], Log.empty(0).draft())
-  packed: Packed? = if @change.effect is :replace(layout) { layout } else { none }
-  (@change.draft_count, @change.effect) = (0, :extend)
+fn Batch.collect(edit self, edit change: Change, link: Link) {
+  draft = replace(edit change.drafts[0], Log.empty(0).draft())
+  packed: Packed? = if change.effect is :replace(layout) { layout } else { none }
+  (change.draft_count, change.effect) = (0, :extend)
   @updates.push(Update { link, draft, packed })
 }
 
-fn Batch.abort(edit self) {
-  @change.abort()
-  @overlay.release()
-}
-
 // Returns the nodes whose logs are now mostly dead.
-fn Batch.commit(edit self) -> List<Link> {
+fn Batch.commit(edit self, edit change: Change) -> List<Link> {
   // No other thread sees the batch, or gets a page that it frees, until it would survive a crash.
   claim before Batch.publish { Batch.make_safe returned _ }
   claim before Volume.discard { Batch.publish returned _ }
@@ -292,12 +283,9 @@ fn Batch.commit(edit self) -> List<Link> {
   claim before settle { Batch.make_safe returned _ }
 
   @make_safe()
-  @change.release_locks()
-  var surplus = Surplus {
-    pages: @journal_pages.take() + @change.unused.take(),
-    kept: -@change.kept_pages,
-  }
-
+  change.release_locks()
+  var surplus = change.surplus()
+  surplus.pages.append(@journal_pages.take())
   mostly_dead = @publish(edit surplus)
   for link in @removed { Volume.discard(shard_of(link.home), link.home, edit surplus) }
 

@@ -73,8 +73,10 @@ type Change {
   drafts: [Draft; 2] = [Log.empty(0).draft(), Log.empty(0).draft()],
   draft_count: Size = 0,
 
-  taken: List<Page> = [],  // These go back if the change fails.
-  unused: List<Page> = [],  // And these do either way. It takes any that are here first.
+  set_aside: List<Page> = [],  // It takes these pages first, and any that are left go back.
+  taken: List<Page> = [],      // These go back if the change fails.
+  // It borrowed these and didn't need them, so they go back either way.
+  leftovers: List<Page> = [],
   wanted: Size = 0,  // If it fails for lack of room, this many free pages would get it further.
   created: (Link, Node)? = none,
   effect: Effect = :extend,
@@ -90,8 +92,21 @@ type Change {
   kept_pages: Size = 0,  // It has added these to the reserve, ahead of its commit.
 }
 
+// Runs a single call's change, or a batch. `attempt` has to commit or abort what it plans.
+inline fn carry_out<R: Owned, E>(attempt: fn(edit Change) -> R fails Problem | E) -> R
+    fails Problem | E {
+  under_way = UnderWay {}
+  result = with_room(attempt) catch failure {
+    under_way.cancel_cleanup()
+    fail failure
+  }
+
+  under_way.cancel_cleanup()
+  result
+}
+
 // Has `prepare` describe a change, and commits that unless it fails. If it finds no room and some
-// can be reclaimed, it starts again.
+// can be reclaimed, `prepare` is called again.
 inline fn transact<R: Owned, E>(prepare: fn(edit Change) -> R fails Problem | E) -> R
     fails Problem | E {
   claim never uses Memory.store except [persist]
@@ -124,32 +139,18 @@ inline fn transact<R: Owned, E>(prepare: fn(edit Change) -> R fails Problem | E)
   claim never uses Volume.give_pages except [Change.commit, Change.abort, allocate]
   claim never uses Volume.repay except [Change.commit, Change.abort]
 
-  under_way = UnderWay {}
-  var change = Change {}, turn = RoomTurn {}
-  loop {
-    result = prepare(edit change) catch problem {
+  carry_out(change => {
+    result = prepare(edit change) catch failure {
       change.abort()
-      wanted = replace(edit change, Change {}).wanted
-      match problem {
-        Problem(:no_space) => {
-          refusal = change.refusal_for(wanted, edit turn) else continue
-          under_way.cancel_cleanup()
-          fail refusal
-        }
-        else => {
-          under_way.cancel_cleanup()
-          fail problem
-        }
-      }
+      fail failure
     }
 
     for mostly_dead in change.commit() {
       if mostly_dead is some(link) { compact_if_possible(link) }
     }
 
-    under_way.cancel_cleanup()
-    return result
-  }
+    result
+  })
 }
 
 fn Change.note_held(edit self, link: Link) {
@@ -211,7 +212,7 @@ inline fn Change.take_pages(edit self, near: Int, count: Size, is_overwrite: Boo
   start = @taken.size
   @taken.reserve(max(count, 8))
   for _ in 0..count { @taken.push(0) }
-  allocate(near, is_overwrite, edit @taken[start..], edit @unused) catch problem {
+  allocate(near, is_overwrite, edit @taken[start..], edit @set_aside) catch problem {
     @taken.truncate(start)
     @note_shortage(count)
     if problem != :no_space or not @frees_a_page or count != 1 { fail problem }
@@ -233,7 +234,7 @@ inline fn Change.take_page(edit self, near: Int) -> Page fails Problem {
 inline fn Change.keep_room(edit self, home: Page, before: Folded, after: Folded) fails Problem {
   if after.kept() <= before.kept() { return }
   var pages = List.filled(after.kept() - before.kept(), Page(0))
-  allocate(home + after.kept() / run_size, false, edit pages, edit @unused) catch problem {
+  allocate(home + after.kept() / run_size, false, edit pages, edit @set_aside) catch problem {
     @note_shortage(pages.size)
     fail problem
   }
@@ -358,10 +359,17 @@ fn Change.remove_tree(edit self, top: Link) fails Problem {
 }
 
 fn Change.abort(self) {
-  settle(Surplus { pages: @taken + @unused, owed: @owed_pages, kept: -@kept_pages })
+  settle(Surplus { pages: @taken + @set_aside + @leftovers, owed: @owed_pages, kept: -@kept_pages })
   for link in @removed_tree { release(link) }
   for link in @held[..@held_count] { release(link) }
   @release_locks()
+}
+
+// What a change that has committed has to settle, apart from the pages that it frees.
+inline fn Change.surplus(edit self) -> Surplus {
+  var pages = @set_aside.take()
+  if not @leftovers.is_empty() { pages.append(@leftovers.take()) }
+  Surplus { pages, owed: @owed_pages, kept: -@kept_pages }
 }
 
 // Returns the nodes whose logs are now mostly dead.
@@ -380,7 +388,7 @@ fn Change.commit(edit self) -> [Link?; 2] {
   }
 
   @make_safe()
-  var surplus = Surplus { pages: @unused.take(), owed: @owed_pages, kept: -@kept_pages }
+  var surplus = @surplus()
   mostly_dead = @publish(edit surplus)
   for link in @removed_tree { Volume.discard(shard_of(link.home), link.home, edit surplus) }
   for link in @held[..@held_count] {

@@ -12,38 +12,51 @@ type RoomTurn { lock: HeldLock? = none, margin: Size = 0 }
 // One sweep finds a node, and a second moves it home. After a third, others must be using the room.
 const patient_sweeps = 3
 
-// Sets room aside for a change that's about to start again. Returns none if it has.
-fn Change.refusal_for(edit self, wanted: Size, edit turn: RoomTurn) -> Problem? {
-  @make_room(wanted, edit turn) catch problem {
-    @abort()
-    return problem
+// Calls `attempt` with a new change. Whenever that finds no room, it's called again with one that
+// has more set aside.
+inline fn with_room<R: Owned, E>(attempt: fn(edit Change) -> R fails Problem | E) -> R
+    fails Problem | E {
+  var change = Change {}, turn = RoomTurn {}
+  loop {
+    return attempt(edit change) catch Problem.no_space {
+      change = turn.next_change(change.wanted)
+      continue
+    }
   }
-
-  none
 }
 
-// Returns once `wanted` pages are in `unused`. If they plainly couldn't be, it leaves the nodes
-// alone.
-fn Change.make_room(edit self, wanted: Size, edit turn: RoomTurn) fails Problem {
-  claim if succeeds { @unused.size >= wanted }
+fn RoomTurn.next_change(edit self, wanted: Size) -> Change fails Problem {
+  var change = Change {}
+  @make_room(wanted, edit change.set_aside) catch problem {
+    change.abort()
+    fail problem
+  }
 
-  if turn.lock is none { turn.lock = start_reclaiming(wanted) }
+  change
+}
+
+// Reclaims room until `wanted` pages have been set `aside`. If they plainly couldn't be, it leaves
+// the nodes alone.
+fn RoomTurn.make_room(edit self, wanted: Size, edit aside: List<Page>) fails Problem {
+  claim if succeeds { aside.size >= wanted }
+
+  if @lock is none { @lock = start_reclaiming(wanted) }
   var may_wait = false, sweeps = 0
   loop {
     // Read in this order, the counts can't miss pages that another thread is still giving back.
     recovered = wait_to_look(:reserve, () => Volume.try_recovered(reserve_shard))
-    free = @unused.size + count_free()
+    free = aside.size + count_free()
     if free < wanted and free + count_wasted() - recovered < wanted { fail :no_space }
 
     // At first it leaves the free pages to others, unless they're enough.
     is_overtaken = sweeps >= patient_sweeps
     if free >= wanted or is_overtaken {
-      set_aside(min(wanted + wanted / 32 + turn.margin, free), edit @unused)
+      set_aside(min(wanted + wanted / 32 + @margin, free), edit aside)
     }
 
-    if @unused.size >= wanted {
+    if aside.size >= wanted {
       // The margin grows quickly, so that a call never starts again more than a few times.
-      turn.margin = 4 * (@unused.size - wanted + 1)
+      @margin = 4 * (aside.size - wanted + 1)
       return
     }
 
@@ -112,7 +125,7 @@ fn Change.reclaim(edit self, link: Link) fails Problem {
   var used = 0
   folded = file.map(found => Frozen.of(@fold(link, found, edit used)))
   @write_log(link, folded, plan.moves_home, edit used)
-  @unused = @taken.split_off(used)
+  @leftovers = @taken.split_off(used)
 }
 
 // Stores the patches' bytes in their blocks' pages, and returns the file that those describe. The

@@ -91,6 +91,8 @@ inline fn allocate(near: Int, is_overwrite: Bool, edit into: [Page], edit aside:
       return into.copy_from(aside.split_off(aside.size - into.size))
     }
 
+    // These are too few by themselves, but may be enough with those that are free. Only pages in
+    // the shards are counted and gathered below, so kept here they could get the request refused.
     give_back(aside.take())
   }
 
