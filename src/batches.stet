@@ -36,9 +36,6 @@ type Batch {
   unnames_a_directory: Bool = false,
 }
 
-// A draft for a node that was there before. If it's `packed`, it replaces the whole log.
-type Update { link: Link, draft: Draft, packed: Packed? }
-
 // This is to a batch what `transact` is to a single call.
 fn run_batch(steps: [Step], edit reached: Int) fails Problem {
   claim never uses Memory.store except [persist]
@@ -54,12 +51,8 @@ fn run_batch(steps: [Step], edit reached: Int) fails Problem {
     Batch.make_safe,
   ]
 
-  claim never uses Change.submit except [
-    Change.replace_contents,
-    Change.write_log,
-    Change.edit_file,
-    Batch.plan_directory,
-  ]
+  claim never uses Change.submit except [Change.write_log]
+  claim never uses Batch.submit except [Batch.plan_file, Batch.plan_directory]
 
   // Only a commit changes an index or frees a node's pages. A `Change` here reclaims or compacts.
   claim never uses Volume.install except [Batch.commit, Change.commit]
@@ -168,6 +161,12 @@ const max_whole_size = (packing.max_pages + 1) * page_size
 
 fn Batch.plan_file(edit self, edit change: Change, link: Link, take rehearsed: Edits)
     fails Problem {
+  claim before Batch.submit(_, update) {
+    (any Change.draft_contents(_, drafted, _, _) returned made {
+      drafted == link and identical(update, made)
+    }) or any Change.edit_file(_, _, _) returned draft { identical(update.draft, draft) }
+  }
+
   var edits = rehearsed
   edits.cut_between_blocks()
   whole = edits.whole(max_whole_size)
@@ -183,21 +182,20 @@ fn Batch.plan_file(edit self, edit change: Change, link: Link, take rehearsed: E
 
   if edits.is_unchanged() { return }
   if whole is some(contents) {
-    change.replace_contents(link.home, original.file, contents)
+    @submit(change.draft_contents(link, original.file, contents))
   } else {
-    change.edit_file((copy original.file).with_index(link.home), edits)
+    draft = change.edit_file((copy original.file).with_index(link.home), edits)
+    @submit(Update { link, draft })
   }
-
-  @collect(edit change, link)
 }
 
-fn Change.edit_file(edit self, file: IndexedFile, edits: Edits) fails Problem {
+fn Change.edit_file(edit self, file: IndexedFile, edits: Edits) -> Draft fails Problem {
   claim every persist(page, at, _) returned _ { @taken.has(page) or file.index.ends_by(page, at) }
-  claim before Change.submit(change, draft) {
-    draft.home == file.log.home and draft.lies_after(file.log.end, change.taken)
+  claim if succeeds {
+    result.home == file.log.home and result.lies_after(file.log.end, @taken)
   }
 
-  @submit(@draft_edits(file.log.tail(), file.index, edits))
+  @draft_edits(file.log.tail(), file.index, edits)
 }
 
 // Stores a file's parts, and returns the entries that turn `index` into the edited file.
@@ -229,10 +227,10 @@ fn Batch.plan_directory(
   links: [Link?],
   is_new: [Bool],
 ) fails Problem {
-  claim before Change.submit(planned, draft) {
+  claim every Batch.submit(_, update) returned _ {
     folder.view is some(view)
-      and draft.home == view.tail.home
-      and draft.lies_after(view.tail.end, planned.taken)
+      and update.draft.home == view.tail.home
+      and update.draft.lies_after(view.tail.end, change.taken)
   }
 
   before = folder.view?.folded else Folded {}
@@ -260,18 +258,12 @@ fn Batch.plan_directory(
     @created.push((link, start_log(link, draft)))
   } else if not changed.is_empty() {
     @changed_names.push((link, Set.of(changed.keys())))
-    change.submit(draft)
-    @collect(edit change, link)
+    @submit(Update { link, draft })
   }
 }
 
-// Moves the draft that `change` has just planned to `updates`.
-fn Batch.collect(edit self, edit change: Change, link: Link) {
-  draft = replace(edit change.drafts[0], Log.empty(0).draft())
-  packed: Packed? = if change.effect is :replace(layout) { layout } else { none }
-  (change.draft_count, change.effect) = (0, :extend)
-  @updates.push(Update { link, draft, packed })
-}
+// Plans to commit a draft.
+inline fn Batch.submit(edit self, take update: Update) { @updates.push(update) }
 
 // Returns the nodes whose logs are now mostly dead.
 fn Batch.commit(edit self, edit change: Change) -> List<Link> {

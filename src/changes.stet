@@ -63,6 +63,11 @@ fn abandon_volume() {
 // What a change's drafts do to their logs. The last two swap a whole log for another.
 type Effect = extend | compact(Node?) | replace(Packed)
 
+// A draft for a node that was there before. If it's `packed`, it replaces the whole log.
+type Update { link: Link, draft: Draft, packed: Packed? = none }
+
+// A single call uses all of this. A batch has lists of its own for its nodes and its drafts, and
+// only uses the pages here and the journal's lock.
 type Change {
   // At most two directories, and a node that's replaced.
   held: [Link; 3] = [root; 3],

@@ -134,19 +134,37 @@ inline fn save_over(lead: Lead, name: Str, contents: [u8]) -> Bool fails Problem
   saved = with_file(lead, name, link => transact(change => {
     HeldFile { file, has_name } = change.hold_file(link)
     lead.confirm_name(name, link, has_name)
-    change.replace_contents(link.home, file, contents)
+    change.replace_contents(link, file, contents)
   }))
 
   saved is not none
 }
 
-fn Change.replace_contents(edit self, home: Page, take file: FileNode, contents: [u8])
+inline fn Change.replace_contents(edit self, link: Link, take file: FileNode, contents: [u8])
     fails Problem {
+  claim before Change.submit(_, draft) {
+    any Change.draft_contents(_, drafted, _, bytes) returned made {
+      drafted == link and bytes == contents and identical(draft, made.draft)
+    }
+  }
+
+  Update { draft, packed, .. } = @draft_contents(link, file, contents)
+  @submit(draft)
+  if packed is some(layout) { @effect = :replace(layout) }
+}
+
+// Stores a file's new contents, and returns the entries that put them in place of the old.
+inline fn Change.draft_contents(
+  edit self,
+  link: Link,
+  take file: FileNode,
+  contents: [u8],
+) -> Update fails Problem {
   claim every persist(page, _, _) returned _ { @taken.has(page) }
 
   // The new entries are never written over the old log. They lie beside it, or go on from its end.
   claim before Draft.in_home(page, span, _) {
-    page == home and every at in span.start..span.end { not file.has_log_at(at) }
+    page == link.home and every at in span.start..span.end { not file.has_log_at(at) }
   }
 
   // A packed file's pages are safe before its log is planned, and that log is theirs.
@@ -156,26 +174,25 @@ fn Change.replace_contents(edit self, home: Page, take file: FileNode, contents:
     }
   }
 
-  claim before Change.submit(change, draft) {
-    (any Draft.in_home(_, _, _) returned made { identical(draft, made) })
-      or draft.lies_after(file.log_end(home), change.taken)
+  claim if succeeds {
+    (any Draft.in_home(_, _, _) returned made { identical(result.draft, made) })
+      or result.draft.lies_after(file.log_end(link.home), @taken)
   }
 
+  home = link.home
   if packing.plan(contents.size, file.home_span()) is some(planned) {
     packed = @fill_pages(home, planned, contents)
     var bytes = List<u8>()
     bytes.reserve(Int(packed.span().end - packed.log_start) + entries.header_size)
     packed.encode(contents, edit bytes)
-    @submit(Draft.in_home(home, packed.span(), bytes))
-    @effect = :replace(packed)
-    return
+    return Update { link, draft: Draft.in_home(home, packed.span(), bytes), packed }
   }
 
   indexed = file.with_index(home)
   var draft = indexed.log.draft()
   if indexed.index.size > 0 { @add(edit draft, :resize(0)) }
   @write(edit draft, FileIndex(), 0, contents)
-  @submit(draft)
+  Update { link, draft }
 }
 
 // Returns all of a file, holes included. One that's larger than both 1 GiB and the whole memory is
