@@ -69,8 +69,8 @@ type Update { link: Link, draft: Draft, packed: Packed? = none }
 // A single call uses all of this. A batch has lists of its own for its nodes and its drafts, and
 // only uses the pages here and the journal's lock.
 type Change {
-  // At most two directories, and a node that's replaced.
-  held: [Link; 3] = [root; 3],
+  // At most two directories, or one file, apart from what's `removed`.
+  held: [Link; 2] = [root; 2],
   held_count: Size = 0,
   has_tree: Bool = false,
   has_journal: Bool = false,
@@ -80,16 +80,15 @@ type Change {
 
   set_aside: List<Page> = [],  // It takes these pages first, and any that are left go back.
   taken: List<Page> = [],      // These go back if the change fails.
-  // It borrowed these and didn't need them, so they go back either way.
-  leftovers: List<Page> = [],
-  wanted: Size = 0,  // If it fails for lack of room, this many free pages would get it further.
+  leftovers: List<Page> = [],  // Reclaiming borrowed these and didn't need them, so they go back.
+  wanted: Size = 0,            // If it finds no room, this many free pages would get it further.
+
   created: (Link, Node)? = none,
   effect: Effect = :extend,
-  removed: Link? = none,
 
-  // These are held too. Each comes after its directory, so no name is left that leads to a node
-  // that's gone, which `load` and `save` would keep trying.
-  removed_tree: List<Link> = [],
+  // The nodes that go, which are held too. Each comes after its directory, so no name is left that
+  // leads to a node that's gone, which `load` and `save` would keep trying.
+  removed: List<Link> = [],
 
   unnames_a_directory: Bool = false,
   frees_a_page: Bool = false,  // If so, it may take one from the reserve.
@@ -287,20 +286,21 @@ inline fn Change.submit(edit self, take draft: Draft) {
 // Plans to do away with a node whose name the change takes. Its directory has to be held already.
 fn Change.remove(edit self, link: Link) fails Problem {
   claim if succeeds {
-    @removed == link and (link.kind == :file or @unnames_a_directory)
+    @removed == [link] and (link.kind == :file or @unnames_a_directory)
   }
 
   claim if succeeds and link.kind == :directory {
-    any Change.hold_directory(_, held, _, _) returned view { held == link and view.name_count == 0 }
+    any hold_directory(held, _, _) returned view { held == link and view.name_count == 0 }
   }
 
   if link.kind == :file {
-    @hold(link)
-  } else if @hold_directory(link).name_count > 0 {
+    hold(link)
+  } else if hold_directory(link, "", "").name_count > 0 {
+    release(link)
     fail :not_empty
   }
 
-  @removed = link
+  @removed = [link]
   if link.kind == :directory { @unnames_a_directory = true }
 }
 
@@ -323,18 +323,18 @@ spec fn was_found(link: Link) -> Bool {
 // Plans to do away with a node and all under it. The change has to have the tree's lock.
 fn Change.remove_tree(edit self, top: Link) fails Problem {
   claim if succeeds {
-    @removed_tree.has(top) and (top.kind == :file or @unnames_a_directory)
+    @removed.has(top) and (top.kind == :file or @unnames_a_directory)
   }
 
-  claim if succeeds { are_held(@removed_tree) }
+  claim if succeeds { are_held(@removed) }
 
   // Nothing under the top is left out, and nothing else is taken.
   claim if succeeds {
-    every link in @removed_tree { has_children_of(@removed_tree, link) }
+    every link in @removed { has_children_of(@removed, link) }
   }
 
   claim if succeeds {
-    every link in @removed_tree { link == top or was_found(link) }
+    every link in @removed { link == top or was_found(link) }
   }
 
   claim before Volume.children(_, home) {
@@ -342,30 +342,30 @@ fn Change.remove_tree(edit self, top: Link) fails Problem {
   }
 
   hold(top)
-  @removed_tree = [top]
+  @removed = [top]
   if top.kind == :directory { @unnames_a_directory = true }
 
   var next = 0
-  while next < @removed_tree.size {
-    invariant 0 <= next <= @removed_tree.size and @removed_tree.has(top) and are_held(@removed_tree)
-    invariant every listed in @removed_tree { listed == top or was_found(listed) }
+  while next < @removed.size {
+    invariant 0 <= next <= @removed.size and @removed.has(top) and are_held(@removed)
+    invariant every listed in @removed { listed == top or was_found(listed) }
 
     // The list is also the queue: those before `next` have been looked in.
-    invariant every done in @removed_tree[..next] { has_children_of(@removed_tree, done) }
+    invariant every done in @removed[..next] { has_children_of(@removed, done) }
 
-    link = @removed_tree[next]
+    link = @removed[next]
     next += 1
     if link.kind == :file { continue }
     for child in Volume.children(shard_of(link.home), link.home) {
       hold(child)
-      @removed_tree.push(child)
+      @removed.push(child)
     }
   }
 }
 
 fn Change.abort(self) {
   settle(Surplus { pages: @taken + @set_aside + @leftovers, owed: @owed_pages, kept: -@kept_pages })
-  for link in @removed_tree { release(link) }
+  for link in @removed { release(link) }
   for link in @held[..@held_count] { release(link) }
   @release_locks()
 }
@@ -386,22 +386,18 @@ fn Change.commit(edit self) -> [Link?; 2] {
   claim before Volume.replace { Change.make_safe returned _ }
   claim before Volume.discard { Change.make_safe returned _ }
 
-  // All of a removed tree is freed, and no node that wasn't removed.
-  claim every link in old @removed_tree { Volume.discard(home: link.home) returned _ }
+  // Every node that's removed is freed, and no other.
+  claim every link in old @removed { Volume.discard(home: link.home) returned _ }
   claim before Volume.discard(_, home, _) {
-    (old @removed)?.home == home or any link in old @removed_tree { link.home == home }
+    any link in old @removed { link.home == home }
   }
 
   @make_safe()
   var surplus = @surplus()
   mostly_dead = @publish(edit surplus)
-  for link in @removed_tree { Volume.discard(shard_of(link.home), link.home, edit surplus) }
+  for link in @removed { Volume.discard(shard_of(link.home), link.home, edit surplus) }
   for link in @held[..@held_count] {
-    if link == @removed {
-      Volume.discard(shard_of(link.home), link.home, edit surplus)
-    } else if not @drafts[..@draft_count].any(draft => draft.home == link.home) {
-      release(link)
-    }
+    if not @drafts[..@draft_count].any(draft => draft.home == link.home) { release(link) }
   }
 
   @release_locks()

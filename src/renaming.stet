@@ -141,17 +141,16 @@ fn Change.move(edit self, source: View, from_name: Str, target: View, to_name: S
 // A batch can keep the journal for long, and a save to the file that a rename replaces mustn't wait
 // for that. So the file is let go meanwhile. It keeps its name, since its directory is held.
 fn Change.lock_journal_for_rename(edit self) fails Problem {
-  replaced = @held[@held_count - 1]
-  if replaced.kind != :file { return @lock_journal() }
+  replaced = @removed.first_where(link => link.kind == :file) else return @lock_journal()
   if try_awhile(() => Volume.try_lock(Lock.journal.shard(), :journal, none)) is not none {
     @has_journal = true
     return
   }
 
-  @held_count -= 1
+  @removed.clear()
   release(replaced)
   @lock_journal()
-  @hold(replaced)
+  @remove(replaced)
 }
 
 fn check_same_kind(moved: Kind, replaced: Kind) fails Problem {
