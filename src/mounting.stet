@@ -12,7 +12,7 @@ const page_count_at = 8
 const magic: u64 = 0x3176_7366_676f_6c00  // "\0logfsv1"
 const root = Link { home: 1, serial: 0, kind: :directory }
 
-// Each mount leaves its volume's stamp in the word after the root's marker, and a format changes
+// Each mount leaves its volume's stamp in the word after the root's marker, and a format spoils
 // that. In page 0, every call that reads it would contend with the journal.
 const stamp_at = 8
 
@@ -22,8 +22,13 @@ inline fn check_stamp() fails Problem {
   if load_word(root.home, stamp_at) != Volume.stamp(paths_shard) { fail :needs_mount }
 }
 
-// A stamp or a serial can't be counted in the memory, since a restore would take the count back.
+// A mount draws its stamp and its first serial. If it counted them in the memory, a restore would
+// take the count back, and an earlier volume or file would get a double.
 fn random_word() -> u64 { Random.bytes(8).load_le64(0) }
+
+// A format makes no volume, so it needs no stamp of its own. It only has to shut out the volume
+// whose stamp is there now, and any other word does that.
+fn spoiled_stamp() -> u64 { load_word(root.home, stamp_at) +% 1 }
 
 // Replaces whatever the memory holds with an empty file system, and shuts out any volume on it.
 // No call may be under way on that.
@@ -39,7 +44,7 @@ pub fn format() fails Problem uses Memory {
   journal.clear()
   persist(root.home, 0, concat([
     Log.empty(root.home).end.word().le_bytes(),
-    (load_word(root.home, stamp_at) +% 1).le_bytes(),
+    spoiled_stamp().le_bytes(),
   ]))
   persist_word(0, magic_at, magic)
 }
@@ -127,7 +132,7 @@ pub fn mount(threads: ThreadCount? = none) -> List<Shard> fails Problem uses Mem
 }
 
 // Logs are read this many at a time, so that their copies stay small and in the cache.
-const batch_size = 2048
+const logs_per_group = 2048
 
 // Recovers the tree a level at a time, since a directory's log names the logs below it.
 fn recover_tree(edit tables: [NodeTable], edit is_used: [Bool], threads: ThreadCount?)
@@ -139,25 +144,25 @@ fn recover_tree(edit tables: [NodeTable], edit is_used: [Bool], threads: ThreadC
   while not level.is_empty() {
     invariant are_accounted_for(tables, is_used, [], [])
 
-    for batch in replace(edit level, []).chunks(batch_size) {
+    for group in replace(edit level, []).chunks(logs_per_group) {
       invariant are_accounted_for(tables, is_used, [], [])
 
       // Marking a home before its log is read means that no log is read twice, even in a cycle.
-      for n, link in batch {
-        invariant are_accounted_for(tables, is_used, batch[..n], [])
+      for n, link in group {
+        invariant are_accounted_for(tables, is_used, group[..n], [])
 
         mark_used(edit is_used, link.home)
       }
 
       var copies = List<(Link, List<Run>)>()
-      for links in batch.chunks(128) {
-        invariant are_accounted_for(tables, is_used, batch, [])
-          and every (link, _) in copies { batch.has(link) }
+      for links in group.chunks(128) {
+        invariant are_accounted_for(tables, is_used, group, [])
+          and every (link, _) in copies { group.has(link) }
 
-        prove every link in links { batch.has(link) }
+        prove every link in links { group.has(link) }
         each_head(links, (link, packed) => {
-          invariant are_accounted_for(tables, is_used, batch, [])
-            and every (other, _) in copies { batch.has(other) }
+          invariant are_accounted_for(tables, is_used, group, [])
+            and every (other, _) in copies { group.has(other) }
 
           if packed is some(found) {
             mark_all_used(edit is_used, found.data_pages())
@@ -169,14 +174,14 @@ fn recover_tree(edit tables: [NodeTable], edit is_used: [Bool], threads: ThreadC
       }
 
       rebuilt = rebuild_all(copies, threads)
-      prove every found in rebuilt { found.is_from(batch) }
+      prove every found in rebuilt { found.is_from(group) }
       for found in take rebuilt {
-        invariant are_accounted_for(tables, is_used, batch, [])
+        invariant are_accounted_for(tables, is_used, group, [])
 
         mark_all_used(edit is_used, found.pages)
         spec nodes_found = found.nodes
         for n, (link, node) in take found.nodes {
-          invariant are_accounted_for(tables, is_used, batch, nodes_found[n..])
+          invariant are_accounted_for(tables, is_used, group, nodes_found[n..])
 
           adopt(edit tables, link, node)
         }

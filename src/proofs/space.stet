@@ -20,23 +20,23 @@ spec fn uses_among(found: [(Link, Node)], page: Page) -> Int {
 }
 
 // Whether each page has at most one owner, and is marked if it has. That counts the homes of a
-// batch, and the other pages of the nodes that are `waiting` to be installed.
+// group, and the other pages of the nodes that are `waiting` to be installed.
 spec fn are_accounted_for(
   tables: [NodeTable],
   is_used: [Bool],
-  batch: [Link],
+  group: [Link],
   waiting: [(Link, Node)],
 ) -> Bool {
   every page: Page {
-    is_to_be_home = not is_home_in(tables, page) and any link in batch { link.home == page }
+    is_to_be_home = not is_home_in(tables, page) and any link in group { link.home == page }
     owner_count(tables, page) + Int(is_to_be_home) + uses_among(waiting, page)
       <= Int(is_marked(is_used, page))
   }
 }
 
-// Whether these are some of a batch's nodes, and `pages` has just the pages that they use.
-spec fn Recovered.is_from(self, batch: [Link]) -> Bool {
-  (every (link, _) in @nodes { batch.has(link) })
+// Whether these are some of a group's nodes, and `pages` has just the pages that they use.
+spec fn Recovered.is_from(self, group: [Link]) -> Bool {
+  (every (link, _) in @nodes { group.has(link) })
     and every page: Page { @pages.count_of(page) == uses_among(@nodes, page) }
 }
 
