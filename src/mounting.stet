@@ -52,26 +52,29 @@ pub fn format() fails Problem uses Memory {
 pub type ThreadCount = Int where it >= 1
 
 // How many owners a page has: the header, a node whose home it is, a log, a block or a pool.
-spec fn owner_count(tables: [NodeTable], page: Page) -> Int {
-  Int(page == 0) + Int(is_home_in(tables, page)) + uses_in(tables, page) + free_in(tables, page)
+spec fn owner_count(shards: [Shard], page: Page) -> Int {
+  Int(page == 0) + Int(is_home_in(shards, page)) + uses_in(shards, page) + free_in(shards, page)
 }
 
-spec fn is_home_in(tables: [NodeTable], page: Page) -> Bool {
-  tables.get(shard_of(page))?.slots.get(slot_number(page))?.node is some(:file(_) | :directory(_))
+spec fn is_home_in(shards: [Shard], page: Page) -> Bool {
+  shards.get(shard_of(page))?.contents is some(:nodes(nodes))
+    and nodes.slots.get(slot_number(page))?.node is some(:file(_) | :directory(_))
 }
 
-spec fn uses_in(tables: [NodeTable], page: Page) -> Int { tables.sum(nodes => nodes.uses(page)) }
+spec fn uses_in(shards: [Shard], page: Page) -> Int { shards.sum(shard => shard.uses(page)) }
 
-spec fn free_in(tables: [NodeTable], page: Page) -> Int {
-  tables.sum(nodes => nodes.pool.count_of(page))
+spec fn Shard.uses(self, page: Page) -> Int {
+  if @contents is :nodes(nodes) { nodes.uses(page) } else { 0 }
 }
 
-spec fn tables_in(shards: [Shard]) -> [NodeTable] {
-  shards.filter_map(shard => if shard.contents is :nodes(nodes) { some(nodes) } else { none })
-}
+spec fn free_in(shards: [Shard], page: Page) -> Int { shards.sum(shard => shard.times_free(page)) }
 
-spec fn reserved_in(shards: [Shard], page: Page) -> Int {
-  shards.sum(shard => if shard.contents is :reserve(kept) { kept.free.count_of(page) } else { 0 })
+spec fn Shard.times_free(self, page: Page) -> Int {
+  match @contents {
+    :nodes(nodes) => nodes.pool.count_of(page)
+    :reserve(reserve) => reserve.free.count_of(page)
+    :paths(_) | :lock(_) => 0
+  }
 }
 
 // Rebuilds the indexes from the logs, for `with Volume = logfs.mount() { … }`. That shuts out any
@@ -83,9 +86,7 @@ pub fn mount(threads: ThreadCount? = none) -> List<Shard> fails Problem uses Mem
 
   // Whatever the memory holds, no page comes out of a mount with two owners.
   claim if succeeds {
-    every page: Page {
-      owner_count(tables_in(result), page) + reserved_in(result, page) <= 1
-    }
+    every page: Page { owner_count(result, page) <= 1 }
   }
 
   page_count = Memory.page_count(0)
@@ -94,79 +95,79 @@ pub fn mount(threads: ThreadCount? = none) -> List<Shard> fails Problem uses Mem
   if not journal.recover(page_count) { fail :damaged }
 
   (stamp, next_serial) = (random_word(), random_word())
-  var tables = List.filled_by(shard_count, _ => NodeTable { next_serial })
-  for edit nodes in tables {
-    nodes.slots.reserve_exact(min(page_count / shard_count, 4096))
+  var shards = List.filled_by(all_shard_count, number => Shard.empty(number, stamp, next_serial))
+  for edit shard in shards[..shard_count] {
+    shard.contents.as_nodes().slots.reserve_exact(min(page_count / shard_count, 4096))
   }
 
   var is_used = List.filled(page_count, false)
   is_used[0] = true
-  prove every nodes in tables { nodes.is_bare() }
-  prove every page: Page { owner_count(tables, page) == Int(page == 0) } by {
-    bare_tables_own_nothing(tables, page)
+  prove every shard in shards { shard.is_bare() }
+  prove every page: Page { owner_count(shards, page) == Int(page == 0) } by {
+    bare_shards_own_nothing(shards, page)
   }
 
-  recover_tree(edit tables, edit is_used, threads)
-  kept = reserved_pages + tables.sum(nodes => nodes.slots.sum(slot => slot.node.upkeep().kept))
-  var reserve = Reserve { kept_count: kept }
+  recover_tree(edit shards, edit is_used, threads)
+  kept = reserved_pages + shards[..shard_count].sum(shard => shard.contents.as_nodes().kept_count())
+  var reserved = 0
   for page in reverse 0..page_count {
     invariant every other: Page {
-      owner_count(tables, other) + reserve.free.count_of(other)
-        <= Int(is_marked(is_used, other) or other >= page)
+      owner_count(shards, other) <= Int(is_marked(is_used, other) or other >= page)
     }
 
     if is_used[page] { continue }
-    if reserve.free.size < kept {
-      reserve.free.push(Page(page))
+    if reserved < kept {
+      shards[reserve_shard].contents.as_reserve().free.push(Page(page))
+      reserved += 1
     } else {
-      tables[shard_of(page)].pool.free.push(Page(page))
+      shards[shard_of(page)].contents.as_nodes().pool.free.push(Page(page))
     }
   }
 
-  for edit nodes in tables { nodes.is_in_debt = reserve.free.size < kept }
+  shards[reserve_shard].contents.as_reserve().kept_count = kept
+  for edit shard in shards[..shard_count] { shard.contents.as_nodes().is_in_debt = reserved < kept }
 
   // A format that was stopped may not have flushed its last word.
   Memory.flush(0, magic_at, memory.word_size)
   persist_word(root.home, stamp_at, stamp)
-  make_shards(stamp, tables, reserve)
+  shards
 }
 
 // Logs are read this many at a time, so that their copies stay small and in the cache.
 const logs_per_group = 2048
 
 // Recovers the tree a level at a time, since a directory's log names the logs below it.
-fn recover_tree(edit tables: [NodeTable], edit is_used: [Bool], threads: ThreadCount?)
-    fails Problem {
-  proved require are_accounted_for(tables, is_used, [], [])
-  claim if succeeds { are_accounted_for(tables, is_used, [], []) }
+fn recover_tree(edit shards: [Shard], edit is_used: [Bool], threads: ThreadCount?) fails Problem {
+  proved require are_accounted_for(shards, is_used, [], [])
+  claim if succeeds { are_accounted_for(shards, is_used, [], []) }
 
   var level: List<Link> = [root]
   while not level.is_empty() {
-    invariant are_accounted_for(tables, is_used, [], [])
+    invariant are_accounted_for(shards, is_used, [], [])
 
     for group in replace(edit level, []).chunks(logs_per_group) {
-      invariant are_accounted_for(tables, is_used, [], [])
+      invariant are_accounted_for(shards, is_used, [], [])
 
       // Marking a home before its log is read means that no log is read twice, even in a cycle.
       for n, link in group {
-        invariant are_accounted_for(tables, is_used, group[..n], [])
+        invariant are_accounted_for(shards, is_used, group[..n], [])
 
         mark_used(edit is_used, link.home)
       }
 
       var copies = List<(Link, List<Run>)>()
       for links in group.chunks(128) {
-        invariant are_accounted_for(tables, is_used, group, [])
+        invariant are_accounted_for(shards, is_used, group, [])
           and every (link, _) in copies { group.has(link) }
 
         prove every link in links { group.has(link) }
         each_head(links, (link, packed) => {
-          invariant are_accounted_for(tables, is_used, group, [])
+          invariant are_accounted_for(shards, is_used, group, [])
             and every (other, _) in copies { group.has(other) }
 
           if packed is some(found) {
             mark_all_used(edit is_used, found.data_pages())
-            adopt(edit tables, link, :file(:packed(found)))
+            adopt(edit shards, link, :file(:packed(found)))
           } else {
             copies.push((link, logs.read(link.home, is_used.size) else fail Problem.damaged))
           }
@@ -176,14 +177,14 @@ fn recover_tree(edit tables: [NodeTable], edit is_used: [Bool], threads: ThreadC
       rebuilt = rebuild_all(copies, threads)
       prove every found in rebuilt { found.is_from(group) }
       for found in take rebuilt {
-        invariant are_accounted_for(tables, is_used, group, [])
+        invariant are_accounted_for(shards, is_used, group, [])
 
         mark_all_used(edit is_used, found.pages)
         spec nodes_found = found.nodes
         for n, (link, node) in take found.nodes {
-          invariant are_accounted_for(tables, is_used, group, nodes_found[n..])
+          invariant are_accounted_for(shards, is_used, group, nodes_found[n..])
 
-          adopt(edit tables, link, node)
+          adopt(edit shards, link, node)
         }
 
         level.extend(found.children)
@@ -192,17 +193,17 @@ fn recover_tree(edit tables: [NodeTable], edit is_used: [Bool], threads: ThreadC
   }
 }
 
-inline fn adopt(edit tables: [NodeTable], link: Link, take node: Node) {
+inline fn adopt(edit shards: [Shard], link: Link, take node: Node) {
   claim every page: Page {
-    uses_in(tables, page) <= uses_in(old tables, page) + node.uses(page)
+    uses_in(shards, page) <= uses_in(old shards, page) + node.uses(page)
   }
 
-  claim every page: Page { free_in(tables, page) == free_in(old tables, page) }
+  claim every page: Page { free_in(shards, page) == free_in(old shards, page) }
   claim every page: Page {
-    if is_home_in(tables, page) { page == link.home or is_home_in(old tables, page) }
+    if is_home_in(shards, page) { page == link.home or is_home_in(old shards, page) }
   }
 
-  tables[shard_of(link.home)].install(link, node)
+  shards[shard_of(link.home)].contents.as_nodes().install(link, node)
 }
 
 // Calls `visit` with each node, and its layout if it's a packed file. Every log is in another page,

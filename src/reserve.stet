@@ -4,7 +4,12 @@
 part of logfs
 
 // It should have `kept_count` pages, including those that are lent.
-type Reserve { free: List<Page> = [], kept_count: Size, lent_count: Size = 0, recovered: Int = 0 }
+type Reserve {
+  free: List<Page> = [],
+  kept_count: Size = 0,
+  lent_count: Size = 0,
+  recovered: Int = 0,
+}
 
 // Takes pages of the reserve. If other changes have them, it waits for them to be repaid. A
 // borrower waits for nothing after this, so that won't be long.

@@ -31,28 +31,30 @@ pub locked type Shard {
 
 type Contents = nodes(NodeTable) | reserve(Reserve) | paths(KnownPaths) | lock(LockState)
 
-// Puts each part of a volume in its shard, in the order of the numbers above.
-fn make_shards(stamp: u64, take tables: List<NodeTable>, take reserve: Reserve) -> List<Shard> {
-  var shards = List<Shard>()
-  shards.reserve_exact(all_shard_count)
-  for nodes in take tables { shards.push(Shard { stamp, contents: :nodes(nodes) }) }
-  shards.push(Shard { stamp, contents: :reserve(reserve) })
-  shards.push(Shard { stamp, contents: :paths(KnownPaths {}) })
-  for _ in Lock.all { shards.push(Shard { stamp, contents: :lock(:free) }) }
-  shards
+// The shard with this number, before any node or page has been put in it.
+inline fn Shard.empty(number: Int, stamp: u64, next_serial: u64) -> Shard {
+  if number < shard_count {
+    Shard { stamp, contents: :nodes(NodeTable { next_serial }) }
+  } else if number == reserve_shard {
+    Shard { stamp, contents: :reserve(Reserve {}) }
+  } else if number == paths_shard {
+    Shard { stamp, contents: :paths(KnownPaths {}) }
+  } else {
+    Shard { stamp, contents: :lock(:free) }
+  }
 }
 
-fn Contents.as_nodes(self) -> edit NodeTable {
+inline fn Contents.as_nodes(self) -> edit NodeTable {
   :nodes(nodes) = edit self else panic("the caller picked a shard of nodes")
   nodes
 }
 
-fn Contents.as_reserve(self) -> edit Reserve {
+inline fn Contents.as_reserve(self) -> edit Reserve {
   :reserve(reserve) = edit self else panic("the caller picked the reserve's shard")
   reserve
 }
 
-fn Contents.as_paths(self) -> edit KnownPaths {
+inline fn Contents.as_paths(self) -> edit KnownPaths {
   :paths(paths) = edit self else panic("the caller picked the paths' shard")
   paths
 }

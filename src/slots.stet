@@ -100,6 +100,9 @@ fn NodeTable.wasteful_nodes(self, includes_held: Bool) -> List<Link> {
   })
 }
 
+// How many pages the reserve has to keep for these nodes.
+fn NodeTable.kept_count(self) -> Int { @slots.sum(slot => slot.node.upkeep().kept) }
+
 inline fn NodeTable.note_waste(edit self, home: Page, before: Size, after: Size) {
   if after == before { return }
   if before == 0 { @wasteful.add(home) }

@@ -22,14 +22,14 @@ spec fn uses_among(found: [(Link, Node)], page: Page) -> Int {
 // Whether each page has at most one owner, and is marked if it has. That counts the homes of a
 // group, and the other pages of the nodes that are `waiting` to be installed.
 spec fn are_accounted_for(
-  tables: [NodeTable],
+  shards: [Shard],
   is_used: [Bool],
   group: [Link],
   waiting: [(Link, Node)],
 ) -> Bool {
   every page: Page {
-    is_to_be_home = not is_home_in(tables, page) and any link in group { link.home == page }
-    owner_count(tables, page) + Int(is_to_be_home) + uses_among(waiting, page)
+    is_to_be_home = not is_home_in(shards, page) and any link in group { link.home == page }
+    owner_count(shards, page) + Int(is_to_be_home) + uses_among(waiting, page)
       <= Int(is_marked(is_used, page))
   }
 }
@@ -40,13 +40,16 @@ spec fn Recovered.is_from(self, group: [Link]) -> Bool {
     and every page: Page { @pages.count_of(page) == uses_among(@nodes, page) }
 }
 
-spec fn NodeTable.is_bare(self) -> Bool {
-  @pool.free.is_empty()
-    and @pool.borrowed.is_empty()
-    and every slot in @slots { slot.node is :vacant }
+spec fn Shard.is_bare(self) -> Bool {
+  match @contents {
+    :nodes(nodes) =>
+      nodes.pool.free.is_empty() and nodes.pool.borrowed.is_empty() and nodes.slots.is_empty()
+    :reserve(reserve) => reserve.free.is_empty()
+    :paths(_) | :lock(_) => true
+  }
 }
 
-proof fn bare_tables_own_nothing(tables: [NodeTable], page: Page) {
-  require every nodes in tables { nodes.is_bare() }
-  claim owner_count(tables, page) == Int(page == 0)
+proof fn bare_shards_own_nothing(shards: [Shard], page: Page) {
+  require every shard in shards { shard.is_bare() }
+  claim owner_count(shards, page) == Int(page == 0)
 }
