@@ -440,7 +440,7 @@ fn Change.make_safe(self) {
 }
 
 // Shows the change to other threads, and releases the nodes whose logs it changed.
-fn Change.publish(edit self, edit surplus: Surplus) -> [Link?; 2] {
+inline fn Change.publish(edit self, edit surplus: Surplus) -> [Link?; 2] {
   // Before a directory loses its name, the parent is hidden and then all paths are forgotten.
   claim before Volume.apply {
     not old @unnames_a_directory or Volume.forget_paths(paths_shard) returned _
