@@ -237,6 +237,10 @@ fn Batch.plan_directory(
   var draft = (folder.view?.tail else Log.empty(link.home).tail()).draft(), after = before
   changed = folder.names.filter((_, naming) => naming.now != naming.before)
   for name, naming in changed {
+    invariant if folder.view is some(view) {
+      draft.home == view.tail.home and draft.lies_after(view.tail.end, change.taken)
+    }
+
     if naming.before is some(id) {
       if links[id]?.kind == :directory { @unnames_a_directory = true }
       after.log_bytes -= entries.stored_size(name.size)
