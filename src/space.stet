@@ -133,12 +133,14 @@ fn set_aside(count: Size, edit aside: List<Page>) {
 // Goes on filling `into` with a run from each shard in turn, and returns how far it got.
 fn take_runs(first: Int, done: Size, edit into: [Page]) -> Size {
   share = max(run_size, into.size.ceil_div(shard_count))
-  var filled = done, shard = first, empty_in_a_row = 0
+  var filled = done, shard = shard_of(first), empty_in_a_row = 0
   while filled < into.size and empty_in_a_row < shard_count {
-    count = Volume.take_pages(shard_of(shard), false, edit into[filled..].first_items(share))
+    count = Volume.take_pages(shard, false, edit into[filled..].first_items(share))
     empty_in_a_row = if count == 0 { empty_in_a_row + 1 } else { 0 }
     filled += count
-    shard += 1
+
+    // In a full memory this visits every shard, and `shard_of` would take a tenth of the time.
+    shard = if shard + 1 < shard_count { shard + 1 } else { 0 }
   }
 
   filled
