@@ -6,6 +6,7 @@ import logfs { Refusal, Step, Volume }
 import random
 import tasks
 import logfs/memory { Memory, PageCount }
+import ./checks { check, check_mount_finds, describe }
 
 const head_start = 500ms
 const time_limit = 5s
@@ -62,10 +63,6 @@ fn Progress.is_on(self, now: MonotonicTime) -> Bool {
 }
 
 fn is_racing() -> Bool { Race.is_on(Clock.monotonic()) }
-
-fn check(is_true: Bool, what: Str) {
-  if not is_true { panic("expected that {what}") }
-}
 
 fn filled(size: Size) -> List<u8> { List.filled(size, 1) }
 
@@ -216,21 +213,6 @@ fn Job.race(self) {
   if self == :removed_save { check_saved("/d/out", large_size) }
 }
 
-// Every path with its contents, and the number of free pages.
-fn describe() -> (List<(Text, List<u8>)>, Int) {
-  var found = List<(Text, List<u8>)>(), directories: List<Text> = [""]
-  while directories.pop() is some(directory) {
-    for name in logfs.list(directory) {
-      path = "{directory}/{name}"
-      is_file = logfs.kind_of(path) == :file
-      found.push((path, if is_file { logfs.load(path) } else { [] }))
-      if not is_file { directories.push(path) }
-    }
-  }
-
-  (found, logfs.free_pages())
-}
-
 fn main() {
   names = Env.args()
   for job in Job.all.filter(job => names.is_empty() or names.any(name => name == job.name)) {
@@ -242,7 +224,7 @@ fn main() {
         describe()
       }
 
-      with Volume = logfs.mount() { check(describe() == before, "a mount finds the same") }
+      check_mount_finds(before)
     }
   }
 }

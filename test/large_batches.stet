@@ -4,34 +4,11 @@ import cores
 import logfs { Refusal, Step, Volume }
 import random
 import logfs/memory { Memory, PageCount, page_size }
-
-fn check(is_true: Bool, what: Str) {
-  if not is_true { panic("expected that {what}") }
-}
+import ./checks { check, check_mount_finds, describe }
 
 fn refusal_of(steps: [Step]) -> Refusal? {
   logfs.batch(steps) catch refusal { return refusal }
   none
-}
-
-// Every path with its contents, and the number of free pages.
-fn describe() -> (List<(Text, List<u8>)>, Int) {
-  var found = List<(Text, List<u8>)>(), directories: List<Text> = [""]
-  while directories.pop() is some(directory) {
-    for name in logfs.list(directory) {
-      path = "{directory}/{name}"
-      is_file = logfs.kind_of(path) == :file
-      found.push((path, if is_file { logfs.load(path) } else { [] }))
-      if not is_file { directories.push(path) }
-    }
-  }
-
-  (found, logfs.free_pages())
-}
-
-fn check_mount() {
-  before = describe()
-  with Volume = logfs.mount() { check(describe() == before, "a mount finds the same") }
 }
 
 fn swap_directories() {
@@ -298,7 +275,7 @@ fn main() {
         }
 
         Console.print("{job}: {(Clock.monotonic() - start).ms()} ms")
-        check_mount()
+        check_mount_finds(describe())
       }
     }
   }

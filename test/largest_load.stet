@@ -2,6 +2,7 @@
 
 import logfs { Volume }
 import logfs/memory { Memory, PageCount, page_size }
+import ./checks { check }
 
 fn check_limit(page_count: PageCount, limit: Size) {
   with Memory = memory.new(page_count) {
@@ -10,7 +11,7 @@ fn check_limit(page_count: PageCount, limit: Size) {
       file = logfs.create("/sparse")
       file.write(limit - 1, "!")
       contents = logfs.load("/sparse")
-      if contents.size != limit or contents.last() != '!' { panic("the file is loaded whole") }
+      check(contents.size == limit and contents.last() == '!', "the file is loaded whole")
 
       file.append("?")
       _ = logfs.load("/sparse") catch :too_large { return }

@@ -4,13 +4,10 @@ import cores
 import logfs { Volume }
 import random
 import logfs/memory { Memory }
+import ./checks { check, check_mount_finds, describe }
 
 const threads = 4
 const tokens = 8
-
-fn check(is_true: Bool, what: Str) {
-  if not is_true { panic("expected that {what}") }
-}
 
 // Each thread rewrites a file of its own, appends to a shared one, and moves tokens between two
 // directories, while the others do the same.
@@ -38,21 +35,6 @@ fn work(thread: Int) {
   check(logfs.load("/own{thread}") == expected, "a thread's file has its writes")
 }
 
-// Every path with its contents, and the number of free pages.
-fn describe() -> (List<(Text, List<u8>)>, Int) {
-  var found = List<(Text, List<u8>)>(), directories: List<Text> = [""]
-  while directories.pop() is some(directory) {
-    for name in logfs.list(directory) {
-      path = "{directory}/{name}"
-      is_file = logfs.kind_of(path) == :file
-      found.push((path, if is_file { logfs.load(path) } else { [] }))
-      if not is_file { directories.push(path) }
-    }
-  }
-
-  (found, logfs.free_pages())
-}
-
 fn race_and_recover() {
   logfs.format()
   before = with Volume = logfs.mount() {
@@ -72,9 +54,7 @@ fn race_and_recover() {
     describe()
   }
 
-  for count in [1, 2, 3, 4, 16] {
-    with Volume = logfs.mount(count) { check(describe() == before, "{count} threads recover it") }
-  }
+  for count in [1, 2, 3, 4, 16] { check_mount_finds(before, count) }
 }
 
 fn deep_and_large() {

@@ -4,10 +4,7 @@ import cores
 import logfs { Volume }
 import random
 import logfs/memory { Memory, page_size }
-
-fn check(is_true: Bool, what: Str) {
-  if not is_true { panic("expected that {what}") }
-}
+import ./checks { check }
 
 // Saves 200,000 files, and drops the oldest whenever a save is refused.
 fn cache(saves_per_mount: Int) {
