@@ -1,12 +1,12 @@
-import clock { FakeRandom }
 import cores
 import random
 import sim
 import ./crashes { History }
+import ./tests/helpers/drawing { random_batch, random_file_step, random_step }
+import ./tests/helpers/recovery { recover }
+import ./tests/helpers/samples { full_image, long_path }
+import ./tests/helpers/steps { attempt, attempt_batch, current_tree }
 import ./tests/model { Tree }
-import ./tests/steps {
-  attempt, attempt_batch, current_tree, random_batch, random_file_step, random_step, recover,
-}
 import ./tests/survey { survey }
 
 test "only formatted memory can be mounted" {
@@ -356,22 +356,6 @@ test "only a rename between directories waits for the journal" {
       release_lock(:journal)
       rename("/y", "/d/y")
     }
-  }
-}
-
-fn long_path(n: Int) -> Text { "/{"n".repeat(254)}{n.hex(1)}" }
-
-// Returns memory with no free page, in which the root's log is about to need one.
-fn full_image() -> List<u8> {
-  with Memory = memory.new(36), Random = FakeRandom.new() {
-    format()
-    with Volume = mount() {
-      make_directory("/filler")
-      for n in 0..14 { create(long_path(n)) }
-      while free_pages() > 0 { create("/filler/{free_pages()}") }
-    }
-
-    memory.image()
   }
 }
 
@@ -839,4 +823,8 @@ test "a call in a directory that a batch removes doesn't reach a file that was m
       expect load("/x").utf8() == if is_done[1] { "saved!" } else { "old!" }
     }
   }
+}
+
+fn link_at(path: Str) -> Link fails Problem {
+  if is_root(path) { root } else { lookup_path(path) else fail :missing }
 }

@@ -1,5 +1,5 @@
 import ../memory
-import ../tests/steps { largest_packed }
+import ../tests/helpers/drawing { largest_packed }
 import ./logs { Run }
 import ./nodes
 

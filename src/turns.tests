@@ -5,16 +5,13 @@
 
 import random { Rng }
 import sim
-import ../tests/limit { pages_for }
-import ../tests/steps { Recovery, attempt, attempt_batch, current_tree, recover }
-import ../tests/threads { Request }
+import ../tests/helpers/races { Request }
+import ../tests/helpers/recovery { Recovery, recover }
+import ../tests/helpers/samples { full_image, long_path, pages_for, pages_of_ones }
+import ../tests/helpers/steps { attempt, attempt_batch, current_tree }
 
 // What a busy task has while it sleeps.
 type Grip = reads(Text) | changes(Text) | hides(Text) | locks(Lock) | borrows
-
-fn link_at(path: Str) -> Link fails Problem {
-  if is_root(path) { root } else { lookup_path(path) else fail :missing }
-}
 
 fn Grip.keep(self, time: Duration) fails Problem {
   match self {
@@ -93,8 +90,6 @@ fn check_turn(busy: [Busy], call: Request) {
 
   expect recover(memory.image()) == Recovery { tree: current_tree(), free_pages: free_pages() }
 }
-
-fn pages_of_ones(count: Size) -> List<u8> { List.filled(count * page_size, 1) }
 
 fn set_up_files() {
   for path in ["/d", "/e"] { make_directory(path) }

@@ -2,25 +2,14 @@ import logfs { Refusal, Volume }
 import random
 import sim
 import tasks
-import logfs/crashes { History, Unflushed }
+import logfs/crashes { History }
 import logfs/memory { Memory }
-import ./batches { add_record, one_of_each, set_up_records }
+import ./helpers/drawing { random_batch }
+import ./helpers/recovery { Recovery, each_image, recover, recovery_now }
+import ./helpers/samples { add_record, one_of_each, set_up_records }
+import ./helpers/steps { attempt_batch }
+import ./helpers/stops { StopsAt }
 import ./model { Step, Tree }
-import ./steps { Recovery, attempt_batch, current_tree, random_batch, recover }
-import ./stopping { StopsAt }
-
-pub fn recovery_now() -> Recovery {
-  Recovery { tree: current_tree(), free_pages: logfs.free_pages() }
-}
-
-// Calls `check` with what a power failure after each step so far could have left.
-pub fn each_image(check: fn(List<u8>) fails logfs.Problem) {
-  for at in 0..=History.steps() {
-    for unflushed in [Unflushed.lost, :kept, :torn(at)] {
-      check(History.image_after(at, unflushed))
-    }
-  }
-}
 
 // A crash in the mount of `image` can't undo what that mount would have found.
 fn check_second_crash(image: [u8], found: Recovery) {

@@ -2,8 +2,9 @@ import cores
 import logfs { Volume }
 import random { Rng }
 import logfs/memory { Memory }
+import ./helpers/races { Request, check_race, random_request }
+import ./helpers/samples { wasteful_file }
 import ./model { Step }
-import ./threads { Request, check_race, random_request, wasteful_file }
 
 fn random_small_batch(edit rng: Rng) -> Request {
   paths: List<Text> = ["/a/x", "/a/y", "/b/x"]

@@ -2,44 +2,13 @@ import cores
 import logfs { Refusal, Volume }
 import random
 import logfs/memory { Memory, page_size }
+import ./helpers/drawing { counting_from, random_batch, random_file_step }
+import ./helpers/recovery { check_mount, check_refusal }
+import ./helpers/samples { add_record, one_of_each, set_up_records }
+import ./helpers/steps { attempt, attempt_batch, current_tree }
 import ./model { Step, Tree }
-import ./steps {
-  attempt, attempt_batch, counting_from, current_tree, random_batch, random_file_step, recover,
-}
 
 with Memory = memory.new(200)
-
-// Formats the memory, with records in /data and their index in /index.
-pub fn set_up_records() {
-  logfs.format()
-  with Volume = logfs.mount() {
-    logfs.create("/data", "aaaa")
-    logfs.create("/index", "4")
-  }
-}
-
-pub fn add_record() -> List<Step> {
-  [:check_size("/data", 4), :append("/data", "bb".bytes), :save("/index", "6".bytes)]
-}
-
-pub fn one_of_each() -> List<Step> {
-  [
-    :make_directory("/d"),
-    :create("/d/x", "hello".bytes),
-    :write("/d/x", 0, "J".bytes),
-    :resize("/d/x", 7),
-    :rename("/d", "/e"),
-    :append("/e/x", "!".bytes),
-    :rename("/data", "/e/y"),
-    :remove("/index"),
-    :create("/index", "new".bytes),
-  ]
-}
-
-pub fn check_mount() {
-  found = recover(memory.image())
-  expect found.tree == current_tree() and found.free_pages == logfs.free_pages()
-}
 
 test "a batch changes a file and its index, unless its check no longer holds" {
   set_up_records()
@@ -67,13 +36,6 @@ test "each step sees what the earlier ones did, and open files follow" {
     expect records.size() == 5 and logfs.open("/e/y") == records
     check_mount()
   }
-}
-
-pub fn check_refusal(steps: [Step], refusal: Refusal) {
-  (before, free) = (memory.image(), logfs.free_pages())
-  expect attempt_batch(steps) == refusal
-  expect memory.image() == before and logfs.free_pages() == free
-  check_mount()
 }
 
 test "a refusal names the first step that's refused, and changes nothing" {

@@ -1,8 +1,9 @@
 import logfs { Volume }
 import logfs/memory { Memory, page_size }
-import ./first_format { image_of }
+import ./helpers/recovery { recover }
+import ./helpers/samples { image_of }
+import ./helpers/steps { attempt, current_tree }
 import ./model { Step, Tree }
-import ./steps { attempt, current_tree, recover }
 
 // What a version that kept no room left in 160 pages, none of them free. It made /a and /b, and
 // then overwrote records in /sparse until it was refused.

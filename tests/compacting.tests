@@ -2,9 +2,9 @@ import logfs { Volume }
 import random
 import logfs/crashes { History }
 import logfs/memory { Memory, page_size }
-import ./crashing { check_every_crash }
+import ./helpers/recovery { check_every_crash, recover }
+import ./helpers/steps { attempt, current_tree }
 import ./model { Step, Tree }
-import ./steps { attempt, current_tree, recover }
 
 test "endless changes to the same few things fit in a small memory" {
   with Memory = memory.new(20) {

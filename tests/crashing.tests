@@ -2,27 +2,10 @@ import logfs { Volume }
 import random
 import logfs/crashes { History, Unflushed }
 import logfs/memory { Memory, page_size }
+import ./helpers/drawing { counting_from, largest_packed, random_step }
+import ./helpers/recovery { check_every_crash, recover }
+import ./helpers/steps { attempt }
 import ./model { Step, Tree }
-import ./steps { attempt, counting_from, current_tree, largest_packed, random_step, recover }
-
-// Takes a step on both file systems, and cuts the power after each of its stores and flushes.
-pub fn check_every_crash(edit tree: Tree, step: Step) {
-  before = tree
-  History.forget()
-  expect attempt(step) == tree.attempt(step)
-  expect current_tree() == tree
-
-  for at in 0..History.steps() {
-    for unflushed in [Unflushed.lost, :kept, :torn(at)] {
-      found = recover(History.image_after(at, unflushed)).tree
-      expect found == before or found == tree
-    }
-  }
-
-  // Once the call has returned, its change is safe, and the volume knows just which pages are free.
-  found = recover(History.image_after(History.steps(), :lost))
-  expect found.tree == tree and found.free_pages == logfs.free_pages()
-}
 
 test "after a crash, each operation is wholly there or wholly absent" (seed: u32) {
   var rng = random.new(seed), tree = Tree {}

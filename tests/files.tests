@@ -1,7 +1,7 @@
 import clock { FakeRandom }
 import logfs { Volume }
 import logfs/memory { Memory, page_size }
-import ./steps { recover }
+import ./helpers/recovery { recover }
 
 with Memory = memory.new(64)
 

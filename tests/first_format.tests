@@ -1,23 +1,17 @@
 import logfs { Volume }
 import random
-import logfs/memory { Memory, line_size, page_size }
+import logfs/memory { Memory }
+import ./helpers/drawing { random_batch, random_step }
+import ./helpers/recovery { recover }
+import ./helpers/samples { image_of }
+import ./helpers/steps { attempt, attempt_batch, current_tree }
 import ./model { Item, Tree }
-import ./steps { attempt, attempt_batch, current_tree, random_batch, random_step, recover }
 
 // What the first version of logfs left in 48 pages, when the power failed in a rename between
 // directories. Each line that isn't all zeros is there, after its number in two bytes.
 const lines: [u8] = embed "first_format.lines"
 
 fn old_image() -> List<u8> { image_of(lines, 48) }
-
-pub fn image_of(stored: [u8], page_count: Size) -> List<u8> {
-  var image = List.filled(page_count * page_size, u8(0))
-  for line in stored.chunks(2 + line_size) {
-    image.chunk(line.load_le16(0), line_size).copy_from(line[2..])
-  }
-
-  image
-}
 
 fn old_tree() -> Tree {
   var tree = Tree {}

@@ -2,9 +2,9 @@ import logfs { Refusal, Volume }
 import random
 import logfs/crashes { History }
 import logfs/memory { Memory, page_size }
-import ./batches { set_up_records }
+import ./helpers/samples { set_up_records }
+import ./helpers/steps { attempt, attempt_batch }
 import ./model { Step }
-import ./steps { attempt, attempt_batch }
 
 // The lines that some steps flush, in a volume that has a directory /d and a page-long file /d/f.
 fn flushes(steps: [Step]) -> Int {

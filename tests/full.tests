@@ -4,8 +4,10 @@ import logfs { Volume }
 import random
 import sim
 import logfs/memory { Memory, page_size }
+import ./helpers/drawing { random_step }
+import ./helpers/recovery { recover }
+import ./helpers/steps { attempt, current_tree }
 import ./model { Step, Tree }
-import ./steps { attempt, current_tree, random_step, recover }
 
 with Memory = memory.new(300)
 

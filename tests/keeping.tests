@@ -1,8 +1,10 @@
 import logfs { Volume }
 import random
 import logfs/memory { Memory, page_size }
+import ./helpers/recovery { recover }
+import ./helpers/samples { long_path }
+import ./helpers/steps { attempt_batch }
 import ./model { Step }
-import ./steps { attempt_batch, recover }
 import ./survey { survey }
 
 with Memory = memory.new(2000)

@@ -1,27 +1,26 @@
 // README.md's limit on how full a memory may be, tried on memories that are filled right up to it.
 
-import logfs { File, Volume }
+import logfs { Volume }
 import random { Rng }
-import logfs/memory { Memory, PageCount, page_size }
+import logfs/memory { Memory, page_size }
+import ./helpers/recovery { recover }
+import ./helpers/samples { pages_for }
+import ./helpers/steps { attempt }
 import ./model { Step }
-import ./steps { attempt, recover }
 
 // A file that uses `blocks` blocks, and has a hole after each if it's sparse.
 data Subject { path: Text, blocks: Size, is_sparse: Bool, contents: List<u8> = [] }
 
 // No change writes to more than `widest` blocks.
-pub data Workload { subjects: List<Subject>, directories: Size, name_size: Size, widest: Size }
+data Workload { subjects: List<Subject>, directories: Size, name_size: Size, widest: Size }
 
 // Counts pages as README.md says to.
-pub fn Workload.count(self) -> Int {
+fn Workload.count(self) -> Int {
   names = @subjects.size * (@name_size + 32) + @directories * (3 + 32)
   1 + @directories + @subjects.sum(file => 1 + file.blocks) + names.ceil_div(1000) + @widest
 }
 
-// The smallest memory that has this count within its limit.
-pub fn pages_for(count: Int) -> PageCount { PageCount(((count + 16) * 100).ceil_div(98)) }
-
-pub fn draw_workload(edit rng: Rng, files: Size, most_blocks: Size) -> Workload {
+fn draw_workload(edit rng: Rng, files: Size, most_blocks: Size) -> Workload {
   var work = Workload {
     subjects: [],
     directories: 1 + rng.below(min(files, 8)),
@@ -48,7 +47,7 @@ fn Workload.new_path(self, edit rng: Rng) -> Text {
 }
 
 // A file that starts empty gets its blocks from the writes, which keeps their bytes in its log.
-pub fn Workload.create(edit self, edit rng: Rng) {
+fn Workload.create(edit self, edit rng: Rng) {
   for n in 0..@directories { logfs.make_directory("/{n}") }
   for edit file in @subjects {
     if not file.is_sparse and rng.chance(0.6) { file.contents = rng.bytes(file.blocks * page_size) }
@@ -56,7 +55,7 @@ pub fn Workload.create(edit self, edit rng: Rng) {
   }
 }
 
-pub fn Subject.overwrite(edit self, edit rng: Rng, size: Size, is_aligned: Bool) {
+fn Subject.overwrite(edit self, edit rng: Rng, size: Size, is_aligned: Bool) {
   expect attempt(@draw_overwrite(edit rng, size, is_aligned)) is none
 }
 
@@ -98,7 +97,7 @@ fn Workload.churn(edit self, edit rng: Rng, changes: Size) {
   }
 }
 
-pub fn Workload.check(self) {
+fn Workload.check(self) {
   found = recover(memory.image())
   expect found.free_pages == logfs.free_pages()
   for file in @subjects {

@@ -1,5 +1,5 @@
 // The plain version: a file system as a Map from paths to contents, with no logs, pages or locks.
-// It calls nothing of the real one's. steps.tests runs the same steps on that.
+// It calls nothing of the real one's. helpers/steps.tests runs the same steps on that.
 
 import logfs { Problem, Refusal }
 

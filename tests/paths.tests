@@ -1,8 +1,8 @@
 import logfs { Problem, Volume }
 import random { Rng }
 import logfs/memory { Memory }
-import ./model { Item, Step, Tree }
-import ./steps { attempt, current_tree }
+import ./helpers/steps { attempt, current_tree }
+import ./model { Step, Tree }
 
 with Memory = memory.new(128)
 

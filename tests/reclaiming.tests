@@ -2,8 +2,10 @@ import logfs { Volume }
 import random { Rng }
 import logfs/crashes { History, Unflushed }
 import logfs/memory { Memory, page_size }
+import ./helpers/drawing { counting_from }
+import ./helpers/recovery { recover, recover_tree }
+import ./helpers/steps { attempt, current_tree }
 import ./model { Step, Tree }
-import ./steps { attempt, counting_from, current_tree, recover, recover_tree }
 
 with Memory = memory.new(2000)
 

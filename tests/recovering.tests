@@ -1,9 +1,11 @@
-import logfs { Problem, Volume }
+import logfs { Volume }
 import random
 import logfs/crashes { History }
 import logfs/memory { Memory, page_size }
+import ./helpers/drawing { random_step }
+import ./helpers/recovery { Recovery, recover }
+import ./helpers/steps { attempt }
 import ./model { Tree }
-import ./steps { Recovery, attempt, current_tree, random_step, recover }
 
 const page_count = 152
 

@@ -1,8 +1,10 @@
-import logfs { Refusal, Volume }
+import logfs { Volume }
 import random { Rng }
 import logfs/memory { Memory }
+import ./helpers/drawing { random_step }
+import ./helpers/replaced { Untouched, check_shut_out }
+import ./helpers/steps { attempt, current_tree }
 import ./model { Tree }
-import ./steps { attempt, attempt_batch, current_tree, random_batch, random_step }
 
 with Memory = memory.new(128)
 
@@ -55,41 +57,6 @@ test "mounting a copy of the memory shuts nobody out" {
 
       expect logfs.load("/f") == "original {n}".bytes
     }
-  }
-}
-
-// Memory that may only be read.
-pub data Untouched {}
-
-pub Untouched is Memory {
-  forward page_count, load, flush
-
-  fn store(self, _page: Int, _at: Int, _bytes: [u8]) { panic("a replaced volume stored something") }
-}
-
-// Every kind of change and read, whether or not the volume knows of the path.
-pub fn check_shut_out(edit rng: Rng, tree: Tree) {
-  for _ in 0..30 {
-    step = random_step(edit rng, tree)
-
-    // Opening a file may answer as it did before.
-    if step is :write(path, _, _) | :append(path, _) | :resize(path, _) {
-      _ = logfs.open(path) catch _ { continue }
-    }
-
-    expect attempt(step) == :needs_mount
-  }
-
-  for _ in 0..5 {
-    refusal = attempt_batch(random_batch(edit rng, tree, 3))
-    expect refusal == Refusal { problem: :needs_mount, step: none }
-  }
-
-  for path in tree.items.keys() {
-    expect logfs.load(path) fails :needs_mount
-    file = logfs.open(path) catch _ { continue }
-    var bytes = [u8(0); 8]
-    expect file.read(0, edit bytes) fails :needs_mount
   }
 }
 

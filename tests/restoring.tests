@@ -3,8 +3,9 @@
 import logfs { File, Volume }
 import random { Rng }
 import logfs/memory { Memory, page_size }
-import ./remounting { Untouched, check_shut_out }
-import ./steps { attempt, current_tree, random_step }
+import ./helpers/drawing { random_step }
+import ./helpers/replaced { Untouched, check_shut_out }
+import ./helpers/steps { attempt, current_tree }
 
 const page_count = 100
 

@@ -3,7 +3,9 @@ import sim
 import tasks
 import logfs/crashes { History }
 import logfs/memory { Memory }
-import ./steps { current_tree, recover }
+import ./helpers/recovery { recover }
+import ./helpers/steps { current_tree }
+import ./helpers/stops { StopsAt }
 
 with Memory = memory.new(20)
 
@@ -72,18 +74,6 @@ test "a read that's stopped does no harm" {
 
     logfs.save("/f", "new")
     expect logfs.load("/f") == "new".bytes
-  }
-}
-
-// Memory that panics in place of the flush that would be this step.
-pub data StopsAt { step: Int }
-
-pub StopsAt is Memory {
-  forward page_count, load, store
-
-  fn flush(self, page: Int, at: Int, size: Int) {
-    if History.steps() == @step { panic("stopped") }
-    Memory.flush(page, at, size)
   }
 }
 

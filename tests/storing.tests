@@ -1,10 +1,9 @@
 import logfs { Volume }
 import random
 import logfs/memory { Memory }
+import ./helpers/drawing { counting_from, random_batch, random_file_step, random_step }
+import ./helpers/steps { attempt, attempt_batch }
 import ./model { Step, Tree }
-import ./steps {
-  attempt, attempt_batch, counting_from, random_batch, random_file_step, random_step,
-}
 import ./survey { Watchful, survey }
 
 with Memory = memory.new(128)

@@ -2,8 +2,9 @@ import cores
 import logfs { Volume }
 import random { Rng }
 import logfs/memory { Memory }
+import ./helpers/races { Request, check_race }
+import ./helpers/samples { wasteful_file }
 import ./model { Step }
-import ./threads { Request, check_race, wasteful_file }
 
 fn two_trees() -> List<Step> {
   ["/t", "/t/a", "/t/a/m", "/t/b", "/o", "/o/m"].map(path => Step.make_directory(path))

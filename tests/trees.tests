@@ -4,17 +4,17 @@ import logfs { Refusal, Volume }
 import random { Rng }
 import logfs/crashes { History }
 import logfs/memory { Memory }
-import ./batches { check_mount, check_refusal }
-import ./batch_crashes { each_image, recovery_now }
+import ./helpers/drawing { counting_from, random_step }
+import ./helpers/recovery { check_mount, check_refusal, each_image, recover, recovery_now }
+import ./helpers/steps { attempt, attempt_batch, current_tree }
 import ./model { Step, Tree }
-import ./steps { attempt, attempt_batch, counting_from, current_tree, random_step, recover }
 import ./survey { Watchful }
 
 with Memory = memory.new(200)
 
 // Formats the memory, with the tree /build and two files outside it. Returns how many pages were
 // free before /build was made.
-pub fn set_up_build() -> ignorable Size {
+fn set_up_build() -> ignorable Size {
   logfs.format()
   with Volume = logfs.mount() {
     logfs.create("/keep", "k")
