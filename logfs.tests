@@ -3,7 +3,7 @@ import random
 import sim
 import ./crashes { History }
 import ./tests/helpers/drawing { random_batch, random_file_step, random_step }
-import ./tests/helpers/recovery { recover }
+import ./tests/helpers/recovery { check_mount, check_power_failure, recover }
 import ./tests/helpers/samples { full_image, long_path }
 import ./tests/helpers/steps { attempt, attempt_batch, current_tree }
 import ./tests/model { Tree }
@@ -167,7 +167,7 @@ test "compacting a log never changes what it describes, even in a crash" (seed: 
           expect recover(History.image_after(at, :torn(seed))).tree == tree
         }
 
-        expect recover(History.image_after(History.steps(), :lost)).free_pages == free_pages()
+        check_power_failure()
         expect log_bytes(link) <= 2 * live_bytes(link)
       }
     }
@@ -339,7 +339,8 @@ test "a call whose directory is replaced while it waits acts in the new one" {
         }
       })
 
-      expect list("/d") == ["x"] and recover(memory.image()).free_pages == free_pages()
+      expect list("/d") == ["x"]
+      check_mount()
     }
   }
 }
@@ -388,7 +389,7 @@ test "the reserve is made whole, however threads race for the last pages" {
       )
 
       check_reserve_is_whole()
-      expect recover(memory.image()).free_pages == free_pages()
+      check_mount()
     }
   }
 }
@@ -702,7 +703,7 @@ test "nor by way of a rename over that file, which is waiting for the journal" {
       })
 
       expect load("/d/f").utf8() == if is_canceled { "saved" } else { "/new" }
-      expect recover(memory.image()).free_pages == free_pages()
+      check_mount()
     }
   }
 }

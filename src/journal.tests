@@ -1,5 +1,6 @@
-import ../crashes { History, Unflushed }
+import ../crashes { History }
 import ../memory { Memory }
+import ../tests/helpers/recovery { each_image }
 
 with Memory, History = crashes.new(3)
 
@@ -14,26 +15,19 @@ fn markers() -> (u16, u16) {
   (Position.of_word(load_word(1, 0)).at, Position.of_word(load_word(2, 0)).at)
 }
 
-// Calls `check` with what each crash so far could have left.
-fn each_image(check: fn(List<u8>)) {
-  for step in 0..=History.steps() {
-    for unflushed in [Unflushed.lost, :kept, :torn(1), :torn(2), :torn(3)] {
-      check(History.image_after(step, unflushed))
-    }
-  }
-}
+fn each_crash(check: fn(List<u8>)) { each_image(check, mixtures: 3) }
 
 test "both markers move or neither does, even if recovery crashes too" {
   move_both_to(32)
   History.forget()
   move_both_to(48)
   expect markers() == (48, 48)
-  each_image(image => {
+  each_crash(image => {
     with Memory, History = crashes.from_image(image) else panic("whole pages") {
       expect recover(3)
       recovered = markers()
       expect recovered == (32, 32) or recovered == (48, 48)
-      each_image(again => {
+      each_crash(again => {
         with Memory = memory.from_image(again) else panic("whole pages") {
           expect recover(3) and markers() == recovered
         }
@@ -68,12 +62,12 @@ test "so do all the markers in a list" {
     History.forget()
     move_all_to(count, 48)
     expect distinct_markers(count).keys() == [48]
-    each_image(image => {
+    each_crash(image => {
       with Memory, History = crashes.from_image(image) else panic("whole pages") {
         expect recover(7)
         recovered = distinct_markers(count)
         expect recovered.size == 1
-        each_image(again => {
+        each_crash(again => {
           with Memory = memory.from_image(again) else panic("whole pages") {
             expect recover(7) and distinct_markers(count) == recovered
           }

@@ -6,9 +6,9 @@
 import random { Rng }
 import sim
 import ../tests/helpers/races { Request }
-import ../tests/helpers/recovery { Recovery, recover }
+import ../tests/helpers/recovery { check_mount }
 import ../tests/helpers/samples { full_image, long_path, pages_for, pages_of_ones }
-import ../tests/helpers/steps { attempt, attempt_batch, current_tree }
+import ../tests/helpers/steps { attempt, attempt_batch }
 
 // What a busy task has while it sleeps.
 type Grip = reads(Text) | changes(Text) | hides(Text) | locks(Lock) | borrows
@@ -88,7 +88,7 @@ fn check_turn(busy: [Busy], call: Request) {
     })
   }
 
-  expect recover(memory.image()) == Recovery { tree: current_tree(), free_pages: free_pages() }
+  check_mount()
 }
 
 fn set_up_files() {

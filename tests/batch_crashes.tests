@@ -5,9 +5,9 @@ import tasks
 import logfs/crashes { History }
 import logfs/memory { Memory }
 import ./helpers/drawing { random_batch }
-import ./helpers/recovery { Recovery, each_image, recover, recovery_now }
+import ./helpers/recovery { Recovery, check_power_failure, each_image, recover, recovery_now }
 import ./helpers/samples { add_record, one_of_each, set_up_records }
-import ./helpers/steps { attempt_batch }
+import ./helpers/steps { attempt_batch, current_tree }
 import ./helpers/stops { StopsAt }
 import ./model { Step, Tree }
 
@@ -40,7 +40,7 @@ test "a batch is wholly there or wholly absent after a crash, and after another 
         check_second_crash(image, found)
       })
 
-      expect recover(History.image_after(History.steps(), :lost)) == after
+      check_power_failure()
     }
   }
 }
@@ -59,8 +59,8 @@ test "so is a drawn batch" (seed: u32) {
           expect found == before or found == tree
         })
 
-        expect recover(History.image_after(History.steps(), :lost))
-          == Recovery { tree, free_pages: logfs.free_pages() }
+        expect current_tree() == tree
+        check_power_failure()
       }
     }
   }
@@ -85,7 +85,7 @@ test "a batch that's stopped counts as a crash" {
 
     with Volume = logfs.mount() {
       expect paths.all(path => logfs.load(path) == logfs.load("/a"))
-      expect recover(History.image_after(History.steps(), :lost)) == recovery_now()
+      check_power_failure()
     }
   }
 }

@@ -1,8 +1,8 @@
 import logfs { Volume }
 import logfs/memory { Memory, page_size }
-import ./helpers/recovery { recover }
+import ./helpers/recovery { Recovery, check_mount, recovery_now }
 import ./helpers/samples { image_of }
-import ./helpers/steps { attempt, current_tree }
+import ./helpers/steps { attempt }
 import ./model { Step, Tree }
 
 // What a version that kept no room left in 160 pages, none of them free. It made /a and /b, and
@@ -25,9 +25,8 @@ fn old_tree() -> Tree {
 }
 
 fn check(tree: Tree, free_pages: Size) {
-  found = recover(memory.image())
-  expect current_tree() == tree and found.tree == tree
-  expect logfs.free_pages() == free_pages and found.free_pages == free_pages
+  expect recovery_now() == Recovery { tree, free_pages }
+  check_mount()
 }
 
 // Reclaiming /sparse takes 44 pages beyond the eight that were always kept.

@@ -2,7 +2,7 @@ import logfs { Volume }
 import random
 import logfs/crashes { History }
 import logfs/memory { Memory, page_size }
-import ./helpers/recovery { check_every_crash, recover }
+import ./helpers/recovery { check_every_crash, check_mount }
 import ./helpers/steps { attempt, current_tree }
 import ./model { Step, Tree }
 
@@ -61,8 +61,8 @@ test "many small writes to a few blocks agree with the model" (seed: u32) {
         if n % 20 == 0 { expect current_tree() == tree }
       }
 
-      found = recover(memory.image())
-      expect found.tree == tree and found.free_pages == logfs.free_pages()
+      expect current_tree() == tree
+      check_mount()
     }
   }
 }

@@ -1,7 +1,7 @@
 import clock { FakeRandom }
 import logfs { Volume }
 import logfs/memory { Memory, page_size }
-import ./helpers/recovery { recover }
+import ./helpers/recovery { check_mount }
 
 with Memory = memory.new(64)
 
@@ -119,9 +119,8 @@ test "saves of every size agree with each other, and with the next mount" (sizes
         contents.extend("more")
       }
 
-      found = recover(memory.image())
-      expect logfs.load("/f") == contents and found.tree.contents("/f") == contents
-      expect found.free_pages == logfs.free_pages()
+      expect logfs.load("/f") == contents
+      check_mount()
     }
   }
 }

@@ -2,7 +2,7 @@ import logfs { Volume }
 import random
 import logfs/memory { Memory }
 import ./helpers/drawing { random_batch, random_step }
-import ./helpers/recovery { recover }
+import ./helpers/recovery { check_mount }
 import ./helpers/samples { image_of }
 import ./helpers/steps { attempt, attempt_batch, current_tree }
 import ./model { Item, Tree }
@@ -49,8 +49,8 @@ test "what the first version wrote still opens, and can be changed" (seed: u32) 
         if refusal?.problem != :no_space { expect refusal == tree.attempt_batch(steps) }
       }
 
-      found = recover(memory.image())
-      expect found.tree == tree and found.free_pages == logfs.free_pages()
+      expect current_tree() == tree
+      check_mount()
     }
   }
 }

@@ -1,19 +1,18 @@
 import logfs { Refusal, Volume }
 import random
 import logfs/crashes { History }
-import logfs/memory { Memory, page_size }
+import logfs/memory { Memory, PageCount, page_size }
 import ./helpers/samples { set_up_records }
 import ./helpers/steps { attempt, attempt_batch }
 import ./model { Step }
 
-// The lines that some steps flush, in a volume that has a directory /d and a page-long file /d/f.
-fn flushes(steps: [Step]) -> Int {
-  var banks = memory.new(128)
+// The lines that some steps flush, in a later mount than the one that takes the `setup`.
+fn flushes_after(page_count: PageCount, setup: [Step], steps: [Step], is_batch: Bool) -> Int {
+  var banks = memory.new(page_count)
   var volume = with Memory = edit banks {
     logfs.format()
     with Volume = logfs.mount() {
-      logfs.make_directory("/d")
-      logfs.create("/d/f", bytes(page_size))
+      for step in setup { expect attempt(step) is none }
     }
 
     logfs.mount()
@@ -21,10 +20,20 @@ fn flushes(steps: [Step]) -> Int {
 
   before = memory.flushed_lines(banks)
   with Memory = edit banks, Volume = edit volume {
-    for step in steps { expect attempt(step) is none }
+    if is_batch {
+      logfs.batch(steps)
+    } else {
+      for step in steps { expect attempt(step) is none }
+    }
   }
 
   memory.flushed_lines(banks) - before
+}
+
+// For single calls, in a volume that has a directory /d and a page-long file /d/f.
+fn flushes(steps: [Step]) -> Int {
+  setup: List<Step> = [:make_directory("/d"), :create("/d/f", bytes(page_size))]
+  flushes_after(128, setup, steps, is_batch: false)
 }
 
 fn bytes(count: Size) -> List<u8> { List.filled(count, 1) }
@@ -60,26 +69,8 @@ fn overwrites(count: Size, offset: Size) -> List<Step> {
 
 // The lines that the overwrites flush, in files of `size` bytes.
 fn overwrite_flushes(count: Size, size: Size, offset: Size, is_batch: Bool) -> Int {
-  var banks = memory.new(20 + 4 * count)
-  var volume = with Memory = edit banks {
-    logfs.format()
-    with Volume = logfs.mount() {
-      for n in 0..count { logfs.create("/{n}", bytes(size)) }
-    }
-
-    logfs.mount()
-  }
-
-  before = memory.flushed_lines(banks)
-  with Memory = edit banks, Volume = edit volume {
-    if is_batch {
-      logfs.batch(overwrites(count, offset))
-    } else {
-      for step in overwrites(count, offset) { expect attempt(step) is none }
-    }
-  }
-
-  memory.flushed_lines(banks) - before
+  setup = List.filled_by(count, n => Step.create("/{n}", bytes(size)))
+  flushes_after(PageCount(20 + 4 * count), setup, overwrites(count, offset), is_batch)
 }
 
 test "a batch of 100 overwrites flushes little more than single calls do" {

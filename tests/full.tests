@@ -5,7 +5,7 @@ import random
 import sim
 import logfs/memory { Memory, page_size }
 import ./helpers/drawing { random_step }
-import ./helpers/recovery { recover }
+import ./helpers/recovery { check_mount }
 import ./helpers/steps { attempt, current_tree }
 import ./model { Step, Tree }
 
@@ -48,7 +48,7 @@ test "so can a tree" {
     for n in 0..60 {
       fill_up()
       logfs.remove_tree(long_name(n))
-      expect recover(memory.image()).free_pages == logfs.free_pages()
+      check_mount()
     }
 
     expect logfs.list("/") == ["filler"]
@@ -83,9 +83,8 @@ test "a step that finds no room changes nothing, and costs no space" (seed: u32)
           expect problem == tree.attempt(step)
         }
 
-        found = recover(memory.image())
-        expect current_tree() == tree and found.tree == tree
-        expect found.free_pages == logfs.free_pages()
+        expect current_tree() == tree
+        check_mount()
       }
     }
   }
@@ -140,7 +139,7 @@ test "a file can be removed while more threads are removing than the reserve has
       }
 
       expect logfs.free_pages() == remover_count
-      expect recover(memory.image()).free_pages == remover_count
+      check_mount()
     }
   }
 }
@@ -174,8 +173,8 @@ test "a compaction that runs out of room partway changes nothing, and costs no s
 
         problem = attempt(step)
         if problem != :no_space { expect problem == tree.attempt(step) }
-        found = recover(memory.image())
-        expect found.tree == tree and found.free_pages == logfs.free_pages()
+        expect current_tree() == tree
+        check_mount()
       }
     }
   }

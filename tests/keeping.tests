@@ -1,7 +1,7 @@
 import logfs { Volume }
 import random
 import logfs/memory { Memory, page_size }
-import ./helpers/recovery { recover }
+import ./helpers/recovery { check_mount }
 import ./helpers/samples { long_path }
 import ./helpers/steps { attempt_batch }
 import ./model { Step }
@@ -11,7 +11,7 @@ with Memory = memory.new(2000)
 
 // The pages that are neither used nor said to be free, beyond the eight that are always kept.
 fn kept() -> Int {
-  expect recover(memory.image()).free_pages == logfs.free_pages()
+  check_mount()
   Memory.page_count(0) - survey().pages.size - logfs.free_pages() - 8
 }
 

@@ -3,7 +3,7 @@
 import logfs { Volume }
 import random { Rng }
 import logfs/memory { Memory, page_size }
-import ./helpers/recovery { recover }
+import ./helpers/recovery { check_mount }
 import ./helpers/samples { pages_for }
 import ./helpers/steps { attempt }
 import ./model { Step }
@@ -98,12 +98,8 @@ fn Workload.churn(edit self, edit rng: Rng, changes: Size) {
 }
 
 fn Workload.check(self) {
-  found = recover(memory.image())
-  expect found.free_pages == logfs.free_pages()
-  for file in @subjects {
-    expect logfs.load(file.path) == file.contents
-    expect found.tree.contents(file.path) == file.contents
-  }
+  for file in @subjects { expect logfs.load(file.path) == file.contents }
+  check_mount()
 }
 
 fn check_limit(seed: u32, files: Size, most_blocks: Size) {
@@ -271,7 +267,8 @@ test "a step that removes a tree counts as one plain removal, however large that
       }
 
       logfs.batch(removing)
-      expect logfs.free_pages() == empty and recover(memory.image()).free_pages == empty
+      expect logfs.free_pages() == empty
+      check_mount()
     }
   }
 }

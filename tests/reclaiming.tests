@@ -3,7 +3,7 @@ import random { Rng }
 import logfs/crashes { History, Unflushed }
 import logfs/memory { Memory, page_size }
 import ./helpers/drawing { counting_from }
-import ./helpers/recovery { recover, recover_tree }
+import ./helpers/recovery { check_mount, check_power_failure, recover_tree }
 import ./helpers/steps { attempt, current_tree }
 import ./model { Step, Tree }
 
@@ -48,9 +48,8 @@ fn check_overwrites(size: Size, records: Size, stride: Size, record_size: Size, 
       expected[offset..offset + record_size].copy_from(record)
     }
 
-    found = recover(memory.image())
-    expect logfs.load("/f") == expected and found.tree.contents("/f") == expected
-    expect found.free_pages == logfs.free_pages()
+    expect logfs.load("/f") == expected
+    check_mount()
   }
 }
 
@@ -124,9 +123,8 @@ test "reclaiming never changes what's read, even through a crash at any step" (s
           expect found == before or found == tree
         }
 
-        last = recover(History.image_after(History.steps(), :lost))
-        expect last.tree == tree and current_tree() == tree
-        expect last.free_pages == logfs.free_pages()
+        expect current_tree() == tree
+        check_power_failure()
         if problem == :no_space { break }
       }
 

@@ -3,8 +3,7 @@ import sim
 import tasks
 import logfs/crashes { History }
 import logfs/memory { Memory }
-import ./helpers/recovery { recover }
-import ./helpers/steps { current_tree }
+import ./helpers/recovery { check_power_failure }
 import ./helpers/stops { StopsAt }
 
 with Memory = memory.new(20)
@@ -94,9 +93,9 @@ test "what a mount shows after a stop would survive a power failure" {
     }
 
     with Volume = logfs.mount() {
-      expect recover(History.image_after(History.steps(), :lost)).tree == current_tree()
+      check_power_failure()
       logfs.create("/d/later")
-      expect recover(History.image_after(History.steps(), :lost)).tree == current_tree()
+      check_power_failure()
     }
   }
 }
@@ -111,7 +110,7 @@ test "a volume that's mounted after a stopped format survives a power failure" {
 
     with Volume = logfs.mount() {
       logfs.create("/f", "kept")
-      expect recover(History.image_after(History.steps(), :lost)).tree == current_tree()
+      check_power_failure()
     }
   }
 }

@@ -3,7 +3,7 @@ import logfs { Volume }
 import random { Rng }
 import logfs/memory { Memory }
 import ./helpers/races { Request, check_race, random_request }
-import ./helpers/recovery { recover }
+import ./helpers/recovery { check_mount, recover }
 import ./helpers/samples { wasteful_file }
 import ./model { Step }
 
@@ -114,7 +114,8 @@ test "threads can take the last pages between them" {
     with Volume = logfs.mount() {
       files = List.filled_by(3, n => logfs.create("/{n}"))
       simulate(only: [], () => cores.each(3, n => files[n].write(0, [u8(1); 8192])))
-      expect logfs.free_pages() == 1 and recover(memory.image()).free_pages == 1
+      expect logfs.free_pages() == 1
+      check_mount()
     }
   }
 }

@@ -5,7 +5,9 @@ import random { Rng }
 import logfs/crashes { History }
 import logfs/memory { Memory }
 import ./helpers/drawing { counting_from, random_step }
-import ./helpers/recovery { check_mount, check_refusal, each_image, recover, recovery_now }
+import ./helpers/recovery {
+  check_mount, check_power_failure, check_refusal, each_image, recover, recovery_now,
+}
 import ./helpers/steps { attempt, attempt_batch, current_tree }
 import ./model { Step, Tree }
 import ./survey { Watchful }
@@ -129,7 +131,7 @@ test "after a crash, a tree is all there or all gone, and so are its pages" {
       if is_batch { logfs.batch(steps) } else { expect attempt(steps[0]) is none }
       after = recovery_now()
       each_image(image => expect [before, after].has(recover(image)))
-      expect recover(History.image_after(History.steps(), :lost)) == after
+      check_power_failure()
     }
   }
 }

@@ -6,7 +6,7 @@ import random { Rng }
 import logfs/crashes { History }
 import logfs/memory { Memory }
 import ../model { Step, Tree }
-import ./recovery { recover, recover_tree }
+import ./recovery { check_power_failure, recover_tree }
 import ./steps { attempt, attempt_batch, current_tree }
 
 pub type Request = change(Step) | batch(List<Step>) | load(Text) | list(Text) | look_for(Text)
@@ -97,8 +97,7 @@ pub fn check_race(setup: [Step], scripts: [List<Request>]) {
         expect points.any(point => point.tree == found and not point.misses_call_by(threads, at))
       }
 
-      last = recover(History.image_after(History.steps(), :lost))
-      expect last.tree == current_tree() and last.free_pages == logfs.free_pages()
+      check_power_failure()
     }
   }
 }

@@ -27,9 +27,12 @@ pub fn recovery_now() -> Recovery {
   Recovery { tree: current_tree(), free_pages: logfs.free_pages() }
 }
 
-pub fn check_mount() {
-  found = recover(memory.image())
-  expect found.tree == current_tree() and found.free_pages == logfs.free_pages()
+// A mount has to find the same tree and the same number of free pages as the volume has.
+pub fn check_mount() { expect recover(memory.image()) == recovery_now() }
+
+// So it has to after a power failure now, which loses all that hasn't been flushed.
+pub fn check_power_failure() {
+  expect recover(History.image_after(History.steps(), :lost)) == recovery_now()
 }
 
 pub fn check_refusal(steps: [Step], refusal: Refusal) {
@@ -39,10 +42,12 @@ pub fn check_refusal(steps: [Step], refusal: Refusal) {
   check_mount()
 }
 
-// Calls `check` with what a power failure after each step so far could have left.
-pub fn each_image(check: fn(List<u8>) fails logfs.Problem) {
+// Calls `check` with what a power failure after each step so far could have left, with unflushed
+// words lost, kept, and mixed in this many ways.
+pub fn each_image<E>(check: fn(List<u8>) fails E, mixtures: Size = 1) fails E {
   for at in 0..=History.steps() {
-    for unflushed in [Unflushed.lost, :kept, :torn(at)] {
+    torn = List.filled_by(mixtures, n => Unflushed.torn(at * mixtures + n))
+    for unflushed in [Unflushed.lost, Unflushed.kept] + torn {
       check(History.image_after(at, unflushed))
     }
   }
@@ -54,15 +59,10 @@ pub fn check_every_crash(edit tree: Tree, step: Step) {
   History.forget()
   expect attempt(step) == tree.attempt(step)
   expect current_tree() == tree
+  each_image(image => {
+    found = recover(image).tree
+    expect found == before or found == tree
+  })
 
-  for at in 0..History.steps() {
-    for unflushed in [Unflushed.lost, :kept, :torn(at)] {
-      found = recover(History.image_after(at, unflushed)).tree
-      expect found == before or found == tree
-    }
-  }
-
-  // Once the call has returned, its change is safe, and the volume knows just which pages are free.
-  found = recover(History.image_after(History.steps(), :lost))
-  expect found.tree == tree and found.free_pages == logfs.free_pages()
+  check_power_failure()
 }
