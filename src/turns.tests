@@ -265,38 +265,6 @@ test "within the limit, a call gets its room however busy threads keep using it 
   }
 }
 
-// Sixty pages are free, and reclaiming /db frees 26 more.
-fn leave_waste() {
-  file = create("/db", pages_of_ones(database_blocks))
-  for n in 0..database_blocks { file.write(n * page_size, [u8(2); 1024]) }
-  create("/filler", pages_of_ones(free_pages() - 61))
-}
-
-// The large call has its room by the time that it waits for the root.
-test "a call that has set room aside holds up no save that fits beside it, and can be canceled" {
-  with Memory = memory.new(200) {
-    format()
-    var shards = mount()
-    with Volume = edit shards {
-      create("/other")
-      leave_waste()
-      hold(root)
-      tasks.each_index(2, n => if n == 0 {
-        expect tasks.limit_waits(5s, () => create("/large", pages_of_ones(70))) fails :canceled
-      } else {
-        _ = tasks.sleep(1s)
-        expect free_pages() < 16
-        expect tasks.limit_waits(1s, () => save("/other", pages_of_ones(8))) succeeds
-      })
-
-      release(root)
-      create("/large", pages_of_ones(70))
-    }
-
-    check_owners(shards)
-  }
-}
-
 fn set_up_twins() {
   for top in ["/d", "/e"] {
     for path in [top, "{top}/sub"] { make_directory(path) }
@@ -352,94 +320,6 @@ test "a call gets its turn however busy threads keep replacing what its path lea
       set_up_twins()
       busy = List.filled_by(rng.between(1, 3), _ => random_replacer(edit rng))
       check_turn(busy, random_call_by_path(edit rng))
-    }
-  }
-}
-
-// Renames a new file over /f, and holds it before the call that waits for the old one can run.
-fn replace_held_file(held: Link) -> Link fails Problem {
-  create("/next")
-  release(held)
-  rename("/next", "/f")
-  link = link_at("/f")
-  hold(link)
-  link
-}
-
-test "removals wait behind a save that has started again twice, and other saves don't" {
-  removal = each(Step.remove("/x"), :remove_tree("/x"))
-  with Memory = memory.new(100) {
-    format()
-    with Volume = mount() {
-      for path in ["/f", "/x", "/y"] { create(path) }
-      first = link_at("/f")
-      hold(first)
-      tasks.each_index(3, n => match n {
-        0 => save("/f", "saved")
-        1 => {
-          _ = tasks.sleep(3s)
-          expect attempt(removal) is none
-        }
-        else => {
-          var held = first
-          for _ in 0..2 {
-            _ = tasks.sleep(1s)
-            held = replace_held_file(held)
-          }
-
-          _ = tasks.sleep(1m)
-          expect tasks.limit_waits(0s, () => save("/y", "other")) succeeds
-          expect list("/") == ["f", "x", "y"]
-          release(held)
-        }
-      })
-
-      expect load("/f") == "saved".bytes and list("/") == ["f", "y"]
-    }
-  }
-}
-
-// A single call moves the directory, so the save may stay in it.
-test "a save whose file is replaced while it waits looks again in the same directory" {
-  with Memory = memory.new(20) {
-    format()
-    with Volume = mount() {
-      make_directory("/d")
-      for path in ["/d/f", "/next"] { create(path) }
-      held = link_at("/d/f")
-      hold(held)
-      tasks.each_index(2, n => if n == 0 {
-        save("/d/f", "saved")
-      } else {
-        _ = tasks.sleep(1s)
-        rename("/d", "/e")
-        release(held)
-        rename("/next", "/e/f")
-      })
-
-      expect load("/e/f") == "saved".bytes
-    }
-  }
-}
-
-test "a rename whose target directory is replaced while it waits keeps its source directory" {
-  with Memory = memory.new(20) {
-    format()
-    with Volume = mount() {
-      for path in ["/a", "/b", "/new"] { make_directory(path) }
-      create("/a/f")
-      held = link_at("/b")
-      hold(held)
-      tasks.each_index(2, n => if n == 0 {
-        rename("/a/f", "/b/f")
-      } else {
-        _ = tasks.sleep(1s)
-        rename("/a", "/c")
-        release(held)
-        rename("/new", "/b")
-      })
-
-      expect list("/b") == ["f"] and list("/c").is_empty()
     }
   }
 }

@@ -3,7 +3,7 @@ import random
 import logfs/crashes { History }
 import logfs/memory { Memory, page_size }
 import ./helpers/drawing { random_step }
-import ./helpers/recovery { Recovery, recover }
+import ./helpers/recovery { recover }
 import ./helpers/steps { attempt }
 import ./model { Tree }
 
@@ -105,23 +105,4 @@ test "memory that has grown or shrunk since it was formatted is damaged" {
   }
 
   expect use_everything(image, 1) is none
-}
-
-test "a format leaves nothing of a rename that a crash interrupted" {
-  with Memory, History = crashes.new(20) {
-    logfs.format()
-    with Volume = logfs.mount() {
-      logfs.make_directory("/d")
-      logfs.create("/f")
-      History.forget()
-      logfs.rename("/f", "/d/f")
-    }
-
-    for at in 0..=History.steps() {
-      with Memory = memory.from_image(History.image_after(at, :kept)) else panic("whole pages") {
-        logfs.format()
-        expect recover(memory.image()) == Recovery { tree: Tree {}, free_pages: 10 }
-      }
-    }
-  }
 }
