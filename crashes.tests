@@ -39,4 +39,4 @@ test "forgetting the steps doesn't make their stores safe" {
   expect byte_after_crash(0, :lost) == 0 and byte_after_crash(0, :kept) == 1
 }
 
-test "part of a page isn't an image" { expect from_image([1, 2, 3]) is none }
+test "a recording memory can't be made from part of a page" { expect from_image([1, 2, 3]) is none }

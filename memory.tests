@@ -23,7 +23,7 @@ test "each page keeps its own bytes, in an image too" {
   with Memory = edit banks { expect image() == saved }
 }
 
-test "part of a page isn't an image" { expect from_image([1, 2, 3]) is none }
+test "a simulated memory can't be made from part of a page" { expect from_image([1, 2, 3]) is none }
 
 test "flushes are counted by the line" {
   var banks = new(2)

@@ -37,7 +37,7 @@ test "a batch holds up no save to a file that it doesn't touch, and can be cance
   }
 }
 
-test "nor does it while it's being shown" {
+test "a batch that's being shown holds up no save to a file that it doesn't touch" {
   with Memory = memory.new(20) {
     format()
     with Volume = mount() {
@@ -52,7 +52,7 @@ test "nor does it while it's being shown" {
 }
 
 // The journal is held as a batch would hold it, for longer than anyone would spin.
-test "nor by way of a rename over that file, which is waiting for the journal" {
+test "a batch holds up no save by way of a rename over that file, which waits for the journal" {
   is_canceled = each(false, true)
   with Memory = memory.new(20) {
     format()

@@ -17,7 +17,7 @@ fn markers() -> (u16, u16) {
 
 fn each_crash(check: fn(List<u8>)) { each_image(check, mixtures: 3) }
 
-test "both markers move or neither does, even if recovery crashes too" {
+test "the journal moves both markers or neither, even if recovery crashes too" {
   move_both_to(32)
   History.forget()
   move_both_to(48)
@@ -55,7 +55,7 @@ fn distinct_markers(count: Size) -> Set<u16> {
   Set.of(List.filled_by(count, n => Position.of_word(load_word(Page(n + 1), 0)).at))
 }
 
-test "so do all the markers in a list" {
+test "the journal moves all the markers in a list or none, even if recovery crashes too" {
   count = each(3, 5)
   with Memory, History = crashes.new(7) {
     move_all_to(count, 32)
@@ -87,7 +87,7 @@ fn interrupt_list(count: Size) {
   set(has_list)
 }
 
-test "a list is recovered whole, however many pages it takes" {
+test "the journal's list is recovered whole, however many pages it takes" {
   count = each(254, 255, 256, 510, 511)
   with Memory = memory.new(520) {
     interrupt_list(count)

@@ -33,7 +33,7 @@ test "a log grows over several pages, and reads back" {
   expect log.pages == [5, 7] and log.entry_bytes == 9 * 1024
 }
 
-test "one word commits them all" {
+test "one word commits all the pages that a draft adds to a log" {
   var log = Log.empty(home), spare: List<Page> = [2, 7, 5]
   append(edit log, 2, edit spare)
   before = log

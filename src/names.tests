@@ -13,7 +13,7 @@ fn colliding_names(count: Size) -> List<Text> {
 
 const colliding = colliding_names(100)
 
-test "the table agrees with a Map" (seed: u32) {
+test "the table of names agrees with a Map" (seed: u32) {
   var rng = random.new(seed), names = Names<47>.new(), model = Map<Text, Link>()
   pool = if seed % 2 == 0 { colliding } else { List.filled_by(100, n => "{n}".repeat(1 + n % 40)) }
   for n in 0..600 {

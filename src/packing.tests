@@ -54,7 +54,7 @@ test "a packed file's log means the same to an index" (size: u16, skip: u8) {
   expect fast == contents[from..] and plain == fast and indexed.index.size == contents.size
 }
 
-test "other logs aren't taken for packed ones" {
+test "a log that isn't packed isn't taken for a packed one" {
   logs: List<List<Entry>> = [
     [:patch(1, "a")],
     [:patch(0, "a"), :patch(1, "b")],

@@ -107,7 +107,7 @@ test "a rename whose target directory is replaced while it waits keeps its sourc
 }
 
 // The batch doesn't touch the file that the calls are waiting for.
-test "a call whose directory a batch swaps while it waits acts in the new one" {
+test "a save or a load whose directory a batch swaps while it waits acts in the new one" {
   with Memory = memory.new(20) {
     format()
     with Volume = mount() {
@@ -131,7 +131,7 @@ test "a call whose directory a batch swaps while it waits acts in the new one" {
 }
 
 // Each call has found the old /live/d, and has to wait to look in it or to hold it.
-test "so does every other kind of call" {
+test "a change of names or a look whose directory a batch swaps while it waits acts in the new one" {
   step = each(
     Step.create("/live/d/x", []),
     :make_directory("/live/d/x"),

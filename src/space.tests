@@ -58,7 +58,7 @@ test "every page has exactly one owner, after each change and each mount" (seed:
   }
 }
 
-test "and after each batch, even one that runs out of room partway" (seed: u32) {
+test "every page has exactly one owner after a batch, even one that runs out of room" (seed: u32) {
   var rng = random.new(seed), tree = Tree {}
   with Memory = memory.new(if seed % 2 == 0 { 30 } else { 300 }) {
     format()

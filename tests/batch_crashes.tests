@@ -45,7 +45,7 @@ test "a batch is wholly there or wholly absent after a crash, and after another 
   }
 }
 
-test "so is a drawn batch" (seed: u32) {
+test "a drawn batch is wholly there or wholly absent after a crash" (seed: u32) {
   var rng = random.new(seed), tree = Tree {}
   with Memory, History = crashes.new(100) {
     logfs.format()

@@ -117,7 +117,9 @@ test "no call follows its path before a batch, and then finds what the batch lef
 }
 
 // The path ends up leading to the same directory, which lacked the file while it was away.
-test "nor if one batch takes its directory away, and the next brings it back" (seed: u32) {
+test "no call sees part of a batch if that takes its directory away and the next brings it back" (
+  seed: u32,
+) {
   var rng = random.new(seed)
   setup = ["/live", "/live/d", "/staged", "/staged/d"].map(path => Step.make_directory(path))
   files: List<Step> = [:save("/live/d/v", [1]), :save("/staged/d/v", [2]), :save("/f", [])]

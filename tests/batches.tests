@@ -20,7 +20,7 @@ test "a batch changes a file and its index, unless its check no longer holds" {
   }
 }
 
-test "each step sees what the earlier ones did, and open files follow" {
+test "each step of a batch sees what the earlier ones did, and open files follow" {
   set_up_records()
   with Volume = logfs.mount() {
     (records, index) = (logfs.open("/data"), logfs.open("/index"))
@@ -131,7 +131,7 @@ test "a batch needs room for the old and new versions of all of its files" {
   }
 }
 
-test "and costs no space for good" {
+test "a thousand batches that replace the same files cost no space for good" {
   logfs.format()
   with Volume = logfs.mount() {
     for round in 0..=1000 { logfs.batch(save_both(round)) }

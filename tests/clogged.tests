@@ -48,7 +48,7 @@ test "memory that an earlier version clogged mounts, and recovers once there's r
   }
 }
 
-test "the file that clogged it can be removed, cut or replaced" {
+test "the file that clogged an earlier version's memory can be removed, cut or replaced" {
   var tree = old_tree()
   step = each(
     Step.remove("/sparse"),

@@ -35,7 +35,7 @@ test "a file can be removed however full the memory is" {
 }
 
 // The long names take the root's log onto new pages, which have to come from the reserve.
-test "so can a tree" {
+test "a tree can be removed however full the memory is" {
   logfs.format()
   with Volume = logfs.mount() {
     logfs.make_directory("/filler")

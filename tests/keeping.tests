@@ -130,4 +130,6 @@ test "however a node grows into the last pages, what it needs is kept" (seed: u3
   check_growth(seed)
 }
 
-test "even if the removal's own entry takes the page that it frees" { check_growth(65_791) }
+test "what a node needs is kept, even if a removal's own entry takes the page that it frees" {
+  check_growth(65_791)
+}

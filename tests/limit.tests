@@ -121,9 +121,13 @@ test "within the limit, one file can be changed without end" (seed: u32) {
   check_limit(seed, files: 1, most_blocks: 600)
 }
 
-test "so can a few large files" (seed: u32) { check_limit(seed, files: 8, most_blocks: 100) }
+test "within the limit, a few large files can be changed without end" (seed: u32) {
+  check_limit(seed, files: 8, most_blocks: 100)
+}
 
-test "so can many small ones" (seed: u32) { check_limit(seed, files: 200, most_blocks: 4) }
+test "within the limit, many small files can be changed without end" (seed: u32) {
+  check_limit(seed, files: 200, most_blocks: 4)
+}
 
 // What a batch counts for, as README.md says. Nodes are named by any path that they've had.
 data Tally { nodes: Set<Text> = Set(), blocks: Set<(Text, Int)> = Set(), name_bytes: Int = 0 }
@@ -227,9 +231,11 @@ test "within the limit, no batch is refused, in a few large files" (seed: u32) {
   check_batch_limit(seed, files: 3, most_blocks: 80)
 }
 
-test "or in many small ones" (seed: u32) { check_batch_limit(seed, files: 150, most_blocks: 3) }
+test "within the limit, no batch is refused, in many small files" (seed: u32) {
+  check_batch_limit(seed, files: 150, most_blocks: 3)
+}
 
-test "or if it makes a whole tree, or removes one" (seed: u32) {
+test "within the limit, no batch that makes or removes a whole tree is refused" (seed: u32) {
   var rng = random.new(seed)
   var work = draw_workload(edit rng, rng.between(1, 600), rng.between(1, 2))
   var making = List.filled_by(work.directories, n => Step.make_directory("/{n}"))

@@ -57,15 +57,15 @@ test "records of 1 KiB can be overwritten in a file that fills 70% of the memory
   check_overwrites(size: 5_734_400, records: 1400, stride: 4096, record_size: 1024, writes: 28_000)
 }
 
-test "so can records of 100 bytes that lie side by side" {
+test "records of 100 bytes that lie side by side can be overwritten without end" {
   check_overwrites(size: 5_000_000, records: 50_000, stride: 100, record_size: 100, writes: 200_000)
 }
 
-test "so can records with holes between them, which wouldn't fit in a page each" {
+test "records with holes between them, which wouldn't fit in a page each, can be overwritten" {
   check_overwrites(size: 0, records: 2400, stride: 4096, record_size: 1024, writes: 48_000)
 }
 
-test "so can whole pages, in a file that fills 95% of the memory" {
+test "whole pages can be overwritten in a file that fills 95% of the memory" {
   check_overwrites(1900 * page_size, records: 1900, stride: 4096, record_size: 4096, writes: 38_000)
 }
 

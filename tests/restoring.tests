@@ -36,7 +36,7 @@ test "a volume from before a restore is shut out by the mount after it" {
   with Volume = logfs.mount() { expect logfs.list("/") == ["keep", "new"] }
 }
 
-test "so is one from before the memory was zeroed and formatted" {
+test "a volume from before the memory was zeroed and formatted is shut out by the next mount" {
   logfs.format()
   with Volume = logfs.mount() {
     wipe()

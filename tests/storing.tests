@@ -24,7 +24,9 @@ test "a change never stores where a committed log or data lies" (seed: u32) {
 }
 
 // Steps that are spread over a tree seldom give one file a long log, and then save it.
-test "nor does it in the long life of one file" (seed: u32) {
+test "in the long life of one file, no change stores where a committed log or data lies" (
+  seed: u32,
+) {
   var rng = random.new(seed), tree = Tree {}
   logfs.format()
   for _ in 0..3 {
@@ -34,7 +36,7 @@ test "nor does it in the long life of one file" (seed: u32) {
   }
 }
 
-test "nor does it as directories' logs grow and are compacted" {
+test "as directories' logs grow and are compacted, no change stores over what's committed" {
   var tree = Tree {}
   name = "n".repeat(each(1, 255))
   logfs.format()
@@ -48,7 +50,7 @@ test "nor does it as directories' logs grow and are compacted" {
 }
 
 // A step that cuts a file mustn't let a later one store over the bytes that it cut off.
-test "nor does a batch, whatever its earlier steps have dropped" (seed: u32) {
+test "a batch never stores over what's committed, whatever its steps have dropped" (seed: u32) {
   var rng = random.new(seed), tree = Tree {}
   logfs.format()
   with Volume = logfs.mount() {

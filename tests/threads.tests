@@ -40,7 +40,9 @@ fn random_request_in_directory(edit rng: Rng) -> Request {
 }
 
 // No path leads through a directory before that's moved, so rule 5's exception doesn't apply.
-test "so do threads that use a directory as it's removed, made and replaced" (seed: u32) {
+test "threads whose directory is removed, made and replaced get what taking turns would give" (
+  seed: u32,
+) {
   var rng = random.new(seed)
   setup =
     ["/d", "/empty", "/full", "/p", "/p/empty", "/p/sub"].map(path => Step.make_directory(path))

@@ -56,7 +56,7 @@ test "once a call has found any of a tree gone, every later call finds all of it
   check_race(two_trees(), [[:change(:remove_tree("/t"))], looks, looks.reversed()])
 }
 
-test "and that goes for its open files" {
+test "a removed tree's open files are gone just when its name is" {
   is_batch = each(false, true)
   with Memory = memory.new(32) {
     logfs.format()

@@ -109,7 +109,7 @@ test "a batch removes a tree as its earlier steps left it" {
   }
 }
 
-test "a later step finds the tree gone, and its refusal leaves the tree whole" {
+test "a later step finds a removed tree gone, and its refusal leaves the tree whole" {
   set_up_build()
   with Volume = logfs.mount() {
     check_refusal(
