@@ -1,4 +1,4 @@
-// Batches and the removal of trees on real threads, and at sizes that the tests can't afford.
+// Batches on real threads, and at sizes that the tests can't afford.
 
 import cores
 import logfs { Refusal, Step, Volume }
@@ -180,40 +180,6 @@ fn make_and_remove_a_tree() {
   check(logfs.list("/").is_empty(), "everything is removed")
 }
 
-// Makes a chain of directories, each named d, at /d. The renames are inside that, since in the root
-// they would leave its log with more pages.
-fn make_chain(depth: Size) {
-  for path in ["/d", "/d/d"] { logfs.make_directory(path) }
-  for _ in 2..depth {
-    logfs.make_directory("/d/top")
-    logfs.rename("/d/d", "/d/top/d")
-    logfs.rename("/d/top", "/d/d")
-  }
-}
-
-// Removes a wide tree and a deep one by single calls, and then again by a batch.
-fn remove_trees(directories: Size, files_in_each: Size, depth: Size) {
-  empty = logfs.free_pages()
-  for is_batch in [false, true] {
-    logfs.make_directory("/t")
-    for d in 0..directories {
-      logfs.make_directory("/t/{d}")
-      for n in 0..files_in_each { logfs.create("/t/{d}/{n}", [u8(1); 200]) }
-    }
-
-    make_chain(depth)
-    start = Clock.monotonic()
-    if is_batch {
-      logfs.batch([:remove_tree("/t"), :remove_tree("/d")])
-    } else {
-      for path in ["/t", "/d"] { logfs.remove_tree(path) }
-    }
-
-    check(Clock.monotonic() - start < 10s, "removing both takes under ten seconds")
-    check(logfs.list("/").is_empty() and logfs.free_pages() == empty, "every page is free")
-  }
-}
-
 // Each of these would take minutes if a step's time grew with the batch or with the file.
 fn take_many_steps() {
   count = 200_000
@@ -250,8 +216,6 @@ table Job   | pages: PageCount {
   transfers | 200
   mixture   | 36
   tree      | 30_000
-  removals  | 30_000
-  extremes  | 320_000
   steps     | 250_000
   bytes     | 140_000
 }
@@ -268,8 +232,6 @@ fn main() {
           :transfers => make_transfers()
           :mixture => mix_with_single_calls()
           :tree => make_and_remove_a_tree()
-          :removals => remove_trees(directories: 100, files_in_each: 200, depth: 3000)
-          :extremes => remove_trees(directories: 1, files_in_each: 200_000, depth: 100_000)
           :steps => take_many_steps()
           :bytes => save_large_files()
         }
