@@ -169,6 +169,8 @@ pub Shard is Volume {
   fn keep(edit self, _shard: Int, pages: [Page]) { @contents.as_reserve().keep(pages) }
 
   fn repay(edit self, _shard: Int, edit surplus: Surplus) -> Bool uses tasks {
+    claim Reserve.repay returned result and Reserve.repay.calls.size == 1
+
     is_whole = @contents.as_reserve().repay(edit surplus)
     @queues.wake(:reserve)
     is_whole
@@ -207,6 +209,8 @@ pub Shard is Volume {
   fn new_serial(edit self, _shard: Int) -> u64 { @contents.as_nodes().new_serial() }
 
   fn install(edit self, _shard: Int, link: Link, take node: Node) {
+    claim NodeTable.install(_, link, node) returned _ and NodeTable.install.calls.size == 1
+
     @contents.as_nodes().install(link, node)
   }
 
@@ -348,16 +352,22 @@ pub Shard is Volume {
 
   fn swap(edit self, _shard: Int, draft: Draft, take file: Node?, edit surplus: Surplus)
       uses tasks {
+    claim NodeTable.swap(draft: draft) returned _ and NodeTable.swap.calls.size == 1
+
     @contents.as_nodes().swap(draft, file, edit surplus)
     @queues.wake(:node(draft.home))
   }
 
   fn replace(edit self, _shard: Int, home: Page, packed: Packed, edit surplus: Surplus) uses tasks {
+    claim NodeTable.replace(_, home, packed, _) returned _ and NodeTable.replace.calls.size == 1
+
     @contents.as_nodes().replace(home, packed, edit surplus)
     @queues.wake(:node(home))
   }
 
   fn discard(edit self, _shard: Int, home: Page, edit surplus: Surplus) uses tasks {
+    claim NodeTable.discard(home: home) returned _ and NodeTable.discard.calls.size == 1
+
     @contents.as_nodes().discard(home, edit surplus)
     @queues.wake(:node(home))
   }
