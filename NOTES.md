@@ -56,7 +56,6 @@
   the call.
 
 ### Files and batches
-- There are only files and directories, with no links, owners, permissions or times.
 - A file can have 2^56 bytes. A write of no bytes doesn't extend a file, and a check of no bytes
   holds at any offset up to the file's size.
 - Removing a file frees it at once, even if somebody has its `File`.
@@ -66,9 +65,9 @@
   where the single calls would have used the log.
 
 ### Flushes
-- A line is 64 bytes. A flush returns once its lines are safe, so there's no separate fence. Until
-  then each aligned word may keep any of the values that it has had since it was last flushed,
-  whatever happens to the word beside it.
+- A flush returns once its lines are safe, so there's no separate fence. Until then each aligned
+  word may keep any of the values that it has had since it was last flushed, whatever happens to the
+  word beside it.
 - A small write, a small save or a removal flushes two lines, making a small file or a directory
   three, and a rename between directories seven. An entry costs one more for each further line that
   it reaches into.

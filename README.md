@@ -1,11 +1,28 @@
 # logfs
-A file system for simulated persistent memory, as a Stet package. Every file and directory has its
-own linked log, so threads save independently, and a change commits by storing one word: its log's
-end marker. After a crash, each operation is wholly there or wholly absent.
+logfs is a file system for persistent memory, as a package that Stet programs import. Persistent
+memory keeps its contents when the power fails, but it only promises that one word of eight bytes
+changes whole. logfs builds files and directories on that, so that after a crash each of your calls
+is wholly there or wholly absent. Any thread may make any call, and threads that save different
+files don't wait for each other.
 
-Add it with `stet add DIR local/logfs`, and put `may use Random, tasks` under its entry in
-package.stet. `mount` needs random numbers to tell volumes and files apart, and any call may have to
-wait for a file that another thread is using.
+The memory is simulated, unless you supply your own. There are only files and directories, with no
+links, owners, permissions or times.
+
+## Try it
+With this folder at ./logfs, make a program beside it and add the package:
+
+```sh
+stet new notes tool empty
+cd notes
+stet add ../logfs local/logfs
+echo '  may use Random, tasks' >> package.stet
+```
+
+The last command puts a grant under the package's entry in package.stet. `mount` needs random
+numbers to tell volumes and files apart, and any call may have to wait for a file that another
+thread is using.
+
+Put this in src/main.stet:
 
 ```stet
 import cores
@@ -22,12 +39,43 @@ fn main() {
       logfs.rename("/notes/3", "/last")
     }
 
-    // There's no unmount. Every mount recovers from the logs.
-    with Volume = logfs.mount() { Console.print(logfs.load("/last").utf8_lossy()) }
+    // There's no unmount. Every mount recovers from the logs, as it would after a crash.
+    with Volume = logfs.mount() {
+      Console.print("/notes has {logfs.list("/notes").join(", ")}")
+      Console.print("/last says {logfs.load("/last").utf8_lossy()}")
+    }
   }
 }
 ```
 
+`stet run` then prints:
+
+```
+/notes has 0, 1, 2
+/last says from thread 3, the last
+```
+
+To watch a crash, run `stet run demo/main.stet` in this folder. It saves a file and renames it, cuts
+the power after each of the 18 steps that those take, and prints what a mount then finds.
+
+To check the package, run `stet prove --thorough` and `stet test --thorough --scripts` here. They
+take about two minutes each.
+
+## Words that are used here
+- The memory is divided into **pages** of 4 KiB, and those into **lines** of 64 bytes. What's stored
+  in a line is only sure to survive a power failure once that line has been **flushed**.
+- A file is divided into **blocks**, each as large as a page. A **hole** is a part of a file that
+  was never written. It reads as zeros and takes no space.
+- Every file and directory has its own **log**, which is a list of **entries** such as "this name
+  was added" or "these bytes were written". One word, the log's **marker**, says where it ends. A
+  change adds entries past the end, and then **commits** by moving the marker.
+- The **journal** is one shared line that lets a change move several logs' markers as one.
+- **Mounting** reads the logs, and gives you a **volume** to make calls on. That keeps an **index**
+  of each log in ordinary memory.
+- **Compacting** a log rewrites it without the entries that later ones have made pointless.
+  **Reclaiming** does that, and also merges small writes into their blocks, when room has run out.
+
+## Calls
 | Call | What it does |
 |-|-|
 | `format()`, `mount(threads)` | Makes an empty file system, and recovers one. `threads` is optional. |
@@ -40,14 +88,23 @@ fn main() {
 | `batch(steps)` | Makes several changes as one. |
 | `free_pages()` | Says how much room is left, without what's kept. |
 
+A single call that's refused fails with a `Problem`, and changes nothing. Every call gets its turn,
+however long other threads stay busy. A change to a file that's being read goes in after the reads
+that are under way, or soon after. NOTES.md says who waits for whom, and has the finer rules.
+
+`Memory` is a port, so you can supply your own. `memory.new` is a fast simulation that counts line
+flushes, and `memory.image` and `from_image` let you keep its bytes. `crashes.new` records every
+store and flush, and can give you what a power failure would leave after any of them.
+
+## What to watch for
 **A `File` belongs to the memory that it came from,** and to older and newer copies of that. In a
 copy that lacks its file, it fails with `:missing`. The chance of mistaking another file for it is
 1 in 2^64 for each file that's made, which is under one in a billion for ten billion of them. On any
 other memory it may overwrite another file. So it may if an earlier version made both files, one
 before a restore and one after.
 
-`load` fails with `:too_large` if a file is larger than both 1 GiB and the whole memory, as one with
-holes can be. Read such a file in parts, with `File.read`.
+**`load` fails with `:too_large`** if a file is larger than both 1 GiB and the whole memory, as one
+with holes can be. Read such a file in parts, with `File.read`.
 
 **The latest mount wins.** Once a later `mount` or `format` of the same memory has returned, a
 change or a read of a file's bytes through the earlier volume fails with `:needs_mount`, and stores
@@ -59,16 +116,9 @@ one volume for another is 1 in 2^64.
 
 **There are no checksums.** The package guards against power failures, and not against flipped bits.
 
-**Every call gets its turn,** however long other threads stay busy. A change to a file that's being
-read goes in after the reads that are under way, or soon after.
-
-A single call that's refused fails with a `Problem`, and changes nothing. NOTES.md has the finer
-rules.
-
-`Memory` is a port, so you can supply your own. `memory.new` is a fast simulation that counts line
-flushes, and `memory.image` and `from_image` let you keep its bytes. `crashes.new` records every
-store and flush, and shows what a power failure would leave after any of them. demo/main.stet uses
-that to crash a save and a rename at each step.
+**Don't go back to an earlier version.** Memory that earlier versions wrote still mounts, however
+full it is. But the first version refuses most that this one has written, as damaged. Any earlier
+one may do that after a crash in a batch, until this one has mounted it.
 
 ## Batches
 A batch takes its steps in order, as one change. A crash leaves all of it or none, and no thread
@@ -108,6 +158,9 @@ ordinary memory. Batches take turns with each other, but a save to an existing f
 doesn't touch goes on meanwhile.
 
 ## Room
+The memory can't be filled to its last page, since a change writes its new bytes before it frees the
+old ones. This is the limit up to which nothing is refused for room.
+
 **Overwriting is never refused while your data counts for at most 98% of the memory's pages, less
 16.** That's 1,944 of 2,000. Nor is a save or a rename, or making what you've removed. Count:
 - a page for each file and directory, including the root
@@ -130,9 +183,9 @@ With several threads, count each one's largest write or batch, and 16 more pages
 first. Beyond the limit calls often still fit, since small files and small writes take less than
 they count for.
 
-A call that finds no room reclaims dead entries and overwritten bytes, from whichever files and
-directories have enough to be worth it, and then goes on. So `free_pages` can be 0 while calls still
-succeed. Such calls take turns, and each sets its room aside, so that busy threads can't use it up.
+A call that finds no room reclaims some, from whichever files and directories waste enough to be
+worth it, and then goes on. So `free_pages` can be 0 while calls still succeed. Such calls take
+turns, and each sets its room aside, so that busy threads can't use it up.
 
 **Some room is kept for that,** which `free_pages` leaves out. Eight pages always are, and so is
 whatever any one file or directory needs beyond eight:
@@ -145,43 +198,9 @@ whatever any one file or directory needs beyond eight:
 
 That's 2 more pages for a file of 1,900, and 12 for a directory of 1,900 short names.
 
-## How it works
-- **Logs** (src/logs.stet). A file's first page holds its end marker and the start of its log. Later
-  pages link backward, so the marker alone says what the log is.
-- **Data** (src/blocks.stet). A small write goes in the log, an append continues its page, and any
-  other write gets a new page. Nothing that a file uses is overwritten.
-- **Packed files** (src/packing.stet). A file of up to about 28 KB that's written whole has its log,
-  and usually its last block, in its first page. A save writes a new log beside the old one, and the
-  marker swaps them. Such a file needs no index until part of it is changed.
-- **Paths** (src/paths.stet). The volume remembers which directory a path led to, until any
-  directory is moved or removed.
-- **Turns** (src/turns.stet). Whoever asks for a free file or directory gets it at once. Those who
-  have to sleep get in line, and once the first of them has woken, it's kept for that one.
-  A call that keeps having to start again gets in a line that renames and removals have to pass.
-- **The journal** (src/journal.stet) is one line. A rename between directories needs it, and so
-  does a batch that changes several logs, so those take turns. So do changes to one file or one
-  directory. For more than two logs, the line leads to a list in pages that are then freed.
-- **Batches** (src/rehearsing.stet, src/batches.stet) hold each node on their paths, and rehearse
-  their steps in ordinary memory. They then store what's left of each node, with at most one write
-  for each block. A call that has passed through a directory that a batch moves starts again,
-  and no other does.
-- **Removing a tree** (src/directories.stet) holds every node in it, from the top down, and then
-  removes only the top's name from a log. Nothing leads to the rest after that, so it's free.
-- **Compaction** (src/compacting.stet) rewrites a log that's over half dead, and commits by the same
-  marker. The change that tips it over does the work.
-- **Reclaiming** (src/reclaiming.stet, src/folding.stet) copies a block's small writes into its
-  page, under the entries that still hide those bytes, and then compacts the log. A short log moves
-  back to its first page. A log is only copied if that frees over a quarter as much.
-- **Recovery** (src/mounting.stet) follows the logs down from the root. One thread copies them out
-  and recognizes the packed files, and all the threads build the indexes. Any page that no log leads
-  to is free.
-
-Memory that earlier versions wrote still mounts, however full it is. The first version refuses most
-that this one has written, as damaged. Any earlier one may do that after a crash in a batch, until
-this one has mounted it.
-
 ## Speed
-These are in 2 GiB on a shared machine with four cores, and vary by a third or more between runs.
+These are in 2 GiB on a shared machine with four cores, and vary by a third or more between runs. To
+run a benchmark, build it, as in `stet build bench/day.stet -o tmp/day && tmp/day`.
 
 bench/day.stet is a developer's working day on four threads. It flushes 92 million lines. The
 program peaks at about 1,150 MiB, of which about 1,030 is the simulated memory that has been
@@ -227,113 +246,154 @@ over takes about quadratic time: 67 s for 200,000 blocks, and then 7 s to mount.
 With the memory at its limit, overwriting 1 KiB flushes about 40 lines on average. The call that
 reclaims does it for the whole volume, which took up to 135 ms in 2 GiB.
 
-## What's proved, and what's tested
-Each proof is about one step of the design, on one thread. That the calls use those steps rightly,
-and so keep the rules in NOTES.md, is only tested. Most proofs say that a step does no harm, or is
-right if it succeeds. That calls do succeed is only tested, and nothing proves that they finish.
+## What's proved, and what's only tested
+These are the eleven rules that must always hold, as NOTES.md numbers them. **No rule is proved as a
+whole.** Each proof is about one step of the design, on one thread, and that the calls use those
+steps rightly is only tested. Most proofs say that a step does no harm, or is right if it succeeds.
+That calls do succeed is only tested, and nothing proves that they finish.
 
-### Proved
-- **Where a change stores.** A single call only stores in pages that it has taken, past the end of a
-  log or of a block's bytes, in a marker or in the journal. A save may also put its new log beside
-  the old one, and never over it. Reclaiming may also store over bytes that a later write hides, and
-  in a first page that holds no entries. A batch keeps to the same places when it writes data or
-  adds to a log. That it only starts a new log, or the journal's list, in a fresh page is only
-  tested. So is that a taken page is really free, and that the volume's record of each log matches
-  the memory.
-- **The order of a commit.** Every store is flushed. Entries are safe before their marker moves, and
-  a block's bytes before its entry. Markers move before an index is updated or a page is freed.
-- **New files and directories.** A node's own log and pages are safe before a single call commits
-  its name. A packed file's are proved to hold its contents. For a larger one that's only tested,
-  and so is that a batch does the same.
-- **Renames.** The old name's removal and the new name are planned in one change. Two logs only move
-  through the journal, which is filled in before it's set, set before either marker moves, and
-  cleared only after both have. Recovering from the journal is only tested.
-- **Removing a tree.** `remove_tree` holds the top and all that's listed under it, and nothing else.
-  It plans to remove the top's name, and frees all of them as it commits. A directory's table lists
-  just what its names mean. For the step `:remove_tree`, it's only proved that it marks what it
-  finds as removed. That it finds the right things and frees them is only tested. So is that other
-  threads and crashes never find part of a tree.
-- **A batch's steps** are rehearsed in order, and nothing is stored if any is refused. A batch is
-  committed once if it succeeds, and never if it's refused. In the rehearsal, a write or a resize
-  changes just the bytes that it should, and comparing bytes gives the right answer. The rest is
-  only tested: that a failed check refuses the batch, that each step gets the right file and offset,
-  what steps do to names, and that what's stored is what was rehearsed.
-- **A batch's commit.** All of its new entries are safe before any marker moves, and several markers
-  only move together, through the journal. Other threads are shown nothing until then. The names
-  that it has noted as changed, and the directories that it has noted as removed, are hidden first.
-  That it notes them all, that the journal's list reads back, and so that no crash or thread finds
-  part of a batch, is only tested.
-- **Entries.** An entry decodes to what was encoded, and decoding never panics, whatever the bytes.
-  Chaining entries over pages, and reading the chain back, is only tested.
-- **Packed files.** The log that's encoded takes just the span that was planned, and is recognized
-  as the same layout. That layout, the index that's made from it and a replay of the log all find
-  each byte in the same place. `create` always packs a file of up to six pages.
-- **Replay.** A file's index has the size and the bytes that its entries describe, and reading
-  through it gives those bytes. A directory's names mean what their last entries say. That a write
-  chooses entries that describe the caller's bytes is only tested.
-- **Compaction.** The entries that it lists for a file or a directory describe just what the index
-  does, and it writes them only to pages that it has taken, or to that empty first page. That they
-  reach the new log whole and in order is only tested. So is that reclaiming copies the right bytes
-  into a block's page.
-- **The sums behind the limit.** A file or a directory that isn't worth reclaiming takes at most 2%
-  more than it counts for, including what's kept for it. That the volume's figures for it are right,
-  that the room is kept and reclaimed, and so the limit itself, are only tested.
-- **The table of names** finds, adds and removes names as a Map would. Listing and sorting them is
-  only tested.
-- **Remembered paths.** A path is only recalled as what it was found to lead to. All are forgotten
-  before a directory's move or removal is shown, and one that was being followed then isn't kept.
-  Following a path is only tested, and so is that a batch notices each directory that it moves or
-  removes.
-- **One owner for each page.** No page has two owners after a mount, whatever the memory holds. An
-  index frees just the pages that it drops, and replacing or removing a node frees just its own.
-  Compaction frees just the old log's. A pool neither loses a page nor hands one out twice. That
-  this holds from call to call, and that a mount loses no page, is only tested.
-- **Loading.** `load` never returns more than 1 GiB, unless the memory is as large. That it refuses
-  before it allocates is only tested.
-- **Sharing.** The rule for who may use a file or a directory lets in one writer, or only readers.
-  Nobody comes to hold one while it's kept for a waiter ahead of them. That every call obeys those,
-  and that each waiter's turn comes, is only tested.
+| Rule | Where it stands |
+|-|-|
+| 1. A crash leaves all of a call or none | Partly proved, and tested |
+| 2. Compacting and reclaiming change nothing that you read | Partly proved, and tested |
+| 3. Any number of threads recover the same tree | Only tested |
+| 4. A refusal changes nothing, a batch does what its steps would, and no space is lost | Partly proved, and tested |
+| 5. Threads get what taking turns would give | Partly proved, and tested |
+| 6. Removing works in a full memory | Only tested |
+| 7. Removing a tree removes just that tree | Partly proved, and tested |
+| 8. Data within the limit goes on fitting | Only tested, though its arithmetic is proved |
+| 9. A replaced volume changes nothing | Only tested |
+| 10. An open file reaches its own file or none | Only tested |
+| 11. Every call gets its turn | Only tested, though one rule of the queues is proved |
 
-The claims are at the top of each function, and in proved.stet. Their lemmas are in src/proofs/.
+The claims are at the top of each function, and in proved.stet. The tests mostly compare logfs with
+a plain model (tests/model.tests), or with a plain reader of the stored format (tests/survey.tests).
+The scripts in test/ use real threads and large sizes.
 
-### Checked at run time
-A change panics if it encodes an invalid entry, if what it committed can't be replayed, if that
-doesn't continue the log that the volume knows, or if it's lent the wrong number of pages. Many
-indexes and sums keep their guards. Only decoding an entry and hashing a name are claimed never to
-panic.
+### 1. A crash leaves all of a call or none
+**Proved:**
+- Apart from reclaiming, a single call only stores in pages that it was given as free, past the end
+  of a log or of a block's bytes, in a marker or in the journal. A save may also put its new log
+  beside the old one, and never over it. A batch keeps to the same places when it writes data or
+  adds to a log.
+- Every store is flushed. A block's bytes are safe before its entry, and entries before their marker
+  moves. Markers move before an index is updated or a page is freed.
+- A new file's or directory's own log and pages are safe before a single call commits its name.
+- A rename plans to remove the old name and add the new one in the same change.
+- Several markers only move together, through the journal. That's filled in before it's switched on,
+  switched on before any marker moves, and cleared only after all have.
 
-### Tested
-These mostly compare with a plain model (tests/model.tests), or with a plain reader of the format
-(tests/survey.tests).
-- **Crashes.** Random operations are crashed after every store and flush, with unflushed words lost,
-  kept or mixed. The tree has to be the one before or the one after, and a renamed file has one
-  name. Whole files are tried on both sides of the limit of packing.
-- **Stores.** With room to spare, no store touches a byte that a committed log or file is using.
-- **Pages.** After each change and each mount, every page is free or has exactly one owner.
-- **Compaction** leaves the tree as it was, through a crash at any step or a lack of room. Changes
-  take little more work while it's put off.
-- **The limit.** Drawn workloads of one file, a few or many are never refused in the smallest memory
-  that has them within it. test/steady_use.stet comes near it on real threads.
-- **Reclaiming** leaves the tree as it was, through a crash at any step, and flushes only a few
-  copies of what was written. A mount keeps the same room.
-- **Recovery** gives the same tree and free space with any number of threads. Simulated tests run
-  the shares in turn, and test/real_threads.stet uses real threads.
-- **Races.** Threads' answers, and what a crash leaves, have to be ones that taking turns could
-  give, even as a directory that they use is removed or replaced. A simulation tries a sample of
-  orders, from a few dozen up, and `stet test --for 5m` tries more.
-- **Batches** are drawn at random, and compared with the model, crashed at every step, watched for
-  where they store and run at the limit. A few are crashed again at every step of the next mount.
-  They race with each other and with single calls, even as they swap directories, and never wait in
-  a circle or hold up another file's save. test/large_batches.stet has real threads and large sizes.
-- **Turns.** Drawn calls have to succeed beside tasks that keep holding what they need, using up
-  their room or replacing their paths. Batches elsewhere may not make one start again.
-  test/busy_threads.stet has real threads and large sizes.
-- **Trees** are drawn and removed, and nothing outside them may change. Removals are crashed at
-  every step, raced with calls in and around the tree, and made in a full memory.
-  test/large_batches.stet removes 200,000 files in one directory, and a chain 100,000 deep.
-- **A replaced volume** refuses every kind of change, batch and read, and stores nothing, even after
-  drawn restores, wipes and formats.
-- **An open file** reaches its own file or none, on drawn older and newer copies of its memory.
-- **Memory from earlier versions** mounts, and can be changed, even if it was left with no page
-  free.
-- **Full and damaged memory,** stopped changes, and the number of flushes for each operation.
+**Only tested:**
+- The pages that a call is given are really free, and the volume's record of each log matches the
+  memory. With room to spare, the tests check every store against what's in use.
+- A batch only starts a new log, or the journal's list of markers, in a fresh page. Its new files
+  are safe before their names.
+- A mount finishes what the journal says.
+- The rule itself holds. Random calls and batches are crashed after every store and flush, with
+  unflushed words lost, kept or mixed. A few are crashed again at every step of the next mount.
+
+### 2. Compacting and reclaiming change nothing that you read
+**Proved:** The entries that are chosen for a compacted log describe just what the index does. They
+only go in pages that were given as free, or in a first page that holds no entries. Reclaiming only
+stores there too, or over bytes that a later write has replaced.
+
+**Only tested:** Those entries reach the new log whole and in order, and reclaiming copies the right
+bytes. The tests crash both at every step, and leave them short of room.
+
+### 3. Any number of threads recover the same tree
+**Only tested.** Crashed and damaged memories are mounted with different numbers of threads, both
+simulated and real.
+
+### 4. A refusal changes nothing, a batch does what its steps would, and no space is lost
+**Proved:**
+- A batch tries its steps in order, in ordinary memory, and stores nothing if any is refused. It's
+  committed once if it succeeds, and never if it's refused.
+- In that trial, a write or a resize changes just the bytes that it should, and comparing bytes
+  gives the right answer.
+- No page has two owners after a mount, whatever the memory holds. An index frees just the pages
+  that it drops, replacing or removing a file or a directory frees just its own, and compaction
+  frees just the old log's. A list of free pages neither loses one nor hands one out twice.
+
+**Only tested:**
+- A single call that's refused changes nothing.
+- A failed check refuses the batch, each step gets the right file and offset, steps do the right
+  thing to names, and what's stored is what was tried. Random batches are compared with the model.
+- After each change and each mount, every page is free or has exactly one owner.
+
+### 5. Threads get what taking turns would give
+**Proved:**
+- The rule for who may use a file or a directory lets in one writer, or only readers.
+- Other threads can't see a change or a batch until it would survive a crash.
+- Before any of a batch can be seen, looking up the names that it has listed as changed is put off.
+  So is looking in the directories that it has listed as removed.
+- The volume remembers where paths led, and only recalls a path as what it was found to lead to. It
+  forgets them all before a directory's move or removal can be seen, and doesn't keep one that was
+  being followed then.
+
+**Only tested:**
+- Every call obeys the rule for sharing, and follows its path rightly.
+- A batch lists every name that it changes, and every directory that it moves or removes.
+- The rule itself holds. Calls and batches race on simulated threads, even as their directories are
+  removed or swapped. Their answers, and what a crash leaves, have to be ones that taking turns
+  could give. That tries a sample of orders, from a few dozen up, and `stet test --for 5m` tries
+  more.
+
+### 6. Removing works in a full memory
+**Only tested.** Files and trees are removed with no page free, also by many threads at once, and in
+memory that an earlier version filled.
+
+### 7. Removing a tree removes just that tree
+**Proved:** `remove_tree` finds the top and all that's listed under it, and nothing else. It plans
+to remove the top's name, and frees all of them as it commits. What's listed in a directory is just
+what its names mean. The step `:remove_tree` marks as removed just what it finds.
+
+**Only tested:** That step finds the right things and frees them. Other threads and crashes never
+find part of a tree. The largest trees tried have 200,000 files in one directory, or are 100,000
+deep.
+
+### 8. Data within the limit goes on fitting
+**Proved:** A file or a directory that isn't worth reclaiming takes at most 2% more than it counts
+for, including what's kept for it.
+
+**Only tested:** The volume's figures for that are right, the room is kept and reclaimed, and so the
+limit holds. Random workloads and batches are run in the smallest memory that has them within it.
+
+### 9. A replaced volume changes nothing
+**Only tested.** It has to refuse every kind of change, batch and read of a file's bytes, and store
+nothing, even after random restores, wipes and formats.
+
+### 10. An open file reaches its own file or none
+**Only tested,** on random older and newer copies of its memory.
+
+### 11. Every call gets its turn
+**Proved:** Once a file or a directory is being kept for a waiter, nobody behind that one gets it.
+
+**Only tested:** Each waiter's turn does come, no calls wait in a circle, and a save doesn't wait
+for what it shouldn't. Random calls have to succeed beside tasks that keep using what they need,
+using up their room or replacing their paths.
+
+### Reading back what was written
+**Proved:**
+- An entry decodes to what was encoded, and decoding never panics, whatever the bytes.
+- A file's index has the size and the bytes that its entries describe, and reading through it gives
+  those bytes. A directory's names mean what their last entries say, and its table of names finds,
+  adds and removes them as a Map would.
+- A file of up to six pages that `create` makes is stored in a short form. That holds its contents,
+  takes just the room that was planned, and is recognized again. Reading it directly, through an
+  index or from its entries finds each byte in the same place.
+- `load` never returns more than 1 GiB, unless the memory is as large.
+
+**Only tested:**
+- A log that goes on over several pages reads back, and so does a larger file.
+- A write chooses entries that describe the caller's bytes.
+- Names are listed completely and in order.
+- `load` refuses a file before it allocates for it.
+- Memory from earlier versions mounts, damaged memory is refused or works, a stopped change counts
+  as a crash, and each call flushes as few lines as NOTES.md says.
+
+### Checked as it runs
+A change panics if it encodes an invalid entry, if what it committed can't be read back into the
+index or doesn't continue the log that the volume knows, or if it's lent the wrong number of pages.
+So does a call that asks the wrong part of the volume, or releases a lock that isn't held. Any of
+those would be a bug in logfs. Many indexes and sums are checked too. Only decoding an entry and
+hashing a name are proved never to panic.
