@@ -55,7 +55,7 @@ fn RoomTurn.make_room(edit self, wanted: Size, edit aside: List<Page>) fails Pro
     }
 
     if aside.size >= wanted {
-      // The margin grows quickly, so that a call never starts again more than a few times.
+      // The margin grows quickly, so that a change is never attempted more than a few times.
       @margin = 4 * (aside.size - wanted + 1)
       return
     }

@@ -106,16 +106,16 @@ pub Shard is Volume {
     @queues.wake_all()
   }
 
-  fn join_queue(edit self, _shard: Int, wanted: Wanted, ticket: Ticket, role: Role) {
-    @queues.join(wanted, ticket, role)
+  fn join_queue(edit self, _shard: Int, awaited: Awaited, ticket: Ticket, role: Role) {
+    @queues.join(awaited, ticket, role)
   }
 
-  fn leave_queue(edit self, _shard: Int, wanted: Wanted, ticket: Ticket) uses tasks {
-    @queues.leave(wanted, ticket)
+  fn leave_queue(edit self, _shard: Int, awaited: Awaited, ticket: Ticket) uses tasks {
+    @queues.leave(awaited, ticket)
   }
 
-  fn insist(edit self, _shard: Int, wanted: Wanted, ticket: Ticket) {
-    @queues.insist(wanted, ticket)
+  fn insist(edit self, _shard: Int, awaited: Awaited, ticket: Ticket) {
+    @queues.insist(awaited, ticket)
   }
 
   // ---- A lock's shard ----

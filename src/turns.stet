@@ -22,9 +22,9 @@ const attempts_before_sleep = 20
 const pause_length = 200
 
 // Each of these has its own queue. A node is known by its home.
-type Wanted = node(Page) | lock(Lock) | reserve
+type Awaited = node(Page) | lock(Lock) | reserve
 
-fn Wanted.shard(self) -> Int {
+fn Awaited.shard(self) -> Int {
   match self {
     :node(home) => shard_of(home)
     :lock(lock) => lock.shard()
@@ -48,14 +48,14 @@ fn Queue.wake_first(self) {
 }
 
 // A shard's queues. It only has those that somebody is in.
-type Queues { waiting: Map<Wanted, Queue> = Map() }
+type Queues { waiting: Map<Awaited, Queue> = Map() }
 
-inline fn Queues.get(self, wanted: Wanted) -> read Queue? {
-  if @waiting.is_empty() { none } else { @waiting.get(wanted) }
+inline fn Queues.get(self, awaited: Awaited) -> read Queue? {
+  if @waiting.is_empty() { none } else { @waiting.get(awaited) }
 }
 
-fn Queues.join(edit self, wanted: Wanted, ticket: Ticket, role: Role) {
-  edit queue = @waiting.get_or_insert(wanted, Queue {})
+fn Queues.join(edit self, awaited: Awaited, ticket: Ticket, role: Role) {
+  edit queue = @waiting.get_or_insert(awaited, Queue {})
   match role {
     :holder => queue.holders.push(ticket)
     :looker => queue.lookers.push(ticket)
@@ -63,57 +63,57 @@ fn Queues.join(edit self, wanted: Wanted, ticket: Ticket, role: Role) {
   }
 }
 
-fn Queues.insist(edit self, wanted: Wanted, ticket: Ticket) {
-  edit queue = @waiting.get(wanted) else return
+fn Queues.insist(edit self, awaited: Awaited, ticket: Ticket) {
+  edit queue = @waiting.get(awaited) else return
   if queue.due.has(ticket) { return }
   if queue.holders.first() == ticket { queue.due.push(ticket) }
   if queue.lookers.has(ticket) { queue.due.insert(0, ticket) }
 }
 
-fn Queues.leave(edit self, wanted: Wanted, ticket: Ticket) {
-  edit queue = @waiting.get(wanted) else return
+fn Queues.leave(edit self, awaited: Awaited, ticket: Ticket) {
+  edit queue = @waiting.get(awaited) else return
   queue.holders.retain(other => other != ticket)
   queue.lookers.retain(other => other != ticket)
   queue.due.retain(other => other != ticket)
   queue.wake_first()
   is_empty = queue.holders.is_empty() and queue.lookers.is_empty() and queue.due.is_empty()
-  if is_empty { @waiting.swap_remove(wanted) }
+  if is_empty { @waiting.swap_remove(awaited) }
 }
 
-inline fn Queues.is_kept_from(self, wanted: Wanted, ticket: Ticket?) -> Bool {
-  @get(wanted)?.due.first() is some(due) and due != ticket
+inline fn Queues.is_kept_from(self, awaited: Awaited, ticket: Ticket?) -> Bool {
+  @get(awaited)?.due.first() is some(due) and due != ticket
 }
 
-spec fn Queues.has_none_due_before(self, wanted: Wanted, ticket: Ticket?) -> Bool {
-  queue = @waiting.get(wanted) else return true
+spec fn Queues.has_none_due_before(self, awaited: Awaited, ticket: Ticket?) -> Bool {
+  queue = @waiting.get(awaited) else return true
   queue.due.is_empty() or queue.due.first() == ticket
 }
 
 // A thread with no ticket is first only if nobody is waiting to hold it.
-inline fn Queues.is_first(self, wanted: Wanted, ticket: Ticket?) -> Bool {
-  @get(wanted)?.holders.first() == ticket
+inline fn Queues.is_first(self, awaited: Awaited, ticket: Ticket?) -> Bool {
+  @get(awaited)?.holders.first() == ticket
 }
 
-inline fn Queues.wake(self, wanted: Wanted) {
-  queue = @get(wanted) else return
+inline fn Queues.wake(self, awaited: Awaited) {
+  queue = @get(awaited) else return
   for ticket in queue.lookers { ticket.wake_all() }
   queue.wake_first()
 }
 
 fn Queues.wake_all(self) {
-  for wanted, _ in @waiting { @wake(wanted) }
+  for awaited, _ in @waiting { @wake(awaited) }
 }
 
-// Makes an attempt until it isn't busy. It has to be busy while what's wanted is kept for another.
-inline fn wait_for<T: Owned>(wanted: Wanted, attempt: nonblocking fn(Ticket?) -> Attempt<T>) -> T
+// Makes an attempt until it isn't busy. It has to be busy while what's awaited is kept for another.
+inline fn wait_for<T: Owned>(awaited: Awaited, attempt: nonblocking fn(Ticket?) -> Attempt<T>) -> T
     fails Problem {
-  outcome_of(attempt(none)) else keep_trying(wanted, :holder, attempt)
+  outcome_of(attempt(none)) else keep_trying(awaited, :holder, attempt)
 }
 
 // The same, for an attempt that holds nothing, and so needn't mind the queue.
-inline fn wait_to_look<T: Owned>(wanted: Wanted, attempt: nonblocking fn() -> Attempt<T>) -> T
+inline fn wait_to_look<T: Owned>(awaited: Awaited, attempt: nonblocking fn() -> Attempt<T>) -> T
     fails Problem {
-  outcome_of(attempt()) else keep_trying(wanted, :looker, _ => attempt())
+  outcome_of(attempt()) else keep_trying(awaited, :looker, _ => attempt())
 }
 
 inline fn outcome_of<T: Owned>(take attempt: Attempt<T>) -> T? fails Problem {
@@ -139,17 +139,17 @@ fn try_awhile<T: Owned>(attempt: nonblocking fn() -> Attempt<T>) -> T? fails Pro
 }
 
 fn keep_trying<T: Owned>(
-  wanted: Wanted,
+  awaited: Awaited,
   role: Role,
   attempt: nonblocking fn(Ticket?) -> Attempt<T>,
 ) -> T fails Problem {
   if try_awhile(() => attempt(none)) is some(value) { return value }
-  in_queue = join_queue(wanted, role)
+  in_queue = join_queue(awaited, role)
   ticket = in_queue.ticket
   var has_slept = false
   outcome = ticket.wait_for_item(() => {
     if not replace(edit has_slept, true) { return outcome_of(attempt(ticket)) }
-    Volume.insist(wanted.shard(), wanted, ticket)
+    Volume.insist(awaited.shard(), awaited, ticket)
     try_awhile(() => attempt(ticket))
   })
 
@@ -158,14 +158,14 @@ fn keep_trying<T: Owned>(
 }
 
 // Leaves the queue when it's dropped, even if its task is stopped.
-unique type InQueue { wanted: Wanted, ticket: Ticket } cleanup leave_queue(wanted, ticket)
+unique type InQueue { awaited: Awaited, ticket: Ticket } cleanup leave_queue(awaited, ticket)
 
-fn join_queue(wanted: Wanted, role: Role) -> InQueue {
-  in_queue = InQueue { wanted, ticket: tasks.Notify.new() }
-  Volume.join_queue(wanted.shard(), wanted, in_queue.ticket, role)
+fn join_queue(awaited: Awaited, role: Role) -> InQueue {
+  in_queue = InQueue { awaited, ticket: tasks.Notify.new() }
+  Volume.join_queue(awaited.shard(), awaited, in_queue.ticket, role)
   in_queue
 }
 
-fn leave_queue(wanted: Wanted, ticket: Ticket) {
-  Volume.leave_queue(wanted.shard(), wanted, ticket)
+fn leave_queue(awaited: Awaited, ticket: Ticket) {
+  Volume.leave_queue(awaited.shard(), awaited, ticket)
 }

@@ -14,12 +14,12 @@ pub port Volume {
   // Refuses every hold and lookup from now on.
   internal abandon(shard: Int)
 
-  internal join_queue(shard: Int, wanted: Wanted, ticket: Ticket, role: Role)
-  internal leave_queue(shard: Int, wanted: Wanted, ticket: Ticket)
+  internal join_queue(shard: Int, awaited: Awaited, ticket: Ticket, role: Role)
+  internal leave_queue(shard: Int, awaited: Awaited, ticket: Ticket)
 
-  // Has what's wanted kept for a waiter that has woken, unless others are ahead of it. Whatever
+  // Has what's awaited kept for a waiter that has woken, unless others are ahead of it. Whatever
   // takes a ticket below is busy while it's kept for another.
-  internal insist(shard: Int, wanted: Wanted, ticket: Ticket)
+  internal insist(shard: Int, awaited: Awaited, ticket: Ticket)
 
   // ---- A lock's shard ----
 
