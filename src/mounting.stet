@@ -143,9 +143,11 @@ fn recover_tree(edit shards: [Shard], edit is_used: [Bool], threads: ThreadCount
 
   var level: List<Link> = [root]
   while not level.is_empty() {
+    // Between levels, every page that has an owner has just one, and is marked.
     invariant are_accounted_for(shards, is_used, [], [])
 
     for group in replace(edit level, []).chunks(logs_per_group) {
+      // The same goes between groups.
       invariant are_accounted_for(shards, is_used, [], [])
 
       // Marking a home before its log is read means that no log is read twice, even in a cycle.
@@ -157,6 +159,7 @@ fn recover_tree(edit shards: [Shard], edit is_used: [Bool], threads: ThreadCount
 
       var copies = List<(Link, List<Run>)>()
       for links in group.chunks(128) {
+        // Within a group, its homes are marked before their nodes are installed.
         invariant are_accounted_for(shards, is_used, group, [])
           and every (link, _) in copies { group.has(link) }
 
