@@ -6,6 +6,8 @@ with Memory = memory.new(4)
 
 // A file whose blocks are in pages 1 to 3.
 fn original_of(contents: [u8]) -> Original {
+  require contents.size <= 3 * page_size
+
   for n, block in contents.chunks(page_size) { Memory.store(n + 1, 0, block) }
   Original {
     home: 0,
